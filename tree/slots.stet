@@ -1,0 +1,25 @@
+// Each node of the tree has 64 slots, so any set of them fits in one word.
+
+pub const slot_bits = 6
+pub const slot_count = 1 << slot_bits
+
+pub type Slot = Int where 0 <= it < slot_count
+
+// Bit n stands for slot n.
+pub type SlotSet = u64
+
+pub fn has(set: SlotSet, slot: Slot) -> Bool {
+  claim result == has_bit(set, slot)
+
+  (set >> slot) & 1 == 1
+}
+
+pub fn only(slot: Slot) -> SlotSet {
+  claim every other in 0..slot_count { has_bit(result, other) == (other == slot) }
+
+  u64(1) << slot
+}
+
+// Counts the members below a slot. A node stores nothing for an empty slot, so this is the position
+// of a slot's contents in the node's list.
+pub fn rank(set: SlotSet, slot: Slot) -> Int { (set & (only(slot) - 1)).count_ones() }
