@@ -1,0 +1,115 @@
+// The radix tree. Nothing here recurses deeper than its eleven levels.
+
+import ./slots { Slot, SlotSet }
+import ./span { Span }
+
+// Only the root can be empty, and then it's a leaf.
+pub type Node<V: Owned> {
+  pub readonly span: Span,
+  pub readonly occupied: SlotSet = 0,
+  pub readonly contents: Contents<V>,
+}
+
+// Either list has one item for each occupied slot, in order. Children are stored in the list
+// itself, so that going down a level follows only one pointer.
+pub type Contents<V: Owned> = leaf(List<V>) | branch(List<Node<V>>)
+
+pub fn Node.empty_root() -> Node<V> { Node<V>.empty(Span.up_to(0)) }
+
+fn Node.empty(span: Span) -> Node<V> {
+  Node { span, contents: if span.level == 0 { :leaf([]) } else { :branch([]) } }
+}
+
+pub fn Node.is_empty(self) -> Bool { @occupied == 0 }
+
+// Makes a root tall enough to hold a key.
+pub fn Node.grow_to(edit self, key: u64) {
+  if @is_empty() { self = Node<V>.empty(Span.up_to(key)) }
+  while not @span.has(key) {
+    child = replace(edit self, Node<V>.empty(@span.above_root()))
+    @occupied = slots.only(0)
+    @contents = :branch([child])
+  }
+}
+
+// Drops the levels of a root that its largest key doesn't need.
+pub fn Node.shrink(edit self) {
+  if @is_empty() { self = Node<V>.empty_root() }
+  while @occupied == slots.only(0) {
+    :branch(children) = edit @contents else return
+    child = children.remove(0)
+    self = child
+  }
+}
+
+pub fn Node.get(self, key: u64) -> read V? {
+  if not @span.has(key) { return none }
+
+  var node: read Node<V> = self
+  loop {
+    at = try node.position_of(node.span.slot_of(key))
+    match node.contents {
+      :leaf(values) => return values[at]
+      :branch(children) => node = children[at]
+    }
+  }
+}
+
+// Stores a value, and returns the one that it replaces.
+pub fn Node.put(edit self, key: u64, take value: V) -> V? {
+  require @span.has(key)
+
+  slot = @span.slot_of(key)
+  at = slots.rank(@occupied, slot)
+  is_new = not slots.has(@occupied, slot)
+  match edit @contents {
+    :leaf(values) => {
+      if not is_new { return replace(edit values[at], value) }
+      insert_item(edit values, at, value)
+      @occupied |= slots.only(slot)
+      none
+    }
+    :branch(children) => {
+      if is_new {
+        insert_item(edit children, at, Node<V>.empty(@span.child(slot)))
+      }
+
+      replaced = children[at].put(key, value)
+      @occupied |= slots.only(slot)
+      replaced
+    }
+  }
+}
+
+// Takes out a key's value, and frees each node below this one that it leaves empty.
+pub fn Node.remove(edit self, key: u64) -> V? {
+  if not @span.has(key) { return none }
+
+  slot = @span.slot_of(key)
+  at = try @position_of(slot)
+  match edit @contents {
+    :leaf(values) => {
+      @occupied &= ~slots.only(slot)
+      values.remove(at)
+    }
+    :branch(children) => {
+      value = try children[at].remove(key)
+      if children[at].is_empty() {
+        @occupied &= ~slots.only(slot)
+        _ = children.remove(at)
+      }
+
+      value
+    }
+  }
+}
+
+fn Node.position_of(self, slot: Slot) -> Int? {
+  if slots.has(@occupied, slot) { slots.rank(@occupied, slot) } else { none }
+}
+
+// Where keys are far apart, most nodes only ever hold one item, so the first gets no spare room.
+fn insert_item<T>(edit items: List<T>, at: Int, take item: T) {
+  if items.is_empty() { items.reserve_exact(1) }
+  items.insert(at, item)
+}
