@@ -1,0 +1,30 @@
+// A slow, plain version of the map, written from the spec. It shares no code with the tree.
+
+pub data Row { key: u64, value: Int }
+
+// The rows are in key order.
+pub data Model { rows: List<Row> = [] }
+
+pub fn Model.row(self, key: u64) -> edit Row? { @rows.first_where(row => row.key == key) }
+
+pub fn Model.put(edit self, key: u64, value: Int) -> Int? {
+  if edit @row(key) is some(row) { return replace(edit row.value, value) }
+  @rows.insert(@rows.count(row => row.key < key), Row { key, value })
+  none
+}
+
+pub fn Model.remove(edit self, key: u64) -> Int? {
+  @rows.remove(try @rows.find_where(row => row.key == key)).value
+}
+
+// The number of digits that the largest key has in base 64.
+pub fn Model.height(self) -> Int {
+  largest = @rows.last() else return 0
+  var rest = largest.key, digits = 1
+  while rest >= 64 {
+    rest /= 64
+    digits += 1
+  }
+
+  digits
+}
