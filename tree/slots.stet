@@ -20,6 +20,14 @@ pub fn only(slot: Slot) -> SlotSet {
   u64(1) << slot
 }
 
+pub fn with_membership(set: SlotSet, slot: Slot, is_member: Bool) -> SlotSet {
+  claim every other in 0..slot_count {
+    has_bit(result, other) == if other == slot { is_member } else { has_bit(set, other) }
+  }
+
+  (set & ~only(slot)) | (u64(is_member) << slot)
+}
+
 // Counts the members below a slot. A node stores nothing for an empty slot, so this is the position
 // of a slot's contents in the node's list.
 pub fn rank(set: SlotSet, slot: Slot) -> Int { (set & (only(slot) - 1)).count_ones() }
