@@ -1,12 +1,45 @@
-// A map from integer keys to values, kept in a radix tree.
+// A map from integer keys to values, whose entries carry a few marks that you name.
 
 pub module
 
+import type_parts { Nothing }
 import ./tree/node { Node }
+import ./tree/summary { MarkIndex, max_marks }
 
-pub type MarkMap<V: Owned> { root: Node<V>, pub readonly size: Size }
+// A map's marks are the cases of a variant, as in `type Flag = dirty | saving | pinned`. Any
+// variant will do, with nothing to implement, if it has at most eight cases and they hold no
+// values.
+pub trait Mark reads { internal index(self) -> MarkIndex uses nothing }
 
-pub fn MarkMap.new() -> MarkMap<V> { MarkMap { root: Node<V>.empty_root(), size: 0 } }
+every variant of Nothing is Mark {
+  const mark_count: Int = checked_mark_count(Self.facts.name, Self.facts.size)
+
+  fn index(self) -> MarkIndex {
+    _ = mark_count  // The compiler only works out a constant that's used.
+    match self {
+      for case(_) => case.index
+    }
+  }
+}
+
+fn checked_mark_count(type_name: Str, count: Int) -> Int {
+  if count > max_marks {
+    fail Refused { message: "{type_name} has {count} marks, but a MarkMap holds {max_marks}." }
+  }
+
+  count
+}
+
+// A mark can only be set on a key that's in the map.
+pub data NoEntry { key: u64 }
+
+NoEntry is Shown {
+  fn text(self) -> LogLine { "there's no entry to mark at key {@key}" }
+}
+
+pub type MarkMap<V: Owned, M: Mark> { root: Node<V>, pub readonly size: Size }
+
+pub fn MarkMap.new() -> MarkMap<V, M> { MarkMap { root: Node<V>.empty_root(), size: 0 } }
 
 pub fn MarkMap.is_empty(self) -> Bool { @size == 0 }
 
@@ -20,7 +53,8 @@ pub fn MarkMap.get(self, key: u64) -> read V? { @root.get(key) }
 
 pub fn MarkMap.has(self, key: u64) -> Bool { @get(key) is not none }
 
-// Stores a value, and returns the one that it replaces.
+// Stores a value, and returns the one that it replaces. A new entry has no marks, and one that was
+// already there keeps its own.
 pub fn MarkMap.put(edit self, key: u64, take value: V) -> ignorable V? {
   @root.grow_to(key)
   replaced = @root.put(key, value)
@@ -28,10 +62,22 @@ pub fn MarkMap.put(edit self, key: u64, take value: V) -> ignorable V? {
   replaced
 }
 
-// Removes an entry, and returns its value.
+// Removes an entry and its marks, and returns its value.
 pub fn MarkMap.remove(edit self, key: u64) -> ignorable V? {
   value = try @root.remove(key)
   @root.shrink()
   @size -= 1
   value
+}
+
+// This is false for a key that isn't in the map.
+pub fn MarkMap.has_mark(self, key: u64, mark: M) -> Bool { @root.has_mark(key, mark.index()) }
+
+pub fn MarkMap.set_mark(edit self, key: u64, mark: M) fails NoEntry {
+  if not @root.write_mark(key, mark.index(), is_set: true) { fail NoEntry { key } }
+}
+
+// This does nothing to a key that isn't in the map, which has no marks anyway.
+pub fn MarkMap.clear_mark(edit self, key: u64, mark: M) {
+  _ = @root.write_mark(key, mark.index(), is_set: false)
 }

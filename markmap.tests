@@ -1,8 +1,8 @@
 import ./tests/audit { audited_rows }
-import ./tests/model { Model }
+import ./tests/model { Flag, Model }
 
 test "a key gives back the last value that was put under it" {
-  var blocks = MarkMap<Text>.new()
+  var blocks = MarkMap<Text, Flag>.new()
   expect blocks.put(7, "first") is none
   expect blocks.put(7, "second") == "first"
   expect blocks.get(7) == "second" and blocks.size == 1
@@ -11,13 +11,13 @@ test "a key gives back the last value that was put under it" {
 }
 
 test "a key that's too large for the tree isn't mistaken for one with the same low digits" {
-  var blocks = MarkMap<Text>.new()
+  var blocks = MarkMap<Text, Flag>.new()
   blocks.put(7, "low")
   expect blocks.get(64 + 7) is none and blocks.remove(64 + 7) is none
 }
 
 test "the height follows the largest key, up and down" {
-  var blocks = MarkMap<Text>.new()
+  var blocks = MarkMap<Text, Flag>.new()
   heights: List<(u64, Int)> = [
     (0, 1),
     (63, 1),
@@ -40,10 +40,59 @@ test "the height follows the largest key, up and down" {
 }
 
 test "a value that's none is still an entry" {
-  var blocks = MarkMap<Int?>.new()
+  var blocks = MarkMap<Int?, Flag>.new()
   blocks.put(100, none)
   expect blocks.put(100, none) is some(none) and blocks.has(100) and blocks.size == 1
   expect blocks.remove(100) is some(none) and blocks.size == 0
+}
+
+// These are in four leaves, under three levels of branches.
+const sample_keys: [u64] = [3, 63, 64, 5000, 1_000_000]
+
+fn sample_blocks() -> MarkMap<Text, Flag> {
+  var blocks = MarkMap<Text, Flag>.new()
+  for key in reverse sample_keys { blocks.put(key, "block {key}") }
+  blocks
+}
+
+test "marks outlast a new value, but vanish with their entry" {
+  var blocks = sample_blocks()
+  key = each(sample_keys)
+  blocks.set_mark(key, :dirty)
+  blocks.put(key, "changed")
+  expect blocks.has_mark(key, :dirty) and not blocks.has_mark(key, :pinned)
+  blocks.remove(key)
+  expect not blocks.has_mark(key, :dirty)
+  blocks.put(key, "back again")
+  expect not blocks.has_mark(key, :dirty)
+}
+
+test "a key that isn't in the map can't be marked" {
+  var blocks = sample_blocks()
+  expect blocks.set_mark(4, :dirty) fails NoEntry { key: 4 }
+  blocks.put(4, "late")
+  expect not blocks.has_mark(4, :dirty)
+}
+
+test "a missing key has no mark, even in a branch whose entries all have it" {
+  var blocks = sample_blocks()
+  blocks.set_mark(5000, :dirty)
+  expect not blocks.has_mark(5001, :dirty)
+}
+
+expect "{NoEntry { key: 4 }}" == "there's no entry to mark at key 4"
+
+type Eight = a | b | c | d | e | f | g | h
+
+test "each of eight marks is separate, and is kept as the tree grows and shrinks" {
+  var blocks = MarkMap<Text, Eight>.new()
+  mark = each(Eight.all)
+  blocks.put(1, "marked")
+  blocks.set_mark(1, mark)
+  blocks.put(1 << 40, "far")
+  expect Eight.all.filter(other => blocks.has_mark(1, other)) == [mark]
+  blocks.remove(1 << 40)
+  expect Eight.all.filter(other => blocks.has_mark(1, other)) == [mark]
 }
 
 // Generated keys cluster where one node ends and the next begins, and at both ends of the u64s, so
@@ -61,10 +110,10 @@ data Spot { area: Area, offset: u8 where it < 8 }
 
 fn Spot.key(self) -> u64 { @area.start + @offset }
 
-type Step = put(Spot, Int) | remove(Spot)
+type Step = put(Spot, Int) | remove(Spot) | set_mark(Spot, Flag) | clear_mark(Spot, Flag)
 
 // A map and its model, which take the same steps.
-type Pair { map: MarkMap<Int>, model: Model }
+type Pair { map: MarkMap<Int, Flag>, model: Model }
 
 fn Pair.new() -> Pair { Pair { map: MarkMap.new(), model: Model {} } }
 
@@ -72,6 +121,16 @@ fn Pair.take_step(edit self, step: Step) {
   match step {
     :put(spot, value) => expect @map.put(spot.key(), value) == @model.put(spot.key(), value)
     :remove(spot) => expect @map.remove(spot.key()) == @model.remove(spot.key())
+    :set_mark(spot, flag) => if edit @model.row(spot.key()) is some(row) {
+      @map.set_mark(spot.key(), flag)
+      row.write_flag(flag, true)
+    } else {
+      expect @map.set_mark(spot.key(), flag) fails NoEntry { .. }
+    }
+    :clear_mark(spot, flag) => {
+      @map.clear_mark(spot.key(), flag)
+      if edit @model.row(spot.key()) is some(row) { row.write_flag(flag, false) }
+    }
   }
 }
 
@@ -83,6 +142,9 @@ fn Pair.expect_same_contents(self) {
 fn Pair.expect_same_at(self, key: u64) {
   row = @model.row(key)
   expect @map.get(key) == row?.value and @map.has(key) == (row is not none)
+  for flag in Flag.all {
+    expect @map.has_mark(key, flag) == (row is some(found) and found.flags.has(flag))
+  }
 }
 
 test "the map agrees with a plain list after every edit" (steps: List<Step>) {

@@ -1,6 +1,8 @@
 // A slow, plain version of the map, written from the spec. It shares no code with the tree.
 
-pub data Row { key: u64, value: Int }
+pub type Flag = dirty | saving | pinned
+
+pub data Row { key: u64, value: Int, flags: Set<Flag> = Set() }
 
 // The rows are in key order.
 pub data Model { rows: List<Row> = [] }
@@ -27,4 +29,8 @@ pub fn Model.height(self) -> Int {
   }
 
   digits
+}
+
+pub fn Row.write_flag(edit self, flag: Flag, is_set: Bool) {
+  if is_set { @flags.add(flag) } else { @flags.retain(other => other != flag) }
 }

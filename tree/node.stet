@@ -1,12 +1,13 @@
 // The radix tree. Nothing here recurses deeper than its eleven levels.
 
-import ./slots { Slot, SlotSet }
+import ./slots { Slot }
 import ./span { Span }
+import ./summary { MarkIndex, Summary, max_marks }
 
 // Only the root can be empty, and then it's a leaf.
 pub type Node<V: Owned> {
   pub readonly span: Span,
-  pub readonly occupied: SlotSet = 0,
+  pub readonly summary: Summary = Summary.new(),
   pub readonly contents: Contents<V>,
 }
 
@@ -20,14 +21,15 @@ fn Node.empty(span: Span) -> Node<V> {
   Node { span, contents: if span.level == 0 { :leaf([]) } else { :branch([]) } }
 }
 
-pub fn Node.is_empty(self) -> Bool { @occupied == 0 }
+pub fn Node.is_empty(self) -> Bool { @summary.occupied == 0 }
 
 // Makes a root tall enough to hold a key.
 pub fn Node.grow_to(edit self, key: u64) {
   if @is_empty() { self = Node<V>.empty(Span.up_to(key)) }
   while not @span.has(key) {
     child = replace(edit self, Node<V>.empty(@span.above_root()))
-    @occupied = slots.only(0)
+    @summary.add_entry(0)
+    record_child(edit @summary, 0, child.summary)
     @contents = :branch([child])
   }
 }
@@ -35,7 +37,7 @@ pub fn Node.grow_to(edit self, key: u64) {
 // Drops the levels of a root that its largest key doesn't need.
 pub fn Node.shrink(edit self) {
   if @is_empty() { self = Node<V>.empty_root() }
-  while @occupied == slots.only(0) {
+  while @summary.occupied == slots.only(0) {
     :branch(children) = edit @contents else return
     child = children.remove(0)
     self = child
@@ -60,13 +62,13 @@ pub fn Node.put(edit self, key: u64, take value: V) -> V? {
   require @span.has(key)
 
   slot = @span.slot_of(key)
-  at = slots.rank(@occupied, slot)
-  is_new = not slots.has(@occupied, slot)
+  at = slots.rank(@summary.occupied, slot)
+  is_new = not slots.has(@summary.occupied, slot)
   match edit @contents {
     :leaf(values) => {
       if not is_new { return replace(edit values[at], value) }
       insert_item(edit values, at, value)
-      @occupied |= slots.only(slot)
+      @summary.add_entry(slot)
       none
     }
     :branch(children) => {
@@ -75,7 +77,7 @@ pub fn Node.put(edit self, key: u64, take value: V) -> V? {
       }
 
       replaced = children[at].put(key, value)
-      @occupied |= slots.only(slot)
+      if replaced is none { @summary.add_entry(slot) }
       replaced
     }
   }
@@ -89,14 +91,16 @@ pub fn Node.remove(edit self, key: u64) -> V? {
   at = try @position_of(slot)
   match edit @contents {
     :leaf(values) => {
-      @occupied &= ~slots.only(slot)
+      @summary.vacate(slot)
       values.remove(at)
     }
     :branch(children) => {
       value = try children[at].remove(key)
       if children[at].is_empty() {
-        @occupied &= ~slots.only(slot)
+        @summary.vacate(slot)
         _ = children.remove(at)
+      } else {
+        record_child(edit @summary, slot, children[at].summary)
       }
 
       value
@@ -104,8 +108,39 @@ pub fn Node.remove(edit self, key: u64) -> V? {
   }
 }
 
+pub fn Node.has_mark(self, key: u64, mark: MarkIndex) -> Bool {
+  slot = @span.slot_of(key)
+  if not @span.has(key) or @summary.coverage_at(slot, mark) == :unmarked { return false }
+
+  // Even if all of a branch's entries are marked, only the leaf knows whether the key is one of
+  // them.
+  :branch(children) = @contents else return true
+  children[slots.rank(@summary.occupied, slot)].has_mark(key, mark)
+}
+
+// Sets or clears a mark on one entry. Returns false if there's no such entry.
+pub fn Node.write_mark(edit self, key: u64, mark: MarkIndex, is_set: Bool) -> Bool {
+  if not @span.has(key) { return false }
+
+  slot = @span.slot_of(key)
+  at = @position_of(slot) else return false
+  match edit @contents {
+    :leaf(_) => @summary.record(slot, mark, if is_set { :marked } else { :unmarked })
+    :branch(children) => {
+      if not children[at].write_mark(key, mark, is_set) { return false }
+      @summary.record(slot, mark, children[at].summary.coverage(mark))
+    }
+  }
+
+  true
+}
+
+fn record_child(edit parent: Summary, slot: Slot, child: Summary) {
+  for mark in 0..max_marks { parent.record(slot, mark, child.coverage(mark)) }
+}
+
 fn Node.position_of(self, slot: Slot) -> Int? {
-  if slots.has(@occupied, slot) { slots.rank(@occupied, slot) } else { none }
+  if slots.has(@summary.occupied, slot) { slots.rank(@summary.occupied, slot) } else { none }
 }
 
 // Where keys are far apart, most nodes only ever hold one item, so the first gets no spare room.

@@ -31,9 +31,12 @@ pub fn Summary.new() -> Summary {
   Summary {}
 }
 
-spec fn Summary.coverage_at(self, slot: Slot, mark: MarkIndex) -> Coverage {
-  if has_bit(@all[mark], slot) { return :marked }
-  if has_bit(@any[mark], slot) { :mixed } else { :unmarked }
+pub fn Summary.coverage_at(self, slot: Slot, mark: MarkIndex) -> Coverage {
+  claim (result == :marked) == has_bit(@all[mark], slot)
+  claim (result != :unmarked) == has_bit(@any[mark], slot)
+
+  if slots.has(@all[mark], slot) { return :marked }
+  if slots.has(@any[mark], slot) { :mixed } else { :unmarked }
 }
 
 // Sums up a whole node, for its parent to record.
