@@ -20,6 +20,13 @@ pub fn only(slot: Slot) -> SlotSet {
   u64(1) << slot
 }
 
+// Both ends are included.
+pub fn between(first: Slot, last: Slot) -> SlotSet {
+  claim every slot in 0..slot_count { has_bit(result, slot) == (first <= slot <= last) }
+
+  (u64.max_value() <<% first) & (u64.max_value() >> (slot_count - 1 - last))
+}
+
 pub fn with_membership(set: SlotSet, slot: Slot, is_member: Bool) -> SlotSet {
   claim every other in 0..slot_count {
     has_bit(result, other) == if other == slot { is_member } else { has_bit(set, other) }

@@ -1,6 +1,7 @@
 // Says which keys belong to a node. A key is read as digits of six bits, one for each level.
 
-import ./slots { Slot, slot_bits, slot_count }
+import ./key_range { KeyRange }
+import ./slots { Slot, SlotSet, slot_bits, slot_count }
 
 // Eleven digits cover 64 bits. The top one has only four, so its node uses just 16 slots.
 const top_level = 10
@@ -10,6 +11,7 @@ pub type Level = Int where 0 <= it <= top_level
 
 // The keys that have the same digits as first_key above this level.
 pub type Span { first_key: u64, pub readonly level: Level }
+  claim @first_key & low_digits(@level) == 0
 
 // The smallest span that starts at 0 and reaches this key.
 pub fn Span.up_to(key: u64) -> Span {
@@ -20,13 +22,43 @@ pub fn Span.up_to(key: u64) -> Span {
   Span { first_key: 0, level: ((key | 1).bit_width() - 1) / slot_bits }
 }
 
-pub fn Span.has(self, key: u64) -> Bool { (key ^ @first_key) >> @shift() < slot_count }
+pub fn Span.has(self, key: u64) -> Bool {
+  claim result == (@first_key <= key <= @last_key())
+
+  (key ^ @first_key) >> @shift() < slot_count
+}
 
 // The slot that leads to a key of this span.
 pub fn Span.slot_of(self, key: u64) -> Slot { Int((key >> @shift()) % slot_count) }
 
 // The lowest key that a slot leads to. In a leaf, that's the slot's only key.
 pub fn Span.key_at(self, slot: Slot) -> u64 { @first_key | (u64(slot) << @shift()) }
+
+// The slots that lead to any key in a range.
+pub fn Span.slots_in(self, keys: KeyRange) -> SlotSet {
+  // No key in the range is missed, and a leaf lets in no others.
+  claim every key: u64 {
+    if @has(key) and keys.has(key) { has_bit(result, @slot_of(key)) }
+  }
+
+  claim if @level == 0 {
+    every slot: Slot { has_bit(result, slot) == keys.has(@key_at(slot)) }
+  }
+
+  first = max(keys.first, @first_key)
+  last = min(keys.last, @last_key())
+  proof if @level == 0 { leaf_slots_are_offsets(self) }
+  if first > last { return 0 }
+
+  prove every key: u64 {
+    if first <= key <= last { @slot_of(first) <= @slot_of(key) <= @slot_of(last) }
+  } by {
+    slots_are_in_key_order(self, first, key)
+    slots_are_in_key_order(self, key, last)
+  }
+
+  slots.between(@slot_of(first), @slot_of(last))
+}
 
 pub fn Span.child(self, slot: Slot) -> Span {
   require @level > 0
@@ -38,3 +70,22 @@ pub fn Span.child(self, slot: Slot) -> Span {
 pub fn Span.above_root(self) -> Span { Span { first_key: 0, level: @level + 1 } }
 
 fn Span.shift(self) -> Int { @level * slot_bits }
+
+fn Span.last_key(self) -> u64 { @first_key | low_digits(@level) }
+
+// The bits of a key's digits at this level and below.
+fn low_digits(level: Level) -> u64 { ~(~u64(slot_count - 1) <<% (level * slot_bits)) }
+
+proof fn slots_are_in_key_order(span: Span, low: u64, high: u64) {
+  require span.first_key <= low <= high <= span.last_key()
+  claim span.slot_of(low) <= span.slot_of(high) by bits
+}
+
+proof fn leaf_slots_are_offsets(span: Span) {
+  require span.level == 0
+  claim span.last_key() == span.first_key + slot_count - 1
+  claim every slot: Slot { span.key_at(slot) == span.first_key + slot }
+  claim every key: u64 {
+    if span.has(key) { span.slot_of(key) == key - span.first_key }
+  }
+}

@@ -11,3 +11,9 @@ test "following a key's digits leads to that key" (key: u64) {
 
   expect span.key_at(span.slot_of(key)) == key
 }
+
+expect Span.up_to(4095).slots_in(KeyRange(63, 128)) == 0b111
+expect Span.up_to(4095).slots_in(KeyRange(64, 127)) == 0b010
+expect Span.up_to(4095).slots_in(KeyRange(4096, 5000)) == 0
+expect Span.up_to(4095).slots_in(KeyRange(9, 8)) == 0
+expect Span.up_to(u64.max_value()).slots_in(KeyRange {}) == 0xffff
