@@ -3,8 +3,15 @@
 pub module
 
 import type_parts { Nothing }
+import ./tree/filter { Filter, MarkSet }
+import ./tree/key_range
 import ./tree/node { Node }
+import ./tree/search
 import ./tree/summary { MarkIndex, max_marks }
+
+pub type KeyRange = key_range.KeyRange
+pub type Entry<V: Owned> = search.Entry<V>
+pub type Search<V: Owned> = search.Search<V>
 
 // A map's marks are the cases of a variant, as in `type Flag = dirty | saving | pinned`. Any
 // variant will do, with nothing to implement, if it has at most eight cases and they hold no
@@ -80,4 +87,34 @@ pub fn MarkMap.set_mark(edit self, key: u64, mark: M) fails NoEntry {
 // This does nothing to a key that isn't in the map, which has no marks anyway.
 pub fn MarkMap.clear_mark(edit self, key: u64, mark: M) {
   _ = @root.write_mark(key, mark.index(), is_set: false)
+}
+
+// The entries in a range that have every mark in `having` and none in `lacking`, in key order. With
+// no arguments, that's all of the entries.
+pub fn MarkMap.search(
+  self,
+  having: [M] = [],
+  lacking: [M] = [],
+  keys: KeyRange = KeyRange.all(),
+) -> Search<V> {
+  from self
+
+  search.start(@root, Filter { having: mark_set(having), lacking: mark_set(lacking) }, keys)
+}
+
+// The first key that `search` would find. It borrows nothing, so a loop can edit the map as it
+// goes, and carry on with `keys.after(key)`.
+pub fn MarkMap.first_key(
+  self,
+  having: [M] = [],
+  lacking: [M] = [],
+  keys: KeyRange = KeyRange.all(),
+) -> u64? {
+  @search(having, lacking, keys).first()?.key
+}
+
+fn mark_set<M: Mark>(marks: [M]) -> MarkSet {
+  var set: MarkSet = 0
+  for mark in marks { set |= 1 << mark.index() }
+  set
 }

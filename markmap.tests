@@ -82,6 +82,47 @@ test "a missing key has no mark, even in a branch whose entries all have it" {
 
 expect "{NoEntry { key: 4 }}" == "there's no entry to mark at key 4"
 
+fn keys_of(entries: Search<Text>) -> List<u64> { entries.map(entry => entry.key) }
+
+test "a search finds the blocks that are changed and aren't being saved, in key order" {
+  var blocks = sample_blocks()
+  for key in sample_keys[1..] { blocks.set_mark(key, :dirty) }
+  blocks.set_mark(64, :saving)
+  expect keys_of(blocks.search(having: [:dirty], lacking: [:saving])) == [63, 5000, 1_000_000]
+  expect keys_of(blocks.search(having: [:dirty, :saving])) == [64]
+  expect keys_of(blocks.search(lacking: [:dirty])) == [3]
+  expect keys_of(blocks.search(having: [:dirty], lacking: [:dirty])) == []
+  expect keys_of(blocks.search()) == sample_keys
+}
+
+test "a range includes both of its ends, and is empty if they're backward" {
+  blocks = sample_blocks()
+  expect keys_of(blocks.search(keys: KeyRange(63, 5000))) == [63, 64, 5000]
+  expect keys_of(blocks.search(keys: KeyRange { first: 65 })) == [5000, 1_000_000]
+  expect keys_of(blocks.search(keys: KeyRange(64, 63))) == []
+}
+
+test "a search ends after the largest possible key, and stays ended" {
+  var blocks = MarkMap<Text, Flag>.new()
+  blocks.put(0, "first")
+  blocks.put(u64.max_value(), "last")
+  var entries = blocks.search()
+  expect entries.next()?.key == 0 and entries.next()?.key == u64.max_value()
+  expect entries.next() is none and entries.next() is none
+  expect blocks.first_key(keys: KeyRange.all().after(u64.max_value())) is none
+}
+
+test "a loop over first_key can edit the map as it goes" {
+  var blocks = sample_blocks(), keys = KeyRange.all()
+  blocks.set_mark(64, :pinned)
+  while blocks.first_key(lacking: [:pinned], keys: keys) is some(key) {
+    blocks.remove(key)
+    keys = keys.after(key)
+  }
+
+  expect keys_of(blocks.search()) == [64]
+}
+
 type Eight = a | b | c | d | e | f | g | h
 
 test "each of eight marks is separate, and is kept as the tree grows and shrinks" {
@@ -91,6 +132,8 @@ test "each of eight marks is separate, and is kept as the tree grows and shrinks
   blocks.set_mark(1, mark)
   blocks.put(1 << 40, "far")
   expect Eight.all.filter(other => blocks.has_mark(1, other)) == [mark]
+  expect keys_of(blocks.search(having: [mark])) == [1]
+  expect keys_of(blocks.search(lacking: [mark])) == [1 << 40]
   blocks.remove(1 << 40)
   expect Eight.all.filter(other => blocks.has_mark(1, other)) == [mark]
 }
@@ -147,13 +190,37 @@ fn Pair.expect_same_at(self, key: u64) {
   }
 }
 
-test "the map agrees with a plain list after every edit" (steps: List<Step>) {
+// Tries every way to ask for a flag, rule it out or ignore it.
+fn Pair.expect_same_searches(self, keys: KeyRange) {
+  for having in subsets(Flag.all) {
+    for lacking in subsets(Flag.all.filter(flag => not having.has(flag))) {
+      scanned = @model.scan(having, lacking, keys.first, keys.last)
+      expect @map.search(having, lacking, keys).map(entry => (entry.key, Int(entry.value)))
+        == scanned
+      expect @map.first_key(having, lacking, keys) == scanned.first()?.0
+    }
+  }
+}
+
+fn subsets(flags: [Flag]) -> List<List<Flag>> {
+  var found: List<List<Flag>> = [[]]
+  for flag in flags { found.append(found.map(subset => subset + [flag])) }
+  found
+}
+
+test "the map agrees with a plain list after every edit" (
+  steps: List<Step>,
+  first: Spot,
+  last: Spot,
+) {
   var pair = Pair.new()
   for step in steps {
     pair.take_step(step)
     pair.expect_same_contents()
   }
 
+  pair.expect_same_searches(KeyRange.all())
+  pair.expect_same_searches(KeyRange(first.key(), last.key()))
   for area in Area.all {
     for offset in 0..8 { pair.expect_same_at(area.start + u64(offset)) }
   }

@@ -31,6 +31,26 @@ pub fn Model.height(self) -> Int {
   digits
 }
 
+// The full scan that a search has to agree with.
+pub fn Model.scan(
+  self,
+  having: [Flag],
+  lacking: [Flag],
+  first: u64,
+  last: u64,
+) -> List<(u64, Int)> {
+  var found = List<(u64, Int)>()
+  for row in @rows {
+    has_wanted = having.all(flag => row.flags.has(flag))
+    has_unwanted = lacking.any(flag => row.flags.has(flag))
+    if first <= row.key <= last and has_wanted and not has_unwanted {
+      found.push((row.key, row.value))
+    }
+  }
+
+  found
+}
+
 pub fn Row.write_flag(edit self, flag: Flag, is_set: Bool) {
   if is_set { @flags.add(flag) } else { @flags.retain(other => other != flag) }
 }

@@ -5,6 +5,8 @@ pub data KeyRange { first: u64 = 0, last: u64 = u64.max_value() }
 
 pub fn KeyRange.new(first: u64, last: u64) -> KeyRange { KeyRange { first, last } }
 
+pub fn KeyRange.all() -> KeyRange { KeyRange {} }
+
 pub fn KeyRange.has(self, key: u64) -> Bool { @first <= key <= @last }
 
 // The rest of the range, for carrying on a search from a key that it found. Unlike `key + 1`, this
@@ -17,4 +19,4 @@ pub fn KeyRange.after(self, key: u64) -> KeyRange {
 }
 
 expect KeyRange(5, 9).after(6) == KeyRange(7, 9) and KeyRange(5, 9).after(2) == KeyRange(5, 9)
-expect not KeyRange {}.after(u64.max_value()).has(each(0, 1, u64.max_value()))
+expect not KeyRange.all().after(u64.max_value()).has(each(0, 1, u64.max_value()))

@@ -35,6 +35,17 @@ pub fn with_membership(set: SlotSet, slot: Slot, is_member: Bool) -> SlotSet {
   (set & ~only(slot)) | (u64(is_member) << slot)
 }
 
+// Removes the lowest member, and returns it.
+pub fn pop_lowest(edit set: SlotSet) -> Slot {
+  require set != 0
+  claim has_bit(old set, result) and every lower in 0..result { not has_bit(old set, lower) }
+  claim set == old set & ~only(result) and set < old set
+
+  lowest = set.trailing_zeros()
+  set &= set - 1
+  lowest
+}
+
 // Counts the members below a slot. A node stores nothing for an empty slot, so this is the position
 // of a slot's contents in the node's list.
 pub fn rank(set: SlotSet, slot: Slot) -> Int { (set & (only(slot) - 1)).count_ones() }

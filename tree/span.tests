@@ -16,4 +16,4 @@ expect Span.up_to(4095).slots_in(KeyRange(63, 128)) == 0b111
 expect Span.up_to(4095).slots_in(KeyRange(64, 127)) == 0b010
 expect Span.up_to(4095).slots_in(KeyRange(4096, 5000)) == 0
 expect Span.up_to(4095).slots_in(KeyRange(9, 8)) == 0
-expect Span.up_to(u64.max_value()).slots_in(KeyRange {}) == 0xffff
+expect Span.up_to(u64.max_value()).slots_in(KeyRange.all()) == 0xffff
