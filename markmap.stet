@@ -89,6 +89,21 @@ pub fn MarkMap.clear_mark(edit self, key: u64, mark: M) {
   _ = @root.write_mark(key, mark.index(), is_set: false)
 }
 
+// Marks the entries that are in a range now. One that's put there later starts unmarked.
+pub fn MarkMap.set_mark_in(edit self, keys: KeyRange, mark: M) {
+  @root.change_marks(keys, mark.index(), :set)
+}
+
+pub fn MarkMap.clear_mark_in(edit self, keys: KeyRange, mark: M) {
+  @root.change_marks(keys, mark.index(), :clear)
+}
+
+// Within a range, gives `target` to the entries that have `source` now, and takes it from the rest.
+// Later changes to `source` don't reach the copy.
+pub fn MarkMap.copy_mark_in(edit self, keys: KeyRange, source: M, target: M) {
+  @root.change_marks(keys, target.index(), :copy_from(source.index()))
+}
+
 // The entries in a range that have every mark in `having` and none in `lacking`, in key order. With
 // no arguments, that's all of the entries.
 pub fn MarkMap.search(

@@ -123,6 +123,32 @@ test "a loop over first_key can edit the map as it goes" {
   expect keys_of(blocks.search()) == [64]
 }
 
+test "an edit across a range only reaches the entries that are in it at the time" {
+  var blocks = sample_blocks()
+  blocks.set_mark_in(KeyRange(63, 5000), :pinned)
+  blocks.put(65, "late")
+  expect keys_of(blocks.search(having: [:pinned])) == [63, 64, 5000]
+  blocks.clear_mark_in(KeyRange(64, 4999), :pinned)
+  expect keys_of(blocks.search(having: [:pinned])) == [63, 5000]
+}
+
+test "a copy captures that moment" {
+  var blocks = sample_blocks()
+  blocks.set_mark_in(KeyRange(63, 64), :dirty)
+  blocks.copy_mark_in(KeyRange.all(), source: :dirty, target: :saving)
+  blocks.set_mark(3, :dirty)
+  blocks.clear_mark(64, :dirty)
+  expect keys_of(blocks.search(having: [:saving])) == [63, 64]
+}
+
+test "a copy replaces the target inside its range, and leaves it alone outside" {
+  var blocks = sample_blocks()
+  blocks.set_mark_in(KeyRange.all(), :saving)
+  blocks.set_mark(64, :dirty)
+  blocks.copy_mark_in(KeyRange(63, 5000), source: :dirty, target: :saving)
+  expect keys_of(blocks.search(having: [:saving])) == [3, 64, 1_000_000]
+}
+
 type Eight = a | b | c | d | e | f | g | h
 
 test "each of eight marks is separate, and is kept as the tree grows and shrinks" {
@@ -153,7 +179,14 @@ data Spot { area: Area, offset: u8 where it < 8 }
 
 fn Spot.key(self) -> u64 { @area.start + @offset }
 
-type Step = put(Spot, Int) | remove(Spot) | set_mark(Spot, Flag) | clear_mark(Spot, Flag)
+type Step =
+  | put(Spot, Int)
+  | remove(Spot)
+  | set_mark(Spot, Flag)
+  | clear_mark(Spot, Flag)
+  | set_mark_in(Spot, Spot, Flag)
+  | clear_mark_in(Spot, Spot, Flag)
+  | copy_mark_in(Spot, Spot, source: Flag, target: Flag)
 
 // A map and its model, which take the same steps.
 type Pair { map: MarkMap<Int, Flag>, model: Model }
@@ -173,6 +206,18 @@ fn Pair.take_step(edit self, step: Step) {
     :clear_mark(spot, flag) => {
       @map.clear_mark(spot.key(), flag)
       if edit @model.row(spot.key()) is some(row) { row.write_flag(flag, false) }
+    }
+    :set_mark_in(first, last, flag) => {
+      @map.set_mark_in(KeyRange(first.key(), last.key()), flag)
+      @model.write_flags(first.key(), last.key(), flag, _ => true)
+    }
+    :clear_mark_in(first, last, flag) => {
+      @map.clear_mark_in(KeyRange(first.key(), last.key()), flag)
+      @model.write_flags(first.key(), last.key(), flag, _ => false)
+    }
+    :copy_mark_in(first, last, source, target) => {
+      @map.copy_mark_in(KeyRange(first.key(), last.key()), source, target)
+      @model.write_flags(first.key(), last.key(), target, row => row.flags.has(source))
     }
   }
 }

@@ -31,6 +31,12 @@ pub fn Model.height(self) -> Int {
   digits
 }
 
+pub fn Model.write_flags(edit self, first: u64, last: u64, flag: Flag, is_set: fn(Row) -> Bool) {
+  for edit row in @rows {
+    if first <= row.key <= last { row.write_flag(flag, is_set(row)) }
+  }
+}
+
 // The full scan that a search has to agree with.
 pub fn Model.scan(
   self,

@@ -1,5 +1,7 @@
 // The radix tree. Nothing here recurses deeper than its eleven levels.
 
+import ./change { Change }
+import ./key_range { KeyRange }
 import ./slots { Slot }
 import ./span { Span }
 import ./summary { MarkIndex, Summary, max_marks }
@@ -133,6 +135,22 @@ pub fn Node.write_mark(edit self, key: u64, mark: MarkIndex, is_set: Bool) -> Bo
   }
 
   true
+}
+
+// Changes a mark on every entry in a range, a whole leaf at a time.
+pub fn Node.change_marks(edit self, keys: KeyRange, mark: MarkIndex, change: Change) {
+  var pending = change.affected(@summary, mark) & @span.slots_in(keys)
+  match edit @contents {
+    :leaf(_) => @summary.toggle(pending, mark)
+    :branch(children) => {
+      while pending != 0 {
+        slot = slots.pop_lowest(edit pending)
+        edit child = children[slots.rank(@summary.occupied, slot)]
+        child.change_marks(keys, mark, change)
+        @summary.record(slot, mark, child.summary.coverage(mark))
+      }
+    }
+  }
 }
 
 fn record_child(edit parent: Summary, slot: Slot, child: Summary) {

@@ -64,6 +64,18 @@ pub fn Summary.record(edit self, slot: Slot, mark: MarkIndex, coverage: Coverage
   @all[mark] = slots.with_membership(@all[mark], slot, coverage == :marked)
 }
 
+// Flips a mark on some of a leaf's entries.
+pub fn Summary.toggle(edit self, entries: SlotSet, mark: MarkIndex) {
+  require entries & ~@occupied == 0
+  spec flipped = (old @any)[mark] ^ entries
+  claim @occupied == old @occupied
+  claim @any == (old @any).with_item_at(mark, flipped)
+  claim @all == (old @all).with_item_at(mark, flipped)
+
+  @any[mark] ^= entries
+  @all[mark] = @any[mark]
+}
+
 // Records a new entry under a slot. It has no marks, so no mark is on all of the slot's entries.
 pub fn Summary.add_entry(edit self, slot: Slot) {
   claim @occupied == old @occupied | slots.only(slot) and @any == old @any
