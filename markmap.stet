@@ -69,6 +69,15 @@ pub fn MarkMap.put(edit self, key: u64, take value: V) -> ignorable V? {
   replaced
 }
 
+// Edits a value where it lies, and leaves its marks alone. Returns false if there's no such entry.
+pub fn MarkMap.update<V: Owned, M: Mark, E>(
+  edit self,
+  key: u64,
+  edit_value: fn(edit V) fails E,
+) -> Bool fails E {
+  @root.update(key, edit_value)
+}
+
 // Removes an entry and its marks, and returns its value.
 pub fn MarkMap.remove(edit self, key: u64) -> ignorable V? {
   value = try @root.remove(key)

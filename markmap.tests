@@ -67,6 +67,16 @@ test "marks outlast a new value, but vanish with their entry" {
   expect not blocks.has_mark(key, :dirty)
 }
 
+test "a value can be edited in place, and the editor's failure is passed on" {
+  var blocks = sample_blocks()
+  expect blocks.update(5000, (edit text) => text.add("!")) and blocks.get(5000) == "block 5000!"
+  expect not blocks.update(5001, (edit text) => text.add("!"))
+  expect blocks.update(3, _ => { fail ReadOnly {} }) fails ReadOnly {}
+  expect blocks.get(3) == "block 3"
+}
+
+data ReadOnly {}
+
 test "a key that isn't in the map can't be marked" {
   var blocks = sample_blocks()
   expect blocks.set_mark(4, :dirty) fails NoEntry { key: 4 }
@@ -181,6 +191,7 @@ fn Spot.key(self) -> u64 { @area.start + @offset }
 
 type Step =
   | put(Spot, Int)
+  | update(Spot, Int)
   | remove(Spot)
   | set_mark(Spot, Flag)
   | clear_mark(Spot, Flag)
@@ -196,6 +207,11 @@ fn Pair.new() -> Pair { Pair { map: MarkMap.new(), model: Model {} } }
 fn Pair.take_step(edit self, step: Step) {
   match step {
     :put(spot, value) => expect @map.put(spot.key(), value) == @model.put(spot.key(), value)
+    :update(spot, new_value) => {
+      is_found = @map.update(spot.key(), (edit value) => value = new_value)
+      expect is_found == (@model.row(spot.key()) is not none)
+      if edit @model.row(spot.key()) is some(row) { row.value = new_value }
+    }
     :remove(spot) => expect @map.remove(spot.key()) == @model.remove(spot.key())
     :set_mark(spot, flag) => if edit @model.row(spot.key()) is some(row) {
       @map.set_mark(spot.key(), flag)

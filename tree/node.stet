@@ -59,6 +59,21 @@ pub fn Node.get(self, key: u64) -> read V? {
   }
 }
 
+// Returns false if there's no such entry.
+pub fn Node.update<V: Owned, E>(edit self, key: u64, edit_value: fn(edit V) fails E) -> Bool
+    fails E {
+  if not @span.has(key) { return false }
+
+  at = @position_of(@span.slot_of(key)) else return false
+  match edit @contents {
+    :leaf(values) => {
+      edit_value(edit values[at])
+      true
+    }
+    :branch(children) => children[at].update(key, edit_value)
+  }
+}
+
 // Stores a value, and returns the one that it replaces.
 pub fn Node.put(edit self, key: u64, take value: V) -> V? {
   require @span.has(key)
