@@ -1,3 +1,4 @@
+import random
 import ./tests/audit { audited_rows }
 import ./tests/model { Flag, Model }
 
@@ -284,5 +285,61 @@ test "the map agrees with a plain list after every edit" (
   pair.expect_same_searches(KeyRange(first.key(), last.key()))
   for area in Area.all {
     for offset in 0..8 { pair.expect_same_at(area.start + u64(offset)) }
+  }
+}
+
+// A generated list of steps is too short to fill a node, or to mix many marks in one.
+test "the map agrees with a plain list through a long run" {
+  var pair = Pair.new(), rng = random.new(each(0..4))
+  for round in 0..1000 {
+    pair.take_step(random_step(edit rng))
+    pair.expect_same_contents()
+    pair.expect_same_at(random_spot(edit rng).key())
+    if round % 10 == 0 { pair.expect_same_searches(random_range(edit rng)) }
+  }
+}
+
+test "the map agrees with a plain list when its leaves and a branch are full" {
+  var pair = Pair.new(), rng = random.new(1)
+  var keys = List.filled_by(4200, n => u64(n))
+  rng.shuffle(edit keys)
+  for value, key in keys {
+    expect pair.map.put(key, value) == pair.model.put(key, value)
+  }
+
+  for round in 0..100 {
+    pair.take_step(random_step(edit rng))
+    pair.expect_same_contents()
+    if round % 10 == 0 { pair.expect_same_searches(KeyRange.all()) }
+  }
+
+  for removed, key in keys {
+    expect pair.map.remove(key) == pair.model.remove(key)
+    if removed % 200 == 0 or pair.map.size < 100 { pair.expect_same_contents() }
+  }
+}
+
+fn random_spot(edit rng: random.Rng) -> Spot {
+  Spot { area: Area.all[rng.below(Area.all.size)], offset: u8(rng.below(8)) }
+}
+
+fn random_range(edit rng: random.Rng) -> KeyRange {
+  KeyRange(random_spot(edit rng).key(), random_spot(edit rng).key())
+}
+
+fn random_flag(edit rng: random.Rng) -> Flag { Flag.all[rng.below(Flag.all.size)] }
+
+fn random_step(edit rng: random.Rng) -> Step {
+  spot = random_spot(edit rng)
+  flag = random_flag(edit rng)
+  match rng.below(8) {
+    0 => :put(spot, rng.below(1000))
+    1 => :update(spot, rng.below(1000))
+    2 => :remove(spot)
+    3 => :set_mark(spot, flag)
+    4 => :clear_mark(spot, flag)
+    5 => :set_mark_in(spot, random_spot(edit rng), flag)
+    6 => :clear_mark_in(spot, random_spot(edit rng), flag)
+    else => :copy_mark_in(spot, random_spot(edit rng), random_flag(edit rng), flag)
   }
 }
