@@ -1,0 +1,62 @@
+// Times each call on a map of four million blocks. Each line also prints a count that depends on
+// the work, so that the compiler can't leave the work out.
+
+import markmap { KeyRange, MarkMap }
+import random
+
+const block_count = 4_000_000
+
+type Flag = dirty | saving
+type Blocks = MarkMap<Int, Flag>
+
+fn main() {
+  var blocks = Blocks.new(), rng = random.new(1)
+  var keys = List.filled_by(block_count, n => u64(n))
+  time("put, in order", block_count, n => Int(blocks.put(keys[n], n) is none))
+
+  rng.shuffle(edit keys)
+  time("get, at random", block_count, n => Int(blocks.get(keys[n]) == Int(keys[n])))
+  time("set_mark, at random", block_count, n => {
+    blocks.set_mark(keys[n], :dirty)
+    1
+  })
+
+  time_searches(edit blocks, handful: keys[..10])
+  time("remove, at random", block_count, n => Int(blocks.remove(keys[n]) is not none))
+  time("put, at random", block_count, n => Int(blocks.put(keys[n], n) is none))
+}
+
+fn time_searches(edit blocks: Blocks, handful: [u64]) {
+  time("visit every entry", 10, _ => blocks.search().count())
+  time("set, copy and clear everywhere", 100, _ => {
+    blocks.set_mark_in(KeyRange.all(), :dirty)
+    blocks.copy_mark_in(KeyRange.all(), source: :dirty, target: :saving)
+    blocks.clear_mark_in(KeyRange.all(), :dirty)
+    blocks.clear_mark_in(KeyRange.all(), :saving)
+    1
+  })
+
+  for key in handful { blocks.set_mark(key, :dirty) }
+  time("find 10 dirty and not saving", 100_000, _ => count_unsaved(blocks))
+
+  // This is the worst case. Both marks are mixed in every leaf, so no branch can be skipped.
+  for key in 0..block_count by 2 {
+    if handful.has(u64(key)) { continue }
+    blocks.set_mark(u64(key), :dirty)
+    blocks.set_mark(u64(key), :saving)
+  }
+
+  time("the same, while half are saving", 100, _ => count_unsaved(blocks))
+}
+
+fn count_unsaved(blocks: Blocks) -> Int {
+  blocks.search(having: [:dirty], lacking: [:saving]).count()
+}
+
+fn time<E>(label: Str, calls: Int, call: fn(Int) -> Int fails E) fails E {
+  start = Clock.monotonic()
+  var total = 0
+  for n in 0..calls { total += call(n) }
+  nanoseconds = (Clock.monotonic() - start).micros() * 1000 / calls
+  Console.print("{label.pad_end(32)} {nanoseconds.with_commas().pad_start(12)} ns  ({total})")
+}
