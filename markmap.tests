@@ -175,6 +175,8 @@ test "each of eight marks is separate, and is kept as the tree grows and shrinks
   expect Eight.all.filter(other => blocks.has_mark(1, other)) == [mark]
 }
 
+expect checked_mark_count("Nine", 9) fails Refused { .. }
+
 // Generated keys cluster where one node ends and the next begins, and at both ends of the u64s, so
 // that steps often meet the same entries.
 table Area | start: u64 {

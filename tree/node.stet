@@ -1,4 +1,4 @@
-// The radix tree. Nothing here recurses deeper than its eleven levels.
+// The radix tree. Each edit goes down to the leaves, and mends the summaries on its way back up.
 
 import ./change { Change }
 import ./key_range { KeyRange }
@@ -93,6 +93,7 @@ pub fn Node.put(edit self, key: u64, take value: V) -> V? {
         insert_item(edit children, at, Node<V>.empty(@span.child(slot)))
       }
 
+      // allow(may-not-terminate): each call goes down one of at most eleven levels.
       replaced = children[at].put(key, value)
       if replaced is none { @summary.add_entry(slot) }
       replaced
@@ -161,6 +162,8 @@ pub fn Node.change_marks(edit self, keys: KeyRange, mark: MarkIndex, change: Cha
       while pending != 0 {
         slot = slots.pop_lowest(edit pending)
         edit child = children[slots.rank(@summary.occupied, slot)]
+
+        // allow(may-not-terminate): each call goes down one of at most eleven levels.
         child.change_marks(keys, mark, change)
         @summary.record(slot, mark, child.summary.coverage(mark))
       }
