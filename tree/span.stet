@@ -29,7 +29,11 @@ pub fn Span.has(self, key: u64) -> Bool {
 }
 
 // The slot that leads to a key of this span.
-pub fn Span.slot_of(self, key: u64) -> Slot { Int((key >> @shift()) % slot_count) }
+pub fn Span.slot_of(self, key: u64) -> Slot {
+  claim result == key / (1 << (slot_bits * @level)) % slot_count
+
+  Int((key >> @shift()) % slot_count)
+}
 
 // The lowest key that a slot leads to. In a leaf, that's the slot's only key.
 pub fn Span.key_at(self, slot: Slot) -> u64 { @first_key | (u64(slot) << @shift()) }
@@ -74,7 +78,11 @@ fn Span.shift(self) -> Int { @level * slot_bits }
 fn Span.last_key(self) -> u64 { @first_key | low_digits(@level) }
 
 // The bits of a key's digits at this level and below.
-fn low_digits(level: Level) -> u64 { ~(~u64(slot_count - 1) <<% (level * slot_bits)) }
+fn low_digits(level: Level) -> u64 {
+  claim result == (1 << min(slot_bits * (level + 1), 64)) - 1
+
+  ~(~u64(slot_count - 1) <<% (level * slot_bits))
+}
 
 proof fn slots_are_in_key_order(span: Span, low: u64, high: u64) {
   require span.first_key <= low <= high <= span.last_key()

@@ -45,8 +45,18 @@ pub fn Summary.coverage(self, mark: MarkIndex) -> Coverage {
     if has_bit(@occupied, slot) and result != :mixed { @coverage_at(slot, mark) == result }
   }
 
+  // Otherwise a search would have to enter a branch that it could have skipped.
+  claim if result == :mixed {
+    (any slot: Slot { has_bit(@any[mark], slot) })
+      and any slot: Slot { has_bit(@occupied & ~@all[mark], slot) }
+  }
+
   if @any[mark] == 0 { return :unmarked }
-  if @all[mark] == @occupied { :marked } else { :mixed }
+  if @all[mark] == @occupied { return :marked }
+
+  proof slots.has_a_member(@any[mark])
+  proof slots.has_a_member(@occupied & ~@all[mark])
+  :mixed
 }
 
 pub fn Summary.record(edit self, slot: Slot, mark: MarkIndex, coverage: Coverage) {
