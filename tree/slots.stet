@@ -49,10 +49,3 @@ pub fn pop_lowest(edit set: SlotSet) -> Slot {
 // Counts the members below a slot. A node stores nothing for an empty slot, so this is the position
 // of a slot's contents in the node's list.
 pub fn rank(set: SlotSet, slot: Slot) -> Int { (set & (only(slot) - 1)).count_ones() }
-
-pub proof fn has_a_member(set: SlotSet) {
-  require set != 0
-  claim any slot: Slot { has_bit(set, slot) }
-
-  prove has_bit(set, set.trailing_zeros())
-}

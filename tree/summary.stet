@@ -52,11 +52,7 @@ pub fn Summary.coverage(self, mark: MarkIndex) -> Coverage {
   }
 
   if @any[mark] == 0 { return :unmarked }
-  if @all[mark] == @occupied { return :marked }
-
-  proof slots.has_a_member(@any[mark])
-  proof slots.has_a_member(@occupied & ~@all[mark])
-  :mixed
+  if @all[mark] == @occupied { :marked } else { :mixed }
 }
 
 pub fn Summary.record(edit self, slot: Slot, mark: MarkIndex, coverage: Coverage) {
