@@ -15,3 +15,9 @@
 5. Setting, clearing or copying a mark changes just that mark, on just the keys that I named.
 6. A copied mark captures that moment. What I mark later doesn't join the copy.
 7. The tree is only as tall as its largest key needs, even after I remove keys.
+
+## Other rules
+- A search that names one mark in both `having` and `lacking` finds nothing.
+- Copying a mark onto itself changes nothing.
+- `update` never changes marks. If its closure fails, the caller gets that failure, and the value
+  keeps any edits that were already made.

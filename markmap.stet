@@ -1,4 +1,7 @@
 // A map from integer keys to values, whose entries carry a few marks that you name.
+//
+// It's a radix tree whose branches record whether any or all of their entries have each mark, so
+// that searches and edits across a range skip whole branches.
 
 pub module
 
@@ -14,8 +17,7 @@ pub type Entry<V: Owned> = search.Entry<V>
 pub type Search<V: Owned> = search.Search<V>
 
 // A map's marks are the cases of a variant, as in `type Flag = dirty | saving | pinned`. Any
-// variant will do, with nothing to implement, if it has at most eight cases and they hold no
-// values.
+// variant will do, with nothing to implement, if it has up to eight cases that hold no values.
 pub trait Mark reads { internal index(self) -> MarkIndex uses nothing }
 
 every variant of Nothing is Mark {

@@ -12,8 +12,7 @@ fn main() {
   write(edit cache, 9000, "a photo")
   write(edit cache, 70, "a letter")
 
-  // The batch is what's dirty at this moment, so a stream of later writes can't keep it from
-  // ending.
+  // The batch is what's dirty now, so a stream of later writes can't keep it from ending.
   cache.copy_mark_in(KeyRange.all(), source: :dirty, target: :saving)
   write(edit cache, 512, "a late note")
   for entry in cache.search(having: [:dirty], lacking: [:saving]) {

@@ -8,8 +8,7 @@ import ./summary { Coverage, MarkIndex, Summary }
 // What happens to one mark on each entry of a range.
 pub type Change = set | clear | copy_from(MarkIndex)
 
-// The slots where the change may alter an entry. In a leaf, they're exactly the entries that it
-// does.
+// The slots where the change may alter an entry. In a leaf, it alters every one of them.
 pub fn Change.affected(self, summary: Summary, mark: MarkIndex) -> SlotSet {
   claim every slot: Slot {
     has_bit(result, slot) == (has_bit(summary.occupied, slot) and not @is_done(summary, slot, mark))

@@ -130,8 +130,7 @@ pub fn Node.has_mark(self, key: u64, mark: MarkIndex) -> Bool {
   slot = @span.slot_of(key)
   if not @span.has(key) or @summary.coverage_at(slot, mark) == :unmarked { return false }
 
-  // Even if all of a branch's entries are marked, only the leaf knows whether the key is one of
-  // them.
+  // Even if all of a branch's entries are marked, only the leaf knows if the key is one of them.
   :branch(children) = @contents else return true
   children[slots.rank(@summary.occupied, slot)].has_mark(key, mark)
 }

@@ -14,8 +14,7 @@ pub type MarkIndex = Int where 0 <= it < max_marks
 pub type Coverage = unmarked | mixed | marked
 
 // For each mark, `any` is the slots where some entry has it, and `all` those where every entry
-// does. A leaf's slot is a single entry, so there the two are the same, and are the marks
-// themselves.
+// does. A leaf's slot is a single entry, so there both hold the marks themselves.
 pub type Summary {
   pub readonly occupied: SlotSet = 0,
   pub readonly any: [SlotSet; max_marks] = [0; max_marks],
