@@ -192,51 +192,52 @@ data Spot { area: Area, offset: u8 where it < 8 }
 
 fn Spot.key(self) -> u64 { @area.start + @offset }
 
-type Step =
-  | put(Spot, Int)
-  | update(Spot, Int)
-  | remove(Spot)
-  | set_mark(Spot, Flag)
-  | clear_mark(Spot, Flag)
-  | set_mark_in(Spot, Spot, Flag)
-  | clear_mark_in(Spot, Spot, Flag)
-  | copy_mark_in(Spot, Spot, source: Flag, target: Flag)
+// A K is a key, or something that stands for one.
+type Step<K> =
+  | put(K, Int)
+  | update(K, Int)
+  | remove(K)
+  | set_mark(K, Flag)
+  | clear_mark(K, Flag)
+  | set_mark_in(K, K, Flag)
+  | clear_mark_in(K, K, Flag)
+  | copy_mark_in(K, K, source: Flag, target: Flag)
 
 // A map and its model, which take the same steps.
 type Pair { map: MarkMap<Int, Flag>, model: Model }
 
 fn Pair.new() -> Pair { Pair { map: MarkMap.new(), model: Model {} } }
 
-fn Pair.take_step(edit self, step: Step) {
+fn Pair.take_step<K>(edit self, step: Step<K>, key_of: fn(K) -> u64) {
   match step {
-    :put(spot, value) => expect @map.put(spot.key(), value) == @model.put(spot.key(), value)
+    :put(spot, value) => expect @map.put(key_of(spot), value) == @model.put(key_of(spot), value)
     :update(spot, new_value) => {
-      is_found = @map.update(spot.key(), (edit value) => value = new_value)
-      expect is_found == (@model.row(spot.key()) is not none)
-      if edit @model.row(spot.key()) is some(row) { row.value = new_value }
+      is_found = @map.update(key_of(spot), (edit value) => value = new_value)
+      expect is_found == (@model.row(key_of(spot)) is not none)
+      if edit @model.row(key_of(spot)) is some(row) { row.value = new_value }
     }
-    :remove(spot) => expect @map.remove(spot.key()) == @model.remove(spot.key())
-    :set_mark(spot, flag) => if edit @model.row(spot.key()) is some(row) {
-      @map.set_mark(spot.key(), flag)
+    :remove(spot) => expect @map.remove(key_of(spot)) == @model.remove(key_of(spot))
+    :set_mark(spot, flag) => if edit @model.row(key_of(spot)) is some(row) {
+      @map.set_mark(key_of(spot), flag)
       row.write_flag(flag, true)
     } else {
-      expect @map.set_mark(spot.key(), flag) fails NoEntry { .. }
+      expect @map.set_mark(key_of(spot), flag) fails NoEntry { .. }
     }
     :clear_mark(spot, flag) => {
-      @map.clear_mark(spot.key(), flag)
-      if edit @model.row(spot.key()) is some(row) { row.write_flag(flag, false) }
+      @map.clear_mark(key_of(spot), flag)
+      if edit @model.row(key_of(spot)) is some(row) { row.write_flag(flag, false) }
     }
     :set_mark_in(first, last, flag) => {
-      @map.set_mark_in(KeyRange(first.key(), last.key()), flag)
-      @model.write_flags(first.key(), last.key(), flag, _ => true)
+      @map.set_mark_in(KeyRange(key_of(first), key_of(last)), flag)
+      @model.write_flags(key_of(first), key_of(last), flag, _ => true)
     }
     :clear_mark_in(first, last, flag) => {
-      @map.clear_mark_in(KeyRange(first.key(), last.key()), flag)
-      @model.write_flags(first.key(), last.key(), flag, _ => false)
+      @map.clear_mark_in(KeyRange(key_of(first), key_of(last)), flag)
+      @model.write_flags(key_of(first), key_of(last), flag, _ => false)
     }
     :copy_mark_in(first, last, source, target) => {
-      @map.copy_mark_in(KeyRange(first.key(), last.key()), source, target)
-      @model.write_flags(first.key(), last.key(), target, row => row.flags.has(source))
+      @map.copy_mark_in(KeyRange(key_of(first), key_of(last)), source, target)
+      @model.write_flags(key_of(first), key_of(last), target, row => row.flags.has(source))
     }
   }
 }
@@ -273,13 +274,13 @@ fn subsets(flags: [Flag]) -> List<List<Flag>> {
 }
 
 test "the map agrees with a plain list after every edit" (
-  steps: List<Step>,
+  steps: List<Step<Spot>>,
   first: Spot,
   last: Spot,
 ) {
   var pair = Pair.new()
   for step in steps {
-    pair.take_step(step)
+    pair.take_step(step, spot => spot.key())
     pair.expect_same_contents()
   }
 
@@ -294,7 +295,7 @@ test "the map agrees with a plain list after every edit" (
 test "the map agrees with a plain list through a long run" {
   var pair = Pair.new(), rng = random.new(each(0..4))
   for round in 0..1000 {
-    pair.take_step(random_step(edit rng))
+    pair.take_random_step(edit rng, random_spot(edit rng).key(), random_spot(edit rng).key())
     pair.expect_same_contents()
     pair.expect_same_at(random_spot(edit rng).key())
     if round % 10 == 0 { pair.expect_same_searches(random_range(edit rng)) }
@@ -310,7 +311,7 @@ test "the map agrees with a plain list when its leaves and a branch are full" {
   }
 
   for round in 0..100 {
-    pair.take_step(random_step(edit rng))
+    pair.take_random_step(edit rng, random_spot(edit rng).key(), random_spot(edit rng).key())
     pair.expect_same_contents()
     if round % 10 == 0 { pair.expect_same_searches(KeyRange.all()) }
   }
@@ -319,6 +320,54 @@ test "the map agrees with a plain list when its leaves and a branch are full" {
     expect pair.map.remove(key) == pair.model.remove(key)
     if removed % 200 == 0 or pair.map.size < 100 { pair.expect_same_contents() }
   }
+}
+
+// Runs of keys overlap at many densities, so that parts of the tree fill up and thin out again.
+test "the map agrees with a plain list as runs of keys come and go" {
+  var pair = Pair.new(), rng = random.new(each(0..6))
+  for _ in 0..30 {
+    keys = random_run(edit rng, near: pair.random_key(edit rng))
+    is_removal = rng.below(3) == 0
+    for value, key in keys {
+      pair.take_step<u64>(if is_removal { :remove(key) } else { :put(key, value) }, same => same)
+    }
+
+    for _ in 0..12 {
+      pair.take_random_step(edit rng, pair.random_key(edit rng), pair.random_key(edit rng))
+    }
+
+    pair.expect_same_contents()
+    pair.expect_same_at(pair.random_key(edit rng))
+    first = pair.random_key(edit rng)
+    pair.expect_same_searches(KeyRange(first, first.saturating_add(u64(1) << rng.below(40))))
+  }
+
+  pair.expect_same_searches(KeyRange.all())
+  while pair.model.rows.last() is some(largest) {
+    pair.take_step(:remove(u64(largest.key)), same => same)
+    expect pair.map.height() == pair.model.height()
+    if pair.map.size % 64 == 0 { pair.expect_same_contents() }
+  }
+}
+
+// Up to 200 evenly spaced keys, in order, in reverse or shuffled.
+fn random_run(edit rng: random.Rng, near: u64) -> List<u64> {
+  stride = if rng.below(2) == 0 { 1 } else { u64(1) << rng.below(58) }
+  first = near -% stride * u64(rng.below(40))
+  var keys = List.filled_by(1 + rng.below(200), n => first +% stride *% u64(n))
+  match rng.below(4) {
+    0 => keys.reverse()
+    1 => rng.shuffle(edit keys)
+    else => {}
+  }
+
+  keys
+}
+
+// This is usually a key that's in the map, and otherwise next to one, or somewhere new.
+fn Pair.random_key(self, edit rng: random.Rng) -> u64 {
+  if @model.rows.is_empty() or rng.below(8) == 0 { return u64(rng.below(1 << rng.below(62))) }
+  @model.rows[rng.below(@model.rows.size)].key +% u64(rng.below(4) == 0)
 }
 
 fn random_spot(edit rng: random.Rng) -> Spot {
@@ -331,17 +380,18 @@ fn random_range(edit rng: random.Rng) -> KeyRange {
 
 fn random_flag(edit rng: random.Rng) -> Flag { Flag.all[rng.below(Flag.all.size)] }
 
-fn random_step(edit rng: random.Rng) -> Step {
-  spot = random_spot(edit rng)
+fn Pair.take_random_step(edit self, edit rng: random.Rng, key: u64, last: u64) {
   flag = random_flag(edit rng)
-  match rng.below(8) {
-    0 => :put(spot, rng.below(1000))
-    1 => :update(spot, rng.below(1000))
-    2 => :remove(spot)
-    3 => :set_mark(spot, flag)
-    4 => :clear_mark(spot, flag)
-    5 => :set_mark_in(spot, random_spot(edit rng), flag)
-    6 => :clear_mark_in(spot, random_spot(edit rng), flag)
-    else => :copy_mark_in(spot, random_spot(edit rng), random_flag(edit rng), flag)
+  step: Step<u64> = match rng.below(8) {
+    0 => :put(key, rng.below(1000))
+    1 => :update(key, rng.below(1000))
+    2 => :remove(key)
+    3 => :set_mark(key, flag)
+    4 => :clear_mark(key, flag)
+    5 => :set_mark_in(key, last, flag)
+    6 => :clear_mark_in(key, last, flag)
+    else => :copy_mark_in(key, last, random_flag(edit rng), flag)
   }
+
+  @take_step(step, same => same)
 }

@@ -3,6 +3,7 @@
 
 import markmap { KeyRange, MarkMap }
 import random
+import ./stopwatch { time }
 
 const block_count = 4_000_000
 
@@ -51,12 +52,4 @@ fn time_searches(edit blocks: Blocks, handful: [u64]) {
 
 fn count_unsaved(blocks: Blocks) -> Int {
   blocks.search(having: [:dirty], lacking: [:saving]).count()
-}
-
-fn time<E>(label: Str, calls: Int, call: fn(Int) -> Int fails E) fails E {
-  start = Clock.monotonic()
-  var total = 0
-  for n in 0..calls { total += call(n) }
-  nanoseconds = (Clock.monotonic() - start).micros() * 1000 / calls
-  Console.print("{label.pad_end(32)} {nanoseconds.with_commas().pad_start(12)} ns  ({total})")
 }
