@@ -4,6 +4,7 @@ pub const slot_bits = 6
 pub const slot_count = 1 << slot_bits
 
 pub type Slot = Int where 0 <= it < slot_count
+pub type SlotCount = Int where 0 <= it <= slot_count
 
 // Bit n stands for slot n.
 pub type SlotSet = u64
@@ -49,3 +50,31 @@ pub fn pop_lowest(edit set: SlotSet) -> Slot {
 // Counts the members below a slot. A node stores nothing for an empty slot, so this is the position
 // of a slot's contents in the node's list.
 pub fn rank(set: SlotSet, slot: Slot) -> Int { (set & (only(slot) - 1)).count_ones() }
+
+// The first few slots, which may be all of them.
+pub fn below(count: SlotCount) -> SlotSet {
+  claim every slot: Slot { has_bit(result, slot) == (slot < count) }
+
+  (u64(count < slot_count) << (count % slot_count)) -% 1
+}
+
+// Moves the members from a slot onward up by one, which leaves that slot out.
+pub fn open_gap(set: SlotSet, gap: Slot) -> SlotSet {
+  claim every slot: Slot {
+    has_bit(result, slot)
+      == (slot != gap and has_bit(set, if slot < gap { slot } else { slot - 1 }))
+  }
+
+  kept = only(gap) - 1
+  (set & kept) | ((set & ~kept) <<% 1)
+}
+
+// Drops a slot, and moves the members above it down by one.
+pub fn close_gap(set: SlotSet, gap: Slot) -> SlotSet {
+  claim every slot: Slot {
+    has_bit(result, slot) == has_bit(set, if slot < gap { slot } else { slot + 1 })
+  }
+
+  kept = only(gap) - 1
+  (set & kept) | ((set >> 1) & ~kept)
+}

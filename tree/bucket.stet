@@ -1,0 +1,67 @@
+// A leaf that holds up to 64 entries in key order, however far apart their keys are. A set of its
+// entries has one bit for each position.
+
+import arrays
+import ./condition { Condition, MarkIndex, entries_meeting, max_marks }
+import ./key_range { KeyRange }
+import ./keys { Keys }
+import ./slots { Slot, SlotSet }
+
+// Values get a little more room at a time, since doubling would leave a quarter of it unused.
+const growth = 8
+
+pub type Bucket<V: Owned> {
+  pub values: List<V>,
+  pub marks: [SlotSet; max_marks],
+  pub readonly keys: Keys,
+}
+
+pub fn Bucket.new() -> Bucket<V> {
+  Bucket { values: [], marks: [0; max_marks], keys: Keys.new() }
+}
+
+pub fn Bucket.entries(self) -> SlotSet { slots.below(@keys.size) }
+
+pub inline fn Bucket.meeting(self, condition: Condition) -> SlotSet {
+  entries_meeting(condition, @entries(), @marks)
+}
+
+pub inline fn Bucket.entries_in(self, range: KeyRange) -> SlotSet {
+  var found = @entries()
+  if range.first > @keys.first() { found &= ~slots.below(@keys.count_below(range.first)) }
+  if range.last < @keys.last() { found &= slots.below(@keys.count_below(range.last + 1)) }
+  found
+}
+
+// The new entry has no marks.
+pub inline fn Bucket.insert(edit self, position: Slot, key: u64, take value: V) {
+  size = @keys.size
+  if size % growth == 0 { @values.reserve_exact(growth) }
+  @keys.insert(position, key)
+  if position == size { return @values.push(value) }
+
+  @values.insert(position, value)
+  for edit marked in @marks { marked = slots.open_gap(marked, position) }
+}
+
+pub fn Bucket.remove(edit self, position: Slot) -> V {
+  @keys.remove(position)
+  for edit marked in @marks { marked = slots.close_gap(marked, position) }
+  value = @values.remove(position)
+  if @values.size % (2 * growth) == 0 { @values.shrink_to_fit() }
+  value
+}
+
+// Moves the entries from a position onward into a new bucket.
+pub fn Bucket.split_off(edit self, position: Slot) -> Bucket<V> {
+  rest = Bucket {
+    values: @values.split_off(position),
+    marks: arrays.map(@marks, marked => marked >> position),
+    keys: @keys.slice(position, @keys.size),
+  }
+
+  @values.shrink_to_fit()
+  for edit marked in @marks { marked &= slots.below(position) }
+  @keys = @keys.slice(0, position)
+  rest
+}

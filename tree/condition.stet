@@ -1,0 +1,37 @@
+// What a search or an edit can ask about one entry.
+
+must not panic
+
+import ./slots { SlotSet }
+
+pub const max_marks = 8
+
+pub type MarkIndex = Int where 0 <= it < max_marks
+
+// Conditions come in opposite pairs: true and false, and then having and lacking each mark.
+pub const condition_count = 2 + 2 * max_marks
+
+pub type Condition = Int where 0 <= it < condition_count
+
+pub const any_entry: Condition = 0
+pub const no_entry: Condition = 1
+
+pub fn having(mark: MarkIndex) -> Condition { 2 + 2 * mark }
+
+pub fn lacking(mark: MarkIndex) -> Condition { 3 + 2 * mark }
+
+pub fn opposite(condition: Condition) -> Condition { condition ^ 1 }
+
+// The entries of a leaf that meet a condition, given the set of entries that has each mark.
+pub inline fn entries_meeting(condition: Condition, entries: SlotSet, marks: [SlotSet]) -> SlotSet {
+  require condition / 2 <= marks.size
+
+  marked = if condition <= no_entry { entries } else { marks[condition / 2 - 1] }
+  entries & (marked ^ (0 -% u64(condition & 1)))
+}
+
+expect entries_meeting(any_entry, 0b111, [0b001]) == 0b111
+expect entries_meeting(no_entry, 0b111, [0b001]) == 0
+expect entries_meeting(having(1), 0b111, [0b001, 0b100]) == 0b100
+expect entries_meeting(opposite(having(1)), 0b111, [0b001, 0b100]) == 0b011
+expect opposite(lacking(7)) == having(7)
