@@ -6,11 +6,12 @@
 pub module
 
 import type_parts { Nothing }
-import ./tree/filter { Filter, MarkSet }
+import ./tree/change { Change }
+import ./tree/condition { MarkIndex, any_entry, max_marks, no_entry }
+import ./tree/filter { Filter }
 import ./tree/key_range
-import ./tree/node { Node }
 import ./tree/search
-import ./tree/summary { MarkIndex, max_marks }
+import ./tree/tree { Tree }
 
 pub type KeyRange = key_range.KeyRange
 pub type Entry<V: Owned> = search.Entry<V>
@@ -18,13 +19,17 @@ pub type Search<V: Owned> = search.Search<V>
 
 // A map's marks are the cases of a variant, as in `type Flag = dirty | saving | pinned`. Any
 // variant will do, with nothing to implement, if it has up to eight cases that hold no values.
-pub trait Mark reads { internal index(self) -> MarkIndex uses nothing }
+pub trait Mark reads {
+  internal index(self) -> MarkIndex uses nothing
+  internal count() -> Int uses nothing
+}
 
 every variant of Nothing is Mark {
   const mark_count: Int = checked_mark_count(Self.facts.name, Self.facts.size)
 
+  fn count() -> Int { mark_count }
+
   fn index(self) -> MarkIndex {
-    _ = mark_count  // The compiler only works out a constant that's used.
     match self {
       for case(_) => case.index
     }
@@ -46,27 +51,24 @@ NoEntry is Shown {
   fn text(self) -> LogLine { "there's no entry to mark at key {@key}" }
 }
 
-pub type MarkMap<V: Owned, M: Mark> { root: Node<V>, pub readonly size: Size }
+pub type MarkMap<V: Owned, M: Mark> { tree: Tree<V>, pub readonly size: Size }
 
-pub fn MarkMap.new() -> MarkMap<V, M> { MarkMap { root: Node<V>.empty_root(), size: 0 } }
+pub fn MarkMap.new() -> MarkMap<V, M> { MarkMap { tree: Tree.new(M.count()), size: 0 } }
 
 pub fn MarkMap.is_empty(self) -> Bool { @size == 0 }
 
 // The number of levels in the tree, which is one for each six bits of the largest key. So it's 1
 // for keys under 64, and never more than 11. An empty map's is 0.
-pub fn MarkMap.height(self) -> Int {
-  if @is_empty() { 0 } else { @root.span.level + 1 }
-}
+pub fn MarkMap.height(self) -> Int { @tree.height() }
 
-pub fn MarkMap.get(self, key: u64) -> read V? { @root.get(key) }
+pub fn MarkMap.get(self, key: u64) -> read V? { @tree.get(key) }
 
 pub fn MarkMap.has(self, key: u64) -> Bool { @get(key) is not none }
 
 // Stores a value, and returns the one that it replaces. A new entry has no marks, and one that was
 // already there keeps its own.
 pub fn MarkMap.put(edit self, key: u64, take value: V) -> ignorable V? {
-  @root.grow_to(key)
-  replaced = @root.put(key, value)
+  replaced = @tree.put(key, value)
   if replaced is none { @size += 1 }
   replaced
 }
@@ -77,42 +79,44 @@ pub fn MarkMap.update<V: Owned, M: Mark, E>(
   key: u64,
   edit_value: fn(edit V) fails E,
 ) -> Bool fails E {
-  @root.update(key, edit_value)
+  @tree.update(key, edit_value)
 }
 
 // Removes an entry and its marks, and returns its value.
 pub fn MarkMap.remove(edit self, key: u64) -> ignorable V? {
-  value = try @root.remove(key)
-  @root.shrink()
+  value = try @tree.remove(key)
   @size -= 1
   value
 }
 
 // This is false for a key that isn't in the map.
-pub fn MarkMap.has_mark(self, key: u64, mark: M) -> Bool { @root.has_mark(key, mark.index()) }
+pub fn MarkMap.has_mark(self, key: u64, mark: M) -> Bool { @tree.has_mark(key, mark.index()) }
 
 pub fn MarkMap.set_mark(edit self, key: u64, mark: M) fails NoEntry {
-  if not @root.write_mark(key, mark.index(), is_set: true) { fail NoEntry { key } }
+  if not @tree.write_mark(key, mark.index(), is_set: true) { fail NoEntry { key } }
 }
 
 // This does nothing to a key that isn't in the map, which has no marks anyway.
 pub fn MarkMap.clear_mark(edit self, key: u64, mark: M) {
-  _ = @root.write_mark(key, mark.index(), is_set: false)
+  _ = @tree.write_mark(key, mark.index(), is_set: false)
 }
 
 // Marks the entries that are in a range now. One that's put there later starts unmarked.
 pub fn MarkMap.set_mark_in(edit self, keys: KeyRange, mark: M) {
-  @root.change_marks(keys, mark.index(), :set)
+  @tree.change_marks(keys, Change { mark: mark.index(), source: any_entry })
 }
 
 pub fn MarkMap.clear_mark_in(edit self, keys: KeyRange, mark: M) {
-  @root.change_marks(keys, mark.index(), :clear)
+  @tree.change_marks(keys, Change { mark: mark.index(), source: no_entry })
 }
 
 // Within a range, gives `target` to the entries that have `source` now, and takes it from the rest.
 // Later changes to `source` don't reach the copy.
 pub fn MarkMap.copy_mark_in(edit self, keys: KeyRange, source: M, target: M) {
-  @root.change_marks(keys, target.index(), :copy_from(source.index()))
+  @tree.change_marks(keys, Change {
+    mark: target.index(),
+    source: condition.having(source.index()),
+  })
 }
 
 // The entries in a range that have every mark in `having` and none in `lacking`, in key order. With
@@ -125,7 +129,7 @@ pub fn MarkMap.search(
 ) -> Search<V> {
   from self
 
-  search.start(@root, Filter { having: mark_set(having), lacking: mark_set(lacking) }, keys)
+  search.start(@tree, filter_for(having, lacking), keys)
 }
 
 // The first key that `search` would find. It borrows nothing, so a loop can edit the map as it
@@ -139,8 +143,9 @@ pub fn MarkMap.first_key(
   @search(having, lacking, keys).first()?.key
 }
 
-fn mark_set<M: Mark>(marks: [M]) -> MarkSet {
-  var set: MarkSet = 0
-  for mark in marks { set |= 1 << mark.index() }
-  set
+inline fn filter_for<M: Mark>(having: [M], lacking: [M]) -> Filter {
+  var wanted = Filter.new()
+  for mark in having { wanted.add(condition.having(mark.index())) }
+  for mark in lacking { wanted.add(condition.lacking(mark.index())) }
+  wanted
 }

@@ -37,7 +37,7 @@ test "the height follows the largest key, up and down" {
     blocks.remove(key)
   }
 
-  expect blocks.height() == 0 and blocks.root.span.level == 0
+  expect blocks.height() == 0 and blocks.tree.is_empty()
 }
 
 test "a value that's none is still an entry" {
@@ -243,7 +243,7 @@ fn Pair.take_step<K>(edit self, step: Step<K>, key_of: fn(K) -> u64) {
 }
 
 fn Pair.expect_same_contents(self) {
-  expect audited_rows(@map.root) == @model.rows
+  expect audited_rows(@map.tree) == @model.rows
   expect @map.size == @model.rows.size and @map.height() == @model.height()
 }
 

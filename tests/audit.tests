@@ -1,53 +1,82 @@
 // Reads a tree's fields directly, so that a fault shows even if no search has tripped on it yet.
 
-import ../tree/node { Node }
+import ../tree/link { Link }
+import ../tree/tree { Tree }
 import ./model { Flag, Row }
 
 // Checks every node, and returns all of the entries in the order that they're stored.
-pub fn audited_rows(root: Node<Int>) -> List<Row> { rows_under(root, 0) }
+pub fn audited_rows(tree: Tree<Int>) -> List<Row> {
+  var seen = Seen {}
+  rows = if tree.is_empty() { [] } else { rows_under(tree, tree.root, -1, 0, edit seen) }
 
-// The prefix is the digits that lead to the node.
-fn rows_under(node: Node<Int>, prefix: u64) -> List<Row> {
-  slots = members(node.summary.occupied)
-  var rows = List<Row>()
-  for at, slot in slots {
+  // Every node is in the tree once or has been released, and every stored entry was reached.
+  expect (seen.branches + tree.branches.released).sorted() == indexes(tree.branches.items.size)
+  expect (seen.buckets + tree.buckets.released).sorted() == indexes(tree.buckets.items.size)
+  expect tree.buckets.items.sum(bucket => bucket.values.size) == rows.size
+  rows
+}
+
+data Seen { branches: List<Int> = [], buckets: List<Int> = [], last_link: Link = Link.empty() }
+
+// The prefix is the digits that lead to the branch.
+fn rows_under(tree: Tree<Int>, index: Int, parent: Int, prefix: u64, edit seen: Seen) -> List<Row> {
+  branch = tree.branches.items[index]
+  shift = 6 * branch.span.level
+  expect branch.parent == parent and branch.span.level >= 1
+  expect branch.span.key_at(0) == (prefix * 64) << shift
+  seen.branches.push(index)
+
+  var rows = List<Row>(), meeting = [u64(0); 18]
+  for slot, link in tree.links[index * 64..][..64] {
+    if link == Link.empty() { continue }
+
     digits = prefix * 64 + u64(slot)
-    below: List<Row> = match node.contents {
-      :leaf(values) => {
-        expect node.span.level == 0 and values.size == slots.size
-        [Row { key: digits, value: values[at], flags: Set.of(flags_at(node.summary.any, slot)) }]
-      }
-      :branch(children) => {
-        expect children[at].span.level == node.span.level - 1 and children.size == slots.size
-        rows_under(children[at], digits)
-      }
+    below = if link.is_branch() {
+      expect tree.branches.items[link.index()].span.level == branch.span.level - 1
+      rows_under(tree, link.index(), index * 64 + slot, digits, edit seen)
+    } else {
+      if link != seen.last_link { seen.buckets.push(link.index()) }
+      bucket_rows(tree, link.index(), key => key >> shift == digits)
     }
 
-    on_any = Flag.all.filter(flag => below.any(row => row.flags.has(flag)))
-    on_all = Flag.all.filter(flag => below.all(row => row.flags.has(flag)))
     expect not below.is_empty()
-    expect flags_at(node.summary.any, slot) == on_any
-    expect flags_at(node.summary.all, slot) == on_all
+    seen.last_link = link
+    meeting[0] |= 1 << slot
+    for mark, flag in Flag.all {
+      if below.any(row => row.flags.has(flag)) { meeting[2 + 2 * mark] |= 1 << slot }
+      if not below.all(row => row.flags.has(flag)) { meeting[3 + 2 * mark] |= 1 << slot }
+    }
+
     rows.append(below)
+  }
+
+  expect branch.summary.meeting == meeting
+  rows
+}
+
+fn bucket_rows(tree: Tree<Int>, index: Int, is_wanted: fn(u64) -> Bool) -> List<Row> {
+  bucket = tree.buckets.items[index]
+  expect bucket.keys.size == bucket.values.size
+  expect bucket.marks.all(marked => marked.bit_width() <= bucket.values.size)
+
+  var rows = List<Row>()
+  for position, value in bucket.values {
+    key = bucket.keys.at(position)
+    if is_wanted(key) {
+      rows.push(Row { key, value, flags: flags_at(bucket.marks, position) })
+    }
   }
 
   rows
 }
 
-fn flags_at(sets: [u64], slot: Int) -> List<Flag> {
-  var flags = List<Flag>()
-  for index, flag in Flag.all {
-    if (sets[index] >> slot) & 1 == 1 { flags.push(flag) }
+fn flags_at(marks: [u64], position: Int) -> Set<Flag> {
+  var flags = Set<Flag>()
+  for mark, flag in Flag.all {
+    if (marks[mark] >> position) & 1 == 1 { flags.add(flag) }
   }
 
   flags
 }
 
-fn members(set: u64) -> List<Int> {
-  var slots = List<Int>()
-  for slot in 0..64 {
-    if (set >> slot) & 1 == 1 { slots.push(slot) }
-  }
-
-  slots
-}
+fn indexes(count: Int) -> List<Int> { List.filled_by(count, index => index) }

@@ -1,35 +1,26 @@
-// Decides from a node's summary which of its slots an edit across a range can skip.
+// Decides from a branch's summary which of its slots an edit across a range can skip.
 
 must not panic
 
+import ./condition { Condition, MarkIndex, having, lacking, opposite }
 import ./slots { Slot, SlotSet }
-import ./summary { Coverage, MarkIndex, Summary }
+import ./summary { Summary }
 
-// What happens to one mark on each entry of a range.
-pub type Change = set | clear | copy_from(MarkIndex)
+// Gives a mark to the entries that meet a condition, and takes it from the rest. With the right
+// condition, that sets, clears or copies a mark.
+pub data Change { mark: MarkIndex, source: Condition }
 
-// The slots where the change may alter an entry. In a leaf, it alters every one of them.
-pub fn Change.affected(self, summary: Summary, mark: MarkIndex) -> SlotSet {
-  claim every slot: Slot {
-    has_bit(result, slot) == (has_bit(summary.occupied, slot) and not @is_done(summary, slot, mark))
-  }
+// The slots where the change may alter an entry.
+pub fn Change.affected(self, summary: Summary) -> SlotSet {
+  claim every slot: Slot { has_bit(result, slot) == @may_alter(summary, slot) }
 
-  match self {
-    :set => summary.occupied & ~summary.all[mark]
-    :clear => summary.any[mark]
-    :copy_from(source) => {
-      (summary.any[source] | summary.any[mark]) & ~(summary.all[source] & summary.all[mark])
-    }
-  }
+  (summary.meeting[@source] & summary.meeting[lacking(@mark)])
+    | (summary.meeting[opposite(@source)] & summary.meeting[having(@mark)])
 }
 
-// Whether the summary shows that every entry under a slot is already as the change would leave it.
-spec fn Change.is_done(self, summary: Summary, slot: Slot, mark: MarkIndex) -> Bool {
-  wanted: Coverage = match self {
-    :set => :marked
-    :clear => :unmarked
-    :copy_from(source) => summary.coverage_at(slot, source)
-  }
-
-  wanted != :mixed and summary.coverage_at(slot, mark) == wanted
+// Whether the summary allows that an entry under a slot could gain the mark, or lose it.
+spec fn Change.may_alter(self, summary: Summary, slot: Slot) -> Bool {
+  may_gain = summary.has(slot, @source) and summary.has(slot, lacking(@mark))
+  may_lose = summary.has(slot, opposite(@source)) and summary.has(slot, having(@mark))
+  may_gain or may_lose
 }

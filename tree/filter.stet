@@ -1,43 +1,39 @@
-// Decides from a node's summary which of its slots a search can skip.
+// Decides which slots of a branch a search can skip, and which entries of a leaf it wants.
 
-must not panic
-
+import ./condition { Condition, condition_count, entries_meeting }
 import ./slots { Slot, SlotSet }
-import ./summary { Summary, max_marks }
+import ./summary { Summary }
 
-// Bit n stands for the mark whose index is n.
-pub type MarkSet = u8
+// An entry matches if it meets every condition here. Bit n stands for condition n.
+pub type Filter { conditions: u64 where it < 1 << condition_count }
 
-// An entry matches if it has every mark in `having`, and none of those in `lacking`.
-pub data Filter { having: MarkSet, lacking: MarkSet }
+pub fn Filter.new() -> Filter { Filter { conditions: 0 } }
 
-// The slots that may lead to a match. In a leaf, they're exactly the matches. In a branch, one may
-// still come to nothing, if different entries under it meet different parts of the filter.
-pub fn Filter.candidates(self, summary: Summary) -> SlotSet {
-  claim every slot: Slot {
-    has_bit(result, slot) == @may_match(summary, slot, max_marks)
-  }
+pub fn Filter.add(edit self, condition: Condition) { @conditions |= 1 << condition }
 
-  var remaining = summary.occupied
-  for mark in 0..max_marks {
-    invariant every slot: Slot { has_bit(remaining, slot) == @may_match(summary, slot, mark) }
+// The slots that may lead to a match. One may still come to nothing, if different entries under it
+// meet different conditions.
+pub inline fn Filter.candidates(self, summary: Summary) -> SlotSet {
+  tested claim every slot: Slot { has_bit(result, slot) == @may_match(summary, slot) }
 
-    if (@having >> mark) & 1 == 1 { remaining &= summary.any[mark] }
-    if (@lacking >> mark) & 1 == 1 { remaining &= ~summary.all[mark] }
+  var remaining = summary.occupied(), untried = @conditions
+  while untried != 0 { remaining &= summary.meeting[slots.pop_lowest(edit untried)] }
+  remaining
+}
+
+// Those of a leaf's entries that match, given the set of entries that has each mark.
+pub inline fn Filter.matches(self, entries: SlotSet, marks: [SlotSet]) -> SlotSet {
+  var remaining = entries, untried = @conditions
+  while untried != 0 {
+    remaining = entries_meeting(slots.pop_lowest(edit untried), remaining, marks)
   }
 
   remaining
 }
 
-// Whether a slot has entries, and none of the first few marks rules them all out.
-spec fn Filter.may_match(self, summary: Summary, slot: Slot, mark_count: Int) -> Bool {
-  require mark_count <= max_marks
-
-  has_bit(summary.occupied, slot) and every mark in 0..mark_count {
-    match summary.coverage_at(slot, mark) {
-      :unmarked => not has_bit(@having, mark)
-      :mixed => true
-      :marked => not has_bit(@lacking, mark)
-    }
+// Whether a slot has entries, and no condition rules them all out.
+spec fn Filter.may_match(self, summary: Summary, slot: Slot) -> Bool {
+  has_bit(summary.occupied(), slot) and every condition: Condition {
+    if has_bit(@conditions, condition) { summary.has(slot, condition) }
   }
 }

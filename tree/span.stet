@@ -38,6 +38,10 @@ pub fn Span.slot_of(self, key: u64) -> Slot {
 // The lowest key that a slot leads to. In a leaf, that's the slot's only key.
 pub fn Span.key_at(self, slot: Slot) -> u64 { @first_key | (u64(slot) << @shift()) }
 
+pub fn Span.keys_under(self, slot: Slot) -> KeyRange {
+  KeyRange(@key_at(slot), @key_at(slot) | ((u64(1) << @shift()) - 1))
+}
+
 // The slots that lead to any key in a range.
 pub fn Span.slots_in(self, keys: KeyRange) -> SlotSet {
   // No key in the range is missed, and a leaf lets in no others.

@@ -1,0 +1,146 @@
+// Adds and drops nodes as entries come and go.
+
+part of tree
+
+// A bucket only grows past this if it has one slot to itself, which is quicker to summarize.
+const max_shared_entries = 32
+
+inline fn has_room<V: Owned>(bucket: Bucket<V>, span: Span, key: u64) -> Bool {
+  bucket.keys.size < max_shared_entries
+    or (bucket.keys.has_room_for(key) and not is_shared(bucket, span))
+}
+
+inline fn is_shared<V: Owned>(bucket: Bucket<V>, span: Span) -> Bool {
+  span.slot_of(bucket.keys.first()) != span.slot_of(bucket.keys.last())
+}
+
+// Makes the root tall enough to hold a key.
+fn Tree.grow_to(edit self, key: u64) {
+  if @is_empty() {
+    @root = @add_branch(Span.up_to(max(key, slot_count)), parent: nowhere)
+  }
+
+  while not @branches.items[@root].span.has(key) {
+    child = @root
+    @root = @add_branch(@branches.items[child].span.above_root(), parent: nowhere)
+    place = place_at(@root, 0)
+    @links[place] = Link.to_branch(child)
+    @branches.items[child].parent = place
+    for condition in 0..@conditions_in_use() {
+      if @branches.items[child].summary.has_anywhere(condition) { @record_met(place, condition) }
+    }
+  }
+}
+
+// Drops the levels of the root that the largest key doesn't need.
+fn Tree.shrink(edit self) {
+  while @branches.items[@root].summary.occupied() == slots.only(0)
+      and @branches.items[@root].span.level > 1 {
+    place = place_at(@root, 0)
+    if @links[place].is_bucket() { @deepen(place) }
+    @branches.release(@root)
+    @root = replace(edit @links[place], Link.empty()).index()
+    @branches.items[@root].parent = nowhere
+  }
+}
+
+// A branch that's released leaves its links empty for the next one.
+fn Tree.add_branch(edit self, span: Span, parent: Place) -> Int {
+  index = @branches.add(Branch { span, parent })
+  @links.grow_to(@branches.items.size * slot_count, Link.empty())
+  index
+}
+
+// Links an empty slot to the bucket of a neighbor that has room, or else to a new one. If the slot
+// is in the middle of a bucket that has no room, this splits that bucket instead.
+fn Tree.give_bucket(edit self, place: Place) {
+  (before, after) = @neighbors(place)
+  for neighbor in [before, after] {
+    if neighbor.is_bucket() and @buckets.items[neighbor.index()].keys.size < max_shared_entries {
+      @links[place] = neighbor
+      return
+    }
+  }
+
+  if before.is_bucket() and before == after { return @split(branch_of(place), before) }
+  @links[place] = Link.to_bucket(@buckets.add(Bucket.new()))
+}
+
+// The nearest links on each side of an empty slot, which are empty if the branch has none there.
+fn Tree.neighbors(self, place: Place) -> (Link, Link) {
+  branch = branch_of(place)
+  occupied = @branches.items[branch].summary.occupied()
+  lower = occupied & slots.below(slot_of(place))
+  higher = occupied & ~lower
+  (
+    if lower == 0 { Link.empty() } else { @links[place_at(branch, lower.bit_width() - 1)] },
+    if higher == 0 { Link.empty() } else { @links[place_at(branch, higher.trailing_zeros())] },
+  )
+}
+
+fn Tree.make_room(edit self, place: Place) {
+  link = @links[place]
+  if is_shared(@buckets.items[link.index()], @span_at(place)) {
+    @split(branch_of(place), link)
+  } else {
+    @deepen(place)
+  }
+}
+
+// Cuts a shared bucket in two, at the edge of a slot that's nearest to its middle.
+fn Tree.split(edit self, branch: Int, link: Link) {
+  span = @branches.items[branch].span
+  edit bucket = @buckets.items[link.index()]
+  size = bucket.keys.size
+  middle = bucket.entries_in(span.keys_under(span.slot_of(bucket.keys.at(size / 2))))
+  (start, end) = (middle.trailing_zeros(), middle.bit_width())
+  rest = bucket.split_off(if start > size - end { start } else { end })
+
+  moved = span.slots_in(KeyRange(rest.keys.first(), rest.keys.last()))
+  rest_link = Link.to_bucket(@buckets.add(rest))
+  var pending = moved & @branches.items[branch].summary.occupied()
+  while pending != 0 {
+    @links[place_at(branch, slots.pop_lowest(edit pending))] = rest_link
+  }
+}
+
+// Puts a new branch between a slot and the bucket that it has to itself.
+fn Tree.deepen(edit self, place: Place) {
+  span = @span_at(place).child(slot_of(place))
+  branch = @add_branch(span, parent: place)
+  link = replace(edit @links[place], Link.to_branch(branch))
+  var pending = @buckets.items[link.index()].entries()
+  while pending != 0 {
+    bucket = @buckets.items[link.index()]
+    slot = span.slot_of(bucket.keys.at(pending.trailing_zeros()))
+    entries = bucket.entries_in(span.keys_under(slot))
+    @links[place_at(branch, slot)] = link
+    for condition in 0..@conditions_in_use() {
+      if bucket.meeting(condition) & entries != 0 {
+        @branches.items[branch].summary.add(slot, condition)
+      }
+    }
+
+    pending &= ~entries
+  }
+}
+
+// Unlinks a slot whose last entry is gone, and releases each node that this leaves empty.
+fn Tree.vacate(edit self, emptied: Place) {
+  bucket = @links[emptied].index()
+  if @buckets.items[bucket].keys.size == 0 { @buckets.release(bucket) }
+
+  var place = emptied
+  while place != nowhere {
+    @links[place] = Link.empty()
+    edit branch = @branches.items[branch_of(place)]
+    branch.summary.vacate(slot_of(place))
+    if branch.summary.occupied() != 0 { return @shrink() }
+
+    parent = branch.parent
+    @branches.release(branch_of(place))
+    place = parent
+  }
+
+  self = Tree.new(@mark_count)
+}

@@ -1,0 +1,64 @@
+// The radix tree. Its branches have 64 slots, and a slot leads to another branch or to a bucket.
+//
+// A bucket hangs as high as it can, and neighboring slots may share one, so keys that are far apart
+// don't need nodes of their own. No slot between two that share a bucket leads anywhere else, so
+// the buckets are in key order.
+//
+// Nodes are kept in lists and found by index. That lets a walk go up as well as down, and keeps the
+// links, which every call reads, together in the processor's cache.
+
+part entries, shape, marks
+
+import ./bucket { Bucket }
+import ./change { Change }
+import ./condition { Condition, MarkIndex, any_entry, having, lacking, max_marks, opposite }
+import ./key_range { KeyRange }
+import ./link { Link, Place, branch_of, nowhere, place_at, slot_of }
+import ./pool { Pool }
+import ./slots { Slot, SlotSet, slot_bits, slot_count }
+import ./span { Span }
+import ./summary { Summary }
+
+pub data Branch { span: Span, parent: Place, summary: Summary = Summary.new() }
+
+// An empty tree has no nodes. Otherwise the root is a branch, and no node is empty.
+pub type Tree<V: Owned> {
+  pub readonly root: Int = 0,
+  // There are 64 of these for each branch.
+  pub readonly links: List<Link> = [],
+  pub readonly branches: Pool<Branch> = Pool.new(),
+  pub readonly buckets: Pool<Bucket<V>> = Pool.new(),
+  mark_count: Int where 0 <= it <= max_marks,
+}
+
+pub fn Tree.new(mark_count: Int) -> Tree<V> { Tree { mark_count } }
+
+pub fn Tree.is_empty(self) -> Bool { @links.is_empty() }
+
+// The number of digits in the largest key. The root stops at two, since it has to be a branch.
+pub fn Tree.height(self) -> Int {
+  root = @branches.items.get(@root) else return 0
+  if root.summary.occupied() == slots.only(0) { 1 } else { root.span.level + 1 }
+}
+
+// Follows a key's digits to the first slot that doesn't lead to a branch. Returns none if the key
+// is too large for the root.
+inline fn Tree.locate(self, key: u64) -> (Place, Link)? {
+  span = (try @branches.items.get(@root)).span
+  if not span.has(key) { return none }
+
+  var place = place_at(@root, span.slot_of(key)), shift = span.level * slot_bits
+  loop {
+    link = @links[place]
+    if not link.is_branch() { return (place, link) }
+    shift -= slot_bits
+    place = link.place(Int((key >> shift) % slot_count))
+  }
+}
+
+inline fn Tree.span_at(self, place: Place) -> Span { @branches.items[branch_of(place)].span }
+
+// The entries of a slot's bucket that are under that slot, and not under a neighbor.
+inline fn Tree.entries_at(self, place: Place, bucket: Bucket<V>) -> SlotSet {
+  bucket.entries_in(@span_at(place).keys_under(slot_of(place)))
+}

@@ -1,0 +1,32 @@
+import ./condition { no_entry }
+import ./filter { Filter }
+import ./search
+
+const on_all: MarkIndex = 0
+const also_on_all: MarkIndex = 1
+const on_none: MarkIndex = 2
+
+// A tree that has its summaries but has lost its links, so that looking below the root panics.
+fn hollow_tree() -> Tree<Int> {
+  var tree = Tree<Int>.new(3)
+  for key in 0..200 { _ = tree.put(u64(key), key) }
+  tree.change_marks(KeyRange.all(), Change { mark: on_all, source: any_entry })
+  tree.change_marks(KeyRange.all(), Change { mark: also_on_all, source: any_entry })
+  tree.links.fill(Link.to_bucket(1_000_000))
+  tree
+}
+
+test "a search doesn't enter a branch that its summary rules out" {
+  var filter = Filter.new()
+  filter.add(each(having(on_none), lacking(on_all)))
+  tree = hollow_tree()
+  expect search.start(tree, filter, KeyRange.all()).count() == 0
+}
+
+test "an edit across a range doesn't enter a branch that it would leave as it is" {
+  var tree = hollow_tree()
+  tree.change_marks(KeyRange.all(), Change { mark: on_all, source: any_entry })
+  tree.change_marks(KeyRange.all(), Change { mark: on_none, source: no_entry })
+  tree.change_marks(KeyRange.all(), Change { mark: on_all, source: having(also_on_all) })
+  expect tree.branches.items == hollow_tree().branches.items
+}
