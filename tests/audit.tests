@@ -12,11 +12,17 @@ pub fn audited_rows(tree: Tree<Int>) -> List<Row> {
   // Every node is in the tree once or has been released, and every stored entry was reached.
   expect (seen.branches + tree.branches.released).sorted() == indexes(tree.branches.items.size)
   expect (seen.buckets + tree.buckets.released).sorted() == indexes(tree.buckets.items.size)
-  expect tree.buckets.items.sum(bucket => bucket.values.size) == rows.size
+  expect seen.blocks.sorted() == indexes(tree.blocks.places.size)
+  expect tree.buckets.items.sum(bucket => bucket.values.size) + tree.blocks.values.size == rows.size
   rows
 }
 
-data Seen { branches: List<Int> = [], buckets: List<Int> = [], last_link: Link = Link.empty() }
+data Seen {
+  branches: List<Int> = [],
+  buckets: List<Int> = [],
+  blocks: List<Int> = [],
+  last_link: Link = Link.empty(),
+}
 
 // The prefix is the digits that lead to the branch.
 fn rows_under(tree: Tree<Int>, index: Int, parent: Int, prefix: u64, edit seen: Seen) -> List<Row> {
@@ -34,6 +40,10 @@ fn rows_under(tree: Tree<Int>, index: Int, parent: Int, prefix: u64, edit seen: 
     below = if link.is_branch() {
       expect tree.branches.items[link.index()].span.level == branch.span.level - 1
       rows_under(tree, link.index(), index * 64 + slot, digits, edit seen)
+    } else if link.is_block() {
+      expect branch.span.level == 1 and tree.blocks.places[link.index()] == index * 64 + slot
+      seen.blocks.push(link.index())
+      block_rows(tree, link.index(), first_key: digits * 64)
     } else {
       if link != seen.last_link { seen.buckets.push(link.index()) }
       bucket_rows(tree, link.index(), key => key >> shift == digits)
@@ -52,6 +62,14 @@ fn rows_under(tree: Tree<Int>, index: Int, parent: Int, prefix: u64, edit seen: 
 
   expect branch.summary.meeting == meeting
   rows
+}
+
+fn block_rows(tree: Tree<Int>, index: Int, first_key: u64) -> List<Row> {
+  List.filled_by(64, digit => Row {
+    key: first_key + u64(digit),
+    value: tree.blocks.values[index * 64 + digit],
+    flags: flags_at(tree.blocks.marks_of(index), digit),
+  })
 }
 
 fn bucket_rows(tree: Tree<Int>, index: Int, is_wanted: fn(u64) -> Bool) -> List<Row> {

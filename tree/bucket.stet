@@ -20,6 +20,15 @@ pub fn Bucket.new() -> Bucket<V> {
   Bucket { values: [], marks: [0; max_marks], keys: Keys.new() }
 }
 
+// The first key is a multiple of 64, and there are 64 values.
+pub fn Bucket.consecutive(
+  first_key: u64,
+  take values: List<V>,
+  marks: [SlotSet; max_marks],
+) -> Bucket<V> {
+  Bucket { values, marks, keys: Keys.consecutive(first_key) }
+}
+
 pub fn Bucket.entries(self) -> SlotSet { slots.below(@keys.size) }
 
 pub inline fn Bucket.meeting(self, condition: Condition) -> SlotSet {

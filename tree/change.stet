@@ -2,7 +2,7 @@
 
 must not panic
 
-import ./condition { Condition, MarkIndex, having, lacking, opposite }
+import ./condition { Condition, MarkIndex, entries_meeting, having, lacking, opposite }
 import ./slots { Slot, SlotSet }
 import ./summary { Summary }
 
@@ -16,6 +16,14 @@ pub fn Change.affected(self, summary: Summary) -> SlotSet {
 
   (summary.meeting[@source] & summary.meeting[lacking(@mark)])
     | (summary.meeting[opposite(@source)] & summary.meeting[having(@mark)])
+}
+
+// Changes some of a leaf's entries, and returns all those that then have the mark.
+pub inline fn Change.apply(self, edit marks: [SlotSet], entries: SlotSet) -> SlotSet {
+  require @mark < marks.size, @source / 2 <= marks.size
+
+  marks[@mark] = (marks[@mark] & ~entries) | entries_meeting(@source, entries, marks)
+  marks[@mark]
 }
 
 // Whether the summary allows that an entry under a slot could gain the mark, or lose it.

@@ -4,6 +4,7 @@ part of tree
 
 pub inline fn Tree.get(self, key: u64) -> read V? {
   (_, link) = try @locate(key)
+  if link.is_block() { return @blocks.values[link.value_index(key)] }
   if not link.is_bucket() { return none }
 
   bucket = @buckets.items[link.index()]
@@ -14,6 +15,11 @@ pub inline fn Tree.get(self, key: u64) -> read V? {
 pub inline fn Tree.update<V: Owned, E>(edit self, key: u64, edit_value: fn(edit V) fails E) -> Bool
     fails E {
   (_, link) = @locate(key) else return false
+  if link.is_block() {
+    edit_value(edit @blocks.values[link.value_index(key)])
+    return true
+  }
+
   if not link.is_bucket() { return false }
 
   edit bucket = @buckets.items[link.index()]
@@ -29,6 +35,10 @@ pub fn Tree.put(edit self, key: u64, take value: V) -> V? {
     (place, link) = @locate(key) else {
       @grow_to(key)
       continue
+    }
+
+    if link.is_block() {
+      return replace(edit @blocks.values[link.value_index(key)], value)
     }
 
     if not link.is_bucket() {
@@ -48,13 +58,15 @@ pub fn Tree.put(edit self, key: u64, take value: V) -> V? {
     }
 
     bucket.insert(position, key, value)
+    if bucket.keys.size == slot_count { @pack_if_full(place) }
     @record_new_entry(place)
     return none
   }
 }
 
 pub fn Tree.remove(edit self, key: u64) -> V? {
-  (place, link) = try @locate(key)
+  (place, found) = try @locate(key)
+  link = if found.is_block() { @unpack(place) } else { found }
   if not link.is_bucket() { return none }
 
   bucket = @buckets.items[link.index()]

@@ -1,6 +1,6 @@
 // What a branch's slot leads to, in one word.
 
-import ./slots { Slot, slot_bits, slot_count }
+import ./slots { Slot, last_digit, slot_bits, slot_count }
 
 // One slot of one branch, as a position in the tree's list of links.
 pub type Place = Int
@@ -19,7 +19,8 @@ pub type Link { bits: Int }
 
 const branch_kind = 0
 const bucket_kind = 1
-const empty_kind = 2
+const block_kind = 2
+const empty_kind = 4
 
 pub fn Link.empty() -> Link { Link { bits: empty_kind } }
 
@@ -27,11 +28,18 @@ pub fn Link.to_branch(index: Int) -> Link { Link { bits: index << slot_bits | br
 
 pub fn Link.to_bucket(index: Int) -> Link { Link { bits: index << slot_bits | bucket_kind } }
 
+pub fn Link.to_block(index: Int) -> Link { Link { bits: index << slot_bits | block_kind } }
+
 pub fn Link.is_branch(self) -> Bool { @bits & (slot_count - 1) == branch_kind }
 
 pub fn Link.is_bucket(self) -> Bool { @bits & bucket_kind != 0 }
+
+pub fn Link.is_block(self) -> Bool { @bits & block_kind != 0 }
 
 pub fn Link.index(self) -> Int { @bits >> slot_bits }
 
 // The place of a slot in the branch that this leads to. A branch's kind is 0 to make this cheap.
 pub fn Link.place(self, slot: Slot) -> Place { @bits | slot }
+
+// Where a key's value is among those of all the blocks, if this leads to its block.
+pub fn Link.value_index(self, key: u64) -> Int { (@bits ^ block_kind) | last_digit(key) }

@@ -2,8 +2,9 @@
 
 import ./filter { Filter }
 import ./key_range { KeyRange }
+import ./keys { Keys }
 import ./link { Link, Place, branch_of, nowhere, place_at, slot_of }
-import ./slots { SlotSet }
+import ./slots { SlotSet, all_slots, slot_count }
 import ./tree { Tree }
 
 pub data Entry<V: Owned> { key: u64, value: read V }
@@ -17,10 +18,13 @@ pub type Search<V: Owned> {
   unsearched: KeyRange,
   // The branch above the last of those leaves.
   branch: Int,
-  bucket: Int = 0,
+  leaf: Leaf<V> = Leaf {},
   // The matches in the current leaf that haven't been returned yet.
   pending: SlotSet = 0,
 }
+
+// A block has no keys, since they count up from the first.
+data Leaf<V: Owned> { values: [V] = [], keys: read Keys? = none, first_key: u64 = 0 }
 
 data LeafMatches { place: Place, link: Link, entries: SlotSet }
 
@@ -32,15 +36,24 @@ pub Search<V> is Iterator {
   fn next(edit self) -> Entry<V>? {
     if @pending == 0 {
       found = try first_matches(@tree, @branch, @filter, @unsearched)
-      (@branch, @bucket, @pending) = (branch_of(found.place), found.link.index(), found.entries)
+      (@branch, @pending) = (branch_of(found.place), found.entries)
       span = @tree.branches.items[@branch].span
-      last_slot = span.slot_of(@tree.buckets.items[@bucket].keys.last())
+      var last_slot = slot_of(found.place)
+      if found.link.is_block() {
+        values = @tree.blocks.values[found.link.value_index(0)..][..slot_count]
+        @leaf = Leaf { values, first_key: span.key_at(last_slot) }
+      } else {
+        bucket = @tree.buckets.items[found.link.index()]
+        @leaf = Leaf { values: bucket.values, keys: bucket.keys }
+        last_slot = span.slot_of(bucket.keys.last())
+      }
+
       @unsearched = @unsearched.after(span.keys_under(last_slot).last)
     }
 
     position = slots.pop_lowest(edit @pending)
-    bucket = @tree.buckets.items[@bucket]
-    Entry { key: bucket.keys.at(position), value: bucket.values[position] }
+    key = if @leaf.keys is some(keys) { keys.at(position) } else { @leaf.first_key | u64(position) }
+    Entry { key, value: @leaf.values[position] }
   }
 }
 
@@ -67,8 +80,14 @@ fn first_matches<V: Owned>(
         break
       }
 
-      bucket = tree.buckets.items[link.index()]
-      entries = filter.matches(bucket.entries_in(keys), bucket.marks)
+      entries = if link.is_block() {
+        in_range = branch.span.child(slot_of(place)).slots_in(keys)
+        filter.matches(in_range, tree.blocks.marks_of(link.index()))
+      } else {
+        bucket = tree.buckets.items[link.index()]
+        filter.matches(bucket.entries_in(keys), bucket.marks)
+      }
+
       if entries != 0 { return LeafMatches { place, link, entries } }
     }
   }

@@ -122,7 +122,32 @@ fn Tree.deepen(edit self, place: Place) {
     }
 
     pending &= ~entries
+    if entries == all_slots { @pack_if_full(place_at(branch, slot)) }
   }
+}
+
+// Turns a bucket of 64 entries into a block, if it has a slot of the lowest branch to itself.
+fn Tree.pack_if_full(edit self, place: Place) {
+  if @span_at(place).level > 1 { return }
+
+  index = @links[place].index()
+  bucket = replace(edit @buckets.items[index], Bucket.new())
+  @buckets.release(index)
+  @links[place] = Link.to_block(@blocks.add(place, take bucket.values, bucket.marks))
+}
+
+// Turns a block back into a bucket, so that an entry can be removed from it.
+fn Tree.unpack(edit self, place: Place) -> Link {
+  index = @links[place].index()
+  var marks = [u64(0); max_marks]
+  marks[..@mark_count].copy_from(@blocks.marks_of(index))
+  values = @blocks.remove(index)
+  if @blocks.places.get(index) is some(moved) { @links[moved] = Link.to_block(index) }
+
+  first_key = @span_at(place).key_at(slot_of(place))
+  link = Link.to_bucket(@buckets.add(Bucket.consecutive(first_key, values, marks)))
+  @links[place] = link
+  link
 }
 
 // Unlinks a slot whose last entry is gone, and releases each node that this leaves empty.

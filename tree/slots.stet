@@ -9,6 +9,8 @@ pub type SlotCount = Int where 0 <= it <= slot_count
 // Bit n stands for slot n.
 pub type SlotSet = u64
 
+pub const all_slots: SlotSet = u64.max_value()
+
 pub fn has(set: SlotSet, slot: Slot) -> Bool {
   claim result == has_bit(set, slot)
 
@@ -78,3 +80,5 @@ pub fn close_gap(set: SlotSet, gap: Slot) -> SlotSet {
   kept = only(gap) - 1
   (set & kept) | ((set >> 1) & ~kept)
 }
+
+pub fn last_digit(key: u64) -> Slot { Int(key % slot_count) }

@@ -1,21 +1,25 @@
-// The radix tree. Its branches have 64 slots, and a slot leads to another branch or to a bucket.
+// The radix tree. Its branches have 64 slots, and a slot leads to another branch or to a leaf. A
+// leaf is a block if it has all 64 keys that differ only in their last digit, or else a bucket.
 //
 // A bucket hangs as high as it can, and neighboring slots may share one, so keys that are far apart
 // don't need nodes of their own. No slot between two that share a bucket leads anywhere else, so
-// the buckets are in key order.
+// the leaves are in key order.
 //
 // Nodes are kept in lists and found by index. That lets a walk go up as well as down, and keeps the
 // links, which every call reads, together in the processor's cache.
 
 part entries, shape, marks
 
+import ./blocks { Blocks }
 import ./bucket { Bucket }
 import ./change { Change }
-import ./condition { Condition, MarkIndex, any_entry, having, lacking, max_marks, opposite }
+import ./condition {
+  Condition, MarkIndex, any_entry, entries_meeting, having, lacking, max_marks, opposite,
+}
 import ./key_range { KeyRange }
 import ./link { Link, Place, branch_of, nowhere, place_at, slot_of }
 import ./pool { Pool }
-import ./slots { Slot, SlotSet, slot_bits, slot_count }
+import ./slots { Slot, SlotSet, all_slots, last_digit, slot_bits, slot_count }
 import ./span { Span }
 import ./summary { Summary }
 
@@ -28,10 +32,11 @@ pub type Tree<V: Owned> {
   pub readonly links: List<Link> = [],
   pub readonly branches: Pool<Branch> = Pool.new(),
   pub readonly buckets: Pool<Bucket<V>> = Pool.new(),
+  pub readonly blocks: Blocks<V>,
   mark_count: Int where 0 <= it <= max_marks,
 }
 
-pub fn Tree.new(mark_count: Int) -> Tree<V> { Tree { mark_count } }
+pub fn Tree.new(mark_count: Int) -> Tree<V> { Tree { blocks: Blocks.new(mark_count), mark_count } }
 
 pub fn Tree.is_empty(self) -> Bool { @links.is_empty() }
 
@@ -52,7 +57,7 @@ inline fn Tree.locate(self, key: u64) -> (Place, Link)? {
     link = @links[place]
     if not link.is_branch() { return (place, link) }
     shift -= slot_bits
-    place = link.place(Int((key >> shift) % slot_count))
+    place = link.place(last_digit(key >> shift))
   }
 }
 

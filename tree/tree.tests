@@ -30,3 +30,12 @@ test "an edit across a range doesn't enter a branch that it would leave as it is
   tree.change_marks(KeyRange.all(), Change { mark: on_all, source: having(also_on_all) })
   expect tree.branches.items == hollow_tree().branches.items
 }
+
+test "64 keys of one slot make a block, however the tree came to have them" {
+  var tree = Tree<Int>.new(3)
+  if each(true, false) { _ = tree.put(1 << 40, 0) }
+  for key in 0..64 { _ = tree.put(u64(key), key) }
+  _ = tree.remove(1 << 40)
+  expect tree.blocks.values == List.filled_by(64, key => key)
+  expect tree.remove(5) == 5 and tree.blocks.values == []
+}
