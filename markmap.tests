@@ -395,3 +395,20 @@ fn Pair.take_random_step(edit self, edit rng: random.Rng, key: u64, last: u64) {
 
   @take_step(step, same => same)
 }
+
+// These runs have the same low digits, so their branches compete for the same shortcuts.
+test "the map agrees with a plain list as many branches come and go" {
+  var pair = Pair.new(), rng = random.new(1)
+  starts = List.filled_by(24, n => u64(n % 4) << 30 | u64(n / 4) << 12)
+  for round in 0..60 {
+    start = starts[if round < starts.size { round } else { rng.below(starts.size) }]
+    is_there = pair.map.has(start)
+    for key in start..start + 66 {
+      pair.take_step<u64>(if is_there { :remove(key) } else { :put(key, round) }, same => same)
+    }
+
+    for other in starts { pair.expect_same_at(other + 1) }
+  }
+
+  pair.expect_same_contents()
+}

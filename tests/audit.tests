@@ -14,6 +14,11 @@ pub fn audited_rows(tree: Tree<Int>) -> List<Row> {
   expect (seen.buckets + tree.buckets.released).sorted() == indexes(tree.buckets.items.size)
   expect seen.blocks.sorted() == indexes(tree.blocks.places.size)
   expect tree.buckets.items.sum(bucket => bucket.values.size) + tree.blocks.values.size == rows.size
+  for index in tree.branches.released {
+    shortcut = tree.shortcuts.place_of(tree.branches.items[index].span.key_at(0))
+    expect not tree.branches.released.has(shortcut >> 6)
+  }
+
   rows
 }
 

@@ -38,7 +38,7 @@ fn Tree.shrink(edit self) {
       and @branches.items[@root].span.level > 1 {
     place = place_at(@root, 0)
     if @links[place].is_bucket() { @deepen(place) }
-    @branches.release(@root)
+    @release_branch(@root)
     @root = replace(edit @links[place], Link.empty()).index()
     @branches.items[@root].parent = nowhere
   }
@@ -48,7 +48,23 @@ fn Tree.shrink(edit self) {
 fn Tree.add_branch(edit self, span: Span, parent: Place) -> Int {
   index = @branches.add(Branch { span, parent })
   @links.grow_to(@branches.items.size * slot_count, Link.empty())
+  if @shortcuts.is_too_small_for(@branches.items.size) { @rebuild_shortcuts() }
+  if span.level == 1 { @shortcuts.add(span.key_at(0), index) }
   index
+}
+
+fn Tree.release_branch(edit self, index: Int) {
+  span = @branches.items[index].span
+  if span.level == 1 { @shortcuts.remove(span.key_at(0), index) }
+  @branches.release(index)
+}
+
+// The list only grows when no branch in it is released, so all of these are in the tree.
+fn Tree.rebuild_shortcuts(edit self) {
+  @shortcuts = Shortcuts.new(@branches.items.size)
+  for index, branch in @branches.items {
+    if branch.span.level == 1 { @shortcuts.add(branch.span.key_at(0), index) }
+  }
 }
 
 // Links an empty slot to the bucket of a neighbor that has room, or else to a new one. If the slot
@@ -163,7 +179,7 @@ fn Tree.vacate(edit self, emptied: Place) {
     if branch.summary.occupied() != 0 { return @shrink() }
 
     parent = branch.parent
-    @branches.release(branch_of(place))
+    @release_branch(branch_of(place))
     place = parent
   }
 

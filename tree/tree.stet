@@ -19,6 +19,7 @@ import ./condition {
 import ./key_range { KeyRange }
 import ./link { Link, Place, branch_of, nowhere, place_at, slot_of }
 import ./pool { Pool }
+import ./shortcuts { Shortcuts }
 import ./slots { Slot, SlotSet, all_slots, last_digit, slot_bits, slot_count }
 import ./span { Span }
 import ./summary { Summary }
@@ -33,6 +34,7 @@ pub type Tree<V: Owned> {
   pub readonly branches: Pool<Branch> = Pool.new(),
   pub readonly buckets: Pool<Bucket<V>> = Pool.new(),
   pub readonly blocks: Blocks<V>,
+  pub readonly shortcuts: Shortcuts = Shortcuts.new(0),
   mark_count: Int where 0 <= it <= max_marks,
 }
 
@@ -49,6 +51,9 @@ pub fn Tree.height(self) -> Int {
 // Follows a key's digits to the first slot that doesn't lead to a branch. Returns none if the key
 // is too large for the root.
 inline fn Tree.locate(self, key: u64) -> (Place, Link)? {
+  shortcut = @shortcuts.place_of(key)
+  if @links.get(shortcut) is some(link) { return (shortcut, link) }
+
   span = (try @branches.items.get(@root)).span
   if not span.has(key) { return none }
 
