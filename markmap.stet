@@ -61,7 +61,7 @@ pub fn MarkMap.is_empty(self) -> Bool { @size == 0 }
 // for keys under 64, and never more than 11. An empty map's is 0.
 pub fn MarkMap.height(self) -> Int { @tree.height() }
 
-pub fn MarkMap.get(self, key: u64) -> read V? { @tree.get(key) }
+pub inline fn MarkMap.get(self, key: u64) -> read V? { @tree.get(key) }
 
 pub fn MarkMap.has(self, key: u64) -> Bool { @get(key) is not none }
 
@@ -74,7 +74,7 @@ pub fn MarkMap.put(edit self, key: u64, take value: V) -> ignorable V? {
 }
 
 // Edits a value where it lies, and leaves its marks alone. Returns false if there's no such entry.
-pub fn MarkMap.update<V: Owned, M: Mark, E>(
+pub inline fn MarkMap.update<V: Owned, M: Mark, E>(
   edit self,
   key: u64,
   edit_value: fn(edit V) fails E,

@@ -12,8 +12,12 @@ pub fn audited_rows(tree: Tree<Int>) -> List<Row> {
   // Every node is in the tree once or has been released, and every stored entry was reached.
   expect (seen.branches + tree.branches.released).sorted() == indexes(tree.branches.items.size)
   expect (seen.buckets + tree.buckets.released).sorted() == indexes(tree.buckets.items.size)
+  expect (seen.clusters + tree.clusters.released).sorted() == indexes(tree.clusters.items.size)
   expect seen.blocks.sorted() == indexes(tree.blocks.places.size)
-  expect tree.buckets.items.sum(bucket => bucket.values.size) + tree.blocks.values.size == rows.size
+  in_buckets = tree.buckets.items.sum(bucket => bucket.values.size)
+  in_clusters = tree.clusters.items.sum(cluster => cluster.values.size)
+  expect in_buckets + in_clusters + tree.blocks.values.size == rows.size
+
   for index in tree.branches.released {
     shortcut = tree.shortcuts.place_of(tree.branches.items[index].span.key_at(0))
     expect not tree.branches.released.has(shortcut >> 6)
@@ -25,6 +29,7 @@ pub fn audited_rows(tree: Tree<Int>) -> List<Row> {
 data Seen {
   branches: List<Int> = [],
   buckets: List<Int> = [],
+  clusters: List<Int> = [],
   blocks: List<Int> = [],
   last_link: Link = Link.empty(),
 }
@@ -49,6 +54,10 @@ fn rows_under(tree: Tree<Int>, index: Int, parent: Int, prefix: u64, edit seen: 
       expect branch.span.level == 1 and tree.blocks.places[link.index()] == index * 64 + slot
       seen.blocks.push(link.index())
       block_rows(tree, link.index(), first_key: digits * 64)
+    } else if link.is_cluster() {
+      expect branch.span.level == 1
+      seen.clusters.push(link.index())
+      cluster_rows(tree, link.index(), first_key: digits * 64)
     } else {
       if link != seen.last_link { seen.buckets.push(link.index()) }
       bucket_rows(tree, link.index(), key => key >> shift == digits)
@@ -74,6 +83,18 @@ fn block_rows(tree: Tree<Int>, index: Int, first_key: u64) -> List<Row> {
     key: first_key + u64(digit),
     value: tree.blocks.values[index * 64 + digit],
     flags: flags_at(tree.blocks.marks_of(index), digit),
+  })
+}
+
+fn cluster_rows(tree: Tree<Int>, index: Int, first_key: u64) -> List<Row> {
+  cluster = tree.clusters.items[index]
+  expect cluster.marks.all(marked => marked & ~cluster.entries == 0)
+
+  digits = indexes(64).filter(digit => (cluster.entries >> digit) & 1 == 1)
+  List.filled_by(digits.size, at => Row {
+    key: first_key + u64(digits[at]),
+    value: cluster.values[at],
+    flags: flags_at(cluster.marks, digits[at]),
   })
 }
 

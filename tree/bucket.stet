@@ -2,6 +2,7 @@
 // entries has one bit for each position.
 
 import arrays
+import ./cluster { Cluster }
 import ./condition { Condition, MarkIndex, entries_meeting, max_marks }
 import ./key_range { KeyRange }
 import ./keys { Keys }
@@ -20,13 +21,8 @@ pub fn Bucket.new() -> Bucket<V> {
   Bucket { values: [], marks: [0; max_marks], keys: Keys.new() }
 }
 
-// The first key is a multiple of 64, and there are 64 values.
-pub fn Bucket.consecutive(
-  first_key: u64,
-  take values: List<V>,
-  marks: [SlotSet; max_marks],
-) -> Bucket<V> {
-  Bucket { values, marks, keys: Keys.consecutive(first_key) }
+pub inline fn Bucket.get(self, key: u64) -> edit V? {
+  if @keys.position_of(key) is some(position) { @values[position] } else { none }
 }
 
 pub fn Bucket.entries(self) -> SlotSet { slots.below(@keys.size) }
@@ -73,4 +69,17 @@ pub fn Bucket.split_off(edit self, position: Slot) -> Bucket<V> {
   for edit marked in @marks { marked &= slots.below(position) }
   @keys = @keys.slice(0, position)
   rest
+}
+
+// The keys have to differ only in their last digit.
+pub fn Bucket.into_cluster(take self) -> Cluster<V> {
+  var cluster = Cluster<V> {}
+  for position in 0..@keys.size {
+    digit = slots.last_digit(@keys.at(position))
+    cluster.entries |= slots.only(digit)
+    for mark, marked in @marks { cluster.marks[mark] |= ((marked >> position) & 1) << digit }
+  }
+
+  cluster.values = take @values
+  cluster
 }

@@ -13,13 +13,6 @@ pub fn Keys.new() -> Keys {
   Keys { size: 0, storage: :near(0, [u32.max_value(); max_keys]) }
 }
 
-// The 64 keys from a multiple of 64.
-pub fn Keys.consecutive(first: u64) -> Keys {
-  var lower = [u32.wrap(first); max_keys]
-  for position in 0..max_keys { lower[position] |= u32(position) }
-  Keys { size: max_keys, storage: :near(upper_half(first), lower) }
-}
-
 pub inline fn Keys.at(self, position: Int) -> u64 {
   match @storage {
     :near(upper, lower) => join(upper, lower[position])

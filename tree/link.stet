@@ -20,7 +20,8 @@ pub type Link { bits: Int }
 const branch_kind = 0
 const bucket_kind = 1
 const block_kind = 2
-const empty_kind = 4
+const cluster_kind = 4
+const empty_kind = 8
 
 pub fn Link.empty() -> Link { Link { bits: empty_kind } }
 
@@ -30,11 +31,15 @@ pub fn Link.to_bucket(index: Int) -> Link { Link { bits: index << slot_bits | bu
 
 pub fn Link.to_block(index: Int) -> Link { Link { bits: index << slot_bits | block_kind } }
 
+pub fn Link.to_cluster(index: Int) -> Link { Link { bits: index << slot_bits | cluster_kind } }
+
 pub fn Link.is_branch(self) -> Bool { @bits & (slot_count - 1) == branch_kind }
 
 pub fn Link.is_bucket(self) -> Bool { @bits & bucket_kind != 0 }
 
 pub fn Link.is_block(self) -> Bool { @bits & block_kind != 0 }
+
+pub fn Link.is_cluster(self) -> Bool { @bits & cluster_kind != 0 }
 
 pub fn Link.index(self) -> Int { @bits >> slot_bits }
 

@@ -3,42 +3,23 @@
 part of tree
 
 pub fn Tree.has_mark(self, key: u64, mark: MarkIndex) -> Bool {
-  (_, link) = @locate(key) else return false
-  if link.is_block() {
-    return slots.has(@blocks.marks_of(link.index())[mark], last_digit(key))
-  }
-
-  if not link.is_bucket() { return false }
-
-  bucket = @buckets.items[link.index()]
-  bucket.keys.position_of(key) is some(position) and slots.has(bucket.marks[mark], position)
+  (place, link) = @locate(key) else return false
+  (position, _) = @find_in(place, link, key) else return false
+  slots.has(@marks_of(link)[mark], position)
 }
 
 // Sets or clears a mark on one entry. Returns false if there's no such entry.
 pub inline fn Tree.write_mark(edit self, key: u64, mark: MarkIndex, is_set: Bool) -> Bool {
   (place, link) = @locate(key) else return false
-  var entries = all_slots, marked: SlotSet = 0
-  if link.is_block() {
-    marked = write_member(edit @blocks.marks_of(link.index())[mark], last_digit(key), is_set)
-  } else {
-    if not link.is_bucket() { return false }
-
-    position = @buckets.items[link.index()].keys.position_of(key) else return false
-    entries = @entries_at(place, @buckets.items[link.index()])
-    marked = write_member(edit @buckets.items[link.index()].marks[mark], position, is_set)
-  }
+  (position, entries) = @find_in(place, link, key) else return false
+  edit marked = @marks_of(link)[mark]
+  marked = slots.with_membership(marked, position, is_set)
 
   written = if is_set { having(mark) } else { lacking(mark) }
   is_unanimous = entries & (if is_set { ~marked } else { marked }) == 0
   @record_met(place, written)
   if is_unanimous { @record_unmet(place, opposite(written)) }
   true
-}
-
-// Returns the set as it's left.
-inline fn write_member(edit set: SlotSet, slot: Slot, is_member: Bool) -> SlotSet {
-  set = slots.with_membership(set, slot, is_member)
-  set
 }
 
 // Changes a mark on every entry in a range, a whole leaf at a time.
@@ -58,17 +39,9 @@ fn Tree.change_under(edit self, branch: Int, keys: KeyRange, change: Change) {
       continue
     }
 
-    var entries = all_slots, marked: SlotSet = 0
-    if link.is_block() {
-      changed = span.child(slot_of(place)).slots_in(keys)
-      marked = change.apply(edit @blocks.marks_of(link.index()), changed)
-    } else {
-      entries = @entries_at(place, @buckets.items[link.index()])
-      edit bucket = @buckets.items[link.index()]
-      changed = entries & bucket.entries_in(keys)
-      marked = change.apply(edit bucket.marks, changed)
-    }
-
+    entries = @entries_at(place, link)
+    changed = entries & @entries_in(place, link, keys)
+    marked = change.apply(edit @marks_of(link), changed)
     @record(place, having(change.mark), entries & marked != 0)
     @record(place, lacking(change.mark), entries & ~marked != 0)
   }

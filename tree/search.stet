@@ -23,8 +23,13 @@ pub type Search<V: Owned> {
   pending: SlotSet = 0,
 }
 
-// A block has no keys, since they count up from the first.
-data Leaf<V: Owned> { values: [V] = [], keys: read Keys? = none, first_key: u64 = 0 }
+// Only a bucket has a list of keys. In any other leaf, they count up from the first.
+data Leaf<V: Owned> {
+  values: [V] = [],
+  entries: SlotSet = all_slots,
+  keys: read Keys? = none,
+  first_key: u64 = 0,
+}
 
 data LeafMatches { place: Place, link: Link, entries: SlotSet }
 
@@ -42,6 +47,13 @@ pub Search<V> is Iterator {
       if found.link.is_block() {
         values = @tree.blocks.values[found.link.value_index(0)..][..slot_count]
         @leaf = Leaf { values, first_key: span.key_at(last_slot) }
+      } else if found.link.is_cluster() {
+        cluster = @tree.clusters.items[found.link.index()]
+        @leaf = Leaf {
+          values: cluster.values,
+          entries: cluster.entries,
+          first_key: span.key_at(last_slot),
+        }
       } else {
         bucket = @tree.buckets.items[found.link.index()]
         @leaf = Leaf { values: bucket.values, keys: bucket.keys }
@@ -53,7 +65,7 @@ pub Search<V> is Iterator {
 
     position = slots.pop_lowest(edit @pending)
     key = if @leaf.keys is some(keys) { keys.at(position) } else { @leaf.first_key | u64(position) }
-    Entry { key, value: @leaf.values[position] }
+    Entry { key, value: @leaf.values[slots.rank(@leaf.entries, position)] }
   }
 }
 
@@ -80,14 +92,7 @@ fn first_matches<V: Owned>(
         break
       }
 
-      entries = if link.is_block() {
-        in_range = branch.span.child(slot_of(place)).slots_in(keys)
-        filter.matches(in_range, tree.blocks.marks_of(link.index()))
-      } else {
-        bucket = tree.buckets.items[link.index()]
-        filter.matches(bucket.entries_in(keys), bucket.marks)
-      }
-
+      entries = filter.matches(tree.entries_in(place, link, keys), tree.marks_of(link))
       if entries != 0 { return LeafMatches { place, link, entries } }
     }
   }

@@ -6,8 +6,8 @@ part of tree
 const max_shared_entries = 32
 
 inline fn has_room<V: Owned>(bucket: Bucket<V>, span: Span, key: u64) -> Bool {
-  bucket.keys.size < max_shared_entries
-    or (bucket.keys.has_room_for(key) and not is_shared(bucket, span))
+  if bucket.keys.size < max_shared_entries { return true }
+  span.level > 1 and bucket.keys.has_room_for(key) and not is_shared(bucket, span)
 }
 
 inline fn is_shared<V: Owned>(bucket: Bucket<V>, span: Span) -> Bool {
@@ -67,9 +67,17 @@ fn Tree.rebuild_shortcuts(edit self) {
   }
 }
 
-// Links an empty slot to the bucket of a neighbor that has room, or else to a new one. If the slot
+// Links an empty slot to the bucket of a neighbor that has room, or else to a new leaf. If the slot
 // is in the middle of a bucket that has no room, this splits that bucket instead.
-fn Tree.give_bucket(edit self, place: Place) {
+fn Tree.give_leaf(edit self, place: Place) {
+  // A slot that follows a block is likely to fill up too.
+  if slot_of(place) > 0 and @links[place - 1].is_block() {
+    var values = List<V>()
+    values.reserve_exact(slot_count)
+    @links[place] = Link.to_cluster(@clusters.add(Cluster { values }))
+    return
+  }
+
   (before, after) = @neighbors(place)
   for neighbor in [before, after] {
     if neighbor.is_bucket() and @buckets.items[neighbor.index()].keys.size < max_shared_entries {
@@ -98,6 +106,8 @@ fn Tree.make_room(edit self, place: Place) {
   link = @links[place]
   if is_shared(@buckets.items[link.index()], @span_at(place)) {
     @split(branch_of(place), link)
+  } else if @span_at(place).level == 1 {
+    @try_cluster(place)
   } else {
     @deepen(place)
   }
@@ -108,6 +118,7 @@ fn Tree.split(edit self, branch: Int, link: Link) {
   span = @branches.items[branch].span
   edit bucket = @buckets.items[link.index()]
   size = bucket.keys.size
+  first_slot = span.slot_of(bucket.keys.first())
   middle = bucket.entries_in(span.keys_under(span.slot_of(bucket.keys.at(size / 2))))
   (start, end) = (middle.trailing_zeros(), middle.bit_width())
   rest = bucket.split_off(if start > size - end { start } else { end })
@@ -118,6 +129,9 @@ fn Tree.split(edit self, branch: Int, link: Link) {
   while pending != 0 {
     @links[place_at(branch, slots.pop_lowest(edit pending))] = rest_link
   }
+
+  @try_cluster(place_at(branch, first_slot))
+  @try_cluster(place_at(branch, moved.trailing_zeros()))
 }
 
 // Puts a new branch between a slot and the bucket that it has to itself.
@@ -138,21 +152,32 @@ fn Tree.deepen(edit self, place: Place) {
     }
 
     pending &= ~entries
-    if entries == all_slots { @pack_if_full(place_at(branch, slot)) }
+    @try_cluster(place_at(branch, slot))
   }
 }
 
-// Turns a bucket of 64 entries into a block, if it has a slot of the lowest branch to itself.
-fn Tree.pack_if_full(edit self, place: Place) {
-  if @span_at(place).level > 1 { return }
-
+// Turns a bucket into a cluster, if it has a slot of one of the lowest branches to itself.
+fn Tree.try_cluster(edit self, place: Place) {
   index = @links[place].index()
-  bucket = replace(edit @buckets.items[index], Bucket.new())
+  span = @span_at(place)
+  if span.level > 1 or is_shared(@buckets.items[index], span) { return }
+
+  cluster = replace(edit @buckets.items[index], Bucket.new()).into_cluster()
+  is_full = cluster.entries == all_slots
   @buckets.release(index)
-  @links[place] = Link.to_block(@blocks.add(place, take bucket.values, bucket.marks))
+  @links[place] = Link.to_cluster(@clusters.add(cluster))
+  if is_full { @pack(place) }
 }
 
-// Turns a block back into a bucket, so that an entry can be removed from it.
+// Turns a full cluster into a block.
+fn Tree.pack(edit self, place: Place) {
+  index = @links[place].index()
+  edit cluster = @clusters.items[index]
+  @links[place] = Link.to_block(@blocks.add(place, cluster.values.take(), cluster.marks))
+  @clusters.release(index)
+}
+
+// Turns a block back into a cluster, so that an entry can be removed from it.
 fn Tree.unpack(edit self, place: Place) -> Link {
   index = @links[place].index()
   var marks = [u64(0); max_marks]
@@ -160,16 +185,19 @@ fn Tree.unpack(edit self, place: Place) -> Link {
   values = @blocks.remove(index)
   if @blocks.places.get(index) is some(moved) { @links[moved] = Link.to_block(index) }
 
-  first_key = @span_at(place).key_at(slot_of(place))
-  link = Link.to_bucket(@buckets.add(Bucket.consecutive(first_key, values, marks)))
+  link = Link.to_cluster(@clusters.add(Cluster { entries: all_slots, values, marks }))
   @links[place] = link
   link
 }
 
 // Unlinks a slot whose last entry is gone, and releases each node that this leaves empty.
 fn Tree.vacate(edit self, emptied: Place) {
-  bucket = @links[emptied].index()
-  if @buckets.items[bucket].keys.size == 0 { @buckets.release(bucket) }
+  leaf = @links[emptied]
+  if leaf.is_cluster() {
+    @clusters.release(leaf.index())
+  } else if @buckets.items[leaf.index()].keys.size == 0 {
+    @buckets.release(leaf.index())
+  }
 
   var place = emptied
   while place != nowhere {

@@ -1,5 +1,6 @@
-// The radix tree. Its branches have 64 slots, and a slot leads to another branch or to a leaf. A
-// leaf is a block if it has all 64 keys that differ only in their last digit, or else a bucket.
+// The radix tree. Its branches have 64 slots, and a slot leads to another branch or to a leaf. Of
+// the 64 keys that differ only in their last digit, a block holds all and a cluster some. A bucket
+// holds keys that are further apart.
 //
 // A bucket hangs as high as it can, and neighboring slots may share one, so keys that are far apart
 // don't need nodes of their own. No slot between two that share a bucket leads anywhere else, so
@@ -13,6 +14,7 @@ part entries, shape, marks
 import ./blocks { Blocks }
 import ./bucket { Bucket }
 import ./change { Change }
+import ./cluster { Cluster }
 import ./condition {
   Condition, MarkIndex, any_entry, entries_meeting, having, lacking, max_marks, opposite,
 }
@@ -33,6 +35,7 @@ pub type Tree<V: Owned> {
   pub readonly links: List<Link> = [],
   pub readonly branches: Pool<Branch> = Pool.new(),
   pub readonly buckets: Pool<Bucket<V>> = Pool.new(),
+  pub readonly clusters: Pool<Cluster<V>> = Pool.new(),
   pub readonly blocks: Blocks<V>,
   pub readonly shortcuts: Shortcuts = Shortcuts.new(0),
   mark_count: Int where 0 <= it <= max_marks,
@@ -68,7 +71,39 @@ inline fn Tree.locate(self, key: u64) -> (Place, Link)? {
 
 inline fn Tree.span_at(self, place: Place) -> Span { @branches.items[branch_of(place)].span }
 
-// The entries of a slot's bucket that are under that slot, and not under a neighbor.
-inline fn Tree.entries_at(self, place: Place, bucket: Bucket<V>) -> SlotSet {
-  bucket.entries_in(@span_at(place).keys_under(slot_of(place)))
+// For each mark, the set of a leaf's entries that have it.
+pub inline fn Tree.marks_of(self, leaf: Link) -> edit [SlotSet] {
+  if leaf.is_block() {
+    @blocks.marks_of(leaf.index())
+  } else if leaf.is_cluster() {
+    @clusters.items[leaf.index()].marks[..]
+  } else {
+    @buckets.items[leaf.index()].marks[..]
+  }
+}
+
+// The entries of a slot's leaf that are under that slot, and not under a neighbor.
+inline fn Tree.entries_at(self, place: Place, leaf: Link) -> SlotSet {
+  if leaf.is_block() { return all_slots }
+  if leaf.is_cluster() { return @clusters.items[leaf.index()].entries }
+  @buckets.items[leaf.index()].entries_in(@span_at(place).keys_under(slot_of(place)))
+}
+
+// The entries of a slot's leaf that are in a range.
+pub inline fn Tree.entries_in(self, place: Place, leaf: Link, keys: KeyRange) -> SlotSet {
+  if leaf.is_bucket() { return @buckets.items[leaf.index()].entries_in(keys) }
+  @entries_at(place, leaf) & @span_at(place).child(slot_of(place)).slots_in(keys)
+}
+
+// A key's bit in its leaf's sets, and the set of all the entries under its slot.
+inline fn Tree.find_in(self, place: Place, link: Link, key: u64) -> (Slot, SlotSet)? {
+  if link.is_block() { return (last_digit(key), all_slots) }
+  if link.is_bucket() {
+    return (try @buckets.items[link.index()].keys.position_of(key), @entries_at(place, link))
+  }
+
+  if not link.is_cluster() { return none }
+
+  entries = @clusters.items[link.index()].entries
+  if slots.has(entries, last_digit(key)) { (last_digit(key), entries) } else { none }
 }
