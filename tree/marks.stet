@@ -22,40 +22,11 @@ pub inline fn Tree.write_mark(edit self, key: u64, mark: MarkIndex, is_set: Bool
   true
 }
 
-// Changes a mark on every entry in a range, a whole leaf at a time.
-pub fn Tree.change_marks(edit self, keys: KeyRange, change: Change) {
-  if not @is_empty() { @change_under(@root, keys, change) }
-}
-
-fn Tree.change_under(edit self, branch: Int, keys: KeyRange, change: Change) {
-  span = @branches.items[branch].span
-  var pending = change.affected(@branches.items[branch].summary) & span.slots_in(keys)
-  while pending != 0 {
-    place = place_at(branch, slots.pop_lowest(edit pending))
-    link = @links[place]
-    if link.is_branch() {
-      // allow(may-not-terminate): each call goes down one of at most eleven levels.
-      @change_under(link.index(), keys, change)
-      continue
-    }
-
-    entries = @entries_at(place, link)
-    changed = entries & @entries_in(place, link, keys)
-    marked = change.apply(edit @marks_of(link), changed)
-    @record(place, having(change.mark), entries & marked != 0)
-    @record(place, lacking(change.mark), entries & ~marked != 0)
-  }
-}
-
 fn Tree.conditions_in_use(self) -> Int { 2 + 2 * @mark_count }
 
 // A new entry has no marks.
 inline fn Tree.record_new_entry(edit self, place: Place) {
   for mark in 0..@mark_count { @record_met(place, lacking(mark)) }
-}
-
-fn Tree.record(edit self, place: Place, condition: Condition, is_met: Bool) {
-  if is_met { @record_met(place, condition) } else { @record_unmet(place, condition) }
 }
 
 // Records that an entry under a slot meets a condition, as far up as that's news.

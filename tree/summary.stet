@@ -3,7 +3,7 @@
 
 must not panic
 
-import ./condition { Condition, any_entry, condition_count, no_entry }
+import ./condition { Condition, MarkIndex, any_entry, condition_count, having, lacking, opposite }
 import ./slots { Slot, SlotSet }
 
 // For each condition, the slots where some entry meets it. So any of a slot's entries have a mark
@@ -62,4 +62,24 @@ pub fn Summary.vacate(edit self, slot: Slot) {
   }
 
   for condition in 0..condition_count { @meeting[condition] &= ~slots.only(slot) }
+}
+
+// Records that under some slots, the entries that have a mark are now those that meet a condition.
+pub inline fn Summary.copy_to(edit self, mark: MarkIndex, source: Condition, changed: SlotSet) {
+  claim every condition: Condition {
+    origin = if condition == having(mark) {
+      source
+    } else if condition == lacking(mark) {
+      opposite(source)
+    } else {
+      condition
+    }
+
+    @meeting[condition]
+      == ((old @meeting)[origin] & changed) | ((old @meeting)[condition] & ~changed)
+  }
+
+  (marked, unmarked) = (@meeting[source] & changed, @meeting[opposite(source)] & changed)
+  @meeting[having(mark)] = (@meeting[having(mark)] & ~changed) | marked
+  @meeting[lacking(mark)] = (@meeting[lacking(mark)] & ~changed) | unmarked
 }

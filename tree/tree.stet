@@ -9,7 +9,7 @@
 // Nodes are kept in lists and found by index. That lets a walk go up as well as down, and keeps the
 // links, which every call reads, together in the processor's cache.
 
-part entries, shape, marks
+part entries, shape, marks, ranges
 
 import ./blocks { Blocks }
 import ./bucket { Bucket }
@@ -82,17 +82,25 @@ pub inline fn Tree.marks_of(self, leaf: Link) -> edit [SlotSet] {
   }
 }
 
+inline fn Tree.entries_of(self, leaf: Link) -> SlotSet {
+  if leaf.is_block() { return all_slots }
+  if leaf.is_cluster() {
+    @clusters.items[leaf.index()].entries
+  } else {
+    @buckets.items[leaf.index()].entries()
+  }
+}
+
 // The entries of a slot's leaf that are under that slot, and not under a neighbor.
 inline fn Tree.entries_at(self, place: Place, leaf: Link) -> SlotSet {
-  if leaf.is_block() { return all_slots }
-  if leaf.is_cluster() { return @clusters.items[leaf.index()].entries }
+  if not leaf.is_bucket() { return @entries_of(leaf) }
   @buckets.items[leaf.index()].entries_in(@span_at(place).keys_under(slot_of(place)))
 }
 
 // The entries of a slot's leaf that are in a range.
 pub inline fn Tree.entries_in(self, place: Place, leaf: Link, keys: KeyRange) -> SlotSet {
   if leaf.is_bucket() { return @buckets.items[leaf.index()].entries_in(keys) }
-  @entries_at(place, leaf) & @span_at(place).child(slot_of(place)).slots_in(keys)
+  @entries_of(leaf) & @span_at(place).child(slot_of(place)).slots_in(keys)
 }
 
 // A key's bit in its leaf's sets, and the set of all the entries under its slot.
