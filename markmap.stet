@@ -134,13 +134,13 @@ pub fn MarkMap.search(
 
 // The first key that `search` would find. It borrows nothing, so a loop can edit the map as it
 // goes, and carry on with `keys.after(key)`.
-pub fn MarkMap.first_key(
+pub inline fn MarkMap.first_key(
   self,
   having: [M] = [],
   lacking: [M] = [],
   keys: KeyRange = KeyRange.all(),
 ) -> u64? {
-  @search(having, lacking, keys).first()?.key
+  search.first_key(@tree, filter_for(having, lacking), keys)
 }
 
 inline fn filter_for<M: Mark>(having: [M], lacking: [M]) -> Filter {

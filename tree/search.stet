@@ -4,8 +4,8 @@ import ./filter { Filter }
 import ./key_range { KeyRange }
 import ./keys { Keys }
 import ./link { Link, Place, branch_of, nowhere, place_at, slot_of }
-import ./slots { SlotSet, all_slots, slot_count }
-import ./tree { Tree }
+import ./slots { SlotSet, all_slots, last_digit, slot_bits, slot_count }
+import ./tree { Branch, Tree }
 
 pub data Entry<V: Owned> { key: u64, value: read V }
 
@@ -14,10 +14,8 @@ pub data Entry<V: Owned> { key: u64, value: read V }
 pub type Search<V: Owned> {
   tree: read Tree<V>,
   filter: Filter,
-  // The keys beyond the leaves that have been searched.
-  unsearched: KeyRange,
-  // The branch above the last of those leaves.
-  branch: Int,
+  keys: KeyRange,
+  cursor: Cursor,
   leaf: Leaf<V> = Leaf {},
   // The matches in the current leaf that haven't been returned yet.
   pending: SlotSet = 0,
@@ -31,37 +29,29 @@ data Leaf<V: Owned> {
   first_key: u64 = 0,
 }
 
-data LeafMatches { place: Place, link: Link, entries: SlotSet }
+// Where a search goes on: in some of a branch's slots, and then to the right of that branch.
+data Cursor { branch: Int, unvisited: SlotSet }
 
-pub fn start<V: Owned>(tree: Tree<V>, filter: Filter, keys: KeyRange) -> Search<V> {
-  Search { tree, filter, unsearched: keys, branch: tree.root }
+// The slot's key is the lowest that it leads to.
+data LeafMatches { place: Place, link: Link, slot_key: u64, entries: SlotSet }
+
+inline fn Cursor.at_root<V: Owned>(tree: Tree<V>, keys: KeyRange) -> Cursor {
+  unvisited = if tree.branches.items.get(tree.root) is some(root) and root.span.has(keys.first) {
+    slots.between(root.span.slot_of(keys.first), slot_count - 1)
+  } else {
+    0
+  }
+
+  Cursor { branch: tree.root, unvisited }
+}
+
+pub inline fn start<V: Owned>(tree: Tree<V>, filter: Filter, keys: KeyRange) -> Search<V> {
+  Search { tree, filter, keys, cursor: Cursor.at_root(tree, keys) }
 }
 
 pub Search<V> is Iterator {
-  fn next(edit self) -> Entry<V>? {
-    if @pending == 0 {
-      found = try first_matches(@tree, @branch, @filter, @unsearched)
-      (@branch, @pending) = (branch_of(found.place), found.entries)
-      span = @tree.branches.items[@branch].span
-      var last_slot = slot_of(found.place)
-      if found.link.is_block() {
-        values = @tree.blocks.values[found.link.value_index(0)..][..slot_count]
-        @leaf = Leaf { values, first_key: span.key_at(last_slot) }
-      } else if found.link.is_cluster() {
-        cluster = @tree.clusters.items[found.link.index()]
-        @leaf = Leaf {
-          values: cluster.values,
-          entries: cluster.entries,
-          first_key: span.key_at(last_slot),
-        }
-      } else {
-        bucket = @tree.buckets.items[found.link.index()]
-        @leaf = Leaf { values: bucket.values, keys: bucket.keys }
-        last_slot = span.slot_of(bucket.keys.last())
-      }
-
-      @unsearched = @unsearched.after(span.keys_under(last_slot).last)
-    }
+  inline fn next(edit self) -> Entry<V>? {
+    if @pending == 0 and not @enter_next_leaf() { return none }
 
     position = slots.pop_lowest(edit @pending)
     key = if @leaf.keys is some(keys) { keys.at(position) } else { @leaf.first_key | u64(position) }
@@ -69,33 +59,89 @@ pub Search<V> is Iterator {
   }
 }
 
-// Finds the first leaf that has a match in the range, in a branch or else to the right of it.
-fn first_matches<V: Owned>(
+// Returns false if there are no more matches.
+fn Search.enter_next_leaf(edit self) -> Bool {
+  found = first_matches(@tree, @cursor, @filter, @keys) else return false
+  var last_slot = slot_of(found.place)
+  if found.link.is_block() {
+    values = @tree.blocks.values[found.link.value_index(0)..][..slot_count]
+    @leaf = Leaf { values, first_key: found.slot_key }
+  } else if found.link.is_cluster() {
+    cluster = @tree.clusters.items[found.link.index()]
+    @leaf = Leaf { values: cluster.values, entries: cluster.entries, first_key: found.slot_key }
+  } else {
+    bucket = @tree.buckets.items[found.link.index()]
+    @leaf = Leaf { values: bucket.values, keys: bucket.keys }
+    last_slot = @tree.span_at(found.place).slot_of(bucket.keys.last())
+  }
+
+  @cursor = Cursor { branch: branch_of(found.place), unvisited: slots.above(last_slot) }
+  @pending = found.entries
+  true
+}
+
+pub inline fn first_key<V: Owned>(tree: Tree<V>, filter: Filter, keys: KeyRange) -> u64? {
+  found = try first_matches(tree, Cursor.at_root(tree, keys), filter, keys)
+  position = found.entries.trailing_zeros()
+  if found.link.is_bucket() {
+    tree.buckets.items[found.link.index()].keys.at(position)
+  } else {
+    found.slot_key | u64(position)
+  }
+}
+
+// Finds the first leaf from a cursor onward that has a match in the range.
+inline fn first_matches<V: Owned>(
   tree: Tree<V>,
-  start: Int,
+  cursor: Cursor,
   filter: Filter,
   keys: KeyRange,
 ) -> LeafMatches? {
-  var index = start, unvisited = u64.max_value()
-  while tree.branches.items.get(index) is some(branch) {
-    var pending = filter.candidates(branch.summary) & branch.span.slots_in(keys) & unvisited
-    loop {
-      if pending == 0 {
-        (index, unvisited) = (branch_of(branch.parent), ~slots.below(slot_of(branch.parent) + 1))
-        break
-      }
+  var index = cursor.branch, branch: read Branch = try tree.branches.items.get(index)
+  var pending = filter.candidates(branch.summary) & cursor.unvisited
 
-      place = place_at(index, slots.pop_lowest(edit pending))
-      link = tree.links[place]
-      if link.is_branch() {
-        (index, unvisited) = (link.index(), u64.max_value())
-        break
-      }
-
-      entries = filter.matches(tree.entries_in(place, link, keys), tree.marks_of(link))
-      if entries != 0 { return LeafMatches { place, link, entries } }
+  // The branch knows this too, but then each step down would wait for it to be read.
+  var shift = branch.span.level * slot_bits
+  loop {
+    while pending == 0 {
+      slot = slot_of(branch.parent)
+      index = branch_of(branch.parent)
+      branch = try tree.branches.items.get(index)
+      shift += slot_bits
+      pending = filter.candidates(branch.summary) & slots.above(slot)
     }
-  }
 
-  none
+    slot = slots.pop_lowest(edit pending)
+    place = place_at(index, slot)
+    link = tree.links[place]
+    if link.is_branch() {
+      index = link.index()
+      branch = tree.branches.items[index]
+      shift -= slot_bits
+      if branch.span.first_key > keys.last { return none }
+      first_slot = last_digit(max(keys.first, branch.span.first_key) >> shift)
+      pending = filter.candidates(branch.summary) & slots.between(first_slot, slot_count - 1)
+      continue
+    }
+
+    slot_key = branch.span.first_key | (u64(slot) << shift)
+    if slot_key > keys.last { return none }
+    entries = if link.is_block() {
+      filter.matches(digits_in(keys, slot_key), tree.blocks.marks_of(link.index()))
+    } else if link.is_cluster() {
+      cluster = tree.clusters.items[link.index()]
+      filter.matches(cluster.entries & digits_in(keys, slot_key), cluster.marks)
+    } else {
+      bucket = tree.buckets.items[link.index()]
+      filter.matches(bucket.entries_in(keys), bucket.marks)
+    }
+
+    if entries != 0 { return LeafMatches { place, link, slot_key, entries } }
+  }
+}
+
+// The last digits of a block's or a cluster's keys that are in a range, which has to reach it.
+inline fn digits_in(keys: KeyRange, first_key: u64) -> SlotSet {
+  last_key = first_key | (slot_count - 1)
+  slots.between(last_digit(max(keys.first, first_key)), last_digit(min(keys.last, last_key)))
 }

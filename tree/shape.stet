@@ -49,13 +49,13 @@ fn Tree.add_branch(edit self, span: Span, parent: Place) -> Int {
   index = @branches.add(Branch { span, parent })
   @links.grow_to(@branches.items.size * slot_count, Link.empty())
   if @shortcuts.is_too_small_for(@branches.items.size) { @rebuild_shortcuts() }
-  if span.level == 1 { @shortcuts.add(span.key_at(0), index) }
+  if span.level == 1 { @shortcuts.add(span.first_key, index) }
   index
 }
 
 fn Tree.release_branch(edit self, index: Int) {
   span = @branches.items[index].span
-  if span.level == 1 { @shortcuts.remove(span.key_at(0), index) }
+  if span.level == 1 { @shortcuts.remove(span.first_key, index) }
   @branches.release(index)
 }
 
@@ -63,7 +63,7 @@ fn Tree.release_branch(edit self, index: Int) {
 fn Tree.rebuild_shortcuts(edit self) {
   @shortcuts = Shortcuts.new(@branches.items.size)
   for index, branch in @branches.items {
-    if branch.span.level == 1 { @shortcuts.add(branch.span.key_at(0), index) }
+    if branch.span.level == 1 { @shortcuts.add(branch.span.first_key, index) }
   }
 }
 

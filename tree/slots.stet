@@ -60,6 +60,12 @@ pub fn below(count: SlotCount) -> SlotSet {
   (u64(count < slot_count) << (count % slot_count)) -% 1
 }
 
+pub fn above(slot: Slot) -> SlotSet {
+  claim every other: Slot { has_bit(result, other) == (other > slot) }
+
+  ~u64(1) <<% slot
+}
+
 // Moves the members from a slot onward up by one, which leaves that slot out.
 pub fn open_gap(set: SlotSet, gap: Slot) -> SlotSet {
   claim every slot: Slot {

@@ -10,7 +10,7 @@ const top_level = 10
 pub type Level = Int where 0 <= it <= top_level
 
 // The keys that have the same digits as first_key above this level.
-pub type Span { first_key: u64, pub readonly level: Level }
+pub type Span { pub readonly first_key: u64, pub readonly level: Level }
   claim @first_key & low_digits(@level) == 0
 
 // The smallest span that starts at 0 and reaches this key.

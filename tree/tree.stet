@@ -69,10 +69,10 @@ inline fn Tree.locate(self, key: u64) -> (Place, Link)? {
   }
 }
 
-inline fn Tree.span_at(self, place: Place) -> Span { @branches.items[branch_of(place)].span }
+pub inline fn Tree.span_at(self, place: Place) -> Span { @branches.items[branch_of(place)].span }
 
 // For each mark, the set of a leaf's entries that have it.
-pub inline fn Tree.marks_of(self, leaf: Link) -> edit [SlotSet] {
+inline fn Tree.marks_of(self, leaf: Link) -> edit [SlotSet] {
   if leaf.is_block() {
     @blocks.marks_of(leaf.index())
   } else if leaf.is_cluster() {
@@ -98,7 +98,7 @@ inline fn Tree.entries_at(self, place: Place, leaf: Link) -> SlotSet {
 }
 
 // The entries of a slot's leaf that are in a range.
-pub inline fn Tree.entries_in(self, place: Place, leaf: Link, keys: KeyRange) -> SlotSet {
+inline fn Tree.entries_in(self, place: Place, leaf: Link, keys: KeyRange) -> SlotSet {
   if leaf.is_bucket() { return @buckets.items[leaf.index()].entries_in(keys) }
   @entries_of(leaf) & @span_at(place).child(slot_of(place)).slots_in(keys)
 }
