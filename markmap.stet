@@ -121,7 +121,7 @@ pub fn MarkMap.copy_mark_in(edit self, keys: KeyRange, source: M, target: M) {
 
 // The entries in a range that have every mark in `having` and none in `lacking`, in key order. With
 // no arguments, that's all of the entries.
-pub fn MarkMap.search(
+pub inline fn MarkMap.search(
   self,
   having: [M] = [],
   lacking: [M] = [],

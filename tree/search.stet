@@ -7,6 +7,9 @@ import ./link { Link, Place, branch_of, nowhere, place_at, slot_of }
 import ./slots { SlotSet, all_slots, last_digit, slot_bits, slot_count }
 import ./tree { Branch, Tree }
 
+// How far ahead of a scan the blocks are fetched. A run that was put in order is stored in order.
+const blocks_ahead = 4
+
 pub data Entry<V: Owned> { key: u64, value: read V }
 
 // An iterator over the entries that a search finds. It only looks as far as it's asked to, and it
@@ -19,6 +22,9 @@ pub type Search<V: Owned> {
   leaf: Leaf<V> = Leaf {},
   // The matches in the current leaf that haven't been returned yet.
   pending: SlotSet = 0,
+  // If a whole block matches, its values are here instead, since counting is quicker.
+  run: [V] = [],
+  next_in_run: Size = 0,
 }
 
 // Only a bucket has a list of keys. In any other leaf, they count up from the first.
@@ -51,21 +57,35 @@ pub inline fn start<V: Owned>(tree: Tree<V>, filter: Filter, keys: KeyRange) -> 
 
 pub Search<V> is Iterator {
   inline fn next(edit self) -> Entry<V>? {
-    if @pending == 0 and not @enter_next_leaf() { return none }
+    if @next_in_run >= @run.size {
+      if @pending == 0 and not @enter_next_leaf() { return none }
+      if @pending != 0 { return @next_pending() }
+    }
 
-    position = slots.pop_lowest(edit @pending)
-    key = if @leaf.keys is some(keys) { keys.at(position) } else { @leaf.first_key | u64(position) }
-    Entry { key, value: @leaf.values[slots.rank(@leaf.entries, position)] }
+    position = @next_in_run
+    @next_in_run += 1
+    Entry { key: @leaf.first_key | u64(position), value: @run[position] }
   }
 }
 
+inline fn Search.next_pending(edit self) -> Entry<V> {
+  position = slots.pop_lowest(edit @pending)
+  key = if @leaf.keys is some(keys) { keys.at(position) } else { @leaf.first_key | u64(position) }
+  Entry { key, value: @leaf.values[slots.rank(@leaf.entries, position)] }
+}
+
 // Returns false if there are no more matches.
-fn Search.enter_next_leaf(edit self) -> Bool {
+inline fn Search.enter_next_leaf(edit self) -> Bool {
   found = first_matches(@tree, @cursor, @filter, @keys) else return false
   var last_slot = slot_of(found.place)
+  @pending = found.entries
   if found.link.is_block() {
     values = @tree.blocks.values[found.link.value_index(0)..][..slot_count]
     @leaf = Leaf { values, first_key: found.slot_key }
+    if found.entries == all_slots {
+      (@run, @next_in_run, @pending) = (values, 0, 0)
+      prefetch_leaf(@tree.blocks.values, found.link.value_index(0) + blocks_ahead * slot_count)
+    }
   } else if found.link.is_cluster() {
     cluster = @tree.clusters.items[found.link.index()]
     @leaf = Leaf { values: cluster.values, entries: cluster.entries, first_key: found.slot_key }
@@ -73,11 +93,30 @@ fn Search.enter_next_leaf(edit self) -> Bool {
     bucket = @tree.buckets.items[found.link.index()]
     @leaf = Leaf { values: bucket.values, keys: bucket.keys }
     last_slot = @tree.span_at(found.place).slot_of(bucket.keys.last())
+    if found.entries == bucket.entries() {
+      prefetch_buckets(@tree, after: place_at(branch_of(found.place), last_slot))
+    }
   }
 
   @cursor = Cursor { branch: branch_of(found.place), unvisited: slots.above(last_slot) }
-  @pending = found.entries
   true
+}
+
+// A search that wants all of one leaf probably wants the next few. A bucket is fetched in two
+// steps, since it has to arrive before its values can be found.
+inline fn prefetch_buckets<V: Owned>(tree: Tree<V>, after: Place) {
+  if tree.links.get(after + 6) is some(link) and link.is_bucket() {
+    tree.buckets.items.prefetch(link.index())
+  }
+
+  if tree.links.get(after + 3) is some(link) and link.is_bucket() {
+    prefetch_leaf(tree.buckets.items[link.index()].values, 0)
+  }
+}
+
+// One value in eight reaches every cache line, if a value is a word.
+inline fn prefetch_leaf<V: Owned>(values: [V], start: Int) {
+  for offset in 0..slot_count by 8 { values.prefetch(min(start + offset, values.size - 1)) }
 }
 
 pub inline fn first_key<V: Owned>(tree: Tree<V>, filter: Filter, keys: KeyRange) -> u64? {
