@@ -13,8 +13,8 @@ const growth = 8
 
 pub type Bucket<V: Owned> {
   pub values: List<V>,
-  pub marks: [SlotSet; max_marks],
   pub readonly keys: Keys,
+  pub marks: [SlotSet; max_marks],
 }
 
 pub fn Bucket.new() -> Bucket<V> {

@@ -48,6 +48,7 @@ pub fn Tree.put(edit self, key: u64, take value: V) -> V? {
       if cluster.entries == all_slots { @pack(place) }
     } else if link.is_bucket() {
       edit bucket = @buckets.items[link.index()]
+      bucket.keys.prefetch()
       position = bucket.keys.count_below(key)
       if position < bucket.keys.size and bucket.keys.at(position) == key {
         return replace(edit bucket.values[position], value)

@@ -4,20 +4,25 @@ pub const max_keys = 64
 pub const max_far_keys = 32
 
 // Keys are near if they have the same upper 32 bits. Those are then stored once, which halves the
-// memory that a search reads. Either array is padded with its largest number.
-type Storage = near(upper: u32, lower: [u32; max_keys]) | far([u64; max_far_keys])
-
-pub type Keys { pub readonly size: Int where 0 <= it <= max_keys, storage: Storage }
-
-pub fn Keys.new() -> Keys {
-  Keys { size: 0, storage: :near(0, [u32.max_value(); max_keys]) }
+// memory that a search reads. This isn't a variant, whose tag would be one more cache line to read.
+pub type Keys {
+  pub readonly size: Int where 0 <= it <= max_keys,
+  // The upper half of every key, or else `far`.
+  upper: Int where far <= it < 1 << 32,
+  // The keys' lower halves. If the keys are far, their upper halves start at max_far_keys. The rest
+  // is padding.
+  halves: [u32; max_keys],
 }
 
+const far = -1
+
+// No key is above this, so a search needn't look at the size.
+const padding = u32.max_value()
+
+pub fn Keys.new() -> Keys { Keys { size: 0, upper: 0, halves: [padding; max_keys] } }
+
 pub inline fn Keys.at(self, position: Int) -> u64 {
-  match @storage {
-    :near(upper, lower) => join(upper, lower[position])
-    :far(whole) => whole[position]
-  }
+  if @upper == far { @far_at(position) } else { (u64(@upper) << 32) | u64(@halves[position]) }
 }
 
 pub inline fn Keys.first(self) -> u64 { @at(0) }
@@ -26,21 +31,19 @@ pub inline fn Keys.last(self) -> u64 { @at(@size - 1) }
 
 // This is also the position that the key has, or would be given.
 pub inline fn Keys.count_below(self, key: u64) -> Int {
-  match @storage {
-    :near(upper, lower) => {
-      if upper_half(key) != upper {
-        return if upper_half(key) < upper { 0 } else { @size }
-      }
-
-      bisect(lower, u32.wrap(key))
-    }
-    :far(whole) => bisect(whole, key)
-  }
+  if not @is_near(key) { return @count_below_far(key) }
+  bisect<max_keys>(position => @halves[position] < u32.wrap(key))
 }
 
 pub inline fn Keys.position_of(self, key: u64) -> Int? {
+  @prefetch()
   position = @count_below(key)
   if position < @size and @at(position) == key { position } else { none }
+}
+
+// Starts to fetch what a search usually reads, so that it doesn't wait for one line after another.
+pub inline fn Keys.prefetch(self) {
+  for position in [15, 31, 47] { @halves.prefetch(position) }
 }
 
 pub inline fn Keys.has_room_for(self, key: u64) -> Bool {
@@ -49,28 +52,18 @@ pub inline fn Keys.has_room_for(self, key: u64) -> Bool {
 
 // The caller has to see that there's room, and that the position keeps the keys in order.
 pub inline fn Keys.insert(edit self, position: Int, key: u64) {
-  if not @is_near(key) { @prepare_for(key) }
-  match edit @storage {
-    :near(_, lower) => insert_item(edit lower, @size, position, u32.wrap(key))
-    :far(whole) => insert_item(edit whole, @size, position, key)
-  }
-
+  if not @is_near(key) { @insert_upper_half(position, key) }
+  @insert_half(position, end: @size, half: u32.wrap(key))
   @size += 1
 }
 
 pub fn Keys.remove(edit self, position: Int) {
   @size -= 1
-  match edit @storage {
-    :near(_, lower) => {
-      lower.copy_items(position + 1, position, @size - position)
-      lower[@size] = u32.max_value()
-    }
-    :far(whole) => {
-      whole.copy_items(position + 1, position, @size - position)
-      whole[@size] = u64.max_value()
-      if upper_half(@first()) == upper_half(@last()) { self = @slice(0, @size) }
-    }
-  }
+  @remove_half(position, end: @size)
+  if @upper != far { return }
+
+  @remove_half(max_far_keys + position, end: max_far_keys + @size)
+  if @first() >> 32 == @last() >> 32 { self = @slice(0, @size) }
 }
 
 // The keys from one position up to, but not including, another.
@@ -80,37 +73,50 @@ pub fn Keys.slice(self, start: Int, end: Int) -> Keys {
   part
 }
 
-inline fn Keys.is_near(self, key: u64) -> Bool {
-  @storage is :near(upper, _) and upper == upper_half(key)
+inline fn Keys.is_near(self, key: u64) -> Bool { @upper == key >> 32 }
+
+inline fn Keys.far_at(self, position: Int) -> u64 {
+  (u64(@halves[max_far_keys + position]) << 32) | u64(@halves[position])
 }
 
-fn Keys.prepare_for(edit self, key: u64) {
-  :near(upper, lower) = edit @storage else return
+fn Keys.count_below_far(self, key: u64) -> Int {
+  if @upper == far {
+    return bisect<max_far_keys>(position => @far_at(position) < key)
+  }
+
+  if key >> 32 < @upper { 0 } else { @size }
+}
+
+fn Keys.insert_upper_half(edit self, position: Int, key: u64) {
   if @size == 0 {
-    upper = upper_half(key)
+    @upper = Int(key >> 32)
     return
   }
 
-  var whole = [u64.max_value(); max_far_keys]
-  for position in 0..@size { whole[position] = join(upper, lower[position]) }
-  @storage = :far(whole)
-}
-
-inline fn insert_item<T: Plain, n>(edit items: [T; n], size: Int, position: Int, item: T) {
-  if position < size { items.copy_items(position, position + 1, size - position) }
-  items[position] = item
-}
-
-// Counts the items below a limit. It takes no branch, since none could be predicted.
-inline fn bisect<T: Plain + Ordered, n>(items: [T; n], limit: T) -> Int {
-  var below = 0
-  for step in [32, 16, 8, 4, 2, 1] {
-    if step < n { below += step * Int(items[below + step - 1] < limit) }
+  if @upper != far {
+    @halves[max_far_keys..][..@size].fill(u32(replace(edit @upper, far)))
   }
 
-  below + Int(items[below] < limit)
+  @insert_half(max_far_keys + position, end: max_far_keys + @size, half: u32(key >> 32))
 }
 
-inline fn upper_half(key: u64) -> u32 { u32(key >> 32) }
+inline fn Keys.insert_half(edit self, position: Int, end: Int, half: u32) {
+  if position < end { @halves.copy_items(position, position + 1, end - position) }
+  @halves[position] = half
+}
 
-inline fn join(upper: u32, lower: u32) -> u64 { u64(upper) << 32 | u64(lower) }
+inline fn Keys.remove_half(edit self, position: Int, end: Int) {
+  @halves.copy_items(position + 1, position, end - position)
+  @halves[end] = padding
+}
+
+// Counts the positions under n that pass a test, which have to come before those that don't. It
+// takes no branch, since none could be predicted.
+inline fn bisect<n>(is_below: fn(Int) -> Bool) -> Int {
+  var below = 0
+  for step in [32, 16, 8, 4, 2, 1] {
+    if step < n { below += step * Int(is_below(below + step - 1)) }
+  }
+
+  below + Int(is_below(below))
+}
