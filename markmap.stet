@@ -67,7 +67,7 @@ pub fn MarkMap.has(self, key: u64) -> Bool { @get(key) is not none }
 
 // Stores a value, and returns the one that it replaces. A new entry has no marks, and one that was
 // already there keeps its own.
-pub fn MarkMap.put(edit self, key: u64, take value: V) -> ignorable V? {
+pub inline fn MarkMap.put(edit self, key: u64, take value: V) -> ignorable V? {
   replaced = @tree.put(key, value)
   if replaced is none { @size += 1 }
   replaced

@@ -1,4 +1,4 @@
-// A leaf that holds up to 64 entries in key order, however far apart their keys are. A set of its
+// A leaf that holds up to 63 entries in key order, however far apart their keys are. A set of its
 // entries has one bit for each position.
 
 import arrays
@@ -25,7 +25,7 @@ pub inline fn Bucket.get(self, key: u64) -> edit V? {
   if @keys.position_of(key) is some(position) { @values[position] } else { none }
 }
 
-pub fn Bucket.entries(self) -> SlotSet { slots.below(@keys.size) }
+pub fn Bucket.entries(self) -> SlotSet { slots.only(@keys.size) - 1 }
 
 pub inline fn Bucket.meeting(self, condition: Condition) -> SlotSet {
   entries_meeting(condition, @entries(), @marks)
@@ -36,6 +36,13 @@ pub inline fn Bucket.entries_in(self, range: KeyRange) -> SlotSet {
   if range.first > @keys.first() { found &= ~slots.below(@keys.count_below(range.first)) }
   if range.last < @keys.last() { found &= slots.below(@keys.count_below(range.last + 1)) }
   found
+}
+
+// Starts to fetch what an insertion or a removal will move.
+pub inline fn Bucket.prefetch(self) {
+  @keys.prefetch()
+  @marks.prefetch(max_marks - 1)
+  for back in 0..4 { @values.prefetch(max(@values.size - 1 - 8 * back, 0)) }
 }
 
 // The new entry has no marks.

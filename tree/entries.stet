@@ -29,7 +29,32 @@ inline fn Tree.value_in(self, link: Link, key: u64) -> edit V? {
 }
 
 // Stores a value, and returns the one that it replaces.
-pub fn Tree.put(edit self, key: u64, take value: V) -> V? {
+pub inline fn Tree.put(edit self, key: u64, take value: V) -> V? {
+  place = @shortcuts.place_of(key)
+  if @links.get(place) is some(link) {
+    if link.is_block() {
+      return replace(edit @blocks.values[link.value_index(key)], value)
+    }
+
+    if link.is_cluster() { return @put_in_cluster(place, link, key, value) }
+  }
+
+  @put_anywhere(key, value)
+}
+
+inline fn Tree.put_in_cluster(edit self, place: Place, link: Link, key: u64, take value: V) -> V? {
+  edit cluster = @clusters.items[link.index()]
+  if edit cluster.get(last_digit(key)) is some(stored) { return replace(edit stored, value) }
+
+  // The summaries already know that an entry here lacks each mark, unless all of them had one.
+  is_news = cluster.marks[..@mark_count].any(marked => marked == cluster.entries)
+  cluster.insert(last_digit(key), value)
+  if cluster.entries == all_slots { @pack(place) }
+  if is_news { @record_new_entry(place) }
+  none
+}
+
+fn Tree.put_anywhere(edit self, key: u64, take value: V) -> V? {
   // Each pass that doesn't return makes the tree a little more ready for the key.
   loop {
     (place, link) = @locate(key) else {
@@ -41,32 +66,26 @@ pub fn Tree.put(edit self, key: u64, take value: V) -> V? {
       return replace(edit @blocks.values[link.value_index(key)], value)
     }
 
-    if link.is_cluster() {
-      edit cluster = @clusters.items[link.index()]
-      if edit cluster.get(last_digit(key)) is some(stored) { return replace(edit stored, value) }
-      cluster.insert(last_digit(key), value)
-      if cluster.entries == all_slots { @pack(place) }
-    } else if link.is_bucket() {
-      edit bucket = @buckets.items[link.index()]
-      bucket.keys.prefetch()
-      position = bucket.keys.count_below(key)
-      if position < bucket.keys.size and bucket.keys.at(position) == key {
-        return replace(edit bucket.values[position], value)
-      }
-
-      if not has_room(bucket, @branches.items[branch_of(place)].span, key) {
-        @make_room(place)
-        continue
-      }
-
-      bucket.insert(position, key, value)
-    } else {
+    if link.is_cluster() { return @put_in_cluster(place, link, key, value) }
+    if not link.is_bucket() {
       @give_leaf(place)
       continue
     }
 
-    @record_new_entry(place)
-    return none
+    edit bucket = @buckets.items[link.index()]
+    bucket.prefetch()
+    position = bucket.keys.count_below(key)
+    if position < bucket.keys.size and bucket.keys.at(position) == key {
+      return replace(edit bucket.values[position], value)
+    }
+
+    if has_room(bucket, @branches.items[branch_of(place)].span, key) {
+      bucket.insert(position, key, value)
+      @record_new_entry(place)
+      return none
+    }
+
+    @make_room(place)
   }
 }
 

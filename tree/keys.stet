@@ -1,7 +1,8 @@
 // A short sorted list of keys, stored inline so that searching it follows no pointer.
 
-pub const max_keys = 64
-pub const max_far_keys = 32
+// Each is one short of a power of two, which saves a search its last step.
+pub const max_keys = 63
+pub const max_far_keys = 31
 
 // Keys are near if they have the same upper 32 bits. Those are then stored once, which halves the
 // memory that a search reads. This isn't a variant, whose tag would be one more cache line to read.
@@ -43,7 +44,7 @@ pub inline fn Keys.position_of(self, key: u64) -> Int? {
 
 // Starts to fetch what a search usually reads, so that it doesn't wait for one line after another.
 pub inline fn Keys.prefetch(self) {
-  for position in [15, 31, 47] { @halves.prefetch(position) }
+  for position in [10, 26, 42] { @halves.prefetch(position) }
 }
 
 pub inline fn Keys.has_room_for(self, key: u64) -> Bool {
@@ -118,5 +119,5 @@ inline fn bisect<n>(is_below: fn(Int) -> Bool) -> Int {
     if step < n { below += step * Int(is_below(below + step - 1)) }
   }
 
-  below + Int(is_below(below))
+  below
 }

@@ -18,7 +18,7 @@ test "keys agree with a plain list as they fill up and drain" {
   rng.shuffle(edit offered)
   for key in offered {
     is_near = plain.all(other => other >> 32 == key >> 32)
-    expect keys.has_room_for(key) == (plain.size < if is_near { 64 } else { 32 })
+    expect keys.has_room_for(key) == (plain.size < if is_near { 63 } else { 31 })
     if not keys.has_room_for(key) { continue }
 
     keys.insert(keys.count_below(key), key)

@@ -25,7 +25,7 @@ pub inline fn Tree.write_mark(edit self, key: u64, mark: MarkIndex, is_set: Bool
 fn Tree.conditions_in_use(self) -> Int { 2 + 2 * @mark_count }
 
 // A new entry has no marks.
-inline fn Tree.record_new_entry(edit self, place: Place) {
+fn Tree.record_new_entry(edit self, place: Place) {
   for mark in 0..@mark_count { @record_met(place, lacking(mark)) }
 }
 

@@ -3,7 +3,7 @@
 part of tree
 
 // A bucket only grows past this if it has one slot to itself, which is quicker to summarize.
-const max_shared_entries = 32
+const max_shared_entries = max_far_keys
 
 inline fn has_room<V: Owned>(bucket: Bucket<V>, span: Span, key: u64) -> Bool {
   if bucket.keys.size < max_shared_entries { return true }
@@ -163,10 +163,8 @@ fn Tree.try_cluster(edit self, place: Place) {
   if span.level > 1 or is_shared(@buckets.items[index], span) { return }
 
   cluster = replace(edit @buckets.items[index], Bucket.new()).into_cluster()
-  is_full = cluster.entries == all_slots
   @buckets.release(index)
   @links[place] = Link.to_cluster(@clusters.add(cluster))
-  if is_full { @pack(place) }
 }
 
 // Turns a full cluster into a block.

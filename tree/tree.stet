@@ -19,6 +19,7 @@ import ./condition {
   Condition, MarkIndex, any_entry, entries_meeting, having, lacking, max_marks, opposite,
 }
 import ./key_range { KeyRange }
+import ./keys { max_far_keys }
 import ./link { Link, Place, branch_of, nowhere, place_at, slot_of }
 import ./pool { Pool }
 import ./shortcuts { Shortcuts }
