@@ -92,12 +92,12 @@ pub fn MarkMap.remove(edit self, key: u64) -> ignorable V? {
 // This is false for a key that isn't in the map.
 pub fn MarkMap.has_mark(self, key: u64, mark: M) -> Bool { @tree.has_mark(key, mark.index()) }
 
-pub fn MarkMap.set_mark(edit self, key: u64, mark: M) fails NoEntry {
+pub inline fn MarkMap.set_mark(edit self, key: u64, mark: M) fails NoEntry {
   if not @tree.write_mark(key, mark.index(), is_set: true) { fail NoEntry { key } }
 }
 
 // This does nothing to a key that isn't in the map, which has no marks anyway.
-pub fn MarkMap.clear_mark(edit self, key: u64, mark: M) {
+pub inline fn MarkMap.clear_mark(edit self, key: u64, mark: M) {
   _ = @tree.write_mark(key, mark.index(), is_set: false)
 }
 

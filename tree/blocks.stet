@@ -1,6 +1,7 @@
 // The leaves that hold all 64 keys of a slot. They store no keys, and their values lie end to end
 // in one list, so a link and a key's last digit are all that it takes to find a value.
 
+import ./condition { MarkCount }
 import ./link { Place }
 import ./slots { Slot, SlotSet, slot_count }
 
@@ -11,15 +12,15 @@ pub type Blocks<V: Owned> {
   pub readonly places: List<Place>,
   // There are mark_count of these for each block.
   marks: List<SlotSet>,
-  mark_count: Int,
+  mark_count: MarkCount,
 }
 
-pub fn Blocks.new(mark_count: Int) -> Blocks<V> {
+pub fn Blocks.new(mark_count: MarkCount) -> Blocks<V> {
   Blocks { values: [], places: [], marks: [], mark_count }
 }
 
 pub inline fn Blocks.marks_of(self, index: Int) -> edit [SlotSet] {
-  @marks[index * @mark_count..][..@mark_count]
+  @marks[index * @mark_count..(index + 1) * @mark_count]
 }
 
 // Returns the new block's index.

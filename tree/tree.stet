@@ -16,7 +16,7 @@ import ./bucket { Bucket }
 import ./change { Change }
 import ./cluster { Cluster }
 import ./condition {
-  Condition, MarkIndex, any_entry, entries_meeting, having, lacking, max_marks, opposite,
+  Condition, MarkCount, MarkIndex, any_entry, entries_meeting, having, lacking, max_marks, opposite,
 }
 import ./key_range { KeyRange }
 import ./keys { max_far_keys }
@@ -39,10 +39,12 @@ pub type Tree<V: Owned> {
   pub readonly clusters: Pool<Cluster<V>> = Pool.new(),
   pub readonly blocks: Blocks<V>,
   pub readonly shortcuts: Shortcuts = Shortcuts.new(0),
-  mark_count: Int where 0 <= it <= max_marks,
+  mark_count: MarkCount,
 }
 
-pub fn Tree.new(mark_count: Int) -> Tree<V> { Tree { blocks: Blocks.new(mark_count), mark_count } }
+pub fn Tree.new(mark_count: MarkCount) -> Tree<V> {
+  Tree { blocks: Blocks.new(mark_count), mark_count }
+}
 
 pub fn Tree.is_empty(self) -> Bool { @links.is_empty() }
 
