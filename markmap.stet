@@ -113,10 +113,7 @@ pub fn MarkMap.clear_mark_in(edit self, keys: KeyRange, mark: M) {
 // Within a range, gives `target` to the entries that have `source` now, and takes it from the rest.
 // Later changes to `source` don't reach the copy.
 pub fn MarkMap.copy_mark_in(edit self, keys: KeyRange, source: M, target: M) {
-  @tree.change_marks(keys, Change {
-    mark: target.index(),
-    source: condition.having(source.index()),
-  })
+  @tree.copy_mark(keys, source.index(), target.index())
 }
 
 // The entries in a range that have every mark in `having` and none in `lacking`, in key order. With
@@ -129,7 +126,7 @@ pub inline fn MarkMap.search(
 ) -> Search<V> {
   from self
 
-  search.start(@tree, filter_for(having, lacking), keys)
+  search.start(@tree, @filter_for(having, lacking), keys)
 }
 
 // The first key that `search` would find. It borrows nothing, so a loop can edit the map as it
@@ -140,12 +137,15 @@ pub inline fn MarkMap.first_key(
   lacking: [M] = [],
   keys: KeyRange = KeyRange.all(),
 ) -> u64? {
-  search.first_key(@tree, filter_for(having, lacking), keys)
+  search.first_key(@tree, @filter_for(having, lacking), keys)
 }
 
-inline fn filter_for<M: Mark>(having: [M], lacking: [M]) -> Filter {
+inline fn MarkMap.filter_for(self, having: [M], lacking: [M]) -> Filter {
   var wanted = Filter.new()
   for mark in having { wanted.add(condition.having(mark.index())) }
   for mark in lacking { wanted.add(condition.lacking(mark.index())) }
+
+  // The first test is usually settled at compile time.
+  wanted.wants_drift = not (having.is_empty() or lacking.is_empty()) and @tree.is_drift(wanted)
   wanted
 }

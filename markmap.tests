@@ -160,6 +160,19 @@ test "a copy replaces the target inside its range, and leaves it alone outside" 
   expect keys_of(blocks.search(having: [:saving])) == [3, 64, 1_000_000]
 }
 
+test "after a copy, a search finds the entries that gain its source or lose its target" {
+  var blocks = sample_blocks()
+  blocks.set_mark_in(KeyRange(63, 64), :dirty)
+  blocks.copy_mark_in(KeyRange.all(), source: :dirty, target: :saving)
+  expect keys_of(blocks.search(having: [:dirty], lacking: [:saving])) == []
+  blocks.set_mark(5000, :dirty)
+  blocks.clear_mark(63, :saving)
+  blocks.put(1 << 40, "a taller tree")
+  expect keys_of(blocks.search(having: [:dirty], lacking: [:saving])) == [63, 5000]
+  blocks.set_mark_in(KeyRange(1_000_000, 1_000_000), :dirty)
+  expect keys_of(blocks.search(having: [:dirty], lacking: [:saving])) == [63, 5000, 1_000_000]
+}
+
 type Eight = a | b | c | d | e | f | g | h
 
 test "each of eight marks is separate, and is kept as the tree grows and shrinks" {
@@ -382,7 +395,7 @@ fn random_flag(edit rng: random.Rng) -> Flag { Flag.all[rng.below(Flag.all.size)
 
 fn Pair.take_random_step(edit self, edit rng: random.Rng, key: u64, last: u64) {
   flag = random_flag(edit rng)
-  step: Step<u64> = match rng.below(8) {
+  step: Step<u64> = match rng.below(9) {
     0 => :put(key, rng.below(1000))
     1 => :update(key, rng.below(1000))
     2 => :remove(key)
@@ -390,6 +403,7 @@ fn Pair.take_random_step(edit self, edit rng: random.Rng, key: u64, last: u64) {
     4 => :clear_mark(key, flag)
     5 => :set_mark_in(key, last, flag)
     6 => :clear_mark_in(key, last, flag)
+    7 => :copy_mark_in(0, u64.max_value(), random_flag(edit rng), flag)
     else => :copy_mark_in(key, last, random_flag(edit rng), flag)
   }
 

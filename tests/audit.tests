@@ -71,6 +71,11 @@ fn rows_under(tree: Tree<Int>, index: Int, parent: Int, prefix: u64, edit seen: 
       if not below.all(row => row.flags.has(flag)) { meeting[3 + 2 * mark] |= 1 << slot }
     }
 
+    if tree.last_copy is some(copied) and (branch.drifted >> slot) & 1 == 0 {
+      (source, target) = (Flag.all[copied.source], Flag.all[copied.target])
+      expect below.all(row => row.flags.has(target) or not row.flags.has(source))
+    }
+
     rows.append(below)
   }
 

@@ -6,7 +6,13 @@ import ./summary { Summary }
 
 // An entry matches if it meets every condition here. Few searches have more than two, so those two
 // are tested without a loop. In `others`, bit n stands for condition n.
-pub type Filter { first: Condition, second: Condition, others: u64 where it < 1 << condition_count }
+pub type Filter {
+  first: Condition,
+  second: Condition,
+  others: u64 where it < 1 << condition_count,
+  // Whether every match has drifted from the tree's last copy. See drift.stet.
+  pub wants_drift: Bool = false,
+}
 
 pub fn Filter.new() -> Filter { Filter { first: any_entry, second: any_entry, others: 0 } }
 
@@ -36,8 +42,8 @@ pub inline fn Filter.matches(self, entries: SlotSet, marks: [SlotSet]) -> SlotSe
   remaining
 }
 
-spec fn Filter.has(self, condition: Condition) -> Bool {
-  condition == @first or condition == @second or has_bit(@others, condition)
+pub fn Filter.has(self, condition: Condition) -> Bool {
+  condition == @first or condition == @second or slots.has(@others, condition)
 }
 
 // Whether a slot has entries, and no condition rules them all out.

@@ -19,6 +19,7 @@ pub inline fn Tree.write_mark(edit self, key: u64, mark: MarkIndex, is_set: Bool
   is_unanimous = entries & (if is_set { ~marked } else { marked }) == 0
   @record_met(place, written)
   if is_unanimous { @record_unmet(place, opposite(written)) }
+  @record_drift(place, link, position, written)
   true
 }
 

@@ -2,7 +2,16 @@
 
 part of tree
 
+pub fn Tree.copy_mark(edit self, keys: KeyRange, source: MarkIndex, target: MarkIndex) {
+  change = Change { mark: target, source: having(source) }
+  if keys != KeyRange.all() or @is_empty() { return @change_marks(keys, change) }
+
+  @last_copy = MarkCopy { source, target }
+  @change_covered(change, [Link.to_branch(@root)])
+}
+
 pub fn Tree.change_marks(edit self, keys: KeyRange, change: Change) {
+  @last_copy = none
   if @is_empty() { return }
 
   var covered = List<Link>()
@@ -58,9 +67,12 @@ fn Tree.change_covered(edit self, change: Change, take queue: List<Link>) {
       continue
     }
 
-    edit summary = @branches.items[link.index()].summary
-    var pending = change.affected(summary)
-    summary.copy_to(change.mark, change.source, all_slots)
+    edit branch = @branches.items[link.index()]
+    var pending = change.affected(branch.summary)
+    branch.summary.copy_to(change.mark, change.source, all_slots)
+
+    // If this isn't a copy across the whole tree, nothing reads this until after the next one.
+    branch.drifted = 0
     while pending != 0 {
       queue.push(@links[link.place(slots.pop_lowest(edit pending))])
     }

@@ -137,7 +137,7 @@ inline fn first_matches<V: Owned>(
   keys: KeyRange,
 ) -> LeafMatches? {
   var index = cursor.branch, branch: read Branch = try tree.branches.items.get(index)
-  var pending = filter.candidates(branch.summary) & cursor.unvisited
+  var pending = candidates(branch, filter) & cursor.unvisited
 
   // The branch knows this too, but then each step down would wait for it to be read.
   var shift = branch.span.level * slot_bits
@@ -147,7 +147,7 @@ inline fn first_matches<V: Owned>(
       index = branch_of(branch.parent)
       branch = try tree.branches.items.get(index)
       shift += slot_bits
-      pending = filter.candidates(branch.summary) & slots.above(slot)
+      pending = candidates(branch, filter) & slots.above(slot)
     }
 
     slot = slots.pop_lowest(edit pending)
@@ -159,7 +159,7 @@ inline fn first_matches<V: Owned>(
       shift -= slot_bits
       if branch.span.first_key > keys.last { return none }
       first_slot = last_digit(max(keys.first, branch.span.first_key) >> shift)
-      pending = filter.candidates(branch.summary) & slots.between(first_slot, slot_count - 1)
+      pending = candidates(branch, filter) & slots.between(first_slot, slot_count - 1)
       continue
     }
 
@@ -177,6 +177,10 @@ inline fn first_matches<V: Owned>(
 
     if entries != 0 { return LeafMatches { place, link, slot_key, entries } }
   }
+}
+
+inline fn candidates(branch: Branch, filter: Filter) -> SlotSet {
+  filter.candidates(branch.summary) & if filter.wants_drift { branch.drifted } else { all_slots }
 }
 
 // The last digits of a block's or a cluster's keys that are in a range, which has to reach it.

@@ -9,7 +9,7 @@
 // Nodes are kept in lists and found by index. That lets a walk go up as well as down, and keeps the
 // links, which every call reads, together in the processor's cache.
 
-part entries, shape, marks, ranges
+part entries, shape, marks, ranges, drift
 
 import ./blocks { Blocks }
 import ./bucket { Bucket }
@@ -18,6 +18,7 @@ import ./cluster { Cluster }
 import ./condition {
   Condition, MarkCount, MarkIndex, any_entry, entries_meeting, having, lacking, max_marks, opposite,
 }
+import ./filter { Filter }
 import ./key_range { KeyRange }
 import ./keys { max_far_keys }
 import ./link { Link, Place, branch_of, nowhere, place_at, slot_of }
@@ -27,7 +28,15 @@ import ./slots { Slot, SlotSet, all_slots, last_digit, slot_bits, slot_count }
 import ./span { Span }
 import ./summary { Summary }
 
-pub data Branch { span: Span, parent: Place, summary: Summary = Summary.new() }
+pub data Branch {
+  span: Span,
+  parent: Place,
+  // This may have too many slots, but never too few. See drift.stet.
+  drifted: SlotSet = all_slots,
+  summary: Summary = Summary.new(),
+}
+
+pub data MarkCopy { source: MarkIndex, target: MarkIndex }
 
 // An empty tree has no nodes. Otherwise the root is a branch, and no node is empty.
 pub type Tree<V: Owned> {
@@ -39,6 +48,8 @@ pub type Tree<V: Owned> {
   pub readonly clusters: Pool<Cluster<V>> = Pool.new(),
   pub readonly blocks: Blocks<V>,
   pub readonly shortcuts: Shortcuts = Shortcuts.new(0),
+  // The last edit across a range, if it was a copy across the whole tree.
+  pub readonly last_copy: MarkCopy? = none,
   mark_count: MarkCount,
 }
 

@@ -39,3 +39,15 @@ test "64 keys of one slot make a block, however the tree came to have them" {
   expect tree.blocks.values == List.filled_by(64, key => key)
   expect tree.remove(5) == 5 and tree.blocks.values == []
 }
+
+test "a search for what has drifted from a copy doesn't enter a branch where nothing has" {
+  var tree = Tree<Int>.new(3), filter = Filter.new()
+  for key in 0..200 { _ = tree.put(u64(key), key) }
+  _ = tree.write_mark(7, 0, is_set: true)
+  tree.copy_mark(KeyRange.all(), source: 0, target: 1)
+  tree.links.fill(Link.to_bucket(1_000_000))
+  filter.add(having(0))
+  filter.add(lacking(1))
+  filter.wants_drift = tree.is_drift(filter)
+  expect search.start(tree, filter, KeyRange.all()).count() == 0
+}

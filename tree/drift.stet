@@ -1,0 +1,35 @@
+// Remembers where one mark may have drifted from its copy.
+//
+// Just after `dirty` is copied to `saving`, no entry is dirty and not saving. The summaries can't
+// show that, since a branch has both dirty entries and ones that aren't saving. So after a copy
+// across the whole tree, each branch notes the slots where such an entry may have appeared since.
+
+part of tree
+
+// Whether a filter only matches entries that have the last copy's source and lack its target.
+pub inline fn Tree.is_drift(self, filter: Filter) -> Bool {
+  @last_copy is some(copied)
+    and filter.has(having(copied.source))
+    and filter.has(lacking(copied.target))
+}
+
+// Call this after a mark of one entry has been set or cleared.
+inline fn Tree.record_drift(
+  edit self,
+  lowest: Place,
+  leaf: Link,
+  position: Slot,
+  written: Condition,
+) {
+  copied = @last_copy else return
+  has_drifted = written == having(copied.source)
+    or (written == lacking(copied.target) and slots.has(@marks_of(leaf)[copied.source], position))
+  if not has_drifted { return }
+
+  // A copy only resets the branches that it enters, so a slot that's noted here may not be above.
+  var place = lowest
+  while edit @branches.items.get(branch_of(place)) is some(branch) {
+    branch.drifted |= slots.only(slot_of(place))
+    place = branch.parent
+  }
+}
