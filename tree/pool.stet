@@ -10,6 +10,8 @@ pub inline fn Pool.add(edit self, take item: T) -> Int {
     return index
   }
 
+  // A small map has only one node of each kind, so the first gets no spare room.
+  if @items.is_empty() { @items.reserve_exact(1) }
   @items.push(item)
   @items.size - 1
 }
