@@ -2,7 +2,7 @@
 
 must not panic
 
-import ./condition { Condition, MarkIndex, entries_meeting, having, lacking, opposite }
+import ./condition { Condition, MarkIndex, entries_meeting, having, is_met, lacking, opposite }
 import ./slots { Slot, SlotSet }
 import ./summary { Summary }
 
@@ -21,6 +21,16 @@ pub fn Change.affected(self, summary: Summary) -> SlotSet {
 // Changes some of a leaf's entries, and returns all those that then have the mark.
 pub inline fn Change.apply(self, edit marks: [SlotSet], entries: SlotSet) -> SlotSet {
   require @mark < marks.size, @source / 2 <= marks.size
+  claim result == marks[@mark]
+  claim every other in 0..marks.size { other == @mark or marks[other] == (old marks)[other] }
+  claim every entry: Slot {
+    has_bit(result, entry)
+      == if has_bit(entries, entry) {
+        is_met(@source, old marks, entry)
+      } else {
+        has_bit((old marks)[@mark], entry)
+      }
+  }
 
   marks[@mark] = (marks[@mark] & ~entries) | entries_meeting(@source, entries, marks)
   marks[@mark]

@@ -27,8 +27,11 @@ pub inline fn Cluster.insert(edit self, digit: Slot, take value: V) {
 }
 
 pub inline fn Cluster.remove(edit self, digit: Slot) -> V {
+  claim @entries == old @entries & ~slots.only(digit)
+  claim every mark in 0..max_marks { @marks[mark] == (old @marks)[mark] & @entries }
+
   @entries &= ~slots.only(digit)
-  for edit marked in @marks { marked &= @entries }
+  for mark in 0..max_marks { @marks[mark] &= @entries }
   value = @values.remove(slots.rank(@entries, digit))
 
   // This frees the room of a cluster that's being drained, without a copy at each step.

@@ -2,7 +2,7 @@
 
 must not panic
 
-import ./slots { SlotSet }
+import ./slots { Slot, SlotSet }
 
 pub const max_marks = 8
 
@@ -26,9 +26,19 @@ pub fn opposite(condition: Condition) -> Condition { condition ^ 1 }
 // The entries of a leaf that meet a condition, given the set of entries that has each mark.
 pub inline fn entries_meeting(condition: Condition, entries: SlotSet, marks: [SlotSet]) -> SlotSet {
   require condition / 2 <= marks.size
+  claim every entry: Slot {
+    has_bit(result, entry) == (has_bit(entries, entry) and is_met(condition, marks, entry))
+  }
 
   marked = if condition <= no_entry { entries } else { marks[condition / 2 - 1] }
   entries & (marked ^ (0 -% u64(condition & 1)))
+}
+
+pub spec fn is_met(condition: Condition, marks: [SlotSet], entry: Slot) -> Bool {
+  require condition / 2 <= marks.size
+
+  is_true = condition / 2 == 0 or has_bit(marks[condition / 2 - 1], entry)
+  is_true == (condition % 2 == 0)
 }
 
 expect entries_meeting(any_entry, 0b111, [0b001]) == 0b111

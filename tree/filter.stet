@@ -1,6 +1,6 @@
 // Decides which slots of a branch a search can skip, and which entries of a leaf it wants.
 
-import ./condition { Condition, any_entry, condition_count, entries_meeting }
+import ./condition { Condition, any_entry, condition_count, entries_meeting, is_met }
 import ./slots { Slot, SlotSet }
 import ./summary { Summary }
 
@@ -14,9 +14,17 @@ pub type Filter {
   pub wants_drift: Bool = false,
 }
 
-pub fn Filter.new() -> Filter { Filter { first: any_entry, second: any_entry, others: 0 } }
+pub fn Filter.new() -> Filter {
+  claim every condition: Condition { result.has(condition) == (condition == any_entry) }
+
+  Filter { first: any_entry, second: any_entry, others: 0 }
+}
 
 pub inline fn Filter.add(edit self, condition: Condition) {
+  claim every other: Condition {
+    if other != any_entry { @has(other) == (other == condition or (old self).has(other)) }
+  }
+
   if @second != any_entry { @others |= 1 << @second }
   (@first, @second) = (condition, @first)
 }
@@ -24,18 +32,37 @@ pub inline fn Filter.add(edit self, condition: Condition) {
 // The slots that may lead to a match. One may still come to nothing, if different entries under it
 // meet different conditions.
 pub inline fn Filter.candidates(self, summary: Summary) -> SlotSet {
-  tested claim every slot: Slot { has_bit(result, slot) == @may_match(summary, slot) }
+  claim every slot: Slot {
+    has_bit(result, slot) == @may_match(summary, slot, untried: 0)
+  }
 
   var remaining = summary.meeting[@first] & summary.meeting[@second], untried = @others
-  while untried != 0 { remaining &= summary.meeting[slots.pop_lowest(edit untried)] }
+  while untried != 0 {
+    invariant untried & ~@others == 0
+    invariant every slot: Slot {
+      has_bit(remaining, slot) == @may_match(summary, slot, untried)
+    }
+
+    remaining &= summary.meeting[slots.pop_lowest(edit untried)]
+  }
+
   remaining
 }
 
 // Those of a leaf's entries that match, given the set of entries that has each mark.
 pub inline fn Filter.matches(self, entries: SlotSet, marks: [SlotSet]) -> SlotSet {
+  claim every entry: Slot {
+    has_bit(result, entry) == (has_bit(entries, entry) and @is_match(marks, entry, untried: 0))
+  }
+
   var remaining = entries_meeting(@second, entries_meeting(@first, entries, marks), marks)
   var untried = @others
   while untried != 0 {
+    invariant untried & ~@others == 0
+    invariant every entry: Slot {
+      has_bit(remaining, entry) == (has_bit(entries, entry) and @is_match(marks, entry, untried))
+    }
+
     remaining = entries_meeting(slots.pop_lowest(edit untried), remaining, marks)
   }
 
@@ -46,9 +73,26 @@ pub fn Filter.has(self, condition: Condition) -> Bool {
   condition == @first or condition == @second or slots.has(@others, condition)
 }
 
-// Whether a slot has entries, and no condition rules them all out.
-spec fn Filter.may_match(self, summary: Summary, slot: Slot) -> Bool {
-  has_bit(summary.occupied(), slot) and every condition: Condition {
-    if @has(condition) { summary.has(slot, condition) }
+// Whether a slot has entries, and none of the conditions that have been tried rules them all out.
+spec fn Filter.may_match(self, summary: Summary, slot: Slot, untried: u64) -> Bool {
+  has_bit(summary.occupied(), slot)
+    and summary.has(slot, @first)
+    and summary.has(slot, @second)
+    and every condition: Condition {
+      if has_bit(@others, condition) and not has_bit(untried, condition) {
+        summary.has(slot, condition)
+      }
+    }
+}
+
+// Whether an entry meets all of the conditions that have been tried.
+spec fn Filter.is_match(self, marks: [SlotSet], entry: Slot, untried: u64) -> Bool {
+  every condition: Condition {
+    is_tried = condition == @first
+      or condition == @second
+      or (has_bit(@others, condition) and not has_bit(untried, condition))
+    if is_tried {
+      condition / 2 <= marks.size and is_met(condition, marks, entry)
+    }
   }
 }

@@ -4,7 +4,7 @@ import ./filter { Filter }
 import ./key_range { KeyRange }
 import ./keys { Keys }
 import ./link { Link, Place, branch_of, nowhere, place_at, slot_of }
-import ./slots { SlotSet, all_slots, last_digit, slot_bits, slot_count }
+import ./slots { Slot, SlotSet, all_slots, last_digit, slot_bits, slot_count }
 import ./tree { Branch, Tree }
 
 // How far ahead of a scan the blocks are fetched. A run that was put in order is stored in order.
@@ -185,6 +185,12 @@ inline fn candidates(branch: Branch, filter: Filter) -> SlotSet {
 
 // The last digits of a block's or a cluster's keys that are in a range, which has to reach it.
 inline fn digits_in(keys: KeyRange, first_key: u64) -> SlotSet {
-  last_key = first_key | (slot_count - 1)
+  claim if first_key % slot_count == 0
+      and keys.first < first_key + slot_count
+      and first_key <= keys.last {
+    every digit: Slot { has_bit(result, digit) == keys.has(first_key + u64(digit)) }
+  }
+
+  last_key = first_key + (slot_count - 1)
   slots.between(last_digit(max(keys.first, first_key)), last_digit(min(keys.last, last_key)))
 }
