@@ -57,8 +57,8 @@ pub fn MarkMap.new() -> MarkMap<V, M> { MarkMap { tree: Tree.new(M.count()), siz
 
 pub fn MarkMap.is_empty(self) -> Bool { @size == 0 }
 
-// The number of levels in the tree, which is one for each six bits of the largest key. So it's 1
-// for keys under 64, and never more than 11. An empty map's is 0.
+// The number of levels that the tree spans, which is one for each six bits of the largest key. So
+// it's 1 for keys under 64, and never more than 11. An empty map's is 0.
 pub fn MarkMap.height(self) -> Int { @tree.height() }
 
 pub inline fn MarkMap.get(self, key: u64) -> read V? { @tree.get(key) }

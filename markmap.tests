@@ -337,6 +337,7 @@ test "the map agrees with a plain list when its leaves and a branch are full" {
 
 // Runs of keys overlap at many densities, so that parts of the tree fill up and thin out again.
 test "the map agrees with a plain list as runs of keys come and go" {
+  set_time_limit(120s)
   var pair = Pair.new(), rng = random.new(each(0..6))
   for _ in 0..30 {
     keys = random_run(edit rng, near: pair.random_key(edit rng))

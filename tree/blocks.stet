@@ -3,7 +3,7 @@
 
 import ./condition { MarkCount }
 import ./link { Place }
-import ./slots { Slot, SlotSet, slot_count }
+import ./slots { SlotSet, slot_count }
 
 // There's no value to fill a gap with, so the last block takes the index of one that's removed.
 pub type Blocks<V: Owned> {

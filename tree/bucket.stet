@@ -1,9 +1,8 @@
 // A leaf that holds up to 63 entries in key order, however far apart their keys are. A set of its
 // entries has one bit for each position.
 
-import arrays
 import ./cluster { Cluster }
-import ./condition { Condition, MarkIndex, entries_meeting, max_marks }
+import ./condition { Condition, entries_meeting, max_marks }
 import ./key_range { KeyRange }
 import ./keys { Keys }
 import ./slots { Slot, SlotSet }
@@ -66,12 +65,13 @@ pub fn Bucket.remove(edit self, position: Slot) -> V {
 
 // Moves the entries from a position onward into a new bucket.
 pub fn Bucket.split_off(edit self, position: Slot) -> Bucket<V> {
-  rest = Bucket {
+  var rest = Bucket {
     values: @values.split_off(position),
-    marks: arrays.map(@marks, marked => marked >> position),
+    marks: @marks,
     keys: @keys.slice(position, @keys.size),
   }
 
+  for edit marked in rest.marks { marked >>= position }
   @values.shrink_to_fit()
   for edit marked in @marks { marked &= slots.below(position) }
   @keys = @keys.slice(0, position)

@@ -26,7 +26,8 @@ inline fn Tree.record_drift(
     or (written == lacking(copied.target) and slots.has(@marks_of(leaf)[copied.source], position))
   if not has_drifted { return }
 
-  // A copy only resets the branches that it enters, so a slot that's noted here may not be above.
+  // This can't stop at a slot that's already noted, since a copy only resets the branches that it
+  // enters, and may have reset those above.
   var place = lowest
   while edit @branches.items.get(branch_of(place)) is some(branch) {
     branch.drifted |= slots.only(slot_of(place))

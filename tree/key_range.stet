@@ -9,7 +9,9 @@ pub fn KeyRange.all() -> KeyRange { KeyRange {} }
 
 pub fn KeyRange.has(self, key: u64) -> Bool { @first <= key <= @last }
 
-pub fn KeyRange.covers(self, other: KeyRange) -> Bool { @has(other.first) and @has(other.last) }
+internal fn KeyRange.covers(self, other: KeyRange) -> Bool {
+  @has(other.first) and @has(other.last)
+}
 
 // The rest of the range, for carrying on a search from a key that it found. Unlike `key + 1`, this
 // is safe for the largest key.

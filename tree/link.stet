@@ -8,7 +8,7 @@ pub type Place = Int
 // The root has no slot above it.
 pub const nowhere: Place = -1
 
-pub fn place_at(branch: Int, slot: Slot) -> Place { branch << slot_bits | slot }
+pub fn place_at(branch: Int, slot: Slot) -> Place { (branch << slot_bits) | slot }
 
 pub fn branch_of(place: Place) -> Int { place >> slot_bits }
 

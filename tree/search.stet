@@ -3,7 +3,7 @@
 import ./filter { Filter }
 import ./key_range { KeyRange }
 import ./keys { Keys }
-import ./link { Link, Place, branch_of, nowhere, place_at, slot_of }
+import ./link { Link, Place, branch_of, place_at, slot_of }
 import ./slots { Slot, SlotSet, all_slots, last_digit, slot_bits, slot_count }
 import ./tree { Branch, Tree }
 

@@ -15,9 +15,7 @@ import ./blocks { Blocks }
 import ./bucket { Bucket }
 import ./change { Change }
 import ./cluster { Cluster }
-import ./condition {
-  Condition, MarkCount, MarkIndex, any_entry, entries_meeting, having, lacking, max_marks, opposite,
-}
+import ./condition { Condition, MarkCount, MarkIndex, having, lacking, max_marks, opposite }
 import ./filter { Filter }
 import ./key_range { KeyRange }
 import ./keys { max_far_keys }

@@ -1,4 +1,4 @@
-import ./condition { no_entry }
+import ./condition { any_entry, no_entry }
 import ./filter { Filter }
 import ./search
 
