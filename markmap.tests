@@ -1,6 +1,8 @@
 import random
 import ./tests/audit { audited_rows }
-import ./tests/model { Flag, Model }
+import ./tests/model { Model }
+
+type Flag = dirty | saving | pinned
 
 test "a key gives back the last value that was put under it" {
   var blocks = MarkMap<Text, Flag>.new()
@@ -210,18 +212,19 @@ type Step<K> =
   | put(K, Int)
   | update(K, Int)
   | remove(K)
-  | set_mark(K, Flag)
-  | clear_mark(K, Flag)
-  | set_mark_in(K, K, Flag)
-  | clear_mark_in(K, K, Flag)
-  | copy_mark_in(K, K, source: Flag, target: Flag)
+  | set_mark(K, model.Flag)
+  | clear_mark(K, model.Flag)
+  | set_mark_in(K, K, model.Flag)
+  | clear_mark_in(K, K, model.Flag)
+  | copy_mark_in(K, K, source: model.Flag, target: model.Flag)
 
 // A map and its model, which take the same steps.
-type Pair { map: MarkMap<Int, Flag>, model: Model }
+type Pair<M: Mark + Plain> { map: MarkMap<Int, M>, model: Model, marks: List<M> }
 
-fn Pair.new() -> Pair { Pair { map: MarkMap.new(), model: Model {} } }
+// The marks have to be all of their type's cases.
+fn Pair.new(marks: [M]) -> Pair<M> { Pair { map: MarkMap.new(), model: Model {}, marks } }
 
-fn Pair.take_step<K>(edit self, step: Step<K>, key_of: fn(K) -> u64) {
+fn Pair.take_step<M: Mark + Plain, K>(edit self, step: Step<K>, key_of: fn(K) -> u64) {
   match step {
     :put(spot, value) => expect @map.put(key_of(spot), value) == @model.put(key_of(spot), value)
     :update(spot, new_value) => {
@@ -231,26 +234,26 @@ fn Pair.take_step<K>(edit self, step: Step<K>, key_of: fn(K) -> u64) {
     }
     :remove(spot) => expect @map.remove(key_of(spot)) == @model.remove(key_of(spot))
     :set_mark(spot, flag) => if edit @model.row(key_of(spot)) is some(row) {
-      @map.set_mark(key_of(spot), flag)
-      row.write_flag(flag, true)
+      @map.set_mark(key_of(spot), @marks[flag])
+      row.flags[flag] = true
     } else {
-      expect @map.set_mark(key_of(spot), flag) fails NoEntry { .. }
+      expect @map.set_mark(key_of(spot), @marks[flag]) fails NoEntry { .. }
     }
     :clear_mark(spot, flag) => {
-      @map.clear_mark(key_of(spot), flag)
-      if edit @model.row(key_of(spot)) is some(row) { row.write_flag(flag, false) }
+      @map.clear_mark(key_of(spot), @marks[flag])
+      if edit @model.row(key_of(spot)) is some(row) { row.flags[flag] = false }
     }
     :set_mark_in(first, last, flag) => {
-      @map.set_mark_in(KeyRange(key_of(first), key_of(last)), flag)
+      @map.set_mark_in(KeyRange(key_of(first), key_of(last)), @marks[flag])
       @model.write_flags(key_of(first), key_of(last), flag, _ => true)
     }
     :clear_mark_in(first, last, flag) => {
-      @map.clear_mark_in(KeyRange(key_of(first), key_of(last)), flag)
+      @map.clear_mark_in(KeyRange(key_of(first), key_of(last)), @marks[flag])
       @model.write_flags(key_of(first), key_of(last), flag, _ => false)
     }
     :copy_mark_in(first, last, source, target) => {
-      @map.copy_mark_in(KeyRange(key_of(first), key_of(last)), source, target)
-      @model.write_flags(key_of(first), key_of(last), target, row => row.flags.has(source))
+      @map.copy_mark_in(KeyRange(key_of(first), key_of(last)), @marks[source], @marks[target])
+      @model.write_flags(key_of(first), key_of(last), target, row => row.flags[source])
     }
   }
 }
@@ -263,25 +266,37 @@ fn Pair.expect_same_contents(self) {
 fn Pair.expect_same_at(self, key: u64) {
   row = @model.row(key)
   expect @map.get(key) == row?.value and @map.has(key) == (row is not none)
-  for flag in Flag.all {
-    expect @map.has_mark(key, flag) == (row is some(found) and found.flags.has(flag))
+  for flag, mark in @marks {
+    expect @map.has_mark(key, mark) == (row is some(found) and found.flags[flag])
   }
 }
 
-// Tries every way to ask for a flag, rule it out or ignore it.
+// Tries every way to ask for three of the flags, rule them out or ignore them, and then a search
+// that names them all. With more than three, the size of the map decides which those are.
 fn Pair.expect_same_searches(self, keys: KeyRange) {
-  for having in subsets(Flag.all) {
-    for lacking in subsets(Flag.all.filter(flag => not having.has(flag))) {
-      scanned = @model.scan(having, lacking, keys.first, keys.last)
-      expect @map.search(having, lacking, keys).map(entry => (entry.key, Int(entry.value)))
-        == scanned
-      expect @map.first_key(having, lacking, keys) == scanned.first()?.0
+  flags = List.filled_by(@marks.size, flag => model.Flag(flag))
+  chosen = List.filled_by(min(flags.size, 3), n => flags[(@map.size + 5 * n) % flags.size])
+  for having in subsets(chosen) {
+    for lacking in subsets(chosen.filter(flag => not having.has(flag))) {
+      @expect_same_search(having, lacking, keys)
     }
   }
+
+  row = @model.rows.get(@map.size / 2) else return
+  (having, lacking) =
+    (flags.filter(flag => row.flags[flag]), flags.filter(flag => not row.flags[flag]))
+  @expect_same_search(having, lacking, keys)
 }
 
-fn subsets(flags: [Flag]) -> List<List<Flag>> {
-  var found: List<List<Flag>> = [[]]
+fn Pair.expect_same_search(self, having: [model.Flag], lacking: [model.Flag], keys: KeyRange) {
+  scanned = @model.scan(having, lacking, keys.first, keys.last)
+  (wanted, unwanted) = (having.map(flag => @marks[flag]), lacking.map(flag => @marks[flag]))
+  expect @map.search(wanted, unwanted, keys).map(entry => (entry.key, Int(entry.value))) == scanned
+  expect @map.first_key(wanted, unwanted, keys) == scanned.first()?.0
+}
+
+fn subsets(flags: [model.Flag]) -> List<List<model.Flag>> {
+  var found: List<List<model.Flag>> = [[]]
   for flag in flags { found.append(found.map(subset => subset + [flag])) }
   found
 }
@@ -291,7 +306,7 @@ test "the map agrees with a plain list after every edit" (
   first: Spot,
   last: Spot,
 ) {
-  var pair = Pair.new()
+  var pair = Pair.new(Eight.all)
   for step in steps {
     pair.take_step(step, spot => spot.key())
     pair.expect_same_contents()
@@ -306,7 +321,13 @@ test "the map agrees with a plain list after every edit" (
 
 // A generated list of steps is too short to fill a node, or to mix many marks in one.
 test "the map agrees with a plain list through a long run" {
-  var pair = Pair.new(), rng = random.new(each(0..4))
+  seed = each(0..4)
+  compare_long_run(Flag.all, seed)
+  compare_long_run(Eight.all, seed)
+}
+
+fn compare_long_run<M: Mark + Plain>(marks: [M], seed: Int) {
+  var pair = Pair.new(marks), rng = random.new(seed)
   for round in 0..1000 {
     pair.take_random_step(edit rng, random_spot(edit rng).key(), random_spot(edit rng).key())
     pair.expect_same_contents()
@@ -316,7 +337,11 @@ test "the map agrees with a plain list through a long run" {
 }
 
 test "the map agrees with a plain list when its leaves and a branch are full" {
-  var pair = Pair.new(), rng = random.new(1)
+  if each(true, false) { compare_full(Flag.all) } else { compare_full(Eight.all) }
+}
+
+fn compare_full<M: Mark + Plain>(marks: [M]) {
+  var pair = Pair.new(marks), rng = random.new(1)
   var keys = List.filled_by(4200, n => u64(n))
   rng.shuffle(edit keys)
   for value, key in keys {
@@ -338,7 +363,12 @@ test "the map agrees with a plain list when its leaves and a branch are full" {
 // Runs of keys overlap at many densities, so that parts of the tree fill up and thin out again.
 test "the map agrees with a plain list as runs of keys come and go" {
   set_time_limit(120s)
-  var pair = Pair.new(), rng = random.new(each(0..6))
+  seed = each(0..6)
+  if each(true, false) { compare_runs(Flag.all, seed) } else { compare_runs(Eight.all, seed) }
+}
+
+fn compare_runs<M: Mark + Plain>(marks: [M], seed: Int) {
+  var pair = Pair.new(marks), rng = random.new(seed)
   for _ in 0..30 {
     keys = random_run(edit rng, near: pair.random_key(edit rng))
     is_removal = rng.below(3) == 0
@@ -392,10 +422,10 @@ fn random_range(edit rng: random.Rng) -> KeyRange {
   KeyRange(random_spot(edit rng).key(), random_spot(edit rng).key())
 }
 
-fn random_flag(edit rng: random.Rng) -> Flag { Flag.all[rng.below(Flag.all.size)] }
+fn Pair.random_flag(self, edit rng: random.Rng) -> model.Flag { rng.below(@marks.size) }
 
 fn Pair.take_random_step(edit self, edit rng: random.Rng, key: u64, last: u64) {
-  flag = random_flag(edit rng)
+  flag = @random_flag(edit rng)
   step: Step<u64> = match rng.below(9) {
     0 => :put(key, rng.below(1000))
     1 => :update(key, rng.below(1000))
@@ -404,8 +434,8 @@ fn Pair.take_random_step(edit self, edit rng: random.Rng, key: u64, last: u64) {
     4 => :clear_mark(key, flag)
     5 => :set_mark_in(key, last, flag)
     6 => :clear_mark_in(key, last, flag)
-    7 => :copy_mark_in(0, u64.max_value(), random_flag(edit rng), flag)
-    else => :copy_mark_in(key, last, random_flag(edit rng), flag)
+    7 => :copy_mark_in(0, u64.max_value(), @random_flag(edit rng), flag)
+    else => :copy_mark_in(key, last, @random_flag(edit rng), flag)
   }
 
   @take_step(step, same => same)
@@ -413,7 +443,7 @@ fn Pair.take_random_step(edit self, edit rng: random.Rng, key: u64, last: u64) {
 
 // These runs have the same low digits, so their branches compete for the same shortcuts.
 test "the map agrees with a plain list as many branches come and go" {
-  var pair = Pair.new(), rng = random.new(1)
+  var pair = Pair.new(Flag.all), rng = random.new(1)
   starts = List.filled_by(24, n => u64(n % 4) << 30 | u64(n / 4) << 12)
   for round in 0..60 {
     start = starts[if round < starts.size { round } else { rng.below(starts.size) }]
@@ -426,4 +456,33 @@ test "the map agrees with a plain list as many branches come and go" {
   }
 
   pair.expect_same_contents()
+}
+
+type One = only
+
+// Keys one apart go from a bucket to a cluster and a block, and back to a cluster. Those further
+// apart split their buckets and push them down, and the furthest are stored in two halves.
+test "an entry keeps its own marks as it moves from one kind of leaf to another" {
+  stride: u64 = each(1, 3, 64, 1 << 20, 1 << 40)
+  is_shuffled = each(true, false)
+  compare_moves(One.all, stride, is_shuffled)
+  compare_moves(Flag.all, stride, is_shuffled)
+  compare_moves(Eight.all, stride, is_shuffled)
+}
+
+fn compare_moves<M: Mark + Plain>(marks: [M], stride: u64, is_shuffled: Bool) {
+  var pair = Pair.new(marks), rng = random.new(1), keys = List.filled_by(200, n => u64(n) * stride)
+  if is_shuffled { rng.shuffle(edit keys) }
+  for value, key in keys {
+    pair.take_step<u64>(:put(key, value), same => same)
+    for flag in 0..marks.size {
+      if rng.below(2) == 0 { pair.take_step<u64>(:set_mark(key, flag), same => same) }
+    }
+  }
+
+  pair.expect_same_searches(KeyRange.all())
+  for removed, key in keys {
+    if removed % 20 == 0 { pair.expect_same_contents() }
+    pair.take_step<u64>(:remove(key), same => same)
+  }
 }

@@ -2,7 +2,7 @@
 
 import ../tree/link { Link }
 import ../tree/tree { Tree }
-import ./model { Flag, Row }
+import ./model { Row }
 
 // Checks every node, and returns all of the entries in the order that they're stored.
 pub fn audited_rows(tree: Tree<Int>) -> List<Row> {
@@ -66,14 +66,13 @@ fn rows_under(tree: Tree<Int>, index: Int, parent: Int, prefix: u64, edit seen: 
     expect not below.is_empty()
     seen.last_link = link
     meeting[0] |= 1 << slot
-    for mark, flag in Flag.all {
-      if below.any(row => row.flags.has(flag)) { meeting[2 + 2 * mark] |= 1 << slot }
-      if not below.all(row => row.flags.has(flag)) { meeting[3 + 2 * mark] |= 1 << slot }
+    for mark in 0..tree.mark_count {
+      if below.any(row => row.flags[mark]) { meeting[2 + 2 * mark] |= 1 << slot }
+      if not below.all(row => row.flags[mark]) { meeting[3 + 2 * mark] |= 1 << slot }
     }
 
     if tree.last_copy is some(copied) and (branch.drifted >> slot) & 1 == 0 {
-      (source, target) = (Flag.all[copied.source], Flag.all[copied.target])
-      expect below.all(row => row.flags.has(target) or not row.flags.has(source))
+      expect below.all(row => row.flags[copied.target] or not row.flags[copied.source])
     }
 
     rows.append(below)
@@ -119,12 +118,9 @@ fn bucket_rows(tree: Tree<Int>, index: Int, is_wanted: fn(u64) -> Bool) -> List<
   rows
 }
 
-fn flags_at(marks: [u64], position: Int) -> Set<Flag> {
-  var flags = Set<Flag>()
-  for mark, flag in Flag.all {
-    if (marks[mark] >> position) & 1 == 1 { flags.add(flag) }
-  }
-
+fn flags_at(marks: [u64], position: Int) -> [Bool; 8] {
+  var flags = [false; 8]
+  for mark, marked in marks { flags[mark] = (marked >> position) & 1 == 1 }
   flags
 }
 

@@ -1,8 +1,9 @@
 // A slow, plain version of the map, written from the spec. It shares no code with the tree.
 
-pub type Flag = dirty | saving | pinned
+// A flag is the position of a mark among its type's cases, so one model serves for any of those.
+pub type Flag = Int where 0 <= it < 8
 
-pub data Row { key: u64, value: Int, flags: Set<Flag> = Set() }
+pub data Row { key: u64, value: Int, flags: [Bool; 8] = [false; 8] }
 
 // The rows are in key order.
 pub data Model { rows: List<Row> = [] }
@@ -33,7 +34,7 @@ pub fn Model.height(self) -> Int {
 
 pub fn Model.write_flags(edit self, first: u64, last: u64, flag: Flag, is_set: fn(Row) -> Bool) {
   for edit row in @rows {
-    if first <= row.key <= last { row.write_flag(flag, is_set(row)) }
+    if first <= row.key <= last { row.flags[flag] = is_set(row) }
   }
 }
 
@@ -47,16 +48,12 @@ pub fn Model.scan(
 ) -> List<(u64, Int)> {
   var found = List<(u64, Int)>()
   for row in @rows {
-    has_wanted = having.all(flag => row.flags.has(flag))
-    has_unwanted = lacking.any(flag => row.flags.has(flag))
+    has_wanted = having.all(flag => row.flags[flag])
+    has_unwanted = lacking.any(flag => row.flags[flag])
     if first <= row.key <= last and has_wanted and not has_unwanted {
       found.push((row.key, row.value))
     }
   }
 
   found
-}
-
-pub fn Row.write_flag(edit self, flag: Flag, is_set: Bool) {
-  if is_set { @flags.add(flag) } else { @flags.retain(other => other != flag) }
 }

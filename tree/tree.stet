@@ -48,7 +48,7 @@ pub type Tree<V: Owned> {
   pub readonly shortcuts: Shortcuts = Shortcuts.new(0),
   // The last edit across a range, if it was a copy across the whole tree.
   pub readonly last_copy: MarkCopy? = none,
-  mark_count: MarkCount,
+  pub readonly mark_count: MarkCount,
 }
 
 pub fn Tree.new(mark_count: MarkCount) -> Tree<V> {
