@@ -1,6 +1,7 @@
 import random
 import ./tests/audit { audited_rows }
 import ./tests/model { Model }
+import ./tree/tree { lose_links }
 
 type Flag = dirty | saving | pinned
 
@@ -173,6 +174,23 @@ test "after a copy, a search finds the entries that gain its source or lose its 
   expect keys_of(blocks.search(having: [:dirty], lacking: [:saving])) == [63, 5000]
   blocks.set_mark_in(KeyRange(1_000_000, 1_000_000), :dirty)
   expect keys_of(blocks.search(having: [:dirty], lacking: [:saving])) == [63, 5000, 1_000_000]
+}
+
+// The summaries alone can't rule out a leaf here, since each has entries with and without each
+// mark.
+test "after a copy, a search skips the branches where neither mark has changed since" {
+  var blocks = MarkMap<Text, Flag>.new()
+  for key in 0..200 { blocks.put(u64(key), "") }
+  for key in 0..200 by 2 { blocks.set_mark(u64(key), :dirty) }
+  blocks.copy_mark_in(KeyRange.all(), source: :dirty, target: :saving)
+  blocks.set_mark(1, :pinned)
+  blocks.put(200, "late")
+  blocks.remove(70)
+  lose_links(edit blocks.tree)
+
+  lacking: List<Flag> = each([:saving], [:saving, :pinned], [:pinned, :saving])
+  expect keys_of(blocks.search(having: [:dirty], lacking: lacking)) == []
+  expect blocks.first_key(having: [:dirty], lacking: lacking) is none
 }
 
 type Eight = a | b | c | d | e | f | g | h

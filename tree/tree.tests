@@ -6,13 +6,12 @@ const on_all: MarkIndex = 0
 const also_on_all: MarkIndex = 1
 const on_none: MarkIndex = 2
 
-// A tree that has its summaries but has lost its links, so that looking below the root panics.
 fn hollow_tree() -> Tree<Int> {
   var tree = Tree<Int>.new(3)
   for key in 0..200 { _ = tree.put(u64(key), key) }
   tree.change_marks(KeyRange.all(), Change { mark: on_all, source: any_entry })
   tree.change_marks(KeyRange.all(), Change { mark: also_on_all, source: any_entry })
-  tree.links.fill(Link.to_bucket(1_000_000))
+  lose_links(edit tree)
   tree
 }
 
@@ -45,7 +44,7 @@ test "a search for what has drifted from a copy doesn't enter a branch where not
   for key in 0..200 { _ = tree.put(u64(key), key) }
   _ = tree.write_mark(7, 0, is_set: true)
   tree.copy_mark(KeyRange.all(), source: 0, target: 1)
-  tree.links.fill(Link.to_bucket(1_000_000))
+  lose_links(edit tree)
   filter.add(having(0))
   filter.add(lacking(1))
   filter.wants_drift = tree.is_drift(filter)
