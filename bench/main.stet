@@ -25,6 +25,25 @@ fn main() {
   time_searches(edit blocks, handful: keys[..10])
   time("remove, at random", block_count, n => Int(blocks.remove(keys[n]) is not none))
   time("put, at random", block_count, n => Int(blocks.put(keys[n], n) is none))
+  time_worst_search("hashes", 1_000_000, _ => u64(rng.below(1 << 62)))
+  time_worst_search("hashes", block_count, _ => u64(rng.below(1 << 62)))
+  time_worst_search("every 64th key", block_count, n => u64(n) * 64)
+}
+
+// Half of the entries are dirty and saving. The summaries can't skip any leaf, and the last edit
+// across a range ends the skipping that follows a copy.
+fn time_worst_search(name: Str, count: Int, nth_key: fn(Int) -> u64) {
+  var blocks = Blocks.new()
+  for n in 0..count {
+    key = nth_key(n)
+    blocks.put(key, n)
+    if n % 2 == 0 { blocks.set_mark(key, :dirty) }
+  }
+
+  blocks.copy_mark_in(KeyRange.all(), source: :dirty, target: :saving)
+  time("{name}, {count / 1_000_000}M: after a copy", 10, _ => count_unsaved(blocks))
+  blocks.clear_mark_in(KeyRange(0, 0), :dirty)
+  time("{name}, {count / 1_000_000}M: worst search", 10, _ => count_unsaved(blocks))
 }
 
 fn time_searches(edit blocks: Blocks, handful: [u64]) {
@@ -40,7 +59,8 @@ fn time_searches(edit blocks: Blocks, handful: [u64]) {
   for key in handful { blocks.set_mark(key, :dirty) }
   time("find 10 dirty and not saving", 100_000, _ => count_unsaved(blocks))
 
-  // This is the worst case. Both marks are mixed in every leaf, so no branch can be skipped.
+  // This is the worst case for these keys. Both marks are mixed in every leaf, so no branch can be
+  // skipped.
   for key in 0..block_count by 2 {
     if handful.has(u64(key)) { continue }
     blocks.set_mark(u64(key), :dirty)
