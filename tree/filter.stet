@@ -1,6 +1,8 @@
 // Decides which slots of a branch a search can skip, and which entries of a leaf it wants.
 
-import ./condition { Condition, any_entry, condition_count, entries_meeting, is_met }
+must not panic
+
+import ./condition { Condition, any_entry, condition_count, entries_meeting, is_met, max_marks }
 import ./slots { Slot, SlotSet }
 import ./summary { Summary }
 
@@ -51,6 +53,7 @@ pub inline fn Filter.candidates(self, summary: Summary) -> SlotSet {
 
 // Those of a leaf's entries that match, given the set of entries that has each mark.
 pub inline fn Filter.matches(self, entries: SlotSet, marks: [SlotSet]) -> SlotSet {
+  require @fits(marks.size)
   claim every entry: Slot {
     has_bit(result, entry) == (has_bit(entries, entry) and @is_match(marks, entry, untried: 0))
   }
@@ -71,6 +74,12 @@ pub inline fn Filter.matches(self, entries: SlotSet, marks: [SlotSet]) -> SlotSe
 
 pub fn Filter.has(self, condition: Condition) -> Bool {
   condition == @first or condition == @second or slots.has(@others, condition)
+}
+
+// Whether every mark that this names is among the first few.
+pub inline fn Filter.fits(self, mark_count: Int) -> Bool {
+  limit = 2 + 2 * min(max(mark_count, 0), max_marks)
+  @first < limit and @second < limit and @others >> limit == 0
 }
 
 // Whether a slot has entries, and none of the conditions that have been tried rules them all out.
