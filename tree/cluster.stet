@@ -2,7 +2,7 @@
 // has one bit for each of those digits.
 
 import ./condition { max_marks }
-import ./slots { Slot, SlotSet }
+import ./slots { Slot, SlotSet, all_slots, members_below, slot_count }
 
 pub data Cluster<V: Owned> {
   entries: SlotSet = 0,
@@ -17,7 +17,21 @@ pub inline fn Cluster.get(self, digit: Slot) -> edit V? {
 
 // The new entry has no marks.
 pub inline fn Cluster.insert(edit self, digit: Slot, take value: V) {
+  proved require @is_valid(), not has_bit(@entries, digit)
+  claim @is_valid() and @entries == old @entries | slots.only(digit) and @marks == old @marks
+  claim every other: Slot {
+    identical(@value(other), if other == digit { some(value) } else { (old self).value(other) })
+  }
+
+  prove every end in 0..=slot_count {
+    members_below(@entries | slots.only(digit), end)
+      == members_below(@entries, end) + Int(digit < end)
+  } by {
+    slots.ranks_with(@entries, @entries | slots.only(digit), digit, end)
+  }
+
   if @entries >> digit == 0 {
+    proof slots.ranks_across(@entries, digit, slot_count, is_member: false)
     @values.push(value)
   } else {
     @values.insert(slots.rank(@entries, digit), value)
@@ -27,8 +41,20 @@ pub inline fn Cluster.insert(edit self, digit: Slot, take value: V) {
 }
 
 pub inline fn Cluster.remove(edit self, digit: Slot) -> V {
+  proved require @is_valid(), has_bit(@entries, digit)
+  claim @is_valid() and identical(some(result), (old self).value(digit))
   claim @entries == old @entries & ~slots.only(digit)
   claim every mark in 0..max_marks { @marks[mark] == (old @marks)[mark] & @entries }
+  claim every other: Slot {
+    other == digit or identical(@value(other), (old self).value(other))
+  }
+
+  prove every end in 0..=slot_count {
+    members_below(@entries, end)
+      == members_below(@entries & ~slots.only(digit), end) + Int(digit < end)
+  } by {
+    slots.ranks_with(@entries & ~slots.only(digit), @entries, digit, end)
+  }
 
   @entries &= ~slots.only(digit)
   for mark in 0..max_marks { @marks[mark] &= @entries }
@@ -37,4 +63,10 @@ pub inline fn Cluster.remove(edit self, digit: Slot) -> V {
   // This frees the room of a cluster that's being drained, without a copy at each step.
   if @values.size is 0 | 3 | 15 { @values.shrink_to_fit() }
   value
+}
+
+pub spec fn Cluster.is_valid(self) -> Bool { @values.size == members_below(@entries, slot_count) }
+
+pub spec fn Cluster.value(self, digit: Int) -> V? {
+  if has_bit(@entries, digit) { @values.get(members_below(@entries, digit)) } else { none }
 }

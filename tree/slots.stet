@@ -51,7 +51,11 @@ pub fn pop_lowest(edit set: SlotSet) -> Slot {
 
 // Counts the members below a slot. A node stores nothing for an empty slot, so this is the position
 // of a slot's contents in the node's list.
-pub fn rank(set: SlotSet, slot: Slot) -> Int { (set & (only(slot) - 1)).count_ones() }
+pub fn rank(set: SlotSet, slot: Slot) -> Int {
+  claim result == members_below(set, slot) by { unfold members_below(set, slot) }
+
+  (set & (only(slot) - 1)).count_ones()
+}
 
 // The first few slots, which may be all of them.
 pub fn below(count: SlotCount) -> SlotSet {
@@ -88,3 +92,66 @@ pub fn close_gap(set: SlotSet, gap: Slot) -> SlotSet {
 }
 
 pub fn last_digit(key: u64) -> Slot { Int(key % slot_count) }
+
+pub spec fn members_below(set: SlotSet, end: Int) -> Int {
+  opaque
+
+  claim result >= 0
+
+  if end <= 0 {
+    0
+  } else if end >= slot_count {
+    set.count_ones()
+  } else {
+    (set & ((u64(1) << end) - 1)).count_ones()
+  }
+}
+
+proof fn counts_one_more(set: SlotSet, slot: Slot) {
+  claim members_below(set, slot + 1) == members_below(set, slot) + Int(has_bit(set, slot)) by {
+    unfold members_below(set, slot + 1)
+    unfold members_below(set, slot)
+    cases slot
+  }
+}
+
+// Members are ranked in order, with no ties.
+pub proof fn ranks_rise(set: SlotSet, low: Int, high: Int) {
+  about members_below(set, low), members_below(set, high)
+
+  require 0 <= low < high <= slot_count
+
+  claim members_below(set, low) + Int(has_bit(set, low)) <= members_below(set, high)
+
+  decreases high
+
+  counts_one_more(set, high - 1)
+  if low < high - 1 { ranks_rise(set, low, high - 1) }
+}
+
+// Adding a member moves those above it up by one place.
+pub proof fn ranks_with(set: SlotSet, larger: SlotSet, added: Slot, end: Int) {
+  require 0 <= end <= slot_count, not has_bit(set, added), larger == set | only(added)
+  claim members_below(larger, end) == members_below(set, end) + Int(added < end)
+  decreases end
+
+  if end > 0 {
+    ranks_with(set, larger, added, end - 1)
+    counts_one_more(set, end - 1)
+    counts_one_more(larger, end - 1)
+  }
+}
+
+// A stretch of slots that are all members, or of which none is.
+pub proof fn ranks_across(set: SlotSet, start: Int, end: Int, is_member: Bool) {
+  require 0 <= start <= end <= slot_count,
+    every slot in start..end { has_bit(set, slot) == is_member }
+  claim members_below(set, end)
+    == members_below(set, start) + if is_member { end - start } else { 0 }
+  decreases end
+
+  if start < end {
+    ranks_across(set, start, end - 1, is_member)
+    counts_one_more(set, end - 1)
+  }
+}
