@@ -27,6 +27,10 @@ pub type Keys {
 
 const far = -1
 
+// What proofs call the position of a key that isn't there. No set has this bit, and no list this
+// index.
+pub const absent = -1
+
 type Upper = Int where far <= it < 1 << 32
 
 // No key is above this, so a search needn't look at the size.
@@ -69,8 +73,7 @@ pub inline fn Keys.count_below(self, key: u64) -> Int {
 }
 
 pub inline fn Keys.position_of(self, key: u64) -> Int? {
-  claim if result is some(found) { 0 <= found < @size }
-  claim every position in 0..@size { (result == position) == (@key(position) == key) }
+  claim (result else absent) == @position(key) and result != absent
 
   @prefetch()
   position = @count_below(key)
@@ -198,6 +201,17 @@ pub spec fn Keys.key(self, position: Int) -> u64 {
 
   upper = if @upper == far { Int(@halves.get(max_far_keys + position) else 0) } else { @upper }
   u64(upper * (1 << 32) + (@halves.get(position) else 0))
+}
+
+pub spec fn Keys.position(self, key: u64) -> Int {
+  opaque
+
+  claim result == absent or (0 <= result < @size and @key(result) == key)
+  claim every position in 0..@size {
+    if @key(position) == key { result == position }
+  }
+
+  range_list(0, @size).find_where(position => @key(position) == key) else absent
 }
 
 // Whether putting a key at a position keeps the keys in order.
