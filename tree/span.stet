@@ -1,7 +1,7 @@
 // Says which keys belong to a node. A key is read as digits of six bits, one for each level.
 
 import ./key_range { KeyRange }
-import ./slots { Slot, SlotSet, slot_bits, slot_count }
+import ./slots { Slot, SlotSet, last_digit, slot_bits, slot_count }
 
 // Eleven digits cover 64 bits. The top one has only four, so its node uses just 16 slots.
 const top_level = 10
@@ -15,7 +15,7 @@ pub type Span { pub readonly first_key: u64, pub readonly level: Level }
 
 // The smallest span that starts at 0 and reaches this key.
 pub fn Span.up_to(key: u64) -> Span {
-  claim result.first_key == 0
+  claim result.first_key == 0 and result.holds(key)
   claim key < 1 << (slot_bits * (result.level + 1))
   claim result.level == 0 or key >= 1 << (slot_bits * result.level)
 
@@ -24,6 +24,7 @@ pub fn Span.up_to(key: u64) -> Span {
 
 pub fn Span.has(self, key: u64) -> Bool {
   claim result == (@first_key <= key <= @last_key())
+  claim result == @holds(key)
 
   (key ^ @first_key) >> @shift() < slot_count
 }
@@ -31,6 +32,7 @@ pub fn Span.has(self, key: u64) -> Bool {
 // The slot that leads to a key of this span.
 pub fn Span.slot_of(self, key: u64) -> Slot {
   claim result == key / (1 << (slot_bits * @level)) % slot_count
+  claim result == @digit(key)
 
   Int((key >> @shift()) % slot_count)
 }
@@ -39,6 +41,9 @@ pub fn Span.slot_of(self, key: u64) -> Slot {
 pub fn Span.key_at(self, slot: Slot) -> u64 { @first_key | (u64(slot) << @shift()) }
 
 pub fn Span.keys_under(self, slot: Slot) -> KeyRange {
+  claim every key: u64 { result.has(key) == @leads(slot, key) }
+  claim result.first <= result.last
+
   KeyRange(@key_at(slot), @key_at(slot) | ((u64(1) << @shift()) - 1))
 }
 
@@ -46,11 +51,23 @@ pub fn Span.keys_under(self, slot: Slot) -> KeyRange {
 pub fn Span.slots_in(self, keys: KeyRange) -> SlotSet {
   // No key in the range is missed, and a leaf lets in no others.
   claim every key: u64 {
-    if @has(key) and keys.has(key) { has_bit(result, @slot_of(key)) }
+    if @holds(key) and keys.has(key) { has_bit(result, @digit(key)) }
+  }
+
+  claim if @level == 0 {
+    every key: u64 {
+      if @holds(key) { has_bit(result, last_digit(key)) == keys.has(key) }
+    }
   }
 
   claim if @level == 0 {
     every slot: Slot { has_bit(result, slot) == keys.has(@key_at(slot)) }
+  }
+
+  claim if @holds(keys.first) and @holds(keys.last) and keys.first <= keys.last {
+    every slot: Slot {
+      has_bit(result, slot) == (@digit(keys.first) <= slot <= @digit(keys.last))
+    }
   }
 
   first = max(keys.first, @first_key)
@@ -70,12 +87,17 @@ pub fn Span.slots_in(self, keys: KeyRange) -> SlotSet {
 
 pub fn Span.child(self, slot: Slot) -> Span {
   require @level > 0
+  claim @is_parent_of(slot, result)
 
   Span { first_key: @key_at(slot), level: @level - 1 }
 }
 
 // The span above a root's, which has the root's in slot 0.
-pub fn Span.above_root(self) -> Span { Span { first_key: 0, level: @level + 1 } }
+pub fn Span.above_root(self) -> Span {
+  claim result.first_key == 0 and if @first_key == 0 { result.is_parent_of(0, self) }
+
+  Span { first_key: 0, level: @level + 1 }
+}
 
 fn Span.shift(self) -> Int { @level * slot_bits }
 
@@ -86,6 +108,64 @@ fn low_digits(level: Level) -> u64 {
   claim result == (1 << min(slot_bits * (level + 1), 64)) - 1
 
   ~(~u64(slot_count - 1) <<% (level * slot_bits))
+}
+
+// Proofs about the tree use these in place of `has` and `slot_of`, to keep the bits out of sight.
+
+pub spec fn Span.holds(self, key: u64) -> Bool {
+  opaque
+
+  @first_key <= key <= @last_key()
+}
+
+pub spec fn Span.digit(self, key: u64) -> Int {
+  opaque
+
+  claim 0 <= result < slot_count
+
+  (key >> @shift()) % slot_count
+}
+
+// Whether a slot is on the way to a key.
+pub spec fn Span.leads(self, slot: Int, key: u64) -> Bool { @holds(key) and @digit(key) == slot }
+
+pub spec fn Span.is_parent_of(self, slot: Int, child: Span) -> Bool {
+  child.level == @level - 1 and every key: u64 { child.holds(key) == @leads(slot, key) }
+}
+
+// A span is one stretch of keys, and its slots are in their order.
+pub proof fn is_in_order(span: Span, low: u64, high: u64) {
+  require span.holds(low), span.holds(high), low <= high
+  claim span.digit(low) <= span.digit(high)
+  claim every key: u64 {
+    if low <= key <= high { span.holds(key) }
+  }
+
+  slots_are_in_key_order(span, low, high)
+}
+
+pub proof fn starts_at_first_key(span: Span) {
+  claim span.holds(span.first_key) and span.digit(span.first_key) == 0
+  claim every key: u64 {
+    if span.holds(key) { span.first_key <= key }
+  }
+}
+
+// The lowest branches tell keys apart by their last digit but one.
+pub proof fn is_lowest(span: Span) {
+  require span.level == 1
+  claim span.first_key % (slot_count * slot_count) == 0
+  claim every key: u64 {
+    span.holds(key)
+      == (key / (slot_count * slot_count) == span.first_key / (slot_count * slot_count))
+  }
+
+  claim every key: u64 { span.digit(key) == last_digit(key >> slot_bits) }
+  claim every key: u64 {
+    if span.holds(key) {
+      key == span.first_key + span.digit(key) * slot_count + last_digit(key)
+    }
+  }
 }
 
 proof fn slots_are_in_key_order(span: Span, low: u64, high: u64) {
