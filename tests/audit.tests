@@ -11,12 +11,14 @@ pub fn audited_rows(tree: Tree<Int>) -> List<Row> {
 
   // Every node is in the tree once or has been released, and every stored entry was reached.
   expect (seen.branches + tree.branches.released).sorted() == indexes(tree.branches.items.size)
-  expect (seen.buckets + tree.buckets.released).sorted() == indexes(tree.buckets.items.size)
-  expect (seen.clusters + tree.clusters.released).sorted() == indexes(tree.clusters.items.size)
-  expect seen.blocks.sorted() == indexes(tree.blocks.places.size)
-  in_buckets = tree.buckets.items.sum(bucket => bucket.values.size)
-  in_clusters = tree.clusters.items.sum(cluster => cluster.values.size)
-  expect in_buckets + in_clusters + tree.blocks.values.size == rows.size
+  expect (seen.buckets + tree.leaves.buckets.released).sorted()
+    == indexes(tree.leaves.buckets.items.size)
+  expect (seen.clusters + tree.leaves.clusters.released).sorted()
+    == indexes(tree.leaves.clusters.items.size)
+  expect seen.blocks.sorted() == indexes(tree.leaves.blocks.places.size)
+  in_buckets = tree.leaves.buckets.items.sum(bucket => bucket.values.size)
+  in_clusters = tree.leaves.clusters.items.sum(cluster => cluster.values.size)
+  expect in_buckets + in_clusters + tree.leaves.blocks.values.size == rows.size
 
   for index in tree.branches.released {
     shortcut = tree.shortcuts.place_of(tree.branches.items[index].span.key_at(0))
@@ -51,7 +53,7 @@ fn rows_under(tree: Tree<Int>, index: Int, parent: Int, prefix: u64, edit seen: 
       expect tree.branches.items[link.index()].span.level == branch.span.level - 1
       rows_under(tree, link.index(), index * 64 + slot, digits, edit seen)
     } else if link.is_block() {
-      expect branch.span.level == 1 and tree.blocks.places[link.index()] == index * 64 + slot
+      expect branch.span.level == 1 and tree.leaves.blocks.places[link.index()] == index * 64 + slot
       seen.blocks.push(link.index())
       block_rows(tree, link.index(), first_key: digits * 64)
     } else if link.is_cluster() {
@@ -85,13 +87,13 @@ fn rows_under(tree: Tree<Int>, index: Int, parent: Int, prefix: u64, edit seen: 
 fn block_rows(tree: Tree<Int>, index: Int, first_key: u64) -> List<Row> {
   List.filled_by(64, digit => Row {
     key: first_key + u64(digit),
-    value: tree.blocks.values[index * 64 + digit],
-    flags: flags_at(tree.blocks.marks_of(index), digit),
+    value: tree.leaves.blocks.values[index * 64 + digit],
+    flags: flags_at(tree.leaves.blocks.marks_of(index), digit),
   })
 }
 
 fn cluster_rows(tree: Tree<Int>, index: Int, first_key: u64) -> List<Row> {
-  cluster = tree.clusters.items[index]
+  cluster = tree.leaves.clusters.items[index]
   expect cluster.marks.all(marked => marked & ~cluster.entries == 0)
 
   digits = indexes(64).filter(digit => (cluster.entries >> digit) & 1 == 1)
@@ -103,7 +105,7 @@ fn cluster_rows(tree: Tree<Int>, index: Int, first_key: u64) -> List<Row> {
 }
 
 fn bucket_rows(tree: Tree<Int>, index: Int, is_wanted: fn(u64) -> Bool) -> List<Row> {
-  bucket = tree.buckets.items[index]
+  bucket = tree.leaves.buckets.items[index]
   expect bucket.keys.size == bucket.values.size
   expect bucket.marks.all(marked => marked.bit_width() <= bucket.values.size)
 

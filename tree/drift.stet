@@ -23,7 +23,8 @@ inline fn Tree.record_drift(
 ) {
   copied = @last_copy else return
   has_drifted = written == having(copied.source)
-    or (written == lacking(copied.target) and slots.has(@marks_of(leaf)[copied.source], position))
+    or (written == lacking(copied.target)
+      and slots.has(@leaves.marked_in(leaf, copied.source), position))
   if not has_drifted { return }
 
   // This can't stop at a slot that's already noted, since a copy only resets the branches that it

@@ -4,54 +4,62 @@ part of tree
 
 pub inline fn Tree.get(self, key: u64) -> read V? {
   (_, link) = try @locate(key)
-  @value_in(link, key)
+  @leaves.get(link, key)
 }
 
 // Returns false if there's no such entry.
 pub inline fn Tree.update<V: Owned, E>(edit self, key: u64, edit_value: fn(edit V) fails E) -> Bool
     fails E {
   (_, link) = @locate(key) else return false
-  edit value = @value_in(link, key) else return false
-  edit_value(edit value)
-  true
-}
-
-inline fn Tree.value_in(self, link: Link, key: u64) -> edit V? {
-  if link.is_block() {
-    @blocks.values[link.value_index(key)]
-  } else if link.is_bucket() {
-    @buckets.items[link.index()].get(key)
-  } else if link.is_cluster() {
-    @clusters.items[link.index()].get(last_digit(key))
-  } else {
-    none
-  }
+  @leaves.update(link, key, edit_value)
 }
 
 // Stores a value, and returns the one that it replaces.
 pub inline fn Tree.put(edit self, key: u64, take value: V) -> V? {
   place = @shortcuts.place_of(key)
   if @links.get(place) is some(link) {
-    if link.is_block() {
-      return replace(edit @blocks.values[link.value_index(key)], value)
-    }
-
+    if link.is_block() { return @replace(place, link, last_digit(key), key, value) }
     if link.is_cluster() { return @put_in_cluster(place, link, key, value) }
   }
 
   @put_anywhere(key, value)
 }
 
+inline fn Tree.replace(
+  edit self,
+  place: Place,
+  leaf: Link,
+  position: Slot,
+  key: u64,
+  take value: V,
+) -> V {
+  @leaves.replace(leaf, position, key, value)
+}
+
 inline fn Tree.put_in_cluster(edit self, place: Place, link: Link, key: u64, take value: V) -> V? {
-  edit cluster = @clusters.items[link.index()]
-  if edit cluster.get(last_digit(key)) is some(stored) { return replace(edit stored, value) }
+  cluster = @leaves.clusters.items[link.index()]
+  if slots.has(cluster.entries, last_digit(key)) {
+    return @replace(place, link, last_digit(key), key, value)
+  }
 
   // The summaries already know that an entry here lacks each mark, unless all of them had one.
   is_news = cluster.marks[..@mark_count].any(marked => marked == cluster.entries)
-  cluster.insert(last_digit(key), value)
-  if cluster.entries == all_slots { @pack(place) }
-  if is_news { @record_new_entry(place) }
+  @insert(place, link, last_digit(key), key, value, is_news)
+  if @leaves.clusters.items[link.index()].entries == all_slots { @pack(place) }
   none
+}
+
+inline fn Tree.insert(
+  edit self,
+  place: Place,
+  leaf: Link,
+  position: Slot,
+  key: u64,
+  take value: V,
+  is_news: Bool,
+) {
+  @leaves.insert(leaf, position, key, value)
+  if is_news { @record_new_entry(place) }
 }
 
 fn Tree.put_anywhere(edit self, key: u64, take value: V) -> V? {
@@ -62,26 +70,22 @@ fn Tree.put_anywhere(edit self, key: u64, take value: V) -> V? {
       continue
     }
 
-    if link.is_block() {
-      return replace(edit @blocks.values[link.value_index(key)], value)
-    }
-
+    if link.is_block() { return @replace(place, link, last_digit(key), key, value) }
     if link.is_cluster() { return @put_in_cluster(place, link, key, value) }
     if not link.is_bucket() {
       @give_leaf(place)
       continue
     }
 
-    edit bucket = @buckets.items[link.index()]
+    bucket = @leaves.buckets.items[link.index()]
     bucket.prefetch()
     position = bucket.keys.count_below(key)
     if position < bucket.keys.size and bucket.keys.at(position) == key {
-      return replace(edit bucket.values[position], value)
+      return @replace(place, link, position, key, value)
     }
 
-    if has_room(bucket, @branches.items[branch_of(place)].span, key) {
-      bucket.insert(position, key, value)
-      @record_new_entry(place)
+    if has_room(bucket, @span_at(place), key) {
+      @insert(place, link, position, key, value, is_news: true)
       return none
     }
 
@@ -94,20 +98,8 @@ pub fn Tree.remove(edit self, key: u64) -> V? {
   link = if found.is_block() { @unpack(place) } else { found }
   (position, entries) = try @find_in(place, link, key)
   others = entries & ~slots.only(position)
-  for mark in 0..@mark_count {
-    marked = @marks_of(link)[mark]
-    was_marked = slots.has(marked, position)
-    if others & (if was_marked { marked } else { ~marked }) == 0 {
-      @record_unmet(place, if was_marked { having(mark) } else { lacking(mark) })
-    }
-  }
-
-  value = if link.is_cluster() {
-    @clusters.items[link.index()].remove(position)
-  } else {
-    @buckets.items[link.index()].remove(position)
-  }
-
+  @record_removal(place, link, position, others)
+  value = @leaves.remove(link, position)
   if others == 0 { @vacate(place) }
   value
 }

@@ -5,15 +5,14 @@ part of tree
 pub fn Tree.has_mark(self, key: u64, mark: MarkIndex) -> Bool {
   (place, link) = @locate(key) else return false
   (position, _) = @find_in(place, link, key) else return false
-  slots.has(@marks_of(link)[mark], position)
+  slots.has(@leaves.marked_in(link, mark), position)
 }
 
 // Sets or clears a mark on one entry. Returns false if there's no such entry.
 pub inline fn Tree.write_mark(edit self, key: u64, mark: MarkIndex, is_set: Bool) -> Bool {
   (place, link) = @locate(key) else return false
   (position, entries) = @find_in(place, link, key) else return false
-  edit marked = @marks_of(link)[mark]
-  marked = slots.with_membership(marked, position, is_set)
+  marked = @leaves.write_mark(link, position, mark, is_set)
 
   written = if is_set { having(mark) } else { lacking(mark) }
   is_unanimous = entries & (if is_set { ~marked } else { marked }) == 0
@@ -28,6 +27,23 @@ fn Tree.conditions_in_use(self) -> Int { 2 + 2 * @mark_count }
 // A new entry has no marks.
 fn Tree.record_new_entry(edit self, place: Place) {
   for mark in 0..@mark_count { @record_met(place, lacking(mark)) }
+}
+
+// Records that an entry is about to go, and leave only some others under its slot.
+inline fn Tree.record_removal(
+  edit self,
+  place: Place,
+  leaf: Link,
+  position: Slot,
+  others: SlotSet,
+) {
+  for mark in 0..@mark_count {
+    marked = @leaves.marked_in(leaf, mark)
+    was_marked = slots.has(marked, position)
+    if others & (if was_marked { marked } else { ~marked }) == 0 {
+      @record_unmet(place, if was_marked { having(mark) } else { lacking(mark) })
+    }
+  }
 }
 
 // Records that an entry under a slot meets a condition, as far up as that's news.

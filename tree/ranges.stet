@@ -47,7 +47,7 @@ fn Tree.change_edges(
     } else {
       entries = @entries_at(place, link)
       changed = entries & @entries_in(place, link, keys)
-      marked = change.apply(edit @marks_of(link), changed)
+      marked = @leaves.apply(link, change, changed)
       @record(place, having(change.mark), entries & marked != 0)
       @record(place, lacking(change.mark), entries & ~marked != 0)
     }
@@ -62,8 +62,8 @@ fn Tree.change_covered(edit self, change: Change, take queue: List<Link>) {
     link = queue[next]
     next += 1
     if not link.is_branch() {
-      entries = @entries_of(link)
-      _ = change.apply(edit @marks_of(link), entries)
+      entries = @leaves.entries_of(link)
+      _ = @leaves.apply(link, change, entries)
       continue
     }
 

@@ -80,17 +80,20 @@ inline fn Search.enter_next_leaf(edit self) -> Bool {
   var last_slot = slot_of(found.place)
   @pending = found.entries
   if found.link.is_block() {
-    values = @tree.blocks.values[found.link.value_index(0)..][..slot_count]
+    values = @tree.leaves.blocks.values[found.link.value_index(0)..][..slot_count]
     @leaf = Leaf { values, first_key: found.slot_key }
     if found.entries == all_slots {
       (@run, @next_in_run, @pending) = (values, 0, 0)
-      prefetch_leaf(@tree.blocks.values, found.link.value_index(0) + blocks_ahead * slot_count)
+      prefetch_leaf(
+        @tree.leaves.blocks.values,
+        found.link.value_index(0) + blocks_ahead * slot_count,
+      )
     }
   } else if found.link.is_cluster() {
-    cluster = @tree.clusters.items[found.link.index()]
+    cluster = @tree.leaves.clusters.items[found.link.index()]
     @leaf = Leaf { values: cluster.values, entries: cluster.entries, first_key: found.slot_key }
   } else {
-    bucket = @tree.buckets.items[found.link.index()]
+    bucket = @tree.leaves.buckets.items[found.link.index()]
     @leaf = Leaf { values: bucket.values, keys: bucket.keys }
     last_slot = @tree.span_at(found.place).slot_of(bucket.keys.last())
     if found.entries == bucket.entries() {
@@ -106,11 +109,11 @@ inline fn Search.enter_next_leaf(edit self) -> Bool {
 // steps, since it has to arrive before its values can be found.
 inline fn prefetch_buckets<V: Owned>(tree: Tree<V>, after: Place) {
   if tree.links.get(after + 6) is some(link) and link.is_bucket() {
-    tree.buckets.items.prefetch(link.index())
+    tree.leaves.buckets.items.prefetch(link.index())
   }
 
   if tree.links.get(after + 3) is some(link) and link.is_bucket() {
-    prefetch_leaf(tree.buckets.items[link.index()].values, 0)
+    prefetch_leaf(tree.leaves.buckets.items[link.index()].values, 0)
   }
 }
 
@@ -123,7 +126,7 @@ pub inline fn first_key<V: Owned>(tree: Tree<V>, filter: Filter, keys: KeyRange)
   found = try first_matches(tree, Cursor.at_root(tree, keys), filter, keys)
   position = found.entries.trailing_zeros()
   if found.link.is_bucket() {
-    tree.buckets.items[found.link.index()].keys.at(position)
+    tree.leaves.buckets.items[found.link.index()].keys.at(position)
   } else {
     found.slot_key | u64(position)
   }
@@ -166,12 +169,12 @@ inline fn first_matches<V: Owned>(
     slot_key = branch.span.first_key | (u64(slot) << shift)
     if slot_key > keys.last { return none }
     entries = if link.is_block() {
-      filter.matches(digits_in(keys, slot_key), tree.blocks.marks_of(link.index()))
+      filter.matches(digits_in(keys, slot_key), tree.leaves.blocks.marks_of(link.index()))
     } else if link.is_cluster() {
-      cluster = tree.clusters.items[link.index()]
+      cluster = tree.leaves.clusters.items[link.index()]
       filter.matches(cluster.entries & digits_in(keys, slot_key), cluster.marks)
     } else {
-      bucket = tree.buckets.items[link.index()]
+      bucket = tree.leaves.buckets.items[link.index()]
       filter.matches(bucket.entries_in(keys), bucket.marks)
     }
 

@@ -17,36 +17,44 @@ inline fn is_shared<V: Owned>(bucket: Bucket<V>, span: Span) -> Bool {
 // Makes the root tall enough to hold a key.
 fn Tree.grow_to(edit self, key: u64) {
   if @is_empty() {
-    @root = @add_branch(Span.up_to(max(key, slot_count)), parent: nowhere)
+    @root = @add_branch(Branch { span: Span.up_to(max(key, slot_count)), parent: nowhere })
+    return
   }
 
-  while not @branches.items[@root].span.has(key) {
-    child = @root
-    @root = @add_branch(@branches.items[child].span.above_root(), parent: nowhere)
-    place = place_at(@root, 0)
-    @links[place] = Link.to_branch(child)
-    @branches.items[child].parent = place
-    for condition in 0..@conditions_in_use() {
-      if @branches.items[child].summary.has_anywhere(condition) { @record_met(place, condition) }
-    }
+  while not @branches.items[@root].span.has(key) { @raise_root() }
+}
+
+inline fn Tree.raise_root(edit self) {
+  child = @root
+  var root = Branch { span: @branches.items[child].span.above_root(), parent: nowhere }
+  for condition in 0..@conditions_in_use() {
+    if @branches.items[child].summary.has_anywhere(condition) { root.summary.add(0, condition) }
   }
+
+  @root = @add_branch(root)
+  @links[place_at(@root, 0)] = Link.to_branch(child)
+  @branches.items[child].parent = place_at(@root, 0)
 }
 
 // Drops the levels of the root that the largest key doesn't need.
 fn Tree.shrink(edit self) {
   while @branches.items[@root].summary.occupied() == slots.only(0)
       and @branches.items[@root].span.level > 1 {
-    place = place_at(@root, 0)
-    if @links[place].is_bucket() { @deepen(place) }
-    @release_branch(@root)
-    @root = replace(edit @links[place], Link.empty()).index()
-    @branches.items[@root].parent = nowhere
+    if @links[place_at(@root, 0)].is_bucket() { @deepen(place_at(@root, 0)) }
+    @lower_root()
   }
 }
 
+inline fn Tree.lower_root(edit self) {
+  @release_branch(@root)
+  @root = replace(edit @links[place_at(@root, 0)], Link.empty()).index()
+  @branches.items[@root].parent = nowhere
+}
+
 // A branch that's released leaves its links empty for the next one.
-fn Tree.add_branch(edit self, span: Span, parent: Place) -> Int {
-  index = @branches.add(Branch { span, parent })
+fn Tree.add_branch(edit self, branch: Branch) -> Int {
+  span = branch.span
+  index = @branches.add(branch)
   @links.grow_to(@branches.items.size * slot_count, Link.empty())
   if @shortcuts.is_too_small_for(@branches.items.size) { @rebuild_shortcuts() }
   if span.level == 1 { @shortcuts.add(span.first_key, index) }
@@ -72,22 +80,21 @@ fn Tree.rebuild_shortcuts(edit self) {
 fn Tree.give_leaf(edit self, place: Place) {
   // A slot that follows a block is likely to fill up too.
   if slot_of(place) > 0 and @links[place - 1].is_block() {
-    var values = List<V>()
-    values.reserve_exact(slot_count)
-    @links[place] = Link.to_cluster(@clusters.add(Cluster { values }))
+    @links[place] = @leaves.add_cluster()
     return
   }
 
   (before, after) = @neighbors(place)
   for neighbor in [before, after] {
-    if neighbor.is_bucket() and @buckets.items[neighbor.index()].keys.size < max_shared_entries {
+    if neighbor.is_bucket()
+        and @leaves.buckets.items[neighbor.index()].keys.size < max_shared_entries {
       @links[place] = neighbor
       return
     }
   }
 
   if before.is_bucket() and before == after { return @split(branch_of(place), before) }
-  @links[place] = Link.to_bucket(@buckets.add(Bucket.new()))
+  @links[place] = @leaves.add_bucket()
 }
 
 // The nearest links on each side of an empty slot, which are empty if the branch has none there.
@@ -104,7 +111,7 @@ fn Tree.neighbors(self, place: Place) -> (Link, Link) {
 
 fn Tree.make_room(edit self, place: Place) {
   link = @links[place]
-  if is_shared(@buckets.items[link.index()], @span_at(place)) {
+  if is_shared(@leaves.buckets.items[link.index()], @span_at(place)) {
     @split(branch_of(place), link)
   } else if @span_at(place).level == 1 {
     @try_cluster(place)
@@ -113,101 +120,108 @@ fn Tree.make_room(edit self, place: Place) {
   }
 }
 
-// Cuts a shared bucket in two, at the edge of a slot that's nearest to its middle.
+// Cuts a shared bucket in two.
 fn Tree.split(edit self, branch: Int, link: Link) {
   span = @branches.items[branch].span
-  edit bucket = @buckets.items[link.index()]
-  size = bucket.keys.size
+  bucket = @leaves.buckets.items[link.index()]
+  cut = middle_edge(bucket, span)
   first_slot = span.slot_of(bucket.keys.first())
-  middle = bucket.entries_in(span.keys_under(span.slot_of(bucket.keys.at(size / 2))))
-  (start, end) = (middle.trailing_zeros(), middle.bit_width())
-  rest = bucket.split_off(if start > size - end { start } else { end })
-
-  moved = span.slots_in(KeyRange(rest.keys.first(), rest.keys.last()))
-  rest_link = Link.to_bucket(@buckets.add(rest))
-  var pending = moved & @branches.items[branch].summary.occupied()
-  while pending != 0 {
-    @links[place_at(branch, slots.pop_lowest(edit pending))] = rest_link
-  }
+  first_moved = span.slot_of(bucket.keys.at(cut))
+  moved = slots.between(first_moved, span.slot_of(bucket.keys.last()))
+  rest = @leaves.split(link, cut)
+  @relink(branch, moved & @branches.items[branch].summary.occupied(), rest)
 
   @try_cluster(place_at(branch, first_slot))
-  @try_cluster(place_at(branch, moved.trailing_zeros()))
+  @try_cluster(place_at(branch, first_moved))
+}
+
+// The position nearest to a shared bucket's middle where one slot's keys end and another's begin.
+inline fn middle_edge<V: Owned>(bucket: Bucket<V>, span: Span) -> Slot {
+  size = bucket.keys.size
+  middle = bucket.entries_in(span.keys_under(span.slot_of(bucket.keys.at(size / 2))))
+  (start, end) = (middle.trailing_zeros(), middle.bit_width())
+  if start > size - end { start } else { end }
+}
+
+inline fn Tree.relink(edit self, branch: Int, moved: SlotSet, link: Link) {
+  var pending = moved
+  while pending != 0 {
+    @links[place_at(branch, slots.pop_lowest(edit pending))] = link
+  }
 }
 
 // Puts a new branch between a slot and the bucket that it has to itself.
 fn Tree.deepen(edit self, place: Place) {
   span = @span_at(place).child(slot_of(place))
-  branch = @add_branch(span, parent: place)
-  link = replace(edit @links[place], Link.to_branch(branch))
-  var pending = @buckets.items[link.index()].entries()
+  link = @links[place]
+  bucket = @leaves.buckets.items[link.index()]
+  first_slot = span.slot_of(bucket.keys.first())
+  summary = summarize(bucket, span, @conditions_in_use())
+  branch = @add_branch(Branch { span, parent: place, summary })
+  @links[place] = Link.to_branch(branch)
+  @relink(branch, summary.occupied(), link)
+  @try_cluster(place_at(branch, first_slot))
+}
+
+// The summary of a branch that has only this bucket's entries.
+fn summarize<V: Owned>(bucket: Bucket<V>, span: Span, condition_count: Int) -> Summary {
+  var summary = Summary.new(), pending = bucket.entries()
   while pending != 0 {
-    bucket = @buckets.items[link.index()]
     slot = span.slot_of(bucket.keys.at(pending.trailing_zeros()))
     entries = bucket.entries_in(span.keys_under(slot))
-    @links[place_at(branch, slot)] = link
-    for condition in 0..@conditions_in_use() {
-      if bucket.meeting(condition) & entries != 0 {
-        @branches.items[branch].summary.add(slot, condition)
-      }
+    for condition in 0..condition_count {
+      if bucket.meeting(condition) & entries != 0 { summary.add(slot, condition) }
     }
 
     pending &= ~entries
-    @try_cluster(place_at(branch, slot))
   }
+
+  summary
 }
 
 // Turns a bucket into a cluster, if it has a slot of one of the lowest branches to itself.
 fn Tree.try_cluster(edit self, place: Place) {
-  index = @links[place].index()
+  link = @links[place]
   span = @span_at(place)
-  if span.level > 1 or is_shared(@buckets.items[index], span) { return }
+  if span.level > 1 or is_shared(@leaves.buckets.items[link.index()], span) { return }
 
-  cluster = replace(edit @buckets.items[index], Bucket.new()).into_cluster()
-  @buckets.release(index)
-  @links[place] = Link.to_cluster(@clusters.add(cluster))
+  @links[place] = @leaves.gather(link)
 }
 
 // Turns a full cluster into a block.
-fn Tree.pack(edit self, place: Place) {
-  index = @links[place].index()
-  edit cluster = @clusters.items[index]
-  @links[place] = Link.to_block(@blocks.add(place, cluster.values.take(), cluster.marks))
-  @clusters.release(index)
-}
+fn Tree.pack(edit self, place: Place) { @links[place] = @leaves.pack(@links[place], place) }
 
 // Turns a block back into a cluster, so that an entry can be removed from it.
 fn Tree.unpack(edit self, place: Place) -> Link {
-  index = @links[place].index()
-  var marks = [u64(0); max_marks]
-  marks[..@mark_count].copy_from(@blocks.marks_of(index))
-  values = @blocks.remove(index)
-  if @blocks.places.get(index) is some(moved) { @links[moved] = Link.to_block(index) }
-
-  link = Link.to_cluster(@clusters.add(Cluster { entries: all_slots, values, marks }))
-  @links[place] = link
-  link
+  block = @links[place]
+  cluster = @leaves.unpack(block)
+  if @leaves.blocks.places.get(block.index()) is some(moved) { @links[moved] = block }
+  @links[place] = cluster
+  cluster
 }
 
 // Unlinks a slot whose last entry is gone, and releases each node that this leaves empty.
 fn Tree.vacate(edit self, emptied: Place) {
-  leaf = @links[emptied]
-  if leaf.is_cluster() {
-    @clusters.release(leaf.index())
-  } else if @buckets.items[leaf.index()].keys.size == 0 {
-    @buckets.release(leaf.index())
-  }
-
+  @unlink_leaf(emptied)
   var place = emptied
-  while place != nowhere {
-    @links[place] = Link.empty()
+  loop {
     edit branch = @branches.items[branch_of(place)]
     branch.summary.vacate(slot_of(place))
     if branch.summary.occupied() != 0 { return @shrink() }
 
     parent = branch.parent
+    if parent == nowhere { break }
     @release_branch(branch_of(place))
+    @links[parent] = Link.empty()
     place = parent
   }
 
   self = Tree.new(@mark_count)
+}
+
+inline fn Tree.unlink_leaf(edit self, place: Place) {
+  leaf = replace(edit @links[place], Link.empty())
+  if leaf.is_cluster() or @leaves.buckets.items[leaf.index()].keys.size == 0 {
+    @leaves.release(leaf)
+  }
 }

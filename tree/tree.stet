@@ -11,14 +11,13 @@
 
 part entries, shape, marks, ranges, drift
 
-import ./blocks { Blocks }
 import ./bucket { Bucket }
 import ./change { Change }
-import ./cluster { Cluster }
-import ./condition { Condition, MarkCount, MarkIndex, having, lacking, max_marks, opposite }
+import ./condition { Condition, MarkCount, MarkIndex, having, lacking, opposite }
 import ./filter { Filter }
 import ./key_range { KeyRange }
 import ./keys { max_far_keys }
+import ./leaves { Leaves }
 import ./link { Link, Place, branch_of, nowhere, place_at, slot_of }
 import ./pool { Pool }
 import ./shortcuts { Shortcuts }
@@ -42,9 +41,7 @@ pub type Tree<V: Owned> {
   // There are 64 of these for each branch.
   pub readonly links: List<Link> = [],
   pub readonly branches: Pool<Branch> = Pool.new(),
-  pub readonly buckets: Pool<Bucket<V>> = Pool.new(),
-  pub readonly clusters: Pool<Cluster<V>> = Pool.new(),
-  pub readonly blocks: Blocks<V>,
+  pub readonly leaves: Leaves<V>,
   pub readonly shortcuts: Shortcuts = Shortcuts.new(0),
   // The last edit across a range, if it was a copy across the whole tree.
   pub readonly last_copy: MarkCopy? = none,
@@ -52,7 +49,7 @@ pub type Tree<V: Owned> {
 }
 
 pub fn Tree.new(mark_count: MarkCount) -> Tree<V> {
-  Tree { blocks: Blocks.new(mark_count), mark_count }
+  Tree { leaves: Leaves.new(mark_count), mark_count }
 }
 
 pub fn Tree.is_empty(self) -> Bool { @links.is_empty() }
@@ -83,47 +80,27 @@ inline fn Tree.locate(self, key: u64) -> (Place, Link)? {
 
 pub inline fn Tree.span_at(self, place: Place) -> Span { @branches.items[branch_of(place)].span }
 
-// For each mark, the set of a leaf's entries that have it.
-inline fn Tree.marks_of(self, leaf: Link) -> edit [SlotSet] {
-  if leaf.is_block() {
-    @blocks.marks_of(leaf.index())
-  } else if leaf.is_cluster() {
-    @clusters.items[leaf.index()].marks[..]
-  } else {
-    @buckets.items[leaf.index()].marks[..]
-  }
-}
-
-inline fn Tree.entries_of(self, leaf: Link) -> SlotSet {
-  if leaf.is_block() { return all_slots }
-  if leaf.is_cluster() {
-    @clusters.items[leaf.index()].entries
-  } else {
-    @buckets.items[leaf.index()].entries()
-  }
-}
-
 // The entries of a slot's leaf that are under that slot, and not under a neighbor.
 inline fn Tree.entries_at(self, place: Place, leaf: Link) -> SlotSet {
-  if not leaf.is_bucket() { return @entries_of(leaf) }
-  @buckets.items[leaf.index()].entries_in(@span_at(place).keys_under(slot_of(place)))
+  if not leaf.is_bucket() { return @leaves.entries_of(leaf) }
+  @leaves.buckets.items[leaf.index()].entries_in(@span_at(place).keys_under(slot_of(place)))
 }
 
 // The entries of a slot's leaf that are in a range.
 inline fn Tree.entries_in(self, place: Place, leaf: Link, keys: KeyRange) -> SlotSet {
-  if leaf.is_bucket() { return @buckets.items[leaf.index()].entries_in(keys) }
-  @entries_of(leaf) & @span_at(place).child(slot_of(place)).slots_in(keys)
+  if leaf.is_bucket() { return @leaves.buckets.items[leaf.index()].entries_in(keys) }
+  @leaves.entries_of(leaf) & @span_at(place).child(slot_of(place)).slots_in(keys)
 }
 
 // A key's bit in its leaf's sets, and the set of all the entries under its slot.
 inline fn Tree.find_in(self, place: Place, link: Link, key: u64) -> (Slot, SlotSet)? {
   if link.is_block() { return (last_digit(key), all_slots) }
   if link.is_bucket() {
-    return (try @buckets.items[link.index()].keys.position_of(key), @entries_at(place, link))
+    return (try @leaves.buckets.items[link.index()].keys.position_of(key), @entries_at(place, link))
   }
 
   if not link.is_cluster() { return none }
 
-  entries = @clusters.items[link.index()].entries
+  entries = @leaves.clusters.items[link.index()].entries
   if slots.has(entries, last_digit(key)) { (last_digit(key), entries) } else { none }
 }

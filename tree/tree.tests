@@ -35,8 +35,8 @@ test "64 keys of one slot make a block, however the tree came to have them" {
   if each(true, false) { _ = tree.put(1 << 40, 0) }
   for key in 0..64 { _ = tree.put(u64(key), key) }
   _ = tree.remove(1 << 40)
-  expect tree.blocks.values == List.filled_by(64, key => key)
-  expect tree.remove(5) == 5 and tree.blocks.values == []
+  expect tree.leaves.blocks.values == List.filled_by(64, key => key)
+  expect tree.remove(5) == 5 and tree.leaves.blocks.values == []
 }
 
 test "a search for what has drifted from a copy doesn't enter a branch where nothing has" {
