@@ -36,6 +36,11 @@ pub inline fn Change.apply(self, edit marks: [SlotSet], entries: SlotSet) -> Slo
   marks[@mark]
 }
 
+// Whether this names only the first few marks.
+pub spec fn Change.fits(self, mark_count: Int) -> Bool {
+  @mark < mark_count and @source / 2 <= mark_count
+}
+
 // Whether the summary allows that an entry under a slot could gain the mark, or lose it.
 spec fn Change.may_alter(self, summary: Summary, slot: Slot) -> Bool {
   may_gain = summary.has(slot, @source) and summary.has(slot, lacking(@mark))

@@ -1,7 +1,7 @@
 // A leaf that holds some of the 64 keys that differ only in their last digit. A set of its entries
 // has one bit for each of those digits.
 
-import ./condition { max_marks }
+import ./condition { MarkIndex, max_marks }
 import ./slots { Slot, SlotSet, all_slots, members_below, slot_count }
 
 pub data Cluster<V: Owned> {
@@ -65,7 +65,12 @@ pub inline fn Cluster.remove(edit self, digit: Slot) -> V {
   value
 }
 
-pub spec fn Cluster.is_valid(self) -> Bool { @values.size == members_below(@entries, slot_count) }
+// Each entry has a value, and only an entry has marks.
+pub spec fn Cluster.is_valid(self) -> Bool {
+  @values.size == members_below(@entries, slot_count) and every mark: MarkIndex, digit: Slot {
+    if has_bit(@marks[mark], digit) { has_bit(@entries, digit) }
+  }
+}
 
 pub spec fn Cluster.value(self, digit: Int) -> V? {
   if has_bit(@entries, digit) { @values.get(members_below(@entries, digit)) } else { none }

@@ -99,7 +99,7 @@ pub fn Tree.remove(edit self, key: u64) -> V? {
   (position, entries) = try @find_in(place, link, key)
   others = entries & ~slots.only(position)
   @record_removal(place, link, position, others)
-  value = @leaves.remove(link, position)
+  value = @leaves.remove(link, position, proof_only(key))
   if others == 0 { @vacate(place) }
   value
 }
