@@ -7,7 +7,7 @@ pub module
 
 import type_parts { Nothing }
 import ./tree/change { Change }
-import ./tree/condition { MarkIndex, any_entry, max_marks, no_entry }
+import ./tree/condition { MarkCount, MarkIndex, any_entry, max_marks, no_entry }
 import ./tree/filter { Filter }
 import ./tree/key_range
 import ./tree/search
@@ -21,13 +21,15 @@ pub type Search<V: Owned> = search.Search<V>
 // variant will do, with nothing to implement, if it has up to eight cases that hold no values.
 pub trait Mark reads {
   internal index(self) -> MarkIndex uses nothing
-  internal count() -> Int uses nothing
+    claim result < Self.count()
+
+  internal count() -> MarkCount uses nothing
 }
 
 every variant of Nothing is Mark {
-  const mark_count: Int = checked_mark_count(Self.facts.name, Self.facts.size)
+  const mark_count: MarkCount = checked_mark_count(Self.facts.name, Self.facts.size)
 
-  fn count() -> Int { mark_count }
+  fn count() -> MarkCount { mark_count }
 
   fn index(self) -> MarkIndex {
     match self {
@@ -36,7 +38,7 @@ every variant of Nothing is Mark {
   }
 }
 
-fn checked_mark_count(type_name: Str, count: Int) -> Int {
+fn checked_mark_count(type_name: Str, count: Int) -> MarkCount {
   if count > max_marks {
     fail Refused { message: "{type_name} has {count} marks, but a MarkMap holds {max_marks}." }
   }
@@ -52,18 +54,35 @@ NoEntry is Shown {
 }
 
 pub type MarkMap<V: Owned, M: Mark> { tree: Tree<V>, pub readonly size: Size }
+  claim @tree.is_valid() and @tree.mark_count == M.count() and @size == @tree.contents.size()
 
-pub fn MarkMap.new() -> MarkMap<V, M> { MarkMap { tree: Tree.new(M.count()), size: 0 } }
+pub fn MarkMap.new() -> MarkMap<V, M> {
+  claim result.size == 0 and every key: u64 { not result.has(key) }
+
+  MarkMap { tree: Tree.new(M.count()), size: 0 }
+}
 
 pub fn MarkMap.is_empty(self) -> Bool { @size == 0 }
 
 // The number of levels that the tree spans, which is one for each six bits of the largest key. So
 // it's 1 for keys under 64, and never more than 11. An empty map's is 0.
-pub fn MarkMap.height(self) -> Int { @tree.height() }
+pub fn MarkMap.height(self) -> Int {
+  claim @tree.contents.has_height(result)
 
-pub inline fn MarkMap.get(self, key: u64) -> read V? { @tree.get(key) }
+  @tree.height()
+}
 
-pub fn MarkMap.has(self, key: u64) -> Bool { @get(key) is not none }
+pub inline fn MarkMap.get(self, key: u64) -> read V? {
+  claim identical(result, @tree.contents.value(key))
+
+  @tree.get(key)
+}
+
+pub fn MarkMap.has(self, key: u64) -> Bool {
+  claim result == @tree.contents.has(key)
+
+  @get(key) is not none
+}
 
 // Stores a value, and returns the one that it replaces. A new entry has no marks, and one that was
 // already there keeps its own.
@@ -90,7 +109,11 @@ pub fn MarkMap.remove(edit self, key: u64) -> ignorable V? {
 }
 
 // This is false for a key that isn't in the map.
-pub fn MarkMap.has_mark(self, key: u64, mark: M) -> Bool { @tree.has_mark(key, mark.index()) }
+pub fn MarkMap.has_mark(self, key: u64, mark: M) -> Bool {
+  claim result == @tree.contents.has_mark(key, mark.index())
+
+  @tree.has_mark(key, mark.index())
+}
 
 pub inline fn MarkMap.set_mark(edit self, key: u64, mark: M) fails NoEntry {
   if not @tree.write_mark(key, mark.index(), is_set: true) { fail NoEntry { key } }

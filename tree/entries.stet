@@ -3,6 +3,9 @@
 part of tree
 
 pub inline fn Tree.get(self, key: u64) -> read V? {
+  proved require @stores_contents()
+  claim identical(result, @contents.value(key))
+
   (_, link) = try @locate(key)
   @leaves.get(link, key)
 }

@@ -10,18 +10,21 @@ pub const nowhere: Place = -1
 
 pub fn place_at(branch: Int, slot: Slot) -> Place {
   claim result == branch * slot_count + slot
+  claim if branch >= 0 {
+    result / slot_count == branch and result % slot_count == slot
+  }
 
   (branch << slot_bits) | slot
 }
 
 pub fn branch_of(place: Place) -> Int {
-  claim result * slot_count <= place < (result + 1) * slot_count
+  claim if place >= 0 { result == place / slot_count } else { result < 0 }
 
   place >> slot_bits
 }
 
 pub fn slot_of(place: Place) -> Slot {
-  claim result == place - branch_of(place) * slot_count
+  claim if place >= 0 { result == place % slot_count }
 
   place & (slot_count - 1)
 }

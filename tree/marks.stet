@@ -3,6 +3,9 @@
 part of tree
 
 pub fn Tree.has_mark(self, key: u64, mark: MarkIndex) -> Bool {
+  proved require @stores_contents(), mark < @mark_count
+  claim result == @contents.has_mark(key, mark)
+
   (place, link) = @locate(key) else return false
   (position, _) = @find_in(place, link, key) else return false
   slots.has(@leaves.marked_in(link, mark), position)

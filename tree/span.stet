@@ -181,3 +181,26 @@ proof fn leaf_slots_are_offsets(span: Span) {
     if span.has(key) { span.slot_of(key) == key - span.first_key }
   }
 }
+
+// A root has every key that has no more digits than it has levels.
+pub proof fn is_root(span: Span) {
+  require span.first_key == 0
+  claim every key: u64 {
+    span.holds(key) == (key < 1 << (slot_bits * (span.level + 1)))
+  } by {
+    cases span.level
+  }
+
+  claim every key: u64 { span.leads(0, key) == (key < 1 << (slot_bits * span.level)) } by {
+    cases span.level
+  }
+}
+
+// Each slot of the lowest branches has a key for every last digit.
+pub proof fn has_every_digit(span: Span, slot: Slot, digit: Slot) {
+  require span.level == 1
+  claim any key: u64 { span.leads(slot, key) and last_digit(key) == digit }
+
+  is_lowest(span)
+  prove span.leads(slot, u64(span.first_key + slot * slot_count + digit))
+}

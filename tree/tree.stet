@@ -9,16 +9,17 @@
 // Nodes are kept in lists and found by index. That lets a walk go up as well as down, and keeps the
 // links, which every call reads, together in the processor's cache.
 
-part entries, shape, marks, ranges, drift
+part entries, shape, marks, ranges, drift, valid, proofs/paths, proofs/summaries
 
 import ./bucket { Bucket }
 import ./change { Change }
-import ./condition { Condition, MarkCount, MarkIndex, having, lacking, opposite }
+import ./condition { Condition, MarkCount, MarkIndex, any_entry, having, lacking, opposite }
+import ./contents { Contents }
 import ./filter { Filter }
 import ./key_range { KeyRange }
 import ./keys { max_far_keys }
 import ./leaves { Leaves }
-import ./link { Link, Place, branch_of, nowhere, place_at, slot_of }
+import ./link { Link, Node, Place, branch_of, nowhere, place_at, slot_of }
 import ./pool { Pool }
 import ./shortcuts { Shortcuts }
 import ./slots { Slot, SlotSet, all_slots, last_digit, slot_bits, slot_count }
@@ -46,24 +47,53 @@ pub type Tree<V: Owned> {
   // The last edit across a range, if it was a copy across the whole tree.
   pub readonly last_copy: MarkCopy? = none,
   pub readonly mark_count: MarkCount,
+  // What all of that stands for. See valid.stet.
+  pub readonly contents: ProofOnly<Contents<V>>,
 }
 
 pub fn Tree.new(mark_count: MarkCount) -> Tree<V> {
-  Tree { leaves: Leaves.new(mark_count), mark_count }
+  claim result.is_valid() and result.mark_count == mark_count and result.contents.size() == 0
+  claim every key: u64 { not result.contents.has(key) }
+
+  Tree { leaves: Leaves.new(mark_count), mark_count, contents: proof_only(Contents<V>.new()) }
 }
 
 pub fn Tree.is_empty(self) -> Bool { @links.is_empty() }
 
 // The number of digits in the largest key. The root stops at two, since it has to be a branch.
 pub fn Tree.height(self) -> Int {
+  proved require @is_valid()
+  claim @contents.has_height(result)
+
   root = @branches.items.get(@root) else return 0
+  proof {
+    span.is_root(root.span)
+    prove every slot: Slot {
+      has_bit(root.summary.occupied(), slot) == @contents.meets_under(root.span, slot, any_entry)
+    } by {
+      summary_is_exact(self, @root * slot_count + slot, any_entry)
+    }
+
+    prove every key: u64 {
+      if @contents.has(key) { has_bit(root.summary.occupied(), root.span.digit(key)) }
+    }
+  }
+
   if root.summary.occupied() == slots.only(0) { 1 } else { root.span.level + 1 }
 }
 
 // Follows a key's digits to the first slot that doesn't lead to a branch. Returns none if the key
 // is too large for the root.
 inline fn Tree.locate(self, key: u64) -> (Place, Link)? {
+  proved require @is_linked(), @has_shortcuts()
+  claim if result is some((place, link)) {
+    @ends_at(place, key) and link.node() == @node_at(place)
+  } else {
+    not @holds(@root, key)
+  }
+
   shortcut = @shortcuts.place_of(key)
+  proof takes_shortcut(self, key, shortcut)
   if @links.get(shortcut) is some(link) { return (shortcut, link) }
 
   span = (try @branches.items.get(@root)).span
@@ -71,6 +101,9 @@ inline fn Tree.locate(self, key: u64) -> (Place, Link)? {
 
   var place = place_at(@root, span.slot_of(key)), shift = span.level * slot_bits
   loop {
+    invariant @leads(place, key) and shift == @branch_at(place).span.level * slot_bits
+    decreases shift
+
     link = @links[place]
     if not link.is_branch() { return (place, link) }
     shift -= slot_bits
@@ -82,8 +115,22 @@ pub inline fn Tree.span_at(self, place: Place) -> Span { @branches.items[branch_
 
 // The entries of a slot's leaf that are under that slot, and not under a neighbor.
 inline fn Tree.entries_at(self, place: Place, leaf: Link) -> SlotSet {
-  if not leaf.is_bucket() { return @leaves.entries_of(leaf) }
-  @leaves.buckets.items[leaf.index()].entries_in(@span_at(place).keys_under(slot_of(place)))
+  proved require @stores_contents(), @has_leaf_at(place), leaf.node() == @node_at(place)
+  proved require if leaf.node() is :bucket(index) {
+    @leaves.has(leaf.node()) and @leaves.keys_in(index).size > 0
+  }
+
+  claim @lists_entries(place, result, @contents)
+  claim if leaf.node() is :cluster(index) { result == @leaves.clusters.items[index].entries }
+
+  entries = if leaf.is_bucket() {
+    @leaves.buckets.items[leaf.index()].entries_in(@span_at(place).keys_under(slot_of(place)))
+  } else {
+    @leaves.entries_of(leaf)
+  }
+
+  proof lists_leaf(self, place, entries)
+  entries
 }
 
 // The entries of a slot's leaf that are in a range.
@@ -94,13 +141,20 @@ inline fn Tree.entries_in(self, place: Place, leaf: Link, keys: KeyRange) -> Slo
 
 // A key's bit in its leaf's sets, and the set of all the entries under its slot.
 inline fn Tree.find_in(self, place: Place, link: Link, key: u64) -> (Slot, SlotSet)? {
-  if link.is_block() { return (last_digit(key), all_slots) }
+  proved require @stores_contents(), @ends_at(place, key), link.node() == @node_at(place)
+  claim (result is not none) == @contents.has(key)
+  claim if result is some((position, entries)) {
+    position == @leaves.bit(link.node(), key) and @lists_entries(place, entries, @contents)
+  }
+
+  prove @agrees_at(link.node(), key) and if @has_leaf_at(place) { @fits_leaf(place) }
+  if link.is_block() { return (last_digit(key), @entries_at(place, link)) }
   if link.is_bucket() {
     return (try @leaves.buckets.items[link.index()].keys.position_of(key), @entries_at(place, link))
   }
 
   if not link.is_cluster() { return none }
 
-  entries = @leaves.clusters.items[link.index()].entries
+  entries = @entries_at(place, link)
   if slots.has(entries, last_digit(key)) { (last_digit(key), entries) } else { none }
 }

@@ -1,0 +1,106 @@
+// What a map holds, in the plainest terms. Proofs show that the tree always agrees with one of
+// these. None of it is compiled.
+
+import ./change { Change }
+import ./condition { MarkIndex }
+import ./key_range { KeyRange }
+import ./span { Span }
+
+pub spec type Contents<V: Owned> { values: SpecMap<u64, V>, marks: SpecSet<(u64, MarkIndex)> }
+
+pub spec fn Contents.new() -> Contents<V> {
+  opaque
+
+  claim result.size() == 0 and every key: u64 { not result.has(key) }
+
+  Contents { values: SpecMap<u64, V>(), marks: SpecSet<(u64, MarkIndex)>() }
+}
+
+pub spec fn Contents.size(self) -> Int { @values.size() }
+
+pub spec fn Contents.value(self, key: u64) -> V? {
+  opaque
+
+  @values.get(key)
+}
+
+pub spec fn Contents.has(self, key: u64) -> Bool { @value(key) is not none }
+
+pub spec fn Contents.has_mark(self, key: u64, mark: Int) -> Bool {
+  opaque
+
+  claim if result { @has(key) }
+
+  @has(key) and 0 <= mark < condition.max_marks and @marks.has((key, mark))
+}
+
+// Whether a key has an entry, and that meets a condition.
+pub spec fn Contents.meets(self, key: u64, condition: Int) -> Bool {
+  @has(key) and (condition / 2 == 0 or @has_mark(key, condition / 2 - 1)) == (condition % 2 == 0)
+}
+
+// Whether any entry under a slot meets a condition. This is what a summary has to say.
+pub spec fn Contents.meets_under(self, span: Span, slot: Int, condition: Int) -> Bool {
+  opaque
+
+  any key: u64 { span.leads(slot, key) and @meets(key, condition) }
+}
+
+pub spec fn Contents.is_alike_at(self, key: u64, other: Contents<V>) -> Bool {
+  identical(@value(key), other.value(key))
+    and every mark: MarkIndex { @has_mark(key, mark) == other.has_mark(key, mark) }
+}
+
+pub spec fn Contents.is_alike_but_at(self, key: u64, other: Contents<V>) -> Bool {
+  every rest: u64 { rest == key or @is_alike_at(rest, other) }
+}
+
+// Stores a value or removes it. A new entry has no marks, and one that stays keeps its own.
+pub spec fn Contents.with_value(self, key: u64, value: V?) -> Contents<V> {
+  opaque
+
+  claim identical(result.value(key), value) and result.is_alike_but_at(key, self)
+  claim every mark: MarkIndex {
+    result.has_mark(key, mark) == (value is not none and @has_mark(key, mark))
+  }
+
+  claim result.size() == @size() + Int(value is not none) - Int(@has(key))
+
+  Contents {
+    values: if value is some(stored) {
+      @values.with_entry(key, stored)
+    } else {
+      @values.without(key)
+    },
+    marks: @marks.filter(pair => @has(pair.0)),
+  }
+}
+
+pub spec fn Contents.with_change(self, keys: KeyRange, change: Change) -> Contents<V> {
+  opaque
+
+  claim result.size() == @size() and every key: u64 { identical(result.value(key), @value(key)) }
+  claim every key: u64, mark: MarkIndex {
+    result.has_mark(key, mark)
+      == if mark == change.mark and keys.has(key) {
+        @meets(key, change.source)
+      } else {
+        @has_mark(key, mark)
+      }
+  }
+
+  kept = @marks.filter(pair => pair.1 != change.mark or not keys.has(pair.0))
+  given = @values.keys().filter(key => keys.has(key) and @meets(key, change.source))
+  Contents { values: @values, marks: kept.union(SpecSet.of(given.map(key => (key, change.mark)))) }
+}
+
+// Whether this is how many digits the largest key has in base 64, or 0 if there are no keys.
+pub spec fn Contents.has_height(self, height: Int) -> Bool {
+  0 <= height <= 11
+    and (every key: u64 {
+      if @has(key) { height > 0 and key < 1 << (6 * height) }
+    })
+    and (height == 0 or any key: u64 {
+      @has(key) and (height == 1 or key >= 1 << (6 * (height - 1)))
+    })
+}

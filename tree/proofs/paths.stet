@@ -1,0 +1,75 @@
+// Each key has one path, which starts at the root.
+
+part of tree
+
+proof fn is_under_root<V: Owned>(tree: Tree<V>, index: Int) {
+  require tree.is_linked(), tree.branches.has(index)
+  claim tree.branches.has(tree.root)
+  claim index == tree.root
+    or tree.branches.items[index].span.level < tree.branches.items[tree.root].span.level
+  claim every key: u64 {
+    if tree.holds(index, key) { tree.holds(tree.root, key) }
+  }
+
+  decreases 10 - tree.branches.items[index].span.level
+
+  if index != tree.root {
+    is_under_root(tree, tree.branches.items[index].parent / slot_count)
+  }
+}
+
+// Of two branches that have a key, the higher leads on to another branch.
+proof fn are_on_one_path<V: Owned>(tree: Tree<V>, low: Int, high: Int, key: u64) {
+  require tree.is_linked(), tree.holds(low, key), tree.holds(high, key)
+
+  spec low_level = tree.branches.items[low].span.level
+  spec high_level = tree.branches.items[high].span.level
+  claim if low_level == high_level { low == high }
+  claim if low_level < high_level { tree.node_at(tree.place_for(high, key)) is :branch(_) }
+
+  decreases 10 - low_level
+
+  is_under_root(tree, low)
+  is_under_root(tree, high)
+  if low != tree.root and low_level <= high_level {
+    above = tree.branches.items[low].parent
+    prove tree.leads(above, key) and above == tree.place_for(above / slot_count, key)
+    if low_level < high_level {
+      are_on_one_path(tree, above / slot_count, high, key)
+    } else {
+      other = tree.branches.items[high].parent
+      prove tree.leads(other, key) and other == tree.place_for(other / slot_count, key)
+      are_on_one_path(tree, above / slot_count, other / slot_count, key)
+    }
+  }
+}
+
+// Any other slot on the way to a key is below this one, or leads to a branch above it.
+pub proof fn has_one_path<V: Owned>(tree: Tree<V>, place: Int, key: u64) {
+  require tree.is_linked(), tree.leads(place, key)
+
+  spec level = tree.branch_at(place).span.level
+  claim every other: Place {
+    if tree.leads(other, key) and other != place {
+      other_level = tree.branch_at(other).span.level
+      other_level != level
+        and tree.node_at(if other_level < level { place } else { other }) is :branch(_)
+    }
+  } by {
+    if tree.leads(other, key) {
+      prove place == tree.place_for(place / slot_count, key)
+        and other == tree.place_for(other / slot_count, key)
+      are_on_one_path(tree, place / slot_count, other / slot_count, key)
+      are_on_one_path(tree, other / slot_count, place / slot_count, key)
+    }
+  }
+}
+
+proof fn takes_shortcut<V: Owned>(tree: Tree<V>, key: u64, place: Place) {
+  require tree.is_linked(), tree.has_shortcuts(), place == tree.shortcuts.place_of(key)
+  claim if 0 <= place < tree.links.size { tree.ends_at(place, key) }
+
+  if tree.shortcuts.branch_for(key) is some(index) {
+    span.is_lowest(tree.branches.items[index].span)
+  }
+}
