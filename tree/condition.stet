@@ -21,7 +21,11 @@ pub fn having(mark: MarkIndex) -> Condition { 2 + 2 * mark }
 
 pub fn lacking(mark: MarkIndex) -> Condition { 3 + 2 * mark }
 
-pub fn opposite(condition: Condition) -> Condition { condition ^ 1 }
+pub fn opposite(condition: Condition) -> Condition {
+  claim result == if condition % 2 == 0 { condition + 1 } else { condition - 1 }
+
+  condition ^ 1
+}
 
 // The entries of a leaf that meet a condition, given the set of entries that has each mark.
 pub inline fn entries_meeting(condition: Condition, entries: SlotSet, marks: [SlotSet]) -> SlotSet {

@@ -2,7 +2,7 @@
 // these. None of it is compiled.
 
 import ./change { Change }
-import ./condition { MarkIndex }
+import ./condition { Condition, MarkIndex }
 import ./key_range { KeyRange }
 import ./span { Span }
 
@@ -29,7 +29,7 @@ pub spec fn Contents.has(self, key: u64) -> Bool { @value(key) is not none }
 pub spec fn Contents.has_mark(self, key: u64, mark: Int) -> Bool {
   opaque
 
-  claim if result { @has(key) }
+  claim if result { @has(key) and 0 <= mark < condition.max_marks }
 
   @has(key) and 0 <= mark < condition.max_marks and @marks.has((key, mark))
 }
@@ -76,6 +76,12 @@ pub spec fn Contents.with_value(self, key: u64, value: V?) -> Contents<V> {
   }
 }
 
+// Whether this is like an earlier one, apart from the value that was stored or removed under a key.
+pub spec fn Contents.is_stored_in(self, before: Contents<V>, key: u64, value: V?) -> Bool {
+  identical(self, before.with_value(key, value))
+    or (value is none and not before.has(key) and identical(self, before))
+}
+
 pub spec fn Contents.with_change(self, keys: KeyRange, change: Change) -> Contents<V> {
   opaque
 
@@ -103,4 +109,36 @@ pub spec fn Contents.has_height(self, height: Int) -> Bool {
     and (height == 0 or any key: u64 {
       @has(key) and (height == 1 or key >= 1 << (6 * (height - 1)))
     })
+}
+
+// A slot's summary only depends on the keys under it.
+pub proof fn meet_alike<V: Owned>(
+  after: Contents<V>,
+  before: Contents<V>,
+  span: Span,
+  slot: Int,
+  condition: Condition,
+) {
+  require every key: u64 {
+    if span.leads(slot, key) { after.meets(key, condition) == before.meets(key, condition) }
+  }
+
+  claim after.meets_under(span, slot, condition) == before.meets_under(span, slot, condition)
+}
+
+pub proof fn are_alike_under<V: Owned>(
+  after: Contents<V>,
+  before: Contents<V>,
+  span: Span,
+  slot: Int,
+) {
+  require every key: u64 {
+    if span.leads(slot, key) { after.is_alike_at(key, before) }
+  }
+
+  claim every condition: Condition {
+    after.meets_under(span, slot, condition) == before.meets_under(span, slot, condition)
+  } by {
+    meet_alike(after, before, span, slot, condition)
+  }
 }

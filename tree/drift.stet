@@ -20,8 +20,21 @@ inline fn Tree.record_drift(
   leaf: Link,
   position: Slot,
   written: Condition,
+  key: ProofOnly<u64>,
 ) {
+  proved require @stores_contents(),
+    @ends_at(lowest, key),
+    @contents.has(key),
+    @notes_drift_but(key)
+  proved require leaf.node() == @node_at(lowest), position == @leaves.bit(leaf.node(), key)
+  proved require @notes_drift()
+    or (@has_drifted(key)
+      and @last_copy is some(copied)
+      and (written == having(copied.source) or written == lacking(copied.target)))
+  claim @has_same_entries(old self) and @has_same_summaries(old self) and @notes_drift()
+
   copied = @last_copy else return
+  prove @agrees_at(leaf.node(), key) and @fits_leaf(lowest)
   has_drifted = written == having(copied.source)
     or (written == lacking(copied.target)
       and slots.has(@leaves.marked_in(leaf, copied.source), position))
@@ -30,7 +43,20 @@ inline fn Tree.record_drift(
   // This can't stop at a slot that's already noted, since a copy only resets the branches that it
   // enters, and may have reset those above.
   var place = lowest
+  proof has_one_path(self, lowest, key)
   while edit @branches.items.get(branch_of(place)) is some(branch) {
+    invariant @has_same_entries(old self)
+      and @has_same_summaries(old self)
+      and @notes_drift_but(key)
+    invariant place == nowhere or (old self).leads(place, key)
+    invariant every other: Place {
+      if (old self).leads(other, key)
+          and (place == nowhere or @branch_at(other).span.level < @branch_at(place).span.level) {
+        has_bit(@branch_at(other).drifted, other % slot_count)
+      }
+    }
+
+    proof goes_up(old self, place, key)
     branch.drifted |= slots.only(slot_of(place))
     place = branch.parent
   }

@@ -13,8 +13,22 @@ pub inline fn Tree.get(self, key: u64) -> read V? {
 // Returns false if there's no such entry.
 pub inline fn Tree.update<V: Owned, E>(edit self, key: u64, edit_value: fn(edit V) fails E) -> Bool
     fails E {
-  (_, link) = @locate(key) else return false
-  @leaves.update(link, key, edit_value)
+  proved require @is_valid()
+  claim @is_valid() and if succeeds { result == (old @contents).has(key) }
+  claim @contents.has(key) == (old @contents).has(key)
+    and @contents.is_stored_in(old @contents, key, @contents.value(key))
+
+  (place, link) = @locate(key) else return false
+  proof reaches_entry(self, place, key)
+  is_found = @leaves.update(link, key, edit_value) catch failure {
+    @contents = proof_only(@contents.with_value(key, @leaves.value(link.node(), key)))
+    proof stores_one_value(self, old self, place, key)
+    fail failure
+  }
+
+  @contents = proof_only(@contents.with_value(key, @leaves.value(link.node(), key)))
+  proof stores_one_value(self, old self, place, key)
+  is_found
 }
 
 // Stores a value, and returns the one that it replaces.
@@ -36,7 +50,15 @@ inline fn Tree.replace(
   key: u64,
   take value: V,
 ) -> V {
-  @leaves.replace(leaf, position, key, value)
+  proved require @is_valid(), @ends_at(place, key), leaf.node() == @node_at(place)
+  proved require @leaves.has_key(leaf.node(), key), position == @leaves.bit(leaf.node(), key)
+  claim @has_put(old self, key, value, some(result))
+
+  proof reaches_entry(self, place, key)
+  @contents = proof_only(@contents.with_value(key, some(value)))
+  replaced = @leaves.replace(leaf, position, key, value)
+  proof stores_one_value(self, old self, place, key)
+  replaced
 }
 
 inline fn Tree.put_in_cluster(edit self, place: Place, link: Link, key: u64, take value: V) -> V? {
@@ -61,8 +83,20 @@ inline fn Tree.insert(
   take value: V,
   is_news: Bool,
 ) {
+  proved require @is_ready_for(key), @ends_at(place, key), leaf.node() == @node_at(place)
+  proved require @leaves.has_gap_for(leaf.node(), position, key)
+  proved require is_news or every condition: Condition {
+    if is_met_by_new_entry(condition, @mark_count) { @says(place, condition) }
+  }
+
+  claim @has_put(old self, key, value, none) and @links == old @links and @has_place(place)
+
+  proof reaches_entry(self, place, key)
+  @contents = proof_only(@contents.with_value(key, some(value)))
   @leaves.insert(leaf, position, key, value)
+  proof keeps_links(self, old self)
   if is_news { @record_new_entry(place) }
+  proof adds_one_entry(self, old self, place, key)
 }
 
 fn Tree.put_anywhere(edit self, key: u64, take value: V) -> V? {

@@ -13,15 +13,32 @@ pub fn Tree.has_mark(self, key: u64, mark: MarkIndex) -> Bool {
 
 // Sets or clears a mark on one entry. Returns false if there's no such entry.
 pub inline fn Tree.write_mark(edit self, key: u64, mark: MarkIndex, is_set: Bool) -> Bool {
+  spec change = Change { mark, source: if is_set { any_entry } else { no_entry } }
+  proved require @is_valid(), mark < @mark_count
+  claim @is_valid() and result == (old @contents).has(key)
+  claim identical(
+    @contents,
+    if result {
+      (old @contents).with_change(KeyRange { first: key, last: key }, change)
+    } else {
+      old @contents
+    },
+  )
+
   (place, link) = @locate(key) else return false
   (position, entries) = @find_in(place, link, key) else return false
   marked = @leaves.write_mark(link, position, mark, is_set)
+  @contents = proof_only(@contents.with_change(KeyRange { first: key, last: key }, change))
+  proof keeps_links(self, old self)
 
   written = if is_set { having(mark) } else { lacking(mark) }
   is_unanimous = entries & (if is_set { ~marked } else { marked }) == 0
   @record_met(place, written)
   if is_unanimous { @record_unmet(place, opposite(written)) }
-  @record_drift(place, link, position, written)
+  proof writes_one_mark(self, old self, place, key, entries, change)
+  spec recorded = self
+  @record_drift(place, link, position, written, proof_only(key))
+  proof keeps_entries(self, recorded)
   true
 }
 
@@ -29,7 +46,25 @@ fn Tree.conditions_in_use(self) -> Int { 2 + 2 * @mark_count }
 
 // A new entry has no marks.
 fn Tree.record_new_entry(edit self, place: Place) {
-  for mark in 0..@mark_count { @record_met(place, lacking(mark)) }
+  proved require @is_linked(), @sums_up_branches(except: nowhere), @has_leaf_at(place)
+  claim @has_same_entries(old self) and @only_records_at(place, old self)
+  claim @is_linked() and @sums_up_branches(except: nowhere)
+  claim every condition: Condition {
+    @says(place, condition)
+      == ((old self).says(place, condition) or is_met_by_new_entry(condition, @mark_count))
+  }
+
+  for mark in 0..@mark_count {
+    invariant @has_same_entries(old self) and @only_records_at(place, old self)
+    invariant @is_linked() and @sums_up_branches(except: nowhere)
+    invariant every condition: Condition {
+      @says(place, condition)
+        == ((old self).says(place, condition)
+          or (mark > 0 and is_met_by_new_entry(condition, mark)))
+    }
+
+    @record_met(place, lacking(mark))
+  }
 }
 
 // Records that an entry is about to go, and leave only some others under its slot.
@@ -40,7 +75,26 @@ inline fn Tree.record_removal(
   position: Slot,
   others: SlotSet,
 ) {
+  proved require @is_linked(), @sums_up_branches(except: nowhere), @has_leaf_at(place)
+  proved require @leaves.has(leaf.node()), @leaves.blocks.mark_count == @mark_count
+  claim @has_same_entries(old self) and @only_records_at(place, old self)
+  claim @is_linked() and @sums_up_branches(except: nowhere)
+  claim every condition: Condition {
+    @says(place, condition)
+      == ((old self).says(place, condition)
+        and not (condition < @conditions_in_use()
+          and @is_lost(condition, leaf.node(), position, others)))
+  }
+
   for mark in 0..@mark_count {
+    invariant @has_same_entries(old self) and @only_records_at(place, old self)
+    invariant @is_linked() and @sums_up_branches(except: nowhere)
+    invariant every condition: Condition {
+      @says(place, condition)
+        == ((old self).says(place, condition)
+          and not (condition < 2 + 2 * mark and @is_lost(condition, leaf.node(), position, others)))
+    }
+
     marked = @leaves.marked_in(leaf, mark)
     was_marked = slots.has(marked, position)
     if others & (if was_marked { marked } else { ~marked }) == 0 {
@@ -51,8 +105,26 @@ inline fn Tree.record_removal(
 
 // Records that an entry under a slot meets a condition, as far up as that's news.
 inline fn Tree.record_met(edit self, lowest: Place, condition: Condition) {
+  proved require condition < @conditions_in_use()
+  proved require @is_linked(), @sums_up_branches(except: nowhere), @has_leaf_at(lowest)
+  claim @has_same_entries(old self) and @only_records_at(lowest, old self)
+  claim @is_linked() and @sums_up_branches(except: nowhere)
+  claim every other: Condition {
+    @says(lowest, other)
+      == (other == condition or other == any_entry or (old self).says(lowest, other))
+  }
+
   var place = lowest
   while edit @branches.items.get(branch_of(place)) is some(branch) {
+    invariant @has_same_entries(old self) and @only_records_at(lowest, old self)
+    invariant @is_linked() and @sums_up_branches(except: place)
+    invariant place == lowest or @awaits(place, condition, is_met: true)
+    invariant every other: Condition {
+      @says(lowest, other)
+        == ((old self).says(lowest, other)
+          or (place != lowest and (other == condition or other == any_entry)))
+    }
+
     if branch.summary.has(slot_of(place), condition) { return }
     branch.summary.add(slot_of(place), condition)
     place = branch.parent
@@ -61,8 +133,27 @@ inline fn Tree.record_met(edit self, lowest: Place, condition: Condition) {
 
 // Records that no entry under a slot meets a condition, as far up as that's true.
 inline fn Tree.record_unmet(edit self, lowest: Place, condition: Condition) {
+  proved require condition < @conditions_in_use()
+  proved require @is_linked(),
+    @sums_up_branches(except: nowhere),
+    @has_leaf_at(lowest),
+    condition != any_entry
+  claim @has_same_entries(old self) and @only_records_at(lowest, old self)
+  claim @is_linked() and @sums_up_branches(except: nowhere)
+  claim every other: Condition {
+    @says(lowest, other) == (other != condition and (old self).says(lowest, other))
+  }
+
   var place = lowest
   while edit @branches.items.get(branch_of(place)) is some(branch) {
+    invariant @has_same_entries(old self) and @only_records_at(lowest, old self)
+    invariant @is_linked() and @sums_up_branches(except: place)
+    invariant place == lowest or @awaits(place, condition, is_met: false)
+    invariant every other: Condition {
+      @says(lowest, other)
+        == ((old self).says(lowest, other) and (place == lowest or other != condition))
+    }
+
     branch.summary.discard(slot_of(place), condition)
     if branch.summary.has_anywhere(condition) { return }
     place = branch.parent

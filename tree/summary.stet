@@ -23,6 +23,7 @@ pub fn Summary.occupied(self) -> SlotSet { @meeting[any_entry] }
 
 pub fn Summary.has(self, slot: Slot, condition: Condition) -> Bool {
   claim result == has_bit(@meeting[condition], slot)
+  claim if result { has_bit(@occupied(), slot) }
 
   slots.has(@meeting[condition], slot)
 }
@@ -40,6 +41,11 @@ pub fn Summary.add(edit self, slot: Slot, condition: Condition) {
     @meeting[other]
       == (old @meeting)[other]
         | if other == condition or other == any_entry { slots.only(slot) } else { 0 }
+  }
+
+  claim every other: Condition {
+    (@meeting[other] != 0)
+      == (other == condition or other == any_entry or (old @meeting)[other] != 0)
   }
 
   @meeting[any_entry] |= slots.only(slot)

@@ -9,11 +9,13 @@
 // Nodes are kept in lists and found by index. That lets a walk go up as well as down, and keeps the
 // links, which every call reads, together in the processor's cache.
 
-part entries, shape, marks, ranges, drift, valid, proofs/paths, proofs/summaries
+part entries, shape, marks, ranges, drift, valid, proofs/paths, proofs/summaries, proofs/entries
 
 import ./bucket { Bucket }
 import ./change { Change }
-import ./condition { Condition, MarkCount, MarkIndex, any_entry, having, lacking, opposite }
+import ./condition {
+  Condition, MarkCount, MarkIndex, any_entry, having, no_entry, lacking, opposite,
+}
 import ./contents { Contents }
 import ./filter { Filter }
 import ./key_range { KeyRange }

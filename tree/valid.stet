@@ -151,12 +151,14 @@ spec fn Tree.is_exact(self, place: Int, contents: Contents<V>) -> Bool {
 }
 
 // Every slot on the way to an entry that has drifted from the last copy is noted.
-spec fn Tree.notes_drift(self) -> Bool {
+spec fn Tree.notes_drift(self) -> Bool { @notes_drift_but(-1) }
+
+spec fn Tree.notes_drift_but(self, except: Int) -> Bool {
   opaque
 
   if @last_copy is some(copied) {
     copied.source < @mark_count and copied.target < @mark_count and every place: Place, key: u64 {
-      if @leads(place, key) and @has_drifted(key) {
+      if key != except and @leads(place, key) and @has_drifted(key) {
         has_bit(@branch_at(place).drifted, place % slot_count)
       }
     }
@@ -167,6 +169,29 @@ spec fn Tree.has_drifted(self, key: u64) -> Bool {
   @last_copy is some(copied)
     and @contents.has_mark(key, copied.source)
     and not @contents.has_mark(key, copied.target)
+}
+
+// While a key is being put, the root may have grown for it, and its slot may have been given a
+// leaf.
+spec fn Tree.is_ready_for(self, key: u64) -> Bool {
+  @is_sound() and (@is_short() or @needs_root(key)) and every place: Place {
+    @node_at(place) == :empty
+      or @says(place, any_entry)
+      or (@ends_at(place, key) and @is_roomy(place))
+  }
+}
+
+spec fn Tree.is_roomy(self, place: Int) -> Bool {
+  @node_at(place) is :cluster(_)
+    or (@node_at(place) is :bucket(index)
+      and @leaves.has(:bucket(index))
+      and @leaves.keys_in(index).size < max_shared_entries)
+}
+
+pub spec fn Tree.has_put(self, before: Tree<V>, key: u64, value: V, replaced: V?) -> Bool {
+  @is_valid()
+    and identical(replaced, before.contents.value(key))
+    and identical(@contents, before.contents.with_value(key, some(value)))
 }
 
 // No link leads to nothing.

@@ -73,3 +73,24 @@ proof fn takes_shortcut<V: Owned>(tree: Tree<V>, key: u64, place: Place) {
     span.is_lowest(tree.branches.items[index].span)
   }
 }
+
+// The slot above a branch is the next one on the way to each of its keys.
+proof fn goes_up<V: Owned>(tree: Tree<V>, place: Int, key: u64) {
+  require tree.is_linked(), tree.leads(place, key)
+
+  spec branch = tree.branch_at(place)
+  claim branch.parent == nowhere
+    or (tree.leads(branch.parent, key)
+      and tree.branch_at(branch.parent).span.level == branch.span.level + 1)
+  claim every other: Place {
+    if tree.leads(other, key) and other != place {
+      level = tree.branch_at(other).span.level
+      level < branch.span.level or (level > branch.span.level and branch.parent != nowhere)
+    }
+  } by {
+    if tree.leads(other, key) {
+      has_one_path(tree, place, key)
+      is_under_root(tree, other / slot_count)
+    }
+  }
+}

@@ -102,3 +102,18 @@ proof fn lists_leaf<V: Owned>(tree: Tree<V>, place: Int, entries: SlotSet) {
     }
   }
 }
+
+// Whether the branch under a slot has news of one condition that the slot has yet to record.
+spec fn Tree.awaits(self, place: Int, condition: Condition, is_met: Bool) -> Bool {
+  place == nowhere
+    or (@node_at(place) is :branch(child)
+      and @says_anywhere(child, condition) == is_met
+      and (if is_met { @says_anywhere(child, any_entry) })
+      and every other: Condition {
+        if other < @conditions_in_use()
+            and other != condition
+            and not (is_met and other == any_entry) {
+          @says(place, other) == @says_anywhere(child, other)
+        }
+      })
+}
