@@ -268,21 +268,8 @@ pub fn Leaves.pack(edit self, full: Link, place: Place) -> Link {
 // Turns a block back into a cluster. The last block takes its index.
 pub fn Leaves.unpack(edit self, block: Link) -> Link {
   spec node = block.node()
-  spec last = old @blocks.places.size - 1
   proved require @has(node), block.is_block()
-  claim result.is_cluster()
-    and not (old self).has(result.node())
-    and @keeps(result.node(), old self, node)
-  claim @blocks.places.size == last
-  claim every index in 0..last {
-    was = if index == block.index() { last } else { index }
-    @blocks.places[index] == (old @blocks.places)[was]
-      and @keeps(:block(index), old self, :block(was))
-  }
-
-  claim every other: Node {
-    if other is not :block(_) and (old self).has(other) { @keeps(other, old self, other) }
-  }
+  claim result.is_cluster() and @has_unpacked(old self, block.index(), result.node())
 
   var marks = [u64(0); max_marks]
   marks[..@blocks.mark_count].copy_from(@blocks.marks_of(block.index()))
@@ -456,5 +443,21 @@ pub spec fn Leaves.changes_one_mark(self, before: Leaves<V>, leaf: Node, changed
     and (every node: Node, key: u64 { identical(@value(node, key), before.value(node, key)) })
     and every node: Node, mark: MarkIndex {
       (node == leaf and mark == changed) or @marked(node, mark) == before.marked(node, mark)
+    }
+}
+
+pub spec fn Leaves.has_unpacked(self, before: Leaves<V>, block: Int, cluster: Node) -> Bool {
+  last = before.blocks.places.size - 1
+  not before.has(cluster)
+    and @keeps(cluster, before, :block(block))
+    and @blocks.places.size == last
+    and @blocks.mark_count == before.blocks.mark_count
+    and (every index in 0..last {
+      was = if index == block { last } else { index }
+      @blocks.places[index] == before.blocks.places[was]
+        and @keeps(:block(index), before, :block(was))
+    })
+    and every other: Node {
+      if other is not :block(_) and before.has(other) { @keeps(other, before, other) }
     }
 }

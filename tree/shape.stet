@@ -11,6 +11,10 @@ inline fn has_room<V: Owned>(bucket: Bucket<V>, span: Span, key: u64) -> Bool {
 }
 
 inline fn is_shared<V: Owned>(bucket: Bucket<V>, span: Span) -> Bool {
+  proved require bucket.keys.size > 0
+  claim result
+    == (span.digit(bucket.keys.key(0)) != span.digit(bucket.keys.key(bucket.keys.size - 1)))
+
   span.slot_of(bucket.keys.first()) != span.slot_of(bucket.keys.last())
 }
 
@@ -78,41 +82,107 @@ fn Tree.rebuild_shortcuts(edit self) {
 // Links an empty slot to the bucket of a neighbor that has room, or else to a new leaf. If the slot
 // is in the middle of a bucket that has no room, this splits that bucket instead.
 fn Tree.give_leaf(edit self, place: Place) {
+  proved require @is_sound(), @is_full(), @has_place(place), @node_at(place) == :empty
+  claim @is_sound() and @has_same_branches(old self) and @is_full_but(place)
+  claim @node_at(place) == :empty or @is_roomy(place)
+
   // A slot that follows a block is likely to fill up too.
   if slot_of(place) > 0 and @links[place - 1].is_block() {
-    @links[place] = @leaves.add_cluster()
+    prove @node_at(place - 1) is :block(_) and @fits_leaf(place - 1)
+    prove @is_between_leaves(place)
+    @link(place, @leaves.add_cluster())
+    proof swaps_leaf(self, old self, place)
     return
   }
 
-  (before, after) = @neighbors(place)
-  for neighbor in [before, after] {
-    if neighbor.is_bucket()
-        and @leaves.buckets.items[neighbor.index()].keys.size < max_shared_entries {
-      @links[place] = neighbor
-      return
+  (lower, higher) = @neighbors(place)
+  if @try_sharing(place, lower) or @try_sharing(place, higher) { return }
+
+  if @links.get(lower) is some(link) and link.is_bucket() and link == @links.get(higher) {
+    prove @node_at(lower) == link.node() and @node_at(higher) == link.node() and @fits_leaf(lower)
+    proof spans_bucket(self, lower, link.index())
+    return @split(lower)
+  }
+
+  proof if lower != nowhere and higher != nowhere { has_one_link(@links[lower], @links[higher]) }
+  prove every low: Place, high: Place {
+    if low < place < high and @node_at(low) is :bucket(_) { @node_at(high) != @node_at(low) }
+  } by {
+    if low < place < high and @node_at(low) is :bucket(_) and @node_at(high) == @node_at(low) {
+      prove low / slot_count == high / slot_count
+      prove low <= lower < place < higher <= high
+      prove @node_at(lower) == @node_at(low) and @node_at(higher) == @node_at(low)
     }
   }
 
-  if before.is_bucket() and before == after { return @split(branch_of(place), before) }
-  @links[place] = @leaves.add_bucket()
+  @link(place, @leaves.add_bucket())
+  proof swaps_leaf(self, old self, place)
 }
 
-// The nearest links on each side of an empty slot, which are empty if the branch has none there.
-fn Tree.neighbors(self, place: Place) -> (Link, Link) {
+// The nearest slots with links on each side of an empty one, or nowhere if its branch has none
+// there.
+fn Tree.neighbors(self, place: Place) -> (Place, Place) {
+  spec start = place / slot_count * slot_count
+  proved require @is_sound(), @is_full(), @has_place(place), @node_at(place) == :empty
+  claim @is_next_to(place, if result.0 == nowhere { start - 1 } else { result.0 })
+  claim @is_next_to(place, if result.1 == nowhere { start + slot_count } else { result.1 })
+  claim result.0 == nowhere or (start <= result.0 < place and @node_at(result.0) != :empty)
+  claim result.1 == nowhere
+    or (place < result.1 < start + slot_count and @node_at(result.1) != :empty)
+
   branch = branch_of(place)
   occupied = @branches.items[branch].summary.occupied()
+  proof links_occupied_slots(self, branch)
+  prove every other: Place {
+    if start <= other < start + slot_count {
+      has_bit(occupied, other - start) == (@node_at(other) != :empty)
+    }
+  }
+
   lower = occupied & slots.below(slot_of(place))
   higher = occupied & ~lower
   (
-    if lower == 0 { Link.empty() } else { @links[place_at(branch, lower.bit_width() - 1)] },
-    if higher == 0 { Link.empty() } else { @links[place_at(branch, higher.trailing_zeros())] },
+    if lower == 0 { nowhere } else { place_at(branch, slots.highest(lower)) },
+    if higher == 0 { nowhere } else { place_at(branch, slots.lowest(higher)) },
   )
+}
+
+// Links an empty slot to a neighbor's bucket, or returns false if that has none with room.
+inline fn Tree.try_sharing(edit self, place: Place, neighbor: Place) -> Bool {
+  proved require @is_sound(), @is_full(), @has_place(place), @node_at(place) == :empty
+  proved require neighbor == nowhere
+    or (neighbor >= 0
+      and neighbor / slot_count == place / slot_count
+      and @is_next_to(place, neighbor))
+  claim if result {
+    @is_sound() and @has_same_branches(old self) and @is_full_but(place) and @is_roomy(place)
+  } else {
+    identical(self, old self)
+  }
+
+  link = @links.get(neighbor) else return false
+  if not link.is_bucket() { return false }
+  prove @node_at(neighbor) == link.node() and @fits_leaf(neighbor)
+  if @leaves.buckets.items[link.index()].keys.size >= max_shared_entries { return false }
+
+  @link(place, link)
+  proof shares_bucket(self, old self, place, neighbor)
+  true
+}
+
+inline fn Tree.link(edit self, place: Place, link: Link) {
+  proved require 0 <= place < @links.size
+  claim @links.size == old @links.size
+    and @node_at(place) == link.node()
+    and @relinks_only(place, old self)
+
+  @links[place] = link
 }
 
 fn Tree.make_room(edit self, place: Place) {
   link = @links[place]
   if is_shared(@leaves.buckets.items[link.index()], @span_at(place)) {
-    @split(branch_of(place), link)
+    @split(place)
   } else if @span_at(place).level == 1 {
     @try_cluster(place)
   } else {
@@ -121,32 +191,126 @@ fn Tree.make_room(edit self, place: Place) {
 }
 
 // Cuts a shared bucket in two.
-fn Tree.split(edit self, branch: Int, link: Link) {
-  span = @branches.items[branch].span
+fn Tree.split(edit self, place: Place) {
+  proved require @is_sound(), @is_full(), @has_bucket_at(place, is_shared: true)
+  claim @is_sound() and @is_full() and @has_same_branches(old self)
+  claim every other: Place {
+    (@node_at(other) == :empty) == ((old self).node_at(other) == :empty)
+  }
+
+  (first_kept, first_moved) = @cut_bucket(place)
+  @try_cluster(first_kept)
+  @try_cluster(first_moved)
+}
+
+// Returns the first slot of each half.
+inline fn Tree.cut_bucket(edit self, place: Place) -> (Place, Place) {
+  proved require @is_sound(), @is_full(), @has_bucket_at(place, is_shared: true)
+  claim @is_sound() and @is_full() and @has_same_branches(old self)
+  claim every other: Place {
+    (@node_at(other) == :empty) == ((old self).node_at(other) == :empty)
+  }
+
+  claim @node_at(result.0) is :bucket(_)
+    and @node_at(result.1) is :bucket(_)
+    and result.0 != result.1
+
+  (branch, link, span) = (branch_of(place), @links[place], @span_at(place))
+  proof {
+    spans_bucket(self, place, link.index())
+    links_occupied_slots(self, branch)
+  }
+
   bucket = @leaves.buckets.items[link.index()]
+  spec keys = bucket.keys
   cut = middle_edge(bucket, span)
   first_slot = span.slot_of(bucket.keys.first())
   first_moved = span.slot_of(bucket.keys.at(cut))
-  moved = slots.between(first_moved, span.slot_of(bucket.keys.last()))
-  rest = @leaves.split(link, cut)
-  @relink(branch, moved & @branches.items[branch].summary.occupied(), rest)
+  last_slot = span.slot_of(bucket.keys.last())
+  moved = slots.between(first_moved, last_slot) & @branches.items[branch].summary.occupied()
+  (low, high) = (place_at(branch, first_slot), place_at(branch, first_moved))
+  prove @node_at(low) == link.node()
+    and @node_at(high) == link.node()
+    and @node_at(branch * slot_count + last_slot) == link.node()
+  prove every other: Place {
+    (other >= 0 and other / slot_count == branch and has_bit(moved, other % slot_count))
+      == (@node_at(other) == link.node() and other % slot_count >= first_moved)
+  } by {
+    prove has_bit(@branches.items[branch].summary.occupied(), other % slot_count)
+        == (@node_at(branch * slot_count + other % slot_count) != :empty)
+      or other < 0
+  }
 
-  @try_cluster(place_at(branch, first_slot))
-  @try_cluster(place_at(branch, first_moved))
+  rest = @leaves.split(link, cut)
+  prove every key: u64 {
+    (kept, lost) = if span.digit(key) < first_moved {
+      (link.node(), rest.node())
+    } else {
+      (rest.node(), link.node())
+    }
+
+    @leaves.is_alike_at(kept, key, old @leaves, link.node()) and @leaves.is_blank_at(lost, key)
+  } by {
+    cases keys.position(key) == absent
+  }
+
+  @relink(branch, moved, rest)
+  proof splits_bucket(self, old self, place, rest.node(), first_moved)
+  (low, high)
 }
 
 // The position nearest to a shared bucket's middle where one slot's keys end and another's begin.
 inline fn middle_edge<V: Owned>(bucket: Bucket<V>, span: Span) -> Slot {
+  spec keys = bucket.keys
+  proved require keys.size > 0, every position in 0..keys.size { span.holds(keys.key(position)) }
+  proved require span.digit(keys.key(0)) != span.digit(keys.key(keys.size - 1))
+  claim 0 < result < keys.size
+  claim every position in 0..keys.size {
+    (position < result) == (span.digit(keys.key(position)) < span.digit(keys.key(result)))
+  }
+
+  prove every later in 0..keys.size {
+    every earlier in 0..later { span.digit(keys.key(earlier)) <= span.digit(keys.key(later)) }
+  } by {
+    is_in_order(span, keys.key(earlier), keys.key(later))
+  }
+
   size = bucket.keys.size
-  middle = bucket.entries_in(span.keys_under(span.slot_of(bucket.keys.at(size / 2))))
-  (start, end) = (middle.trailing_zeros(), middle.bit_width())
+  slot = span.slot_of(bucket.keys.at(size / 2))
+  middle = bucket.entries_in(span.keys_under(slot))
+  prove every position: Slot {
+    has_bit(middle, position) == (position < size and span.digit(keys.key(position)) == slot)
+  }
+
+  prove has_bit(middle, size / 2)
+  (start, end) = (slots.lowest(middle), slots.highest(middle) + 1)
+  prove every position in 0..size {
+    (position < start) == (span.digit(keys.key(position)) < slot)
+  }
+
+  prove every position in 0..size { (position >= end) == (span.digit(keys.key(position)) > slot) }
   if start > size - end { start } else { end }
 }
 
 inline fn Tree.relink(edit self, branch: Int, moved: SlotSet, link: Link) {
+  proved require branch >= 0, (branch + 1) * slot_count <= @links.size
+  claim @links.size == old @links.size
+  claim every place: Place {
+    is_moved = place >= 0 and place / slot_count == branch and has_bit(moved, place % slot_count)
+    @node_at(place) == if is_moved { link.node() } else { (old self).node_at(place) }
+  }
+
   var pending = moved
   while pending != 0 {
-    @links[place_at(branch, slots.pop_lowest(edit pending))] = link
+    invariant @links.size == old @links.size and pending & ~moved == 0
+    invariant every place: Place {
+      is_moved = place >= 0
+        and place / slot_count == branch
+        and has_bit(moved & ~pending, place % slot_count)
+      @node_at(place) == if is_moved { link.node() } else { (old self).node_at(place) }
+    }
+
+    @link(place_at(branch, slots.pop_lowest(edit pending)), link)
   }
 }
 
@@ -181,22 +345,63 @@ fn summarize<V: Owned>(bucket: Bucket<V>, span: Span, condition_count: Int) -> S
 
 // Turns a bucket into a cluster, if it has a slot of one of the lowest branches to itself.
 fn Tree.try_cluster(edit self, place: Place) {
+  proved require @is_sound(), @is_full(), @node_at(place) is :bucket(_)
+  claim @is_sound() and @is_full() and @has_same_branches(old self)
+  claim @has_leaf_at(place) and @relinks_only(place, old self)
+
   link = @links[place]
+  proof {
+    has_a_key(self, place)
+    spans_bucket(self, place, link.index())
+  }
+
   span = @span_at(place)
   if span.level > 1 or is_shared(@leaves.buckets.items[link.index()], span) { return }
 
-  @links[place] = @leaves.gather(link)
+  proof is_lowest(span)
+  spec first = @leaves.keys_in(link.index()).key(0)
+  prove every key: u64 {
+    if span.holds(key) {
+      (span.digit(key) == span.digit(first)) == (key / slot_count == first / slot_count)
+    }
+  }
+
+  @link(place, @leaves.gather(link))
+  proof swaps_leaf(self, old self, place)
 }
 
 // Turns a full cluster into a block.
-fn Tree.pack(edit self, place: Place) { @links[place] = @leaves.pack(@links[place], place) }
+fn Tree.pack(edit self, place: Place) {
+  proved require @is_valid()
+  proved require @node_at(place) is :cluster(index)
+    and @leaves.has(:cluster(index))
+    and @leaves.clusters.items[index].entries == all_slots
+  claim @is_valid()
+
+  proof has_a_key(self, place)
+  @link(place, @leaves.pack(@links[place], place))
+  proof swaps_leaf(self, old self, place)
+}
 
 // Turns a block back into a cluster, so that an entry can be removed from it.
 fn Tree.unpack(edit self, place: Place) -> Link {
+  proved require @is_valid(), @node_at(place) is :block(_)
+  claim @is_valid()
+    and @has_same_branches(old self)
+    and result.is_cluster()
+    and result.node() == @node_at(place)
+
   block = @links[place]
+  proof has_a_key(self, place)
+  spec last = @leaves.blocks.places.size - 1
+  prove every other: Place {
+    (@node_at(other) == :block(last)) == (other == @leaves.blocks.places[last])
+  }
+
   cluster = @leaves.unpack(block)
-  if @leaves.blocks.places.get(block.index()) is some(moved) { @links[moved] = block }
-  @links[place] = cluster
+  if @leaves.blocks.places.get(block.index()) is some(moved) { @link(moved, block) }
+  @link(place, cluster)
+  proof unpacks_block(self, old self, place, block.index())
   cluster
 }
 

@@ -38,15 +38,33 @@ pub fn with_membership(set: SlotSet, slot: Slot, is_member: Bool) -> SlotSet {
   (set & ~only(slot)) | (u64(is_member) << slot)
 }
 
+pub fn lowest(set: SlotSet) -> Slot {
+  require set != 0
+  claim has_bit(set, result) and every slot: Slot {
+    if has_bit(set, slot) { result <= slot }
+  }
+
+  set.trailing_zeros()
+}
+
+pub fn highest(set: SlotSet) -> Slot {
+  require set != 0
+  claim has_bit(set, result) and every slot: Slot {
+    if has_bit(set, slot) { slot <= result }
+  }
+
+  set.bit_width() - 1
+}
+
 // Removes the lowest member, and returns it.
 pub fn pop_lowest(edit set: SlotSet) -> Slot {
   require set != 0
   claim has_bit(old set, result) and every lower in 0..result { not has_bit(old set, lower) }
   claim set == old set & ~only(result) and set < old set
 
-  lowest = set.trailing_zeros()
+  slot = set.trailing_zeros()
   set &= set - 1
-  lowest
+  slot
 }
 
 // Counts the members below a slot. A node stores nothing for an empty slot, so this is the position

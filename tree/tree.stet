@@ -9,7 +9,16 @@
 // Nodes are kept in lists and found by index. That lets a walk go up as well as down, and keeps the
 // links, which every call reads, together in the processor's cache.
 
-part entries, shape, marks, ranges, drift, valid, proofs/paths, proofs/summaries, proofs/entries
+part entries
+part shape
+part marks
+part ranges
+part drift
+part valid
+part proofs/paths
+part proofs/summaries
+part proofs/entries
+part proofs/leaves
 
 import ./bucket { Bucket }
 import ./change { Change }
@@ -19,13 +28,13 @@ import ./condition {
 import ./contents { Contents }
 import ./filter { Filter }
 import ./key_range { KeyRange }
-import ./keys { max_far_keys }
+import ./keys { absent, max_far_keys }
 import ./leaves { Leaves }
-import ./link { Link, Node, Place, branch_of, nowhere, place_at, slot_of }
+import ./link { Link, Node, Place, branch_of, has_one_link, nowhere, place_at, slot_of }
 import ./pool { Pool }
 import ./shortcuts { Shortcuts }
 import ./slots { Slot, SlotSet, all_slots, last_digit, slot_bits, slot_count }
-import ./span { Span }
+import ./span { Span, is_in_order, is_lowest }
 import ./summary { Summary }
 
 pub data Branch {

@@ -6,9 +6,11 @@ part of tree
 pub spec fn Tree.is_valid(self) -> Bool { @is_sound() and @is_full() and @is_short() }
 
 // This much is also true between the steps of an edit.
-pub spec fn Tree.is_sound(self) -> Bool {
+pub spec fn Tree.is_sound(self) -> Bool { @is_sound_but(nowhere) }
+
+spec fn Tree.is_sound_but(self, stale: Int) -> Bool {
   @stores_contents()
-    and @sums_up_leaves(except: nowhere)
+    and @sums_up_leaves(except: stale)
     and @sums_up_branches(except: nowhere)
     and @notes_drift()
 }

@@ -88,7 +88,7 @@ proof fn has_one_owner<V: Owned>(tree: Tree<V>, place: Int, key: u64) {
   }
 
   prove tree.fits_leaf(place)
-  if node is not :bucket(_) { span.is_lowest(tree.branch_at(place).span) }
+  if node is not :bucket(_) { is_lowest(tree.branch_at(place).span) }
 }
 
 proof fn edits_one_entry<V: Owned>(tree: Tree<V>, before: Tree<V>, place: Int, key: u64) {

@@ -69,9 +69,7 @@ proof fn takes_shortcut<V: Owned>(tree: Tree<V>, key: u64, place: Place) {
   require tree.is_linked(), tree.has_shortcuts(), place == tree.shortcuts.place_of(key)
   claim if 0 <= place < tree.links.size { tree.ends_at(place, key) }
 
-  if tree.shortcuts.branch_for(key) is some(index) {
-    span.is_lowest(tree.branches.items[index].span)
-  }
+  if tree.shortcuts.branch_for(key) is some(index) { is_lowest(tree.branches.items[index].span) }
 }
 
 // The slot above a branch is the next one on the way to each of its keys.
