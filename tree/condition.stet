@@ -38,7 +38,7 @@ pub inline fn entries_meeting(condition: Condition, entries: SlotSet, marks: [Sl
   entries & (marked ^ (0 -% u64(condition & 1)))
 }
 
-pub spec fn is_met(condition: Condition, marks: [SlotSet], entry: Slot) -> Bool {
+pub spec fn is_met(condition: Condition, marks: [SlotSet], entry: Int) -> Bool {
   require condition / 2 <= marks.size
 
   is_true = condition / 2 == 0 or has_bit(marks[condition / 2 - 1], entry)

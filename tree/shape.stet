@@ -20,63 +20,141 @@ inline fn is_shared<V: Owned>(bucket: Bucket<V>, span: Span) -> Bool {
 
 // Makes the root tall enough to hold a key.
 fn Tree.grow_to(edit self, key: u64) {
+  proved require @is_valid(), not @holds(@root, key)
+  claim @is_sound() and @is_full() and @needs_root(key)
+
   if @is_empty() {
     @root = @add_branch(Branch { span: Span.up_to(max(key, slot_count)), parent: nowhere })
+    proof plants_root(self, old self)
     return
   }
 
-  while not @branches.items[@root].span.has(key) { @raise_root() }
+  while not @branches.items[@root].span.has(key) {
+    invariant @is_sound() and @is_full() and @has_entries() and @branches.has(@root)
+    invariant not @holds(@root, key) or @needs_root(key)
+    decreases 10 - @branches.items[@root].span.level
+
+    @raise_root()
+  }
 }
 
 inline fn Tree.raise_root(edit self) {
-  child = @root
-  var root = Branch { span: @branches.items[child].span.above_root(), parent: nowhere }
-  for condition in 0..@conditions_in_use() {
-    if @branches.items[child].summary.has_anywhere(condition) { root.summary.add(0, condition) }
-  }
+  proved require @is_sound(), @is_full(), @has_entries(), @branches.has(@root)
+  claim @is_sound() and @is_full() and @branches.has(@root)
+  claim @branches.items[@root].span.is_parent_of(0, (old @branches).items[old @root].span)
 
-  @root = @add_branch(root)
-  @links[place_at(@root, 0)] = Link.to_branch(child)
-  @branches.items[child].parent = place_at(@root, 0)
+  child = @root
+  span = @branches.items[child].span.above_root()
+  summary = @branches.items[child].summary.above(@conditions_in_use())
+  @root = @add_branch(Branch { span, parent: nowhere, summary })
+  @link(place_at(@root, 0), Link.to_branch(child))
+  @set_parent(child, place_at(@root, 0))
+  proof raises_root(self, old self)
 }
 
 // Drops the levels of the root that the largest key doesn't need.
 fn Tree.shrink(edit self) {
+  proved require @is_sound(), @is_full(), @has_entries()
+  claim @is_valid()
+
   while @branches.items[@root].summary.occupied() == slots.only(0)
       and @branches.items[@root].span.level > 1 {
-    if @links[place_at(@root, 0)].is_bucket() { @deepen(place_at(@root, 0)) }
+    invariant @is_sound() and @is_full() and @branches.has(@root)
+    decreases @branches.items[@root].span.level
+
+    place = place_at(@root, 0)
+    proof links_occupied_slots(self, @root)
+    proof if @has_leaf_at(place) { has_a_key(self, place, stale: nowhere) }
+    if @links[place].is_bucket() {
+      proof spans_bucket(self, place, @links[place].index())
+      @deepen(place)
+    }
+
     @lower_root()
   }
+
+  proof root_needs_a_key(self)
 }
 
 inline fn Tree.lower_root(edit self) {
+  proved require @is_sound(),
+    @is_full(),
+    @branches.has(@root),
+    @node_at(@root * slot_count) is :branch(_)
+  proved require @branches.items[@root].summary.occupied() == slots.only(0)
+  claim @is_sound() and @is_full() and @branches.has(@root)
+  claim @branches.items[@root].span.level < (old @branches).items[old @root].span.level
+
+  place = place_at(@root, 0)
   @release_branch(@root)
-  @root = replace(edit @links[place_at(@root, 0)], Link.empty()).index()
-  @branches.items[@root].parent = nowhere
+  @root = @links[place].index()
+  @link(place, Link.empty())
+  @set_parent(@root, nowhere)
+  proof lowers_root(self, old self)
+}
+
+inline fn Tree.set_parent(edit self, index: Int, parent: Place) {
+  proved require @branches.has(index)
+  claim @branches.has(index) and @keeps_branches_but(old self, index, index)
+  claim @branches.items[index] == Branch { ..(old @branches).items[index], parent }
+  claim if (old self).has_branch_list() { @has_branch_list() }
+
+  @branches.items[index].parent = parent
 }
 
 // A branch that's released leaves its links empty for the next one.
 fn Tree.add_branch(edit self, branch: Branch) -> Int {
+  proved require @has_branch_list()
+  claim @has_branch_list() and @keeps_branches_but(old self, result, result)
+  claim not (old @branches).has(result)
+    and @branches.has(result)
+    and @branches.items[result] == branch
+  claim every place: Place { @node_at(place) == (old self).node_at(place) }
+
   span = branch.span
   index = @branches.add(branch)
   @links.grow_to(@branches.items.size * slot_count, Link.empty())
   if @shortcuts.is_too_small_for(@branches.items.size) { @rebuild_shortcuts() }
-  if span.level == 1 { @shortcuts.add(span.first_key, index) }
+  prove @has_shortcuts()
+  if span.level == 1 { @add_shortcut(index) }
   index
 }
 
 fn Tree.release_branch(edit self, index: Int) {
+  proved require @has_branch_list(), @branches.has(index)
+  claim @has_branch_list()
+    and @keeps_branches_but(old self, index, index)
+    and not @branches.has(index)
+
   span = @branches.items[index].span
-  if span.level == 1 { @shortcuts.remove(span.first_key, index) }
+  if span.level == 1 {
+    proof is_lowest(span)
+    @shortcuts.remove(span.first_key, index)
+  }
+
   @branches.release(index)
 }
 
 // The list only grows when no branch in it is released, so all of these are in the tree.
 fn Tree.rebuild_shortcuts(edit self) {
+  proved require every index in 0..@branches.items.size { @branches.has(index) }
+  claim @has_shortcuts()
+
   @shortcuts = Shortcuts.new(@branches.items.size)
-  for index, branch in @branches.items {
-    if branch.span.level == 1 { @shortcuts.add(branch.span.first_key, index) }
+  for index in 0..@branches.items.size {
+    invariant @has_shortcuts()
+
+    if @branches.items[index].span.level == 1 { @add_shortcut(index) }
   }
+}
+
+inline fn Tree.add_shortcut(edit self, index: Int) {
+  proved require @has_shortcuts(), @branches.has(index), @branches.items[index].span.level == 1
+  claim @has_shortcuts()
+
+  span = @branches.items[index].span
+  proof is_lowest(span)
+  @shortcuts.add(span.first_key, index)
 }
 
 // Links an empty slot to the bucket of a neighbor that has room, or else to a new leaf. If the slot
@@ -180,7 +258,15 @@ inline fn Tree.link(edit self, place: Place, link: Link) {
 }
 
 fn Tree.make_room(edit self, place: Place) {
+  proved require @is_sound(), @is_full(), @node_at(place) is :bucket(_)
+  claim @is_sound() and @is_full() and @has_same_root(old self)
+
   link = @links[place]
+  proof {
+    has_a_key(self, place, stale: nowhere)
+    spans_bucket(self, place, link.index())
+  }
+
   if is_shared(@leaves.buckets.items[link.index()], @span_at(place)) {
     @split(place)
   } else if @span_at(place).level == 1 {
@@ -316,25 +402,72 @@ inline fn Tree.relink(edit self, branch: Int, moved: SlotSet, link: Link) {
 
 // Puts a new branch between a slot and the bucket that it has to itself.
 fn Tree.deepen(edit self, place: Place) {
+  proved require @is_sound(),
+    @is_full(),
+    @has_bucket_at(place, is_shared: false),
+    @branch_at(place).span.level > 1
+  claim @is_sound() and @is_full() and @has_same_root(old self) and @node_at(place) is :branch(_)
+  claim @has_place(place) and @branch_at(place) == (old self).branch_at(place)
+
   span = @span_at(place).child(slot_of(place))
   link = @links[place]
+  proof spans_bucket(self, place, link.index())
   bucket = @leaves.buckets.items[link.index()]
+  prove every position in 0..bucket.keys.size { span.holds(bucket.keys.key(position)) } by {
+    prove bucket.keys.position(bucket.keys.key(position)) != absent
+  }
+
   first_slot = span.slot_of(bucket.keys.first())
   summary = summarize(bucket, span, @conditions_in_use())
+  prove bucket.has(bucket.keys.key(0)) and meets_in(bucket, span, first_slot, any_entry)
   branch = @add_branch(Branch { span, parent: place, summary })
-  @links[place] = Link.to_branch(branch)
+  @link(place, Link.to_branch(branch))
   @relink(branch, summary.occupied(), link)
+  proof deepens_bucket(self, old self, place, link.index(), branch)
   @try_cluster(place_at(branch, first_slot))
 }
 
 // The summary of a branch that has only this bucket's entries.
-fn summarize<V: Owned>(bucket: Bucket<V>, span: Span, condition_count: Int) -> Summary {
+fn summarize<V: Owned>(bucket: Bucket<V>, span: Span, count: Int) -> Summary {
+  spec keys = bucket.keys
+  proved require 0 < count <= condition_count,
+    every position in 0..keys.size { span.holds(keys.key(position)) }
+  claim summarizes(result, bucket, span, count)
+
   var summary = Summary.new(), pending = bucket.entries()
   while pending != 0 {
-    slot = span.slot_of(bucket.keys.at(pending.trailing_zeros()))
+    invariant every position: Slot {
+      has_bit(pending, position)
+        == (position < keys.size
+          and not has_bit(summary.occupied(), span.digit(keys.key(position))))
+    }
+
+    invariant every slot: Slot, condition: Condition {
+      if condition < count and has_bit(summary.occupied(), slot) {
+        has_bit(summary.meeting[condition], slot) == meets_in(bucket, span, slot, condition)
+      }
+    }
+
+    decreases pending
+
+    first = slots.lowest(pending)
+    slot = span.slot_of(bucket.keys.at(first))
     entries = bucket.entries_in(span.keys_under(slot))
-    for condition in 0..condition_count {
-      if bucket.meeting(condition) & entries != 0 { summary.add(slot, condition) }
+    prove bucket.has(keys.key(first)) and meets_in(bucket, span, slot, any_entry)
+    spec before = summary
+    for condition in 0..count {
+      invariant every other: Slot, recorded: Condition {
+        has_bit(summary.meeting[recorded], other)
+          == if other == slot {
+            recorded < condition and meets_in(bucket, span, slot, recorded)
+          } else {
+            has_bit(before.meeting[recorded], other)
+          }
+      }
+
+      meeting = bucket.meeting(condition) & entries
+      proof finds_meeting(bucket, span, slot, condition, meeting)
+      if meeting != 0 { summary.add(slot, condition) }
     }
 
     pending &= ~entries
@@ -351,7 +484,7 @@ fn Tree.try_cluster(edit self, place: Place) {
 
   link = @links[place]
   proof {
-    has_a_key(self, place)
+    has_a_key(self, place, stale: nowhere)
     spans_bucket(self, place, link.index())
   }
 
@@ -378,7 +511,7 @@ fn Tree.pack(edit self, place: Place) {
     and @leaves.clusters.items[index].entries == all_slots
   claim @is_valid()
 
-  proof has_a_key(self, place)
+  proof has_a_key(self, place, stale: nowhere)
   @link(place, @leaves.pack(@links[place], place))
   proof swaps_leaf(self, old self, place)
 }
@@ -392,7 +525,7 @@ fn Tree.unpack(edit self, place: Place) -> Link {
     and result.node() == @node_at(place)
 
   block = @links[place]
-  proof has_a_key(self, place)
+  proof has_a_key(self, place, stale: nowhere)
   spec last = @leaves.blocks.places.size - 1
   prove every other: Place {
     (@node_at(other) == :block(last)) == (other == @leaves.blocks.places[last])
@@ -407,26 +540,53 @@ fn Tree.unpack(edit self, place: Place) -> Link {
 
 // Unlinks a slot whose last entry is gone, and releases each node that this leaves empty.
 fn Tree.vacate(edit self, emptied: Place) {
-  @unlink_leaf(emptied)
-  var place = emptied
-  loop {
-    edit branch = @branches.items[branch_of(place)]
-    branch.summary.vacate(slot_of(place))
-    if branch.summary.occupied() != 0 { return @shrink() }
-
-    parent = branch.parent
-    if parent == nowhere { break }
-    @release_branch(branch_of(place))
-    @links[parent] = Link.empty()
-    place = parent
+  proved require @is_sound_but(emptied), @is_full(), @has_place(emptied), @says_no_marks(emptied)
+  proved require @node_at(emptied) is :bucket(_) | :cluster(_)
+  proved require every key: u64 {
+    if @leads(emptied, key) { not @contents.has(key) }
   }
 
-  self = Tree.new(@mark_count)
-}
+  claim @is_valid() and identical(@contents, old @contents) and @mark_count == old @mark_count
 
-inline fn Tree.unlink_leaf(edit self, place: Place) {
-  leaf = replace(edit @links[place], Link.empty())
+  leaf = @links[emptied]
+  prove @fits_leaf(emptied)
+  @link(emptied, Link.empty())
   if leaf.is_cluster() or @leaves.buckets.items[leaf.index()].keys.size == 0 {
     @leaves.release(leaf)
   }
+
+  proof unlinks_leaf(self, old self, emptied)
+
+  var place = emptied
+  while @branches.items[branch_of(place)].summary.occupied() & ~slots.only(slot_of(place)) == 0 {
+    invariant @is_emptied_at(place)
+      and identical(@contents, old @contents)
+      and @mark_count == old @mark_count
+    decreases 10 - @branches.items[place / slot_count].span.level
+
+    parent = @branches.items[branch_of(place)].parent
+    if parent == nowhere {
+      proof holds_nothing(self, place)
+      return @free_nodes()
+    }
+
+    spec before = self
+    prove @node_at(parent) == :branch(place / slot_count)
+    @release_branch(branch_of(place))
+    @link(parent, Link.empty())
+    proof drops_branch(self, before, place)
+    place = parent
+  }
+
+  spec before = self
+  @branches.items[branch_of(place)].summary.vacate(slot_of(place))
+  proof vacates_slot(self, before, place)
+  @shrink()
+}
+
+inline fn Tree.free_nodes(edit self) {
+  proved require not @has_entries()
+  claim @is_valid() and identical(@contents, old @contents) and @mark_count == old @mark_count
+
+  self = Tree { leaves: Leaves.new(@mark_count), mark_count: @mark_count, contents: @contents }
 }

@@ -15,7 +15,11 @@ pub type Span { pub readonly first_key: u64, pub readonly level: Level }
 
 // The smallest span that starts at 0 and reaches this key.
 pub fn Span.up_to(key: u64) -> Span {
-  claim result.first_key == 0 and result.holds(key)
+  claim result.first_key == 0 and every lower: u64 {
+    if lower <= key { result.holds(lower) }
+  }
+
+  claim result.level == 0 or result.digit(key) != 0
   claim key < 1 << (slot_bits * (result.level + 1))
   claim result.level == 0 or key >= 1 << (slot_bits * result.level)
 

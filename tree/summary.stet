@@ -89,3 +89,27 @@ pub inline fn Summary.copy_to(edit self, mark: MarkIndex, source: Condition, cha
   @meeting[having(mark)] = (@meeting[having(mark)] & ~changed) | marked
   @meeting[lacking(mark)] = (@meeting[lacking(mark)] & ~changed) | unmarked
 }
+
+// The summary of a new root, which has the old one in slot 0.
+pub fn Summary.above(self, count: Int) -> Summary {
+  require count <= condition_count
+  claim result.is_above(self, count)
+
+  var above = Summary.new()
+  for condition in 0..count {
+    invariant above.is_above(self, condition)
+    invariant every other: Condition { other < condition or above.meeting[other] == 0 }
+
+    if @has_anywhere(condition) { above.add(0, condition) }
+  }
+
+  above
+}
+
+pub spec fn Summary.is_above(self, below: Summary, count: Int) -> Bool {
+  every slot: Slot, condition: Condition {
+    if condition < count {
+      has_bit(@meeting[condition], slot) == (slot == 0 and below.meeting[condition] != 0)
+    }
+  }
+}

@@ -18,12 +18,13 @@ part valid
 part proofs/paths
 part proofs/summaries
 part proofs/entries
-part proofs/leaves
+part proofs/leaves, proofs/branches
 
 import ./bucket { Bucket }
 import ./change { Change }
 import ./condition {
-  Condition, MarkCount, MarkIndex, any_entry, having, no_entry, lacking, opposite,
+  Condition, MarkCount, MarkIndex, any_entry, condition_count, having, is_met, no_entry, lacking,
+  opposite,
 }
 import ./contents { Contents }
 import ./filter { Filter }
@@ -34,7 +35,7 @@ import ./link { Link, Node, Place, branch_of, has_one_link, nowhere, place_at, s
 import ./pool { Pool }
 import ./shortcuts { Shortcuts }
 import ./slots { Slot, SlotSet, all_slots, last_digit, slot_bits, slot_count }
-import ./span { Span, is_in_order, is_lowest }
+import ./span { Span, is_in_order, is_lowest, starts_at_first_key }
 import ./summary { Summary }
 
 pub data Branch {
@@ -79,15 +80,7 @@ pub fn Tree.height(self) -> Int {
   root = @branches.items.get(@root) else return 0
   proof {
     span.is_root(root.span)
-    prove every slot: Slot {
-      has_bit(root.summary.occupied(), slot) == @contents.meets_under(root.span, slot, any_entry)
-    } by {
-      summary_is_exact(self, @root * slot_count + slot, any_entry)
-    }
-
-    prove every key: u64 {
-      if @contents.has(key) { has_bit(root.summary.occupied(), root.span.digit(key)) }
-    }
+    root_is_occupied(self)
   }
 
   if root.summary.occupied() == slots.only(0) { 1 } else { root.span.level + 1 }

@@ -50,7 +50,7 @@ proof fn spans_bucket<V: Owned>(tree: Tree<V>, place: Int, index: Int) {
   }
 
   prove tree.fits_leaf(place)
-  has_a_key(tree, place)
+  has_a_key(tree, place, stale: nowhere)
   prove every position in 0..keys.size {
     tree.leaves.value(:bucket(index), keys.key(position)) is not none
   }
@@ -69,12 +69,12 @@ proof fn spans_bucket<V: Owned>(tree: Tree<V>, place: Int, index: Int) {
       other / slot_count == place / slot_count and low <= other % slot_count <= high
     }
   } by {
-    if tree.node_at(other) == :bucket(index) { has_a_key(tree, other) }
+    if tree.node_at(other) == :bucket(index) { has_a_key(tree, other, stale: nowhere) }
   }
 }
 
-proof fn has_a_key<V: Owned>(tree: Tree<V>, place: Int) {
-  require tree.is_sound(), tree.is_full(), tree.has_leaf_at(place)
+proof fn has_a_key<V: Owned>(tree: Tree<V>, place: Int, stale: Int) {
+  require tree.is_sound_but(stale), place != stale, tree.is_full(), tree.has_leaf_at(place)
   claim tree.has_place(place) and tree.fits_leaf(place)
   claim any key: u64 {
     tree.leads(place, key) and tree.leaves.has_key(tree.node_at(place), key)
