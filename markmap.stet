@@ -62,7 +62,11 @@ pub fn MarkMap.new() -> MarkMap<V, M> {
   MarkMap { tree: Tree.new(M.count()), size: 0 }
 }
 
-pub fn MarkMap.is_empty(self) -> Bool { @size == 0 }
+pub fn MarkMap.is_empty(self) -> Bool {
+  claim result == every key: u64 { not @has(key) }
+
+  @size == 0
+}
 
 // The number of levels that the tree spans, which is one for each six bits of the largest key. So
 // it's 1 for keys under 64, and never more than 11. An empty map's is 0.
@@ -79,7 +83,7 @@ pub inline fn MarkMap.get(self, key: u64) -> read V? {
 }
 
 pub fn MarkMap.has(self, key: u64) -> Bool {
-  claim result == @tree.contents.has(key)
+  claim result == (@get(key) is not none)
 
   @get(key) is not none
 }
@@ -87,6 +91,14 @@ pub fn MarkMap.has(self, key: u64) -> Bool {
 // Stores a value, and returns the one that it replaces. A new entry has no marks, and one that was
 // already there keeps its own.
 pub inline fn MarkMap.put(edit self, key: u64, take value: V) -> ignorable V? {
+  claim identical(@get(key), some(value)) and identical(result, (old self).get(key))
+  claim @size == old @size + Int(result is none)
+  claim every other: u64 {
+    other == key or identical(@get(other), (old self).get(other))
+  }
+
+  claim every other: u64, mark: M { @has_mark(other, mark) == (old self).has_mark(other, mark) }
+
   replaced = @tree.put(key, value)
   if replaced is none { @size += 1 }
   replaced
@@ -98,11 +110,29 @@ pub inline fn MarkMap.update<V: Owned, M: Mark, E>(
   key: u64,
   edit_value: fn(edit V) fails E,
 ) -> Bool fails E {
+  claim @has(key) == (old self).has(key) and @size == old @size
+  claim if succeeds { result == @has(key) }
+  claim every other: u64 {
+    other == key or identical(@get(other), (old self).get(other))
+  }
+
+  claim every other: u64, mark: M { @has_mark(other, mark) == (old self).has_mark(other, mark) }
+
   @tree.update(key, edit_value)
 }
 
 // Removes an entry and its marks, and returns its value.
 pub fn MarkMap.remove(edit self, key: u64) -> ignorable V? {
+  claim not @has(key) and identical(result, (old self).get(key))
+  claim @size == old @size - Int(result is not none)
+  claim every other: u64 {
+    other == key or identical(@get(other), (old self).get(other))
+  }
+
+  claim every other: u64, mark: M {
+    @has_mark(other, mark) == (other != key and (old self).has_mark(other, mark))
+  }
+
   value = try @tree.remove(key)
   @size -= 1
   value
@@ -110,17 +140,24 @@ pub fn MarkMap.remove(edit self, key: u64) -> ignorable V? {
 
 // This is false for a key that isn't in the map.
 pub fn MarkMap.has_mark(self, key: u64, mark: M) -> Bool {
-  claim result == @tree.contents.has_mark(key, mark.index())
+  claim result == @tree.contents.has_mark(key, mark.index()) and if result { @has(key) }
 
   @tree.has_mark(key, mark.index())
 }
 
 pub inline fn MarkMap.set_mark(edit self, key: u64, mark: M) fails NoEntry {
+  claim fails == not (old self).has(key)
+  claim @has_mark(key, mark) == succeeds
+  claim @changes_only(mark, KeyRange { first: key, last: key }, old self)
+
   if not @tree.write_mark(key, mark.index(), is_set: true) { fail NoEntry { key } }
 }
 
 // This does nothing to a key that isn't in the map, which has no marks anyway.
 pub inline fn MarkMap.clear_mark(edit self, key: u64, mark: M) {
+  claim not @has_mark(key, mark)
+  claim @changes_only(mark, KeyRange { first: key, last: key }, old self)
+
   _ = @tree.write_mark(key, mark.index(), is_set: false)
 }
 
@@ -171,4 +208,16 @@ inline fn MarkMap.filter_for(self, having: [M], lacking: [M]) -> Filter {
   // The first test is usually settled at compile time.
   wanted.wants_drift = not (having.is_empty() or lacking.is_empty()) and @tree.is_drift(wanted)
   wanted
+}
+
+// Whether every value is as it was, and so is every mark but one, which is as it was outside a
+// range.
+pub spec fn MarkMap.changes_only(self, mark: M, keys: KeyRange, before: MarkMap<V, M>) -> Bool {
+  (now, was) = (@tree.contents, before.tree.contents)
+  @size == before.size
+    and (every key: u64 { identical(now.value(key), was.value(key)) })
+    and every key: u64, other: MarkIndex {
+      (other == mark.index() and keys.has(key))
+        or now.has_mark(key, other) == was.has_mark(key, other)
+    }
 }

@@ -16,7 +16,13 @@ pub spec fn Contents.new() -> Contents<V> {
   Contents { values: SpecMap<u64, V>(), marks: SpecSet<(u64, MarkIndex)>() }
 }
 
-pub spec fn Contents.size(self) -> Int { @values.size() }
+pub spec fn Contents.size(self) -> Int {
+  opaque
+
+  claim result >= 0 and (result == 0) == every key: u64 { not @has(key) }
+
+  @values.size()
+}
 
 pub spec fn Contents.value(self, key: u64) -> V? {
   opaque

@@ -33,8 +33,13 @@ pub inline fn Tree.update<V: Owned, E>(edit self, key: u64, edit_value: fn(edit 
 
 // Stores a value, and returns the one that it replaces.
 pub inline fn Tree.put(edit self, key: u64, take value: V) -> V? {
+  proved require @is_valid()
+  claim @has_put(old self, key, value, result)
+
   place = @shortcuts.place_of(key)
+  proof takes_shortcut(self, key, place)
   if @links.get(place) is some(link) {
+    proof reaches_entry(self, place, key)
     if link.is_block() { return @replace(place, link, last_digit(key), key, value) }
     if link.is_cluster() { return @put_in_cluster(place, link, key, value) }
   }
@@ -62,6 +67,17 @@ inline fn Tree.replace(
 }
 
 inline fn Tree.put_in_cluster(edit self, place: Place, link: Link, key: u64, take value: V) -> V? {
+  proved require @is_ready_for(key),
+    @ends_at(place, key),
+    link.node() == @node_at(place),
+    link.is_cluster()
+  claim @has_put(old self, key, value, result)
+
+  proof {
+    reaches_entry(self, place, key)
+    is_ready_at(self, place, key)
+  }
+
   cluster = @leaves.clusters.items[link.index()]
   if slots.has(cluster.entries, last_digit(key)) {
     return @replace(place, link, last_digit(key), key, value)
@@ -69,7 +85,9 @@ inline fn Tree.put_in_cluster(edit self, place: Place, link: Link, key: u64, tak
 
   // The summaries already know that an entry here lacks each mark, unless all of them had one.
   is_news = cluster.marks[..@mark_count].any(marked => marked == cluster.entries)
+  proof if not is_news { knows_of_unmarked(self, place, link.index()) }
   @insert(place, link, last_digit(key), key, value, is_news)
+  proof has_a_key(self, place, stale: nowhere)
   if @leaves.clusters.items[link.index()].entries == all_slots { @pack(place) }
   none
 }
@@ -100,11 +118,25 @@ inline fn Tree.insert(
 }
 
 fn Tree.put_anywhere(edit self, key: u64, take value: V) -> V? {
+  proved require @is_valid()
+  claim @has_put(old self, key, value, result)
+
   // Each pass that doesn't return makes the tree a little more ready for the key.
   loop {
+    invariant @is_ready_for(key) and identical(@contents, old @contents)
+
     (place, link) = @locate(key) else {
+      prove every place: Place { not @leads(place, key) } by {
+        if @has_place(place) { is_under_root(self, place / slot_count) }
+      }
+
       @grow_to(key)
       continue
+    }
+
+    proof {
+      reaches_entry(self, place, key)
+      is_ready_at(self, place, key)
     }
 
     if link.is_block() { return @replace(place, link, last_digit(key), key, value) }
@@ -131,12 +163,22 @@ fn Tree.put_anywhere(edit self, key: u64, take value: V) -> V? {
 }
 
 pub fn Tree.remove(edit self, key: u64) -> V? {
+  proved require @is_valid()
+  claim @is_valid()
+    and @mark_count == old @mark_count
+    and identical(result, (old @contents).value(key))
+  claim @contents.is_stored_in(old @contents, key, none)
+
   (place, found) = try @locate(key)
   link = if found.is_block() { @unpack(place) } else { found }
   (position, entries) = try @find_in(place, link, key)
+  proof reaches_entry(self, place, key)
+  spec before = self
   others = entries & ~slots.only(position)
   @record_removal(place, link, position, others)
   value = @leaves.remove(link, position, proof_only(key))
+  @contents = proof_only(@contents.with_value(key, none))
+  proof removes_one_entry(self, before, place, key, entries)
   if others == 0 { @vacate(place) }
   value
 }

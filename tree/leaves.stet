@@ -461,3 +461,15 @@ pub spec fn Leaves.has_unpacked(self, before: Leaves<V>, block: Int, cluster: No
       if other is not :block(_) and before.has(other) { @keeps(other, before, other) }
     }
 }
+
+pub proof fn marks_only_entries<V: Owned>(leaves: Leaves<V>, index: Int, mark: MarkIndex) {
+  require leaves.has(:cluster(index)), mark < leaves.blocks.mark_count
+
+  spec cluster = leaves.clusters.items[index]
+  claim leaves.marked(:cluster(index), mark) == cluster.marks[mark]
+  claim every digit: Slot {
+    if has_bit(cluster.marks[mark], digit) { has_bit(cluster.entries, digit) }
+  }
+
+  prove cluster.is_valid()
+}

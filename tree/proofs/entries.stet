@@ -373,3 +373,132 @@ proof fn adds_one_entry<V: Owned>(tree: Tree<V>, before: Tree<V>, place: Int, ke
   prove tree.is_full()
   prove tree.is_short()
 }
+
+proof fn is_ready_at<V: Owned>(tree: Tree<V>, place: Int, key: u64) {
+  require tree.is_ready_for(key), tree.ends_at(place, key)
+  claim tree.is_full() or tree.is_roomy(place)
+  claim if tree.contents.has(key) { tree.is_valid() }
+
+  has_one_path(tree, place, key)
+  prove tree.is_exact(place, tree.contents)
+  if tree.contents.has(key) {
+    prove tree.contents.meets_under(tree.branch_at(place).span, place % slot_count, any_entry)
+  }
+}
+
+// If no mark is on all of a cluster's entries, a new one adds nothing to its summary.
+proof fn knows_of_unmarked<V: Owned>(tree: Tree<V>, place: Int, index: Int) {
+  require tree.is_sound(),
+    tree.has_place(place),
+    tree.node_at(place) == :cluster(index),
+    tree.leaves.has(:cluster(index))
+
+  spec cluster = tree.leaves.clusters.items[index]
+
+  require every mark in 0..tree.mark_count { cluster.marks[mark] != cluster.entries }
+
+  claim every condition: Condition {
+    if is_met_by_new_entry(condition, tree.mark_count) { tree.says(place, condition) }
+  } by {
+    mark = max(condition / 2 - 1, 0)
+    if is_met_by_new_entry(condition, tree.mark_count) {
+      lists_leaf(tree, place, cluster.entries)
+      prove every key: u64 {
+        if tree.leads(place, key) { tree.agrees_at(:cluster(index), key) }
+      }
+
+      reads_sets(tree, place, cluster.entries, tree.contents, mark)
+      leaves.marks_only_entries(tree.leaves, index, mark)
+      digit = slots.lowest(cluster.marks[mark] ^ cluster.entries)
+      prove has_bit(cluster.entries & ~cluster.marks[mark], digit)
+      prove tree.is_exact(place, tree.contents)
+    }
+  }
+}
+
+proof fn removes_one_entry<V: Owned>(
+  tree: Tree<V>,
+  before: Tree<V>,
+  place: Int,
+  key: u64,
+  entries: SlotSet,
+) {
+  spec node = before.node_at(place)
+  spec position = before.leaves.bit(node, key)
+
+  require before.is_valid(),
+    before.leads(place, key),
+    before.has_leaf_at(place),
+    before.contents.has(key),
+    0 <= position < slot_count
+
+  spec others = entries & ~slots.only(position)
+
+  require before.lists_entries(place, entries, before.contents)
+  require tree.only_records_at(place, before),
+    tree.last_copy == before.last_copy,
+    tree.sums_up_branches(except: nowhere)
+  require tree.leaves.changes_one_entry(before.leaves, node, key),
+    tree.leaves.is_blank_at(node, key)
+  require identical(tree.contents, before.contents.with_value(key, none))
+  require every condition: Condition {
+    if condition < before.conditions_in_use() {
+      tree.says(place, condition)
+        == (before.says(place, condition) and not before.is_lost(condition, node, position, others))
+    }
+  }
+
+  claim tree.is_sound_but(place) and tree.is_full()
+  claim if others != 0 { tree.is_valid() }
+  claim if others == 0 {
+    tree.says_no_marks(place) and every other: u64 {
+      if tree.leads(place, other) { not tree.contents.has(other) }
+    }
+  }
+
+  edits_one_entry(tree, before, place, key)
+  keeps_links(tree, before)
+  has_one_owner(before, place, key)
+  prove tree.is_full()
+  prove every other: u64 {
+    if before.leads(place, other) { before.agrees_at(node, other) }
+  }
+
+  prove every other: u64 {
+    if before.leads(place, other) and other != key { before.leaves.bit(node, other) != position }
+  }
+
+  prove before.lists_entries(place, others, tree.contents)
+  span = before.branch_at(place).span
+  prove before.is_exact(place, before.contents)
+  reads_sets(before, place, others, tree.contents, 0)
+  prove every condition: Condition {
+    if any_entry < condition < tree.conditions_in_use() {
+      tree.says(place, condition) == tree.contents.meets_under(span, place % slot_count, condition)
+    }
+  } by {
+    if any_entry < condition < tree.conditions_in_use() {
+      if condition != no_entry {
+        reads_sets(before, place, others, tree.contents, condition / 2 - 1)
+      }
+
+      if before.contents.meets(key, condition) {
+        prove before.contents.meets_under(span, place % slot_count, condition)
+      } else {
+        contents.meet_alike(tree.contents, before.contents, span, place % slot_count, condition)
+      }
+    }
+  }
+
+  if others != 0 {
+    prove tree.is_exact(place, tree.contents)
+    prove tree.sums_up_leaves(except: nowhere)
+    is_under_root(before, place / slot_count)
+    prove any other: u64 { before.leads(place, other) and tree.contents.has(other) }
+    prove tree.is_short()
+  } else {
+    prove every other: u64 {
+      if tree.leads(place, other) { not tree.contents.has(other) }
+    }
+  }
+}

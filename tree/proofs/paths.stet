@@ -11,6 +11,13 @@ proof fn is_under_root<V: Owned>(tree: Tree<V>, index: Int) {
     if tree.holds(index, key) { tree.holds(tree.root, key) }
   }
 
+  claim every key: u64, other: u64 {
+    root = tree.branches.items[tree.root].span
+    if index != tree.root and tree.holds(index, key) and tree.holds(index, other) {
+      root.digit(key) == root.digit(other)
+    }
+  }
+
   decreases 10 - tree.branches.items[index].span.level
 
   if index != tree.root {
