@@ -163,16 +163,34 @@ pub inline fn MarkMap.clear_mark(edit self, key: u64, mark: M) {
 
 // Marks the entries that are in a range now. One that's put there later starts unmarked.
 pub fn MarkMap.set_mark_in(edit self, keys: KeyRange, mark: M) {
+  claim every key: u64 {
+    if keys.has(key) { @has_mark(key, mark) == @has(key) }
+  }
+
+  claim @changes_only(mark, keys, old self)
+
   @tree.change_marks(keys, Change { mark: mark.index(), source: any_entry })
 }
 
 pub fn MarkMap.clear_mark_in(edit self, keys: KeyRange, mark: M) {
+  claim every key: u64 {
+    if keys.has(key) { not @has_mark(key, mark) }
+  }
+
+  claim @changes_only(mark, keys, old self)
+
   @tree.change_marks(keys, Change { mark: mark.index(), source: no_entry })
 }
 
 // Within a range, gives `target` to the entries that have `source` now, and takes it from the rest.
 // Later changes to `source` don't reach the copy.
 pub fn MarkMap.copy_mark_in(edit self, keys: KeyRange, source: M, target: M) {
+  claim every key: u64 {
+    if keys.has(key) { @has_mark(key, target) == (old self).has_mark(key, source) }
+  }
+
+  claim @changes_only(target, keys, old self)
+
   @tree.copy_mark(keys, source.index(), target.index())
 }
 

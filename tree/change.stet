@@ -36,14 +36,25 @@ pub inline fn Change.apply(self, edit marks: [SlotSet], entries: SlotSet) -> Slo
   marks[@mark]
 }
 
-// Whether this names only the first few marks.
+// Whether this names only the first few marks, and would change nothing more if it were made twice.
 pub spec fn Change.fits(self, mark_count: Int) -> Bool {
-  @mark < mark_count and @source / 2 <= mark_count
+  @mark < mark_count and @source / 2 <= mark_count and @source != lacking(@mark)
 }
 
 // Whether the summary allows that an entry under a slot could gain the mark, or lose it.
-spec fn Change.may_alter(self, summary: Summary, slot: Slot) -> Bool {
+pub spec fn Change.may_alter(self, summary: Summary, slot: Slot) -> Bool {
   may_gain = summary.has(slot, @source) and summary.has(slot, lacking(@mark))
   may_lose = summary.has(slot, opposite(@source)) and summary.has(slot, having(@mark))
   may_gain or may_lose
+}
+
+// The condition that an entry met before the change, if it meets this one afterward.
+pub spec fn Change.origin_of(self, condition: Condition) -> Condition {
+  if condition == having(@mark) {
+    @source
+  } else if condition == lacking(@mark) {
+    opposite(@source)
+  } else {
+    condition
+  }
 }

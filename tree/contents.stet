@@ -148,3 +148,26 @@ pub proof fn are_alike_under<V: Owned>(
     meet_alike(after, before, span, slot, condition)
   }
 }
+
+pub proof fn meet_after_change<V: Owned>(
+  before: Contents<V>,
+  keys: KeyRange,
+  change: Change,
+  span: Span,
+  slot: Int,
+  condition: Condition,
+) {
+  require every key: u64 {
+    if span.leads(slot, key) { keys.has(key) }
+  }
+
+  spec after = before.with_change(keys, change)
+  claim after.meets_under(span, slot, condition)
+    == before.meets_under(span, slot, change.origin_of(condition))
+
+  prove every key: u64 {
+    if keys.has(key) {
+      after.meets(key, condition) == before.meets(key, change.origin_of(condition))
+    }
+  }
+}

@@ -3,82 +3,235 @@
 part of tree
 
 pub fn Tree.copy_mark(edit self, keys: KeyRange, source: MarkIndex, target: MarkIndex) {
+  proved require @is_valid(), source < @mark_count, target < @mark_count
+  claim @is_valid()
+    and identical(@contents, (old self).goal(keys, Change { mark: target, source: having(source) }))
+
   change = Change { mark: target, source: having(source) }
   if keys != KeyRange.all() or @is_empty() { return @change_marks(keys, change) }
 
+  proof starts_change(self, keys, change)
+  @change_covered(@root, all_slots, keys, change)
+  spec changed = self
   @last_copy = MarkCopy { source, target }
-  @change_covered(change, [Link.to_branch(@root)])
+  @contents = proof_only(@goal(keys, change))
+  proof ends_change(self, changed, old self, keys, change)
 }
 
 pub fn Tree.change_marks(edit self, keys: KeyRange, change: Change) {
-  @last_copy = none
-  if @is_empty() { return }
+  proved require @is_valid(), change.fits(@mark_count)
+  claim @is_valid() and identical(@contents, (old self).goal(keys, change))
 
-  var covered = List<Link>()
-  @change_edges(@root, keys, change, edit covered)
-  @change_covered(change, covered)
+  proof starts_change(self, keys, change)
+  if not @is_empty() { @change_edges(@root, keys, change) }
+  spec changed = self
+  @last_copy = none
+  @contents = proof_only(@goal(keys, change))
+  proof ends_change(self, changed, old self, keys, change)
 }
 
-// Goes down both ends of the range, and collects the nodes between them that the change affects.
-fn Tree.change_edges(
-  edit self,
-  branch: Int,
-  keys: KeyRange,
-  change: Change,
-  edit covered: List<Link>,
-) {
+// Goes down both ends of the range, and then changes the slots between them.
+fn Tree.change_edges(edit self, branch: Int, keys: KeyRange, change: Change) {
+  spec goal = (old self).goal(keys, change)
+  spec level = (old self).level_of(branch)
+  proved require @is_changing(keys, change), @branches.has(branch)
+  proved require every key: u64 {
+    if @holds(branch, key) { @is_untouched(key, level) }
+  }
+
+  claim @is_changing(keys, change) and @advances(old self, branch, all_slots, goal)
+  claim every key: u64 {
+    if @holds(branch, key) { @is_finished(key, level, goal) }
+  }
+
+  decreases @branches.items[branch].span.level
+
   span = @branches.items[branch].span
-  var pending = change.affected(@branches.items[branch].summary) & span.slots_in(keys)
+  affected = change.affected(@branches.items[branch].summary)
+  var pending = affected & span.slots_in(keys), covered: SlotSet = 0
+  proof skips_slots(self, branch, affected, pending, keys, change)
   while pending != 0 {
+    invariant @is_changing(keys, change) and @advances(old self, branch, all_slots, goal)
+    invariant @has_left(branch, pending | covered, goal) and pending & covered == 0
+    invariant every slot: Slot {
+      if has_bit(covered, slot) { @is_covered(branch * slot_count + slot, keys) }
+    }
+
+    invariant every slot: Slot {
+      if has_bit(pending, slot) { @is_in_use(branch * slot_count + slot) }
+    }
+
+    decreases pending
+
+    spec (before, left) = (self, pending | covered)
     slot = slots.pop_lowest(edit pending)
     place = place_at(branch, slot)
     link = @links[place]
+    prove link.node() == @node_at(place) and @is_in_use(place)
 
     // A bucket may also hold a neighbor's entries, which may be out of range.
     if keys.covers(span.keys_under(slot)) and not link.is_bucket() {
-      @branches.items[branch].summary.copy_to(change.mark, change.source, slots.only(slot))
-      covered.push(link)
-    } else if link.is_branch() {
-      // allow(may-not-terminate): each call goes down one of at most eleven levels.
-      @change_edges(link.index(), keys, change, edit covered)
-      for condition in [having(change.mark), lacking(change.mark)] {
-        @record(place, condition, @branches.items[link.index()].summary.has_anywhere(condition))
-      }
-    } else {
-      entries = @entries_at(place, link)
-      changed = entries & @entries_in(place, link, keys)
-      marked = @leaves.apply(link, change, changed)
-      @record(place, having(change.mark), entries & marked != 0)
-      @record(place, lacking(change.mark), entries & ~marked != 0)
-    }
-  }
-}
-
-// Changes every entry under some nodes. It goes a level at a time, so that the processor can fetch
-// many nodes at once. No summary has to wait for those below it, since the outcome is known.
-fn Tree.change_covered(edit self, change: Change, take queue: List<Link>) {
-  var next = 0
-  while next < queue.size {
-    link = queue[next]
-    next += 1
-    if not link.is_branch() {
-      entries = @leaves.entries_of(link)
-      _ = @leaves.apply(link, change, entries)
+      prove @is_covered(place, keys)
+      covered |= slots.only(slot)
       continue
     }
 
-    edit branch = @branches.items[link.index()]
-    var pending = change.affected(branch.summary)
-    branch.summary.copy_to(change.mark, change.source, all_slots)
+    var has_marked = false, has_unmarked = false
+    if link.is_branch() {
+      proof enters_child(self, place, link.index(), left, goal)
 
-    // If this isn't a copy across the whole tree, nothing reads this until after the next one.
-    branch.drifted = 0
-    while pending != 0 {
-      queue.push(@links[link.place(slots.pop_lowest(edit pending))])
+      // allow(may-not-terminate): each call goes down one of at most eleven levels.
+      @change_edges(link.index(), keys, change)
+      proof changes_child(self, before, place, link.index(), keys, change)
+      summary = @branches.items[link.index()].summary
+      (has_marked, has_unmarked) =
+        (summary.has_anywhere(having(change.mark)), summary.has_anywhere(lacking(change.mark)))
+    } else {
+      (has_marked, has_unmarked) = @change_edge_leaf(place, link, keys, change)
+    }
+
+    spec changed = self
+    @branches.items[branch].summary.record(slot, change.mark, has_marked, has_unmarked)
+    proof finishes_slot(self, changed, before, place, left, keys, change)
+    proof advances_on(self, before, old self, branch, slots.only(slot), branch, all_slots, goal)
+  }
+
+  if covered == 0 { return }
+
+  spec before = self
+  @change_covered(branch, covered, keys, change)
+  proof keeps_untouched(self, before, branch, covered, goal)
+  proof advances_on(self, before, old self, branch, covered, branch, all_slots, goal)
+}
+
+// Returns whether any of the slot's entries then has the mark, and whether any lacks it.
+inline fn Tree.change_edge_leaf(
+  edit self,
+  place: Place,
+  leaf: Link,
+  keys: KeyRange,
+  change: Change,
+) -> (Bool, Bool) {
+  proved require @is_changing(keys, change),
+    @is_in_use(place),
+    @has_leaf_at(place),
+    leaf.node() == @node_at(place)
+  claim @has_changed_under(old self, place, keys, change)
+  claim result.0 == @should_say(place, having(change.mark), keys, change)
+  claim result.1 == @should_say(place, lacking(change.mark), keys, change)
+
+  prove @fits_leaf(place) and every key: u64 {
+    if @leads(place, key) { @lags_at(leaf.node(), key, @goal(keys, change)) }
+  }
+
+  entries = @entries_at(place, leaf)
+  changed = entries & @entries_in(place, leaf, keys)
+  prove @picks_in_range(place, changed, keys)
+  marked = @leaves.apply(leaf, change, changed)
+  proof {
+    changes_leaf(self, old self, place, changed, keys, change)
+    finishes_leaf(self, old self, place, keys, change)
+    prove @lists_entries(place, entries, @goal(keys, change))
+    prove every key: u64 {
+      if @leads(place, key) { @is_changed_at(key, @goal(keys, change)) }
+    }
+
+    reads_sets(self, place, entries, @goal(keys, change), change.mark)
+  }
+
+  (entries & marked != 0, entries & ~marked != 0)
+}
+
+// Changes every entry under some slots. It goes a level at a time, so that the processor can fetch
+// many nodes at once. No summary has to wait for those below it, since the outcome is known.
+fn Tree.change_covered(edit self, top: Int, covered: SlotSet, keys: KeyRange, change: Change) {
+  spec goal = (old self).goal(keys, change)
+  spec sweep = Sweep { top, covered, keys, change }
+  proved require @can_change_slots(top, covered, keys, change)
+  claim @is_changing(keys, change) and @advances(old self, top, covered, goal)
+  claim every key: u64 {
+    if @is_under(top, covered, key) { @is_finished(key, @level_of(top), goal) }
+  }
+
+  // For proofs, `waiting` has the slot that leads to each node from `next` onward.
+  var queue = List<Link>(), next = 0, waiting: ProofOnly<List<Place>> = proof_only([])
+  affected = @change_slots(top, covered, keys, change)
+  @enqueue(top, affected, edit queue, edit waiting, proof_only(0))
+  proof steps_down(self, old self, sweep, [], waiting, top, covered, affected)
+  while next < queue.size {
+    invariant 0 <= next and @is_queued(queue, next, waiting)
+    invariant @is_changing(keys, change) and @advances(old self, top, covered, goal)
+    invariant @is_waiting(sweep, waiting) and @has_lost_none(sweep, waiting)
+
+    spec (before, place, was_waiting) = (self, waiting[0], waiting)
+    link = queue[next]
+    next += 1
+    waiting = proof_only(waiting[1..])
+    prove @is_queued(queue, next, waiting) and link.node() == @node_at(place)
+    proof takes_next(self, sweep, was_waiting)
+    if link.is_branch() {
+      below = @change_slots(link.index(), all_slots, keys, change)
+      @enqueue(link.index(), below, edit queue, edit waiting, proof_only(next))
+      proof steps_down(
+        self,
+        before,
+        sweep,
+        was_waiting[1..],
+        waiting,
+        link.index(),
+        all_slots,
+        below,
+      )
+      proof advances_on(self, before, old self, link.index(), all_slots, top, covered, goal)
+    } else {
+      entries = @leaves.entries_of(link)
+      _ = @leaves.apply(link, change, entries)
+      proof sweeps_leaf(self, before, sweep, was_waiting, entries)
+      proof advances_on(self, before, old self, top, 0, top, covered, goal)
     }
   }
 }
 
-fn Tree.record(edit self, place: Place, condition: Condition, is_met: Bool) {
-  if is_met { @record_met(place, condition) } else { @record_unmet(place, condition) }
+// Changes the summaries of some slots, and returns those under which an entry may have to change.
+inline fn Tree.change_slots(
+  edit self,
+  index: Int,
+  covered: SlotSet,
+  keys: KeyRange,
+  change: Change,
+) -> SlotSet {
+  proved require @can_change_slots(index, covered, keys, change)
+  claim @has_changed_slots(old self, index, covered, result, keys, change)
+
+  edit branch = @branches.items[index]
+  affected = change.affected(branch.summary)
+  branch.summary.copy_to(change.mark, change.source, covered)
+
+  // If this isn't a copy across the whole tree, nothing reads this until after the next one.
+  branch.drifted = 0
+  proof copies_summaries(self, old self, index, covered, affected, keys, change)
+  affected & covered
+}
+
+inline fn Tree.enqueue(
+  self,
+  branch: Int,
+  affected: SlotSet,
+  edit queue: List<Link>,
+  edit waiting: ProofOnly<List<Place>>,
+  next: ProofOnly<Int>,
+) {
+  proved require @is_linked(), @branches.has(branch), next >= 0, @is_queued(queue, next, waiting)
+  claim @is_queued(queue, next, waiting) and adds_slots(waiting, old waiting, branch, affected)
+
+  var pending = affected
+  while pending != 0 {
+    invariant pending & ~affected == 0 and @is_queued(queue, next, waiting)
+    invariant adds_slots(waiting, old waiting, branch, affected & ~pending)
+    decreases pending
+
+    place = place_at(branch, slots.pop_lowest(edit pending))
+    queue.push(@links[place])
+    waiting = proof_only(waiting + [place])
+  }
 }

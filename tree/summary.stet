@@ -61,6 +61,28 @@ pub fn Summary.discard(edit self, slot: Slot, condition: Condition) {
   @meeting[condition] &= ~slots.only(slot)
 }
 
+// Records whether any entry under a slot has a mark, and whether any lacks it.
+pub fn Summary.record(
+  edit self,
+  slot: Slot,
+  mark: MarkIndex,
+  has_marked: Bool,
+  has_unmarked: Bool,
+) {
+  claim every other: Slot, condition: Condition {
+    has_bit(@meeting[condition], other)
+      == if other == slot and condition / 2 - 1 == mark {
+        if condition == having(mark) { has_marked } else { has_unmarked }
+      } else {
+        has_bit((old @meeting)[condition], other) or (other == slot and condition == any_entry)
+      }
+  }
+
+  @meeting[any_entry] |= slots.only(slot)
+  @meeting[having(mark)] = slots.with_membership(@meeting[having(mark)], slot, has_marked)
+  @meeting[lacking(mark)] = slots.with_membership(@meeting[lacking(mark)], slot, has_unmarked)
+}
+
 // Records that the last entry under a slot is gone, along with its marks.
 pub fn Summary.vacate(edit self, slot: Slot) {
   claim every condition: Condition {

@@ -18,7 +18,7 @@ part valid
 part proofs/paths
 part proofs/summaries
 part proofs/entries
-part proofs/leaves, proofs/branches
+part proofs/leaves, proofs/branches, proofs/ranges, proofs/edges, proofs/sweep
 
 import ./bucket { Bucket }
 import ./change { Change }
@@ -119,7 +119,10 @@ pub inline fn Tree.span_at(self, place: Place) -> Span { @branches.items[branch_
 
 // The entries of a slot's leaf that are under that slot, and not under a neighbor.
 inline fn Tree.entries_at(self, place: Place, leaf: Link) -> SlotSet {
-  proved require @stores_contents(), @has_leaf_at(place), leaf.node() == @node_at(place)
+  proved require @has_leaves(),
+    @has_leaf_at(place),
+    leaf.node() == @node_at(place),
+    @has_keys_at(place)
   proved require if leaf.node() is :bucket(index) {
     @leaves.has(leaf.node()) and @leaves.keys_in(index).size > 0
   }
@@ -139,6 +142,15 @@ inline fn Tree.entries_at(self, place: Place, leaf: Link) -> SlotSet {
 
 // The entries of a slot's leaf that are in a range.
 inline fn Tree.entries_in(self, place: Place, leaf: Link, keys: KeyRange) -> SlotSet {
+  spec node = leaf.node()
+  proved require @has_place(place), node == @node_at(place), @fits_leaf(place)
+  proved require if node is :bucket(index) { @leaves.keys_in(index).size > 0 }
+  claim every key: u64 {
+    if @leaves.has_key(node, key) and (leaf.is_bucket() or @leads(place, key)) {
+      has_bit(result, @leaves.bit(node, key)) == keys.has(key)
+    }
+  }
+
   if leaf.is_bucket() { return @leaves.buckets.items[leaf.index()].entries_in(keys) }
   @leaves.entries_of(leaf) & @span_at(place).child(slot_of(place)).slots_in(keys)
 }

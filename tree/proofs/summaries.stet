@@ -69,10 +69,16 @@ pub proof fn summary_is_exact<V: Owned>(tree: Tree<V>, place: Int, condition: Co
   }
 }
 
+spec fn Tree.has_keys_at(self, place: Int) -> Bool {
+  every key: u64 {
+    if @leads(place, key) { @contents.has(key) == @leaves.has_key(@node_at(place), key) }
+  }
+}
+
 proof fn lists_leaf<V: Owned>(tree: Tree<V>, place: Int, entries: SlotSet) {
   spec node = tree.node_at(place)
 
-  require tree.stores_contents(), tree.has_leaf_at(place)
+  require tree.has_leaves(), tree.has_leaf_at(place), tree.has_keys_at(place)
   require every position: Slot {
     has_bit(entries, position)
       == (tree.leaves.has_entry(node, position)
@@ -84,10 +90,6 @@ proof fn lists_leaf<V: Owned>(tree: Tree<V>, place: Int, entries: SlotSet) {
   claim tree.lists_entries(place, entries, tree.contents)
 
   prove tree.has_place(place) and tree.fits_leaf(place)
-  prove every key: u64 {
-    if tree.leads(place, key) { tree.contents.has(key) == tree.leaves.has_key(node, key) }
-  }
-
   prove every position: Slot {
     if has_bit(entries, position) {
       any key: u64 {
