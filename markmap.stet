@@ -215,17 +215,52 @@ pub inline fn MarkMap.first_key(
   lacking: [M] = [],
   keys: KeyRange = KeyRange.all(),
 ) -> u64? {
+  claim if result is some(first) { @finds(first, having, lacking, keys) }
+  claim every key: u64 {
+    if @finds(key, having, lacking, keys) { result is some(first) and first <= key }
+  }
+
   search.first_key(@tree, @filter_for(having, lacking), keys)
 }
 
 inline fn MarkMap.filter_for(self, having: [M], lacking: [M]) -> Filter {
+  claim search.can_search(@tree, result)
+  claim every key: u64 {
+    search.is_match(@tree.contents, result, key) == @finds(key, having, lacking, KeyRange {})
+  }
+
   var wanted = Filter.new()
-  for mark in having { wanted.add(condition.having(mark.index())) }
-  for mark in lacking { wanted.add(condition.lacking(mark.index())) }
+  for done, mark in having {
+    invariant wanted.fits(M.count())
+    invariant every key: u64 {
+      search.is_match(@tree.contents, wanted, key) == @finds(key, having[..done], [], KeyRange {})
+    }
+
+    wanted.add(condition.having(mark.index()))
+  }
+
+  for done, mark in lacking {
+    invariant wanted.fits(M.count())
+    invariant every key: u64 {
+      search.is_match(@tree.contents, wanted, key)
+        == @finds(key, having, lacking[..done], KeyRange {})
+    }
+
+    wanted.add(condition.lacking(mark.index()))
+  }
 
   // The first test is usually settled at compile time.
   wanted.wants_drift = not (having.is_empty() or lacking.is_empty()) and @tree.is_drift(wanted)
   wanted
+}
+
+// Whether a full scan would find a key.
+pub spec fn MarkMap.finds(self, key: u64, having: [M], lacking: [M], keys: KeyRange) -> Bool {
+  contents = @tree.contents
+  keys.first <= key <= keys.last
+    and contents.has(key)
+    and (every mark in having { contents.has_mark(key, mark.index()) })
+    and every mark in lacking { not contents.has_mark(key, mark.index()) }
 }
 
 // Whether every value is as it was, and so is every mark but one, which is as it was outside a

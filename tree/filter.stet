@@ -34,9 +34,7 @@ pub inline fn Filter.add(edit self, condition: Condition) {
 // The slots that may lead to a match. One may still come to nothing, if different entries under it
 // meet different conditions.
 pub inline fn Filter.candidates(self, summary: Summary) -> SlotSet {
-  claim every slot: Slot {
-    has_bit(result, slot) == @may_match(summary, slot, untried: 0)
-  }
+  claim every slot: Slot { has_bit(result, slot) == @allows(summary, slot) }
 
   var remaining = summary.meeting[@first] & summary.meeting[@second], untried = @others
   while untried != 0 {
@@ -53,9 +51,9 @@ pub inline fn Filter.candidates(self, summary: Summary) -> SlotSet {
 
 // Those of a leaf's entries that match, given the set of entries that has each mark.
 pub inline fn Filter.matches(self, entries: SlotSet, marks: [SlotSet]) -> SlotSet {
-  require @fits(marks.size)
+  proved require @fits(marks.size)
   claim every entry: Slot {
-    has_bit(result, entry) == (has_bit(entries, entry) and @is_match(marks, entry, untried: 0))
+    has_bit(result, entry) == (has_bit(entries, entry) and @accepts(marks, entry))
   }
 
   var remaining = entries_meeting(@second, entries_meeting(@first, entries, marks), marks)
@@ -77,9 +75,26 @@ pub fn Filter.has(self, condition: Condition) -> Bool {
 }
 
 // Whether every mark that this names is among the first few.
-pub inline fn Filter.fits(self, mark_count: Int) -> Bool {
-  limit = 2 + 2 * min(max(mark_count, 0), max_marks)
-  @first < limit and @second < limit and @others >> limit == 0
+pub spec fn Filter.fits(self, mark_count: Int) -> Bool {
+  every condition: Condition {
+    if @has(condition) { condition / 2 <= mark_count }
+  }
+}
+
+// Whether a slot has entries, and its summary has every condition.
+pub spec fn Filter.allows(self, summary: Summary, slot: Slot) -> Bool {
+  has_bit(summary.occupied(), slot) and every condition: Condition {
+    if @has(condition) { summary.has(slot, condition) }
+  }
+}
+
+// Whether an entry meets every condition.
+pub spec fn Filter.accepts(self, marks: [SlotSet], entry: Slot) -> Bool {
+  every condition: Condition {
+    if @has(condition) {
+      condition / 2 <= marks.size and is_met(condition, marks, entry)
+    }
+  }
 }
 
 // Whether a slot has entries, and none of the conditions that have been tried rules them all out.

@@ -142,6 +142,8 @@ pub fn Keys.slice(self, start: Int, end: Int) -> Keys {
 inline fn Keys.is_near(self, key: u64) -> Bool { @upper == key >> 32 }
 
 inline fn Keys.far_at(self, position: Int) -> u64 {
+  proved require 0 <= position < max_far_keys
+
   (u64(@halves[max_far_keys + position]) << 32) | u64(@halves[position])
 }
 

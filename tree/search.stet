@@ -1,11 +1,18 @@
 // Finds the entries that match a filter, in key order.
 
+part proofs/search
+
+import ./condition { Condition, any_entry }
+import ./contents { Contents }
 import ./filter { Filter }
 import ./key_range { KeyRange }
-import ./keys { Keys }
-import ./link { Link, Place, branch_of, place_at, slot_of }
+import ./keys { Keys, absent }
+import ./link { Link, Node, Place, branch_of, nowhere, place_at, slot_of }
 import ./slots { Slot, SlotSet, all_slots, last_digit, slot_bits, slot_count }
-import ./tree { Branch, Tree }
+import ./span { has_every_digit, is_in_order, is_lowest, starts_at_first_key, starts_slot }
+import ./tree {
+  Branch, Tree, has_a_key, links_occupied_slots, reaches_entry, spans_bucket, summary_is_exact,
+}
 
 // How far ahead of a scan the blocks are fetched. A run that was put in order is stored in order.
 const blocks_ahead = 4
@@ -42,6 +49,15 @@ data Cursor { branch: Int, unvisited: SlotSet }
 data LeafMatches { place: Place, link: Link, slot_key: u64, entries: SlotSet }
 
 inline fn Cursor.at_root<V: Owned>(tree: Tree<V>, keys: KeyRange) -> Cursor {
+  proved require tree.is_valid()
+  claim result.branch == tree.root
+  claim if tree.holds(tree.root, keys.first) {
+    every slot: Slot {
+      has_bit(result.unvisited, slot)
+        == (slot >= tree.branches.items[tree.root].span.digit(keys.first))
+    }
+  }
+
   unvisited = if tree.branches.items.get(tree.root) is some(root) and root.span.has(keys.first) {
     slots.between(root.span.slot_of(keys.first), slot_count - 1)
   } else {
@@ -123,13 +139,29 @@ inline fn prefetch_leaf<V: Owned>(values: [V], start: Int) {
 }
 
 pub inline fn first_key<V: Owned>(tree: Tree<V>, filter: Filter, keys: KeyRange) -> u64? {
-  found = try first_matches(tree, Cursor.at_root(tree, keys), filter, keys)
-  position = found.entries.trailing_zeros()
-  if found.link.is_bucket() {
+  proved require can_search(tree, filter)
+  claim if result is some(first) { wants(tree, filter, keys, first) }
+  claim every key: u64 {
+    if wants(tree, filter, keys, key) { result is some(first) and first <= key }
+  }
+
+  cursor = Cursor.at_root(tree, keys)
+  proof starts_at_root(tree, filter, keys, cursor.unvisited)
+  found = try first_matches(tree, cursor, filter, keys)
+  proof {
+    reads_leaf(tree, found.place, found.slot_key)
+    orders_matches(tree, filter, keys, found)
+  }
+
+  position = slots.lowest(found.entries)
+  key = if found.link.is_bucket() {
     tree.leaves.buckets.items[found.link.index()].keys.at(position)
   } else {
     found.slot_key | u64(position)
   }
+
+  prove key == key_in(tree, found.link.node(), found.slot_key, position)
+  key
 }
 
 // Finds the first leaf from a cursor onward that has a match in the range.
@@ -139,61 +171,144 @@ inline fn first_matches<V: Owned>(
   filter: Filter,
   keys: KeyRange,
 ) -> LeafMatches? {
+  proved require can_search(tree, filter),
+    misses_none(tree, filter, keys, cursor.branch, cursor.unvisited)
+  claim if result is some(found) {
+    found.is_first(tree, filter, keys)
+  } else {
+    every key: u64 { not wants(tree, filter, keys, key) }
+  }
+
   var index = cursor.branch, branch: read Branch = try tree.branches.items.get(index)
+  proof keeps_candidates(tree, filter, index)
   var pending = candidates(branch, filter) & cursor.unvisited
 
   // The branch knows this too, but then each step down would wait for it to be read.
   var shift = branch.span.level * slot_bits
   loop {
+    invariant tree.branches.has(index)
+      and branch == tree.branches.items[index]
+      and shift == branch.span.level * slot_bits
+    invariant misses_none(tree, filter, keys, index, pending) and are_linked(tree, index, pending)
+
     while pending == 0 {
+      invariant tree.branches.has(index)
+        and branch == tree.branches.items[index]
+        and shift == branch.span.level * slot_bits
+      invariant misses_none(tree, filter, keys, index, pending) and are_linked(tree, index, pending)
+      decreases 10 - branch.span.level
+
+      proof climbs(tree, filter, keys, index)
       slot = slot_of(branch.parent)
       index = branch_of(branch.parent)
       branch = try tree.branches.items.get(index)
       shift += slot_bits
+      proof keeps_candidates(tree, filter, index)
       pending = candidates(branch, filter) & slots.above(slot)
     }
 
+    spec left = pending
     slot = slots.pop_lowest(edit pending)
     place = place_at(index, slot)
     link = tree.links[place]
+    prove link.node() == tree.node_at(place) and link.node() != :empty
     if link.is_branch() {
+      proof descends(tree, filter, keys, place, left, link.index())
       index = link.index()
       branch = tree.branches.items[index]
       shift -= slot_bits
       if branch.span.first_key > keys.last { return none }
       first_slot = last_digit(max(keys.first, branch.span.first_key) >> shift)
+      prove first_slot == branch.span.digit(max(keys.first, branch.span.first_key))
+      proof keeps_candidates(tree, filter, index)
       pending = candidates(branch, filter) & slots.between(first_slot, slot_count - 1)
       continue
     }
 
-    slot_key = branch.span.first_key | (u64(slot) << shift)
-    if slot_key > keys.last { return none }
-    entries = if link.is_block() {
-      filter.matches(digits_in(keys, slot_key), tree.leaves.blocks.marks_of(link.index()))
-    } else if link.is_cluster() {
-      cluster = tree.leaves.clusters.items[link.index()]
-      filter.matches(cluster.entries & digits_in(keys, slot_key), cluster.marks)
-    } else {
-      bucket = tree.leaves.buckets.items[link.index()]
-      filter.matches(bucket.entries_in(keys), bucket.marks)
+    slot_key = branch.span.first_key | (u64(slot) <<% shift)
+    proof {
+      has_a_key(tree, place, stale: nowhere)
+      prove every key: u64 {
+        if tree.leads(place, key) { tree.leads(place, slot_key) and slot_key <= key }
+      } by {
+        if tree.leads(place, key) { starts_slot(branch.span, slot, key) }
+      }
+
+      takes_slot(tree, filter, keys, place, left, slot_key)
+      reads_leaf(tree, place, slot_key)
     }
 
-    if entries != 0 { return LeafMatches { place, link, slot_key, entries } }
+    if slot_key > keys.last { return none }
+    found = LeafMatches {
+      place,
+      link,
+      slot_key,
+      entries: matches_in(tree, place, link, slot_key, filter, keys),
+    }
+
+    if found.entries != 0 { return found }
+    prove every key: u64 {
+      if tree.leads(place, key) { not wants(tree, filter, keys, key) }
+    }
+  }
+}
+
+inline fn matches_in<V: Owned>(
+  tree: Tree<V>,
+  _place: Place,
+  leaf: Link,
+  slot_key: u64,
+  filter: Filter,
+  keys: KeyRange,
+) -> SlotSet {
+  spec node = leaf.node()
+  proved require filter.fits(tree.mark_count),
+    node == tree.node_at(_place),
+    is_stretch(tree, _place, slot_key),
+    slot_key <= keys.last
+  claim are_wanted(tree, filter, keys, node, slot_key, result)
+
+  prove every position: Slot {
+    if tree.leaves.has_entry(node, position) {
+      is_match(tree.contents, filter, key_in(tree, node, slot_key, position))
+        == every condition: Condition {
+          if filter.has(condition) { tree.leaves.meets(node, position, condition) }
+        }
+    }
+  } by {
+    if tree.leaves.has_entry(node, position) {
+      reads_matches(tree, filter, node, key_in(tree, node, slot_key, position), position)
+    }
+  }
+
+  if leaf.is_block() {
+    marks = tree.leaves.blocks.marks_of(leaf.index())
+    prove every mark in 0..tree.mark_count { marks[mark] == tree.leaves.marked(node, mark) }
+    filter.matches(digits_in(keys, slot_key), marks)
+  } else if leaf.is_cluster() {
+    cluster = tree.leaves.clusters.items[leaf.index()]
+    prove every mark in 0..tree.mark_count { cluster.marks[mark] == tree.leaves.marked(node, mark) }
+    filter.matches(cluster.entries & digits_in(keys, slot_key), cluster.marks)
+  } else {
+    bucket = tree.leaves.buckets.items[leaf.index()]
+    prove every mark in 0..tree.mark_count { bucket.marks[mark] == tree.leaves.marked(node, mark) }
+    filter.matches(bucket.entries_in(keys), bucket.marks)
   }
 }
 
 inline fn candidates(branch: Branch, filter: Filter) -> SlotSet {
+  claim every slot: Slot { has_bit(result, slot) == is_candidate(branch, filter, slot) }
+
   filter.candidates(branch.summary) & if filter.wants_drift { branch.drifted } else { all_slots }
 }
 
-// The last digits of a block's or a cluster's keys that are in a range, which has to reach it.
+// The last digits of a block's or a cluster's keys that are in a range, which can't end before it.
 inline fn digits_in(keys: KeyRange, first_key: u64) -> SlotSet {
-  claim if first_key % slot_count == 0
-      and keys.first < first_key + slot_count
-      and first_key <= keys.last {
-    every digit: Slot { has_bit(result, digit) == keys.has(first_key + u64(digit)) }
-  }
+  proved require first_key % slot_count == 0, first_key <= keys.last
+  claim every digit: Slot { has_bit(result, digit) == keys.has(first_key + u64(digit)) }
 
   last_key = first_key + (slot_count - 1)
+  if keys.first <= first_key and last_key <= keys.last { return all_slots }
+  if keys.first > last_key { return 0 }
   slots.between(last_digit(max(keys.first, first_key)), last_digit(min(keys.last, last_key)))
 }

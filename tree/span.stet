@@ -208,3 +208,10 @@ pub proof fn has_every_digit(span: Span, slot: Slot, digit: Slot) {
   is_lowest(span)
   prove span.leads(slot, u64(span.first_key + slot * slot_count + digit))
 }
+
+// A slot that leads to any key leads to none below this one.
+pub proof fn starts_slot(span: Span, slot: Slot, key: u64) {
+  require span.leads(slot, key)
+  claim span.leads(slot, span.first_key | (u64(slot) <<% (span.level * slot_bits)))
+  claim span.first_key | (u64(slot) <<% (span.level * slot_bits)) <= key
+}

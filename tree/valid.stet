@@ -114,7 +114,7 @@ spec fn Tree.agrees_with_contents(self) -> Bool {
     }
 }
 
-spec fn Tree.agrees_at(self, node: Node, key: u64) -> Bool {
+pub spec fn Tree.agrees_at(self, node: Node, key: u64) -> Bool {
   identical(@leaves.value(node, key), @contents.value(key)) and every mark in 0..@mark_count {
     @leaves.has_mark(node, key, mark) == @contents.has_mark(key, mark)
   }
@@ -167,7 +167,7 @@ spec fn Tree.notes_drift_but(self, except: Int) -> Bool {
   }
 }
 
-spec fn Tree.has_drifted(self, key: u64) -> Bool {
+pub spec fn Tree.has_drifted(self, key: u64) -> Bool {
   @last_copy is some(copied)
     and @contents.has_mark(key, copied.source)
     and not @contents.has_mark(key, copied.target)

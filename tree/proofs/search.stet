@@ -1,0 +1,463 @@
+// A search passes over no entry that it wants.
+
+part of search
+
+// Whether a full scan would find a key.
+pub spec fn wants<V: Owned>(tree: Tree<V>, filter: Filter, keys: KeyRange, key: u64) -> Bool {
+  keys.has(key) and is_match(tree.contents, filter, key)
+}
+
+pub spec fn is_match<V: Owned>(contents: Contents<V>, filter: Filter, key: u64) -> Bool {
+  opaque
+
+  contents.has(key) and every condition: Condition {
+    if filter.has(condition) { contents.meets(key, condition) }
+  }
+}
+
+pub spec fn can_search<V: Owned>(tree: Tree<V>, filter: Filter) -> Bool {
+  tree.is_valid()
+    and filter.fits(tree.mark_count)
+    and if filter.wants_drift { tree.is_drift(filter) }
+}
+
+// Whether a key is under some of a branch's slots, or to the right of that branch.
+spec fn is_ahead<V: Owned>(tree: Tree<V>, branch: Int, unvisited: SlotSet, key: u64) -> Bool {
+  if not tree.branches.has(branch) { return false }
+  span = tree.branches.items[branch].span
+  if span.holds(key) { has_bit(unvisited, span.digit(key)) } else { key > span.first_key }
+}
+
+spec fn misses_none<V: Owned>(
+  tree: Tree<V>,
+  filter: Filter,
+  keys: KeyRange,
+  branch: Int,
+  unvisited: SlotSet,
+) -> Bool {
+  (tree.branches.has(branch) or tree.is_empty()) and every key: u64 {
+    if wants(tree, filter, keys, key) { is_ahead(tree, branch, unvisited, key) }
+  }
+}
+
+spec fn is_candidate(branch: Branch, filter: Filter, slot: Slot) -> Bool {
+  opaque
+
+  filter.allows(branch.summary, slot) and (has_bit(branch.drifted, slot) or not filter.wants_drift)
+}
+
+spec fn are_linked<V: Owned>(tree: Tree<V>, branch: Int, some_slots: SlotSet) -> Bool {
+  every slot: Slot {
+    if has_bit(some_slots, slot) { tree.node_at(branch * slot_count + slot) != :empty }
+  }
+}
+
+// Neither the summaries nor the notes on drift rule out a slot that has a match.
+proof fn keeps_candidates<V: Owned>(tree: Tree<V>, filter: Filter, index: Int) {
+  require can_search(tree, filter), tree.branches.has(index)
+
+  spec branch = tree.branches.items[index]
+  claim every key: u64 {
+    if is_match(tree.contents, filter, key) and branch.span.holds(key) {
+      is_candidate(branch, filter, branch.span.digit(key))
+    }
+  } by {
+    if is_match(tree.contents, filter, key) and branch.span.holds(key) {
+      (place, slot) = (tree.place_for(index, key), branch.span.digit(key))
+      prove tree.leads(place, key)
+      prove every condition: Condition {
+        if filter.has(condition) or condition == any_entry { branch.summary.has(slot, condition) }
+      } by {
+        if filter.has(condition) or condition == any_entry {
+          prove tree.contents.meets(key, condition) and condition / 2 <= tree.mark_count
+          summary_is_exact(tree, place, condition)
+        }
+      }
+
+      if filter.wants_drift {
+        prove tree.has_drifted(key) and has_bit(branch.drifted, slot)
+      }
+    }
+  }
+
+  claim every slot: Slot {
+    if is_candidate(branch, filter, slot) { tree.node_at(index * slot_count + slot) != :empty }
+  }
+
+  links_occupied_slots(tree, index)
+}
+
+proof fn starts_at_root<V: Owned>(
+  tree: Tree<V>,
+  filter: Filter,
+  keys: KeyRange,
+  unvisited: SlotSet,
+) {
+  require tree.is_valid()
+  require if tree.holds(tree.root, keys.first) {
+    every slot: Slot {
+      if slot >= tree.branches.items[tree.root].span.digit(keys.first) { has_bit(unvisited, slot) }
+    }
+  }
+
+  claim misses_none(tree, filter, keys, tree.root, unvisited)
+  claim every key: u64 {
+    if wants(tree, filter, keys, key) { is_ahead(tree, tree.root, unvisited, key) }
+  } by {
+    if wants(tree, filter, keys, key) {
+      prove tree.contents.has(key) and tree.holds(tree.root, key)
+      root = tree.branches.items[tree.root].span
+      starts_at_first_key(root)
+      is_in_order(root, 0, key)
+      is_in_order(root, keys.first, key)
+    }
+  }
+}
+
+// A slot's keys come before all those that are ahead of it.
+proof fn is_behind<V: Owned>(tree: Tree<V>, place: Int, key: u64) {
+  require tree.leads(place, key)
+
+  spec span = tree.branch_at(place).span
+  claim every other: u64 {
+    if not tree.leads(place, other) {
+      (other > key)
+        == if span.holds(other) {
+          span.digit(other) > place % slot_count
+        } else {
+          other > span.first_key
+        }
+    }
+  } by {
+    starts_at_first_key(span)
+    is_in_order(span, span.first_key, key)
+    if span.holds(other) { is_in_order(span, min(key, other), max(key, other)) }
+  }
+}
+
+proof fn climbs<V: Owned>(tree: Tree<V>, filter: Filter, keys: KeyRange, index: Int) {
+  require can_search(tree, filter),
+    tree.branches.has(index),
+    misses_none(tree, filter, keys, index, 0)
+
+  spec branch = tree.branches.items[index]
+  claim if branch.parent < 0 {
+    every key: u64 { not wants(tree, filter, keys, key) }
+  } else {
+    tree.has_place(branch.parent)
+      and tree.branch_at(branch.parent).span.level == branch.span.level + 1
+      and misses_none(
+        tree,
+        filter,
+        keys,
+        branch.parent / slot_count,
+        slots.above(branch.parent % slot_count),
+      )
+  }
+
+  prove every key: u64 {
+    if wants(tree, filter, keys, key) { tree.contents.has(key) and tree.holds(tree.root, key) }
+  }
+
+  if index != tree.root {
+    starts_at_first_key(branch.span)
+    prove tree.node_at(branch.parent) == :branch(index)
+      and tree.leads(branch.parent, branch.span.first_key)
+    is_behind(tree, branch.parent, branch.span.first_key)
+  }
+}
+
+// No key that's wanted comes before the first slot that's left.
+proof fn takes_slot<V: Owned>(
+  tree: Tree<V>,
+  filter: Filter,
+  keys: KeyRange,
+  place: Int,
+  pending: SlotSet,
+  slot_key: u64,
+) {
+  require tree.leads(place, slot_key),
+    every key: u64 {
+      if tree.leads(place, key) { slot_key <= key }
+    }
+
+  require misses_none(tree, filter, keys, place / slot_count, pending),
+    every slot: Slot {
+      if has_bit(pending, slot) { slot >= place % slot_count }
+    }
+
+  claim every key: u64 {
+    if wants(tree, filter, keys, key) { key >= slot_key }
+  }
+
+  is_behind(tree, place, slot_key)
+}
+
+proof fn descends<V: Owned>(
+  tree: Tree<V>,
+  filter: Filter,
+  keys: KeyRange,
+  place: Int,
+  pending: SlotSet,
+  child: Int,
+) {
+  require can_search(tree, filter), tree.node_at(place) == :branch(child), place >= 0
+  require misses_none(tree, filter, keys, place / slot_count, pending),
+    every slot: Slot {
+      if has_bit(pending, slot) { slot >= place % slot_count }
+    }
+
+  claim tree.has_place(place) and tree.branches.has(child)
+
+  spec span = tree.branches.items[child].span
+  claim span.level == tree.branch_at(place).span.level - 1
+  claim every key: u64 {
+    if wants(tree, filter, keys, key) {
+      key >= span.first_key
+        and if span.holds(key) {
+          span.digit(max(keys.first, span.first_key)) <= span.digit(key)
+        } else {
+          key > span.first_key
+        }
+    }
+  } by {
+    starts_at_first_key(span)
+    takes_slot(tree, filter, keys, place, pending, span.first_key)
+    if wants(tree, filter, keys, key) and span.holds(key) {
+      is_in_order(span, span.first_key, key)
+      is_in_order(span, max(keys.first, span.first_key), key)
+    }
+  }
+}
+
+// The key of a leaf's entry, given the lowest that its slot leads to.
+spec fn key_in<V: Owned>(tree: Tree<V>, node: Node, slot_key: u64, position: Int) -> u64 {
+  opaque
+
+  if node is :bucket(index) and tree.leaves.has(node) {
+    tree.leaves.keys_in(index).key(position)
+  } else {
+    u64.wrap(slot_key + position % slot_count)
+  }
+}
+
+// No key of a leaf is above this.
+spec fn last_key_in<V: Owned>(tree: Tree<V>, node: Node, slot_key: u64) -> u64 {
+  key_in(
+    tree,
+    node,
+    slot_key,
+    if node is :bucket(index) and tree.leaves.has(node) {
+      tree.leaves.keys_in(index).size - 1
+    } else {
+      slot_count - 1
+    },
+  )
+}
+
+spec fn is_leaf_at<V: Owned>(tree: Tree<V>, place: Int, slot_key: u64) -> Bool {
+  tree.has_leaf_at(place) and tree.leads(place, slot_key) and every key: u64 {
+    if tree.leads(place, key) { slot_key <= key }
+  }
+}
+
+// A leaf has just the entries from its slot to its last key, in order.
+spec fn is_stretch<V: Owned>(tree: Tree<V>, place: Int, slot_key: u64) -> Bool {
+  node = tree.node_at(place)
+  last = last_key_in(tree, node, slot_key)
+  tree.leaves.has(node)
+    and tree.leaves.blocks.mark_count == tree.mark_count
+    and (if node is :bucket(index) {
+      tree.leaves.keys_in(index).size > 0
+    } else {
+      slot_key % slot_count == 0
+    })
+    and (every position: Slot {
+      key = key_in(tree, node, slot_key, position)
+      if tree.leaves.has_entry(node, position) {
+        key <= last and tree.leaves.bit(node, key) == position and tree.agrees_at(node, key)
+      }
+    })
+    and (every key: u64 {
+      if tree.contents.has(key) and (tree.leads(place, key) or slot_key <= key <= last) {
+        tree.leaves.has_key(node, key)
+          and key_in(tree, node, slot_key, tree.leaves.bit(node, key)) == key
+      }
+    })
+    and every key: u64 {
+      if tree.contents.has(key) and key > last and tree.has_place(place) {
+        is_ahead(tree, place / slot_count, slots.above(tree.branch_at(place).span.digit(last)), key)
+      }
+    }
+}
+
+proof fn reads_leaf<V: Owned>(tree: Tree<V>, place: Int, slot_key: u64) {
+  require tree.is_valid(), is_leaf_at(tree, place, slot_key)
+  claim is_stretch(tree, place, slot_key)
+  claim tree.node_at(place) is :bucket(_)
+    or tree.branch_at(place).span.digit(last_key_in(tree, tree.node_at(place), slot_key))
+      == place % slot_count
+
+  has_a_key(tree, place, stale: nowhere)
+  if tree.node_at(place) is :bucket(index) {
+    reads_bucket(tree, place, slot_key, index)
+  } else {
+    reads_digits(tree, place, slot_key)
+  }
+}
+
+proof fn reads_digits<V: Owned>(tree: Tree<V>, place: Int, slot_key: u64) {
+  spec node = tree.node_at(place)
+
+  require tree.is_valid(), is_leaf_at(tree, place, slot_key), node is not :bucket(_)
+
+  claim is_stretch(tree, place, slot_key) and tree.leads(place, last_key_in(tree, node, slot_key))
+
+  reaches_entry(tree, place, slot_key)
+  span = tree.branch_at(place).span
+  is_lowest(span)
+  has_every_digit(span, place % slot_count, 0)
+  prove slot_key == span.first_key + place % slot_count * slot_count
+  prove every key: u64 {
+    tree.leads(place, key) == (slot_key <= key < slot_key + slot_count)
+  }
+
+  prove every position: Slot {
+    key_in(tree, node, slot_key, position) == slot_key + position
+  }
+
+  prove every key: u64 {
+    if tree.leads(place, key) {
+      tree.agrees_at(node, key) and last_digit(key) == key - slot_key
+    }
+  }
+
+  is_behind(tree, place, last_key_in(tree, node, slot_key))
+}
+
+proof fn reads_bucket<V: Owned>(tree: Tree<V>, place: Int, slot_key: u64, index: Int) {
+  spec node = tree.node_at(place)
+
+  require tree.is_valid(),
+    is_leaf_at(tree, place, slot_key),
+    node == :bucket(index),
+    tree.leaves.has(node)
+
+  claim is_stretch(tree, place, slot_key)
+
+  reaches_entry(tree, place, slot_key)
+  spans_bucket(tree, place, index)
+  (keys, span, branch) =
+    (tree.leaves.keys_in(index), tree.branch_at(place).span, place / slot_count)
+  last = keys.key(keys.size - 1)
+  prove every position: Int { key_in(tree, node, slot_key, position) == keys.key(position) }
+  prove every position in 0..keys.size { tree.agrees_at(node, keys.key(position)) } by {
+    reaches_entry(tree, tree.place_for(branch, keys.key(position)), keys.key(position))
+  }
+
+  end = tree.place_for(branch, last)
+  prove tree.leads(end, last) and tree.node_at(end) == node
+  prove every key: u64 {
+    if tree.contents.has(key)
+        and (tree.leads(place, key) or tree.leads(end, key) or slot_key <= key <= last) {
+      keys.position(key) != absent
+    }
+  } by {
+    if slot_key <= key <= last {
+      is_in_order(span, slot_key, last)
+      is_in_order(span, slot_key, key)
+      is_in_order(span, key, last)
+      prove tree.node_at(tree.place_for(branch, key)) == :empty
+        or tree.node_at(tree.place_for(branch, key)) == node
+    }
+
+    if tree.leads(place, key) or tree.leads(end, key) or slot_key <= key <= last {
+      reaches_entry(tree, tree.place_for(branch, key), key)
+    }
+  }
+
+  is_behind(tree, end, last)
+}
+
+// Whether a set has just those entries of a leaf that a search wants.
+spec fn are_wanted<V: Owned>(
+  tree: Tree<V>,
+  filter: Filter,
+  keys: KeyRange,
+  node: Node,
+  slot_key: u64,
+  entries: SlotSet,
+) -> Bool {
+  every position: Slot {
+    has_bit(entries, position)
+      == (tree.leaves.has_entry(node, position)
+        and wants(tree, filter, keys, key_in(tree, node, slot_key, position)))
+  }
+}
+
+proof fn reads_matches<V: Owned>(
+  tree: Tree<V>,
+  filter: Filter,
+  node: Node,
+  key: u64,
+  position: Slot,
+) {
+  require filter.fits(tree.mark_count),
+    tree.leaves.has_entry(node, position),
+    tree.leaves.bit(node, key) == position,
+    tree.agrees_at(node, key)
+  claim is_match(tree.contents, filter, key) == every condition: Condition {
+    if filter.has(condition) { tree.leaves.meets(node, position, condition) }
+  }
+
+  prove every condition: Condition {
+    if filter.has(condition) {
+      tree.leaves.meets(node, position, condition) == tree.contents.meets(key, condition)
+    }
+  } by {
+    prove if filter.has(condition) { condition / 2 <= tree.mark_count }
+  }
+}
+
+// Whether this is the first leaf with an entry that's wanted.
+spec fn LeafMatches.is_first<V: Owned>(
+  self,
+  tree: Tree<V>,
+  filter: Filter,
+  keys: KeyRange,
+) -> Bool {
+  is_leaf_at(tree, @place, @slot_key)
+    and @link.node() == tree.node_at(@place)
+    and @entries != 0
+    and are_wanted(tree, filter, keys, @link.node(), @slot_key, @entries)
+    and every key: u64 {
+      if wants(tree, filter, keys, key) { key >= @slot_key }
+    }
+}
+
+// The wanted keys up to a leaf's last are the ones that were found in it, in order.
+proof fn orders_matches<V: Owned>(
+  tree: Tree<V>,
+  filter: Filter,
+  keys: KeyRange,
+  found: LeafMatches,
+) {
+  spec node = found.link.node()
+
+  require tree.is_valid(), found.is_first(tree, filter, keys)
+
+  claim every earlier: Slot, later: Slot {
+    if earlier < later and has_bit(found.entries, later) {
+      key_in(tree, node, found.slot_key, earlier) < key_in(tree, node, found.slot_key, later)
+    }
+  }
+
+  claim every key: u64 {
+    if wants(tree, filter, keys, key) and key <= last_key_in(tree, node, found.slot_key) {
+      has_bit(found.entries, tree.leaves.bit(node, key))
+        and key_in(tree, node, found.slot_key, tree.leaves.bit(node, key)) == key
+    }
+  }
+
+  reads_leaf(tree, found.place, found.slot_key)
+}
