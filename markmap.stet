@@ -203,6 +203,8 @@ pub inline fn MarkMap.search(
   keys: KeyRange = KeyRange.all(),
 ) -> Search<V> {
   from self
+  claim every key: u64 { result.has_left(key) == @finds(key, having, lacking, keys) }
+  claim every key: u64 { identical(result.value(key), @get(key)) }
 
   search.start(@tree, @filter_for(having, lacking), keys)
 }

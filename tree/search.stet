@@ -8,7 +8,7 @@ import ./filter { Filter }
 import ./key_range { KeyRange }
 import ./keys { Keys, absent }
 import ./link { Link, Node, Place, branch_of, nowhere, place_at, slot_of }
-import ./slots { Slot, SlotSet, all_slots, last_digit, slot_bits, slot_count }
+import ./slots { Slot, SlotSet, all_slots, last_digit, members_below, slot_bits, slot_count }
 import ./span { has_every_digit, is_in_order, is_lowest, starts_at_first_key, starts_slot }
 import ./tree {
   Branch, Tree, has_a_key, links_occupied_slots, reaches_entry, spans_bucket, summary_is_exact,
@@ -24,6 +24,7 @@ pub data Entry<V: Owned> { key: u64, value: read V }
 pub type Search<V: Owned> {
   tree: read Tree<V>,
   filter: Filter,
+  // The part of the range that comes after the current leaf.
   keys: KeyRange,
   cursor: Cursor,
   leaf: Leaf<V> = Leaf {},
@@ -33,6 +34,9 @@ pub type Search<V: Owned> {
   run: [V] = [],
   next_in_run: Size = 0,
 }
+  claim can_search(@tree, @filter)
+    and misses_none(@tree, @filter, @keys, @cursor.branch, @cursor.unvisited)
+  claim @has_leaf_in_order()
 
 // Only a bucket has a list of keys. In any other leaf, they count up from the first.
 data Leaf<V: Owned> {
@@ -68,32 +72,66 @@ inline fn Cursor.at_root<V: Owned>(tree: Tree<V>, keys: KeyRange) -> Cursor {
 }
 
 pub inline fn start<V: Owned>(tree: Tree<V>, filter: Filter, keys: KeyRange) -> Search<V> {
-  Search { tree, filter, keys, cursor: Cursor.at_root(tree, keys) }
+  proved require can_search(tree, filter)
+  claim every key: u64 { result.has_left(key) == wants(tree, filter, keys, key) }
+  claim every key: u64 { identical(result.value(key), tree.contents.value(key)) }
+
+  cursor = Cursor.at_root(tree, keys)
+  proof starts_at_root(tree, filter, keys, cursor.unvisited)
+  Search { tree, filter, keys, cursor }
 }
 
 pub Search<V> is Iterator {
   inline fn next(edit self) -> Entry<V>? {
+    claim @has_yielded(old self, result)
+
     if @next_in_run >= @run.size {
       if @pending == 0 and not @enter_next_leaf() { return none }
       if @pending != 0 { return @next_pending() }
     }
 
-    position = @next_in_run
-    @next_in_run += 1
-    Entry { key: @leaf.first_key | u64(position), value: @run[position] }
+    @next_in_block()
   }
 }
 
+inline fn Search.next_in_block(edit self) -> Entry<V> {
+  proved require @next_in_run < @run.size
+  claim @has_yielded(old self, result)
+
+  position = @next_in_run
+  prove @is_pending(position)
+  @next_in_run += 1
+  proof takes_first(self, old self, position)
+  Entry { key: @leaf.first_key | u64(position), value: @run[position] }
+}
+
 inline fn Search.next_pending(edit self) -> Entry<V> {
+  proved require @pending != 0
+  claim @has_yielded(old self, result)
+
   position = slots.pop_lowest(edit @pending)
+  prove (old self).is_pending(position)
   key = if @leaf.keys is some(keys) { keys.at(position) } else { @leaf.first_key | u64(position) }
+  prove key == @leaf.key(position)
+  proof takes_first(self, old self, position)
   Entry { key, value: @leaf.values[slots.rank(@leaf.entries, position)] }
 }
 
 // Returns false if there are no more matches.
 inline fn Search.enter_next_leaf(edit self) -> Bool {
+  proved require @pending == 0, @next_in_run >= @run.size
+  claim if result {
+    @pending != 0 or @next_in_run < @run.size
+  } else {
+    every key: u64 { not @has_left(key) }
+  }
+
+  claim every key: u64 { @has_left(key) == (old self).has_left(key) }
+  claim identical(@tree.contents, old @tree.contents)
+
   found = first_matches(@tree, @cursor, @filter, @keys) else return false
-  var last_slot = slot_of(found.place)
+  proof reads_leaf(@tree, found.place, found.slot_key)
+  var last_slot = slot_of(found.place), last_key = found.slot_key | (slot_count - 1)
   @pending = found.entries
   if found.link.is_block() {
     values = @tree.leaves.blocks.values[found.link.value_index(0)..][..slot_count]
@@ -111,13 +149,22 @@ inline fn Search.enter_next_leaf(edit self) -> Bool {
   } else {
     bucket = @tree.leaves.buckets.items[found.link.index()]
     @leaf = Leaf { values: bucket.values, keys: bucket.keys }
-    last_slot = @tree.span_at(found.place).slot_of(bucket.keys.last())
+    last_key = bucket.keys.last()
+    last_slot = @tree.span_at(found.place).slot_of(last_key)
     if found.entries == bucket.entries() {
       prefetch_buckets(@tree, after: place_at(branch_of(found.place), last_slot))
     }
   }
 
+  prove last_key == last_key_in(@tree, found.link.node(), found.slot_key) by {
+    ends_at_last_digit(@tree, found.link.node(), found.slot_key)
+  }
+
+  @keys = @keys.after(last_key)
   @cursor = Cursor { branch: branch_of(found.place), unvisited: slots.above(last_slot) }
+  proof shows_leaf(@tree, @leaf, found.link.node(), found.slot_key)
+  proof enters_leaf(@tree, @filter, old @keys, @keys, found, @leaf)
+  prove every position: Slot { @is_pending(position) == has_bit(found.entries, position) }
   true
 }
 
@@ -311,4 +358,30 @@ inline fn digits_in(keys: KeyRange, first_key: u64) -> SlotSet {
   if keys.first <= first_key and last_key <= keys.last { return all_slots }
   if keys.first > last_key { return 0 }
   slots.between(last_digit(max(keys.first, first_key)), last_digit(min(keys.last, last_key)))
+}
+
+// Whether the search has yet to return a key.
+pub spec fn Search.has_left(self, key: u64) -> Bool {
+  wants(@tree, @filter, @keys, key)
+    or any position: Slot { @is_pending(position) and @leaf.key(position) == key }
+}
+
+// A key's value in the map that's being searched.
+pub spec fn Search.value(self, key: u64) -> V? { @tree.contents.value(key) }
+
+// Whether a step returned the least key that was left, with its value, or none if there wasn't one.
+pub spec fn Search.has_yielded(self, before: Search<V>, step: Entry<V>?) -> Bool {
+  (every key: u64 { identical(@value(key), before.value(key)) })
+    and if step is some(entry) {
+      before.has_left(entry.key)
+        and identical(some(entry.value), @value(entry.key))
+        and (every key: u64 {
+          if before.has_left(key) { key >= entry.key }
+        })
+        and every key: u64 {
+          @has_left(key) == (before.has_left(key) and key != entry.key)
+        }
+    } else {
+      every key: u64 { not before.has_left(key) and not @has_left(key) }
+    }
 }

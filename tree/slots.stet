@@ -173,3 +173,13 @@ pub proof fn ranks_across(set: SlotSet, start: Int, end: Int, is_member: Bool) {
     counts_one_more(set, end - 1)
   }
 }
+
+pub proof fn ranks_all(end: Int) {
+  about members_below(all_slots, end)
+
+  require 0 <= end <= slot_count
+
+  claim members_below(all_slots, end) == end
+
+  ranks_across(all_slots, 0, end, is_member: true)
+}

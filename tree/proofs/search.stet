@@ -461,3 +461,162 @@ proof fn orders_matches<V: Owned>(
 
   reads_leaf(tree, found.place, found.slot_key)
 }
+
+spec fn Leaf.key(self, position: Slot) -> u64 {
+  opaque
+
+  if @keys is some(keys) { keys.key(position) } else { @first_key | u64(position) }
+}
+
+spec fn Leaf.value(self, position: Slot) -> V? {
+  opaque
+
+  if @keys is some(keys) and position >= keys.size {
+    none
+  } else {
+    @values.get(members_below(@entries, position))
+  }
+}
+
+spec fn Search.is_pending(self, position: Slot) -> Bool {
+  has_bit(@pending, position) or @next_in_run <= position < @run.size
+}
+
+// The matches in the current leaf are entries of the map, and come in order before the rest of the
+// range.
+spec fn Search.has_leaf_in_order(self) -> Bool {
+  (if @next_in_run < @run.size {
+    @pending == 0
+      and @run.size == slot_count
+      and identical(@run, @leaf.values)
+      and @leaf.keys is none
+      and @leaf.entries == all_slots
+  })
+    and (every position: Slot {
+      if @is_pending(position) { @leaf.is_entry(position, @tree.contents, @keys) }
+    })
+    and every earlier: Slot, later: Slot {
+      if earlier < later and @is_pending(later) { @leaf.key(earlier) < @leaf.key(later) }
+    }
+}
+
+spec fn Leaf.is_entry(self, position: Slot, contents: Contents<V>, rest: KeyRange) -> Bool {
+  @value(position) is not none
+    and identical(@value(position), contents.value(@key(position)))
+    and (@key(position) < rest.first or rest.first > rest.last)
+}
+
+// Whether a search's view of a leaf has its keys and values.
+spec fn Leaf.shows(self, tree: Tree<V>, node: Node, slot_key: u64) -> Bool {
+  (every position: Slot { @key(position) == key_in(tree, node, slot_key, position) })
+    and every key: u64 {
+      position = tree.leaves.bit(node, key)
+      if tree.leaves.has_key(node, key) and 0 <= position < slot_count {
+        identical(@value(position), tree.leaves.value(node, key))
+      }
+    }
+}
+
+proof fn shows_leaf<V: Owned>(tree: Tree<V>, leaf: Leaf<V>, node: Node, slot_key: u64) {
+  require tree.leaves.has(node),
+    node is :bucket(_)
+      or (leaf.keys is none and leaf.first_key == slot_key and slot_key % slot_count == 0)
+  require match node {
+    :bucket(index) => leaf.entries == all_slots
+      and identical(leaf.values, tree.leaves.buckets.items[index].values)
+      and leaf.keys is some(keys)
+      and keys == tree.leaves.keys_in(index)
+    :cluster(index) => leaf.entries == tree.leaves.clusters.items[index].entries
+      and identical(leaf.values, tree.leaves.clusters.items[index].values)
+    :block(index) => leaf.entries == all_slots
+      and leaf.values.size == slot_count
+      and every digit: Slot {
+        identical(some(leaf.values[digit]), tree.leaves.blocks.value(index, digit))
+      }
+    else => false
+  }
+
+  claim leaf.shows(tree, node, slot_key)
+
+  prove every position: Slot { leaf.key(position) == key_in(tree, node, slot_key, position) }
+}
+
+proof fn enters_leaf<V: Owned>(
+  tree: Tree<V>,
+  filter: Filter,
+  keys: KeyRange,
+  rest: KeyRange,
+  found: LeafMatches,
+  leaf: Leaf<V>,
+) {
+  spec node = found.link.node()
+  spec last = last_key_in(tree, node, found.slot_key)
+
+  require tree.is_valid(),
+    found.is_first(tree, filter, keys),
+    leaf.shows(tree, node, found.slot_key)
+  require every key: u64 { rest.has(key) == (keys.has(key) and key > last) }
+
+  claim every position: Slot {
+    if has_bit(found.entries, position) { leaf.is_entry(position, tree.contents, rest) }
+  }
+
+  claim every earlier: Slot, later: Slot {
+    if earlier < later and has_bit(found.entries, later) { leaf.key(earlier) < leaf.key(later) }
+  }
+
+  claim every key: u64 {
+    wants(tree, filter, keys, key)
+      == (wants(tree, filter, rest, key) or any position: Slot {
+        has_bit(found.entries, position) and leaf.key(position) == key
+      })
+  }
+
+  claim misses_none(
+    tree,
+    filter,
+    rest,
+    found.place / slot_count,
+    slots.above(tree.branch_at(found.place).span.digit(last)),
+  )
+
+  reads_leaf(tree, found.place, found.slot_key)
+  orders_matches(tree, filter, keys, found)
+  prove rest.first > rest.last or rest.has(rest.first)
+}
+
+proof fn ends_at_last_digit<V: Owned>(tree: Tree<V>, node: Node, slot_key: u64) {
+  claim if node is not :bucket(_) and slot_key % slot_count == 0 {
+    last_key_in(tree, node, slot_key) == slot_key | (slot_count - 1)
+  }
+}
+
+// The first position that's pending has the least key that's left.
+proof fn takes_first<V: Owned>(search: Search<V>, before: Search<V>, position: Slot) {
+  require identical(search.tree, before.tree),
+    search.filter == before.filter,
+    search.keys == before.keys,
+    identical(search.leaf, before.leaf)
+  require before.is_pending(position),
+    every other: Slot {
+      if before.is_pending(other) { other >= position }
+    }
+
+  require every other: Slot {
+    search.is_pending(other) == (before.is_pending(other) and other != position)
+  }
+
+  spec first = before.leaf.key(position)
+  claim before.has_left(first) and every key: u64 {
+    if before.has_left(key) { key >= first }
+  }
+
+  claim every key: u64 {
+    search.has_left(key) == (before.has_left(key) and key != first)
+  }
+
+  prove before.leaf.is_entry(position, before.tree.contents, before.keys)
+  prove every other: Slot {
+    if search.is_pending(other) { before.leaf.key(other) > first }
+  }
+}
