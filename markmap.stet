@@ -6,12 +6,13 @@
 pub module
 
 import type_parts { Nothing }
-import ./tree/change { Change }
-import ./tree/condition { MarkCount, MarkIndex, any_entry, max_marks, no_entry }
-import ./tree/filter { Filter }
+import ./tree/condition { MarkCount, MarkIndex, max_marks }
 import ./tree/key_range
+import ./tree/map
 import ./tree/search
-import ./tree/tree { Tree }
+
+// Its calls are in tree/map.stet.
+pub type MarkMap<V: Owned, M: Mark> = map.MarkMap<V, M>
 
 pub type KeyRange = key_range.KeyRange
 pub type Entry<V: Owned> = search.Entry<V>
@@ -51,228 +52,4 @@ pub data NoEntry { key: u64 }
 
 NoEntry is Shown {
   fn text(self) -> LogLine { "there's no entry to mark at key {@key}" }
-}
-
-pub type MarkMap<V: Owned, M: Mark> { tree: Tree<V>, pub readonly size: Size }
-  claim @tree.is_valid() and @tree.mark_count == M.count() and @size == @tree.contents.size()
-
-pub fn MarkMap.new() -> MarkMap<V, M> {
-  claim result.size == 0 and every key: u64 { not result.has(key) }
-
-  MarkMap { tree: Tree.new(M.count()), size: 0 }
-}
-
-pub fn MarkMap.is_empty(self) -> Bool {
-  claim result == every key: u64 { not @has(key) }
-
-  @size == 0
-}
-
-// The number of levels that the tree spans, which is one for each six bits of the largest key. So
-// it's 1 for keys under 64, and never more than 11. An empty map's is 0.
-pub fn MarkMap.height(self) -> Int {
-  claim @tree.contents.has_height(result)
-
-  @tree.height()
-}
-
-pub inline fn MarkMap.get(self, key: u64) -> read V? {
-  claim identical(result, @tree.contents.value(key))
-
-  @tree.get(key)
-}
-
-pub fn MarkMap.has(self, key: u64) -> Bool {
-  claim result == (@get(key) is not none)
-
-  @get(key) is not none
-}
-
-// Stores a value, and returns the one that it replaces. A new entry has no marks, and one that was
-// already there keeps its own.
-pub inline fn MarkMap.put(edit self, key: u64, take value: V) -> ignorable V? {
-  claim identical(@get(key), some(value)) and identical(result, (old self).get(key))
-  claim @size == old @size + Int(result is none)
-  claim every other: u64 {
-    other == key or identical(@get(other), (old self).get(other))
-  }
-
-  claim every other: u64, mark: M { @has_mark(other, mark) == (old self).has_mark(other, mark) }
-
-  replaced = @tree.put(key, value)
-  if replaced is none { @size += 1 }
-  replaced
-}
-
-// Edits a value where it lies, and leaves its marks alone. Returns false if there's no such entry.
-pub inline fn MarkMap.update<V: Owned, M: Mark, E>(
-  edit self,
-  key: u64,
-  edit_value: fn(edit V) fails E,
-) -> Bool fails E {
-  claim @has(key) == (old self).has(key) and @size == old @size
-  claim if succeeds { result == @has(key) }
-  claim every other: u64 {
-    other == key or identical(@get(other), (old self).get(other))
-  }
-
-  claim every other: u64, mark: M { @has_mark(other, mark) == (old self).has_mark(other, mark) }
-
-  @tree.update(key, edit_value)
-}
-
-// Removes an entry and its marks, and returns its value.
-pub fn MarkMap.remove(edit self, key: u64) -> ignorable V? {
-  claim not @has(key) and identical(result, (old self).get(key))
-  claim @size == old @size - Int(result is not none)
-  claim every other: u64 {
-    other == key or identical(@get(other), (old self).get(other))
-  }
-
-  claim every other: u64, mark: M {
-    @has_mark(other, mark) == (other != key and (old self).has_mark(other, mark))
-  }
-
-  value = try @tree.remove(key)
-  @size -= 1
-  value
-}
-
-// This is false for a key that isn't in the map.
-pub fn MarkMap.has_mark(self, key: u64, mark: M) -> Bool {
-  claim result == @tree.contents.has_mark(key, mark.index()) and if result { @has(key) }
-
-  @tree.has_mark(key, mark.index())
-}
-
-pub inline fn MarkMap.set_mark(edit self, key: u64, mark: M) fails NoEntry {
-  claim fails == not (old self).has(key)
-  claim @has_mark(key, mark) == succeeds
-  claim @changes_only(mark, KeyRange { first: key, last: key }, old self)
-
-  if not @tree.write_mark(key, mark.index(), is_set: true) { fail NoEntry { key } }
-}
-
-// This does nothing to a key that isn't in the map, which has no marks anyway.
-pub inline fn MarkMap.clear_mark(edit self, key: u64, mark: M) {
-  claim not @has_mark(key, mark)
-  claim @changes_only(mark, KeyRange { first: key, last: key }, old self)
-
-  _ = @tree.write_mark(key, mark.index(), is_set: false)
-}
-
-// Marks the entries that are in a range now. One that's put there later starts unmarked.
-pub fn MarkMap.set_mark_in(edit self, keys: KeyRange, mark: M) {
-  claim every key: u64 {
-    if keys.has(key) { @has_mark(key, mark) == @has(key) }
-  }
-
-  claim @changes_only(mark, keys, old self)
-
-  @tree.change_marks(keys, Change { mark: mark.index(), source: any_entry })
-}
-
-pub fn MarkMap.clear_mark_in(edit self, keys: KeyRange, mark: M) {
-  claim every key: u64 {
-    if keys.has(key) { not @has_mark(key, mark) }
-  }
-
-  claim @changes_only(mark, keys, old self)
-
-  @tree.change_marks(keys, Change { mark: mark.index(), source: no_entry })
-}
-
-// Within a range, gives `target` to the entries that have `source` now, and takes it from the rest.
-// Later changes to `source` don't reach the copy.
-pub fn MarkMap.copy_mark_in(edit self, keys: KeyRange, source: M, target: M) {
-  claim every key: u64 {
-    if keys.has(key) { @has_mark(key, target) == (old self).has_mark(key, source) }
-  }
-
-  claim @changes_only(target, keys, old self)
-
-  @tree.copy_mark(keys, source.index(), target.index())
-}
-
-// The entries in a range that have every mark in `having` and none in `lacking`, in key order. With
-// no arguments, that's all of the entries.
-pub inline fn MarkMap.search(
-  self,
-  having: [M] = [],
-  lacking: [M] = [],
-  keys: KeyRange = KeyRange.all(),
-) -> Search<V> {
-  from self
-  claim every key: u64 { result.has_left(key) == @finds(key, having, lacking, keys) }
-  claim every key: u64 { identical(result.value(key), @get(key)) }
-
-  search.start(@tree, @filter_for(having, lacking), keys)
-}
-
-// The first key that `search` would find. It borrows nothing, so a loop can edit the map as it
-// goes, and carry on with `keys.after(key)`.
-pub inline fn MarkMap.first_key(
-  self,
-  having: [M] = [],
-  lacking: [M] = [],
-  keys: KeyRange = KeyRange.all(),
-) -> u64? {
-  claim if result is some(first) { @finds(first, having, lacking, keys) }
-  claim every key: u64 {
-    if @finds(key, having, lacking, keys) { result is some(first) and first <= key }
-  }
-
-  search.first_key(@tree, @filter_for(having, lacking), keys)
-}
-
-inline fn MarkMap.filter_for(self, having: [M], lacking: [M]) -> Filter {
-  claim search.can_search(@tree, result)
-  claim every key: u64 {
-    search.is_match(@tree.contents, result, key) == @finds(key, having, lacking, KeyRange {})
-  }
-
-  var wanted = Filter.new()
-  for done, mark in having {
-    invariant wanted.fits(M.count())
-    invariant every key: u64 {
-      search.is_match(@tree.contents, wanted, key) == @finds(key, having[..done], [], KeyRange {})
-    }
-
-    wanted.add(condition.having(mark.index()))
-  }
-
-  for done, mark in lacking {
-    invariant wanted.fits(M.count())
-    invariant every key: u64 {
-      search.is_match(@tree.contents, wanted, key)
-        == @finds(key, having, lacking[..done], KeyRange {})
-    }
-
-    wanted.add(condition.lacking(mark.index()))
-  }
-
-  // The first test is usually settled at compile time.
-  wanted.wants_drift = not (having.is_empty() or lacking.is_empty()) and @tree.is_drift(wanted)
-  wanted
-}
-
-// Whether a full scan would find a key.
-pub spec fn MarkMap.finds(self, key: u64, having: [M], lacking: [M], keys: KeyRange) -> Bool {
-  contents = @tree.contents
-  keys.first <= key <= keys.last
-    and contents.has(key)
-    and (every mark in having { contents.has_mark(key, mark.index()) })
-    and every mark in lacking { not contents.has_mark(key, mark.index()) }
-}
-
-// Whether every value is as it was, and so is every mark but one, which is as it was outside a
-// range.
-pub spec fn MarkMap.changes_only(self, mark: M, keys: KeyRange, before: MarkMap<V, M>) -> Bool {
-  (now, was) = (@tree.contents, before.tree.contents)
-  @size == before.size
-    and (every key: u64 { identical(now.value(key), was.value(key)) })
-    and every key: u64, other: MarkIndex {
-      (other == mark.index() and keys.has(key))
-        or now.has_mark(key, other) == was.has_mark(key, other)
-    }
 }

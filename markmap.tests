@@ -1,6 +1,7 @@
 import random
-import ./tests/audit { audited_rows }
+import ./tree/audit { audited_rows }
 import ./tests/model { Model }
+import ./tree/map { tree_of }
 import ./tree/tree { lose_links }
 
 type Flag = dirty | saving | pinned
@@ -40,7 +41,7 @@ test "the height follows the largest key, up and down" {
     blocks.remove(key)
   }
 
-  expect blocks.height() == 0 and blocks.tree.is_empty()
+  expect blocks.height() == 0 and tree_of(blocks).is_empty()
 }
 
 test "a value that's none is still an entry" {
@@ -186,7 +187,7 @@ test "after a copy, a search skips the branches where neither mark has changed s
   blocks.set_mark(1, :pinned)
   blocks.put(200, "late")
   blocks.remove(70)
-  lose_links(edit blocks.tree)
+  lose_links(edit tree_of(edit blocks))
 
   lacking: List<Flag> = each([:saving], [:saving, :pinned], [:pinned, :saving])
   expect keys_of(blocks.search(having: [:dirty], lacking: lacking)) == []
@@ -277,7 +278,7 @@ fn Pair.take_step<M: Mark + Plain, K>(edit self, step: Step<K>, key_of: fn(K) ->
 }
 
 fn Pair.expect_same_contents(self) {
-  expect audited_rows(@map.tree) == @model.rows
+  expect audited_rows(tree_of(@map)) == @model.rows
   expect @map.size == @model.rows.size and @map.height() == @model.height()
 }
 

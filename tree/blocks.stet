@@ -26,7 +26,7 @@ pub inline fn Blocks.marks_of(self, index: Int) -> edit [SlotSet] {
 }
 
 // Returns the new block's index.
-pub fn Blocks.add(edit self, place: Place, take values: List<V>, marks: [SlotSet]) -> Int {
+internal fn Blocks.add(edit self, place: Place, take values: List<V>, marks: [SlotSet]) -> Int {
   require values.size == slot_count
   proved require @is_valid()
   claim @is_valid() and result == old @places.size and @places == old @places + [place]
@@ -41,7 +41,7 @@ pub fn Blocks.add(edit self, place: Place, take values: List<V>, marks: [SlotSet
 }
 
 // Returns the block's values. The caller has to mend the link to the block that takes its index.
-pub fn Blocks.remove(edit self, index: Int) -> List<V> {
+internal fn Blocks.remove(edit self, index: Int) -> List<V> {
   spec last = old @places.size - 1
   proved require @is_valid(), 0 <= index < @places.size
   claim @is_valid() and @places.size == last and result.size == slot_count

@@ -36,7 +36,7 @@ pub inline fn Bucket.meeting(self, condition: Condition) -> SlotSet {
   entries_meeting(condition, @entries(), @marks)
 }
 
-pub inline fn Bucket.entries_in(self, range: KeyRange) -> SlotSet {
+internal inline fn Bucket.entries_in(self, range: KeyRange) -> SlotSet {
   proved require @keys.size > 0
   claim every position: Slot {
     has_bit(result, position) == (position < @keys.size and range.has(@keys.key(position)))
@@ -56,7 +56,7 @@ pub inline fn Bucket.prefetch(self) {
 }
 
 // The new entry has no marks.
-pub inline fn Bucket.insert(edit self, position: Slot, key: u64, take value: V) {
+internal inline fn Bucket.insert(edit self, position: Slot, key: u64, take value: V) {
   proved require @is_valid(), @keys.has_room_for(key), @keys.is_gap_for(position, key)
   claim @is_valid() and @has(key) and identical(@value(key), some(value))
   claim every mark: MarkIndex { not @has_mark(key, mark) }
@@ -79,7 +79,7 @@ pub inline fn Bucket.insert(edit self, position: Slot, key: u64, take value: V) 
   for edit marked in @marks { marked = slots.open_gap(marked, position) }
 }
 
-pub fn Bucket.remove(edit self, position: Slot) -> V {
+internal fn Bucket.remove(edit self, position: Slot) -> V {
   spec key = (old @keys).key(position)
   proved require @is_valid(), position < @keys.size
   claim @is_valid() and not @has(key) and identical(some(result), (old self).value(key))
@@ -101,7 +101,7 @@ pub fn Bucket.remove(edit self, position: Slot) -> V {
 }
 
 // Moves the entries from a position onward into a new bucket.
-pub fn Bucket.split_off(edit self, position: Slot) -> Bucket<V> {
+internal fn Bucket.split_off(edit self, position: Slot) -> Bucket<V> {
   proved require @is_valid(), position <= @keys.size
   claim @is_valid() and result.is_valid()
   claim @keys.size == position and result.keys.size == old @keys.size - position
@@ -135,7 +135,7 @@ pub fn Bucket.split_off(edit self, position: Slot) -> Bucket<V> {
   rest
 }
 
-pub fn Bucket.into_cluster(take self) -> Cluster<V> {
+internal fn Bucket.into_cluster(take self) -> Cluster<V> {
   // The keys differ only in their last digit.
   spec first_key = (old @keys).key(0) / slot_count * slot_count
   proved require @is_valid(), @keys.size > 0

@@ -16,7 +16,7 @@ pub inline fn Cluster.get(self, digit: Slot) -> edit V? {
 }
 
 // The new entry has no marks.
-pub inline fn Cluster.insert(edit self, digit: Slot, take value: V) {
+internal inline fn Cluster.insert(edit self, digit: Slot, take value: V) {
   proved require @is_valid(), not has_bit(@entries, digit)
   claim @is_valid() and @entries == old @entries | slots.only(digit) and @marks == old @marks
   claim every other: Slot {
@@ -40,7 +40,7 @@ pub inline fn Cluster.insert(edit self, digit: Slot, take value: V) {
   @entries |= slots.only(digit)
 }
 
-pub inline fn Cluster.remove(edit self, digit: Slot) -> V {
+internal inline fn Cluster.remove(edit self, digit: Slot) -> V {
   proved require @is_valid(), has_bit(@entries, digit)
   claim @is_valid() and identical(some(result), (old self).value(digit))
   claim @entries == old @entries & ~slots.only(digit)

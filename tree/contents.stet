@@ -118,7 +118,7 @@ pub spec fn Contents.has_height(self, height: Int) -> Bool {
 }
 
 // A slot's summary only depends on the keys under it.
-pub proof fn meet_alike<V: Owned>(
+internal proof fn meet_alike<V: Owned>(
   after: Contents<V>,
   before: Contents<V>,
   span: Span,
@@ -132,7 +132,7 @@ pub proof fn meet_alike<V: Owned>(
   claim after.meets_under(span, slot, condition) == before.meets_under(span, slot, condition)
 }
 
-pub proof fn are_alike_under<V: Owned>(
+internal proof fn are_alike_under<V: Owned>(
   after: Contents<V>,
   before: Contents<V>,
   span: Span,
@@ -149,7 +149,7 @@ pub proof fn are_alike_under<V: Owned>(
   }
 }
 
-pub proof fn meet_after_change<V: Owned>(
+internal proof fn meet_after_change<V: Owned>(
   before: Contents<V>,
   keys: KeyRange,
   change: Change,

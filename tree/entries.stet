@@ -2,7 +2,7 @@
 
 part of tree
 
-pub inline fn Tree.get(self, key: u64) -> read V? {
+internal inline fn Tree.get(self, key: u64) -> read V? {
   proved require @stores_contents()
   claim identical(result, @contents.value(key))
 
@@ -11,8 +11,11 @@ pub inline fn Tree.get(self, key: u64) -> read V? {
 }
 
 // Returns false if there's no such entry.
-pub inline fn Tree.update<V: Owned, E>(edit self, key: u64, edit_value: fn(edit V) fails E) -> Bool
-    fails E {
+internal inline fn Tree.update<V: Owned, E>(
+  edit self,
+  key: u64,
+  edit_value: fn(edit V) fails E,
+) -> Bool fails E {
   proved require @is_valid()
   claim @is_valid() and if succeeds { result == (old @contents).has(key) }
   claim @contents.has(key) == (old @contents).has(key)
@@ -32,7 +35,7 @@ pub inline fn Tree.update<V: Owned, E>(edit self, key: u64, edit_value: fn(edit 
 }
 
 // Stores a value, and returns the one that it replaces.
-pub inline fn Tree.put(edit self, key: u64, take value: V) -> V? {
+internal inline fn Tree.put(edit self, key: u64, take value: V) -> V? {
   proved require @is_valid()
   claim @has_put(old self, key, value, result)
 
@@ -162,7 +165,7 @@ fn Tree.put_anywhere(edit self, key: u64, take value: V) -> V? {
   }
 }
 
-pub fn Tree.remove(edit self, key: u64) -> V? {
+internal fn Tree.remove(edit self, key: u64) -> V? {
   proved require @is_valid()
   claim @is_valid()
     and @mark_count == old @mark_count

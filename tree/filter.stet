@@ -2,7 +2,7 @@
 
 must not panic
 
-import ./condition { Condition, any_entry, condition_count, entries_meeting, is_met, max_marks }
+import ./condition { Condition, MarkCount, any_entry, condition_count, entries_meeting, is_met }
 import ./slots { Slot, SlotSet }
 import ./summary { Summary }
 
@@ -12,17 +12,21 @@ pub type Filter {
   first: Condition,
   second: Condition,
   others: u64 where it < 1 << condition_count,
+  // No condition here is about a mark after the first this many.
+  pub readonly mark_count: MarkCount,
   // Whether every match has drifted from the tree's last copy. See drift.stet.
   pub wants_drift: Bool = false,
-}
+} where first / 2 <= mark_count and second / 2 <= mark_count and others < 4 << (2 * mark_count)
 
-pub fn Filter.new() -> Filter {
+pub fn Filter.new(mark_count: MarkCount) -> Filter {
+  claim result.mark_count == mark_count
   claim every condition: Condition { result.has(condition) == (condition == any_entry) }
 
-  Filter { first: any_entry, second: any_entry, others: 0 }
+  Filter { first: any_entry, second: any_entry, others: 0, mark_count }
 }
 
 pub inline fn Filter.add(edit self, condition: Condition) {
+  require condition / 2 <= @mark_count
   claim every other: Condition {
     if other != any_entry { @has(other) == (other == condition or (old self).has(other)) }
   }
@@ -51,7 +55,7 @@ pub inline fn Filter.candidates(self, summary: Summary) -> SlotSet {
 
 // Those of a leaf's entries that match, given the set of entries that has each mark.
 pub inline fn Filter.matches(self, entries: SlotSet, marks: [SlotSet]) -> SlotSet {
-  proved require @fits(marks.size)
+  require @mark_count <= marks.size
   claim every entry: Slot {
     has_bit(result, entry) == (has_bit(entries, entry) and @accepts(marks, entry))
   }

@@ -1,7 +1,5 @@
 // A short sorted list of keys, stored inline so that searching it follows no pointer.
 
-must not panic
-
 // Each is one short of a power of two, which saves a search its last step.
 pub const max_keys = 63
 pub const max_far_keys = 31
@@ -42,21 +40,21 @@ pub fn Keys.new() -> Keys {
   Keys { size: 0, upper: 0, halves: [padding; max_keys] }
 }
 
-pub inline fn Keys.at(self, position: Int) -> u64 {
+internal inline fn Keys.at(self, position: Int) -> u64 {
   proved require 0 <= position < @size
   claim result == @key(position)
 
   if @upper == far { @far_at(position) } else { (u64(@upper) << 32) | u64(@halves[position]) }
 }
 
-pub inline fn Keys.first(self) -> u64 {
+internal inline fn Keys.first(self) -> u64 {
   proved require @size > 0
   claim result == @key(0)
 
   @at(0)
 }
 
-pub inline fn Keys.last(self) -> u64 {
+internal inline fn Keys.last(self) -> u64 {
   proved require @size > 0
   claim result == @key(@size - 1)
 
@@ -89,7 +87,7 @@ pub inline fn Keys.has_room_for(self, key: u64) -> Bool {
   @size < max_far_keys or (@size < max_keys and @is_near(key))
 }
 
-pub inline fn Keys.insert(edit self, position: Int, key: u64) {
+internal inline fn Keys.insert(edit self, position: Int, key: u64) {
   proved require @has_room_for(key), @is_gap_for(position, key)
   claim @size == old @size + 1
   claim every at in 0..@size {
@@ -104,7 +102,7 @@ pub inline fn Keys.insert(edit self, position: Int, key: u64) {
   @size += 1
 }
 
-pub fn Keys.remove(edit self, position: Int) {
+internal fn Keys.remove(edit self, position: Int) {
   proved require 0 <= position < @size
   claim @size == old @size - 1
   claim every at in 0..@size { @key(at) == (old self).key(at + Int(at >= position)) }
@@ -122,7 +120,7 @@ pub fn Keys.remove(edit self, position: Int) {
 }
 
 // The keys from one position up to, but not including, another.
-pub fn Keys.slice(self, start: Int, end: Int) -> Keys {
+internal fn Keys.slice(self, start: Int, end: Int) -> Keys {
   proved require 0 <= start <= end <= @size
   claim result.size == end - start
   claim every at in 0..result.size { result.key(at) == @key(start + at) }

@@ -23,7 +23,7 @@ pub fn Leaves.new(mark_count: MarkCount) -> Leaves<V> {
   Leaves { blocks: Blocks.new(mark_count) }
 }
 
-pub inline fn Leaves.get(self, link: Link, key: u64) -> read V? {
+internal inline fn Leaves.get(self, link: Link, key: u64) -> read V? {
   proved require link.node() == :empty or @has(link.node())
   claim identical(result, @value(link.node(), key))
 
@@ -31,7 +31,7 @@ pub inline fn Leaves.get(self, link: Link, key: u64) -> read V? {
 }
 
 // Returns false if there's no such entry.
-pub inline fn Leaves.update<V: Owned, E>(
+internal inline fn Leaves.update<V: Owned, E>(
   edit self,
   link: Link,
   key: u64,
@@ -59,7 +59,7 @@ inline fn Leaves.value_in(self, link: Link, key: u64) -> edit V? {
   }
 }
 
-pub inline fn Leaves.entries_of(self, leaf: Link) -> SlotSet {
+internal inline fn Leaves.entries_of(self, leaf: Link) -> SlotSet {
   proved require @has(leaf.node())
   claim every position: Slot {
     has_bit(result, position) == @has_entry(leaf.node(), position)
@@ -74,7 +74,7 @@ pub inline fn Leaves.entries_of(self, leaf: Link) -> SlotSet {
 }
 
 // The set of a leaf's entries that have a mark.
-pub inline fn Leaves.marked_in(self, leaf: Link, mark: MarkIndex) -> SlotSet {
+internal inline fn Leaves.marked_in(self, leaf: Link, mark: MarkIndex) -> SlotSet {
   proved require @has(leaf.node()), mark < @blocks.mark_count
   claim result == @marked(leaf.node(), mark)
 
@@ -92,7 +92,7 @@ inline fn Leaves.marks_of(self, leaf: Link) -> edit [SlotSet] {
 }
 
 // Sets or clears a mark on one entry, and returns all those that then have it.
-pub inline fn Leaves.write_mark(
+internal inline fn Leaves.write_mark(
   edit self,
   leaf: Link,
   position: Slot,
@@ -110,7 +110,12 @@ pub inline fn Leaves.write_mark(
 }
 
 // Changes some of a leaf's entries, and returns all those that then have the mark.
-pub inline fn Leaves.apply(edit self, leaf: Link, change: Change, entries: SlotSet) -> SlotSet {
+internal inline fn Leaves.apply(
+  edit self,
+  leaf: Link,
+  change: Change,
+  entries: SlotSet,
+) -> SlotSet {
   spec node = leaf.node()
   proved require @has(node), change.fits(@blocks.mark_count), @are_entries(node, entries)
   claim @changes_one_mark(old self, node, change.mark) and result == @marked(node, change.mark)
@@ -127,7 +132,13 @@ pub inline fn Leaves.apply(edit self, leaf: Link, change: Change, entries: SlotS
 }
 
 // The position is the key's bit in the leaf's sets.
-pub inline fn Leaves.replace(edit self, leaf: Link, position: Slot, key: u64, take value: V) -> V {
+internal inline fn Leaves.replace(
+  edit self,
+  leaf: Link,
+  position: Slot,
+  key: u64,
+  take value: V,
+) -> V {
   spec node = leaf.node()
   proved require @has(node), @has_key(node, key), position == @bit(node, key)
   claim identical(some(result), (old self).value(node, key))
@@ -150,7 +161,7 @@ pub inline fn Leaves.replace(edit self, leaf: Link, position: Slot, key: u64, ta
 }
 
 // Adds an entry, which has no marks, to a cluster or a bucket.
-pub inline fn Leaves.insert(edit self, leaf: Link, position: Slot, key: u64, take value: V) {
+internal inline fn Leaves.insert(edit self, leaf: Link, position: Slot, key: u64, take value: V) {
   spec node = leaf.node()
   proved require @has(node), @has_gap_for(node, position, key)
   claim identical(@value(node, key), some(value)) and @changes_one_entry(old self, node, key)
@@ -164,7 +175,7 @@ pub inline fn Leaves.insert(edit self, leaf: Link, position: Slot, key: u64, tak
 }
 
 // Removes an entry from a cluster or a bucket.
-pub inline fn Leaves.remove(edit self, leaf: Link, position: Slot, key: ProofOnly<u64>) -> V {
+internal inline fn Leaves.remove(edit self, leaf: Link, position: Slot, key: ProofOnly<u64>) -> V {
   spec node = leaf.node()
   proved require @has(node), not leaf.is_block(), @has_key(node, key), position == @bit(node, key)
   claim identical(some(result), (old self).value(node, key))
@@ -200,7 +211,7 @@ pub fn Leaves.add_cluster(edit self) -> Link {
 }
 
 // Releases a cluster or a bucket.
-pub fn Leaves.release(edit self, leaf: Link) {
+internal fn Leaves.release(edit self, leaf: Link) {
   proved require @has(leaf.node()), not leaf.is_block()
   claim @keeps_all_but(old self, leaf.node())
 
@@ -208,7 +219,7 @@ pub fn Leaves.release(edit self, leaf: Link) {
 }
 
 // Moves a bucket's entries from a position onward into a new one.
-pub fn Leaves.split(edit self, bucket: Link, position: Slot) -> Link {
+internal fn Leaves.split(edit self, bucket: Link, position: Slot) -> Link {
   spec node = bucket.node()
   proved require @has(node), node is :bucket(index) and position <= @keys_in(index).size
   claim result.is_bucket() and @has(node) and @adds(old self, result.node(), instead_of: node)
@@ -225,7 +236,7 @@ pub fn Leaves.split(edit self, bucket: Link, position: Slot) -> Link {
 }
 
 // Turns a bucket into a cluster.
-pub fn Leaves.gather(edit self, bucket: Link) -> Link {
+internal fn Leaves.gather(edit self, bucket: Link) -> Link {
   spec node = bucket.node()
   spec keys = (old self).keys_in(bucket.index())
   proved require @has(node), bucket.is_bucket(), keys.size > 0
@@ -243,7 +254,7 @@ pub fn Leaves.gather(edit self, bucket: Link) -> Link {
 }
 
 // Turns a full cluster into a block.
-pub fn Leaves.pack(edit self, full: Link, place: Place) -> Link {
+internal fn Leaves.pack(edit self, full: Link, place: Place) -> Link {
   spec node = full.node()
   proved require @has(node), node is :cluster(index) and @clusters.items[index].entries == all_slots
   claim result.node() == :block(old @blocks.places.size)
@@ -266,7 +277,7 @@ pub fn Leaves.pack(edit self, full: Link, place: Place) -> Link {
 }
 
 // Turns a block back into a cluster. The last block takes its index.
-pub fn Leaves.unpack(edit self, block: Link) -> Link {
+internal fn Leaves.unpack(edit self, block: Link) -> Link {
   spec node = block.node()
   proved require @has(node), block.is_block()
   claim result.is_cluster() and @has_unpacked(old self, block.index(), result.node())
@@ -462,7 +473,7 @@ pub spec fn Leaves.has_unpacked(self, before: Leaves<V>, block: Int, cluster: No
     }
 }
 
-pub proof fn marks_only_entries<V: Owned>(leaves: Leaves<V>, index: Int, mark: MarkIndex) {
+internal proof fn marks_only_entries<V: Owned>(leaves: Leaves<V>, index: Int, mark: MarkIndex) {
   require leaves.has(:cluster(index)), mark < leaves.blocks.mark_count
 
   spec cluster = leaves.clusters.items[index]

@@ -133,6 +133,6 @@ spec fn is_kind_of_node(kind: Int) -> Bool {
   kind == branch_kind or kind == bucket_kind or kind == block_kind or kind == cluster_kind
 }
 
-pub proof fn has_one_link(first: Link, second: Link) {
+internal proof fn has_one_link(first: Link, second: Link) {
   claim (first == second) == (first.node() == second.node())
 }

@@ -2,7 +2,7 @@
 
 part of tree
 
-pub fn Tree.has_mark(self, key: u64, mark: MarkIndex) -> Bool {
+internal fn Tree.has_mark(self, key: u64, mark: MarkIndex) -> Bool {
   proved require @stores_contents(), mark < @mark_count
   claim result == @contents.has_mark(key, mark)
 
@@ -12,7 +12,7 @@ pub fn Tree.has_mark(self, key: u64, mark: MarkIndex) -> Bool {
 }
 
 // Sets or clears a mark on one entry. Returns false if there's no such entry.
-pub inline fn Tree.write_mark(edit self, key: u64, mark: MarkIndex, is_set: Bool) -> Bool {
+internal inline fn Tree.write_mark(edit self, key: u64, mark: MarkIndex, is_set: Bool) -> Bool {
   spec change = Change { mark, source: if is_set { any_entry } else { no_entry } }
   proved require @is_valid(), mark < @mark_count
   claim @is_valid() and result == (old @contents).has(key)

@@ -8,7 +8,7 @@ pub fn Pool.new() -> Pool<T> {
   Pool { items: [], released: [] }
 }
 
-pub inline fn Pool.add(edit self, take item: T) -> Int {
+internal inline fn Pool.add(edit self, take item: T) -> Int {
   proved require @is_valid()
   claim @is_valid() and @has(result) and not (old self).has(result)
   claim identical(@items[result], old item) and @items.size == max(old @items.size, result + 1)
@@ -34,7 +34,7 @@ pub inline fn Pool.add(edit self, take item: T) -> Int {
 }
 
 // The item stays where it is until another replaces it, so it shouldn't own any memory.
-pub fn Pool.release(edit self, index: Int) {
+internal fn Pool.release(edit self, index: Int) {
   proved require @is_valid(), @has(index)
   claim @is_valid() and identical(@items, old @items)
   claim every other: Int { @has(other) == ((old self).has(other) and other != index) }

@@ -2,7 +2,7 @@
 
 part of tree
 
-pub fn Tree.copy_mark(edit self, keys: KeyRange, source: MarkIndex, target: MarkIndex) {
+internal fn Tree.copy_mark(edit self, keys: KeyRange, source: MarkIndex, target: MarkIndex) {
   proved require @is_valid(), source < @mark_count, target < @mark_count
   claim @is_valid()
     and identical(@contents, (old self).goal(keys, Change { mark: target, source: having(source) }))
@@ -18,7 +18,7 @@ pub fn Tree.copy_mark(edit self, keys: KeyRange, source: MarkIndex, target: Mark
   proof ends_change(self, changed, old self, keys, change)
 }
 
-pub fn Tree.change_marks(edit self, keys: KeyRange, change: Change) {
+internal fn Tree.change_marks(edit self, keys: KeyRange, change: Change) {
   proved require @is_valid(), change.fits(@mark_count)
   claim @is_valid() and identical(@contents, (old self).goal(keys, change))
 

@@ -71,7 +71,7 @@ inline fn Cursor.at_root<V: Owned>(tree: Tree<V>, keys: KeyRange) -> Cursor {
   Cursor { branch: tree.root, unvisited }
 }
 
-pub inline fn start<V: Owned>(tree: Tree<V>, filter: Filter, keys: KeyRange) -> Search<V> {
+internal inline fn start<V: Owned>(tree: Tree<V>, filter: Filter, keys: KeyRange) -> Search<V> {
   proved require can_search(tree, filter)
   claim every key: u64 { result.has_left(key) == wants(tree, filter, keys, key) }
   claim every key: u64 { identical(result.value(key), tree.contents.value(key)) }
@@ -185,7 +185,7 @@ inline fn prefetch_leaf<V: Owned>(values: [V], start: Int) {
   for offset in 0..slot_count by 8 { values.prefetch(min(start + offset, values.size - 1)) }
 }
 
-pub inline fn first_key<V: Owned>(tree: Tree<V>, filter: Filter, keys: KeyRange) -> u64? {
+internal inline fn first_key<V: Owned>(tree: Tree<V>, filter: Filter, keys: KeyRange) -> u64? {
   proved require can_search(tree, filter)
   claim if result is some(first) { wants(tree, filter, keys, first) }
   claim every key: u64 {

@@ -49,7 +49,7 @@ pub inline fn Shortcuts.place_of(self, key: u64) -> Place {
   cell ^ upper_digits(key)
 }
 
-pub fn Shortcuts.add(edit self, first_key: u64, branch: Int) {
+internal fn Shortcuts.add(edit self, first_key: u64, branch: Int) {
   proved require first_key % keys_per_branch == 0, branch >= 0, not @is_too_small_for(branch)
   claim @size() == old @size()
 
@@ -76,7 +76,7 @@ pub fn Shortcuts.add(edit self, first_key: u64, branch: Int) {
   }
 }
 
-pub fn Shortcuts.remove(edit self, first_key: u64, branch: Int) {
+internal fn Shortcuts.remove(edit self, first_key: u64, branch: Int) {
   proved require first_key % keys_per_branch == 0
   claim @size() == old @size()
   claim every key: u64 {

@@ -134,7 +134,7 @@ proof fn counts_one_more(set: SlotSet, slot: Slot) {
 }
 
 // Members are ranked in order, with no ties.
-pub proof fn ranks_rise(set: SlotSet, low: Int, high: Int) {
+internal proof fn ranks_rise(set: SlotSet, low: Int, high: Int) {
   about members_below(set, low), members_below(set, high)
 
   require 0 <= low < high <= slot_count
@@ -148,7 +148,7 @@ pub proof fn ranks_rise(set: SlotSet, low: Int, high: Int) {
 }
 
 // Adding a member moves those above it up by one place.
-pub proof fn ranks_with(set: SlotSet, larger: SlotSet, added: Slot, end: Int) {
+internal proof fn ranks_with(set: SlotSet, larger: SlotSet, added: Slot, end: Int) {
   require 0 <= end <= slot_count, not has_bit(set, added), larger == set | only(added)
   claim members_below(larger, end) == members_below(set, end) + Int(added < end)
   decreases end
@@ -161,7 +161,7 @@ pub proof fn ranks_with(set: SlotSet, larger: SlotSet, added: Slot, end: Int) {
 }
 
 // A stretch of slots that are all members, or of which none is.
-pub proof fn ranks_across(set: SlotSet, start: Int, end: Int, is_member: Bool) {
+internal proof fn ranks_across(set: SlotSet, start: Int, end: Int, is_member: Bool) {
   require 0 <= start <= end <= slot_count,
     every slot in start..end { has_bit(set, slot) == is_member }
   claim members_below(set, end)
@@ -174,7 +174,7 @@ pub proof fn ranks_across(set: SlotSet, start: Int, end: Int, is_member: Bool) {
   }
 }
 
-pub proof fn ranks_all(end: Int) {
+internal proof fn ranks_all(end: Int) {
   about members_below(all_slots, end)
 
   require 0 <= end <= slot_count

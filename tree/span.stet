@@ -138,7 +138,7 @@ pub spec fn Span.is_parent_of(self, slot: Int, child: Span) -> Bool {
 }
 
 // A span is one stretch of keys, and its slots are in their order.
-pub proof fn is_in_order(span: Span, low: u64, high: u64) {
+internal proof fn is_in_order(span: Span, low: u64, high: u64) {
   require span.holds(low), span.holds(high), low <= high
   claim span.digit(low) <= span.digit(high)
   claim every key: u64 {
@@ -148,7 +148,7 @@ pub proof fn is_in_order(span: Span, low: u64, high: u64) {
   slots_are_in_key_order(span, low, high)
 }
 
-pub proof fn starts_at_first_key(span: Span) {
+internal proof fn starts_at_first_key(span: Span) {
   claim span.holds(span.first_key) and span.digit(span.first_key) == 0
   claim every key: u64 {
     if span.holds(key) { span.first_key <= key }
@@ -156,7 +156,7 @@ pub proof fn starts_at_first_key(span: Span) {
 }
 
 // The lowest branches tell keys apart by their last digit but one.
-pub proof fn is_lowest(span: Span) {
+internal proof fn is_lowest(span: Span) {
   require span.level == 1
   claim span.first_key % (slot_count * slot_count) == 0
   claim every key: u64 {
@@ -187,7 +187,7 @@ proof fn leaf_slots_are_offsets(span: Span) {
 }
 
 // A root has every key that has no more digits than it has levels.
-pub proof fn is_root(span: Span) {
+internal proof fn is_root(span: Span) {
   require span.first_key == 0
   claim every key: u64 {
     span.holds(key) == (key < 1 << (slot_bits * (span.level + 1)))
@@ -201,7 +201,7 @@ pub proof fn is_root(span: Span) {
 }
 
 // Each slot of the lowest branches has a key for every last digit.
-pub proof fn has_every_digit(span: Span, slot: Slot, digit: Slot) {
+internal proof fn has_every_digit(span: Span, slot: Slot, digit: Slot) {
   require span.level == 1
   claim any key: u64 { span.leads(slot, key) and last_digit(key) == digit }
 
@@ -210,7 +210,7 @@ pub proof fn has_every_digit(span: Span, slot: Slot, digit: Slot) {
 }
 
 // A slot that leads to any key leads to none below this one.
-pub proof fn starts_slot(span: Span, slot: Slot, key: u64) {
+internal proof fn starts_slot(span: Span, slot: Slot, key: u64) {
   require span.leads(slot, key)
   claim span.leads(slot, span.first_key | (u64(slot) <<% (span.level * slot_bits)))
   claim span.first_key | (u64(slot) <<% (span.level * slot_bits)) <= key

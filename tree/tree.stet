@@ -73,7 +73,7 @@ pub fn Tree.new(mark_count: MarkCount) -> Tree<V> {
 pub fn Tree.is_empty(self) -> Bool { @links.is_empty() }
 
 // The number of digits in the largest key. The root stops at two, since it has to be a branch.
-pub fn Tree.height(self) -> Int {
+internal fn Tree.height(self) -> Int {
   proved require @is_valid()
   claim @contents.has_height(result)
 

@@ -16,7 +16,7 @@ fn hollow_tree() -> Tree<Int> {
 }
 
 test "a search doesn't enter a branch that its summary rules out" {
-  var filter = Filter.new()
+  var filter = Filter.new(3)
   filter.add(each(having(on_none), lacking(on_all)))
   tree = hollow_tree()
   expect search.start(tree, filter, KeyRange.all()).count() == 0
@@ -40,7 +40,7 @@ test "64 keys of one slot make a block, however the tree came to have them" {
 }
 
 test "a search for what has drifted from a copy doesn't enter a branch where nothing has" {
-  var tree = Tree<Int>.new(3), filter = Filter.new()
+  var tree = Tree<Int>.new(3), filter = Filter.new(3)
   for key in 0..200 { _ = tree.put(u64(key), key) }
   _ = tree.write_mark(7, 0, is_set: true)
   tree.copy_mark(KeyRange.all(), source: 0, target: 1)

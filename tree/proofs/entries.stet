@@ -282,7 +282,7 @@ proof fn writes_one_mark<V: Owned>(
   }
 }
 
-pub proof fn reaches_entry<V: Owned>(tree: Tree<V>, place: Int, key: u64) {
+internal proof fn reaches_entry<V: Owned>(tree: Tree<V>, place: Int, key: u64) {
   require tree.stores_contents(), tree.ends_at(place, key)
   claim tree.agrees_at(tree.node_at(place), key)
     and tree.leaves.blocks.mark_count == tree.mark_count

@@ -25,7 +25,7 @@ proof fn keeps_branches<V: Owned>(tree: Tree<V>, before: Tree<V>, except: Int) {
 }
 
 // The slots that share a bucket run from its first key's to its last key's.
-pub proof fn spans_bucket<V: Owned>(tree: Tree<V>, place: Int, index: Int) {
+internal proof fn spans_bucket<V: Owned>(tree: Tree<V>, place: Int, index: Int) {
   require tree.is_sound(), tree.is_full(), tree.node_at(place) == :bucket(index)
   require tree.has_place(place), tree.leaves.has(:bucket(index))
 
@@ -73,7 +73,7 @@ pub proof fn spans_bucket<V: Owned>(tree: Tree<V>, place: Int, index: Int) {
   }
 }
 
-pub proof fn has_a_key<V: Owned>(tree: Tree<V>, place: Int, stale: Int) {
+internal proof fn has_a_key<V: Owned>(tree: Tree<V>, place: Int, stale: Int) {
   require tree.is_sound_but(stale), place != stale, tree.is_full(), tree.has_leaf_at(place)
   claim tree.has_place(place) and tree.fits_leaf(place)
   claim any key: u64 {
@@ -88,7 +88,7 @@ pub proof fn has_a_key<V: Owned>(tree: Tree<V>, place: Int, stale: Int) {
 }
 
 // A slot is occupied just when it has a link.
-pub proof fn links_occupied_slots<V: Owned>(tree: Tree<V>, branch: Int) {
+internal proof fn links_occupied_slots<V: Owned>(tree: Tree<V>, branch: Int) {
   require tree.is_sound(), tree.is_full(), tree.branches.has(branch)
   claim every slot: Slot {
     has_bit(tree.branches.items[branch].summary.occupied(), slot)

@@ -52,7 +52,7 @@ proof fn are_on_one_path<V: Owned>(tree: Tree<V>, low: Int, high: Int, key: u64)
 }
 
 // Any other slot on the way to a key is below this one, or leads to a branch above it.
-pub proof fn has_one_path<V: Owned>(tree: Tree<V>, place: Int, key: u64) {
+internal proof fn has_one_path<V: Owned>(tree: Tree<V>, place: Int, key: u64) {
   require tree.is_linked(), tree.leads(place, key)
 
   spec level = tree.branch_at(place).span.level

@@ -47,7 +47,7 @@ proof fn sums_up_slots<V: Owned>(
   }
 }
 
-pub proof fn summary_is_exact<V: Owned>(tree: Tree<V>, place: Int, condition: Condition) {
+internal proof fn summary_is_exact<V: Owned>(tree: Tree<V>, place: Int, condition: Condition) {
   require tree.is_linked(),
     tree.sums_up_leaves(except: nowhere),
     tree.sums_up_branches(except: nowhere)

@@ -1,8 +1,8 @@
 // Reads a tree's fields directly, so that a fault shows even if no search has tripped on it yet.
 
-import ../tree/link { Link }
-import ../tree/tree { Tree }
-import ./model { Row }
+import ./link { Link }
+import ./tree { Tree }
+import ../tests/model { Row }
 
 // Checks every node, and returns all of the entries in the order that they're stored.
 pub fn audited_rows(tree: Tree<Int>) -> List<Row> {

@@ -1,0 +1,32 @@
+#!/bin/sh
+# A program that uses the package mustn't have to prove its claims again, which takes minutes. It
+# would if a `pub` function had a `proved require`, or if a `must` line needed a claim.
+set -e
+package=$PWD
+project=$(mktemp -d)
+trap 'rm -rf "$project"' EXIT
+cd "$project"
+
+stet new . tool empty > /dev/null
+stet add "$package" local/markmap > /dev/null
+cat > src/main.stet <<'END'
+import local/markmap { KeyRange, MarkMap }
+
+type Flag = dirty | saving
+data Page { weight: F64 }
+
+fn main() {
+  var pages = MarkMap<Page, Flag>.new()
+  pages.put(7, Page { weight: 1.0 })
+  pages.set_mark(7, :dirty)
+  pages.copy_mark_in(KeyRange.all(), source: :dirty, target: :saving)
+  for entry in pages.search(having: [:saving]) { Console.print("{entry.key}") }
+  pages.remove(7)
+}
+END
+
+stet prove > report.txt 2>&1 || { cat report.txt; exit 1; }
+if grep '^Proved' report.txt; then
+  echo "a program with no claims of its own had to prove the package's"
+  exit 1
+fi

@@ -1,0 +1,1 @@
+pub fn tree_of<V: Owned, M: Mark>(map: MarkMap<V, M>) -> edit Tree<V> { map.tree }
