@@ -28,7 +28,7 @@ pub inline fn Blocks.marks_of(self, index: Int) -> edit [SlotSet] {
 // Returns the new block's index.
 internal fn Blocks.add(edit self, place: Place, take values: List<V>, marks: [SlotSet]) -> Int {
   require values.size == slot_count
-  proved require @is_valid()
+  proved require @is_valid(), marks.size >= @mark_count
   claim @is_valid() and result == old @places.size and @places == old @places + [place]
   claim every digit: Slot { identical(@value(result, digit), some((old values)[digit])) }
   claim every mark in 0..@mark_count { mark < marks.size and @marked(result, mark) == marks[mark] }

@@ -42,7 +42,7 @@ pub inline fn Filter.candidates(self, summary: Summary) -> SlotSet {
 
   var remaining = summary.meeting[@first] & summary.meeting[@second], untried = @others
   while untried != 0 {
-    invariant untried & ~@others == 0
+    invariant untried <= @others and untried & ~@others == 0
     invariant every slot: Slot {
       has_bit(remaining, slot) == @may_match(summary, slot, untried)
     }
@@ -63,7 +63,7 @@ pub inline fn Filter.matches(self, entries: SlotSet, marks: [SlotSet]) -> SlotSe
   var remaining = entries_meeting(@second, entries_meeting(@first, entries, marks), marks)
   var untried = @others
   while untried != 0 {
-    invariant untried & ~@others == 0
+    invariant untried <= @others and untried & ~@others == 0
     invariant every entry: Slot {
       has_bit(remaining, entry) == (has_bit(entries, entry) and @is_match(marks, entry, untried))
     }

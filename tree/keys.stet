@@ -42,6 +42,7 @@ pub fn Keys.new() -> Keys {
 
 internal inline fn Keys.at(self, position: Int) -> u64 {
   proved require 0 <= position < @size
+  claim never panics
   claim result == @key(position)
 
   if @upper == far { @far_at(position) } else { (u64(@upper) << 32) | u64(@halves[position]) }

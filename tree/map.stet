@@ -9,7 +9,7 @@ import ./condition { MarkIndex, any_entry, no_entry }
 import ./filter { Filter }
 import ./key_range { KeyRange }
 import ./search { Search }
-import ./tree { Tree }
+import ./tree { Tree, summary_is_exact }
 
 pub type MarkMap<V: Owned, M: Mark> { tree: Tree<V>, pub readonly size: Size }
   claim @tree.is_valid() and @tree.mark_count == M.count() and @size == @tree.contents.size()
@@ -41,7 +41,7 @@ pub inline fn MarkMap.get(self, key: u64) -> read V? {
 }
 
 pub fn MarkMap.has(self, key: u64) -> Bool {
-  claim result == (@get(key) is not none)
+  claim result == @tree.contents.has(key)
 
   @get(key) is not none
 }
@@ -212,6 +212,34 @@ inline fn MarkMap.filter_for(self, having: [M], lacking: [M]) -> Filter {
   // The first test is usually settled at compile time.
   wanted.wants_drift = not (having.is_empty() or lacking.is_empty()) and @tree.is_drift(wanted)
   wanted
+}
+
+// In every map, each slot of each branch records just what's true of the entries under it.
+pub proof fn summaries_agree<V: Owned, M: Mark>(map: MarkMap<V, M>, place: Int, mark: M) {
+  require map.tree.has_place(place)
+
+  spec index = mark.index()
+  claim map.tree.says(place, condition.having(index)) == any key: u64 {
+    map.tree.leads(place, key) and map.tree.contents.has_mark(key, index)
+  }
+
+  claim map.tree.says(place, condition.lacking(index)) == any key: u64 {
+    map.tree.leads(place, key)
+      and map.tree.contents.has(key)
+      and not map.tree.contents.has_mark(key, index)
+  }
+
+  claim map.tree.says(place, any_entry)
+    == any key: u64 { map.tree.leads(place, key) and map.tree.contents.has(key) }
+
+  // So a slot whose entries all have a mark also has an entry with it.
+  claim if map.tree.says(place, any_entry) and not map.tree.says(place, condition.lacking(index)) {
+    map.tree.says(place, condition.having(index))
+  }
+
+  summary_is_exact(map.tree, place, any_entry)
+  summary_is_exact(map.tree, place, condition.having(index))
+  summary_is_exact(map.tree, place, condition.lacking(index))
 }
 
 // Whether a full scan would find a key.

@@ -39,6 +39,7 @@ fn Tree.change_edges(edit self, branch: Int, keys: KeyRange, change: Change) {
     if @holds(branch, key) { @is_untouched(key, level) }
   }
 
+  claim never panics except ["deep recursion"]
   claim @is_changing(keys, change) and @advances(old self, branch, all_slots, goal)
   claim every key: u64 {
     if @holds(branch, key) { @is_finished(key, level, goal) }

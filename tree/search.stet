@@ -171,11 +171,15 @@ inline fn Search.enter_next_leaf(edit self) -> Bool {
 // A search that wants all of one leaf probably wants the next few. A bucket is fetched in two
 // steps, since it has to arrive before its values can be found.
 inline fn prefetch_buckets<V: Owned>(tree: Tree<V>, after: Place) {
+  proved require tree.is_valid(), 0 <= after < tree.links.size
+  claim never panics
+
   if tree.links.get(after + 6) is some(link) and link.is_bucket() {
     tree.leaves.buckets.items.prefetch(link.index())
   }
 
   if tree.links.get(after + 3) is some(link) and link.is_bucket() {
+    proof has_a_key(tree, after + 3, stale: nowhere)
     prefetch_leaf(tree.leaves.buckets.items[link.index()].values, 0)
   }
 }
@@ -309,7 +313,7 @@ inline fn matches_in<V: Owned>(
   keys: KeyRange,
 ) -> SlotSet {
   spec node = leaf.node()
-  proved require filter.fits(tree.mark_count),
+  proved require filter.mark_count == tree.mark_count,
     node == tree.node_at(_place),
     is_stretch(tree, _place, slot_key),
     slot_key <= keys.last

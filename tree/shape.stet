@@ -105,6 +105,7 @@ inline fn Tree.set_parent(edit self, index: Int, parent: Place) {
 // A branch that's released leaves its links empty for the next one.
 fn Tree.add_branch(edit self, branch: Branch) -> Int {
   proved require @has_branch_list()
+  claim never panics
   claim @has_branch_list() and @keeps_branches_but(old self, result, result)
   claim not (old @branches).has(result)
     and @branches.has(result)
@@ -350,6 +351,7 @@ inline fn middle_edge<V: Owned>(bucket: Bucket<V>, span: Span) -> Slot {
   spec keys = bucket.keys
   proved require keys.size > 0, every position in 0..keys.size { span.holds(keys.key(position)) }
   proved require span.digit(keys.key(0)) != span.digit(keys.key(keys.size - 1))
+  claim never panics
   claim 0 < result < keys.size
   claim every position in 0..keys.size {
     (position < result) == (span.digit(keys.key(position)) < span.digit(keys.key(result)))

@@ -44,7 +44,9 @@ pub fn Span.slot_of(self, key: u64) -> Slot {
 // The lowest key that a slot leads to. In a leaf, that's the slot's only key.
 pub fn Span.key_at(self, slot: Slot) -> u64 { @first_key | (u64(slot) << @shift()) }
 
-pub fn Span.keys_under(self, slot: Slot) -> KeyRange {
+internal fn Span.keys_under(self, slot: Slot) -> KeyRange {
+  proved require @has_slot(slot)
+  claim never panics
   claim every key: u64 { result.has(key) == @leads(slot, key) }
   claim result.first <= result.last
 
@@ -89,8 +91,10 @@ pub fn Span.slots_in(self, keys: KeyRange) -> SlotSet {
   slots.between(@slot_of(first), @slot_of(last))
 }
 
-pub fn Span.child(self, slot: Slot) -> Span {
+internal fn Span.child(self, slot: Slot) -> Span {
   require @level > 0
+  proved require @has_slot(slot)
+  claim never panics
   claim @is_parent_of(slot, result)
 
   Span { first_key: @key_at(slot), level: @level - 1 }
@@ -125,10 +129,13 @@ pub spec fn Span.holds(self, key: u64) -> Bool {
 pub spec fn Span.digit(self, key: u64) -> Int {
   opaque
 
-  claim 0 <= result < slot_count
+  claim 0 <= result < slot_count and @has_slot(result)
 
   (key >> @shift()) % slot_count
 }
+
+// The top level has only 16 slots.
+pub spec fn Span.has_slot(self, slot: Int) -> Bool { @level < top_level or slot < 16 }
 
 // Whether a slot is on the way to a key.
 pub spec fn Span.leads(self, slot: Int, key: u64) -> Bool { @holds(key) and @digit(key) == slot }

@@ -123,6 +123,7 @@ inline fn Tree.entries_at(self, place: Place, leaf: Link) -> SlotSet {
     @has_leaf_at(place),
     leaf.node() == @node_at(place),
     @has_keys_at(place)
+  proved require any key: u64 { @leads(place, key) }
   proved require if leaf.node() is :bucket(index) {
     @leaves.has(leaf.node()) and @leaves.keys_in(index).size > 0
   }

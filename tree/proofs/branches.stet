@@ -598,6 +598,8 @@ proof fn vacates_slot<V: Owned>(tree: Tree<V>, before: Tree<V>, place: Int) {
   } by {
     if any_entry < condition < tree.conditions_in_use() {
       prove not has_bit(summary.meeting[condition], place % slot_count)
+      prove summary.meeting[condition] & ~slots.only(place % slot_count)
+        == summary.meeting[condition]
     }
   }
 

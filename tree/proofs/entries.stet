@@ -329,6 +329,10 @@ proof fn stores_one_value<V: Owned>(tree: Tree<V>, before: Tree<V>, place: Int, 
   }
 
   prove tree.sums_up_leaves(except: nowhere)
+  prove tree.sums_up_branches(except: nowhere)
+  prove tree.has_drifted(key) == before.has_drifted(key)
+  prove tree.is_full()
+  prove tree.is_short()
 }
 
 proof fn adds_one_entry<V: Owned>(tree: Tree<V>, before: Tree<V>, place: Int, key: u64) {

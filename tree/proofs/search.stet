@@ -17,7 +17,7 @@ pub spec fn is_match<V: Owned>(contents: Contents<V>, filter: Filter, key: u64) 
 
 pub spec fn can_search<V: Owned>(tree: Tree<V>, filter: Filter) -> Bool {
   tree.is_valid()
-    and filter.fits(tree.mark_count)
+    and filter.mark_count == tree.mark_count
     and if filter.wants_drift { tree.is_drift(filter) }
 }
 

@@ -1,0 +1,143 @@
+// This file is only here for its proofs, and the package's users can't import it. A rule about
+// several calls is a function that makes them.
+
+import ./markmap { KeyRange, MarkMap }
+
+// As many marks as a map can have.
+pub type Flag = a | b | c | d | e | f | g | h
+
+pub type Flags = MarkMap<Int, Flag>
+
+pub type Edit =
+  | put(u64, Int)
+  | update(u64, Int)
+  | remove(u64)
+  | set_mark(u64, Flag)
+  | clear_mark(u64, Flag)
+  | set_mark_in(KeyRange, Flag)
+  | clear_mark_in(KeyRange, Flag)
+  | copy_mark_in(KeyRange, source: Flag, target: Flag)
+
+// A value stays until its own key is written or removed, whatever else happens.
+pub fn value_is_kept(edit map: Flags, key: u64, value: Int, edits: [Edit]) {
+  claim if every each in edits { not each.writes_key(key) } { map.get(key) == value }
+
+  map.put(key, value)
+  for done, each in edits {
+    invariant if every earlier in edits[..done] { not earlier.writes_key(key) } {
+      map.get(key) == value
+    }
+
+    apply(edit map, each)
+  }
+}
+
+// A key that's put back starts with no marks.
+pub fn marks_vanish(edit map: Flags, key: u64, value: Int) {
+  claim every flag: Flag { not map.has_mark(key, flag) }
+
+  map.remove(key)
+  map.put(key, value)
+}
+
+// No entry joins a copy, unless a later edit gives it the target itself.
+pub fn copy_is_a_snapshot(edit map: Flags, source: Flag, target: Flag, edits: [Edit]) {
+  claim if every each in edits { not each.gives(target) } {
+    every key: u64 {
+      if map.has_mark(key, target) { (old map).has_mark(key, source) }
+    }
+  }
+
+  map.copy_mark_in(KeyRange.all(), source, target)
+  for done, each in edits {
+    invariant if every earlier in edits[..done] { not earlier.gives(target) } {
+      every key: u64 {
+        if map.has_mark(key, target) { (old map).has_mark(key, source) }
+      }
+    }
+
+    apply(edit map, each)
+  }
+}
+
+// Running a search to its end gives each entry that a scan would, once, in key order.
+pub fn search_is_a_scan(
+  map: Flags,
+  having: [Flag],
+  lacking: [Flag],
+  keys: KeyRange,
+) -> List<(u64, Int)> {
+  claim every (key, value) in result { map.get(key) == value }
+  claim every later in 0..result.size {
+    every earlier in 0..later { result[earlier].0 < result[later].0 }
+  }
+
+  claim every key: u64 {
+    (any pair in result { pair.0 == key })
+      == (keys.has(key)
+        and map.has(key)
+        and (every flag in having { map.has_mark(key, flag) })
+        and every flag in lacking { not map.has_mark(key, flag) })
+  }
+
+  var found = List<(u64, Int)>(), entries = map.search(having, lacking, keys)
+  loop {
+    invariant every key: u64 { entries.value(key) == map.get(key) }
+    invariant every (key, value) in found { map.get(key) == value }
+    invariant every later in 0..found.size {
+      every earlier in 0..later { found[earlier].0 < found[later].0 }
+    }
+
+    invariant every pair in found {
+      every key: u64 {
+        if entries.has_left(key) { pair.0 < key }
+      }
+    }
+
+    invariant every key: u64 {
+      map.finds(key, having, lacking, keys)
+        == (entries.has_left(key) or any pair in found { pair.0 == key })
+    }
+
+    entry = entries.next() else return found
+    found.push((entry.key, entry.value))
+  }
+}
+
+// No read panics.
+pub fn read_all(map: Flags, key: u64, flag: Flag, having: [Flag], lacking: [Flag], keys: KeyRange) {
+  claim never panics
+
+  _ = (map.has(key), map.has_mark(key, flag), map.height(), map.first_key(having, lacking, keys))
+  for _ in map.search(having, lacking, keys) {}
+}
+
+// No edit panics. That leaves out the count of entries, which `put` could take past 2^56, and the
+// stack for an edit across a range, which calls itself once for each level of the tree.
+pub fn apply(edit map: Flags, step: Edit) {
+  claim never panics except [MarkMap.put, "deep recursion"]
+  claim every key: u64 { step.writes_key(key) or map.get(key) == (old map).get(key) }
+  claim every key: u64, flag: Flag {
+    if map.has_mark(key, flag) { step.gives(flag) or (old map).has_mark(key, flag) }
+  }
+
+  match step {
+    :put(key, value) => map.put(key, value)
+    :update(key, new_value) => _ = map.update(key, (edit value) => value = new_value)
+    :remove(key) => map.remove(key)
+    :set_mark(key, flag) => map.set_mark(key, flag) catch _ {}
+    :clear_mark(key, flag) => map.clear_mark(key, flag)
+    :set_mark_in(keys, flag) => map.set_mark_in(keys, flag)
+    :clear_mark_in(keys, flag) => map.clear_mark_in(keys, flag)
+    :copy_mark_in(keys, source, target) => map.copy_mark_in(keys, source, target)
+  }
+}
+
+spec fn Edit.writes_key(self, key: u64) -> Bool {
+  self is :put(written, _) | :update(written, _) | :remove(written) and written == key
+}
+
+spec fn Edit.gives(self, flag: Flag) -> Bool {
+  self is :set_mark(_, given) | :set_mark_in(_, given) | :copy_mark_in(_, _, given)
+    and given == flag
+}
