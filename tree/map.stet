@@ -15,13 +15,13 @@ pub type MarkMap<V: Owned, M: Mark> { tree: Tree<V>, pub readonly size: Size }
   claim @tree.is_valid() and @tree.mark_count == M.count() and @size == @tree.contents.size()
 
 pub fn MarkMap.new() -> MarkMap<V, M> {
-  claim result.size == 0 and every key: u64 { not result.has(key) }
+  claim result.size == 0 and every key: u64 { not result.has_key(key) }
 
   MarkMap { tree: Tree.new(M.count()), size: 0 }
 }
 
 pub fn MarkMap.is_empty(self) -> Bool {
-  claim result == every key: u64 { not @has(key) }
+  claim result == every key: u64 { not @has_key(key) }
 
   @size == 0
 }
@@ -35,13 +35,13 @@ pub fn MarkMap.height(self) -> Int {
 }
 
 pub inline fn MarkMap.get(self, key: u64) -> read V? {
-  claim identical(result, @tree.contents.value(key))
+  claim identical(result, @value(key))
 
   @tree.get(key)
 }
 
 pub fn MarkMap.has(self, key: u64) -> Bool {
-  claim result == @tree.contents.has(key)
+  claim result == @has_key(key)
 
   @get(key) is not none
 }
@@ -49,13 +49,13 @@ pub fn MarkMap.has(self, key: u64) -> Bool {
 // Stores a value, and returns the one that it replaces. A new entry has no marks, and one that was
 // already there keeps its own.
 pub inline fn MarkMap.put(edit self, key: u64, take value: V) -> ignorable V? {
-  claim identical(@get(key), some(value)) and identical(result, (old self).get(key))
+  claim identical(@value(key), some(value)) and identical(result, (old self).value(key))
   claim @size == old @size + Int(result is none)
   claim every other: u64 {
-    other == key or identical(@get(other), (old self).get(other))
+    other == key or identical(@value(other), (old self).value(other))
   }
 
-  claim every other: u64, mark: M { @has_mark(other, mark) == (old self).has_mark(other, mark) }
+  claim every other: u64, mark: M { @is_marked(other, mark) == (old self).is_marked(other, mark) }
 
   replaced = @tree.put(key, value)
   if replaced is none { @size += 1 }
@@ -68,27 +68,27 @@ pub inline fn MarkMap.update<V: Owned, M: Mark, E>(
   key: u64,
   edit_value: fn(edit V) fails E,
 ) -> Bool fails E {
-  claim @has(key) == (old self).has(key) and @size == old @size
-  claim if succeeds { result == @has(key) }
+  claim @has_key(key) == (old self).has_key(key) and @size == old @size
+  claim if succeeds { result == @has_key(key) }
   claim every other: u64 {
-    other == key or identical(@get(other), (old self).get(other))
+    other == key or identical(@value(other), (old self).value(other))
   }
 
-  claim every other: u64, mark: M { @has_mark(other, mark) == (old self).has_mark(other, mark) }
+  claim every other: u64, mark: M { @is_marked(other, mark) == (old self).is_marked(other, mark) }
 
   @tree.update(key, edit_value)
 }
 
 // Removes an entry and its marks, and returns its value.
 pub fn MarkMap.remove(edit self, key: u64) -> ignorable V? {
-  claim not @has(key) and identical(result, (old self).get(key))
+  claim not @has_key(key) and identical(result, (old self).value(key))
   claim @size == old @size - Int(result is not none)
   claim every other: u64 {
-    other == key or identical(@get(other), (old self).get(other))
+    other == key or identical(@value(other), (old self).value(other))
   }
 
   claim every other: u64, mark: M {
-    @has_mark(other, mark) == (other != key and (old self).has_mark(other, mark))
+    @is_marked(other, mark) == (other != key and (old self).is_marked(other, mark))
   }
 
   value = try @tree.remove(key)
@@ -98,14 +98,14 @@ pub fn MarkMap.remove(edit self, key: u64) -> ignorable V? {
 
 // This is false for a key that isn't in the map.
 pub fn MarkMap.has_mark(self, key: u64, mark: M) -> Bool {
-  claim result == @tree.contents.has_mark(key, mark.index()) and if result { @has(key) }
+  claim result == @is_marked(key, mark) and if result { @has_key(key) }
 
   @tree.has_mark(key, mark.index())
 }
 
 pub inline fn MarkMap.set_mark(edit self, key: u64, mark: M) fails NoEntry {
-  claim fails == not (old self).has(key)
-  claim @has_mark(key, mark) == succeeds
+  claim fails == not (old self).has_key(key)
+  claim @is_marked(key, mark) == succeeds
   claim @changes_only(mark, KeyRange { first: key, last: key }, old self)
 
   if not @tree.write_mark(key, mark.index(), is_set: true) { fail NoEntry { key } }
@@ -113,7 +113,7 @@ pub inline fn MarkMap.set_mark(edit self, key: u64, mark: M) fails NoEntry {
 
 // This does nothing to a key that isn't in the map, which has no marks anyway.
 pub inline fn MarkMap.clear_mark(edit self, key: u64, mark: M) {
-  claim not @has_mark(key, mark)
+  claim not @is_marked(key, mark)
   claim @changes_only(mark, KeyRange { first: key, last: key }, old self)
 
   _ = @tree.write_mark(key, mark.index(), is_set: false)
@@ -122,7 +122,7 @@ pub inline fn MarkMap.clear_mark(edit self, key: u64, mark: M) {
 // Marks the entries that are in a range now. One that's put there later starts unmarked.
 pub fn MarkMap.set_mark_in(edit self, keys: KeyRange, mark: M) {
   claim every key: u64 {
-    if keys.has(key) { @has_mark(key, mark) == @has(key) }
+    if keys.has(key) { @is_marked(key, mark) == @has_key(key) }
   }
 
   claim @changes_only(mark, keys, old self)
@@ -132,7 +132,7 @@ pub fn MarkMap.set_mark_in(edit self, keys: KeyRange, mark: M) {
 
 pub fn MarkMap.clear_mark_in(edit self, keys: KeyRange, mark: M) {
   claim every key: u64 {
-    if keys.has(key) { not @has_mark(key, mark) }
+    if keys.has(key) { not @is_marked(key, mark) }
   }
 
   claim @changes_only(mark, keys, old self)
@@ -144,7 +144,7 @@ pub fn MarkMap.clear_mark_in(edit self, keys: KeyRange, mark: M) {
 // Later changes to `source` don't reach the copy.
 pub fn MarkMap.copy_mark_in(edit self, keys: KeyRange, source: M, target: M) {
   claim every key: u64 {
-    if keys.has(key) { @has_mark(key, target) == (old self).has_mark(key, source) }
+    if keys.has(key) { @is_marked(key, target) == (old self).is_marked(key, source) }
   }
 
   claim @changes_only(target, keys, old self)
@@ -162,7 +162,7 @@ pub inline fn MarkMap.search(
 ) -> Search<V> {
   from self
   claim every key: u64 { result.has_left(key) == @finds(key, having, lacking, keys) }
-  claim every key: u64 { identical(result.value(key), @get(key)) }
+  claim every key: u64 { identical(result.value(key), @value(key)) }
 
   search.start(@tree, @filter_for(having, lacking), keys)
 }
@@ -240,6 +240,17 @@ pub proof fn summaries_agree<V: Owned, M: Mark>(map: MarkMap<V, M>, place: Int, 
   summary_is_exact(map.tree, place, any_entry)
   summary_is_exact(map.tree, place, condition.having(index))
   summary_is_exact(map.tree, place, condition.lacking(index))
+}
+
+// The claims above use these three for what `get`, `has` and `has_mark` are proved to return, since
+// a program's proofs can only rely on the calls that it makes.
+
+pub spec fn MarkMap.value(self, key: u64) -> V? { @tree.contents.value(key) }
+
+pub spec fn MarkMap.has_key(self, key: u64) -> Bool { @value(key) is not none }
+
+pub spec fn MarkMap.is_marked(self, key: u64, mark: M) -> Bool {
+  @tree.contents.has_mark(key, mark.index())
 }
 
 // Whether a full scan would find a key.

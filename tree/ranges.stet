@@ -31,7 +31,7 @@ internal fn Tree.change_marks(edit self, keys: KeyRange, change: Change) {
 }
 
 // Goes down both ends of the range, and then changes the slots between them.
-fn Tree.change_edges(edit self, branch: Int, keys: KeyRange, change: Change) {
+fn Tree.change_edges(edit self, branch: Size, keys: KeyRange, change: Change) {
   spec goal = (old self).goal(keys, change)
   spec level = (old self).level_of(branch)
   proved require @is_changing(keys, change), @branches.has(branch)
