@@ -23,13 +23,7 @@ pub fn value_is_kept(edit map: Flags, key: u64, value: Int, edits: [Edit]) {
   claim if every each in edits { not each.writes_key(key) } { map.get(key) == value }
 
   map.put(key, value)
-  for done, each in edits {
-    invariant if every earlier in edits[..done] { not earlier.writes_key(key) } {
-      map.get(key) == value
-    }
-
-    apply(edit map, each)
-  }
+  for each in edits { apply(edit map, each) }
 }
 
 // A key that's put back starts with no marks.
@@ -49,15 +43,7 @@ pub fn copy_is_a_snapshot(edit map: Flags, source: Flag, target: Flag, edits: [E
   }
 
   map.copy_mark_in(KeyRange.all(), source, target)
-  for done, each in edits {
-    invariant if every earlier in edits[..done] { not earlier.gives(target) } {
-      every key: u64 {
-        if map.has_mark(key, target) { (old map).has_mark(key, source) }
-      }
-    }
-
-    apply(edit map, each)
-  }
+  for each in edits { apply(edit map, each) }
 }
 
 // Running a search to its end gives each entry that a scan would, once, in key order.

@@ -1,7 +1,7 @@
 // The leaves that hold all 64 keys of a slot. They store no keys, and their values lie end to end
 // in one list, so a link and a key's last digit are all that it takes to find a value.
 
-import ./condition { MarkCount, MarkIndex }
+import ./condition { MarkCount }
 import ./link { Place }
 import ./slots { Slot, SlotSet, slot_count }
 

@@ -2,7 +2,7 @@
 // entries has one bit for each position.
 
 import ./cluster { Cluster }
-import ./condition { Condition, MarkIndex, entries_meeting, is_met, max_marks }
+import ./condition { Condition, MarkIndex, entries_meeting, max_marks }
 import ./key_range { KeyRange }
 import ./keys { Keys, absent }
 import ./slots { Slot, SlotSet, last_digit, members_below, slot_count }
@@ -123,15 +123,6 @@ internal fn Bucket.split_off(edit self, position: Slot) -> Bucket<V> {
   @values.shrink_to_fit()
   for edit marked in @marks { marked &= slots.below(position) }
   @keys = @keys.slice(0, position)
-  prove every key: u64 {
-    was = (old @keys).position(key)
-    @keys.position(key) == (if was < position { was } else { absent })
-      and rest.keys.position(key) == max(was - position, absent)
-  } by {
-    was = (old @keys).position(key)
-    if was >= position { prove rest.keys.key(was - position) == key }
-  }
-
   rest
 }
 
@@ -152,7 +143,6 @@ internal fn Bucket.into_cluster(take self) -> Cluster<V> {
   }
 
   var cluster = Cluster<V> {}
-  proof slots.ranks_across(0, 0, slot_count, is_member: false)
   for position in 0..@keys.size {
     invariant members_below(cluster.entries, slot_count) == position
     invariant every digit: Slot {
@@ -165,7 +155,6 @@ internal fn Bucket.into_cluster(take self) -> Cluster<V> {
     }
 
     digit = last_digit(@keys.at(position))
-    prove first_key + digit == @keys.key(position)
     proof slots.ranks_across(cluster.entries, digit, slot_count, is_member: false)
     prove every end in 0..=slot_count {
       members_below(cluster.entries | slots.only(digit), end)

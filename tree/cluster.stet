@@ -2,7 +2,7 @@
 // has one bit for each of those digits.
 
 import ./condition { MarkIndex, max_marks }
-import ./slots { Slot, SlotSet, all_slots, members_below, slot_count }
+import ./slots { Slot, SlotSet, members_below, slot_count }
 
 pub data Cluster<V: Owned> {
   entries: SlotSet = 0,

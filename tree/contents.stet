@@ -144,8 +144,6 @@ internal proof fn are_alike_under<V: Owned>(
 
   claim every condition: Condition {
     after.meets_under(span, slot, condition) == before.meets_under(span, slot, condition)
-  } by {
-    meet_alike(after, before, span, slot, condition)
   }
 }
 
@@ -164,10 +162,4 @@ internal proof fn meet_after_change<V: Owned>(
   spec after = before.with_change(keys, change)
   claim after.meets_under(span, slot, condition)
     == before.meets_under(span, slot, change.origin_of(condition))
-
-  prove every key: u64 {
-    if keys.has(key) {
-      after.meets(key, condition) == before.meets(key, change.origin_of(condition))
-    }
-  }
 }

@@ -22,7 +22,6 @@ internal inline fn Tree.update<V: Owned, E>(
     and @contents.is_stored_in(old @contents, key, @contents.value(key))
 
   (place, link) = @locate(key) else return false
-  proof reaches_entry(self, place, key)
   is_found = @leaves.update(link, key, edit_value) catch failure {
     @contents = proof_only(@contents.with_value(key, @leaves.value(link.node(), key)))
     proof stores_one_value(self, old self, place, key)
@@ -90,7 +89,6 @@ inline fn Tree.put_in_cluster(edit self, place: Place, link: Link, key: u64, tak
   is_news = cluster.marks[..@mark_count].any(marked => marked == cluster.entries)
   proof if not is_news { knows_of_unmarked(self, place, link.index()) }
   @insert(place, link, last_digit(key), key, value, is_news)
-  proof has_a_key(self, place, stale: nowhere)
   if @leaves.clusters.items[link.index()].entries == all_slots { @pack(place) }
   none
 }

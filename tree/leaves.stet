@@ -4,8 +4,8 @@ import ./blocks { Blocks }
 import ./bucket { Bucket }
 import ./change { Change }
 import ./cluster { Cluster }
-import ./condition { MarkCount, MarkIndex, is_met, max_marks }
-import ./keys { Keys, absent }
+import ./condition { MarkCount, MarkIndex, max_marks }
+import ./keys { Keys }
 import ./link { Link, Node, Place }
 import ./pool { Pool }
 import ./slots { Slot, SlotSet, all_slots, last_digit, members_below, slot_count }
@@ -481,6 +481,4 @@ internal proof fn marks_only_entries<V: Owned>(leaves: Leaves<V>, index: Int, ma
   claim every digit: Slot {
     if has_bit(cluster.marks[mark], digit) { has_bit(cluster.entries, digit) }
   }
-
-  prove cluster.is_valid()
 }

@@ -132,7 +132,3 @@ pub spec fn Link.node(self) -> Node {
 spec fn is_kind_of_node(kind: Int) -> Bool {
   kind == branch_kind or kind == bucket_kind or kind == block_kind or kind == cluster_kind
 }
-
-internal proof fn has_one_link(first: Link, second: Link) {
-  claim (first == second) == (first.node() == second.node())
-}

@@ -29,7 +29,6 @@ internal inline fn Tree.write_mark(edit self, key: u64, mark: MarkIndex, is_set:
   (position, entries) = @find_in(place, link, key) else return false
   marked = @leaves.write_mark(link, position, mark, is_set)
   @contents = proof_only(@contents.with_change(KeyRange { first: key, last: key }, change))
-  proof keeps_links(self, old self)
 
   written = if is_set { having(mark) } else { lacking(mark) }
   is_unanimous = entries & (if is_set { ~marked } else { marked }) == 0
@@ -55,8 +54,6 @@ fn Tree.record_new_entry(edit self, place: Place) {
   }
 
   for mark in 0..@mark_count {
-    invariant @has_same_entries(old self) and @only_records_at(place, old self)
-    invariant @is_linked() and @sums_up_branches(except: nowhere)
     invariant every condition: Condition {
       @says(place, condition)
         == ((old self).says(place, condition)
@@ -88,7 +85,6 @@ inline fn Tree.record_removal(
 
   for mark in 0..@mark_count {
     invariant @has_same_entries(old self) and @only_records_at(place, old self)
-    invariant @is_linked() and @sums_up_branches(except: nowhere)
     invariant every condition: Condition {
       @says(place, condition)
         == ((old self).says(place, condition)
@@ -146,7 +142,6 @@ inline fn Tree.record_unmet(edit self, lowest: Place, condition: Condition) {
 
   var place = lowest
   while edit @branches.items.get(branch_of(place)) is some(branch) {
-    invariant @has_same_entries(old self) and @only_records_at(lowest, old self)
     invariant @is_linked() and @sums_up_branches(except: place)
     invariant place == lowest or @awaits(place, condition, is_met: false)
     invariant every other: Condition {

@@ -127,7 +127,6 @@ inline fn Tree.change_edge_leaf(
 
   entries = @entries_at(place, leaf)
   changed = entries & @entries_in(place, leaf, keys)
-  prove @picks_in_range(place, changed, keys)
   marked = @leaves.apply(leaf, change, changed)
   proof {
     changes_leaf(self, old self, place, changed, keys, change)
@@ -162,6 +161,8 @@ fn Tree.change_covered(edit self, top: Int, covered: SlotSet, keys: KeyRange, ch
   while next < queue.size {
     invariant 0 <= next and @is_queued(queue, next, waiting)
     invariant @is_changing(keys, change) and @advances(old self, top, covered, goal)
+
+    // Each key is finished, or else is under just one slot that's waiting.
     invariant @is_waiting(sweep, waiting) and @has_lost_none(sweep, waiting)
 
     spec (before, place, was_waiting) = (self, waiting[0], waiting)
@@ -188,7 +189,6 @@ fn Tree.change_covered(edit self, top: Int, covered: SlotSet, keys: KeyRange, ch
       entries = @leaves.entries_of(link)
       _ = @leaves.apply(link, change, entries)
       proof sweeps_leaf(self, before, sweep, was_waiting, entries)
-      proof advances_on(self, before, old self, top, 0, top, covered, goal)
     }
   }
 }

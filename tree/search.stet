@@ -99,7 +99,6 @@ inline fn Search.next_in_block(edit self) -> Entry<V> {
   claim @has_yielded(old self, result)
 
   position = @next_in_run
-  prove @is_pending(position)
   @next_in_run += 1
   proof takes_first(self, old self, position)
   Entry { key: @leaf.first_key | u64(position), value: @run[position] }
@@ -237,6 +236,7 @@ inline fn first_matches<V: Owned>(
   // The branch knows this too, but then each step down would wait for it to be read.
   var shift = branch.span.level * slot_bits
   loop {
+    // Whether it goes up or down, `branch` and `shift` stay those of `index`.
     invariant tree.branches.has(index)
       and branch == tree.branches.items[index]
       and shift == branch.span.level * slot_bits
@@ -334,7 +334,6 @@ inline fn matches_in<V: Owned>(
 
   if leaf.is_block() {
     marks = tree.leaves.blocks.marks_of(leaf.index())
-    prove every mark in 0..tree.mark_count { marks[mark] == tree.leaves.marked(node, mark) }
     filter.matches(digits_in(keys, slot_key), marks)
   } else if leaf.is_cluster() {
     cluster = tree.leaves.clusters.items[leaf.index()]

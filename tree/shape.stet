@@ -30,6 +30,7 @@ fn Tree.grow_to(edit self, key: u64) {
   }
 
   while not @branches.items[@root].span.has(key) {
+    // The tree is whole after each new root, though it's taller than its keys need.
     invariant @is_sound() and @is_full() and @has_entries() and @branches.has(@root)
     invariant not @holds(@root, key) or @needs_root(key)
     decreases 10 - @branches.items[@root].span.level
@@ -59,6 +60,7 @@ fn Tree.shrink(edit self) {
 
   while @branches.items[@root].summary.occupied() == slots.only(0)
       and @branches.items[@root].span.level > 1 {
+    // The tree is whole at each height on the way down.
     invariant @is_sound() and @is_full() and @branches.has(@root)
     decreases @branches.items[@root].span.level
 
@@ -116,7 +118,6 @@ fn Tree.add_branch(edit self, branch: Branch) -> Int {
   index = @branches.add(branch)
   @links.grow_to(@branches.items.size * slot_count, Link.empty())
   if @shortcuts.is_too_small_for(@branches.items.size) { @rebuild_shortcuts() }
-  prove @has_shortcuts()
   if span.level == 1 { @add_shortcut(index) }
   index
 }
@@ -183,13 +184,10 @@ fn Tree.give_leaf(edit self, place: Place) {
     return @split(lower)
   }
 
-  proof if lower != nowhere and higher != nowhere { has_one_link(@links[lower], @links[higher]) }
   prove every low: Place, high: Place {
     if low < place < high and @node_at(low) is :bucket(_) { @node_at(high) != @node_at(low) }
   } by {
     if low < place < high and @node_at(low) is :bucket(_) and @node_at(high) == @node_at(low) {
-      prove low / slot_count == high / slot_count
-      prove low <= lower < place < higher <= high
       prove @node_at(lower) == @node_at(low) and @node_at(higher) == @node_at(low)
     }
   }
@@ -241,7 +239,6 @@ inline fn Tree.try_sharing(edit self, place: Place, neighbor: Place) -> Bool {
 
   link = @links.get(neighbor) else return false
   if not link.is_bucket() { return false }
-  prove @node_at(neighbor) == link.node() and @fits_leaf(neighbor)
   if @leaves.buckets.items[link.index()].keys.size >= max_shared_entries { return false }
 
   @link(place, link)
@@ -309,7 +306,6 @@ inline fn Tree.cut_bucket(edit self, place: Place) -> (Place, Place) {
   }
 
   bucket = @leaves.buckets.items[link.index()]
-  spec keys = bucket.keys
   cut = middle_edge(bucket, span)
   first_slot = span.slot_of(bucket.keys.first())
   first_moved = span.slot_of(bucket.keys.at(cut))
@@ -329,18 +325,6 @@ inline fn Tree.cut_bucket(edit self, place: Place) -> (Place, Place) {
   }
 
   rest = @leaves.split(link, cut)
-  prove every key: u64 {
-    (kept, lost) = if span.digit(key) < first_moved {
-      (link.node(), rest.node())
-    } else {
-      (rest.node(), link.node())
-    }
-
-    @leaves.is_alike_at(kept, key, old @leaves, link.node()) and @leaves.is_blank_at(lost, key)
-  } by {
-    cases keys.position(key) == absent
-  }
-
   @relink(branch, moved, rest)
   proof splits_bucket(self, old self, place, rest.node(), first_moved)
   (low, high)
@@ -366,17 +350,7 @@ inline fn middle_edge<V: Owned>(bucket: Bucket<V>, span: Span) -> Slot {
   size = bucket.keys.size
   slot = span.slot_of(bucket.keys.at(size / 2))
   middle = bucket.entries_in(span.keys_under(slot))
-  prove every position: Slot {
-    has_bit(middle, position) == (position < size and span.digit(keys.key(position)) == slot)
-  }
-
-  prove has_bit(middle, size / 2)
   (start, end) = (slots.lowest(middle), slots.highest(middle) + 1)
-  prove every position in 0..size {
-    (position < start) == (span.digit(keys.key(position)) < slot)
-  }
-
-  prove every position in 0..size { (position >= end) == (span.digit(keys.key(position)) > slot) }
   if start > size - end { start } else { end }
 }
 
@@ -415,10 +389,6 @@ fn Tree.deepen(edit self, place: Place) {
   link = @links[place]
   proof spans_bucket(self, place, link.index())
   bucket = @leaves.buckets.items[link.index()]
-  prove every position in 0..bucket.keys.size { span.holds(bucket.keys.key(position)) } by {
-    prove bucket.keys.position(bucket.keys.key(position)) != absent
-  }
-
   first_slot = span.slot_of(bucket.keys.first())
   summary = summarize(bucket, span, @conditions_in_use())
   prove bucket.has(bucket.keys.key(0)) and meets_in(bucket, span, first_slot, any_entry)

@@ -68,7 +68,6 @@ internal fn Shortcuts.add(edit self, first_key: u64, branch: Int) {
       @branch_for(key) == branch and key / keys_per_branch == first_key / keys_per_branch
     }
   } by {
-    prove @cell_of(key) == (old self).cell_of(key)
     if @cell_of(key) == @cell_of(first_key) {
       prove branch_in(unused, @size(), key) is none
       tells_keys_apart(old self, branch, first_key, key)

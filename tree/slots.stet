@@ -70,7 +70,7 @@ pub fn pop_lowest(edit set: SlotSet) -> Slot {
 // Counts the members below a slot. A node stores nothing for an empty slot, so this is the position
 // of a slot's contents in the node's list.
 pub fn rank(set: SlotSet, slot: Slot) -> Int {
-  claim result == members_below(set, slot) by { unfold members_below(set, slot) }
+  claim result == members_below(set, slot)
 
   (set & (only(slot) - 1)).count_ones()
 }
@@ -128,8 +128,6 @@ pub spec fn members_below(set: SlotSet, end: Int) -> Int {
 proof fn counts_one_more(set: SlotSet, slot: Slot) {
   claim members_below(set, slot + 1) == members_below(set, slot) + Int(has_bit(set, slot)) by {
     unfold members_below(set, slot + 1)
-    unfold members_below(set, slot)
-    cases slot
   }
 }
 
@@ -180,6 +178,4 @@ internal proof fn ranks_all(end: Int) {
   require 0 <= end <= slot_count
 
   claim members_below(all_slots, end) == end
-
-  ranks_across(all_slots, 0, end, is_member: true)
 }

@@ -151,8 +151,6 @@ internal proof fn is_in_order(span: Span, low: u64, high: u64) {
   claim every key: u64 {
     if low <= key <= high { span.holds(key) }
   }
-
-  slots_are_in_key_order(span, low, high)
 }
 
 internal proof fn starts_at_first_key(span: Span) {
@@ -198,13 +196,9 @@ internal proof fn is_root(span: Span) {
   require span.first_key == 0
   claim every key: u64 {
     span.holds(key) == (key < 1 << (slot_bits * (span.level + 1)))
-  } by {
-    cases span.level
   }
 
-  claim every key: u64 { span.leads(0, key) == (key < 1 << (slot_bits * span.level)) } by {
-    cases span.level
-  }
+  claim every key: u64 { span.leads(0, key) == (key < 1 << (slot_bits * span.level)) }
 }
 
 // Each slot of the lowest branches has a key for every last digit.
@@ -212,7 +206,6 @@ internal proof fn has_every_digit(span: Span, slot: Slot, digit: Slot) {
   require span.level == 1
   claim any key: u64 { span.leads(slot, key) and last_digit(key) == digit }
 
-  is_lowest(span)
   prove span.leads(slot, u64(span.first_key + slot * slot_count + digit))
 }
 

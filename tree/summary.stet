@@ -119,6 +119,7 @@ pub fn Summary.above(self, count: Int) -> Summary {
 
   var above = Summary.new()
   for condition in 0..count {
+    // The conditions so far are right, and the rest are still clear.
     invariant above.is_above(self, condition)
     invariant every other: Condition { other < condition or above.meeting[other] == 0 }
 

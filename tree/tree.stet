@@ -9,21 +9,14 @@
 // Nodes are kept in lists and found by index. That lets a walk go up as well as down, and keeps the
 // links, which every call reads, together in the processor's cache.
 
-part entries
-part shape
-part marks
-part ranges
-part drift
-part valid
-part proofs/paths
-part proofs/summaries
-part proofs/entries
-part proofs/leaves, proofs/branches, proofs/ranges, proofs/edges, proofs/sweep
+part entries, shape, marks, ranges, drift, valid
+part proofs/paths, proofs/summaries, proofs/entries, proofs/leaves, proofs/branches
+part proofs/ranges, proofs/edges, proofs/sweep
 
 import ./bucket { Bucket }
 import ./change { Change }
 import ./condition {
-  Condition, MarkCount, MarkIndex, any_entry, condition_count, having, is_met, no_entry, lacking,
+  Condition, MarkCount, MarkIndex, any_entry, condition_count, having, is_met, lacking, no_entry,
   opposite,
 }
 import ./contents { Contents }
@@ -31,7 +24,7 @@ import ./filter { Filter }
 import ./key_range { KeyRange }
 import ./keys { absent, max_far_keys }
 import ./leaves { Leaves }
-import ./link { Link, Node, Place, branch_of, has_one_link, nowhere, place_at, slot_of }
+import ./link { Link, Node, Place, branch_of, nowhere, place_at, slot_of }
 import ./pool { Pool }
 import ./shortcuts { Shortcuts }
 import ./slots { Slot, SlotSet, all_slots, last_digit, slot_bits, slot_count }

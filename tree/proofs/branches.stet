@@ -58,14 +58,8 @@ proof fn plants_root<V: Owned>(tree: Tree<V>, before: Tree<V>) {
 
   claim tree.is_sound() and tree.is_full()
 
-  prove not before.has_entries() and before.leaves.blocks.places.size == 0 by {
-    if before.leaves.blocks.places.size > 0 {
-      prove before.node_at(before.leaves.blocks.places[0]) == :block(0)
-    }
-  }
+  prove not before.has_entries() and before.leaves.blocks.places.size == 0
 
-  prove tree.is_linked()
-  prove tree.has_leaves()
   prove tree.agrees_with_contents()
   prove every condition: Condition { root.summary.meeting[condition] == 0 }
   prove tree.sums_up_leaves(except: nowhere)
@@ -126,17 +120,12 @@ proof fn raises_root<V: Owned>(tree: Tree<V>, before: Tree<V>) {
     if tree.has_place(place) and tree.node_at(place) is not :branch(_) {
       tree.is_exact(place, tree.contents)
     }
-  } by {
-    if before.has_place(place) and tree.node_at(place) is not :branch(_) {
-      prove before.is_exact(place, before.contents)
-    }
   }
 
   prove tree.sums_up_leaves(except: nowhere)
   prove tree.sums_up_branches(except: nowhere)
   prove tree.notes_drift()
   root_is_occupied(before)
-  prove tree.is_full()
 }
 
 // Leaves stay in order as branches come and go, if their own slots don't change.
@@ -160,12 +149,6 @@ proof fn keeps_leaves<V: Owned>(tree: Tree<V>, before: Tree<V>) {
   }
 
   claim tree.has_leaves() and tree.shares_in_order()
-
-  prove every place: Place {
-    if tree.has_leaf_at(place) { tree.has_place(place) and tree.fits_leaf(place) }
-  } by {
-    if tree.has_leaf_at(place) { prove before.has_place(place) and before.fits_leaf(place) }
-  }
 }
 
 // The root's occupied slots are those that lead to an entry.
@@ -207,17 +190,11 @@ proof fn lowers_root<V: Owned>(tree: Tree<V>, before: Tree<V>) {
   claim tree.is_sound() and tree.is_full()
 
   (was, root) = (before.branches.items[before.root], tree.branches.items[tree.root])
-  prove every place: Place {
-    if place >= 0 and place / slot_count == before.root and place != top {
-      not before.says(place, any_entry)
-    }
-  }
 
   prove tree.is_blank(before.root)
   prove was.span.is_parent_of(0, root.span)
   starts_at_first_key(was.span)
   starts_at_first_key(root.span)
-  prove root.span.holds(0)
   prove every place: Place {
     if tree.has_place(place) {
       before.has_place(place)
@@ -235,7 +212,6 @@ proof fn lowers_root<V: Owned>(tree: Tree<V>, before: Tree<V>) {
   }
 
   prove tree.agrees_with_contents()
-  prove tree.sums_up_leaves(except: nowhere)
   prove tree.sums_up_branches(except: nowhere)
   prove tree.notes_drift()
 }
@@ -389,8 +365,6 @@ proof fn bucket_meets<V: Owned>(
       tree.contents.meets(key, condition)
         == (bucket.has(key) and is_met(condition, bucket.marks, bucket.keys.position(key)))
     }
-  } by {
-    if span.holds(key) { prove tree.agrees_at(:bucket(index), key) }
   }
 }
 
@@ -495,7 +469,6 @@ proof fn holds_nothing<V: Owned>(tree: Tree<V>, place: Int) {
     if any_entry < condition < tree.conditions_in_use() { branch.summary.meeting[condition] == 0 }
   }
 
-  prove if branch.parent == nowhere { place / slot_count == tree.root }
   prove every slot: Slot {
     slot == place % slot_count or not has_bit(branch.summary.occupied(), slot)
   }
@@ -506,14 +479,6 @@ proof fn holds_nothing<V: Owned>(tree: Tree<V>, place: Int) {
   } by {
     if branch.span.holds(key) {
       reaches_entry(tree, tree.place_for(place / slot_count, key), key)
-    }
-  }
-
-  prove every condition: Condition {
-    if any_entry < condition < tree.conditions_in_use() { branch.summary.meeting[condition] == 0 }
-  } by {
-    if any_entry < condition < tree.conditions_in_use() {
-      prove not has_bit(branch.summary.meeting[condition], place % slot_count)
     }
   }
 }
@@ -597,7 +562,6 @@ proof fn vacates_slot<V: Owned>(tree: Tree<V>, before: Tree<V>, place: Int) {
     }
   } by {
     if any_entry < condition < tree.conditions_in_use() {
-      prove not has_bit(summary.meeting[condition], place % slot_count)
       prove summary.meeting[condition] & ~slots.only(place % slot_count)
         == summary.meeting[condition]
     }
@@ -643,8 +607,4 @@ proof fn finds_meeting<V: Owned>(
   }
 
   claim (meeting != 0) == meets_in(bucket, span, slot, condition)
-
-  if meeting != 0 {
-    prove bucket.keys.position(bucket.keys.key(slots.lowest(meeting))) == slots.lowest(meeting)
-  }
 }

@@ -118,8 +118,6 @@ proof fn skips_slots<V: Owned>(
     if tree.holds(branch, key) and not tree.is_under(branch, pending, key) {
       place = tree.place_for(branch, key)
       prove tree.leads(place, key)
-      is_untouched_at(tree, place, keys, change)
-      reads_affected(tree, place, keys, change)
       skips_slot(tree, place, keys, change)
     }
   }
@@ -135,15 +133,12 @@ proof fn is_untouched_at<V: Owned>(tree: Tree<V>, place: Int, keys: KeyRange, ch
   claim tree.is_exact(place, tree.contents)
 
   if not tree.is_exact(place, tree.contents) {
-    prove tree.branch_at(place).span.level > 0
-    prove every key: u64 { not tree.leads(place, key) }
     contents.are_alike_under(
       tree.goal(keys, change),
       tree.contents,
       tree.branch_at(place).span,
       place % slot_count,
     )
-    prove tree.is_exact(place, tree.goal(keys, change))
   }
 }
 
@@ -159,11 +154,6 @@ proof fn enters_child<V: Owned>(
   claim tree.branches.has(child) and tree.level_of(child) < tree.branch_at(place).span.level
   claim every key: u64 {
     if tree.holds(child, key) { tree.is_untouched(key, tree.level_of(child)) }
-  } by {
-    if tree.holds(child, key) {
-      prove tree.is_under(place / slot_count, left, key)
-      prove tree.is_untouched(key, tree.level_of(place / slot_count))
-    }
   }
 }
 
@@ -227,15 +217,7 @@ proof fn changes_child<V: Owned>(
   span = tree.branches.items[child].span
   prove every slot: Slot { tree.is_exact(child * slot_count + slot, goal) } by {
     if not tree.is_exact(child * slot_count + slot, goal) {
-      prove every key: u64 { not span.leads(slot, key) } by {
-        if span.leads(slot, key) {
-          prove tree.leads(child * slot_count + slot, key)
-            and tree.is_exact_on(key, 0, span.level, goal)
-        }
-      }
-
       contents.are_alike_under(goal, tree.contents, span, slot)
-      prove tree.is_exact(child * slot_count + slot, tree.contents)
     }
   }
 
@@ -279,7 +261,6 @@ proof fn finishes_slot<V: Owned>(
   keeps_links(changed, before)
   keeps_links(tree, changed)
   (span, level) = (before.branch_at(place).span, before.level_of(branch))
-  is_untouched_at(before, place, keys, change)
   prove before.contents.meets_under(span, place % slot_count, any_entry)
   prove every condition: Condition {
     if condition < tree.conditions_in_use() {

@@ -87,7 +87,6 @@ proof fn has_one_owner<V: Owned>(tree: Tree<V>, place: Int, key: u64) {
     }
   }
 
-  prove tree.fits_leaf(place)
   if node is not :bucket(_) { is_lowest(tree.branch_at(place).span) }
 }
 
@@ -109,7 +108,6 @@ proof fn edits_one_entry<V: Owned>(tree: Tree<V>, before: Tree<V>, place: Int, k
   has_one_path(before, place, key)
   if before.has_leaf_at(place) { has_one_owner(before, place, key) }
   is_under_root(before, place / slot_count)
-  prove tree.has_shortcuts() and tree.shares_in_order()
   prove every other: Place {
     if tree.has_leaf_at(other) { tree.has_place(other) and tree.fits_leaf(other) }
   } by {
@@ -127,14 +125,12 @@ proof fn edits_one_entry<V: Owned>(tree: Tree<V>, before: Tree<V>, place: Int, k
     }
   }
 
-  prove tree.agrees_with_contents()
   prove every other: Place {
     if other != place and tree.has_place(other) and tree.node_at(other) is not :branch(_) {
       tree.is_exact(other, tree.contents)
     }
   } by {
     if other != place and tree.has_place(other) and tree.node_at(other) is not :branch(_) {
-      prove before.is_exact(other, before.contents) and not before.leads(other, key)
       contents.are_alike_under(
         tree.contents,
         before.contents,
@@ -167,12 +163,6 @@ proof fn reads_sets<V: Owned>(
   claim contents.meets_under(span, place % slot_count, having(mark)) == (entries & marked != 0)
   claim contents.meets_under(span, place % slot_count, lacking(mark)) == (entries & ~marked != 0)
   claim contents.meets_under(span, place % slot_count, any_entry) == (entries != 0)
-
-  if entries != 0 { prove has_bit(entries, entries.trailing_zeros()) }
-  if entries & marked != 0 {
-    position = (entries & marked).trailing_zeros()
-    prove has_bit(entries, position) and has_bit(marked, position)
-  }
 
   if entries & ~marked != 0 {
     position = (entries & ~marked).trailing_zeros()
@@ -250,15 +240,8 @@ proof fn writes_one_mark<V: Owned>(
   claim if not tree.has_drifted(key) or before.has_drifted(key) { tree.notes_drift() }
 
   prove before.agrees_at(node, key) and before.fits_leaf(place) and before.leaves.has_key(node, key)
-  prove tree.leaves.changes_one_entry(before.leaves, node, key)
-  prove tree.contents.is_alike_but_at(key, before.contents)
-  prove tree.agrees_at(node, key)
   edits_one_entry(tree, before, place, key)
   keeps_links(tree, before)
-  prove tree.lists_entries(place, entries, tree.contents)
-  prove every other: u64 {
-    if tree.leads(place, other) { tree.agrees_at(node, other) }
-  }
 
   reads_sets(tree, place, entries, tree.contents, change.mark)
   span = tree.branch_at(place).span
@@ -271,12 +254,6 @@ proof fn writes_one_mark<V: Owned>(
     if condition == written {
       prove tree.contents.meets(key, condition)
     } else if condition != opposite(written) {
-      prove condition / 2 - 1 != change.mark
-      prove every other: u64 {
-        tree.contents.has_mark(other, condition / 2 - 1)
-          == before.contents.has_mark(other, condition / 2 - 1)
-      }
-
       contents.meet_alike(tree.contents, before.contents, span, place % slot_count, condition)
     }
   }
@@ -308,31 +285,18 @@ proof fn stores_one_value<V: Owned>(tree: Tree<V>, before: Tree<V>, place: Int, 
 
   reaches_entry(before, place, key)
   prove every other: u64 { tree.contents.has(other) == before.contents.has(other) }
-  prove every other: u64, mark: Int {
-    tree.contents.has_mark(other, mark) == before.contents.has_mark(other, mark)
-  }
 
-  prove tree.agrees_at(node, key)
   edits_one_entry(tree, before, place, key)
   prove before.is_exact(place, before.contents)
   prove every condition: Condition {
     tree.contents.meets_under(tree.branch_at(place).span, place % slot_count, condition)
       == before.contents.meets_under(tree.branch_at(place).span, place % slot_count, condition)
-  } by {
-    contents.meet_alike(
-      tree.contents,
-      before.contents,
-      tree.branch_at(place).span,
-      place % slot_count,
-      condition,
-    )
   }
 
   prove tree.sums_up_leaves(except: nowhere)
   prove tree.sums_up_branches(except: nowhere)
   prove tree.has_drifted(key) == before.has_drifted(key)
   prove tree.is_full()
-  prove tree.is_short()
 }
 
 proof fn adds_one_entry<V: Owned>(tree: Tree<V>, before: Tree<V>, place: Int, key: u64) {
@@ -356,26 +320,22 @@ proof fn adds_one_entry<V: Owned>(tree: Tree<V>, before: Tree<V>, place: Int, ke
 
   claim tree.is_valid()
 
-  prove every mark: Int { not tree.contents.has_mark(key, mark) }
   edits_one_entry(tree, before, place, key)
   has_one_path(before, place, key)
   span = tree.branch_at(place).span
-  prove before.is_exact(place, before.contents)
   prove every condition: Condition {
     if condition < tree.conditions_in_use() {
       tree.says(place, condition) == tree.contents.meets_under(span, place % slot_count, condition)
     }
   } by {
-    if is_met_by_new_entry(condition, tree.mark_count) {
-      prove tree.contents.meets(key, condition)
-    } else if condition < tree.conditions_in_use() {
+    if is_met_by_new_entry(condition, tree.mark_count) {} else if condition
+        < tree.conditions_in_use() {
       contents.meet_alike(tree.contents, before.contents, span, place % slot_count, condition)
     }
   }
 
   prove tree.sums_up_leaves(except: nowhere)
   prove tree.is_full()
-  prove tree.is_short()
 }
 
 proof fn is_ready_at<V: Owned>(tree: Tree<V>, place: Int, key: u64) {
@@ -385,9 +345,6 @@ proof fn is_ready_at<V: Owned>(tree: Tree<V>, place: Int, key: u64) {
 
   has_one_path(tree, place, key)
   prove tree.is_exact(place, tree.contents)
-  if tree.contents.has(key) {
-    prove tree.contents.meets_under(tree.branch_at(place).span, place % slot_count, any_entry)
-  }
 }
 
 // If no mark is on all of a cluster's entries, a new one adds nothing to its summary.
@@ -500,9 +457,5 @@ proof fn removes_one_entry<V: Owned>(
     is_under_root(before, place / slot_count)
     prove any other: u64 { before.leads(place, other) and tree.contents.has(other) }
     prove tree.is_short()
-  } else {
-    prove every other: u64 {
-      if tree.leads(place, other) { not tree.contents.has(other) }
-    }
   }
 }

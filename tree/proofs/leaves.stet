@@ -49,7 +49,6 @@ internal proof fn spans_bucket<V: Owned>(tree: Tree<V>, place: Int, index: Int) 
     }
   }
 
-  prove tree.fits_leaf(place)
   has_a_key(tree, place, stale: nowhere)
   prove every position in 0..keys.size {
     tree.leaves.value(:bucket(index), keys.key(position)) is not none
@@ -81,10 +80,6 @@ internal proof fn has_a_key<V: Owned>(tree: Tree<V>, place: Int, stale: Int) {
   }
 
   prove tree.has_place(place) and tree.is_exact(place, tree.contents)
-  prove tree.contents.meets_under(tree.branch_at(place).span, place % slot_count, any_entry)
-  prove every key: u64 {
-    if tree.leads(place, key) { tree.agrees_at(tree.node_at(place), key) }
-  }
 }
 
 // A slot is occupied just when it has a link.
@@ -95,8 +90,6 @@ internal proof fn links_occupied_slots<V: Owned>(tree: Tree<V>, branch: Int) {
       == (tree.node_at(branch * slot_count + slot) != :empty)
   } by {
     place = branch * slot_count + slot
-    prove has_bit(tree.branches.items[branch].summary.occupied(), slot)
-      == tree.says(place, any_entry)
     if tree.node_at(place) == :empty {
       prove every key: u64 {
         if tree.leads(place, key) { tree.agrees_at(:empty, key) }
@@ -163,10 +156,7 @@ proof fn swaps_leaf<V: Owned>(tree: Tree<V>, before: Tree<V>, place: Int) {
   prove every other: Place, key: u64 {
     if tree.ends_at(other, key) { tree.agrees_at(tree.node_at(other), key) }
   } by {
-    if tree.ends_at(other, key) {
-      prove before.agrees_at(before.node_at(other), key)
-      prove tree.leaves.is_alike_at(tree.node_at(other), key, before.leaves, before.node_at(other))
-    }
+    if tree.ends_at(other, key) { prove before.agrees_at(before.node_at(other), key) }
   }
 
   prove tree.agrees_with_contents()
@@ -215,11 +205,6 @@ proof fn unpacks_block<V: Owned>(tree: Tree<V>, before: Tree<V>, place: Int, ind
         prove tree.leaves.keeps(:block(now), before.leaves, :block(was))
       }
     }
-  }
-
-  prove every block, at in tree.leaves.blocks.places { tree.node_at(at) == :block(block) } by {
-    was = if block == index { last } else { block }
-    prove before.node_at(before.leaves.blocks.places[was]) == :block(was)
   }
 
   prove tree.has_leaves()
@@ -274,9 +259,7 @@ proof fn splits_bucket<V: Owned>(
   claim tree.is_sound()
 
   keeps_branches(tree, before, nowhere)
-  prove every other: Place { before.node_at(other) != rest } by {
-    if before.has_leaf_at(other) { prove before.has_place(other) and before.fits_leaf(other) }
-  }
+  prove every other: Place { before.node_at(other) != rest }
 
   prove every other: Place {
     if before.node_at(other) == node {
@@ -286,13 +269,6 @@ proof fn splits_bucket<V: Owned>(
 
   prove every other: Place {
     if tree.has_leaf_at(other) { tree.has_place(other) and tree.fits_leaf(other) }
-  } by {
-    if tree.has_leaf_at(other) {
-      prove before.has_place(other) and before.fits_leaf(other)
-      if before.node_at(other) != node {
-        prove tree.leaves.keeps(tree.node_at(other), before.leaves, tree.node_at(other))
-      }
-    }
   }
 
   prove tree.has_leaves()
@@ -340,11 +316,7 @@ proof fn shares_bucket<V: Owned>(tree: Tree<V>, before: Tree<V>, place: Int, nei
   prove every key: u64 {
     if tree.leads(place, key) { tree.agrees_at(node, key) }
   } by {
-    if tree.leads(place, key) {
-      reaches_entry(before, place, key)
-      prove tree.place_for(neighbor / slot_count, key) == place
-      prove tree.leaves.value(node, key) is none
-    }
+    if tree.leads(place, key) { reaches_entry(before, place, key) }
   }
 
   prove tree.agrees_with_contents()

@@ -64,8 +64,6 @@ internal proof fn has_one_path<V: Owned>(tree: Tree<V>, place: Int, key: u64) {
     }
   } by {
     if tree.leads(other, key) {
-      prove place == tree.place_for(place / slot_count, key)
-        and other == tree.place_for(other / slot_count, key)
       are_on_one_path(tree, place / slot_count, other / slot_count, key)
       are_on_one_path(tree, other / slot_count, place / slot_count, key)
     }
@@ -75,8 +73,6 @@ internal proof fn has_one_path<V: Owned>(tree: Tree<V>, place: Int, key: u64) {
 proof fn takes_shortcut<V: Owned>(tree: Tree<V>, key: u64, place: Place) {
   require tree.is_linked(), tree.has_shortcuts(), place == tree.shortcuts.place_of(key)
   claim if 0 <= place < tree.links.size { tree.ends_at(place, key) }
-
-  if tree.shortcuts.branch_for(key) is some(index) { is_lowest(tree.branches.items[index].span) }
 }
 
 // The slot above a branch is the next one on the way to each of its keys.

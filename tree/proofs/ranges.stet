@@ -187,15 +187,8 @@ proof fn skips_slot<V: Owned>(tree: Tree<V>, place: Int, keys: KeyRange, change:
             tree.branch_at(lower).span,
             lower % slot_count,
           )
-          prove tree.is_exact(lower, tree.contents) or tree.is_exact(lower, goal)
         }
       }
-
-      prove every end: Place {
-        if tree.ends_at(end, key) { tree.lags_at(tree.node_at(end), key, goal) }
-      }
-
-      prove tree.is_changed_at(key, goal)
     }
   }
 }
@@ -356,22 +349,16 @@ proof fn changes_leaf<V: Owned>(
       if before.node_at(other) == node
           and mark == change.mark
           and has_bit(entries, before.leaves.bit(node, key)) {
-        prove keys.has(key) and before.contents.has(key)
         prove before.leaves.meets(node, before.leaves.bit(node, key), change.source)
-            == before.contents.meets(key, change.source) by {
-          cases change.source / 2 == 0, change.source / 2 - 1 == mark
-        }
+          == before.contents.meets(key, change.source)
       }
     }
   }
 
   prove every other: Place, key: u64 {
     if tree.ends_at(other, key) { tree.lags_at(tree.node_at(other), key, goal) }
-  } by {
-    if tree.ends_at(other, key) { prove before.lags_at(before.node_at(other), key, goal) }
   }
 
-  prove tree.leaves_lag(goal)
   prove tree.summaries_lag(goal)
 }
 
@@ -410,10 +397,6 @@ proof fn starts_change<V: Owned>(tree: Tree<V>, keys: KeyRange, change: Change) 
     }
   }
 
-  prove every place: Place {
-    if tree.has_place(place) { tree.is_exact(place, tree.contents) }
-  }
-
   prove tree.leaves_lag(tree.goal(keys, change))
 }
 
@@ -448,7 +431,6 @@ proof fn ends_change<V: Owned>(
 
   claim tree.is_valid()
 
-  keeps_links(changed, before)
   keeps_links(tree, before)
   prove tree.has_shape()
   prove every place: Place, key: u64 {
@@ -461,10 +443,6 @@ proof fn ends_change<V: Owned>(
 
   prove every place: Place, key: u64 {
     if tree.ends_at(place, key) { tree.agrees_at(tree.node_at(place), key) }
-  } by {
-    if tree.ends_at(place, key) {
-      prove changed.lags_at(tree.node_at(place), key, goal) and changed.is_changed_at(key, goal)
-    }
   }
 
   prove tree.agrees_with_contents()
@@ -472,33 +450,26 @@ proof fn ends_change<V: Owned>(
     if tree.has_place(place) { tree.is_exact(place, goal) }
   } by {
     if tree.has_place(place) and not changed.is_exact(place, goal) {
-      prove every key: u64 { not changed.leads(place, key) }
       contents.are_alike_under(
         goal,
         before.contents,
         tree.branch_at(place).span,
         place % slot_count,
       )
-      prove changed.is_exact(place, before.contents)
     }
   }
 
-  prove tree.sums_up_leaves(except: nowhere)
   prove every place: Place, condition: Condition {
     if condition < tree.conditions_in_use() and tree.node_at(place) is :branch(child) {
       tree.says(place, condition) == tree.says_anywhere(child, condition)
     }
   } by {
     if condition < tree.conditions_in_use() and tree.node_at(place) is :branch(child) {
-      prove tree.has_place(place) and tree.branches.has(child) and tree.is_exact(place, goal)
-      prove every slot: Slot { tree.is_exact(child * slot_count + slot, goal) }
       sums_up_slots(tree, place, child, goal, condition)
     }
   }
 
-  prove tree.sums_up_branches(except: nowhere)
   prove every key: u64 { not tree.has_drifted(key) }
-  prove tree.notes_drift()
   prove every place: Place { tree.node_at(place) == :empty or tree.says(place, any_entry) } by {
     if tree.node_at(place) != :empty {
       summary_is_exact(before, place, any_entry)
@@ -509,9 +480,6 @@ proof fn ends_change<V: Owned>(
         place % slot_count,
         any_entry,
       )
-      prove tree.is_exact(place, goal)
     }
   }
-
-  prove tree.is_full()
 }

@@ -69,7 +69,6 @@ proof fn keeps_candidates<V: Owned>(tree: Tree<V>, filter: Filter, index: Int) {
         if filter.has(condition) or condition == any_entry { branch.summary.has(slot, condition) }
       } by {
         if filter.has(condition) or condition == any_entry {
-          prove tree.contents.meets(key, condition) and condition / 2 <= tree.mark_count
           summary_is_exact(tree, place, condition)
         }
       }
@@ -129,8 +128,6 @@ proof fn is_behind<V: Owned>(tree: Tree<V>, place: Int, key: u64) {
         }
     }
   } by {
-    starts_at_first_key(span)
-    is_in_order(span, span.first_key, key)
     if span.holds(other) { is_in_order(span, min(key, other), max(key, other)) }
   }
 }
@@ -153,10 +150,6 @@ proof fn climbs<V: Owned>(tree: Tree<V>, filter: Filter, keys: KeyRange, index: 
         branch.parent / slot_count,
         slots.above(branch.parent % slot_count),
       )
-  }
-
-  prove every key: u64 {
-    if wants(tree, filter, keys, key) { tree.contents.has(key) and tree.holds(tree.root, key) }
   }
 
   if index != tree.root {
@@ -224,7 +217,6 @@ proof fn descends<V: Owned>(
     starts_at_first_key(span)
     takes_slot(tree, filter, keys, place, pending, span.first_key)
     if wants(tree, filter, keys, key) and span.holds(key) {
-      is_in_order(span, span.first_key, key)
       is_in_order(span, max(keys.first, span.first_key), key)
     }
   }
@@ -298,7 +290,6 @@ proof fn reads_leaf<V: Owned>(tree: Tree<V>, place: Int, slot_key: u64) {
     or tree.branch_at(place).span.digit(last_key_in(tree, tree.node_at(place), slot_key))
       == place % slot_count
 
-  has_a_key(tree, place, stale: nowhere)
   if tree.node_at(place) is :bucket(index) {
     reads_bucket(tree, place, slot_key, index)
   } else {
@@ -317,13 +308,8 @@ proof fn reads_digits<V: Owned>(tree: Tree<V>, place: Int, slot_key: u64) {
   span = tree.branch_at(place).span
   is_lowest(span)
   has_every_digit(span, place % slot_count, 0)
-  prove slot_key == span.first_key + place % slot_count * slot_count
   prove every key: u64 {
     tree.leads(place, key) == (slot_key <= key < slot_key + slot_count)
-  }
-
-  prove every position: Slot {
-    key_in(tree, node, slot_key, position) == slot_key + position
   }
 
   prove every key: u64 {
@@ -331,8 +317,6 @@ proof fn reads_digits<V: Owned>(tree: Tree<V>, place: Int, slot_key: u64) {
       tree.agrees_at(node, key) and last_digit(key) == key - slot_key
     }
   }
-
-  is_behind(tree, place, last_key_in(tree, node, slot_key))
 }
 
 proof fn reads_bucket<V: Owned>(tree: Tree<V>, place: Int, slot_key: u64, index: Int) {
@@ -350,7 +334,6 @@ proof fn reads_bucket<V: Owned>(tree: Tree<V>, place: Int, slot_key: u64, index:
   (keys, span, branch) =
     (tree.leaves.keys_in(index), tree.branch_at(place).span, place / slot_count)
   last = keys.key(keys.size - 1)
-  prove every position: Int { key_in(tree, node, slot_key, position) == keys.key(position) }
   prove every position in 0..keys.size { tree.agrees_at(node, keys.key(position)) } by {
     reaches_entry(tree, tree.place_for(branch, keys.key(position)), keys.key(position))
   }
@@ -408,14 +391,6 @@ proof fn reads_matches<V: Owned>(
     tree.agrees_at(node, key)
   claim is_match(tree.contents, filter, key) == every condition: Condition {
     if filter.has(condition) { tree.leaves.meets(node, position, condition) }
-  }
-
-  prove every condition: Condition {
-    if filter.has(condition) {
-      tree.leaves.meets(node, position, condition) == tree.contents.meets(key, condition)
-    }
-  } by {
-    prove if filter.has(condition) { condition / 2 <= tree.mark_count }
   }
 }
 
@@ -537,8 +512,6 @@ proof fn shows_leaf<V: Owned>(tree: Tree<V>, leaf: Leaf<V>, node: Node, slot_key
   }
 
   claim leaf.shows(tree, node, slot_key)
-
-  prove every position: Slot { leaf.key(position) == key_in(tree, node, slot_key, position) }
 }
 
 proof fn enters_leaf<V: Owned>(
@@ -582,7 +555,6 @@ proof fn enters_leaf<V: Owned>(
 
   reads_leaf(tree, found.place, found.slot_key)
   orders_matches(tree, filter, keys, found)
-  prove rest.first > rest.last or rest.has(rest.first)
 }
 
 proof fn ends_at_last_digit<V: Owned>(tree: Tree<V>, node: Node, slot_key: u64) {
@@ -613,10 +585,5 @@ proof fn takes_first<V: Owned>(search: Search<V>, before: Search<V>, position: S
 
   claim every key: u64 {
     search.has_left(key) == (before.has_left(key) and key != first)
-  }
-
-  prove before.leaf.is_entry(position, before.tree.contents, before.keys)
-  prove every other: Slot {
-    if search.is_pending(other) { before.leaf.key(other) > first }
   }
 }

@@ -57,7 +57,6 @@ internal proof fn summary_is_exact<V: Owned>(tree: Tree<V>, place: Int, conditio
   decreases tree.branch_at(place).span.level
 
   if tree.node_at(place) is :branch(child) {
-    prove tree.branches.has(child)
     prove every slot: Slot {
       tree.says(child * slot_count + slot, condition)
         == tree.contents.meets_under(tree.branches.items[child].span, slot, condition)
@@ -89,7 +88,6 @@ proof fn lists_leaf<V: Owned>(tree: Tree<V>, place: Int, entries: SlotSet) {
 
   claim tree.lists_entries(place, entries, tree.contents)
 
-  prove tree.has_place(place) and tree.fits_leaf(place)
   prove every position: Slot {
     if has_bit(entries, position) {
       any key: u64 {
@@ -97,9 +95,7 @@ proof fn lists_leaf<V: Owned>(tree: Tree<V>, place: Int, entries: SlotSet) {
       }
     }
   } by {
-    if node is :bucket(index) {
-      prove tree.leaves.bit(node, tree.leaves.keys_in(index).key(position)) == position
-    } else {
+    if node is :bucket(index) {} else {
       span.has_every_digit(tree.branch_at(place).span, place % slot_count, position)
     }
   }

@@ -182,7 +182,6 @@ proof fn copies_summaries<V: Owned>(
     if tree.has_place(place)
         and place / slot_count == branch
         and has_bit(covered, place % slot_count) {
-      prove place == branch * slot_count + place % slot_count
       prove before.is_covered(place, keys) and before.is_exact(place, before.contents)
       contents.meet_after_change(before.contents, keys, change, span, place % slot_count, condition)
     }
@@ -191,10 +190,6 @@ proof fn copies_summaries<V: Owned>(
   records_goal(tree, before, branch, covered, keys, change)
   prove every slot: Slot {
     if has_bit(affected & covered, slot) { tree.node_at(branch * slot_count + slot) != :empty }
-  } by {
-    if has_bit(covered, slot) {
-      reads_affected(before, branch * slot_count + slot, keys, change)
-    }
   }
 
   prove every key: u64 {
@@ -208,7 +203,6 @@ proof fn copies_summaries<V: Owned>(
   } by {
     if before.is_under(branch, covered, key) and not before.is_under(branch, affected, key) {
       place = before.place_for(branch, key)
-      prove tree.leads(place, key)
       reads_affected(before, place, keys, change)
       skips_slot(tree, place, keys, change)
     }
@@ -246,8 +240,6 @@ proof fn takes_next<V: Owned>(tree: Tree<V>, sweep: Sweep, waiting: [Place]) {
         tree.is_seen_to(key, sweep, rest)
       }
     }
-  } else {
-    prove tree.fits_leaf(place)
   }
 }
 
@@ -271,9 +263,6 @@ proof fn steps_down<V: Owned>(
   keeps_links(tree, before)
   keeps_untouched(tree, before, branch, reached, goal)
   keeps_untouched(tree, before, branch, reached, before.contents)
-  prove every key: u64 {
-    if before.is_under(branch, reached, key) { tree.is_exact_on(key, level, top_level, goal) }
-  }
 
   prove every at, place in waiting { tree.waits_at(place, sweep) } by {
     if at < rest.size {
@@ -285,16 +274,9 @@ proof fn steps_down<V: Owned>(
       prove place == branch * slot_count + place % slot_count
         and has_bit(affected, place % slot_count)
       prove before.is_covered(place, sweep.keys)
-      prove every key: u64 {
-        if tree.leads(place, key) {
-          before.is_under(branch, affected, key) and before.is_under(branch, reached, key)
-        }
-      }
 
       prove every key: u64 {
         if tree.leads(place, key) { tree.is_exact_on(key, level - 1, top_level, goal) }
-      } by {
-        if tree.leads(place, key) { joins_levels(tree, key, level - 1, level, top_level, goal) }
       }
     }
   }
@@ -302,15 +284,7 @@ proof fn steps_down<V: Owned>(
   prove every later in 0..waiting.size {
     every earlier in 0..later { tree.are_apart(waiting[earlier], waiting[later]) }
   } by {
-    if later < rest.size {
-      prove before.are_apart(rest[earlier], rest[later])
-    } else {
-      prove every key: u64 {
-        if before.leads(waiting[later], key) { before.is_under(branch, reached, key) }
-      }
-
-      if earlier < rest.size { prove rest.has(waiting[earlier]) }
-    }
+    if later < rest.size { prove before.are_apart(rest[earlier], rest[later]) }
   }
 
   prove every key: u64 {
@@ -370,9 +344,7 @@ proof fn sweeps_leaf<V: Owned>(
   prove before.waits_at(place, sweep)
     and before.is_covered(place, sweep.keys)
     and before.has_leaf_at(place)
-  prove before.picks_in_range(place, entries, sweep.keys)
   changes_leaf(tree, before, place, entries, sweep.keys, sweep.change)
-  prove tree.only_touches(before, sweep.top, 0)
   keeps_untouched(tree, before, sweep.top, 0, goal)
   keeps_untouched(tree, before, sweep.top, 0, before.contents)
   prove every other in rest { tree.waits_at(other, sweep) } by {
@@ -391,10 +363,7 @@ proof fn sweeps_leaf<V: Owned>(
     if before.leads(place, key) {
       has_one_path(before, place, key)
       level = before.branch_at(place).span.level
-      prove tree.is_exact_on(key, 0, level - 1, goal)
       joins_levels(tree, key, 0, level - 1, before.level_of(sweep.top), goal)
-    } else if before.is_under(sweep.top, sweep.covered, key) {
-      prove before.is_seen_to(key, sweep, rest)
-    }
+    } else if before.is_under(sweep.top, sweep.covered, key) {}
   }
 }
