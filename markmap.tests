@@ -80,6 +80,18 @@ test "a value can be edited in place, and the editor's failure is passed on" {
   expect blocks.get(3) == "block 3"
 }
 
+test "an editor that fails partway keeps its edits, and every mark stays" {
+  var blocks = sample_blocks()
+  blocks.set_mark_in(KeyRange.all(), :dirty)
+  expect blocks.update(5000, (edit text) => {
+    text.add("!")
+    fail ReadOnly {}
+  }) fails ReadOnly {}
+
+  expect blocks.get(5000) == "block 5000!"
+  expect keys_of(blocks.search(having: [:dirty], lacking: [:saving, :pinned])) == sample_keys
+}
+
 data ReadOnly {}
 
 test "a key that isn't in the map can't be marked" {

@@ -34,6 +34,30 @@ pub fn marks_vanish(edit map: Flags, key: u64, value: Int) {
   map.put(key, value)
 }
 
+pub data Refusal {}
+
+// An update hands its closure the key's value and keeps the edit, even if the closure then fails.
+// Returns the value that the closure was handed.
+pub fn update_keeps_its_edit(edit map: Flags, key: u64, new_value: Int, refuses: Bool) -> Int? {
+  claim never panics
+  claim result == (old map).get(key)
+  claim map.get(key) == if (old map).has(key) { some(new_value) } else { none }
+  claim every other: u64 { other == key or map.get(other) == (old map).get(other) }
+  claim every other: u64, flag: Flag {
+    map.has_mark(other, flag) == (old map).has_mark(other, flag)
+  }
+
+  var handed: Int? = none
+  _ = map.update(key, (edit value) => {
+    handed = replace(edit value, new_value)
+    if refuses { fail Refusal {} }
+  }) catch _ {
+    false
+  }
+
+  handed
+}
+
 // No entry joins a copy, unless a later edit gives it the target itself.
 pub fn copy_is_a_snapshot(edit map: Flags, source: Flag, target: Flag, edits: [Edit]) {
   claim if every each in edits { not each.gives(target) } {
