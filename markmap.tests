@@ -191,11 +191,16 @@ test "after a copy, a search finds the entries that gain its source or lose its 
 
 // The summaries alone can't rule out a leaf here, since each has entries with and without each
 // mark.
-test "after a copy, a search skips the branches where neither mark has changed since" {
+fn half_saving_blocks() -> MarkMap<Text, Flag> {
   var blocks = MarkMap<Text, Flag>.new()
   for key in 0..200 { blocks.put(u64(key), "") }
   for key in 0..200 by 2 { blocks.set_mark(u64(key), :dirty) }
   blocks.copy_mark_in(KeyRange.all(), source: :dirty, target: :saving)
+  blocks
+}
+
+test "after a copy, a search skips the branches where neither mark has changed since" {
+  var blocks = half_saving_blocks()
   blocks.set_mark(1, :pinned)
   blocks.put(200, "late")
   blocks.remove(70)
@@ -204,6 +209,16 @@ test "after a copy, a search skips the branches where neither mark has changed s
   lacking: List<Flag> = each([:saving], [:saving, :pinned], [:pinned, :saving])
   expect keys_of(blocks.search(having: [:dirty], lacking: lacking)) == []
   expect blocks.first_key(having: [:dirty], lacking: lacking) is none
+}
+
+test "the skipping after a copy outlasts edits across a range that leave no new block to save" {
+  var blocks = half_saving_blocks()
+  blocks.set_mark_in(KeyRange(0, 2), :pinned)
+  blocks.clear_mark_in(KeyRange(10, 140), :dirty)
+  blocks.set_mark_in(KeyRange(150, 160), :saving)
+  blocks.copy_mark_in(KeyRange(60, 199), source: :dirty, target: :saving)
+  lose_links(edit tree_of(edit blocks))
+  expect keys_of(blocks.search(having: [:dirty], lacking: [:saving])) == []
 }
 
 type Eight = a | b | c | d | e | f | g | h
