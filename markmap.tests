@@ -2,7 +2,7 @@ import random
 import ./tree/audit { audited_rows }
 import ./tests/model { Model }
 import ./tree/map { tree_of }
-import ./tree/tree { lose_links }
+import ./tree/tree { lose_leaves_of, lose_links }
 
 type Flag = dirty | saving | pinned
 
@@ -363,6 +363,41 @@ test "the map agrees with a plain list after every edit" (
   for area in Area.all {
     for offset in 0..8 { pair.expect_same_at(area.start + u64(offset)) }
   }
+}
+
+// No Spot is near these keys, though a range can span them.
+const quiet_keys = KeyRange { first: 1 << 20, last: (1 << 20) + 199 }
+
+// Flag 0 is the copy's source, and flag 1 its target.
+test "after a copy, a search skips the keys where no edit has named either mark" (
+  steps: List<Step<Spot>>,
+) {
+  var pair = Pair.new(Eight.all)
+  for key in quiet_keys.first..=quiet_keys.last {
+    pair.take_step<u64>(:put(key, 0), same => same)
+    if key % 2 == 0 { pair.take_step<u64>(:set_mark(key, 0), same => same) }
+  }
+
+  pair.take_step<u64>(:copy_mark_in(0, u64.max_value(), 0, 1), same => same)
+  for step in steps {
+    if not disturbs_quiet_keys(step) { pair.take_step(step, spot => spot.key()) }
+  }
+
+  lose_leaves_of(edit tree_of(edit pair.map), quiet_keys)
+  pair.expect_same_search([0], [1], KeyRange.all())
+}
+
+// Only the latest copy across all keys is followed, whichever marks it names.
+fn disturbs_quiet_keys(step: Step<Spot>) -> Bool {
+  (keys, flag) = match step {
+    :set_mark_in(first, last, flag)
+      | :clear_mark_in(first, last, flag)
+      | :copy_mark_in(first, last, _, flag) => (KeyRange(first.key(), last.key()), flag)
+    else => return false
+  }
+
+  (flag <= 1 and keys.has(quiet_keys.first))
+    or (step is :copy_mark_in(..) and keys == KeyRange.all())
 }
 
 // A generated list of steps is too short to fill a node, or to mix many marks in one.
