@@ -221,6 +221,15 @@ test "the skipping after a copy outlasts edits across a range that leave no new 
   expect keys_of(blocks.search(having: [:dirty], lacking: [:saving])) == []
 }
 
+test "the next copy forgets what had drifted from the last" {
+  var blocks = half_saving_blocks()
+  blocks.set_mark_in(KeyRange(63, 65), :dirty)
+  expect keys_of(blocks.search(having: [:dirty], lacking: [:saving])) == [63, 65]
+  blocks.copy_mark_in(KeyRange.all(), source: :dirty, target: :saving)
+  lose_links(edit tree_of(edit blocks))
+  expect keys_of(blocks.search(having: [:dirty], lacking: [:saving])) == []
+}
+
 type Eight = a | b | c | d | e | f | g | h
 
 test "each of eight marks is separate, and is kept as the tree grows and shrinks" {

@@ -30,8 +30,8 @@ fn main() {
   time_worst_search("every 64th key", block_count, n => u64(n) * 64)
 }
 
-// Half of the entries are dirty and saving. The summaries can't skip any leaf, and the last edit
-// across a range ends the skipping that follows a copy.
+// Half of the entries are dirty and saving, so the summaries can't skip any leaf. The skipping that
+// follows a copy ends with the next one, which is of other marks.
 fn time_worst_search(name: Str, count: Int, nth_key: fn(Int) -> u64) {
   var blocks = Blocks.new()
   for n in 0..count {
@@ -42,7 +42,7 @@ fn time_worst_search(name: Str, count: Int, nth_key: fn(Int) -> u64) {
 
   blocks.copy_mark_in(KeyRange.all(), source: :dirty, target: :saving)
   time("{name}, {count / 1_000_000}M: after a copy", 10, _ => count_unsaved(blocks))
-  blocks.clear_mark_in(KeyRange(0, 0), :dirty)
+  blocks.copy_mark_in(KeyRange.all(), source: :saving, target: :dirty)
   time("{name}, {count / 1_000_000}M: worst search", 10, _ => count_unsaved(blocks))
 }
 

@@ -13,6 +13,20 @@ pub inline fn Tree.is_drift(self, filter: Filter) -> Bool {
     and filter.has(lacking(copied.target))
 }
 
+// A branch's notes, once a change may have altered the entries under some of its slots. With no
+// copy to drift from, they're cleared for the next one.
+inline fn Tree.drifted_after(self, branch: Int, change: Change, altered: SlotSet) -> SlotSet {
+  copied = @last_copy else return 0
+  @branches.items[branch].drifted | if may_drift(change, copied) { altered } else { 0 }
+}
+
+// Whether a change can give an entry a copy's source, or take the target from one that has that.
+fn may_drift(change: Change, copied: MarkCopy) -> Bool {
+  Change { mark, source } = change
+  (mark == copied.source and source != no_entry)
+    or (mark == copied.target and source != any_entry and source != having(copied.source))
+}
+
 // Call this after a mark of one entry has been set or cleared.
 inline fn Tree.record_drift(
   edit self,

@@ -10,6 +10,9 @@ internal fn Tree.copy_mark(edit self, keys: KeyRange, source: MarkIndex, target:
   change = Change { mark: target, source: having(source) }
   if keys != KeyRange.all() or @is_empty() { return @change_marks(keys, change) }
 
+  // This makes the sweep clear the earlier copy's notes.
+  @last_copy = none
+  proof forgets_copy(self, old self)
   proof starts_change(self, keys, change)
   @change_covered(@root, all_slots, keys, change)
   spec changed = self
@@ -25,7 +28,6 @@ internal fn Tree.change_marks(edit self, keys: KeyRange, change: Change) {
   proof starts_change(self, keys, change)
   if not @is_empty() { @change_edges(@root, keys, change) }
   spec changed = self
-  @last_copy = none
   @contents = proof_only(@goal(keys, change))
   proof ends_change(self, changed, old self, keys, change)
 }
@@ -66,6 +68,7 @@ fn Tree.change_edges(edit self, branch: Size, keys: KeyRange, change: Change) {
 
     spec (before, left) = (self, pending | covered)
     slot = slots.pop_lowest(edit pending)
+    prove branch * slot_count < @links.size
     place = place_at(branch, slot)
     link = @links[place]
     prove link.node() == @node_at(place) and @is_in_use(place)
@@ -93,6 +96,7 @@ fn Tree.change_edges(edit self, branch: Size, keys: KeyRange, change: Change) {
 
     spec changed = self
     @branches.items[branch].summary.record(slot, change.mark, has_marked, has_unmarked)
+    @branches.items[branch].drifted = @drifted_after(branch, change, slots.only(slot))
     proof finishes_slot(self, changed, before, place, left, keys, change)
     proof advances_on(self, before, old self, branch, slots.only(slot), branch, all_slots, goal)
   }
@@ -204,12 +208,9 @@ inline fn Tree.change_slots(
   proved require @can_change_slots(index, covered, keys, change)
   claim @has_changed_slots(old self, index, covered, result, keys, change)
 
-  edit branch = @branches.items[index]
-  affected = change.affected(branch.summary)
-  branch.summary.copy_to(change.mark, change.source, covered)
-
-  // If this isn't a copy across the whole tree, nothing reads this until after the next one.
-  branch.drifted = 0
+  affected = change.affected(@branches.items[index].summary)
+  @branches.items[index].summary.copy_to(change.mark, change.source, covered)
+  @branches.items[index].drifted = @drifted_after(index, change, affected & covered)
   proof copies_summaries(self, old self, index, covered, affected, keys, change)
   affected & covered
 }

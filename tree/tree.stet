@@ -49,7 +49,7 @@ pub type Tree<V: Owned> {
   pub readonly branches: Pool<Branch> = Pool.new(),
   pub readonly leaves: Leaves<V>,
   pub readonly shortcuts: Shortcuts = Shortcuts.new(0),
-  // The last edit across a range, if it was a copy across the whole tree.
+  // The latest copy across the whole tree.
   pub readonly last_copy: MarkCopy? = none,
   pub readonly mark_count: MarkCount,
   // What all of that stands for. See valid.stet.

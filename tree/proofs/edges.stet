@@ -246,6 +246,7 @@ proof fn finishes_slot<V: Owned>(
   spec just_this = slots.only(place % slot_count)
 
   require changed.has_changed_under(before, place, keys, change), tree.has_same_entries(changed)
+  require tree.has_noted(changed, branch, just_this, change)
   require every other: Place, condition: Condition {
     tree.says(other, condition)
       == if other == place and condition / 2 - 1 == change.mark {

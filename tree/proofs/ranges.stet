@@ -12,6 +12,7 @@ spec fn Tree.is_changing(self, keys: KeyRange, change: Change) -> Bool {
     and @has_shape()
     and @leaves_lag(@goal(keys, change))
     and @summaries_lag(@goal(keys, change))
+    and @notes_drift()
 }
 
 spec fn Tree.leaves_lag(self, goal: Contents<V>) -> Bool {
@@ -50,14 +51,33 @@ spec fn Tree.is_changed_at(self, key: u64, goal: Contents<V>) -> Bool {
   }
 }
 
-// Whether the summaries on the way to a key are right for some contents, from above one level up to
-// another.
+// Whether a slot is noted, if a key would have drifted with some contents.
+spec fn Tree.notes_key(self, place: Int, key: u64, contents: Contents<V>) -> Bool {
+  if @last_copy is some(copied)
+      and contents.has_mark(key, copied.source)
+      and not contents.has_mark(key, copied.target) {
+    @is_noted(place)
+  }
+}
+
+spec fn Tree.is_noted(self, place: Int) -> Bool {
+  @has_place(place) and has_bit(@branch_at(place).drifted, place % slot_count)
+}
+
+spec fn Tree.keeps_notes(self, before: Tree<V>) -> Bool {
+  @last_copy == before.last_copy and every place: Place {
+    if before.is_noted(place) and @last_copy is not none { @is_noted(place) }
+  }
+}
+
+// Whether the summaries and the notes on the way to a key are right for some contents, from above
+// one level up to another.
 spec fn Tree.is_exact_on(self, key: u64, above: Int, up_to: Int, contents: Contents<V>) -> Bool {
   opaque
 
   every place: Place {
     if @leads(place, key) and above < @branch_at(place).span.level <= up_to {
-      @is_exact(place, contents)
+      @is_exact(place, contents) and @notes_key(place, key, contents)
     }
   }
 }
@@ -83,7 +103,7 @@ spec fn Tree.advances(
 ) -> Bool {
   @has_same_links(before)
     and identical(@contents, before.contents)
-    and @last_copy == before.last_copy
+    and @keeps_notes(before)
     and (every key: u64 {
       if before.is_changed_at(key, goal) { @is_changed_at(key, goal) }
     })
@@ -148,6 +168,7 @@ proof fn keeps_untouched<V: Owned>(
 ) {
   require before.is_linked(),
     tree.has_same_links(before),
+    tree.keeps_notes(before),
     tree.only_touches(before, branch, touched)
   claim every key: u64, above: Int, up_to: Int {
     if before.is_exact_on(key, above, up_to, contents)
@@ -238,6 +259,21 @@ proof fn reads_affected<V: Owned>(tree: Tree<V>, place: Int, keys: KeyRange, cha
   }
 }
 
+// Whether no note was lost, and some of a branch's slots are noted if a change may cause drift.
+spec fn Tree.has_noted(
+  self,
+  before: Tree<V>,
+  branch: Int,
+  altered: SlotSet,
+  change: Change,
+) -> Bool {
+  @keeps_notes(before) and every slot: Slot {
+    if has_bit(altered, slot) and @last_copy is some(copied) and may_drift(change, copied) {
+      @is_noted(branch * slot_count + slot)
+    }
+  }
+}
+
 // Some summaries have been made right for the goal, and nothing else has changed.
 proof fn records_goal<V: Owned>(
   tree: Tree<V>,
@@ -251,7 +287,14 @@ proof fn records_goal<V: Owned>(
 
   require before.is_changing(keys, change),
     before.branches.has(branch),
-    tree.has_same_entries(before)
+    tree.has_same_entries(before),
+    tree.keeps_notes(before)
+  require every key: u64 {
+    if before.is_under(branch, touched, key) {
+      tree.notes_key(before.place_for(branch, key), key, goal)
+    }
+  }
+
   require every place: Place {
     if tree.has_place(place) {
       if place / slot_count == branch and has_bit(touched, place % slot_count) {
@@ -381,6 +424,14 @@ spec fn Tree.picks_in_range(self, place: Int, entries: SlotSet, keys: KeyRange) 
     }
 }
 
+// Nothing has to be noted once there's no copy to drift from.
+proof fn forgets_copy<V: Owned>(tree: Tree<V>, before: Tree<V>) {
+  require before.is_valid(), identical(tree, Tree { ..before, last_copy: none })
+  claim tree.is_valid()
+
+  keeps_links(tree, before)
+}
+
 proof fn starts_change<V: Owned>(tree: Tree<V>, keys: KeyRange, change: Change) {
   require tree.is_sound(), change.fits(tree.mark_count)
   claim tree.is_changing(keys, change)
@@ -400,7 +451,8 @@ proof fn starts_change<V: Owned>(tree: Tree<V>, keys: KeyRange, change: Change) 
   prove tree.leaves_lag(tree.goal(keys, change))
 }
 
-// Once every key is finished, the goal can take the place of the contents.
+// Once every key is finished, the goal can take the place of the contents. Nothing has drifted from
+// a copy that has just reached every key.
 proof fn ends_change<V: Owned>(
   tree: Tree<V>,
   changed: Tree<V>,
@@ -422,12 +474,13 @@ proof fn ends_change<V: Owned>(
 
   require identical(tree, Tree { ..changed, contents: tree.contents, last_copy: tree.last_copy }),
     identical(tree.contents, goal)
-  require if tree.last_copy is some(copied) {
-    keys.first == 0
-      and keys.last == u64.max_value()
-      and change.mark == copied.target
-      and change.source == having(copied.source)
-  }
+  require tree.last_copy == changed.last_copy
+    or if tree.last_copy is some(copied) {
+      keys.first == 0
+        and keys.last == u64.max_value()
+        and change.mark == copied.target
+        and change.source == having(copied.source)
+    }
 
   claim tree.is_valid()
 
@@ -435,7 +488,9 @@ proof fn ends_change<V: Owned>(
   prove tree.has_shape()
   prove every place: Place, key: u64 {
     if changed.leads(place, key) {
-      changed.is_exact(place, goal) and changed.is_changed_at(key, goal)
+      changed.is_exact(place, goal)
+        and changed.notes_key(place, key, goal)
+        and changed.is_changed_at(key, goal)
     }
   } by {
     if changed.leads(place, key) { is_under_root(before, place / slot_count) }
@@ -469,7 +524,7 @@ proof fn ends_change<V: Owned>(
     }
   }
 
-  prove every key: u64 { not tree.has_drifted(key) }
+  prove tree.notes_drift()
   prove every place: Place { tree.node_at(place) == :empty or tree.says(place, any_entry) } by {
     if tree.node_at(place) != :empty {
       summary_is_exact(before, place, any_entry)

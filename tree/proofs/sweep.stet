@@ -149,6 +149,7 @@ proof fn copies_summaries<V: Owned>(
   spec goal = before.goal(keys, change)
 
   require before.can_change_slots(branch, covered, keys, change), tree.has_same_entries(before)
+  require tree.has_noted(before, branch, affected & covered, change)
   require every slot: Slot {
     has_bit(affected, slot) == change.may_alter(before.branches.items[branch].summary, slot)
   }
