@@ -60,7 +60,8 @@ fn main() {
 }
 END
 
-  if stet prove > report.txt 2>&1; then
+  # An empty cache keeps an earlier proof on this machine from helping.
+  if STET_CACHE="$projects/$1.cache" stet prove > report.txt 2>&1; then
     echo "$1: proved"
   else
     echo "$1: NOT PROVED"

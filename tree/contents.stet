@@ -132,6 +132,21 @@ internal proof fn meet_alike<V: Owned>(
   claim after.meets_under(span, slot, condition) == before.meets_under(span, slot, condition)
 }
 
+// A slot only comes to meet a condition if one of its keys does.
+internal proof fn meet_no_more<V: Owned>(
+  after: Contents<V>,
+  before: Contents<V>,
+  span: Span,
+  slot: Int,
+  condition: Condition,
+) {
+  require every key: u64 {
+    if span.leads(slot, key) and after.meets(key, condition) { before.meets(key, condition) }
+  }
+
+  claim if after.meets_under(span, slot, condition) { before.meets_under(span, slot, condition) }
+}
+
 internal proof fn are_alike_under<V: Owned>(
   after: Contents<V>,
   before: Contents<V>,

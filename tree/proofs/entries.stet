@@ -253,7 +253,9 @@ proof fn writes_one_mark<V: Owned>(
   } by {
     if condition == written {
       prove tree.contents.meets(key, condition)
-    } else if condition != opposite(written) {
+    } else if condition == opposite(written) {
+      contents.meet_no_more(tree.contents, before.contents, span, place % slot_count, condition)
+    } else {
       contents.meet_alike(tree.contents, before.contents, span, place % slot_count, condition)
     }
   }
