@@ -122,6 +122,17 @@ pub fn read_all(map: Flags, key: u64, flag: Flag, having: [Flag], lacking: [Flag
   for _ in map.search(having, lacking, keys) {}
 }
 
+// These calls always end.
+pub fn calls_end(edit map: Flags, key: u64, flag: Flag) {
+  claim terminates
+
+  _ = (map.get(key), map.has(key), map.has_mark(key, flag), map.height())
+  _ = map.update(key, _ => {})
+  map.set_mark(key, flag) catch _ {}
+  map.clear_mark(key, flag)
+  map.remove(key)
+}
+
 // No edit panics. That leaves out the count of entries, which `put` could take past 2^56, and the
 // stack for an edit across a range, which calls itself once for each level of the tree.
 pub fn apply(edit map: Flags, step: Edit) {

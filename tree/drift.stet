@@ -70,6 +70,8 @@ inline fn Tree.record_drift(
       }
     }
 
+    decreases @levels_above(place)
+
     proof goes_up(old self, place, key)
     branch.drifted |= slots.only(slot_of(place))
     place = branch.parent

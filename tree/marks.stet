@@ -121,6 +121,9 @@ inline fn Tree.record_met(edit self, lowest: Place, condition: Condition) {
           or (place != lowest and (other == condition or other == any_entry)))
     }
 
+    decreases (old self).levels_above(place)
+
+    proof if place != nowhere { climbs_a_level(old self, place) }
     if branch.summary.has(slot_of(place), condition) { return }
     branch.summary.add(slot_of(place), condition)
     place = branch.parent
@@ -148,6 +151,8 @@ inline fn Tree.record_unmet(edit self, lowest: Place, condition: Condition) {
       @says(lowest, other)
         == ((old self).says(lowest, other) and (place == lowest or other != condition))
     }
+
+    decreases (old self).levels_above(place)
 
     branch.summary.discard(slot_of(place), condition)
     if branch.summary.has_anywhere(condition) { return }

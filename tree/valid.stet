@@ -260,6 +260,11 @@ pub spec fn Tree.branch_at(self, place: Int) -> Branch {
   @branches.items[place / slot_count]
 }
 
+// This gets smaller at each step of a walk up, which ends at `nowhere`.
+spec fn Tree.levels_above(self, place: Int) -> Int {
+  if @has_place(place) { 11 - @branch_at(place).span.level } else { 0 }
+}
+
 pub spec fn Tree.holds(self, branch: Int, key: u64) -> Bool {
   @branches.has(branch) and @branches.items[branch].span.holds(key)
 }

@@ -95,3 +95,8 @@ proof fn goes_up<V: Owned>(tree: Tree<V>, place: Int, key: u64) {
     }
   }
 }
+
+proof fn climbs_a_level<V: Owned>(tree: Tree<V>, place: Int) {
+  require tree.is_linked(), tree.has_place(place)
+  claim 0 <= tree.levels_above(tree.branch_at(place).parent) < tree.levels_above(place)
+}
