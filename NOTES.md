@@ -6,6 +6,14 @@
 - **Does a copy replace the target mark, or add to it?** Here it replaces it, so that the target
   "captures that moment": an entry in the range that lacks the source mark loses the target.
 - **How many is "a few" marks?** Here it's up to eight. A program that names more doesn't compile.
+- **Must "dirty and not saving" always be found without a scan?** Here it is if few entries are
+  saving, or if `saving` was last copied from `dirty` across all keys. If many dirty entries were
+  marked as saving in any other way, the search may test every leaf, which takes 0.3 to 30 ms for
+  four million keys. The spec's "any" and "all" can't do better. A summary for each pair of marks
+  could, but would make each branch larger, and each change of a mark slower.
+- **Should memory follow the number of entries back down?** Here leaves and branches aren't merged.
+  At worst, 100,000 keys that are each the last of a far-flung run keep about 450 MB. Merging would
+  free that for later entries, and make `remove` slower.
 
 ## Rules that must always hold
 1. I get back the value that I last put under a key, until I remove it.
