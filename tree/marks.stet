@@ -84,6 +84,7 @@ inline fn Tree.record_removal(
   }
 
   for mark in 0..@mark_count {
+    // Only summaries change, and this slot has lost what it should for the marks so far.
     invariant @has_same_entries(old self) and @only_records_at(place, old self)
     invariant every condition: Condition {
       @says(place, condition)

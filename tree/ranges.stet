@@ -163,6 +163,7 @@ fn Tree.change_covered(edit self, top: Int, covered: SlotSet, keys: KeyRange, ch
   @enqueue(top, affected, edit queue, edit waiting, proof_only(0))
   proof steps_down(self, old self, sweep, [], waiting, top, covered, affected)
   while next < queue.size {
+    // The rest of the queue has the links of the slots that are waiting.
     invariant 0 <= next and @is_queued(queue, next, waiting)
     invariant @is_changing(keys, change) and @advances(old self, top, covered, goal)
 

@@ -61,8 +61,6 @@ proof fn plants_root<V: Owned>(tree: Tree<V>, before: Tree<V>) {
   prove not before.has_entries() and before.leaves.blocks.places.size == 0
 
   prove tree.agrees_with_contents()
-  prove every condition: Condition { root.summary.meeting[condition] == 0 }
-  prove tree.sums_up_leaves(except: nowhere)
 }
 
 proof fn raises_root<V: Owned>(tree: Tree<V>, before: Tree<V>) {

@@ -262,7 +262,6 @@ proof fn finishes_slot<V: Owned>(
   keeps_links(changed, before)
   keeps_links(tree, changed)
   (span, level) = (before.branch_at(place).span, before.level_of(branch))
-  prove before.contents.meets_under(span, place % slot_count, any_entry)
   prove every condition: Condition {
     if condition < tree.conditions_in_use() {
       tree.says(place, condition) == goal.meets_under(span, place % slot_count, condition)

@@ -245,13 +245,13 @@ proof fn writes_one_mark<V: Owned>(
 
   reads_sets(tree, place, entries, tree.contents, change.mark)
   span = tree.branch_at(place).span
-  prove before.is_exact(place, before.contents)
   prove every condition: Condition {
     if condition < tree.conditions_in_use() {
       tree.says(place, condition) == tree.contents.meets_under(span, place % slot_count, condition)
     }
   } by {
     if condition == written {
+      // The entry that was written meets this itself.
       prove tree.contents.meets(key, condition)
     } else if condition == opposite(written) {
       contents.meet_no_more(tree.contents, before.contents, span, place % slot_count, condition)
@@ -297,8 +297,6 @@ proof fn stores_one_value<V: Owned>(tree: Tree<V>, before: Tree<V>, place: Int, 
 
   prove tree.sums_up_leaves(except: nowhere)
   prove tree.sums_up_branches(except: nowhere)
-  prove tree.has_drifted(key) == before.has_drifted(key)
-  prove tree.is_full()
 }
 
 proof fn adds_one_entry<V: Owned>(tree: Tree<V>, before: Tree<V>, place: Int, key: u64) {
@@ -431,7 +429,6 @@ proof fn removes_one_entry<V: Owned>(
     if before.leads(place, other) and other != key { before.leaves.bit(node, other) != position }
   }
 
-  prove before.lists_entries(place, others, tree.contents)
   span = before.branch_at(place).span
   prove before.is_exact(place, before.contents)
   reads_sets(before, place, others, tree.contents, 0)
@@ -455,7 +452,6 @@ proof fn removes_one_entry<V: Owned>(
 
   if others != 0 {
     prove tree.is_exact(place, tree.contents)
-    prove tree.sums_up_leaves(except: nowhere)
     is_under_root(before, place / slot_count)
     prove any other: u64 { before.leads(place, other) and tree.contents.has(other) }
     prove tree.is_short()

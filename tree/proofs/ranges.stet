@@ -389,12 +389,6 @@ proof fn changes_leaf<V: Owned>(
   } by {
     if before.ends_at(other, key) and mark < tree.mark_count {
       prove before.lags_at(before.node_at(other), key, goal)
-      if before.node_at(other) == node
-          and mark == change.mark
-          and has_bit(entries, before.leaves.bit(node, key)) {
-        prove before.leaves.meets(node, before.leaves.bit(node, key), change.source)
-          == before.contents.meets(key, change.source)
-      }
     }
   }
 

@@ -261,7 +261,6 @@ proof fn steps_down<V: Owned>(
 
   (goal, level, top_level) =
     (before.goal(sweep.keys, sweep.change), before.level_of(branch), before.level_of(sweep.top))
-  keeps_links(tree, before)
   keeps_untouched(tree, before, branch, reached, goal)
   keeps_untouched(tree, before, branch, reached, before.contents)
 
