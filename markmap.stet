@@ -17,6 +17,7 @@ pub type MarkMap<V: Owned, M: Mark> = map.MarkMap<V, M>
 pub type KeyRange = key_range.KeyRange
 pub type Entry<V: Owned> = search.Entry<V>
 pub type Search<V: Owned> = search.Search<V>
+pub type Limit = search.Limit
 
 // A map's marks are the cases of a variant, as in `type Flag = dirty | saving | pinned`. Any
 // variant will do, with nothing to implement, if it has up to eight cases that hold no values.

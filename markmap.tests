@@ -230,6 +230,54 @@ test "the next copy forgets what had drifted from the last" {
   expect keys_of(blocks.search(having: [:dirty], lacking: [:saving])) == []
 }
 
+const max_key = u64.max_value()
+
+// The map that the owner's cases start from.
+fn lettered_blocks() -> MarkMap<Text, Flag> {
+  rows: List<(u64, Text, List<Flag>)> = [
+    (1, "a", []),
+    (2, "b", [:dirty]),
+    (3, "c", [:dirty, :pinned]),
+    (64, "d", [:dirty, :saving]),
+    (65, "e", [:pinned]),
+    (5000, "f", [:dirty]),
+    (max_key, "g", [:dirty]),
+  ]
+
+  var blocks = MarkMap<Text, Flag>.new()
+  for (key, letter, flags) in rows {
+    blocks.put(key, letter)
+    for flag in flags { blocks.set_mark(key, flag) }
+  }
+
+  blocks
+}
+
+test "a count is of what a search finds, up to a limit" {
+  blocks = lettered_blocks()
+  expect blocks.count() == 7 and blocks.count(having: [:dirty]) == 5
+  expect blocks.count(having: [:dirty], limit: 2) == 2
+  expect blocks.count(having: [:dirty], limit: each(5, 9, Int.max_value())) == 5
+  expect blocks.count(having: [:dirty], keys: KeyRange(3, 64)) == 2
+  expect blocks.count(having: [:dirty], lacking: [:saving, :pinned]) == 3
+}
+
+test "a count that selects nothing is zero" {
+  blocks = lettered_blocks()
+  expect blocks.count(having: [:dirty], lacking: [:dirty]) == 0
+  expect blocks.count(keys: KeyRange(65, 2)) == 0 and blocks.count(limit: 0) == 0
+  expect MarkMap<Text, Flag>.new().count() == 0
+}
+
+expect Limit.of(-1) is none and Limit.of(0) == 0
+
+test "a count skips what a search skips" {
+  var blocks = half_saving_blocks()
+  lose_links(edit tree_of(edit blocks))
+  expect blocks.count(having: [:pinned]) == 0
+  expect blocks.count(having: [:dirty], lacking: [:saving]) == 0
+}
+
 type Eight = a | b | c | d | e | f | g | h
 
 test "each of eight marks is separate, and is kept as the tree grows and shrinks" {
@@ -348,6 +396,10 @@ fn Pair.expect_same_search(self, having: [model.Flag], lacking: [model.Flag], ke
   (wanted, unwanted) = (having.map(flag => @marks[flag]), lacking.map(flag => @marks[flag]))
   expect @map.search(wanted, unwanted, keys).map(entry => (entry.key, Int(entry.value))) == scanned
   expect @map.first_key(wanted, unwanted, keys) == scanned.first()?.0
+  expect @map.count(wanted, unwanted, keys) == scanned.size
+  for limit in [scanned.size * 2 / 3, scanned.size + 1] {
+    expect @map.count(wanted, unwanted, keys, limit) == min(limit, scanned.size)
+  }
 }
 
 fn subsets(flags: [model.Flag]) -> List<List<model.Flag>> {

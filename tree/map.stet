@@ -8,7 +8,7 @@ import ./change { Change }
 import ./condition { MarkIndex, any_entry, no_entry }
 import ./filter { Filter }
 import ./key_range { KeyRange }
-import ./search { Search }
+import ./search { Limit, Search, no_limit }
 import ./tree { Tree, summary_is_exact }
 
 pub type MarkMap<V: Owned, M: Mark> { tree: Tree<V>, pub readonly size: Size }
@@ -181,6 +181,17 @@ pub inline fn MarkMap.first_key(
   }
 
   search.first_key(@tree, @filter_for(having, lacking), keys)
+}
+
+// Counts the entries that `search` would find, and stops at the limit.
+pub inline fn MarkMap.count(
+  self,
+  having: [M] = [],
+  lacking: [M] = [],
+  keys: KeyRange = KeyRange.all(),
+  limit: Limit = no_limit,
+) -> Size {
+  search.count_selected(@tree, @filter_for(having, lacking), keys, limit)
 }
 
 inline fn MarkMap.filter_for(self, having: [M], lacking: [M]) -> Filter {

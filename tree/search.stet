@@ -1,6 +1,6 @@
 // Finds the entries that match a filter, in key order.
 
-part proofs/search
+part selection, proofs/search
 
 import ./condition { Condition, any_entry }
 import ./contents { Contents }

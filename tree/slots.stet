@@ -67,6 +67,15 @@ pub fn pop_lowest(edit set: SlotSet) -> Slot {
   slot
 }
 
+// Keeps only the lowest few members.
+pub fn lowest_few(set: SlotSet, count: Int) -> SlotSet {
+  require 0 <= count <= set.count_ones()
+
+  var rest = set
+  for _ in 0..count { _ = pop_lowest(edit rest) }
+  set & ~rest
+}
+
 // Counts the members below a slot. A node stores nothing for an empty slot, so this is the position
 // of a slot's contents in the node's list.
 pub fn rank(set: SlotSet, slot: Slot) -> Int {

@@ -1,0 +1,67 @@
+// Acts on the first few entries that a search finds, a leaf at a time.
+
+part of search
+
+// The most entries that a call may select.
+pub type Limit = Int where it >= 0
+
+pub const no_limit: Limit = Int.max_value()
+
+// A search that goes a leaf at a time. It borrows nothing, so the tree can change between its
+// steps.
+type Selection {
+  filter: Filter,
+  // The part of the range that comes after the latest leaf.
+  keys: KeyRange,
+  cursor: Cursor,
+  limit: Limit,
+  // How many entries have been selected so far.
+  count: Int = 0,
+}
+
+inline fn Selection.new<V: Owned>(
+  tree: Tree<V>,
+  filter: Filter,
+  keys: KeyRange,
+  limit: Limit,
+) -> Selection {
+  Selection { filter, keys, cursor: Cursor.at_root(tree, keys), limit }
+}
+
+// The next leaf that has any selected entries, and which those are.
+inline fn Selection.next_leaf<V: Owned>(edit self, tree: Tree<V>) -> LeafMatches? {
+  if @count == @limit { return none }
+  found = try first_matches(tree, @cursor, @filter, @keys)
+  LeafMatches { ..found, entries: @select(tree, found) }
+}
+
+// Selects as many of a leaf's matches as the limit allows, and moves past that leaf.
+inline fn Selection.select<V: Owned>(edit self, tree: Tree<V>, found: LeafMatches) -> SlotSet {
+  room = @limit - @count
+  if found.entries.count_ones() >= room {
+    @count = @limit
+    return slots.lowest_few(found.entries, room)
+  }
+
+  var last_slot = slot_of(found.place), last_key = found.slot_key | (slot_count - 1)
+  if found.link.is_bucket() {
+    last_key = tree.leaves.buckets.items[found.link.index()].keys.last()
+    last_slot = tree.span_at(found.place).slot_of(last_key)
+  }
+
+  @count += found.entries.count_ones()
+  @keys = @keys.after(last_key)
+  @cursor = Cursor { branch: branch_of(found.place), unvisited: slots.above(last_slot) }
+  found.entries
+}
+
+internal inline fn count_selected<V: Owned>(
+  tree: Tree<V>,
+  filter: Filter,
+  keys: KeyRange,
+  limit: Limit,
+) -> Size {
+  var selection = Selection.new(tree, filter, keys, limit)
+  while selection.next_leaf(tree) is not none {}
+  selection.count
+}
