@@ -269,6 +269,30 @@ test "a count that selects nothing is zero" {
   expect MarkMap<Text, Flag>.new().count() == 0
 }
 
+// These are in 8 blocks, a cluster, and 61 more blocks, of which the last 6 have another branch.
+test "a count goes along a row of blocks, and can start or stop inside any of them" {
+  var blocks = MarkMap<Text, Flag>.new()
+  keys = List.filled_by(70 * 64, n => u64(n)).filter(key => key != 520)
+  for key in keys { blocks.put(key, "") }
+
+  // No entry of the third block is both dirty and pinned.
+  wanted = keys.filter(key => key % 3 == 0 and key / 64 != 2)
+  for key in keys {
+    blocks.set_mark(key, if key % 3 == 0 { :dirty } else { :pinned })
+  }
+
+  for key in wanted { blocks.set_mark(key, :pinned) }
+
+  first: u64 = each(0, 65, 4000)
+  for last in [0, 70, 191, 192, 600, 4095, 4096, 4400, max_key] {
+    range = KeyRange(first, last)
+    for limit in [1, 22, 23, 200, 5000] {
+      expect blocks.count(having: [:dirty, :pinned], keys: range, limit: limit)
+        == min(limit, wanted.count(key => range.has(key)))
+    }
+  }
+}
+
 expect Limit.of(-1) is none and Limit.of(0) == 0
 
 test "a count skips what a search skips" {

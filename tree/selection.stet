@@ -55,6 +55,24 @@ inline fn Selection.select<V: Owned>(edit self, tree: Tree<V>, found: LeafMatche
   found.entries
 }
 
+// Selects from the blocks that come next in the cursor's branch. A count does so little for each
+// leaf that it takes half the time without a new search for each.
+inline fn Selection.select_blocks<V: Owned>(edit self, tree: Tree<V>) {
+  index = @cursor.branch
+  branch = tree.branches.items[index]
+  var pending = candidates(branch, @filter) & @cursor.unvisited
+  while pending != 0 and @count < @limit {
+    slot = slots.pop_lowest(edit pending)
+    place = place_at(index, slot)
+    link = tree.links[place]
+    slot_key = branch.span.first_key | (u64(slot) << slot_bits)
+    if not link.is_block() or slot_key > @keys.last { return }
+
+    entries = matches_in(tree, place, link, slot_key, @filter, @keys)
+    _ = @select(tree, LeafMatches { place, link, slot_key, entries })
+  }
+}
+
 internal inline fn count_selected<V: Owned>(
   tree: Tree<V>,
   filter: Filter,
@@ -62,6 +80,9 @@ internal inline fn count_selected<V: Owned>(
   limit: Limit,
 ) -> Size {
   var selection = Selection.new(tree, filter, keys, limit)
-  while selection.next_leaf(tree) is not none {}
+  while selection.next_leaf(tree) is some(found) {
+    if found.link.is_block() { selection.select_blocks(tree) }
+  }
+
   selection.count
 }
