@@ -18,6 +18,7 @@ pub type KeyRange = key_range.KeyRange
 pub type Entry<V: Owned> = search.Entry<V>
 pub type Search<V: Owned> = search.Search<V>
 pub type Limit = search.Limit
+pub type Batch = search.Batch
 
 // A map's marks are the cases of a variant, as in `type Flag = dirty | saving | pinned`. Any
 // variant will do, with nothing to implement, if it has up to eight cases that hold no values.

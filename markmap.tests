@@ -302,6 +302,69 @@ test "a count skips what a search skips" {
   expect blocks.count(having: [:dirty], lacking: [:saving]) == 0
 }
 
+test "each batch of a mark that's selected by goes on to the entries that the last one left" {
+  var blocks = lettered_blocks()
+  expect start_batch(edit blocks) == Batch { count: 2, last_key: 5000 }
+  expect keys_of(blocks.search(having: [:saving])) == [2, 64, 5000]
+  expect start_batch(edit blocks) == Batch { count: 1, last_key: max_key }
+  expect start_batch(edit blocks) == Batch { count: 0, last_key: none }
+}
+
+fn start_batch(edit blocks: MarkMap<Text, Flag>) -> Batch {
+  blocks.set_mark_where(:saving, having: [:dirty], lacking: [:saving, :pinned], limit: 2)
+}
+
+test "an entry that already has the mark counts toward the report and the limit" {
+  var blocks = lettered_blocks()
+  expect blocks.set_mark_where(:saving, having: [:dirty], limit: 3)
+    == Batch { count: 3, last_key: 64 }
+  expect keys_of(blocks.search(having: [:saving])) == [2, 3, 64]
+}
+
+test "clearing a mark from what a search finds leaves the other entries and marks alone" {
+  var blocks = lettered_blocks()
+  expect blocks.clear_mark_where(
+    :dirty,
+    having: [:dirty],
+    lacking: [:pinned],
+    keys: KeyRange(0, 5000),
+  ) == Batch { count: 3, last_key: 5000 }
+  expect keys_of(blocks.search(having: [:dirty])) == [3, max_key]
+  expect blocks.has_mark(64, :saving)
+}
+
+test "marking nothing is no failure" {
+  var blocks = lettered_blocks(), empty = MarkMap<Text, Flag>.new()
+  nothing = Batch { count: 0, last_key: none }
+  expect blocks.set_mark_where(:saving, limit: 0) == nothing
+  expect blocks.set_mark_where(:saving, keys: KeyRange(65, 2)) == nothing
+  expect blocks.clear_mark_where(:saving, having: [:dirty], lacking: [:dirty]) == nothing
+  expect empty.set_mark_where(:saving) == nothing and empty.clear_mark_where(:saving) == nothing
+  expect keys_of(blocks.search(having: [:saving])) == [64]
+}
+
+test "entries that are marked by a search don't join an earlier copy, and are found after it" {
+  var blocks = lettered_blocks()
+  blocks.copy_mark_in(KeyRange.all(), source: :dirty, target: :saving)
+  expect blocks.set_mark_where(:dirty, lacking: [:dirty]) == Batch { count: 2, last_key: 65 }
+  expect keys_of(blocks.search(having: [:saving])) == [2, 3, 64, 5000, max_key]
+  expect keys_of(blocks.search(having: [:dirty], lacking: [:saving])) == [1, 65]
+  blocks.clear_mark_where(:saving, having: [:pinned])
+  expect keys_of(blocks.search(having: [:dirty], lacking: [:saving])) == [1, 3, 65]
+}
+
+test "marking skips what a search skips, and doesn't end the skipping after a copy" {
+  var blocks = half_saving_blocks()
+  blocks.set_mark_where(:pinned, having: [:dirty], limit: 70)
+  blocks.set_mark_where(:dirty, having: [:saving])
+  blocks.clear_mark_where(:dirty, keys: KeyRange(10, 140), limit: 20)
+  blocks.clear_mark_where(:saving, lacking: [:dirty])
+  blocks.set_mark_where(:saving, lacking: [:pinned], limit: 5)
+  lose_links(edit tree_of(edit blocks))
+  expect blocks.set_mark_where(:saving, having: [:dirty], lacking: [:saving]).count == 0
+  expect blocks.clear_mark_where(:dirty, having: [:dirty], lacking: [:saving]).count == 0
+}
+
 type Eight = a | b | c | d | e | f | g | h
 
 test "each of eight marks is separate, and is kept as the tree grows and shrinks" {
@@ -344,6 +407,17 @@ type Step<K> =
   | set_mark_in(K, K, model.Flag)
   | clear_mark_in(K, K, model.Flag)
   | copy_mark_in(K, K, source: model.Flag, target: model.Flag)
+  | set_mark_where(Query<K>, model.Flag)
+  | clear_mark_where(Query<K>, model.Flag)
+
+// Longer lists of flags would seldom select anything.
+data Query<K> {
+  having: List<model.Flag> where it.size <= 2,
+  lacking: List<model.Flag> where it.size <= 2,
+  first: K,
+  last: K,
+  limit: Limit,
+}
 
 // A map and its model, which take the same steps.
 type Pair<M: Mark + Plain> { map: MarkMap<Int, M>, model: Model, marks: List<M> }
@@ -382,7 +456,39 @@ fn Pair.take_step<M: Mark + Plain, K>(edit self, step: Step<K>, key_of: fn(K) ->
       @map.copy_mark_in(KeyRange(key_of(first), key_of(last)), @marks[source], @marks[target])
       @model.write_flags(key_of(first), key_of(last), target, row => row.flags[source])
     }
+    :set_mark_where(query, flag) => {
+      (having, lacking, keys) = @arguments_for(query, key_of)
+      expect @map.set_mark_where(@marks[flag], having, lacking, keys, query.limit)
+        == @write_selected(query, keys, flag, is_set: true)
+    }
+    :clear_mark_where(query, flag) => {
+      (having, lacking, keys) = @arguments_for(query, key_of)
+      expect @map.clear_mark_where(@marks[flag], having, lacking, keys, query.limit)
+        == @write_selected(query, keys, flag, is_set: false)
+    }
   }
+}
+
+fn Pair.arguments_for<M: Mark + Plain, K>(
+  self,
+  query: Query<K>,
+  key_of: fn(K) -> u64,
+) -> (List<M>, List<M>, KeyRange) {
+  keys = KeyRange(key_of(query.first), key_of(query.last))
+  (query.having.map(flag => @marks[flag]), query.lacking.map(flag => @marks[flag]), keys)
+}
+
+// Changes only the model, and returns what the map should report.
+fn Pair.write_selected<M: Mark + Plain, K>(
+  edit self,
+  query: Query<K>,
+  keys: KeyRange,
+  flag: model.Flag,
+  is_set: Bool,
+) -> Batch {
+  selected = @model.select(query.having, query.lacking, keys.first, keys.last, query.limit)
+  for (key, _) in selected { @model.write_flags(key, key, flag, _ => is_set) }
+  Batch { count: selected.size, last_key: selected.last()?.0 }
 }
 
 fn Pair.expect_same_contents(self) {
@@ -478,6 +584,8 @@ fn disturbs_quiet_keys(step: Step<Spot>) -> Bool {
     :set_mark_in(first, last, flag)
       | :clear_mark_in(first, last, flag)
       | :copy_mark_in(first, last, _, flag) => (KeyRange(first.key(), last.key()), flag)
+    :set_mark_where(query, flag) | :clear_mark_where(query, flag) =>
+      (KeyRange(query.first.key(), query.last.key()), flag)
     else => return false
   }
 
@@ -650,5 +758,48 @@ fn compare_moves<M: Mark + Plain>(marks: [M], stride: u64, is_shuffled: Bool) {
   for removed, key in keys {
     if removed % 20 == 0 { pair.expect_same_contents() }
     pair.take_step<u64>(:remove(key), same => same)
+  }
+}
+
+// The strides make blocks, clusters, shared buckets, buckets with a slot to themselves and far
+// ones.
+test "the map agrees with a plain list as searches select what to edit" {
+  stride: u64 = each(1, 3, 40, 64, 1 << 20, 1 << 55)
+  seed = each(0..2)
+  compare_selections(One.all, stride, seed)
+  compare_selections(Flag.all, stride, seed)
+  compare_selections(Eight.all, stride, seed)
+}
+
+fn compare_selections<M: Mark + Plain>(marks: [M], stride: u64, seed: Int) {
+  var pair = Pair.new(marks), rng = random.new(seed)
+  for round in 0..50 {
+    if round % 10 == 0 {
+      for n in 0..200 { pair.take_step<u64>(:put(u64(n) * stride, n), same => same) }
+      pair.take_step<u64>(:put(u64(1) << rng.below(64), round), same => same)
+    }
+
+    for _ in 0..8 {
+      pair.take_random_step(edit rng, pair.random_key(edit rng), pair.random_key(edit rng))
+    }
+
+    (query, flag) = (pair.random_query(edit rng), pair.random_flag(edit rng))
+    step: Step<u64> = match rng.below(2) {
+      0 => :set_mark_where(query, flag)
+      else => :clear_mark_where(query, flag)
+    }
+
+    pair.take_step(step, same => same)
+    pair.expect_same_contents()
+  }
+}
+
+fn Pair.random_query(self, edit rng: random.Rng) -> Query<u64> {
+  Query {
+    having: List.filled_by(rng.below(5) / 2, _ => @random_flag(edit rng)),
+    lacking: List.filled_by(rng.below(5) / 2, _ => @random_flag(edit rng)),
+    first: if rng.below(2) == 0 { 0 } else { @random_key(edit rng) },
+    last: if rng.below(2) == 0 { max_key } else { @random_key(edit rng) },
+    limit: rng.below(1 << rng.below(11)),
   }
 }

@@ -57,3 +57,17 @@ pub fn Model.scan(
 
   found
 }
+
+// What an edit or a removal selects: the start of what a scan finds.
+pub fn Model.select(
+  self,
+  having: [Flag],
+  lacking: [Flag],
+  first: u64,
+  last: u64,
+  limit: Int,
+) -> List<(u64, Int)> {
+  var found = @scan(having, lacking, first, last)
+  while found.size > limit { found.pop() }
+  found
+}

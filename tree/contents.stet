@@ -32,6 +32,14 @@ pub spec fn Contents.value(self, key: u64) -> V? {
 
 pub spec fn Contents.has(self, key: u64) -> Bool { @value(key) is not none }
 
+pub spec fn Contents.keys(self) -> [u64] {
+  opaque
+
+  claim result.size == @size() and every key: u64 { result.has(key) == @has(key) }
+
+  @values.keys()
+}
+
 pub spec fn Contents.has_mark(self, key: u64, mark: Int) -> Bool {
   opaque
 

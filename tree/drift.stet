@@ -52,10 +52,26 @@ inline fn Tree.record_drift(
   has_drifted = written == having(copied.source)
     or (written == lacking(copied.target)
       and slots.has(@leaves.marked_in(leaf, copied.source), position))
-  if not has_drifted { return }
+  if has_drifted { @note_path(lowest, key) }
+}
 
-  // This can't stop at a slot that's already noted, since a copy only resets the branches that it
-  // enters, and may have reset those above.
+// Whether making some of a leaf's entries meet a condition would leave one with the last copy's
+// source and without its target.
+inline fn Tree.would_drift(self, leaf: Link, chosen: SlotSet, written: Condition) -> Bool {
+  copied = @last_copy else return false
+  if written == having(copied.source) {
+    return chosen & ~@leaves.marked_in(leaf, copied.target) != 0
+  }
+
+  written == lacking(copied.target) and chosen & @leaves.marked_in(leaf, copied.source) != 0
+}
+
+// Notes every slot on the way to a key. This can't stop at one that's already noted, since a copy
+// only resets the branches that it enters, and may have reset those above.
+inline fn Tree.note_path(edit self, lowest: Place, key: ProofOnly<u64>) {
+  proved require @is_linked(), @leads(lowest, key), @notes_drift_but(key)
+  claim @has_same_entries(old self) and @has_same_summaries(old self) and @notes_drift()
+
   var place = lowest
   proof has_one_path(self, lowest, key)
   while edit @branches.items.get(branch_of(place)) is some(branch) {

@@ -8,7 +8,7 @@ import ./change { Change }
 import ./condition { MarkIndex, any_entry, no_entry }
 import ./filter { Filter }
 import ./key_range { KeyRange }
-import ./search { Limit, Search, no_limit }
+import ./search { Batch, Limit, Search, no_limit }
 import ./tree { Tree, summary_is_exact }
 
 pub type MarkMap<V: Owned, M: Mark> { tree: Tree<V>, pub readonly size: Size }
@@ -192,6 +192,33 @@ pub inline fn MarkMap.count(
   limit: Limit = no_limit,
 ) -> Size {
   search.count_selected(@tree, @filter_for(having, lacking), keys, limit)
+}
+
+// Marks the entries that `search` would find now, lowest keys first, up to the limit. One that
+// already has the mark counts all the same.
+pub inline fn MarkMap.set_mark_where(
+  edit self,
+  mark: M,
+  having: [M] = [],
+  lacking: [M] = [],
+  keys: KeyRange = KeyRange.all(),
+  limit: Limit = no_limit,
+) -> ignorable Batch {
+  wanted = @filter_for(having, lacking)
+  search.mark_selected(edit @tree, wanted, keys, limit, mark.index(), is_set: true)
+}
+
+// Takes a mark from the entries that `set_mark_where` would give it to.
+pub inline fn MarkMap.clear_mark_where(
+  edit self,
+  mark: M,
+  having: [M] = [],
+  lacking: [M] = [],
+  keys: KeyRange = KeyRange.all(),
+  limit: Limit = no_limit,
+) -> ignorable Batch {
+  wanted = @filter_for(having, lacking)
+  search.mark_selected(edit @tree, wanted, keys, limit, mark.index(), is_set: false)
 }
 
 inline fn MarkMap.filter_for(self, having: [M], lacking: [M]) -> Filter {

@@ -41,6 +41,51 @@ internal inline fn Tree.write_mark(edit self, key: u64, mark: MarkIndex, is_set:
   true
 }
 
+// Sets or clears a mark on some entries of the leaf that a slot leads to.
+internal inline fn Tree.write_marks(
+  edit self,
+  first: Place,
+  leaf: Link,
+  chosen: SlotSet,
+  mark: MarkIndex,
+  is_set: Bool,
+) {
+  if not leaf.is_bucket() {
+    return @write_marks_under(first, leaf, @entries_at(first, leaf), chosen, mark, is_set)
+  }
+
+  // A bucket may be shared, and each of its slots has a summary of its own.
+  @leaves.buckets.items[leaf.index()].keys.prefetch()
+  var pending = chosen
+  while pending != 0 {
+    key = @leaves.buckets.items[leaf.index()].keys.at(slots.lowest(pending))
+    place = @place_beside(first, key)
+    entries = @entries_at(place, leaf)
+    @write_marks_under(place, leaf, entries, pending & entries, mark, is_set)
+    pending &= ~entries
+  }
+}
+
+// The same, for some of the entries that are under one slot.
+inline fn Tree.write_marks_under(
+  edit self,
+  place: Place,
+  leaf: Link,
+  entries: SlotSet,
+  chosen: SlotSet,
+  mark: MarkIndex,
+  is_set: Bool,
+) {
+  written = if is_set { having(mark) } else { lacking(mark) }
+  if @would_drift(leaf, chosen, written) { @note_path(place, proof_only(@key_under(place))) }
+
+  change = Change { mark, source: if is_set { any_entry } else { no_entry } }
+  marked = @leaves.apply(leaf, change, chosen)
+  is_unanimous = entries & (if is_set { ~marked } else { marked }) == 0
+  @record_met(place, written)
+  if is_unanimous { @record_unmet(place, opposite(written)) }
+}
+
 fn Tree.conditions_in_use(self) -> Int { 2 + 2 * @mark_count }
 
 // A new entry has no marks.

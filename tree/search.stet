@@ -2,7 +2,7 @@
 
 part selection, proofs/search
 
-import ./condition { Condition, any_entry }
+import ./condition { Condition, MarkIndex, any_entry }
 import ./contents { Contents }
 import ./filter { Filter }
 import ./key_range { KeyRange }
@@ -203,15 +203,19 @@ internal inline fn first_key<V: Owned>(tree: Tree<V>, filter: Filter, keys: KeyR
     orders_matches(tree, filter, keys, found)
   }
 
-  position = slots.lowest(found.entries)
-  key = if found.link.is_bucket() {
-    tree.leaves.buckets.items[found.link.index()].keys.at(position)
-  } else {
-    found.slot_key | u64(position)
-  }
+  found.key_at(tree, slots.lowest(found.entries))
+}
 
-  prove key == key_in(tree, found.link.node(), found.slot_key, position)
-  key
+inline fn LeafMatches.key_at<V: Owned>(self, tree: Tree<V>, position: Slot) -> u64 {
+  proved require tree.leaves.has_entry(@link.node(), position),
+    @link.is_bucket() or @slot_key % slot_count == 0
+  claim result == key_in(tree, @link.node(), @slot_key, position)
+
+  if @link.is_bucket() {
+    tree.leaves.buckets.items[@link.index()].keys.at(position)
+  } else {
+    @slot_key | u64(position)
+  }
 }
 
 // Finds the first leaf from a cursor onward that has a match in the range.

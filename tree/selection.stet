@@ -7,6 +7,9 @@ pub type Limit = Int where it >= 0
 
 pub const no_limit: Limit = Int.max_value()
 
+// What a call selected. The next batch can go on from `keys.after(last_key)`.
+pub data Batch { count: Size, last_key: u64? }
+
 // A search that goes a leaf at a time. It borrows nothing, so the tree can change between its
 // steps.
 type Selection {
@@ -85,4 +88,23 @@ internal inline fn count_selected<V: Owned>(
   }
 
   selection.count
+}
+
+// Changing one leaf doesn't alter what matches in the next, so this may select by the mark that it
+// writes.
+internal inline fn mark_selected<V: Owned>(
+  edit tree: Tree<V>,
+  filter: Filter,
+  keys: KeyRange,
+  limit: Limit,
+  mark: MarkIndex,
+  is_set: Bool,
+) -> Batch {
+  var selection = Selection.new(tree, filter, keys, limit), last_key: u64? = none
+  while selection.next_leaf(tree) is some(found) {
+    last_key = found.key_at(tree, slots.highest(found.entries))
+    tree.write_marks(found.place, found.link, found.entries, mark, is_set)
+  }
+
+  Batch { count: selection.count, last_key }
 }

@@ -110,6 +110,11 @@ inline fn Tree.locate(self, key: u64) -> (Place, Link)? {
 
 pub inline fn Tree.span_at(self, place: Place) -> Span { @branches.items[branch_of(place)].span }
 
+// The slot that leads to a key, in the same branch as another slot.
+inline fn Tree.place_beside(self, place: Place, key: u64) -> Place {
+  place_at(branch_of(place), @span_at(place).slot_of(key))
+}
+
 // The entries of a slot's leaf that are under that slot, and not under a neighbor.
 inline fn Tree.entries_at(self, place: Place, leaf: Link) -> SlotSet {
   proved require @has_leaves(),

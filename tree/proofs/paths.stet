@@ -100,3 +100,14 @@ proof fn climbs_a_level<V: Owned>(tree: Tree<V>, place: Int) {
   require tree.is_linked(), tree.has_place(place)
   claim 0 <= tree.levels_above(tree.branch_at(place).parent) < tree.levels_above(place)
 }
+
+// Some key that a slot leads to, if it leads to any.
+spec fn Tree.key_under(self, place: Int) -> u64 {
+  opaque
+
+  claim every key: u64 {
+    if @leads(place, key) and @contents.has(key) { @leads(place, result) }
+  }
+
+  @contents.keys().first_where(key => @leads(place, key)) else 0
+}
