@@ -365,6 +365,46 @@ test "marking skips what a search skips, and doesn't end the skipping after a co
   expect blocks.clear_mark_where(:dirty, having: [:dirty], lacking: [:saving]).count == 0
 }
 
+test "a removal gives back its entries in key order, takes their marks and lowers the tree" {
+  var blocks = lettered_blocks()
+  expect blocks.height() == 11
+  expect blocks.remove_where(lacking: [:dirty, :pinned]) == [(1, "a")]
+  expect blocks.remove_where(keys: KeyRange(64, max_key))
+    == [(64, "d"), (65, "e"), (5000, "f"), (max_key, "g")]
+  expect blocks.size == 2 and blocks.height() == 1
+  blocks.put(64, "back again")
+  expect Flag.all.all(flag => not blocks.has_mark(64, flag))
+}
+
+test "a removal stops at its limit, or can empty the map" {
+  var blocks = lettered_blocks()
+  expect blocks.remove_where(limit: 0) == [] and blocks.size == 7
+  expect blocks.remove_where(keys: KeyRange(65, 2)) == []
+  expect blocks.remove_where(having: [:dirty], lacking: [:dirty]) == []
+  expect blocks.remove_where(having: [:dirty], limit: 2) == [(2, "b"), (3, "c")]
+  expect blocks.remove_where() == [(1, "a"), (64, "d"), (65, "e"), (5000, "f"), (max_key, "g")]
+  expect blocks.size == 0 and blocks.height() == 0 and tree_of(blocks).is_empty()
+  expect blocks.remove_where() == []
+}
+
+test "a removal skips what a search skips, and doesn't end the skipping after a copy" {
+  var blocks = half_saving_blocks()
+  blocks.remove_where(lacking: [:dirty], limit: 40)
+  blocks.remove_where(keys: KeyRange { first: 120 })
+  lose_links(edit tree_of(edit blocks))
+  expect blocks.remove_where(having: [:pinned]) == []
+  expect blocks.remove_where(having: [:dirty], lacking: [:saving]) == []
+}
+
+unique type Buffer { id: Int }
+
+test "a removal gives back values that can't be copied" {
+  var buffers = MarkMap<Buffer, Flag>.new(), released = List<(u64, Int)>()
+  for id in 0..3 { _ = buffers.put(u64(id) * 100, Buffer { id }) }
+  for (key, buffer) in buffers.remove_where(limit: 2) { released.push((key, buffer.id)) }
+  expect released == [(0, 0), (100, 1)] and buffers.size == 1
+}
+
 type Eight = a | b | c | d | e | f | g | h
 
 test "each of eight marks is separate, and is kept as the tree grows and shrinks" {
@@ -409,6 +449,7 @@ type Step<K> =
   | copy_mark_in(K, K, source: model.Flag, target: model.Flag)
   | set_mark_where(Query<K>, model.Flag)
   | clear_mark_where(Query<K>, model.Flag)
+  | remove_where(Query<K>)
 
 // Longer lists of flags would seldom select anything.
 data Query<K> {
@@ -465,6 +506,12 @@ fn Pair.take_step<M: Mark + Plain, K>(edit self, step: Step<K>, key_of: fn(K) ->
       (having, lacking, keys) = @arguments_for(query, key_of)
       expect @map.clear_mark_where(@marks[flag], having, lacking, keys, query.limit)
         == @write_selected(query, keys, flag, is_set: false)
+    }
+    :remove_where(query) => {
+      (having, lacking, keys) = @arguments_for(query, key_of)
+      selected = @model.select(query.having, query.lacking, keys.first, keys.last, query.limit)
+      expect @map.remove_where(having, lacking, keys, query.limit) == selected
+      for (key, _) in selected { _ = @model.remove(key) }
     }
   }
 }
@@ -586,6 +633,8 @@ fn disturbs_quiet_keys(step: Step<Spot>) -> Bool {
       | :copy_mark_in(first, last, _, flag) => (KeyRange(first.key(), last.key()), flag)
     :set_mark_where(query, flag) | :clear_mark_where(query, flag) =>
       (KeyRange(query.first.key(), query.last.key()), flag)
+    :remove_where(query) =>
+      return KeyRange(query.first.key(), query.last.key()).has(quiet_keys.first)
     else => return false
   }
 
@@ -763,7 +812,7 @@ fn compare_moves<M: Mark + Plain>(marks: [M], stride: u64, is_shuffled: Bool) {
 
 // The strides make blocks, clusters, shared buckets, buckets with a slot to themselves and far
 // ones.
-test "the map agrees with a plain list as searches select what to edit" {
+test "the map agrees with a plain list as searches select what to mark or remove" {
   stride: u64 = each(1, 3, 40, 64, 1 << 20, 1 << 55)
   seed = each(0..2)
   compare_selections(One.all, stride, seed)
@@ -773,7 +822,7 @@ test "the map agrees with a plain list as searches select what to edit" {
 
 fn compare_selections<M: Mark + Plain>(marks: [M], stride: u64, seed: Int) {
   var pair = Pair.new(marks), rng = random.new(seed)
-  for round in 0..50 {
+  for round in 0..80 {
     if round % 10 == 0 {
       for n in 0..200 { pair.take_step<u64>(:put(u64(n) * stride, n), same => same) }
       pair.take_step<u64>(:put(u64(1) << rng.below(64), round), same => same)
@@ -784,9 +833,10 @@ fn compare_selections<M: Mark + Plain>(marks: [M], stride: u64, seed: Int) {
     }
 
     (query, flag) = (pair.random_query(edit rng), pair.random_flag(edit rng))
-    step: Step<u64> = match rng.below(2) {
+    step: Step<u64> = match rng.below(3) {
       0 => :set_mark_where(query, flag)
-      else => :clear_mark_where(query, flag)
+      1 => :clear_mark_where(query, flag)
+      else => :remove_where(query)
     }
 
     pair.take_step(step, same => same)
@@ -801,5 +851,22 @@ fn Pair.random_query(self, edit rng: random.Rng) -> Query<u64> {
     first: if rng.below(2) == 0 { 0 } else { @random_key(edit rng) },
     last: if rng.below(2) == 0 { max_key } else { @random_key(edit rng) },
     limit: rng.below(1 << rng.below(11)),
+  }
+}
+
+// Each run is far from the others, so a removal releases the branch that its search has reached.
+test "a removal goes on past the branches that it releases" {
+  var pair = Pair.new(Flag.all), rng = random.new(each(0..4))
+  for _ in 0..12 {
+    for value, key in random_run(edit rng, near: u64(1) << rng.below(64)) {
+      pair.take_step<u64>(:put(key, value), same => same)
+    }
+  }
+
+  while not pair.map.is_empty() {
+    first = if rng.below(4) == 0 { 0 } else { pair.random_key(edit rng) }
+    query = Query<u64> { having: [], lacking: [], first, last: max_key, limit: rng.below(400) }
+    pair.take_step(:remove_where(query), same => same)
+    pair.expect_same_contents()
   }
 }

@@ -1,4 +1,4 @@
-// Reads, stores and removes one entry.
+// Reads, stores and removes one entry, or removes several of one leaf.
 
 part of tree
 
@@ -173,13 +173,66 @@ internal fn Tree.remove(edit self, key: u64) -> V? {
   (place, found) = try @locate(key)
   link = if found.is_block() { @unpack(place) } else { found }
   (position, entries) = try @find_in(place, link, key)
-  proof reaches_entry(self, place, key)
-  spec before = self
   others = entries & ~slots.only(position)
-  @record_removal(place, link, position, others)
-  value = @leaves.remove(link, position, proof_only(key))
-  @contents = proof_only(@contents.with_value(key, none))
-  proof removes_one_entry(self, before, place, key, entries)
+  value = @remove_at(place, link, position, others, proof_only(key))
   if others == 0 { @vacate(place) }
+  value
+}
+
+// Removes some entries of a block or a cluster, and adds them to a list in key order.
+internal fn Tree.remove_digits(
+  edit self,
+  place: Place,
+  slot_key: u64,
+  chosen: SlotSet,
+  edit removed: List<(u64, V)>,
+) {
+  cluster = if @links[place].is_block() { @unpack(place) } else { @links[place] }
+  var pending = chosen, others = @leaves.clusters.items[cluster.index()].entries
+  while pending != 0 {
+    digit = slots.pop_lowest(edit pending)
+    key = slot_key | u64(digit)
+    others &= ~slots.only(digit)
+    removed.push((key, @remove_at(place, cluster, digit, others, proof_only(key))))
+  }
+
+  if others == 0 { @vacate(place) }
+}
+
+// The same for a bucket, which `first` and some of its neighbors lead to.
+internal fn Tree.remove_from_bucket(
+  edit self,
+  first: Place,
+  bucket: Link,
+  chosen: SlotSet,
+  edit removed: List<(u64, V)>,
+) {
+  @leaves.buckets.items[bucket.index()].prefetch()
+  var pending = chosen
+  while pending != 0 {
+    position = slots.lowest(pending)
+    key = @leaves.buckets.items[bucket.index()].keys.at(position)
+    place = @place_beside(first, key)
+    others = @entries_at(place, bucket) & ~slots.only(position)
+    removed.push((key, @remove_at(place, bucket, position, others, proof_only(key))))
+    if others == 0 { @vacate(place) }
+    pending = slots.close_gap(pending, position)
+  }
+}
+
+// Removes an entry from a cluster or a bucket, which leaves some others under its slot. If there
+// are none, the caller has to vacate that slot.
+inline fn Tree.remove_at(
+  edit self,
+  place: Place,
+  leaf: Link,
+  position: Slot,
+  others: SlotSet,
+  key: ProofOnly<u64>,
+) -> V {
+  proof reaches_entry(self, place, key)
+  @record_removal(place, leaf, position, others)
+  value = @leaves.remove(leaf, position, key)
+  @contents = proof_only(@contents.with_value(key, none))
   value
 }

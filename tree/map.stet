@@ -221,6 +221,21 @@ pub inline fn MarkMap.clear_mark_where(
   search.mark_selected(edit @tree, wanted, keys, limit, mark.index(), is_set: false)
 }
 
+// Removes the entries that `search` would find now, lowest keys first, up to the limit. Returns
+// their keys and values in that order.
+pub inline fn MarkMap.remove_where(
+  edit self,
+  having: [M] = [],
+  lacking: [M] = [],
+  keys: KeyRange = KeyRange.all(),
+  limit: Limit = no_limit,
+) -> ignorable List<(u64, V)> {
+  wanted = @filter_for(having, lacking)
+  removed = search.remove_selected(edit @tree, wanted, keys, limit)
+  @size -= removed.size
+  removed
+}
+
 inline fn MarkMap.filter_for(self, having: [M], lacking: [M]) -> Filter {
   claim search.can_search(@tree, result)
   claim every key: u64 {

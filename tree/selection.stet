@@ -108,3 +108,26 @@ internal inline fn mark_selected<V: Owned>(
 
   Batch { count: selection.count, last_key }
 }
+
+internal inline fn remove_selected<V: Owned>(
+  edit tree: Tree<V>,
+  filter: Filter,
+  keys: KeyRange,
+  limit: Limit,
+) -> List<(u64, V)> {
+  var selection = Selection.new(tree, filter, keys, limit), removed = List<(u64, V)>()
+  while selection.next_leaf(tree) is some(found) {
+    // If no later entry keeps the cursor's branch in the tree, the removal may release it.
+    cursor = selection.cursor
+    is_kept = tree.branches.items[cursor.branch].summary.occupied() & cursor.unvisited != 0
+    if found.link.is_bucket() {
+      tree.remove_from_bucket(found.place, found.link, found.entries, edit removed)
+    } else {
+      tree.remove_digits(found.place, found.slot_key, found.entries, edit removed)
+    }
+
+    if not is_kept { selection.cursor = Cursor.at_root(tree, selection.keys) }
+  }
+
+  removed
+}
