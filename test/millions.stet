@@ -1,11 +1,11 @@
-// Runs the built package on millions of blocks, and checks its searches against a scan of a list.
+// Runs the built package on millions of blocks, and checks what it finds against a scan of a list.
 
-import markmap { KeyRange, MarkMap }
+import markmap { Batch, KeyRange, MarkMap }
 import random
 
 const block_count = 4_000_000
 
-type Flag = dirty | saving
+type Flag = dirty | saving | pinned
 type Blocks = MarkMap<Int, Flag>
 
 // What the map should hold under a key. The value is the block's position in the list.
@@ -16,6 +16,28 @@ fn main() {
   check(List.filled_by(block_count, n => Block { key: u64(n) }), edit rng)
   check(scattered_blocks(edit rng, max_gap_bits: 15), edit rng)
   check(scattered_blocks(edit rng, max_gap_bits: 46), edit rng)
+  check_large_batch()
+}
+
+// The owner's case of a million blocks in one batch.
+fn check_large_batch() {
+  var blocks = Blocks.new()
+  for n in 0..block_count { blocks.put(u64(n), n) }
+  for n in 0..block_count by 2 { blocks.set_mark(u64(n), :dirty) }
+  for n in 0..block_count by 10 { blocks.set_mark(u64(n), :pinned) }
+
+  batch = blocks.set_mark_where(:saving, having: [:dirty], lacking: [:pinned], limit: 1_000_000)
+  if batch != Batch { count: 1_000_000, last_key: 2_499_998 } { panic("the batch is misreported") }
+  if blocks.count(having: [:dirty], lacking: [:saving]) != 1_000_000 {
+    panic("the batch didn't leave a million dirty blocks")
+  }
+
+  removed = blocks.remove_where(lacking: [:dirty], keys: KeyRange { first: 3_000_000 })
+  if removed != List.filled_by(500_000, n => (u64(3_000_001 + 2 * n), 3_000_001 + 2 * n)) {
+    panic("the removal didn't give back the last clean blocks")
+  }
+
+  if blocks.size != 3_500_000 { panic("the size doesn't follow the removal") }
 }
 
 // Runs of consecutive keys, with lone keys between them, in key order.
@@ -36,6 +58,7 @@ fn check(take plain: List<Block>, edit rng: random.Rng) {
   for round in 0..12 {
     edit_ranges(edit blocks, edit plain, edit rng, copies_all: round % 3 == 2)
     for _ in 0..100_000 { edit_a_block(edit blocks, edit plain, edit rng) }
+    if round % 2 == 1 { edit_selections(edit blocks, edit plain, edit rng) }
     compare(blocks.search(), plain, _ => true)
     compare(blocks.search(having: [:saving]), plain, block => block.is_saving)
     compare(blocks.search(lacking: [:dirty]), plain, block => not block.is_dirty)
@@ -68,6 +91,44 @@ fn edit_ranges(edit blocks: Blocks, edit plain: [Block], edit rng: random.Rng, c
     if marked.first <= block.key <= marked.last { block.is_dirty = is_dirty }
     if copied.first <= block.key <= copied.last { block.is_saving = block.is_dirty }
   }
+}
+
+// Starts a batch, ends some saves, and evicts some clean blocks.
+fn edit_selections(edit blocks: Blocks, edit plain: [Block], edit rng: random.Rng) {
+  keys = random_range(plain, edit rng)
+  limit = rng.below(block_count / 4)
+  unsaved = select(plain, keys, limit, block => block.is_dirty and not block.is_saving)
+  if blocks.count([:dirty], [:saving], keys, limit) != unsaved.size { panic("a count is wrong") }
+  expect_batch(blocks.set_mark_where(:saving, [:dirty], [:saving], keys, limit), plain, unsaved)
+  for position in unsaved { plain[position].is_saving = true }
+
+  saved = select(plain, keys, limit / 2, block => block.is_saving)
+  expect_batch(blocks.clear_mark_where(:dirty, [:saving], [], keys, limit / 2), plain, saved)
+  for position in saved { plain[position].is_dirty = false }
+
+  clean = select(plain, keys, limit / 4, block => not block.is_dirty)
+  evicted = blocks.remove_where([], [:dirty], keys, limit / 4)
+  if evicted != clean.map(position => (plain[position].key, position)) {
+    panic("a removal and the scan found different blocks")
+  }
+
+  for position in clean { plain[position].is_present = false }
+}
+
+// The positions of the first few blocks that match.
+fn select(plain: [Block], keys: KeyRange, limit: Int, matches: fn(Block) -> Bool) -> List<Int> {
+  var found = List<Int>()
+  for position, block in plain {
+    if found.size == limit { break }
+    if block.is_present and keys.has(block.key) and matches(block) { found.push(position) }
+  }
+
+  found
+}
+
+fn expect_batch(batch: Batch, plain: [Block], selected: [Int]) {
+  last_key = selected.last().map(position => plain[position].key)
+  if batch != Batch { count: selected.size, last_key } { panic("a batch and the scan differ") }
 }
 
 fn edit_a_block(edit blocks: Blocks, edit plain: [Block], edit rng: random.Rng) {
