@@ -180,7 +180,7 @@ internal fn Tree.remove(edit self, key: u64) -> V? {
 }
 
 // Removes some entries of a block or a cluster, and adds them to a list in key order.
-internal fn Tree.remove_digits(
+internal inline fn Tree.remove_digits(
   edit self,
   place: Place,
   slot_key: u64,

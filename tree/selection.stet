@@ -117,6 +117,9 @@ internal inline fn remove_selected<V: Owned>(
 ) -> List<(u64, V)> {
   var selection = Selection.new(tree, filter, keys, limit), removed = List<(u64, V)>()
   while selection.next_leaf(tree) is some(found) {
+    // Growing from nothing would take longer than removing a handful of entries saves.
+    if removed.is_empty() { removed.reserve(min(limit, 16)) }
+
     // If no later entry keeps the cursor's branch in the tree, the removal may release it.
     cursor = selection.cursor
     is_kept = tree.branches.items[cursor.branch].summary.occupied() & cursor.unvisited != 0
