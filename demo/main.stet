@@ -11,16 +11,21 @@ fn main() {
   cache.set_mark_in(KeyRange(0, 2), :pinned)
   write(edit cache, 9000, "a photo")
   write(edit cache, 70, "a letter")
+  write(edit cache, 1, "a half-written index")
+  Console.print("{cache.count(having: [:dirty])} blocks are dirty")
 
   // The batch is what's dirty now, so a stream of later writes can't keep it from ending.
-  cache.copy_mark_in(KeyRange.all(), source: :dirty, target: :saving)
+  batch = cache.set_mark_where(:saving, having: [:dirty], lacking: [:saving, :pinned], limit: 100)
+  Console.print("saving {batch.count} of them")
   write(edit cache, 512, "a late note")
   for entry in cache.search(having: [:dirty], lacking: [:saving]) {
     Console.print("block {entry.key} waits for the next batch")
   }
 
   save_batch(edit cache)
-  evict_clean_blocks(edit cache)
+  write(edit cache, 9500, "an appendix")
+  cut_off(edit cache, first: 9000)
+  cache.remove_where(lacking: [:dirty, :pinned])
   Console.print("still cached: {cache.search().map(entry => entry.key)}")
 }
 
@@ -29,19 +34,18 @@ fn write(edit cache: Cache, block: u64, contents: Str) {
   cache.set_mark(block, :dirty)
 }
 
-// A search borrows the map, so a loop that edits it asks for one key at a time.
 fn save_batch(edit cache: Cache) {
-  var keys = KeyRange.all()
-  while cache.first_key(having: [:saving], keys: keys) is some(block) {
-    contents = cache.get(block) else panic("a search only finds keys that are in the map")
-    Console.print("saved block {block}: {contents}")
-    cache.clear_mark(block, :dirty)
-    cache.clear_mark(block, :saving)
-    keys = keys.after(block)
+  for entry in cache.search(having: [:saving]) {
+    Console.print("saved block {entry.key}: {entry.value}")
   }
+
+  cache.clear_mark_where(:dirty, having: [:saving])
+  cache.clear_mark_in(KeyRange.all(), :saving)
 }
 
-fn evict_clean_blocks(edit cache: Cache) {
-  clean = cache.search(lacking: [:dirty, :pinned]).map(entry => entry.key)
-  for block in clean { cache.remove(block) }
+// Drops the end of the file, whether it has been saved or not.
+fn cut_off(edit cache: Cache, first: u64) {
+  for (block, contents) in cache.remove_where(keys: KeyRange { first }) {
+    if not contents.is_empty() { Console.print("cut off block {block}: {contents}") }
+  }
 }
