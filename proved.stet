@@ -1,7 +1,7 @@
 // This file is only here for its proofs, and the package's users can't import it. A rule about
 // several calls is a function that makes them.
 
-import ./markmap { KeyRange, MarkMap }
+import ./markmap { KeyRange, Limit, MarkMap }
 
 // As many marks as a map can have.
 pub type Flag = a | b | c | d | e | f | g | h
@@ -115,11 +115,20 @@ pub fn search_is_a_scan(
 }
 
 // No read panics.
-pub fn read_all(map: Flags, key: u64, flag: Flag, having: [Flag], lacking: [Flag], keys: KeyRange) {
+pub fn read_all(
+  map: Flags,
+  key: u64,
+  flag: Flag,
+  having: [Flag],
+  lacking: [Flag],
+  keys: KeyRange,
+  limit: Limit,
+) {
   claim never panics
 
   _ = (map.has(key), map.has_mark(key, flag), map.height(), map.first_key(having, lacking, keys))
   for _ in map.search(having, lacking, keys) {}
+  _ = map.count(having, lacking, keys, limit)
 }
 
 // These calls always end.

@@ -8,6 +8,8 @@ import ./change { Change }
 import ./condition { MarkIndex, any_entry, no_entry }
 import ./filter { Filter }
 import ./key_range { KeyRange }
+import ./keys { absent }
+import ./scan { Scan }
 import ./search { Batch, Limit, Search, no_limit }
 import ./tree { Tree, summary_is_exact }
 
@@ -191,7 +193,10 @@ pub inline fn MarkMap.count(
   keys: KeyRange = KeyRange.all(),
   limit: Limit = no_limit,
 ) -> Size {
-  search.count_selected(@tree, @filter_for(having, lacking), keys, limit)
+  claim result == @selected(having, lacking, keys, limit).size
+
+  spec found = @scan(having, lacking, keys)
+  search.count_selected(@tree, @filter_for(having, lacking), keys, limit, proof_only(found))
 }
 
 // Marks the entries that `search` would find now, lowest keys first, up to the limit. One that
@@ -204,8 +209,17 @@ pub inline fn MarkMap.set_mark_where(
   keys: KeyRange = KeyRange.all(),
   limit: Limit = no_limit,
 ) -> ignorable Batch {
+  spec found = @scan(having, lacking, keys)
   wanted = @filter_for(having, lacking)
-  search.mark_selected(edit @tree, wanted, keys, limit, mark.index(), is_set: true)
+  search.mark_selected(
+    edit @tree,
+    wanted,
+    keys,
+    limit,
+    mark.index(),
+    is_set: true,
+    scan: proof_only(found),
+  )
 }
 
 // Takes a mark from the entries that `set_mark_where` would give it to.
@@ -217,8 +231,17 @@ pub inline fn MarkMap.clear_mark_where(
   keys: KeyRange = KeyRange.all(),
   limit: Limit = no_limit,
 ) -> ignorable Batch {
+  spec found = @scan(having, lacking, keys)
   wanted = @filter_for(having, lacking)
-  search.mark_selected(edit @tree, wanted, keys, limit, mark.index(), is_set: false)
+  search.mark_selected(
+    edit @tree,
+    wanted,
+    keys,
+    limit,
+    mark.index(),
+    is_set: false,
+    scan: proof_only(found),
+  )
 }
 
 // Removes the entries that `search` would find now, lowest keys first, up to the limit. Returns
@@ -230,8 +253,9 @@ pub inline fn MarkMap.remove_where(
   keys: KeyRange = KeyRange.all(),
   limit: Limit = no_limit,
 ) -> ignorable List<(u64, V)> {
+  spec found = @scan(having, lacking, keys)
   wanted = @filter_for(having, lacking)
-  removed = search.remove_selected(edit @tree, wanted, keys, limit)
+  removed = search.remove_selected(edit @tree, wanted, keys, limit, proof_only(found))
   @size -= removed.size
   removed
 }
@@ -313,6 +337,28 @@ pub spec fn MarkMap.finds(self, key: u64, having: [M], lacking: [M], keys: KeyRa
     and contents.has(key)
     and (every mark in having { contents.has_mark(key, mark.index()) })
     and every mark in lacking { not contents.has_mark(key, mark.index()) }
+}
+
+// The first keys that a full scan would find, in order, up to a limit.
+pub spec fn MarkMap.selected(
+  self,
+  having: [M],
+  lacking: [M],
+  keys: KeyRange,
+  limit: Limit,
+) -> [u64] {
+  @scan(having, lacking, keys).first_keys(limit)
+}
+
+spec fn MarkMap.scan(self, having: [M], lacking: [M], keys: KeyRange) -> Scan {
+  opaque
+
+  claim result.keys.size <= @size
+  claim every key: u64 {
+    (result.position(key) != absent) == @finds(key, having, lacking, keys)
+  }
+
+  Scan.of(@tree.contents.keys().filter(key => @finds(key, having, lacking, keys)))
 }
 
 // Whether every value is as it was, and so is every mark but one, which is as it was outside a

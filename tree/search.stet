@@ -1,6 +1,6 @@
 // Finds the entries that match a filter, in key order.
 
-part selection, proofs/search
+part selection, proofs/search, proofs/selection
 
 import ./condition { Condition, MarkIndex, any_entry }
 import ./contents { Contents }
@@ -8,6 +8,7 @@ import ./filter { Filter }
 import ./key_range { KeyRange }
 import ./keys { Keys, absent }
 import ./link { Link, Node, Place, branch_of, nowhere, place_at, slot_of }
+import ./scan { Scan }
 import ./slots { Slot, SlotSet, all_slots, last_digit, members_below, slot_bits, slot_count }
 import ./span { has_every_digit, is_in_order, is_lowest, starts_at_first_key, starts_slot }
 import ./tree {

@@ -20,6 +20,8 @@ type Selection {
   limit: Limit,
   // How many entries have been selected so far.
   count: Int = 0,
+  // What the search would have found when the call began.
+  scan: ProofOnly<Scan>,
 }
 
 inline fn Selection.new<V: Owned>(
@@ -27,19 +29,45 @@ inline fn Selection.new<V: Owned>(
   filter: Filter,
   keys: KeyRange,
   limit: Limit,
+  scan: ProofOnly<Scan>,
 ) -> Selection {
-  Selection { filter, keys, cursor: Cursor.at_root(tree, keys), limit }
+  proved require can_search(tree, filter), is_scan_of(scan, tree, filter, keys)
+  claim result.is_on_course(tree) and result.count == 0
+  claim result.filter == filter and result.limit == limit and identical(result.scan, scan)
+
+  cursor = Cursor.at_root(tree, keys)
+  proof starts_at_root(tree, filter, keys, cursor.unvisited)
+  Selection { filter, keys, cursor, limit, scan }
 }
 
 // The next leaf that has any selected entries, and which those are.
 inline fn Selection.next_leaf<V: Owned>(edit self, tree: Tree<V>) -> LeafMatches? {
+  proved require @is_on_course(tree)
+  claim @is_on_course(tree) and @follows(old self)
+  claim if result is some(found) {
+    @has_taken(old self, tree, found, found.entries)
+  } else {
+    @count == old @count and @count == min(@limit, @scan.keys.size)
+  }
+
   if @count == @limit { return none }
+  proof if @count < @scan.keys.size { prove wants(tree, @filter, @keys, @scan.keys[@count]) }
   found = try first_matches(tree, @cursor, @filter, @keys)
   LeafMatches { ..found, entries: @select(tree, found) }
 }
 
 // Selects as many of a leaf's matches as the limit allows, and moves past that leaf.
 inline fn Selection.select<V: Owned>(edit self, tree: Tree<V>, found: LeafMatches) -> SlotSet {
+  proved require @is_on_course(tree), @count < @limit, found.is_first(tree, @filter, @keys)
+  claim @is_on_course(tree) and @follows(old self) and @has_taken(old self, tree, found, result)
+  claim if @count < @limit { @has_passed(old self, tree, found) }
+
+  proof {
+    reads_leaf(tree, found.place, found.slot_key)
+    ranks_matches(self, tree, found)
+  }
+
+  prove found.entries.count_ones() == members_below(found.entries, slot_count)
   room = @limit - @count
   if found.entries.count_ones() >= room {
     @count = @limit
@@ -52,27 +80,57 @@ inline fn Selection.select<V: Owned>(edit self, tree: Tree<V>, found: LeafMatche
     last_slot = tree.span_at(found.place).slot_of(last_key)
   }
 
+  prove last_key == last_key_in(tree, found.link.node(), found.slot_key) by {
+    ends_at_last_digit(tree, found.link.node(), found.slot_key)
+  }
+
   @count += found.entries.count_ones()
   @keys = @keys.after(last_key)
   @cursor = Cursor { branch: branch_of(found.place), unvisited: slots.above(last_slot) }
+  proof passes_leaf(self, old self, tree, found)
   found.entries
 }
 
 // Selects from the blocks that come next in the cursor's branch. A count does so little for each
 // leaf that it takes half the time without a new search for each.
 inline fn Selection.select_blocks<V: Owned>(edit self, tree: Tree<V>) {
+  proved require @is_on_course(tree)
+  claim @is_on_course(tree) and @follows(old self)
+
   index = @cursor.branch
-  branch = tree.branches.items[index]
+  branch = tree.branches.items.get(index) else return
+  proof if @count < @limit { keeps_candidates(tree, @filter, index) }
   var pending = candidates(branch, @filter) & @cursor.unvisited
   while pending != 0 and @count < @limit {
+    invariant @is_on_course(tree) and @follows(old self)
+    invariant if @count < @limit {
+      tree.branches.has(index) and misses_none(tree, @filter, @keys, index, pending)
+    }
+
+    decreases pending
+
+    spec (before, left) = (self, pending)
     slot = slots.pop_lowest(edit pending)
     place = place_at(index, slot)
     link = tree.links[place]
     slot_key = branch.span.first_key | (u64(slot) << slot_bits)
     if not link.is_block() or slot_key > @keys.last { return }
 
+    prove link.node() == tree.node_at(place)
+    proof {
+      starts_block(tree, place, slot_key)
+      takes_slot(tree, @filter, @keys, place, left, slot_key)
+      reads_leaf(tree, place, slot_key)
+    }
+
     entries = matches_in(tree, place, link, slot_key, @filter, @keys)
-    _ = @select(tree, LeafMatches { place, link, slot_key, entries })
+    if entries != 0 {
+      _ = @select(tree, LeafMatches { place, link, slot_key, entries })
+    }
+
+    prove every key: u64 {
+      if @count < @limit and tree.leads(place, key) { not wants(tree, @filter, @keys, key) }
+    }
   }
 }
 
@@ -81,9 +139,17 @@ internal inline fn count_selected<V: Owned>(
   filter: Filter,
   keys: KeyRange,
   limit: Limit,
+  scan: ProofOnly<Scan>,
 ) -> Size {
-  var selection = Selection.new(tree, filter, keys, limit)
+  proved require can_search(tree, filter), is_scan_of(scan, tree, filter, keys)
+  claim result == min(limit, scan.keys.size)
+
+  var selection = Selection.new(tree, filter, keys, limit, scan)
   while selection.next_leaf(tree) is some(found) {
+    invariant selection.is_on_course(tree)
+      and selection.limit == limit
+      and identical(selection.scan, scan)
+
     if found.link.is_block() { selection.select_blocks(tree) }
   }
 
@@ -99,8 +165,9 @@ internal inline fn mark_selected<V: Owned>(
   limit: Limit,
   mark: MarkIndex,
   is_set: Bool,
+  scan: ProofOnly<Scan>,
 ) -> Batch {
-  var selection = Selection.new(tree, filter, keys, limit), last_key: u64? = none
+  var selection = Selection.new(tree, filter, keys, limit, scan), last_key: u64? = none
   while selection.next_leaf(tree) is some(found) {
     last_key = found.key_at(tree, slots.highest(found.entries))
     tree.write_marks(found.place, found.link, found.entries, mark, is_set)
@@ -114,8 +181,9 @@ internal inline fn remove_selected<V: Owned>(
   filter: Filter,
   keys: KeyRange,
   limit: Limit,
+  scan: ProofOnly<Scan>,
 ) -> List<(u64, V)> {
-  var selection = Selection.new(tree, filter, keys, limit), removed = List<(u64, V)>()
+  var selection = Selection.new(tree, filter, keys, limit, scan), removed = List<(u64, V)>()
   while selection.next_leaf(tree) is some(found) {
     // Growing from nothing would take longer than removing a handful of entries saves.
     if removed.is_empty() { removed.reserve(min(limit, 16)) }

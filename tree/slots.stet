@@ -70,9 +70,29 @@ pub fn pop_lowest(edit set: SlotSet) -> Slot {
 // Keeps only the lowest few members.
 pub fn lowest_few(set: SlotSet, count: Int) -> SlotSet {
   require 0 <= count <= set.count_ones()
+  claim every slot: Slot {
+    has_bit(result, slot) == (has_bit(set, slot) and members_below(set, slot) < count)
+  }
 
   var rest = set
-  for _ in 0..count { _ = pop_lowest(edit rest) }
+  spec var start = 0
+  for done in 0..count {
+    invariant 0 <= start <= slot_count and members_below(set, start) == done
+    invariant every slot: Slot {
+      has_bit(rest, slot) == (has_bit(set, slot) and slot >= start)
+    }
+
+    proof if rest == 0 { ranks_across(set, start, slot_count, is_member: false) }
+    spec next = lowest(rest)
+    _ = pop_lowest(edit rest)
+    proof {
+      ranks_across(set, start, next, is_member: false)
+      counts_one_more(set, next)
+    }
+
+    spec start = next + 1
+  }
+
   set & ~rest
 }
 
@@ -134,7 +154,7 @@ pub spec fn members_below(set: SlotSet, end: Int) -> Int {
   }
 }
 
-proof fn counts_one_more(set: SlotSet, slot: Slot) {
+internal proof fn counts_one_more(set: SlotSet, slot: Slot) {
   claim members_below(set, slot + 1) == members_below(set, slot) + Int(has_bit(set, slot)) by {
     unfold members_below(set, slot + 1)
   }
