@@ -17,6 +17,10 @@ pub type Edit =
   | set_mark_in(KeyRange, Flag)
   | clear_mark_in(KeyRange, Flag)
   | copy_mark_in(KeyRange, source: Flag, target: Flag)
+  | set_mark_where(Query, Flag)
+  | clear_mark_where(Query, Flag)
+
+pub data Query { having: List<Flag>, lacking: List<Flag>, keys: KeyRange, limit: Limit }
 
 // A value stays until its own key is written or removed, whatever else happens.
 pub fn value_is_kept(edit map: Flags, key: u64, value: Int, edits: [Edit]) {
@@ -160,6 +164,10 @@ pub fn apply(edit map: Flags, step: Edit) {
     :set_mark_in(keys, flag) => map.set_mark_in(keys, flag)
     :clear_mark_in(keys, flag) => map.clear_mark_in(keys, flag)
     :copy_mark_in(keys, source, target) => map.copy_mark_in(keys, source, target)
+    :set_mark_where(query, flag) =>
+      map.set_mark_where(flag, query.having, query.lacking, query.keys, query.limit)
+    :clear_mark_where(query, flag) =>
+      map.clear_mark_where(flag, query.having, query.lacking, query.keys, query.limit)
   }
 }
 
@@ -168,6 +176,9 @@ spec fn Edit.writes_key(self, key: u64) -> Bool {
 }
 
 spec fn Edit.gives(self, flag: Flag) -> Bool {
-  self is :set_mark(_, given) | :set_mark_in(_, given) | :copy_mark_in(_, _, given)
+  self is :set_mark(_, given)
+      | :set_mark_in(_, given)
+      | :copy_mark_in(_, _, given)
+      | :set_mark_where(_, given)
     and given == flag
 }

@@ -114,6 +114,43 @@ pub spec fn Contents.with_change(self, keys: KeyRange, change: Change) -> Conten
   Contents { values: @values, marks: kept.union(SpecSet.of(given.map(key => (key, change.mark)))) }
 }
 
+// Sets or clears a mark on the entries of some keys.
+pub spec fn Contents.with_mark(self, chosen: [u64], mark: MarkIndex, is_set: Bool) -> Contents<V> {
+  opaque
+
+  claim result.has_same_values(self)
+  claim every key: u64 {
+    result.is_written_at(key, self, mark, is_set, chosen.has(key))
+  }
+
+  kept = @marks.filter(pair => pair.1 != mark or not chosen.has(pair.0))
+  given = chosen.filter(_ => is_set).map(key => (key, mark))
+  Contents { values: @values, marks: kept.union(SpecSet.of(given)) }
+}
+
+pub spec fn Contents.has_same_values(self, other: Contents<V>) -> Bool {
+  @size() == other.size() and every key: u64 { identical(@value(key), other.value(key)) }
+}
+
+// Whether a key's marks are as they were, apart from one that has been written if it was chosen.
+pub spec fn Contents.is_written_at(
+  self,
+  key: u64,
+  before: Contents<V>,
+  written: MarkIndex,
+  is_set: Bool,
+  is_chosen: Bool,
+) -> Bool {
+  every mark: MarkIndex {
+    @has_mark(key, mark)
+      == if is_chosen and mark == written {
+        is_set and before.has(key)
+      } else {
+        before.has_mark(key, mark)
+      }
+  }
+}
+
 // Whether this is how many digits the largest key has in base 64, or 0 if there are no keys.
 pub spec fn Contents.has_height(self, height: Int) -> Bool {
   0 <= height <= 11

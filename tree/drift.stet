@@ -55,22 +55,52 @@ inline fn Tree.record_drift(
   if has_drifted { @note_path(lowest, key) }
 }
 
-// Whether making some of a leaf's entries meet a condition would leave one with the last copy's
-// source and without its target.
-inline fn Tree.would_drift(self, leaf: Link, chosen: SlotSet, written: Condition) -> Bool {
-  copied = @last_copy else return false
-  if written == having(copied.source) {
-    return chosen & ~@leaves.marked_in(leaf, copied.target) != 0
+// Call this before some entries under a slot are made to meet a condition. It only notes the slot
+// if one of them will then have drifted.
+inline fn Tree.note_drift_of(
+  edit self,
+  place: Place,
+  leaf: Link,
+  chosen: SlotSet,
+  written: Condition,
+) {
+  proved require @is_valid(), @has_leaf_at(place), leaf.node() == @node_at(place)
+  claim @only_notes_differ(old self)
+  claim every key: u64 {
+    if (old self).picks_under(place, chosen, key) and (old self).drifts_by(key, written) {
+      @notes_path(key)
+    }
   }
 
-  written == lacking(copied.target) and chosen & @leaves.marked_in(leaf, copied.source) != 0
+  copied = @last_copy else return
+  proof has_a_key(self, place, stale: nowhere)
+  prove every key: u64 {
+    if @leads(place, key) { @agrees_at(leaf.node(), key) }
+  }
+
+  drifting = if written == having(copied.source) {
+    chosen & ~@leaves.marked_in(leaf, copied.target)
+  } else if written == lacking(copied.target) {
+    chosen & @leaves.marked_in(leaf, copied.source)
+  } else {
+    0
+  }
+
+  if drifting == 0 { return }
+
+  spec key = @key_under(place)
+  @note_path(place, proof_only(key))
+  proof {
+    keeps_links(self, old self)
+    shares_path(self, place, key)
+  }
 }
 
 // Notes every slot on the way to a key. This can't stop at one that's already noted, since a copy
 // only resets the branches that it enters, and may have reset those above.
 inline fn Tree.note_path(edit self, lowest: Place, key: ProofOnly<u64>) {
-  proved require @is_linked(), @leads(lowest, key), @notes_drift_but(key)
-  claim @has_same_entries(old self) and @has_same_summaries(old self) and @notes_drift()
+  proved require @is_linked(), @ends_at(lowest, key), @notes_drift_but(key)
+  claim @only_notes_differ(old self) and @notes_path(key)
 
   var place = lowest
   proof has_one_path(self, lowest, key)

@@ -209,6 +209,10 @@ pub inline fn MarkMap.set_mark_where(
   keys: KeyRange = KeyRange.all(),
   limit: Limit = no_limit,
 ) -> ignorable Batch {
+  spec chosen = (old self).selected(having, lacking, keys, limit)
+  claim result.count == chosen.size and result.last_key == chosen.last()
+  claim @writes_only(mark, chosen, old self, is_set: true)
+
   spec found = @scan(having, lacking, keys)
   wanted = @filter_for(having, lacking)
   search.mark_selected(
@@ -231,6 +235,10 @@ pub inline fn MarkMap.clear_mark_where(
   keys: KeyRange = KeyRange.all(),
   limit: Limit = no_limit,
 ) -> ignorable Batch {
+  spec chosen = (old self).selected(having, lacking, keys, limit)
+  claim result.count == chosen.size and result.last_key == chosen.last()
+  claim @writes_only(mark, chosen, old self, is_set: false)
+
   spec found = @scan(having, lacking, keys)
   wanted = @filter_for(having, lacking)
   search.mark_selected(
@@ -370,5 +378,22 @@ pub spec fn MarkMap.changes_only(self, mark: M, keys: KeyRange, before: MarkMap<
     and every key: u64, other: MarkIndex {
       (other == mark.index() and keys.has(key))
         or now.has_mark(key, other) == was.has_mark(key, other)
+    }
+}
+
+// Whether some keys now have a mark, or now lack it, and every value and other mark is as it was.
+pub spec fn MarkMap.writes_only(
+  self,
+  mark: M,
+  chosen: [u64],
+  before: MarkMap<V, M>,
+  is_set: Bool,
+) -> Bool {
+  (now, was) = (@tree.contents, before.tree.contents)
+  @size == before.size
+    and (every key: u64 { identical(now.value(key), was.value(key)) })
+    and every key: u64, other: MarkIndex {
+      now.has_mark(key, other)
+        == if other == mark.index() and chosen.has(key) { is_set } else { was.has_mark(key, other) }
     }
 }

@@ -50,7 +50,26 @@ internal inline fn Tree.write_marks(
   mark: MarkIndex,
   is_set: Bool,
 ) {
+  proved require @is_valid(),
+    @has_leaf_at(first),
+    leaf.node() == @node_at(first),
+    mark < @mark_count
+  proved require chosen != 0, @leaves.are_entries(leaf.node(), chosen)
+  claim @only_marks_differ(old self)
+  claim every key: u64 {
+    @contents.is_written_at(key, old @contents, mark, is_set, (old self).picks(first, chosen, key))
+  }
+
+  proof has_a_key(self, first, stale: nowhere)
   if not leaf.is_bucket() {
+    prove every key: u64 {
+      @picks(first, chosen, key) == @picks_under(first, chosen, key)
+    }
+
+    prove every key: u64 {
+      if @leads(first, key) { @agrees_at(leaf.node(), key) }
+    }
+
     return @write_marks_under(first, leaf, @entries_at(first, leaf), chosen, mark, is_set)
   }
 
@@ -58,9 +77,29 @@ internal inline fn Tree.write_marks(
   @leaves.buckets.items[leaf.index()].keys.prefetch()
   var pending = chosen
   while pending != 0 {
+    invariant @only_marks_differ(old self) and pending & ~chosen == 0
+    invariant every other: u64 {
+      is_done = (old self).picks(first, chosen & ~pending, other)
+      @contents.is_written_at(other, old @contents, mark, is_set, is_done)
+    }
+
+    decreases pending
+
+    proof places_entry(self, first, leaf.index(), slots.lowest(pending))
     key = @leaves.buckets.items[leaf.index()].keys.at(slots.lowest(pending))
     place = @place_beside(first, key)
     entries = @entries_at(place, leaf)
+    proof {
+      keeps_links(self, old self)
+      picks_only_under(self, place, entries)
+    }
+
+    prove has_bit(pending & entries, slots.lowest(pending))
+    prove every other: u64 {
+      @picks_under(place, pending & entries, other)
+        == (old self).picks(first, pending & entries, other)
+    }
+
     @write_marks_under(place, leaf, entries, pending & entries, mark, is_set)
     pending &= ~entries
   }
@@ -76,14 +115,40 @@ inline fn Tree.write_marks_under(
   mark: MarkIndex,
   is_set: Bool,
 ) {
-  written = if is_set { having(mark) } else { lacking(mark) }
-  if @would_drift(leaf, chosen, written) { @note_path(place, proof_only(@key_under(place))) }
+  proved require @is_valid(),
+    @has_leaf_at(place),
+    leaf.node() == @node_at(place),
+    mark < @mark_count
+  proved require @lists_entries(place, entries, @contents), chosen != 0, chosen & ~entries == 0
+  claim @only_marks_differ(old self)
+  claim every key: u64 {
+    @contents.is_written_at(
+      key,
+      old @contents,
+      mark,
+      is_set,
+      (old self).picks_under(place, chosen, key),
+    )
+  }
 
+  written = if is_set { having(mark) } else { lacking(mark) }
+  proof picks_only_under(self, place, entries)
+  @note_drift_of(place, leaf, chosen, written)
+  proof keeps_entries(self, old self)
+  prove every key: u64 {
+    @picks_under(place, chosen, key) == (old self).picks_under(place, chosen, key)
+  }
+
+  spec before = self
+  spec keys = @keys_picked(place, chosen)
   change = Change { mark, source: if is_set { any_entry } else { no_entry } }
   marked = @leaves.apply(leaf, change, chosen)
+  @contents = proof_only(@contents.with_mark(keys, mark, is_set))
+
   is_unanimous = entries & (if is_set { ~marked } else { marked }) == 0
   @record_met(place, written)
   if is_unanimous { @record_unmet(place, opposite(written)) }
+  proof writes_marks(self, before, place, entries, chosen, mark, is_set)
 }
 
 fn Tree.conditions_in_use(self) -> Int { 2 + 2 * @mark_count }

@@ -63,3 +63,6 @@ pub spec fn Scan.first_keys(self, limit: Int) -> [u64] {
 
   @keys[..min(limit, @keys.size)]
 }
+
+// The last of the first few keys.
+pub spec fn Scan.last_of(self, count: Int) -> u64? { @keys.get(count - 1) }

@@ -45,7 +45,7 @@ inline fn Selection.next_leaf<V: Owned>(edit self, tree: Tree<V>) -> LeafMatches
   proved require @is_on_course(tree)
   claim @is_on_course(tree) and @follows(old self)
   claim if result is some(found) {
-    @has_taken(old self, tree, found, found.entries)
+    @has_taken(old @count, tree, found, found.entries)
   } else {
     @count == old @count and @count == min(@limit, @scan.keys.size)
   }
@@ -59,7 +59,7 @@ inline fn Selection.next_leaf<V: Owned>(edit self, tree: Tree<V>) -> LeafMatches
 // Selects as many of a leaf's matches as the limit allows, and moves past that leaf.
 inline fn Selection.select<V: Owned>(edit self, tree: Tree<V>, found: LeafMatches) -> SlotSet {
   proved require @is_on_course(tree), @count < @limit, found.is_first(tree, @filter, @keys)
-  claim @is_on_course(tree) and @follows(old self) and @has_taken(old self, tree, found, result)
+  claim @is_on_course(tree) and @follows(old self) and @has_taken(old @count, tree, found, result)
   claim if @count < @limit { @has_passed(old self, tree, found) }
 
   proof {
@@ -71,7 +71,9 @@ inline fn Selection.select<V: Owned>(edit self, tree: Tree<V>, found: LeafMatche
   room = @limit - @count
   if found.entries.count_ones() >= room {
     @count = @limit
-    return slots.lowest_few(found.entries, room)
+    few = slots.lowest_few(found.entries, room)
+    proof takes_matches(self, old self, tree, found, few)
+    return few
   }
 
   var last_slot = slot_of(found.place), last_key = found.slot_key | (slot_count - 1)
@@ -87,7 +89,11 @@ inline fn Selection.select<V: Owned>(edit self, tree: Tree<V>, found: LeafMatche
   @count += found.entries.count_ones()
   @keys = @keys.after(last_key)
   @cursor = Cursor { branch: branch_of(found.place), unvisited: slots.above(last_slot) }
-  proof passes_leaf(self, old self, tree, found)
+  proof {
+    passes_leaf(self, old self, tree, found)
+    takes_matches(self, old self, tree, found, found.entries)
+  }
+
   found.entries
 }
 
@@ -167,10 +173,44 @@ internal inline fn mark_selected<V: Owned>(
   is_set: Bool,
   scan: ProofOnly<Scan>,
 ) -> Batch {
+  proved require can_search(tree, filter),
+    is_scan_of(scan, tree, filter, keys),
+    mark < tree.mark_count
+  claim result.count == min(limit, scan.keys.size) and result.last_key == scan.last_of(result.count)
+  claim tree.is_valid() and tree.mark_count == old tree.mark_count
+  claim tree.contents.has_same_values(old tree.contents)
+  claim every key: u64 {
+    tree.contents.is_written_at(
+      key,
+      old tree.contents,
+      mark,
+      is_set,
+      scan.has_between(0, limit, key),
+    )
+  }
+
   var selection = Selection.new(tree, filter, keys, limit, scan), last_key: u64? = none
   while selection.next_leaf(tree) is some(found) {
+    invariant selection.is_on_course(tree)
+      and selection.limit == limit
+      and identical(selection.scan, scan)
+    invariant tree.mark_count == old tree.mark_count
+      and tree.contents.has_same_values(old tree.contents)
+    invariant last_key == scan.last_of(selection.count)
+    invariant every key: u64 {
+      tree.contents.is_written_at(
+        key,
+        old tree.contents,
+        mark,
+        is_set,
+        scan.has_between(0, selection.count, key),
+      )
+    }
+
+    spec before = tree
     last_key = found.key_at(tree, slots.highest(found.entries))
     tree.write_marks(found.place, found.link, found.entries, mark, is_set)
+    proof stays_on_course(selection, tree, before)
   }
 
   Batch { count: selection.count, last_key }

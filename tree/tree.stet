@@ -11,7 +11,7 @@
 
 part entries, shape, marks, ranges, drift, valid
 part proofs/paths, proofs/summaries, proofs/entries, proofs/leaves, proofs/branches
-part proofs/ranges, proofs/edges, proofs/sweep
+part proofs/ranges, proofs/edges, proofs/sweep, proofs/writes
 
 import ./bucket { Bucket }
 import ./change { Change }
@@ -112,6 +112,9 @@ pub inline fn Tree.span_at(self, place: Place) -> Span { @branches.items[branch_
 
 // The slot that leads to a key, in the same branch as another slot.
 inline fn Tree.place_beside(self, place: Place, key: u64) -> Place {
+  proved require @is_linked(), @has_place(place)
+  claim result == @place_for(place / slot_count, key)
+
   place_at(branch_of(place), @span_at(place).slot_of(key))
 }
 

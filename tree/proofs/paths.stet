@@ -111,3 +111,10 @@ spec fn Tree.key_under(self, place: Int) -> u64 {
 
   @contents.keys().first_where(key => @leads(place, key)) else 0
 }
+
+// Whether a slot leads to just the 64 keys that count up from one.
+pub spec fn Tree.starts_digits(self, place: Int, slot_key: u64) -> Bool {
+  slot_key % slot_count == 0 and every key: u64 {
+    @leads(place, key) == (slot_key <= key < slot_key + slot_count)
+  }
+}

@@ -34,24 +34,120 @@ spec fn Selection.follows(self, before: Selection) -> Bool {
   @filter == before.filter and @limit == before.limit and identical(@scan, before.scan)
 }
 
-// Whether a step has selected some entries of a leaf, which are the next keys of the scan.
+// Whether some entries of a leaf are the keys of the scan that a step has just selected.
 spec fn Selection.has_taken<V: Owned>(
   self,
-  before: Selection,
+  start: Int,
   tree: Tree<V>,
   found: LeafMatches,
   entries: SlotSet,
 ) -> Bool {
   node = found.link.node()
-  before.count < @count <= @scan.keys.size
-    and is_leaf_at(tree, found.place, found.slot_key)
+  start < @count <= @scan.keys.size
+    and tree.has_leaf_at(found.place)
     and node == tree.node_at(found.place)
+    and (node is :bucket(_) or tree.starts_digits(found.place, found.slot_key))
+    and entries != 0
     and tree.leaves.are_entries(node, entries)
+    and key_in(tree, node, found.slot_key, slots.highest(entries)) == @scan.keys[@count - 1]
     and every key: u64 {
-      @scan.has_between(before.count, @count, key)
-        == (has_bit(entries, tree.leaves.bit(node, key))
-          and key_in(tree, node, found.slot_key, tree.leaves.bit(node, key)) == key)
+      @scan.has_between(start, @count, key) == tree.picks(found.place, entries, key)
     }
+}
+
+// Only the keys of a leaf's entries lead to them.
+proof fn picks_entries<V: Owned>(tree: Tree<V>, place: Int, slot_key: u64, entries: SlotSet) {
+  spec node = tree.node_at(place)
+
+  require tree.is_valid(), is_leaf_at(tree, place, slot_key), tree.leaves.are_entries(node, entries)
+
+  claim node is :bucket(_) or tree.starts_digits(place, slot_key)
+  claim every key: u64 {
+    position = tree.leaves.bit(node, key)
+    tree.picks(place, entries, key)
+      == (has_bit(entries, position) and key_in(tree, node, slot_key, position) == key)
+  }
+
+  has_a_key(tree, place, stale: nowhere)
+  if node is :bucket(index) {
+    spans_bucket(tree, place, index)
+  } else {
+    span = tree.branch_at(place).span
+    is_lowest(span)
+    has_every_digit(span, place % slot_count, 0)
+    prove tree.starts_digits(place, slot_key)
+    prove every key: u64 {
+      tree.picks(place, entries, key)
+        == (tree.leads(place, key) and has_bit(entries, last_digit(key)))
+    }
+  }
+}
+
+// A step may select any number of a leaf's matches, if it takes the lowest.
+proof fn takes_matches<V: Owned>(
+  selection: Selection,
+  before: Selection,
+  tree: Tree<V>,
+  found: LeafMatches,
+  entries: SlotSet,
+) {
+  require tree.is_valid(), found.is_first(tree, before.filter, before.keys)
+  require before.has_rest(tree),
+    0 <= before.count <= before.scan.keys.size,
+    selection.follows(before)
+
+  spec taken = selection.count - before.count
+
+  require 0 < taken <= members_below(found.entries, slot_count)
+  require every position: Slot {
+    has_bit(entries, position)
+      == (has_bit(found.entries, position) and members_below(found.entries, position) < taken)
+  }
+
+  claim selection.has_taken(before.count, tree, found, entries)
+
+  (scan, node) = (before.scan, found.link.node())
+  ranks_matches(before, tree, found)
+  picks_entries(tree, found.place, found.slot_key, entries)
+  prove every key: u64 {
+    scan.has_between(before.count, selection.count, key) == tree.picks(found.place, entries, key)
+  }
+
+  last = scan.keys[selection.count - 1]
+  prove tree.picks(found.place, entries, last)
+  reads_leaf(tree, found.place, found.slot_key)
+  orders_matches(tree, before.filter, before.keys, found)
+  highest = key_in(tree, node, found.slot_key, slots.highest(entries))
+  prove tree.picks(found.place, entries, highest)
+  prove last <= highest
+  prove highest <= last
+}
+
+// An edit of the entries that are selected so far doesn't alter what's left to find.
+proof fn stays_on_course<V: Owned>(selection: Selection, tree: Tree<V>, before: Tree<V>) {
+  require selection.is_on_course(before), tree.only_marks_differ(before)
+  require every key: u64 {
+    selection.scan.has_between(0, selection.count, key)
+      or tree.contents.is_alike_at(key, before.contents)
+  }
+
+  claim selection.is_on_course(tree)
+
+  if selection.count < selection.limit { keeps_rest(selection, tree, before) }
+}
+
+proof fn keeps_rest<V: Owned>(selection: Selection, tree: Tree<V>, before: Tree<V>) {
+  require selection.has_rest(before)
+  require every key: u64 {
+    selection.scan.has_between(0, selection.count, key)
+      or tree.contents.is_alike_at(key, before.contents)
+  }
+
+  claim selection.has_rest(tree)
+  claim every key: u64 {
+    wants(tree, selection.filter, selection.keys, key)
+      == wants(before, selection.filter, selection.keys, key)
+  }
 }
 
 // A leaf's matches below a position are the next keys of the scan.

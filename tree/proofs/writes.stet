@@ -1,0 +1,244 @@
+// Writing a mark on some entries under one slot leaves the rest of the tree as it was.
+
+part of tree
+
+// Whether a key is that of one of a set of entries, in the leaf that a slot leads to.
+pub spec fn Tree.picks(self, place: Int, chosen: SlotSet, key: u64) -> Bool {
+  @has_place(place)
+    and @holds(place / slot_count, key)
+    and @node_at(@place_for(place / slot_count, key)) == @node_at(place)
+    and has_bit(chosen, @leaves.bit(@node_at(place), key))
+}
+
+// The same, for just the keys under that slot.
+spec fn Tree.picks_under(self, place: Int, chosen: SlotSet, key: u64) -> Bool {
+  @leads(place, key) and has_bit(chosen, @leaves.bit(@node_at(place), key))
+}
+
+spec fn Tree.keys_picked(self, place: Int, chosen: SlotSet) -> [u64] {
+  opaque
+
+  claim every key: u64 {
+    result.has(key) == (@contents.has(key) and @picks_under(place, chosen, key))
+  }
+
+  @contents.keys().filter(key => @picks_under(place, chosen, key))
+}
+
+// Whether the tree is in order, and at most its marks have changed.
+pub spec fn Tree.only_marks_differ(self, before: Tree<V>) -> Bool {
+  @is_valid()
+    and @has_same_links(before)
+    and @last_copy == before.last_copy
+    and @leaves.has_same_keys(before.leaves)
+    and @contents.has_same_values(before.contents)
+}
+
+// Whether the tree is as it was, apart from some more notes of drift.
+spec fn Tree.only_notes_differ(self, before: Tree<V>) -> Bool {
+  @has_same_entries(before) and @has_same_summaries(before) and @notes_drift()
+}
+
+spec fn Tree.notes_path(self, key: u64) -> Bool {
+  every place: Place {
+    if @leads(place, key) { @is_noted(place) }
+  }
+}
+
+// Whether an entry would have the last copy's source and lack its target, once it met a condition.
+spec fn Tree.drifts_by(self, key: u64, written: Condition) -> Bool {
+  @last_copy is some(copied)
+    and ((written == having(copied.source) and not @contents.has_mark(key, copied.target))
+      or (written == lacking(copied.target) and @contents.has_mark(key, copied.source)))
+}
+
+// The keys under a leaf's slot all have one path.
+proof fn shares_path<V: Owned>(tree: Tree<V>, place: Int, key: u64) {
+  require tree.is_linked(), tree.ends_at(place, key), tree.notes_path(key)
+  claim every other: u64 {
+    if tree.leads(place, other) { tree.notes_path(other) }
+  } by {
+    if tree.leads(place, other) {
+      has_one_path(tree, place, other)
+      prove every higher: Place {
+        if tree.leads(higher, other) { tree.leads(higher, key) }
+      } by {
+        if tree.leads(higher, other) and higher != place {
+          nests(tree, place / slot_count, higher, other)
+        }
+      }
+    }
+  }
+}
+
+// No other key reaches an entry that's under a slot.
+proof fn picks_only_under<V: Owned>(tree: Tree<V>, place: Int, entries: SlotSet) {
+  spec node = tree.node_at(place)
+
+  require tree.stores_contents(),
+    tree.has_leaf_at(place),
+    tree.lists_entries(place, entries, tree.contents)
+
+  claim tree.leaves.are_entries(node, entries)
+  claim every other: Place, key: u64 {
+    if tree.leads(other, key) and tree.node_at(other) == node {
+      has_bit(entries, tree.leaves.bit(node, key)) == (other == place and tree.contents.has(key))
+    }
+  } by {
+    if tree.leads(other, key) and tree.node_at(other) == node {
+      reaches_entry(tree, other, key)
+      prove other / slot_count == place / slot_count
+      if has_bit(entries, tree.leaves.bit(node, key)) { prove tree.leads(place, key) }
+    }
+  }
+}
+
+proof fn writes_marks<V: Owned>(
+  tree: Tree<V>,
+  before: Tree<V>,
+  place: Int,
+  entries: SlotSet,
+  chosen: SlotSet,
+  mark: MarkIndex,
+  is_set: Bool,
+) {
+  spec node = before.node_at(place)
+  spec written = if is_set { having(mark) } else { lacking(mark) }
+  spec marked = tree.leaves.marked(node, mark)
+
+  require before.is_valid(), before.has_leaf_at(place), mark < before.mark_count
+  require before.lists_entries(place, entries, before.contents), chosen != 0, chosen & ~entries == 0
+  require every key: u64 {
+    if before.picks_under(place, chosen, key) and before.drifts_by(key, written) {
+      before.notes_path(key)
+    }
+  }
+
+  require tree.only_records_at(place, before),
+    tree.last_copy == before.last_copy,
+    tree.sums_up_branches(except: nowhere)
+  require tree.contents.has_same_values(before.contents)
+  require every key: u64 {
+    tree.contents.is_written_at(
+      key,
+      before.contents,
+      mark,
+      is_set,
+      before.picks_under(place, chosen, key),
+    )
+  }
+
+  require tree.leaves.changes_one_mark(before.leaves, node, mark)
+  require every position: Slot {
+    has_bit(marked, position)
+      == if has_bit(chosen, position) {
+        is_set
+      } else {
+        has_bit(before.leaves.marked(node, mark), position)
+      }
+  }
+
+  require every condition: Condition {
+    tree.says(place, condition)
+      == if condition == opposite(written) {
+        before.says(place, condition) and entries & (if is_set { ~marked } else { marked }) != 0
+      } else {
+        condition == written or condition == any_entry or before.says(place, condition)
+      }
+  }
+
+  claim tree.is_valid()
+
+  keeps_links(tree, before)
+  picks_only_under(before, place, entries)
+  prove every other: Place {
+    if tree.has_leaf_at(other) { tree.has_place(other) and tree.fits_leaf(other) }
+  } by {
+    if tree.has_leaf_at(other) { prove before.has_place(other) and before.fits_leaf(other) }
+  }
+
+  prove tree.has_leaves()
+  prove tree.has_shape()
+  prove every other: Place, key: u64 {
+    if tree.ends_at(other, key) { tree.agrees_at(tree.node_at(other), key) }
+  } by {
+    if tree.ends_at(other, key) {
+      has_one_path(before, other, key)
+      prove before.agrees_at(before.node_at(other), key)
+      prove before.picks_under(place, chosen, key)
+        == (before.node_at(other) == node and has_bit(chosen, before.leaves.bit(node, key)))
+    }
+  }
+
+  prove tree.agrees_with_contents()
+  prove every other: Place {
+    if other != place and tree.has_place(other) and tree.node_at(other) is not :branch(_) {
+      tree.is_exact(other, tree.contents)
+    }
+  } by {
+    if other != place and tree.has_place(other) and tree.node_at(other) is not :branch(_) {
+      prove every key: u64 {
+        if before.leads(other, key) { not before.leads(place, key) }
+      } by {
+        if before.leads(other, key) { has_one_path(before, other, key) }
+      }
+
+      contents.are_alike_under(
+        tree.contents,
+        before.contents,
+        tree.branch_at(other).span,
+        other % slot_count,
+      )
+    }
+  }
+
+  prove tree.lists_entries(place, entries, tree.contents)
+  reads_sets(tree, place, entries, tree.contents, mark)
+  span = tree.branch_at(place).span
+  prove before.is_exact(place, before.contents)
+  prove every condition: Condition {
+    if condition < tree.conditions_in_use() {
+      tree.says(place, condition) == tree.contents.meets_under(span, place % slot_count, condition)
+    }
+  } by {
+    if condition == written {
+      // An entry that was written meets this itself.
+      position = slots.lowest(chosen)
+      prove has_bit(entries, position) and has_bit(marked, position) == is_set
+      prove entries & (if is_set { marked } else { ~marked }) != 0
+    } else if condition == opposite(written) {
+      contents.meet_no_more(tree.contents, before.contents, span, place % slot_count, condition)
+    } else {
+      contents.meet_alike(tree.contents, before.contents, span, place % slot_count, condition)
+    }
+  }
+
+  prove tree.sums_up_leaves(except: nowhere)
+  prove every key: u64 {
+    if tree.has_drifted(key) {
+      before.has_drifted(key)
+        or (before.picks_under(place, chosen, key) and before.drifts_by(key, written))
+    }
+  }
+
+  prove tree.notes_drift()
+  prove tree.is_full()
+}
+
+// Each of a bucket's entries is under a slot of the same branch, which leads to that bucket.
+proof fn places_entry<V: Owned>(tree: Tree<V>, first: Int, index: Int, position: Slot) {
+  require tree.is_valid(),
+    tree.node_at(first) == :bucket(index),
+    tree.leaves.has_entry(:bucket(index), position)
+
+  spec key = tree.leaves.keys_in(index).key(position)
+  claim tree.has_place(first) and tree.holds(first / slot_count, key) and tree.contents.has(key)
+  claim tree.leaves.bit(:bucket(index), key) == position
+
+  spec place = tree.place_for(first / slot_count, key)
+  claim tree.leads(place, key) and tree.node_at(place) == :bucket(index) and tree.has_keys_at(place)
+
+  has_a_key(tree, first, stale: nowhere)
+  spans_bucket(tree, first, index)
+  reaches_entry(tree, place, key)
+}
