@@ -19,6 +19,7 @@ pub type Edit =
   | copy_mark_in(KeyRange, source: Flag, target: Flag)
   | set_mark_where(Query, Flag)
   | clear_mark_where(Query, Flag)
+  | remove_where(Query)
 
 pub data Query { having: List<Flag>, lacking: List<Flag>, keys: KeyRange, limit: Limit }
 
@@ -168,11 +169,13 @@ pub fn apply(edit map: Flags, step: Edit) {
       map.set_mark_where(flag, query.having, query.lacking, query.keys, query.limit)
     :clear_mark_where(query, flag) =>
       map.clear_mark_where(flag, query.having, query.lacking, query.keys, query.limit)
+    :remove_where(query) => map.remove_where(query.having, query.lacking, query.keys, query.limit)
   }
 }
 
 spec fn Edit.writes_key(self, key: u64) -> Bool {
-  self is :put(written, _) | :update(written, _) | :remove(written) and written == key
+  (self is :put(written, _) | :update(written, _) | :remove(written) and written == key)
+    or (self is :remove_where(query) and query.keys.has(key))
 }
 
 spec fn Edit.gives(self, flag: Flag) -> Bool {

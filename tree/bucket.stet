@@ -84,6 +84,7 @@ internal fn Bucket.remove(edit self, position: Slot) -> V {
   proved require @is_valid(), position < @keys.size
   claim @is_valid() and not @has(key) and identical(some(result), (old self).value(key))
   claim every other: u64 { other == key or @is_alike_at(other, old self) }
+  claim @keys.has_closed_gap(old @keys, position)
 
   @keys.remove(position)
   prove every other: u64 {

@@ -174,6 +174,7 @@ internal fn Tree.remove(edit self, key: u64) -> V? {
   link = if found.is_block() { @unpack(place) } else { found }
   (position, entries) = try @find_in(place, link, key)
   others = entries & ~slots.only(position)
+  prove others | slots.only(position) == entries
   value = @remove_at(place, link, position, others, proof_only(key))
   if others == 0 { @vacate(place) }
   value
@@ -186,16 +187,70 @@ internal inline fn Tree.remove_digits(
   slot_key: u64,
   chosen: SlotSet,
   edit removed: List<(u64, V)>,
+  removal: ProofOnly<Removal<V>>,
 ) {
-  cluster = if @links[place].is_block() { @unpack(place) } else { @links[place] }
-  var pending = chosen, others = @leaves.clusters.items[cluster.index()].entries
-  while pending != 0 {
-    digit = slots.pop_lowest(edit pending)
-    key = slot_key | u64(digit)
-    others &= ~slots.only(digit)
-    removed.push((key, @remove_at(place, cluster, digit, others, proof_only(key))))
+  spec branch = place / slot_count
+  proved require @can_remove(place, chosen, removal, removed)
+  proved require @node_at(place) is not :bucket(_), @starts_digits(place, slot_key)
+  claim @is_valid()
+    and @has_removed(old self, branch, removal, removed)
+    and removed.size == removal.end
+
+  proof has_a_key(self, place, stale: nowhere)
+  prove every key: u64 {
+    @picks(place, chosen, key) == (@leads(place, key) and has_bit(chosen, last_digit(key)))
   }
 
+  prove every digit: Slot {
+    if has_bit(chosen, digit) { @contents.has(u64(slot_key + digit)) }
+  } by {
+    reaches_entry(self, place, u64(slot_key + digit))
+  }
+
+  cluster = if @links[place].is_block() { @unpack(place) } else { @links[place] }
+  spec unpacked = self
+  prove cluster.node() == @node_at(place)
+    and cluster.is_cluster()
+    and @starts_digits(place, slot_key)
+  proof has_a_key(self, place, stale: nowhere)
+  prove @has_keys_at(place)
+  var pending = chosen, others = @entries_at(place, cluster)
+  prove every digit: Slot {
+    if has_bit(chosen, digit) { has_bit(others, digit) }
+  } by {
+    prove @leads(place, u64(slot_key + digit))
+  }
+
+  while pending != 0 {
+    invariant @has_same_links(unpacked) and @last_copy == old @last_copy and pending & ~others == 0
+    invariant if others == 0 {
+      @is_vacant(place)
+    } else {
+      @is_valid() and @lists_entries(place, others, @contents)
+    }
+
+    invariant @has_removed(old self, branch, removal, removed)
+    invariant removal.has_digits(slot_key, pending, removed.size)
+    decreases pending
+
+    spec (before, earlier, left) = (self, removed, pending)
+    digit = slots.pop_lowest(edit pending)
+    key = slot_key | u64(digit)
+    proof takes_digit(removal, slot_key, left, digit, removed.size)
+    prove @leads(place, key) and last_digit(key) == digit and has_bit(others, digit)
+    prove @contents.has(key) by { picks_only_under(self, place, others) }
+    prove (others & ~slots.only(digit)) | slots.only(digit) == others
+    others &= ~slots.only(digit)
+    removed.push((key, @remove_at(place, cluster, digit, others, proof_only(key))))
+    proof {
+      moves_entry(removal, before.contents, earlier, removed, key)
+      keeps_later_entry(self, before, old self, branch, removal, earlier, removed, key)
+      if others != 0 { lists_others(self, before, place, key, others) }
+    }
+  }
+
+  proof ends_digits(removal, slot_key, removed.size)
+  spec before = self
   if others == 0 { @vacate(place) }
 }
 
@@ -206,17 +261,52 @@ internal fn Tree.remove_from_bucket(
   bucket: Link,
   chosen: SlotSet,
   edit removed: List<(u64, V)>,
+  removal: ProofOnly<Removal<V>>,
 ) {
+  spec branch = first / slot_count
+  proved require @can_remove(first, chosen, removal, removed)
+  proved require bucket.node() == @node_at(first), bucket.is_bucket()
+  claim @is_valid()
+    and @has_removed(old self, branch, removal, removed)
+    and removed.size == removal.end
+
+  spec (index, end) = (bucket.index(), removal.end)
+  proof starts_pending(self, first, index, chosen, removal, removed)
   @leaves.buckets.items[bucket.index()].prefetch()
   var pending = chosen
   while pending != 0 {
+    invariant @is_valid() and @has_removed(old self, branch, removal, removed)
+    invariant (pending == 0) == (removed.size == removal.end)
+    invariant pending == 0
+      or @has_pending(branch, index, pending, removal.scan, removed.size, removal.end)
+    decreases end - removed.size
+
+    spec (before, earlier) = (self, removed)
+    proof takes_lowest(self, branch, index, pending, removal.scan, removed.size, removal.end)
     position = slots.lowest(pending)
     key = @leaves.buckets.items[bucket.index()].keys.at(position)
     place = @place_beside(first, key)
-    others = @entries_at(place, bucket) & ~slots.only(position)
+    entries = @entries_at(place, bucket)
+    prove has_bit(entries, position)
+    others = entries & ~slots.only(position)
+    prove others | slots.only(position) == entries
     removed.push((key, @remove_at(place, bucket, position, others, proof_only(key))))
-    if others == 0 { @vacate(place) }
+    proof {
+      moves_entry(removal, before.contents, earlier, removed, key)
+      keeps_later_entry(self, before, old self, branch, removal, earlier, removed, key)
+      stays_short(self, before, branch, key)
+      shifts_pending(self, before, branch, index, pending, removal.scan, earlier.size, removal.end)
+    }
+
     pending = slots.close_gap(pending, position)
+    if others != 0 { continue }
+
+    spec vacant = self
+    prove place / slot_count == branch and if pending != 0 { @needs_branch(branch) }
+    @vacate(place)
+    proof if pending != 0 {
+      keeps_pending(self, vacant, place, index, pending, removal.scan, removed.size, removal.end)
+    }
   }
 }
 
@@ -230,9 +320,23 @@ inline fn Tree.remove_at(
   others: SlotSet,
   key: ProofOnly<u64>,
 ) -> V {
+  spec node = leaf.node()
+  spec entries = others | slots.only(position)
+  proved require @is_valid(), @leads(place, key), @contents.has(key)
+  proved require node == @node_at(place), node is :bucket(_) | :cluster(_)
+  proved require position == @leaves.bit(node, key), not has_bit(others, position)
+  proved require @lists_entries(place, entries, @contents)
+  claim identical(some(result), (old @contents).value(key))
+  claim identical(@contents, (old @contents).with_value(key, none))
+  claim @has_same_links(old self) and @last_copy == old @last_copy
+  claim if others == 0 { @is_vacant(place) } else { @is_valid() }
+  claim if node is :bucket(index) { @leaves.has_closed_gap(old @leaves, index, position) }
+
   proof reaches_entry(self, place, key)
   @record_removal(place, leaf, position, others)
   value = @leaves.remove(leaf, position, key)
   @contents = proof_only(@contents.with_value(key, none))
+  prove entries & ~slots.only(position) == others
+  proof removes_one_entry(self, old self, place, key, entries)
   value
 }

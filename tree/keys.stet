@@ -221,3 +221,13 @@ pub spec fn Keys.is_gap_for(self, position: Int, key: u64) -> Bool {
     if at < position { @key(at) < key } else { key < @key(at) }
   }
 }
+
+// Whether the key at a position has gone, and those after it have moved down.
+pub spec fn Keys.has_closed_gap(self, before: Keys, gap: Int) -> Bool {
+  opaque
+
+  @size == before.size - 1 and every key: u64 {
+    was = before.position(key)
+    @position(key) == if was == gap { absent } else { was - Int(was > gap) }
+  }
+}

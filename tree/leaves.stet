@@ -181,6 +181,7 @@ internal inline fn Leaves.remove(edit self, leaf: Link, position: Slot, key: Pro
   claim identical(some(result), (old self).value(node, key))
   claim @value(node, key) is none and @changes_one_entry(old self, node, key)
   claim every mark in 0..@blocks.mark_count { not @has_mark(node, key, mark) }
+  claim if node is :bucket(index) { @has_closed_gap(old self, index, position) }
 
   if leaf.is_bucket() { return @buckets.items[leaf.index()].remove(position) }
 
@@ -398,6 +399,12 @@ pub spec fn Leaves.has_gap_for(self, node: Node, position: Int, key: u64) -> Boo
   } else {
     node is :cluster(_) and position == last_digit(key) and not @has_key(node, key)
   }
+}
+
+pub spec fn Leaves.has_closed_gap(self, before: Leaves<V>, bucket: Int, gap: Int) -> Bool {
+  @has(:bucket(bucket))
+    and before.has(:bucket(bucket))
+    and @keys_in(bucket).has_closed_gap(before.keys_in(bucket), gap)
 }
 
 pub spec fn Leaves.is_blank_at(self, node: Node, key: u64) -> Bool {

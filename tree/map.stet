@@ -261,6 +261,20 @@ pub inline fn MarkMap.remove_where(
   keys: KeyRange = KeyRange.all(),
   limit: Limit = no_limit,
 ) -> ignorable List<(u64, V)> {
+  spec chosen = (old self).selected(having, lacking, keys, limit)
+  claim result.size == chosen.size and @size == old @size - chosen.size
+  claim every position, (key, value) in result {
+    key == chosen[position] and identical(some(value), (old self).value(key))
+  }
+
+  claim every key: u64 {
+    if chosen.has(key) { not @has_key(key) } else { identical(@value(key), (old self).value(key)) }
+  }
+
+  claim every key: u64, mark: M {
+    @is_marked(key, mark) == (not chosen.has(key) and (old self).is_marked(key, mark))
+  }
+
   spec found = @scan(having, lacking, keys)
   wanted = @filter_for(having, lacking)
   removed = search.remove_selected(edit @tree, wanted, keys, limit, proof_only(found))

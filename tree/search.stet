@@ -12,7 +12,8 @@ import ./scan { Scan }
 import ./slots { Slot, SlotSet, all_slots, last_digit, members_below, slot_bits, slot_count }
 import ./span { has_every_digit, is_in_order, is_lowest, starts_at_first_key, starts_slot }
 import ./tree {
-  Branch, Tree, has_a_key, links_occupied_slots, reaches_entry, spans_bucket, summary_is_exact,
+  Branch, Removal, Tree, has_a_key, links_occupied_slots, reaches_entry, spans_bucket,
+  summary_is_exact,
 }
 
 // How far ahead of a scan the blocks are fetched. A run that was put in order is stored in order.

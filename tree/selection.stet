@@ -46,6 +46,7 @@ inline fn Selection.next_leaf<V: Owned>(edit self, tree: Tree<V>) -> LeafMatches
   claim @is_on_course(tree) and @follows(old self)
   claim if result is some(found) {
     @has_taken(old @count, tree, found, found.entries)
+      and if @count < @limit { @is_past(tree, found.place) }
   } else {
     @count == old @count and @count == min(@limit, @scan.keys.size)
   }
@@ -60,7 +61,9 @@ inline fn Selection.next_leaf<V: Owned>(edit self, tree: Tree<V>) -> LeafMatches
 inline fn Selection.select<V: Owned>(edit self, tree: Tree<V>, found: LeafMatches) -> SlotSet {
   proved require @is_on_course(tree), @count < @limit, found.is_first(tree, @filter, @keys)
   claim @is_on_course(tree) and @follows(old self) and @has_taken(old @count, tree, found, result)
-  claim if @count < @limit { @has_passed(old self, tree, found) }
+  claim if @count < @limit {
+    @has_passed(old self, tree, found) and @is_past(tree, found.place)
+  }
 
   proof {
     reads_leaf(tree, found.place, found.slot_key)
@@ -92,6 +95,7 @@ inline fn Selection.select<V: Owned>(edit self, tree: Tree<V>, found: LeafMatche
   proof {
     passes_leaf(self, old self, tree, found)
     takes_matches(self, old self, tree, found, found.entries)
+    is_past_leaf(self, old self, tree, found)
   }
 
   found.entries
@@ -223,21 +227,53 @@ internal inline fn remove_selected<V: Owned>(
   limit: Limit,
   scan: ProofOnly<Scan>,
 ) -> List<(u64, V)> {
+  spec whole = Removal { original: old tree.contents, scan, end: min(limit, scan.keys.size) }
+  proved require can_search(tree, filter), is_scan_of(scan, tree, filter, keys)
+  claim tree.is_valid() and tree.mark_count == old tree.mark_count
+  claim result.size == whole.end and whole.has_moved(tree.contents, result)
+
   var selection = Selection.new(tree, filter, keys, limit, scan), removed = List<(u64, V)>()
   while selection.next_leaf(tree) is some(found) {
+    invariant selection.is_on_course(tree)
+      and selection.limit == limit
+      and identical(selection.scan, scan)
+    invariant tree.mark_count == old tree.mark_count and removed.size == selection.count
+    invariant whole.has_moved(tree.contents, removed)
+
     // Growing from nothing would take longer than removing a handful of entries saves.
     if removed.is_empty() { removed.reserve(min(limit, 16)) }
 
     // If no later entry keeps the cursor's branch in the tree, the removal may release it.
-    cursor = selection.cursor
-    is_kept = tree.branches.items[cursor.branch].summary.occupied() & cursor.unvisited != 0
+    is_kept = tree.branches.items[branch_of(found.place)].summary.occupied()
+        & selection.cursor.unvisited
+      != 0
+    proof if selection.count < limit { finds_later_entry(selection, tree, found.place) }
+    spec (before, earlier, removal) = (tree, removed, Removal { ..whole, end: selection.count })
     if found.link.is_bucket() {
-      tree.remove_from_bucket(found.place, found.link, found.entries, edit removed)
+      tree.remove_from_bucket(
+        found.place,
+        found.link,
+        found.entries,
+        edit removed,
+        proof_only(removal),
+      )
     } else {
-      tree.remove_digits(found.place, found.slot_key, found.entries, edit removed)
+      tree.remove_digits(
+        found.place,
+        found.slot_key,
+        found.entries,
+        edit removed,
+        proof_only(removal),
+      )
     }
 
-    if not is_kept { selection.cursor = Cursor.at_root(tree, selection.keys) }
+    proof leaves_rest(selection, tree, before, removal, earlier, removed)
+    prove whole.has_moved(tree.contents, removed)
+    if tree.is_empty() { return removed }
+    if not is_kept {
+      selection.cursor = Cursor.at_root(tree, selection.keys)
+      proof starts_at_root(tree, selection.filter, selection.keys, selection.cursor.unvisited)
+    }
   }
 
   removed

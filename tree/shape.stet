@@ -56,12 +56,14 @@ inline fn Tree.raise_root(edit self) {
 // Drops the levels of the root that the largest key doesn't need.
 fn Tree.shrink(edit self) {
   proved require @is_sound(), @is_full(), @has_entries()
-  claim @is_valid()
+  claim @is_valid() and if (old self).is_short() { identical(self, old self) }
 
+  proof if @is_short() { keeps_root(self) }
   while @branches.items[@root].summary.occupied() == slots.only(0)
       and @branches.items[@root].span.level > 1 {
     // The tree is whole at each height on the way down.
     invariant @is_sound() and @is_full() and @branches.has(@root)
+    invariant if (old self).is_short() { identical(self, old self) }
     decreases @branches.items[@root].span.level
 
     place = place_at(@root, 0)
@@ -512,14 +514,13 @@ fn Tree.unpack(edit self, place: Place) -> Link {
 
 // Unlinks a slot whose last entry is gone, and releases each node that this leaves empty.
 fn Tree.vacate(edit self, emptied: Place) {
-  proved require @is_sound_but(emptied), @is_full(), @has_place(emptied), @says_no_marks(emptied)
-  proved require @node_at(emptied) is :bucket(_) | :cluster(_)
-  proved require every key: u64 {
-    if @leads(emptied, key) { not @contents.has(key) }
-  }
-
+  spec is_needed = (old self).needs_branch(emptied / slot_count)
+  proved require @is_vacant(emptied)
   claim @is_valid() and identical(@contents, old @contents) and @mark_count == old @mark_count
+  claim @is_empty() or @last_copy == old @last_copy
+  claim if is_needed { @only_unlinks(old self, emptied) }
 
+  proof if is_needed { has_other_slot(self, emptied) }
   leaf = @links[emptied]
   prove @fits_leaf(emptied)
   @link(emptied, Link.empty())
@@ -529,11 +530,14 @@ fn Tree.vacate(edit self, emptied: Place) {
 
   proof unlinks_leaf(self, old self, emptied)
 
+  spec unlinked = self
   var place = emptied
   while @branches.items[branch_of(place)].summary.occupied() & ~slots.only(slot_of(place)) == 0 {
     invariant @is_emptied_at(place)
       and identical(@contents, old @contents)
       and @mark_count == old @mark_count
+    invariant @last_copy == old @last_copy
+    invariant if is_needed { place == emptied and identical(self, unlinked) }
     decreases 10 - @branches.items[place / slot_count].span.level
 
     parent = @branches.items[branch_of(place)].parent
@@ -553,12 +557,14 @@ fn Tree.vacate(edit self, emptied: Place) {
   spec before = self
   @branches.items[branch_of(place)].summary.vacate(slot_of(place))
   proof vacates_slot(self, before, place)
+  prove if is_needed { @is_short() and @only_unlinks(old self, emptied) }
   @shrink()
 }
 
 inline fn Tree.free_nodes(edit self) {
   proved require not @has_entries()
   claim @is_valid() and identical(@contents, old @contents) and @mark_count == old @mark_count
+  claim @is_empty()
 
   self = Tree { leaves: Leaves.new(@mark_count), mark_count: @mark_count, contents: @contents }
 }

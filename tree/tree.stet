@@ -11,7 +11,7 @@
 
 part entries, shape, marks, ranges, drift, valid
 part proofs/paths, proofs/summaries, proofs/entries, proofs/leaves, proofs/branches
-part proofs/ranges, proofs/edges, proofs/sweep, proofs/writes
+part proofs/ranges, proofs/edges, proofs/sweep, proofs/writes, proofs/removals
 
 import ./bucket { Bucket }
 import ./change { Change }
@@ -26,6 +26,7 @@ import ./keys { absent, max_far_keys }
 import ./leaves { Leaves }
 import ./link { Link, Node, Place, branch_of, nowhere, place_at, slot_of }
 import ./pool { Pool }
+import ./scan { Scan }
 import ./shortcuts { Shortcuts }
 import ./slots { Slot, SlotSet, all_slots, last_digit, slot_bits, slot_count }
 import ./span { Span, is_in_order, is_lowest, starts_at_first_key }

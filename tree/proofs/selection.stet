@@ -44,6 +44,7 @@ spec fn Selection.has_taken<V: Owned>(
 ) -> Bool {
   node = found.link.node()
   start < @count <= @scan.keys.size
+    and tree.has_place(found.place)
     and tree.has_leaf_at(found.place)
     and node == tree.node_at(found.place)
     and (node is :bucket(_) or tree.starts_digits(found.place, found.slot_key))
@@ -269,5 +270,94 @@ proof fn starts_block<V: Owned>(tree: Tree<V>, place: Int, slot_key: u64) {
     if tree.leads(place, key) { tree.leads(place, slot_key) and slot_key <= key }
   } by {
     if tree.leads(place, key) { starts_slot(span, place % slot_count, key) }
+  }
+}
+
+// Whether the cursor is in a slot's branch, and its slots come after the latest key selected.
+spec fn Selection.is_past<V: Owned>(self, tree: Tree<V>, place: Int) -> Bool {
+  @cursor.branch == place / slot_count and tree.has_place(place) and every key: u64 {
+    span = tree.branch_at(place).span
+    if span.holds(key) and has_bit(@cursor.unvisited, span.digit(key)) {
+      key > (@scan.last_of(@count) else 0)
+    }
+  }
+}
+
+proof fn is_past_leaf<V: Owned>(
+  selection: Selection,
+  before: Selection,
+  tree: Tree<V>,
+  found: LeafMatches,
+) {
+  require tree.is_valid(), found.is_first(tree, before.filter, before.keys)
+  require selection.has_passed(before, tree, found),
+    selection.has_taken(before.count, tree, found, found.entries)
+  require before.count >= 0
+  claim selection.is_past(tree, found.place)
+
+  (node, span) = (found.link.node(), tree.branch_at(found.place).span)
+  (latest, last) =
+    (selection.scan.keys[selection.count - 1], last_key_in(tree, node, found.slot_key))
+  reads_leaf(tree, found.place, found.slot_key)
+  has_a_key(tree, found.place, stale: nowhere)
+  if node is :bucket(index) {
+    spans_bucket(tree, found.place, index)
+  } else {
+    reads_digits(tree, found.place, found.slot_key)
+  }
+
+  prove latest <= last and span.holds(last)
+  prove every key: u64 {
+    if span.holds(key) and key <= last { span.digit(key) <= span.digit(last) }
+  } by {
+    if span.holds(key) and key <= last { is_in_order(span, key, last) }
+  }
+}
+
+// What's left to find is as it was, so it's nothing if the tree is now empty.
+proof fn leaves_rest<V: Owned>(
+  selection: Selection,
+  tree: Tree<V>,
+  before: Tree<V>,
+  removal: Removal<V>,
+  earlier: [(u64, V)],
+  removed: [(u64, V)],
+) {
+  require selection.is_on_course(before), tree.is_valid(), identical(removal.scan, selection.scan)
+  require removal.has_moved(before.contents, earlier), removal.has_moved(tree.contents, removed)
+  require earlier.size <= removed.size, removed.size == selection.count
+  claim if selection.count < selection.limit {
+    selection.has_rest(tree) and every key: u64 {
+      wants(tree, selection.filter, selection.keys, key)
+        == wants(before, selection.filter, selection.keys, key)
+    }
+  }
+
+  claim if tree.is_empty() {
+    selection.count == min(selection.limit, selection.scan.keys.size)
+  }
+
+  if selection.count < selection.limit {
+    keeps_rest(selection, tree, before)
+    if selection.count < selection.scan.keys.size {
+      next = selection.scan.keys[selection.count]
+      prove wants(tree, selection.filter, selection.keys, next)
+      prove tree.contents.has(next) and tree.holds(tree.root, next)
+    }
+  }
+}
+
+// An occupied slot that the cursor has yet to visit has a later entry.
+proof fn finds_later_entry<V: Owned>(selection: Selection, tree: Tree<V>, place: Int) {
+  require tree.is_valid(), selection.is_past(tree, place)
+
+  spec later = tree.branch_at(place).summary.occupied() & selection.cursor.unvisited
+  claim later == 0
+    or tree.has_entry_after(place / slot_count, selection.scan.last_of(selection.count) else 0)
+
+  if later != 0 {
+    slot = slots.lowest(later)
+    summary_is_exact(tree, place / slot_count * slot_count + slot, any_entry)
+    prove tree.contents.meets_under(tree.branch_at(place).span, slot, any_entry)
   }
 }
