@@ -1,7 +1,7 @@
 // This file is only here for its proofs, and the package's users can't import it. A rule about
 // several calls is a function that makes them.
 
-import ./markmap { KeyRange, Limit, MarkMap }
+import ./markmap { Batch, KeyRange, Limit, MarkMap }
 
 // As many marks as a map can have.
 pub type Flag = a | b | c | d | e | f | g | h
@@ -116,6 +116,107 @@ pub fn search_is_a_scan(
 
     entry = entries.next() else return found
     found.push((entry.key, entry.value))
+  }
+}
+
+// A count is of what the same search returns, up to the limit. Returns both.
+pub fn count_follows_search(map: Flags, query: Query) -> (Int, List<(u64, Int)>) {
+  claim result.0 == result.1.size
+
+  found = first_found(map, query)
+  (map.count(query.having, query.lacking, query.keys, query.limit), found)
+}
+
+// Setting or clearing a mark reaches and reports just what the same search returned before it, up
+// to the limit. Returns both.
+pub fn marking_follows_search(
+  edit map: Flags,
+  query: Query,
+  flag: Flag,
+  is_set: Bool,
+) -> (Batch, List<(u64, Int)>) {
+  claim result.0.count == result.1.size and result.0.last_key == result.1.last()?.0
+  claim every key: u64 { map.get(key) == (old map).get(key) }
+  claim every key: u64, other: Flag {
+    is_written = other == flag and any pair in result.1 { pair.0 == key }
+    map.has_mark(key, other) == if is_written { is_set } else { (old map).has_mark(key, other) }
+  }
+
+  found = first_found(map, query)
+  batch = if is_set {
+    map.set_mark_where(flag, query.having, query.lacking, query.keys, query.limit)
+  } else {
+    map.clear_mark_where(flag, query.having, query.lacking, query.keys, query.limit)
+  }
+
+  (batch, found)
+}
+
+// A removal takes and gives back just what the same search returned before it, up to the limit.
+// Returns both.
+pub fn removal_follows_search(
+  edit map: Flags,
+  query: Query,
+) -> (List<(u64, Int)>, List<(u64, Int)>) {
+  claim result.0 == result.1 and map.size == old map.size - result.1.size
+  claim every key: u64 {
+    is_removed = any pair in result.1 { pair.0 == key }
+    map.get(key) == (if is_removed { none } else { (old map).get(key) }) and every flag: Flag {
+      map.has_mark(key, flag) == (not is_removed and (old map).has_mark(key, flag))
+    }
+  }
+
+  found = first_found(map, query)
+  (map.remove_where(query.having, query.lacking, query.keys, query.limit), found)
+}
+
+// Runs a real search, and keeps as many of its entries as the limit allows.
+fn first_found(map: Flags, query: Query) -> List<(u64, Int)> {
+  spec chosen = map.selected(query.having, query.lacking, query.keys, query.limit)
+  claim result.size == chosen.size
+  claim every position, (key, value) in result { key == chosen[position] and map.get(key) == value }
+  claim every key: u64 {
+    chosen.has(key) == any pair in result { pair.0 == key }
+  }
+
+  var found = search_is_a_scan(map, query.having, query.lacking, query.keys)
+  proof starts_alike(chosen, found, query.limit, min(query.limit, found.size))
+  found.truncate(query.limit)
+  found
+}
+
+// The lowest keys of a list that's in order are its first ones.
+proof fn starts_alike(lowest: [u64], pairs: [(u64, Int)], limit: Int, end: Int) {
+  require 0 <= end <= min(limit, pairs.size), lowest.size <= limit
+  require every later in 0..lowest.size {
+    every earlier in 0..later { lowest[earlier] < lowest[later] }
+  }
+
+  require every later in 0..pairs.size {
+    every earlier in 0..later { pairs[earlier].0 < pairs[later].0 }
+  }
+
+  require every key in lowest {
+    any pair in pairs { pair.0 == key }
+  }
+
+  require every pair in pairs {
+    lowest.has(pair.0) or (lowest.size == limit and every lower in lowest { lower < pair.0 })
+  }
+
+  claim end <= lowest.size and every position in 0..end { lowest[position] == pairs[position].0 }
+  claim if end == pairs.size { lowest.size == end }
+  decreases end
+
+  if end > 0 {
+    starts_alike(lowest, pairs, limit, end - 1)
+    prove end <= lowest.size
+    prove lowest[end - 1] >= pairs[end - 1].0
+    prove lowest[end - 1] == pairs[end - 1].0
+  }
+
+  if end < lowest.size {
+    prove any position in end..pairs.size { pairs[position].0 == lowest[end] }
   }
 }
 

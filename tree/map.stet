@@ -9,7 +9,7 @@ import ./condition { MarkIndex, any_entry, no_entry }
 import ./filter { Filter }
 import ./key_range { KeyRange }
 import ./keys { absent }
-import ./scan { Scan }
+import ./scan { Scan, is_rising }
 import ./search { Batch, Limit, Search, no_limit }
 import ./tree { Tree, summary_is_exact }
 
@@ -369,6 +369,16 @@ pub spec fn MarkMap.selected(
   keys: KeyRange,
   limit: Limit,
 ) -> [u64] {
+  claim result.size <= limit and is_rising(result)
+  claim every key in result { @finds(key, having, lacking, keys) }
+
+  // A key is only left out if the limit has been used up on lower ones.
+  claim every key: u64 {
+    if @finds(key, having, lacking, keys) and not result.has(key) {
+      result.size == limit and every lower in result { lower < key }
+    }
+  }
+
   @scan(having, lacking, keys).first_keys(limit)
 }
 
