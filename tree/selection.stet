@@ -182,39 +182,36 @@ internal inline fn mark_selected<V: Owned>(
     mark < tree.mark_count
   claim result.count == min(limit, scan.keys.size) and result.last_key == scan.last_of(result.count)
   claim tree.is_valid() and tree.mark_count == old tree.mark_count
-  claim tree.contents.has_same_values(old tree.contents)
-  claim every key: u64 {
-    tree.contents.is_written_at(
-      key,
-      old tree.contents,
-      mark,
-      is_set,
-      scan.has_between(0, limit, key),
-    )
-  }
+  claim has_written(tree.contents, old tree.contents, scan, 0, result.count, mark, is_set)
 
   var selection = Selection.new(tree, filter, keys, limit, scan), last_key: u64? = none
+  spec var start = 0
   while selection.next_leaf(tree) is some(found) {
     invariant selection.is_on_course(tree)
       and selection.limit == limit
       and identical(selection.scan, scan)
     invariant tree.mark_count == old tree.mark_count
-      and tree.contents.has_same_values(old tree.contents)
-    invariant last_key == scan.last_of(selection.count)
-    invariant every key: u64 {
-      tree.contents.is_written_at(
-        key,
-        old tree.contents,
-        mark,
-        is_set,
-        scan.has_between(0, selection.count, key),
-      )
-    }
+    invariant last_key == scan.last_of(selection.count) and start == selection.count
+    invariant has_written(tree.contents, old tree.contents, scan, 0, start, mark, is_set)
 
     spec before = tree
     last_key = found.key_at(tree, slots.highest(found.entries))
     tree.write_marks(found.place, found.link, found.entries, mark, is_set)
-    proof stays_on_course(selection, tree, before)
+    proof {
+      writes_stretch(
+        tree.contents,
+        before.contents,
+        old tree.contents,
+        scan,
+        start,
+        selection.count,
+        mark,
+        is_set,
+      )
+      stays_on_course(selection, tree, before)
+    }
+
+    spec start = selection.count
   }
 
   Batch { count: selection.count, last_key }

@@ -124,6 +124,41 @@ proof fn takes_matches<V: Owned>(
   prove highest <= last
 }
 
+// Whether a mark has been written on one stretch of a scan, and nothing else has changed.
+pub spec fn has_written<V: Owned>(
+  contents: Contents<V>,
+  before: Contents<V>,
+  scan: Scan,
+  start: Int,
+  end: Int,
+  mark: MarkIndex,
+  is_set: Bool,
+) -> Bool {
+  opaque
+
+  contents.has_same_values(before) and every key: u64 {
+    contents.is_written_at(key, before, mark, is_set, scan.has_between(start, end, key))
+  }
+}
+
+proof fn writes_stretch<V: Owned>(
+  contents: Contents<V>,
+  before: Contents<V>,
+  original: Contents<V>,
+  scan: Scan,
+  start: Int,
+  end: Int,
+  mark: MarkIndex,
+  is_set: Bool,
+) {
+  require 0 <= start <= end, has_written(before, original, scan, 0, start, mark, is_set)
+  require has_written(contents, before, scan, start, end, mark, is_set)
+  claim has_written(contents, original, scan, 0, end, mark, is_set)
+  claim every key: u64 {
+    scan.has_between(0, end, key) or contents.is_alike_at(key, before)
+  }
+}
+
 // An edit of the entries that are selected so far doesn't alter what's left to find.
 proof fn stays_on_course<V: Owned>(selection: Selection, tree: Tree<V>, before: Tree<V>) {
   require selection.is_on_course(before), tree.only_marks_differ(before)

@@ -93,6 +93,37 @@ proof fn picks_only_under<V: Owned>(tree: Tree<V>, place: Int, entries: SlotSet)
   }
 }
 
+// These two are apart from the lemma below, where the prover takes far longer to find them.
+
+proof fn keeps_shape<V: Owned>(tree: Tree<V>, before: Tree<V>) {
+  require before.has_shape(), tree.has_same_links(before), tree.leaves.has_same_keys(before.leaves)
+  claim tree.has_shape()
+
+  keeps_links(tree, before)
+  prove every place: Place {
+    if tree.has_leaf_at(place) { tree.has_place(place) and tree.fits_leaf(place) }
+  } by {
+    if tree.has_leaf_at(place) { prove before.has_place(place) and before.fits_leaf(place) }
+  }
+
+  prove tree.has_leaves()
+}
+
+proof fn has_notes_ready<V: Owned>(tree: Tree<V>, before: Tree<V>) {
+  require before.is_linked(), before.notes_drift(), tree.last_copy == before.last_copy
+  require tree.has_same_links(before), tree.has_same_drift(before)
+  require every key: u64 {
+    if tree.has_drifted(key) { before.has_drifted(key) or before.notes_path(key) }
+  }
+
+  claim tree.notes_drift()
+
+  keeps_links(tree, before)
+  prove every place: Place, key: u64 {
+    if tree.leads(place, key) and tree.has_drifted(key) { before.is_noted(place) }
+  }
+}
+
 proof fn writes_marks<V: Owned>(
   tree: Tree<V>,
   before: Tree<V>,
@@ -151,14 +182,7 @@ proof fn writes_marks<V: Owned>(
 
   keeps_links(tree, before)
   picks_only_under(before, place, entries)
-  prove every other: Place {
-    if tree.has_leaf_at(other) { tree.has_place(other) and tree.fits_leaf(other) }
-  } by {
-    if tree.has_leaf_at(other) { prove before.has_place(other) and before.fits_leaf(other) }
-  }
-
-  prove tree.has_leaves()
-  prove tree.has_shape()
+  keeps_shape(tree, before)
   prove every other: Place, key: u64 {
     if tree.ends_at(other, key) { tree.agrees_at(tree.node_at(other), key) }
   } by {
@@ -221,7 +245,7 @@ proof fn writes_marks<V: Owned>(
     }
   }
 
-  prove tree.notes_drift()
+  has_notes_ready(tree, before)
   prove tree.is_full()
 }
 
