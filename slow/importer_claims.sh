@@ -50,11 +50,31 @@ fn next_unsaved(pages: Pages) -> u64? {
   pages.first_key(having: [:dirty], lacking: [:saving])
 }
 
+fn start_batch(edit pages: Pages) -> u64? {
+  claim if result is some(key) { pages.has_mark(key, :saving) }
+
+  pages.set_mark_where(:saving, having: [:dirty], limit: 100).last_key
+}
+
+fn evict_saved(edit pages: Pages) -> Int {
+  claim pages.size == old pages.size - result
+
+  pages.clear_mark_where(:dirty, having: [:saving])
+  pages.remove_where(lacking: [:dirty]).size
+}
+
+fn count_dirty(pages: Pages) -> Int {
+  claim result <= min(pages.size, 100)
+
+  pages.count(having: [:dirty], limit: 100)
+}
+
 fn main() {
   var pages = Pages.new()
   write(edit pages, 7, $3)
   snapshot(edit pages)
   for entry in pages.search(having: [:saving]) { Console.print("{entry.key}") }
+  Console.print("{count_dirty(pages)} {start_batch(edit pages) else 0} {evict_saved(edit pages)}")
   evict(edit pages, next_unsaved(pages) else 7, KeyRange(0, 9))
   Console.print("{pages.has(7)} {pages.has_mark(7, :dirty)} {pages.height()}")
 }

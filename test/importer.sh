@@ -21,6 +21,10 @@ fn main() {
   pages.set_mark(7, :dirty)
   pages.copy_mark_in(KeyRange.all(), source: :dirty, target: :saving)
   for entry in pages.search(having: [:saving]) { Console.print("{entry.key}") }
+  Console.print("{pages.count(having: [:dirty], limit: 9)}")
+  pages.set_mark_where(:saving, having: [:dirty])
+  pages.clear_mark_where(:dirty, having: [:saving])
+  pages.remove_where(lacking: [:saving])
   pages.remove(7)
 }
 END
