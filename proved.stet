@@ -208,16 +208,7 @@ proof fn starts_alike(lowest: [u64], pairs: [(u64, Int)], limit: Int, end: Int) 
   claim if end == pairs.size { lowest.size == end }
   decreases end
 
-  if end > 0 {
-    starts_alike(lowest, pairs, limit, end - 1)
-    prove end <= lowest.size
-    prove lowest[end - 1] >= pairs[end - 1].0
-    prove lowest[end - 1] == pairs[end - 1].0
-  }
-
-  if end < lowest.size {
-    prove any position in end..pairs.size { pairs[position].0 == lowest[end] }
-  }
+  if end > 0 { starts_alike(lowest, pairs, limit, end - 1) }
 }
 
 // No read panics.

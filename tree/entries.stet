@@ -174,7 +174,6 @@ internal fn Tree.remove(edit self, key: u64) -> V? {
   link = if found.is_block() { @unpack(place) } else { found }
   (position, entries) = try @find_in(place, link, key)
   others = entries & ~slots.only(position)
-  prove others | slots.only(position) == entries
   value = @remove_at(place, link, position, others, proof_only(key))
   if others == 0 { @vacate(place) }
   value

@@ -63,7 +63,6 @@ fn Tree.shrink(edit self) {
       and @branches.items[@root].span.level > 1 {
     // The tree is whole at each height on the way down.
     invariant @is_sound() and @is_full() and @branches.has(@root)
-    invariant if (old self).is_short() { identical(self, old self) }
     decreases @branches.items[@root].span.level
 
     place = place_at(@root, 0)
@@ -536,7 +535,6 @@ fn Tree.vacate(edit self, emptied: Place) {
     invariant @is_emptied_at(place)
       and identical(@contents, old @contents)
       and @mark_count == old @mark_count
-    invariant @last_copy == old @last_copy
     invariant if is_needed { place == emptied and identical(self, unlinked) }
     decreases 10 - @branches.items[place / slot_count].span.level
 

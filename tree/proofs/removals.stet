@@ -190,8 +190,6 @@ proof fn keeps_later_entry<V: Owned>(
   require removal.has_moved(tree.contents, removed), removed.size <= removal.end
   claim tree.has_removed(first, branch, removal, removed)
 
-  prove key <= removal.last_key()
-
   stays_short(tree, before, branch, key)
 }
 
@@ -218,9 +216,7 @@ proof fn takes_digit<V: Owned>(
   claim removal.has_digits(slot_key, digits & ~slots.only(digit), start + 1)
 
   prove key == slot_key + digit
-  prove removal.scan.has_between(start, removal.end, key)
   prove removal.scan.has_between(start, removal.end, removal.scan.keys[start])
-  prove key == removal.scan.keys[start]
 }
 
 proof fn ends_digits<V: Owned>(removal: Removal<V>, slot_key: u64, start: Int) {
@@ -301,7 +297,6 @@ proof fn starts_pending<V: Owned>(
   claim chosen != 0
 
   has_a_key(tree, first, stale: nowhere)
-  spans_bucket(tree, first, bucket)
   prove every key: u64 {
     if has_bit(chosen, tree.leaves.keys_in(bucket).position(key)) {
       tree.picks(first, chosen, key) and tree.contents.has(key)
@@ -366,13 +361,9 @@ proof fn shifts_pending<V: Owned>(
   claim rest == 0 or tree.leaves.keys_in(bucket).size > 0
 
   takes_lowest(before, branch, bucket, pending, scan, start, end)
-  (keys, gap) = (before.leaves.keys_in(bucket), slots.lowest(pending))
   prove every key: u64 {
     scan.has_between(start + 1, end, key)
       == has_bit(rest, tree.leaves.keys_in(bucket).position(key))
-  } by {
-    prove scan.has_between(start, end, key) == has_bit(pending, keys.position(key))
-    prove (keys.position(key) == gap) == (scan.position(key) == start)
   }
 
   prove tree.has_pending(branch, bucket, rest, scan, start + 1, end)

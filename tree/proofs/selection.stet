@@ -70,13 +70,10 @@ proof fn picks_entries<V: Owned>(tree: Tree<V>, place: Int, slot_key: u64, entri
   }
 
   has_a_key(tree, place, stale: nowhere)
-  if node is :bucket(index) {
-    spans_bucket(tree, place, index)
-  } else {
+  if node is not :bucket(_) {
     span = tree.branch_at(place).span
     is_lowest(span)
     has_every_digit(span, place % slot_count, 0)
-    prove tree.starts_digits(place, slot_key)
     prove every key: u64 {
       tree.picks(place, entries, key)
         == (tree.leads(place, key) and has_bit(entries, last_digit(key)))
@@ -114,14 +111,9 @@ proof fn takes_matches<V: Owned>(
     scan.has_between(before.count, selection.count, key) == tree.picks(found.place, entries, key)
   }
 
+  // The last key that's taken is in this leaf, so it's that of the highest entry.
   last = scan.keys[selection.count - 1]
   prove tree.picks(found.place, entries, last)
-  reads_leaf(tree, found.place, found.slot_key)
-  orders_matches(tree, before.filter, before.keys, found)
-  highest = key_in(tree, node, found.slot_key, slots.highest(entries))
-  prove tree.picks(found.place, entries, highest)
-  prove last <= highest
-  prove highest <= last
 }
 
 // Whether a mark has been written on one stretch of a scan, and nothing else has changed.
@@ -218,7 +210,6 @@ proof fn counts_matches<V: Owned>(
       key = key_in(tree, node, found.slot_key, end - 1)
       prove tree.leaves.bit(node, key) == end - 1 and scan.position(key) >= counted - 1
       prove scan.position(scan.keys[counted - 1]) == counted - 1
-      prove scan.keys[counted - 1] == key
     }
   }
 }
@@ -251,10 +242,8 @@ proof fn ranks_matches<V: Owned>(selection: Selection, tree: Tree<V>, found: Lea
     }
   }
 
-  reads_leaf(tree, found.place, found.slot_key)
   orders_matches(tree, selection.filter, selection.keys, found)
   counts_matches(selection, tree, found, slot_count)
-  slots.ranks_rise(found.entries, slots.lowest(found.entries), slot_count)
 }
 
 // Whether the range and the cursor have moved on to just after a leaf.
@@ -287,7 +276,6 @@ proof fn passes_leaf<V: Owned>(
 
   reads_leaf(tree, found.place, found.slot_key)
   ranks_matches(before, tree, found)
-  prove selection.has_rest(tree)
 }
 
 proof fn starts_block<V: Owned>(tree: Tree<V>, place: Int, slot_key: u64) {
@@ -300,7 +288,6 @@ proof fn starts_block<V: Owned>(tree: Tree<V>, place: Int, slot_key: u64) {
   claim is_leaf_at(tree, place, slot_key)
 
   has_a_key(tree, place, stale: nowhere)
-  prove span.level == 1
   prove every key: u64 {
     if tree.leads(place, key) { tree.leads(place, slot_key) and slot_key <= key }
   } by {
@@ -334,12 +321,6 @@ proof fn is_past_leaf<V: Owned>(
   (latest, last) =
     (selection.scan.keys[selection.count - 1], last_key_in(tree, node, found.slot_key))
   reads_leaf(tree, found.place, found.slot_key)
-  has_a_key(tree, found.place, stale: nowhere)
-  if node is :bucket(index) {
-    spans_bucket(tree, found.place, index)
-  } else {
-    reads_digits(tree, found.place, found.slot_key)
-  }
 
   prove latest <= last and span.holds(last)
   prove every key: u64 {
@@ -377,7 +358,6 @@ proof fn leaves_rest<V: Owned>(
     if selection.count < selection.scan.keys.size {
       next = selection.scan.keys[selection.count]
       prove wants(tree, selection.filter, selection.keys, next)
-      prove tree.contents.has(next) and tree.holds(tree.root, next)
     }
   }
 }
@@ -393,6 +373,5 @@ proof fn finds_later_entry<V: Owned>(selection: Selection, tree: Tree<V>, place:
   if later != 0 {
     slot = slots.lowest(later)
     summary_is_exact(tree, place / slot_count * slot_count + slot, any_entry)
-    prove tree.contents.meets_under(tree.branch_at(place).span, slot, any_entry)
   }
 }

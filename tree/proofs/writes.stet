@@ -84,12 +84,6 @@ proof fn picks_only_under<V: Owned>(tree: Tree<V>, place: Int, entries: SlotSet)
     if tree.leads(other, key) and tree.node_at(other) == node {
       has_bit(entries, tree.leaves.bit(node, key)) == (other == place and tree.contents.has(key))
     }
-  } by {
-    if tree.leads(other, key) and tree.node_at(other) == node {
-      reaches_entry(tree, other, key)
-      prove other / slot_count == place / slot_count
-      if has_bit(entries, tree.leaves.bit(node, key)) { prove tree.leads(place, key) }
-    }
   }
 }
 
@@ -102,8 +96,6 @@ proof fn keeps_shape<V: Owned>(tree: Tree<V>, before: Tree<V>) {
   keeps_links(tree, before)
   prove every place: Place {
     if tree.has_leaf_at(place) { tree.has_place(place) and tree.fits_leaf(place) }
-  } by {
-    if tree.has_leaf_at(place) { prove before.has_place(place) and before.fits_leaf(place) }
   }
 
   prove tree.has_leaves()
@@ -117,11 +109,6 @@ proof fn has_notes_ready<V: Owned>(tree: Tree<V>, before: Tree<V>) {
   }
 
   claim tree.notes_drift()
-
-  keeps_links(tree, before)
-  prove every place: Place, key: u64 {
-    if tree.leads(place, key) and tree.has_drifted(key) { before.is_noted(place) }
-  }
 }
 
 proof fn writes_marks<V: Owned>(
@@ -189,8 +176,6 @@ proof fn writes_marks<V: Owned>(
     if tree.ends_at(other, key) {
       has_one_path(before, other, key)
       prove before.agrees_at(before.node_at(other), key)
-      prove before.picks_under(place, chosen, key)
-        == (before.node_at(other) == node and has_bit(chosen, before.leaves.bit(node, key)))
     }
   }
 
@@ -219,7 +204,6 @@ proof fn writes_marks<V: Owned>(
   prove tree.lists_entries(place, entries, tree.contents)
   reads_sets(tree, place, entries, tree.contents, mark)
   span = tree.branch_at(place).span
-  prove before.is_exact(place, before.contents)
   prove every condition: Condition {
     if condition < tree.conditions_in_use() {
       tree.says(place, condition) == tree.contents.meets_under(span, place % slot_count, condition)
@@ -229,7 +213,6 @@ proof fn writes_marks<V: Owned>(
       // An entry that was written meets this itself.
       position = slots.lowest(chosen)
       prove has_bit(entries, position) and has_bit(marked, position) == is_set
-      prove entries & (if is_set { marked } else { ~marked }) != 0
     } else if condition == opposite(written) {
       contents.meet_no_more(tree.contents, before.contents, span, place % slot_count, condition)
     } else {
@@ -238,12 +221,6 @@ proof fn writes_marks<V: Owned>(
   }
 
   prove tree.sums_up_leaves(except: nowhere)
-  prove every key: u64 {
-    if tree.has_drifted(key) {
-      before.has_drifted(key)
-        or (before.picks_under(place, chosen, key) and before.drifts_by(key, written))
-    }
-  }
 
   has_notes_ready(tree, before)
   prove tree.is_full()
