@@ -249,7 +249,6 @@ internal inline fn Tree.remove_digits(
   }
 
   proof ends_digits(removal, slot_key, removed.size)
-  spec before = self
   if others == 0 { @vacate(place) }
 }
 

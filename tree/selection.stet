@@ -119,7 +119,7 @@ inline fn Selection.select_blocks<V: Owned>(edit self, tree: Tree<V>) {
 
     decreases pending
 
-    spec (before, left) = (self, pending)
+    spec left = pending
     slot = slots.pop_lowest(edit pending)
     place = place_at(index, slot)
     link = tree.links[place]
@@ -241,9 +241,8 @@ internal inline fn remove_selected<V: Owned>(
     if removed.is_empty() { removed.reserve(min(limit, 16)) }
 
     // If no later entry keeps the cursor's branch in the tree, the removal may release it.
-    is_kept = tree.branches.items[branch_of(found.place)].summary.occupied()
-        & selection.cursor.unvisited
-      != 0
+    occupied = tree.branches.items[branch_of(found.place)].summary.occupied()
+    is_kept = occupied & selection.cursor.unvisited != 0
     proof if selection.count < limit { finds_later_entry(selection, tree, found.place) }
     spec (before, earlier, removal) = (tree, removed, Removal { ..whole, end: selection.count })
     if found.link.is_bucket() {
