@@ -7,6 +7,13 @@ project=$(mktemp -d)
 trap 'rm -rf "$project"' EXIT
 cd "$project"
 
+# With such a guard, `stet add` proves the claims without saying so.
+(cd "$package" && stet check markmap.stet) > report.txt 2>&1 || { cat report.txt; exit 1; }
+if grep 'needs\{0,1\} claims' report.txt; then
+  echo "a guard under a must line needs claims, and stet check -v says which"
+  exit 1
+fi
+
 stet new . tool empty > /dev/null
 stet add "$package" local/markmap > /dev/null
 cat > src/main.stet <<'END'

@@ -60,12 +60,24 @@ pub inline fn Filter.matches(self, entries: SlotSet, marks: [SlotSet]) -> SlotSe
     has_bit(result, entry) == (has_bit(entries, entry) and @accepts(marks, entry))
   }
 
-  var remaining = entries_meeting(@second, entries_meeting(@first, entries, marks), marks)
-  var untried = @others
+  remaining = entries_meeting(@second, entries_meeting(@first, entries, marks), marks)
+  if @others == 0 { remaining } else { @meeting_others(remaining, marks) }
+}
+
+// If this were `inline`, each caller would have to prove its guard. Some need the tree's claims for
+// that, and then `stet add` takes minutes.
+fn Filter.meeting_others(self, entries: SlotSet, marks: [SlotSet]) -> SlotSet {
+  require @mark_count <= marks.size
+  claim every entry: Slot {
+    has_bit(result, entry) == (has_bit(entries, entry) and @meets_others(marks, entry, untried: 0))
+  }
+
+  var remaining = entries, untried = @others
   while untried != 0 {
     invariant untried <= @others and untried & ~@others == 0
     invariant every entry: Slot {
-      has_bit(remaining, entry) == (has_bit(entries, entry) and @is_match(marks, entry, untried))
+      has_bit(remaining, entry)
+        == (has_bit(entries, entry) and @meets_others(marks, entry, untried))
     }
 
     remaining = entries_meeting(slots.pop_lowest(edit untried), remaining, marks)
@@ -113,13 +125,10 @@ spec fn Filter.may_match(self, summary: Summary, slot: Slot, untried: u64) -> Bo
     }
 }
 
-// Whether an entry meets all of the conditions that have been tried.
-spec fn Filter.is_match(self, marks: [SlotSet], entry: Slot, untried: u64) -> Bool {
+// Whether an entry meets all of the conditions in `others` that have been tried.
+spec fn Filter.meets_others(self, marks: [SlotSet], entry: Slot, untried: u64) -> Bool {
   every condition: Condition {
-    is_tried = condition == @first
-      or condition == @second
-      or (has_bit(@others, condition) and not has_bit(untried, condition))
-    if is_tried {
+    if has_bit(@others, condition) and not has_bit(untried, condition) {
       condition / 2 <= marks.size and is_met(condition, marks, entry)
     }
   }

@@ -67,24 +67,26 @@ pub fn pop_lowest(edit set: SlotSet) -> Slot {
   slot
 }
 
-// Keeps only the lowest few members.
+// Keeps only the lowest few members, or all of them if there aren't that many.
 pub fn lowest_few(set: SlotSet, count: Int) -> SlotSet {
-  require 0 <= count <= set.count_ones()
+  require count >= 0
   claim every slot: Slot {
     has_bit(result, slot) == (has_bit(set, slot) and members_below(set, slot) < count)
   }
 
-  var rest = set
+  var rest = set, kept = 0
   spec var start = 0
-  for done in 0..count {
-    invariant 0 <= start <= slot_count and members_below(set, start) == done
+  while rest != 0 and kept < count {
+    invariant 0 <= start <= slot_count and members_below(set, start) == kept and kept <= count
     invariant every slot: Slot {
       has_bit(rest, slot) == (has_bit(set, slot) and slot >= start)
     }
 
-    proof if rest == 0 { ranks_across(set, start, slot_count, is_member: false) }
+    decreases rest
+
     spec next = lowest(rest)
     _ = pop_lowest(edit rest)
+    kept += 1
     proof {
       ranks_across(set, start, next, is_member: false)
       counts_one_more(set, next)

@@ -5,4 +5,4 @@ test "a slot's rank is the number of members below it" (set: SlotSet, slot: Slot
 }
 
 expect lowest_few(0b101100, 2) == 0b001100 and lowest_few(0b101100, 0) == 0
-expect lowest_few(all_slots, 64) == all_slots
+expect lowest_few(all_slots, 64) == all_slots and lowest_few(0b101100, 9) == 0b101100
