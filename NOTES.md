@@ -1,7 +1,9 @@
 # Notes
 
 ## Open questions about the spec
-None.
+- **Does the loop that `remove_where` replaces keep what it removes?** Here it's taken to, since the
+  call gives its entries back. Against a loop that keeps nothing, the call can be up to a tenth
+  slower where each match has a leaf to itself, since it builds its list even if that's ignored.
 
 ## Rules that must always hold
 1. I get back the value that I last put under a key, until I remove it.
