@@ -1,12 +1,14 @@
 # Notes
 
 ## Open questions about the spec
-- **Does the loop that `remove_where` replaces keep what it removes?** Here it's taken to, since the
-  call gives its entries back. Against a loop that keeps nothing, the call can be up to a tenth
-  slower where each match has a leaf to itself, since it builds its list even if that's ignored.
+- **What happens to the marks of an entry that a move replaces?** The ticket compares it to a put,
+  which keeps a key's marks, and none of its cases has a mark on the new key. Here they vanish with
+  their entry, by rule 4, so the moved entry has just its own. A clean block that replaces a dirty
+  one stays clean.
 
 ## Rules that must always hold
-1. I get back the value that I last put under a key, until I remove it.
+1. I get back the value that I last put under a key, until I remove it. A move counts as removing
+   it from the old key and putting it under the new one.
 2. A search by marks gives me exactly what a full scan would, in key order.
 3. After every edit, each branch's "any" and "all" agree with the entries below it.
 4. Marks vanish with their entry, so a key that I put back starts with none.
@@ -17,6 +19,9 @@
    search would have returned just before, up to my limit, and on no others.
 9. What such a call reports is true: its count, its highest key, and each removed entry, once, with
    its value.
+10. A move loses no value and doubles none. Each value that was in the map is still there, once, or
+    has been given back to me.
+11. A move changes nothing at any key but the two that I named.
 
 ## Other rules
 - A search that names one mark in both `having` and `lacking` finds nothing.
@@ -29,6 +34,11 @@
   would leave.
 - Counting, marking or removing what a search finds skips what the search skips, is no slower than
   a loop over its keys, and doesn't end the skipping after a copy.
+- A copied mark moves with its entry, like any other. So a move takes no entry out of a copy, unless
+  it replaces that entry, and adds none to it.
+- A move from a key with no entry fails even if the new key is the same. Its `NoEntry` names the old
+  key, and reads just as `set_mark`'s does.
+- A move takes about as long as a remove and a put.
 
 The owner has settled these:
 - Keys are never negative.
@@ -36,3 +46,5 @@ The owner has settled these:
 - There are eight marks at most.
 - A search by several marks may at worst test every leaf. There's to be no summary for each pair.
 - Leaves and branches needn't be merged. README.md has to keep this limit and the one above.
+- The loop that `remove_where` replaces keeps what it removes, so the call may trail by a tenth a
+  loop that keeps nothing.
