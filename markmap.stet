@@ -49,7 +49,7 @@ fn checked_mark_count(type_name: Str, count: Int) -> MarkCount {
   count
 }
 
-// A mark can only be set on a key that's in the map.
+// Only a key that's in the map can be marked, or have its entry moved.
 pub data NoEntry { key: u64 }
 
 NoEntry is Shown {

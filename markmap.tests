@@ -234,7 +234,7 @@ const max_key = u64.max_value()
 
 // The map that the owner's cases start from.
 fn lettered_blocks() -> MarkMap<Text, Flag> {
-  rows: List<(u64, Text, List<Flag>)> = [
+  blocks_of([
     (1, "a", []),
     (2, "b", [:dirty]),
     (3, "c", [:dirty, :pinned]),
@@ -242,8 +242,12 @@ fn lettered_blocks() -> MarkMap<Text, Flag> {
     (65, "e", [:pinned]),
     (5000, "f", [:dirty]),
     (max_key, "g", [:dirty]),
-  ]
+  ])
+}
 
+type Block = (u64, Text, List<Flag>)
+
+fn blocks_of(rows: [Block]) -> MarkMap<Text, Flag> {
   var blocks = MarkMap<Text, Flag>.new()
   for (key, letter, flags) in rows {
     blocks.put(key, letter)
@@ -403,6 +407,123 @@ test "a removal gives back values that can't be copied" {
   for id in 0..3 { _ = buffers.put(u64(id) * 100, Buffer { id }) }
   for (key, buffer) in buffers.remove_where(limit: 2) { released.push((key, buffer.id)) }
   expect released == [(0, 0), (100, 1)] and buffers.size == 1
+}
+
+// The map that the owner's cases of a move start from.
+fn movable_blocks() -> MarkMap<Text, Flag> { blocks_of(movable_rows) }
+
+const movable_rows: List<Block> = [
+  (1, "a", []),
+  (2, "b", [:dirty]),
+  (3, "c", [:dirty, :pinned]),
+  (64, "d", []),
+  (5000, "e", [:pinned]),
+  (9000, "f", [:dirty]),
+]
+
+fn flags_of(blocks: MarkMap<Text, Flag>, key: u64) -> List<Flag> {
+  Flag.all.filter(flag => blocks.has_mark(key, flag))
+}
+
+fn rows_of(blocks: MarkMap<Text, Flag>) -> List<Block> {
+  blocks.search().map(entry => (entry.key, "{entry.value}", flags_of(blocks, entry.key)))
+}
+
+fn pairs_of(entries: Search<Text>) -> List<(u64, Text)> {
+  entries.map(entry => (entry.key, "{entry.value}"))
+}
+
+test "a move to a free key takes the value and the marks along" {
+  var blocks = movable_blocks()
+  expect blocks.move(3, 10) is none
+  expect not blocks.has(3) and blocks.size == 6
+  expect blocks.get(10) == "c" and flags_of(blocks, 10) == [:dirty, :pinned]
+  blocks.put(3, "back again")
+  expect flags_of(blocks, 3) == []
+}
+
+test "a search and a count find a moved entry at its new key" {
+  var blocks = movable_blocks()
+  blocks.move(2, 6000)
+  expect pairs_of(blocks.search(having: [:dirty])) == [(3, "c"), (6000, "b"), (9000, "f")]
+  expect blocks.count(having: [:dirty], keys: KeyRange(0, 63)) == 1
+}
+
+test "a move to a taken key gives back the value that was there" {
+  var blocks = movable_blocks()
+  expect blocks.move(3, 64) == "d"
+  expect not blocks.has(3) and blocks.size == 5
+  expect blocks.get(64) == "c" and flags_of(blocks, 64) == [:dirty, :pinned]
+}
+
+test "the marks of an entry that a move replaces vanish with it" {
+  var blocks = movable_blocks()
+  expect blocks.move(1, 3) == "c" and flags_of(blocks, 3) == []
+  expect blocks.move(5000, 9000) == "f" and flags_of(blocks, 9000) == [:pinned]
+  expect keys_of(blocks.search(having: [:dirty])) == [2]
+}
+
+test "a move from a key with no entry fails, and changes nothing" {
+  var blocks = movable_blocks()
+  expect blocks.move(7, each(1, 7, 8, max_key)) fails NoEntry { key: 7 }
+  expect rows_of(blocks) == movable_rows and blocks.size == 6 and blocks.height() == 3
+}
+
+test "a move to the same key changes nothing" {
+  var blocks = movable_blocks()
+  expect blocks.move(3, 3) is none
+  expect rows_of(blocks) == movable_rows and blocks.size == 6
+}
+
+test "a move can go any distance either way, and the height follows it" {
+  var blocks = movable_blocks()
+  blocks.move(5000, max_key)
+  blocks.move(64, 0)
+  expect pairs_of(blocks.search())
+    == [(0, "d"), (1, "a"), (2, "b"), (3, "c"), (9000, "f"), (max_key, "e")]
+  expect keys_of(blocks.search(having: [:pinned])) == [3, max_key] and blocks.height() == 11
+  blocks.move(max_key, 4)
+  blocks.move(9000, 5)
+  expect blocks.height() == 1
+}
+
+test "a map's only entry can be moved" {
+  var blocks = blocks_of([(max_key, "a", [:dirty])])
+  expect blocks.move(max_key, 0) is none
+  expect rows_of(blocks) == [(0, "a", [:dirty])] and blocks.size == 1 and blocks.height() == 1
+}
+
+test "a moved entry stays in a copy or out of it, whatever was at its new key" {
+  var blocks = movable_blocks()
+  blocks.copy_mark_in(KeyRange.all(), source: :dirty, target: :saving)
+  blocks.set_mark(1, :dirty)
+  blocks.set_mark(64, :dirty)
+  blocks.move(1, 9000)
+  blocks.move(64, 4999)
+  blocks.move(2, 64)
+  expect keys_of(blocks.search(having: [:saving])) == [3, 64]
+  expect keys_of(blocks.search(having: [:dirty], lacking: [:saving])) == [4999, 9000]
+}
+
+test "the skipping after a copy outlasts moves that leave no new block to save" {
+  var blocks = half_saving_blocks()
+  blocks.move(2, 200)
+  blocks.move(71, 2)
+  blocks.move(72, 130)
+  blocks.move(133, 134)
+  lose_links(edit tree_of(edit blocks))
+  expect keys_of(blocks.search(having: [:dirty], lacking: [:saving])) == []
+}
+
+test "a move takes values that can't be copied, and values that are none" {
+  var buffers = MarkMap<Buffer, Flag>.new(), holes = MarkMap<Int?, Flag>.new()
+  for id in 0..2 { _ = buffers.put(u64(id), Buffer { id }) }
+  expect buffers.move(0, 100) is none and buffers.move(100, 1)?.id == 1
+  expect buffers.get(1)?.id == 0 and buffers.size == 1
+
+  for key in 0..2 { holes.put(u64(key), none) }
+  expect holes.move(0, 100) is none and holes.move(100, 1) is some(none)
+  expect holes.has(1) and holes.size == 1
 }
 
 type Eight = a | b | c | d | e | f | g | h

@@ -1,7 +1,7 @@
 // A leaf that holds some of the 64 keys that differ only in their last digit. A set of its entries
 // has one bit for each of those digits.
 
-import ./condition { MarkIndex, max_marks }
+import ./condition { MarkCount, MarkIndex, MarkSet, max_marks }
 import ./slots { Slot, SlotSet, members_below, slot_count }
 
 pub data Cluster<V: Owned> {
@@ -13,6 +13,15 @@ pub data Cluster<V: Owned> {
 
 pub inline fn Cluster.get(self, digit: Slot) -> edit V? {
   if slots.has(@entries, digit) { @values[slots.rank(@entries, digit)] } else { none }
+}
+
+// Whether an entry with these marks would be the only one here to have some mark, or to lack it.
+pub inline fn Cluster.would_stand_out(self, marks: MarkSet, mark_count: MarkCount) -> Bool {
+  for mark in 0..mark_count {
+    if @marks[mark] == (if slots.has(marks, mark) { 0 } else { @entries }) { return true }
+  }
+
+  false
 }
 
 // The new entry has no marks.

@@ -9,6 +9,9 @@ pub const max_marks = 8
 pub type MarkIndex = Int where 0 <= it < max_marks
 pub type MarkCount = Int where 1 <= it <= max_marks
 
+// The marks of one entry. Bit n stands for mark n.
+pub type MarkSet = SlotSet
+
 // Conditions come in opposite pairs: true and false, and then having and lacking each mark.
 pub const condition_count = 2 + 2 * max_marks
 

@@ -13,6 +13,13 @@ pub inline fn Tree.is_drift(self, filter: Filter) -> Bool {
     and filter.has(lacking(copied.target))
 }
 
+// Whether an entry with these marks has the last copy's source and lacks its target.
+inline fn Tree.drifts_with(self, marks: MarkSet) -> Bool {
+  @last_copy is some(copied)
+    and slots.has(marks, copied.source)
+    and not slots.has(marks, copied.target)
+}
+
 // A branch's notes, once a change may have altered the entries under some of its slots. With no
 // copy to drift from, they're cleared for the next one.
 inline fn Tree.drifted_after(self, branch: Int, change: Change, altered: SlotSet) -> SlotSet {

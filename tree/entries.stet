@@ -33,8 +33,9 @@ internal inline fn Tree.update<V: Owned, E>(
   is_found
 }
 
-// Stores a value, and returns the one that it replaces.
-internal inline fn Tree.put(edit self, key: u64, take value: V) -> V? {
+// Stores a value, and returns the one that it replaces. If marks are given, the entry then has just
+// those. Otherwise a new entry has none, and one that was already there keeps its own.
+internal inline fn Tree.put(edit self, key: u64, take value: V, marks: MarkSet? = none) -> V? {
   proved require @is_valid()
   claim @has_put(old self, key, value, result)
 
@@ -42,11 +43,14 @@ internal inline fn Tree.put(edit self, key: u64, take value: V) -> V? {
   proof takes_shortcut(self, key, place)
   if @links.get(place) is some(link) {
     proof reaches_entry(self, place, key)
-    if link.is_block() { return @replace(place, link, last_digit(key), key, value) }
-    if link.is_cluster() { return @put_in_cluster(place, link, key, value) }
+    if link.is_block() {
+      return @replace(place, link, last_digit(key), key, value, marks)
+    }
+
+    if link.is_cluster() { return @put_in_cluster(place, link, key, value, marks) }
   }
 
-  @put_anywhere(key, value)
+  if marks is none { @put_value_anywhere(key, value) } else { @put_anywhere(key, value, marks) }
 }
 
 inline fn Tree.replace(
@@ -56,6 +60,7 @@ inline fn Tree.replace(
   position: Slot,
   key: u64,
   take value: V,
+  marks: MarkSet?,
 ) -> V {
   proved require @is_valid(), @ends_at(place, key), leaf.node() == @node_at(place)
   proved require @leaves.has_key(leaf.node(), key), position == @leaves.bit(leaf.node(), key)
@@ -65,10 +70,18 @@ inline fn Tree.replace(
   @contents = proof_only(@contents.with_value(key, some(value)))
   replaced = @leaves.replace(leaf, position, key, value)
   proof stores_one_value(self, old self, place, key)
+  if marks is some(given) { @replace_marks(place, leaf, position, given) }
   replaced
 }
 
-inline fn Tree.put_in_cluster(edit self, place: Place, link: Link, key: u64, take value: V) -> V? {
+inline fn Tree.put_in_cluster(
+  edit self,
+  place: Place,
+  link: Link,
+  key: u64,
+  take value: V,
+  marks: MarkSet?,
+) -> V? {
   proved require @is_ready_for(key),
     @ends_at(place, key),
     link.node() == @node_at(place),
@@ -82,13 +95,13 @@ inline fn Tree.put_in_cluster(edit self, place: Place, link: Link, key: u64, tak
 
   cluster = @leaves.clusters.items[link.index()]
   if slots.has(cluster.entries, last_digit(key)) {
-    return @replace(place, link, last_digit(key), key, value)
+    return @replace(place, link, last_digit(key), key, value, marks)
   }
 
-  // The summaries already know that an entry here lacks each mark, unless all of them had one.
-  is_news = cluster.marks[..@mark_count].any(marked => marked == cluster.entries)
+  given = marks else 0
+  is_news = cluster.would_stand_out(given, @mark_count)
   proof if not is_news { knows_of_unmarked(self, place, link.index()) }
-  @insert(place, link, last_digit(key), key, value, is_news)
+  @insert(place, link, last_digit(key), key, value, given, is_news)
   if @leaves.clusters.items[link.index()].entries == all_slots { @pack(place) }
   none
 }
@@ -100,6 +113,7 @@ inline fn Tree.insert(
   position: Slot,
   key: u64,
   take value: V,
+  marks: MarkSet,
   is_news: Bool,
 ) {
   proved require @is_ready_for(key), @ends_at(place, key), leaf.node() == @node_at(place)
@@ -113,12 +127,22 @@ inline fn Tree.insert(
   proof reaches_entry(self, place, key)
   @contents = proof_only(@contents.with_value(key, some(value)))
   @leaves.insert(leaf, position, key, value)
+  @leaves.give_marks(leaf, position, marks)
   proof keeps_links(self, old self)
-  if is_news { @record_new_entry(place) }
+  if is_news { @record_new_entry(place, marks) }
+  if @drifts_with(marks) { @note_path(place, proof_only(key)) }
   proof adds_one_entry(self, old self, place, key)
 }
 
-fn Tree.put_anywhere(edit self, key: u64, take value: V) -> V? {
+// This is a copy of the function below without its work on marks, which would slow a plain put.
+fn Tree.put_value_anywhere(edit self, key: u64, take value: V) -> V? {
+  proved require @is_valid()
+  claim @has_put(old self, key, value, result)
+
+  @put_anywhere(key, value, marks: none)
+}
+
+inline fn Tree.put_anywhere(edit self, key: u64, take value: V, marks: MarkSet?) -> V? {
   proved require @is_valid()
   claim @has_put(old self, key, value, result)
 
@@ -140,8 +164,11 @@ fn Tree.put_anywhere(edit self, key: u64, take value: V) -> V? {
       is_ready_at(self, place, key)
     }
 
-    if link.is_block() { return @replace(place, link, last_digit(key), key, value) }
-    if link.is_cluster() { return @put_in_cluster(place, link, key, value) }
+    if link.is_block() {
+      return @replace(place, link, last_digit(key), key, value, marks)
+    }
+
+    if link.is_cluster() { return @put_in_cluster(place, link, key, value, marks) }
     if not link.is_bucket() {
       @give_leaf(place)
       continue
@@ -151,11 +178,11 @@ fn Tree.put_anywhere(edit self, key: u64, take value: V) -> V? {
     bucket.prefetch()
     position = bucket.keys.count_below(key)
     if position < bucket.keys.size and bucket.keys.at(position) == key {
-      return @replace(place, link, position, key, value)
+      return @replace(place, link, position, key, value, marks)
     }
 
     if has_room(bucket, @span_at(place), key) {
-      @insert(place, link, position, key, value, is_news: true)
+      @insert(place, link, position, key, value, marks else 0, is_news: true)
       return none
     }
 
@@ -164,19 +191,25 @@ fn Tree.put_anywhere(edit self, key: u64, take value: V) -> V? {
 }
 
 internal fn Tree.remove(edit self, key: u64) -> V? {
+  (value, _) = try @remove_with_marks(key)
+  value
+}
+
+internal inline fn Tree.remove_with_marks(edit self, key: u64) -> (V, MarkSet)? {
   proved require @is_valid()
   claim @is_valid()
     and @mark_count == old @mark_count
-    and identical(result, (old @contents).value(key))
+    and identical(result?.0, (old @contents).value(key))
   claim @contents.is_stored_in(old @contents, key, none)
 
   (place, found) = try @locate(key)
   link = if found.is_block() { @unpack(place) } else { found }
   (position, entries) = try @find_in(place, link, key)
   others = entries & ~slots.only(position)
+  marks = @leaves.marks_at(link, position)
   value = @remove_at(place, link, position, others, proof_only(key))
   if others == 0 { @vacate(place) }
-  value
+  (value, marks)
 }
 
 // Removes some entries of a block or a cluster, and adds them to a list in key order.

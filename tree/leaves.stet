@@ -4,7 +4,7 @@ import ./blocks { Blocks }
 import ./bucket { Bucket }
 import ./change { Change }
 import ./cluster { Cluster }
-import ./condition { MarkCount, MarkIndex, max_marks }
+import ./condition { MarkCount, MarkIndex, MarkSet, max_marks }
 import ./keys { Keys }
 import ./link { Link, Node, Place }
 import ./pool { Pool }
@@ -81,6 +81,18 @@ internal inline fn Leaves.marked_in(self, leaf: Link, mark: MarkIndex) -> SlotSe
   @marks_of(leaf)[mark]
 }
 
+// The marks of one of a leaf's entries.
+internal inline fn Leaves.marks_at(self, leaf: Link, position: Slot) -> MarkSet {
+  proved require @has(leaf.node())
+
+  var found: MarkSet = 0
+  for mark, marked in @marks_of(leaf)[..@blocks.mark_count] {
+    found |= u64(slots.has(marked, position)) << mark
+  }
+
+  found
+}
+
 inline fn Leaves.marks_of(self, leaf: Link) -> edit [SlotSet] {
   if leaf.is_block() {
     @blocks.marks_of(leaf.index())
@@ -107,6 +119,17 @@ internal inline fn Leaves.write_mark(
   edit marked = @marks_of(leaf)[mark]
   marked = slots.with_membership(marked, position, is_set)
   marked
+}
+
+// Gives some marks to an entry that has none.
+internal inline fn Leaves.give_marks(edit self, leaf: Link, position: Slot, given: MarkSet) {
+  spec node = leaf.node()
+  proved require @has(node), @has_entry(node, position)
+
+  var pending = given
+  while pending != 0 {
+    _ = @write_mark(leaf, position, slots.pop_lowest(edit pending), is_set: true)
+  }
 }
 
 // Changes some of a leaf's entries, and returns all those that then have the mark.

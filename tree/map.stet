@@ -98,6 +98,17 @@ pub fn MarkMap.remove(edit self, key: u64) -> ignorable V? {
   value
 }
 
+// Moves an entry to another key, with its value and its marks. If that key had an entry, its marks
+// vanish and its value is returned. A move to the same key changes nothing.
+pub fn MarkMap.move(edit self, old_key: u64, new_key: u64) -> ignorable V? fails NoEntry {
+  if old_key == new_key and @has(old_key) { return none }
+
+  (value, marks) = @tree.remove_with_marks(old_key) else fail NoEntry { key: old_key }
+  replaced = try @tree.put(new_key, value, marks)
+  @size -= 1
+  replaced
+}
+
 // This is false for a key that isn't in the map.
 pub fn MarkMap.has_mark(self, key: u64, mark: M) -> Bool {
   claim result == @is_marked(key, mark) and if result { @has_key(key) }

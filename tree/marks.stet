@@ -151,10 +151,23 @@ inline fn Tree.write_marks_under(
   proof writes_marks(self, before, place, entries, chosen, mark, is_set)
 }
 
+// Gives an entry some marks, and takes the rest from it.
+fn Tree.replace_marks(edit self, place: Place, leaf: Link, position: Slot, marks: MarkSet) {
+  proved require @is_valid()
+
+  var pending = marks ^ @leaves.marks_at(leaf, position)
+  if pending == 0 { return }
+
+  entries = @entries_at(place, leaf)
+  while pending != 0 {
+    mark = slots.pop_lowest(edit pending)
+    @write_marks_under(place, leaf, entries, slots.only(position), mark, slots.has(marks, mark))
+  }
+}
+
 fn Tree.conditions_in_use(self) -> Int { 2 + 2 * @mark_count }
 
-// A new entry has no marks.
-fn Tree.record_new_entry(edit self, place: Place) {
+fn Tree.record_new_entry(edit self, place: Place, marks: MarkSet) {
   proved require @is_linked(), @sums_up_branches(except: nowhere), @has_leaf_at(place)
   claim @has_same_entries(old self) and @only_records_at(place, old self)
   claim @is_linked() and @sums_up_branches(except: nowhere)
@@ -170,7 +183,7 @@ fn Tree.record_new_entry(edit self, place: Place) {
           or (mark > 0 and is_met_by_new_entry(condition, mark)))
     }
 
-    @record_met(place, lacking(mark))
+    @record_met(place, if slots.has(marks, mark) { having(mark) } else { lacking(mark) })
   }
 }
 
