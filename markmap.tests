@@ -563,6 +563,7 @@ type Step<K> =
   | put(K, Int)
   | update(K, Int)
   | remove(K)
+  | move(K, K)
   | set_mark(K, model.Flag)
   | clear_mark(K, model.Flag)
   | set_mark_in(K, K, model.Flag)
@@ -596,6 +597,14 @@ fn Pair.take_step<M: Mark + Plain, K>(edit self, step: Step<K>, key_of: fn(K) ->
       if edit @model.row(key_of(spot)) is some(row) { row.value = new_value }
     }
     :remove(spot) => expect @map.remove(key_of(spot)) == @model.remove(key_of(spot))
+    :move(old_spot, new_spot) => {
+      (old_key, new_key) = (key_of(old_spot), key_of(new_spot))
+      if @model.row(old_key) is none {
+        expect @map.move(old_key, new_key) fails NoEntry { .. }
+      } else {
+        expect @map.move(old_key, new_key) == @model.move(old_key, new_key)
+      }
+    }
     :set_mark(spot, flag) => if edit @model.row(key_of(spot)) is some(row) {
       @map.set_mark(key_of(spot), @marks[flag])
       row.flags[flag] = true
@@ -989,5 +998,57 @@ test "a removal goes on past the branches that it releases" {
     query = Query<u64> { having: [], lacking: [], first, last: max_key, limit: rng.below(400) }
     pair.take_step(:remove_where(query), same => same)
     pair.expect_same_contents()
+  }
+}
+
+// Entries move among keys of one stride, so that they leave and join each kind of leaf, and now and
+// then to a key that's far away.
+test "the map agrees with a plain list as entries move to free and taken keys" {
+  stride: u64 = each(1, 3, 40, 64, 1 << 20, 1 << 55)
+  compare_new_keys(One.all, stride)
+  compare_new_keys(Flag.all, stride)
+  compare_new_keys(Eight.all, stride)
+}
+
+fn compare_new_keys<M: Mark + Plain>(marks: [M], stride: u64) {
+  var pair = Pair.new(marks), rng = random.new(1)
+  for round in 0..300 {
+    if round % 20 == 0 {
+      for n in 0..200 {
+        pair.take_step<u64>(:put(u64(n) * stride, 200 * round + n), same => same)
+      }
+    }
+
+    pair.take_random_step(edit rng, pair.random_key(edit rng), pair.random_key(edit rng))
+    new_key = if rng.below(8) == 0 {
+      random_spot(edit rng).key()
+    } else {
+      u64(rng.below(300)) * stride
+    }
+
+    pair.take_step<u64>(:move(pair.random_key(edit rng), new_key), same => same)
+    pair.expect_same_contents()
+    if round % 30 == 0 { pair.expect_same_searches(KeyRange.all()) }
+  }
+}
+
+// The new keys fill leaves and branches of their own, while the old ones drain theirs.
+test "the map agrees with a plain list as a whole run of keys is renumbered" {
+  var pair = Pair.new(Eight.all), rng = random.new(1), keys = List.filled_by(200, n => u64(n))
+  for value, key in keys {
+    pair.take_step<u64>(:put(key, value), same => same)
+    pair.take_step<u64>(:set_mark(key, pair.random_flag(edit rng)), same => same)
+  }
+
+  pair.take_step<u64>(:set_mark_in(0, max_key, 7), same => same)
+  pair.take_step<u64>(:copy_mark_in(0, max_key, 0, 1), same => same)
+  pair.take_step<u64>(:set_mark_in(50, 70, 0), same => same)
+  if each(true, false) { rng.shuffle(edit keys) }
+  distance: u64 = each(200, 1 << 40, max_key - 199)
+  for (old_start, new_start) in [(u64(0), distance), (distance, u64(0))] {
+    for key in keys {
+      pair.take_step<u64>(:move(old_start + key, new_start + key), same => same)
+      pair.expect_same_contents()
+    }
   }
 }

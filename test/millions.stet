@@ -17,6 +17,7 @@ fn main() {
   check(scattered_blocks(edit rng, max_gap_bits: 15), edit rng)
   check(scattered_blocks(edit rng, max_gap_bits: 46), edit rng)
   check_large_batch()
+  check_large_move()
 }
 
 // The owner's case of a million blocks in one batch.
@@ -38,6 +39,23 @@ fn check_large_batch() {
   }
 
   if blocks.size != 3_500_000 { panic("the size doesn't follow the removal") }
+}
+
+// The owner's case of a million blocks that each get a new number.
+fn check_large_move() {
+  var blocks = Blocks.new()
+  for n in 0..1_000_000 { blocks.put(u64(n), n) }
+  for n in 0..1_000_000 by 1000 { blocks.set_mark(u64(n), :dirty) }
+  for n in 0..1_000_000 {
+    if blocks.move(u64(n), u64(n) + 2_000_000) is not none { panic("a free key gave back a value") }
+  }
+
+  if blocks.size != 1_000_000 { panic("the moves changed the size") }
+  if blocks.count(keys: KeyRange(0, 1_999_999)) != 0 { panic("an old key still has an entry") }
+  dirty = blocks.search(having: [:dirty]).map(entry => (entry.key, Int(entry.value)))
+  if dirty != List.filled_by(1000, n => (u64(2_000_000 + 1000 * n), 1000 * n)) {
+    panic("the dirty blocks aren't at their new keys")
+  }
 }
 
 // Runs of consecutive keys, with lone keys between them, in key order.

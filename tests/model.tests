@@ -20,6 +20,16 @@ pub fn Model.remove(edit self, key: u64) -> Int? {
   @rows.remove(try @rows.find_where(row => row.key == key)).value
 }
 
+// The old key has to have a row. Returns the value of the row that it takes the place of.
+pub fn Model.move(edit self, old_key: u64, new_key: u64) -> Int? {
+  displaced = @rows.first_where(row => row.key == new_key and row.key != old_key)?.value
+  @rows.retain(row => row.key != new_key or row.key == old_key)
+  edit moved = @row(old_key) else panic("there's no row to move")
+  moved.key = new_key
+  @rows.sort_by(row => row.key)
+  displaced
+}
+
 // The number of digits that the largest key has in base 64.
 pub fn Model.height(self) -> Int {
   largest = @rows.last() else return 0
