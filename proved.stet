@@ -12,6 +12,7 @@ pub type Edit =
   | put(u64, Int)
   | update(u64, Int)
   | remove(u64)
+  | move(old_key: u64, new_key: u64)
   | set_mark(u64, Flag)
   | clear_mark(u64, Flag)
   | set_mark_in(KeyRange, Flag)
@@ -63,16 +64,71 @@ pub fn update_keeps_its_edit(edit map: Flags, key: u64, new_value: Int, refuses:
   handed
 }
 
-// No entry joins a copy, unless a later edit gives it the target itself.
+// No key joins a copy, unless a later edit gives it the target itself, or moves an entry to it.
 pub fn copy_is_a_snapshot(edit map: Flags, source: Flag, target: Flag, edits: [Edit]) {
   claim if every each in edits { not each.gives(target) } {
     every key: u64 {
-      if map.has_mark(key, target) { (old map).has_mark(key, source) }
+      if map.has_mark(key, target) {
+        (old map).has_mark(key, source) or any each in edits { each.moves_to(key) }
+      }
     }
   }
 
   map.copy_mark_in(KeyRange.all(), source, target)
   for each in edits { apply(edit map, each) }
+}
+
+// Nor does an entry join a copy by being moved. Follows one entry through the edits, and returns
+// its last key, or none if a move has replaced it.
+pub fn copy_follows_entry(
+  edit map: Flags,
+  source: Flag,
+  target: Flag,
+  key: u64,
+  edits: [Edit],
+) -> u64? {
+  spec stays_out = not (old map).has_mark(key, source)
+    and every each in edits { not each.gives(target) }
+  claim if stays_out and result is some(last) { not map.has_mark(last, target) }
+
+  map.copy_mark_in(KeyRange.all(), source, target)
+  var followed = key
+  for each in edits {
+    invariant if stays_out { not map.has_mark(followed, target) }
+
+    if each is :move(old_key, new_key) and map.has(old_key) {
+      if old_key == followed { followed = new_key } else if new_key == followed { return none }
+    }
+
+    apply(edit map, each)
+  }
+
+  followed
+}
+
+// A move loses no value and doubles none, and changes nothing at any other key. Returns what the
+// move gave back.
+pub fn move_keeps_every_value(edit map: Flags, old_key: u64, new_key: u64) -> Int? {
+  claim never panics
+  claim map.size + Int(result is not none) == old map.size
+  claim every value: Int {
+    copies(map, (old_key, new_key), value) + Int(result == value)
+      == copies(old map, (old_key, new_key), value)
+  }
+
+  claim every key: u64, flag: Flag {
+    if key != old_key and key != new_key {
+      map.get(key) == (old map).get(key)
+        and map.has_mark(key, flag) == (old map).has_mark(key, flag)
+    }
+  }
+
+  map.move(old_key, new_key) catch _ { none }
+}
+
+// How many of two keys hold a value, or whether one does if they're the same.
+spec fn copies(map: Flags, keys: (u64, u64), value: Int) -> Int {
+  Int(map.value(keys.0) == value) + Int(keys.1 != keys.0 and map.value(keys.1) == value)
 }
 
 // Running a search to its end gives each entry that a scan would, once, in key order.
@@ -245,13 +301,20 @@ pub fn apply(edit map: Flags, step: Edit) {
   claim never panics except [MarkMap.put, "deep recursion"]
   claim every key: u64 { step.writes_key(key) or map.get(key) == (old map).get(key) }
   claim every key: u64, flag: Flag {
-    if map.has_mark(key, flag) { step.gives(flag) or (old map).has_mark(key, flag) }
+    was = if step is :move(old_key, new_key) and new_key == key and (old map).has(old_key) {
+      old_key
+    } else {
+      key
+    }
+
+    if map.has_mark(key, flag) { step.gives(flag) or (old map).has_mark(was, flag) }
   }
 
   match step {
     :put(key, value) => map.put(key, value)
     :update(key, new_value) => _ = map.update(key, (edit value) => value = new_value)
     :remove(key) => map.remove(key)
+    :move(old_key, new_key) => _ = map.move(old_key, new_key) catch _ { none }
     :set_mark(key, flag) => map.set_mark(key, flag) catch _ {}
     :clear_mark(key, flag) => map.clear_mark(key, flag)
     :set_mark_in(keys, flag) => map.set_mark_in(keys, flag)
@@ -267,8 +330,11 @@ pub fn apply(edit map: Flags, step: Edit) {
 
 spec fn Edit.writes_key(self, key: u64) -> Bool {
   (self is :put(written, _) | :update(written, _) | :remove(written) and written == key)
+    or (self is :move(old_key, new_key) and (old_key == key or new_key == key))
     or (self is :remove_where(query) and query.keys.has(key))
 }
+
+spec fn Edit.moves_to(self, key: u64) -> Bool { self is :move(_, new_key) and new_key == key }
 
 spec fn Edit.gives(self, flag: Flag) -> Bool {
   self is :set_mark(_, given)

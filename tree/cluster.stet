@@ -17,6 +17,10 @@ pub inline fn Cluster.get(self, digit: Slot) -> edit V? {
 
 // Whether an entry with these marks would be the only one here to have some mark, or to lack it.
 pub inline fn Cluster.would_stand_out(self, marks: MarkSet, mark_count: MarkCount) -> Bool {
+  claim result == any mark in 0..mark_count {
+    @marks[mark] == if has_bit(marks, mark) { 0 } else { @entries }
+  }
+
   for mark in 0..mark_count {
     if @marks[mark] == (if slots.has(marks, mark) { 0 } else { @entries }) { return true }
   }

@@ -41,6 +41,13 @@ pub inline fn entries_meeting(condition: Condition, entries: SlotSet, marks: [Sl
   entries & (marked ^ (0 -% u64(condition & 1)))
 }
 
+// Whether a set has only the first few marks.
+pub spec fn are_in_use(marks: MarkSet, mark_count: Int) -> Bool {
+  every mark: Slot {
+    if has_bit(marks, mark) { mark < mark_count }
+  }
+}
+
 pub spec fn is_met(condition: Condition, marks: [SlotSet], entry: Int) -> Bool {
   require condition / 2 <= marks.size
 

@@ -2,7 +2,7 @@
 // these. None of it is compiled.
 
 import ./change { Change }
-import ./condition { Condition, MarkIndex }
+import ./condition { Condition, MarkIndex, MarkSet }
 import ./key_range { KeyRange }
 import ./span { Span }
 
@@ -94,6 +94,20 @@ pub spec fn Contents.with_value(self, key: u64, value: V?) -> Contents<V> {
 pub spec fn Contents.is_stored_in(self, before: Contents<V>, key: u64, value: V?) -> Bool {
   identical(self, before.with_value(key, value))
     or (value is none and not before.has(key) and identical(self, before))
+}
+
+// Gives an entry some marks, and takes the rest from it.
+pub spec fn Contents.with_marks(self, key: u64, marks: MarkSet) -> Contents<V> {
+  opaque
+
+  claim result.has_same_values(self) and result.is_alike_but_at(key, self)
+  claim every mark: MarkIndex {
+    result.has_mark(key, mark) == (@has(key) and has_bit(marks, mark))
+  }
+
+  all: [MarkIndex] = [0, 1, 2, 3, 4, 5, 6, 7]
+  given = all.filter(mark => has_bit(marks, mark)).map(mark => (key, mark))
+  Contents { values: @values, marks: @marks.filter(pair => pair.0 != key).union(SpecSet.of(given)) }
 }
 
 pub spec fn Contents.with_change(self, keys: KeyRange, change: Change) -> Contents<V> {

@@ -36,8 +36,8 @@ internal inline fn Tree.update<V: Owned, E>(
 // Stores a value, and returns the one that it replaces. If marks are given, the entry then has just
 // those. Otherwise a new entry has none, and one that was already there keeps its own.
 internal inline fn Tree.put(edit self, key: u64, take value: V, marks: MarkSet? = none) -> V? {
-  proved require @is_valid()
-  claim @has_put(old self, key, value, result)
+  proved require @is_valid(), are_in_use(marks else 0, @mark_count)
+  claim @has_put(old self, key, value, marks, result)
 
   place = @shortcuts.place_of(key)
   proof takes_shortcut(self, key, place)
@@ -64,13 +64,17 @@ inline fn Tree.replace(
 ) -> V {
   proved require @is_valid(), @ends_at(place, key), leaf.node() == @node_at(place)
   proved require @leaves.has_key(leaf.node(), key), position == @leaves.bit(leaf.node(), key)
-  claim @has_put(old self, key, value, some(result))
+  proved require are_in_use(marks else 0, @mark_count)
+  claim @has_put(old self, key, value, marks, some(result))
 
   proof reaches_entry(self, place, key)
   @contents = proof_only(@contents.with_value(key, some(value)))
   replaced = @leaves.replace(leaf, position, key, value)
   proof stores_one_value(self, old self, place, key)
-  if marks is some(given) { @replace_marks(place, leaf, position, given) }
+  if marks is some(given) {
+    @replace_marks(place, leaf, position, given, proof_only(key))
+  }
+
   replaced
 }
 
@@ -86,7 +90,8 @@ inline fn Tree.put_in_cluster(
     @ends_at(place, key),
     link.node() == @node_at(place),
     link.is_cluster()
-  claim @has_put(old self, key, value, result)
+  proved require are_in_use(marks else 0, @mark_count)
+  claim @has_put(old self, key, value, marks, result)
 
   proof {
     reaches_entry(self, place, key)
@@ -100,7 +105,7 @@ inline fn Tree.put_in_cluster(
 
   given = marks else 0
   is_news = cluster.would_stand_out(given, @mark_count)
-  proof if not is_news { knows_of_unmarked(self, place, link.index()) }
+  proof if not is_news { knows_of_marks(self, place, link.index(), given) }
   @insert(place, link, last_digit(key), key, value, given, is_news)
   if @leaves.clusters.items[link.index()].entries == all_slots { @pack(place) }
   none
@@ -117,34 +122,38 @@ inline fn Tree.insert(
   is_news: Bool,
 ) {
   proved require @is_ready_for(key), @ends_at(place, key), leaf.node() == @node_at(place)
-  proved require @leaves.has_gap_for(leaf.node(), position, key)
+  proved require @leaves.has_gap_for(leaf.node(), position, key), are_in_use(marks, @mark_count)
   proved require is_news or every condition: Condition {
-    if is_met_by_new_entry(condition, @mark_count) { @says(place, condition) }
+    if is_met_by_new_entry(condition, marks, @mark_count) { @says(place, condition) }
   }
 
-  claim @has_put(old self, key, value, none) and @links == old @links and @has_place(place)
+  claim @has_put(old self, key, value, marks, none) and @links == old @links and @has_place(place)
 
   proof reaches_entry(self, place, key)
-  @contents = proof_only(@contents.with_value(key, some(value)))
+  @contents = proof_only(@contents.with_value(key, some(value)).with_marks(key, marks))
   @leaves.insert(leaf, position, key, value)
+  spec unmarked = @leaves
   @leaves.give_marks(leaf, position, marks)
+  proof leaves.gives_to_one_entry(@leaves, unmarked, old @leaves, leaf.node(), key, marks)
   proof keeps_links(self, old self)
   if is_news { @record_new_entry(place, marks) }
+  proof adds_one_entry(self, old self, place, key, marks)
+  spec recorded = self
   if @drifts_with(marks) { @note_path(place, proof_only(key)) }
-  proof adds_one_entry(self, old self, place, key)
+  proof keeps_entries(self, recorded)
 }
 
 // This is a copy of the function below without its work on marks, which would slow a plain put.
 fn Tree.put_value_anywhere(edit self, key: u64, take value: V) -> V? {
   proved require @is_valid()
-  claim @has_put(old self, key, value, result)
+  claim @has_put(old self, key, value, none, result)
 
   @put_anywhere(key, value, marks: none)
 }
 
 inline fn Tree.put_anywhere(edit self, key: u64, take value: V, marks: MarkSet?) -> V? {
-  proved require @is_valid()
-  claim @has_put(old self, key, value, result)
+  proved require @is_valid(), are_in_use(marks else 0, @mark_count)
+  claim @has_put(old self, key, value, marks, result)
 
   // Each pass that doesn't return makes the tree a little more ready for the key.
   loop {
@@ -191,6 +200,12 @@ inline fn Tree.put_anywhere(edit self, key: u64, take value: V, marks: MarkSet?)
 }
 
 internal fn Tree.remove(edit self, key: u64) -> V? {
+  proved require @is_valid()
+  claim @is_valid()
+    and @mark_count == old @mark_count
+    and identical(result, (old @contents).value(key))
+  claim @contents.is_stored_in(old @contents, key, none)
+
   (value, _) = try @remove_with_marks(key)
   value
 }
@@ -201,11 +216,17 @@ internal inline fn Tree.remove_with_marks(edit self, key: u64) -> (V, MarkSet)? 
     and @mark_count == old @mark_count
     and identical(result?.0, (old @contents).value(key))
   claim @contents.is_stored_in(old @contents, key, none)
+  claim if result is some((_, marks)) {
+    every mark: Slot {
+      has_bit(marks, mark) == (mark < @mark_count and (old @contents).has_mark(key, mark))
+    }
+  }
 
   (place, found) = try @locate(key)
   link = if found.is_block() { @unpack(place) } else { found }
   (position, entries) = try @find_in(place, link, key)
   others = entries & ~slots.only(position)
+  proof reaches_entry(self, place, key)
   marks = @leaves.marks_at(link, position)
   value = @remove_at(place, link, position, others, proof_only(key))
   if others == 0 { @vacate(place) }

@@ -4,7 +4,7 @@ import ./blocks { Blocks }
 import ./bucket { Bucket }
 import ./change { Change }
 import ./cluster { Cluster }
-import ./condition { MarkCount, MarkIndex, MarkSet, max_marks }
+import ./condition { MarkCount, MarkIndex, MarkSet, are_in_use, max_marks }
 import ./keys { Keys }
 import ./link { Link, Node, Place }
 import ./pool { Pool }
@@ -83,10 +83,18 @@ internal inline fn Leaves.marked_in(self, leaf: Link, mark: MarkIndex) -> SlotSe
 
 // The marks of one of a leaf's entries.
 internal inline fn Leaves.marks_at(self, leaf: Link, position: Slot) -> MarkSet {
-  proved require @has(leaf.node())
+  spec node = leaf.node()
+  proved require @has(node)
+  claim every mark: Slot {
+    has_bit(result, mark) == (mark < @blocks.mark_count and has_bit(@marked(node, mark), position))
+  }
 
   var found: MarkSet = 0
   for mark, marked in @marks_of(leaf)[..@blocks.mark_count] {
+    invariant every other: Slot {
+      has_bit(found, other) == (other < mark and has_bit(@marked(node, other), position))
+    }
+
     found |= u64(slots.has(marked, position)) << mark
   }
 
@@ -124,10 +132,14 @@ internal inline fn Leaves.write_mark(
 // Gives some marks to an entry that has none.
 internal inline fn Leaves.give_marks(edit self, leaf: Link, position: Slot, given: MarkSet) {
   spec node = leaf.node()
-  proved require @has(node), @has_entry(node, position)
+  proved require @has(node), @has_entry(node, position), are_in_use(given, @blocks.mark_count)
+  claim @has_given(old self, node, position, given)
 
   var pending = given
   while pending != 0 {
+    invariant pending & ~given == 0 and @has_given(old self, node, position, given & ~pending)
+    decreases pending
+
     _ = @write_mark(leaf, position, slots.pop_lowest(edit pending), is_set: true)
   }
 }
@@ -189,6 +201,7 @@ internal inline fn Leaves.insert(edit self, leaf: Link, position: Slot, key: u64
   proved require @has(node), @has_gap_for(node, position, key)
   claim identical(@value(node, key), some(value)) and @changes_one_entry(old self, node, key)
   claim every mark in 0..@blocks.mark_count { not @has_mark(node, key, mark) }
+  claim @bit(node, key) == position
 
   if leaf.is_cluster() {
     @clusters.items[leaf.index()].insert(position, value)
@@ -487,6 +500,23 @@ pub spec fn Leaves.changes_one_mark(self, before: Leaves<V>, leaf: Node, changed
     }
 }
 
+// Whether one entry has gained some marks, and nothing else has changed.
+pub spec fn Leaves.has_given(
+  self,
+  before: Leaves<V>,
+  leaf: Node,
+  entry: Int,
+  given: MarkSet,
+) -> Bool {
+  @has_same_keys(before)
+    and (every node: Node, key: u64 { identical(@value(node, key), before.value(node, key)) })
+    and every node: Node, mark: MarkIndex, position: Int {
+      has_bit(@marked(node, mark), position)
+        == (has_bit(before.marked(node, mark), position)
+          or (node == leaf and position == entry and has_bit(given, mark)))
+    }
+}
+
 pub spec fn Leaves.has_unpacked(self, before: Leaves<V>, block: Int, cluster: Node) -> Bool {
   last = before.blocks.places.size - 1
   not before.has(cluster)
@@ -510,5 +540,23 @@ internal proof fn marks_only_entries<V: Owned>(leaves: Leaves<V>, index: Int, ma
   claim leaves.marked(:cluster(index), mark) == cluster.marks[mark]
   claim every digit: Slot {
     if has_bit(cluster.marks[mark], digit) { has_bit(cluster.entries, digit) }
+  }
+}
+
+// Giving marks to an entry that was just changed still leaves the others alone.
+internal proof fn gives_to_one_entry<V: Owned>(
+  leaves: Leaves<V>,
+  unmarked: Leaves<V>,
+  before: Leaves<V>,
+  node: Node,
+  key: u64,
+  given: MarkSet,
+) {
+  require unmarked.changes_one_entry(before, node, key), unmarked.has_key(node, key)
+  require leaves.has_given(unmarked, node, unmarked.bit(node, key), given)
+  claim leaves.changes_one_entry(before, node, key)
+
+  prove every other: u64 {
+    if node is :bucket(_) and other != key { unmarked.bit(node, other) != unmarked.bit(node, key) }
   }
 }

@@ -101,6 +101,23 @@ pub fn MarkMap.remove(edit self, key: u64) -> ignorable V? {
 // Moves an entry to another key, with its value and its marks. If that key had an entry, its marks
 // vanish and its value is returned. A move to the same key changes nothing.
 pub fn MarkMap.move(edit self, old_key: u64, new_key: u64) -> ignorable V? fails NoEntry {
+  claim fails == not (old self).has_key(old_key)
+  claim if fails NoEntry { key } { key == old_key }
+  claim if succeeds {
+    identical(result, if old_key == new_key { none } else { (old self).value(new_key) })
+  }
+
+  claim @size == old @size - Int(succeeds and result is not none)
+
+  spec is_moved = (old self).has_key(old_key) and old_key != new_key
+  claim if is_moved {
+    not @has_key(old_key) and @is_alike_at(new_key, old self, old_key)
+  }
+
+  claim every key: u64 {
+    (is_moved and (key == old_key or key == new_key)) or @is_alike_at(key, old self, key)
+  }
+
   if old_key == new_key and @has(old_key) { return none }
 
   (value, marks) = @tree.remove_with_marks(old_key) else fail NoEntry { key: old_key }
@@ -361,6 +378,12 @@ pub spec fn MarkMap.has_key(self, key: u64) -> Bool { @value(key) is not none }
 
 pub spec fn MarkMap.is_marked(self, key: u64, mark: M) -> Bool {
   @tree.contents.has_mark(key, mark.index())
+}
+
+// Whether a key has the value and the marks that some key had before.
+pub spec fn MarkMap.is_alike_at(self, key: u64, before: MarkMap<V, M>, was: u64) -> Bool {
+  identical(@value(key), before.value(was))
+    and every mark: M { @is_marked(key, mark) == before.is_marked(was, mark) }
 }
 
 // Whether a full scan would find a key.

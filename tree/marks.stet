@@ -152,14 +152,48 @@ inline fn Tree.write_marks_under(
 }
 
 // Gives an entry some marks, and takes the rest from it.
-fn Tree.replace_marks(edit self, place: Place, leaf: Link, position: Slot, marks: MarkSet) {
-  proved require @is_valid()
+fn Tree.replace_marks(
+  edit self,
+  place: Place,
+  leaf: Link,
+  position: Slot,
+  marks: MarkSet,
+  key: ProofOnly<u64>,
+) {
+  proved require @is_valid(),
+    @ends_at(place, key),
+    @contents.has(key),
+    are_in_use(marks, @mark_count)
+  proved require leaf.node() == @node_at(place), position == @leaves.bit(leaf.node(), key)
+  claim @only_marks_differ(old self) and @contents.is_alike_but_at(key, old @contents)
+  claim every mark in 0..@mark_count { @contents.has_mark(key, mark) == has_bit(marks, mark) }
 
+  proof reaches_entry(self, place, key)
   var pending = marks ^ @leaves.marks_at(leaf, position)
   if pending == 0 { return }
 
+  prove @has_keys_at(place)
   entries = @entries_at(place, leaf)
+  proof has_one_owner(self, place, key)
+  prove every other: u64 {
+    @picks_under(place, slots.only(position), other) == (other == key)
+  }
+
   while pending != 0 {
+    invariant @only_marks_differ(old self) and @contents.is_alike_but_at(key, old @contents)
+    invariant are_in_use(pending, @mark_count)
+    invariant every mark in 0..@mark_count {
+      has_bit(pending, mark) == (@contents.has_mark(key, mark) != has_bit(marks, mark))
+    }
+
+    decreases pending
+
+    proof keeps_links(self, old self)
+    prove @lists_entries(place, entries, @contents)
+    prove every other: u64 {
+      @picks_under(place, slots.only(position), other) == (other == key)
+    }
+
     mark = slots.pop_lowest(edit pending)
     @write_marks_under(place, leaf, entries, slots.only(position), mark, slots.has(marks, mark))
   }
@@ -173,14 +207,14 @@ fn Tree.record_new_entry(edit self, place: Place, marks: MarkSet) {
   claim @is_linked() and @sums_up_branches(except: nowhere)
   claim every condition: Condition {
     @says(place, condition)
-      == ((old self).says(place, condition) or is_met_by_new_entry(condition, @mark_count))
+      == ((old self).says(place, condition) or is_met_by_new_entry(condition, marks, @mark_count))
   }
 
   for mark in 0..@mark_count {
     invariant every condition: Condition {
       @says(place, condition)
         == ((old self).says(place, condition)
-          or (mark > 0 and is_met_by_new_entry(condition, mark)))
+          or (mark > 0 and is_met_by_new_entry(condition, marks, mark)))
     }
 
     @record_met(place, if slots.has(marks, mark) { having(mark) } else { lacking(mark) })

@@ -190,10 +190,27 @@ spec fn Tree.is_roomy(self, place: Int) -> Bool {
       and @leaves.keys_in(index).size < max_shared_entries)
 }
 
-pub spec fn Tree.has_put(self, before: Tree<V>, key: u64, value: V, replaced: V?) -> Bool {
+pub spec fn Tree.has_put(
+  self,
+  before: Tree<V>,
+  key: u64,
+  value: V,
+  marks: MarkSet?,
+  replaced: V?,
+) -> Bool {
   @is_valid()
     and identical(replaced, before.contents.value(key))
-    and identical(@contents, before.contents.with_value(key, some(value)))
+    and identical(@contents.value(key), some(value))
+    and @contents.size() == before.contents.size() + Int(replaced is none)
+    and @contents.is_alike_but_at(key, before.contents)
+    and every mark in 0..@mark_count {
+      @contents.has_mark(key, mark)
+        == if marks is some(given) {
+          has_bit(given, mark)
+        } else {
+          before.contents.has_mark(key, mark)
+        }
+    }
 }
 
 // No link leads to nothing.

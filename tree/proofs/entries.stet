@@ -176,8 +176,10 @@ proof fn reads_sets<V: Owned>(
   }
 }
 
-spec fn is_met_by_new_entry(condition: Int, mark_count: Int) -> Bool {
-  condition == any_entry or (condition % 2 == 1 and 1 <= condition / 2 <= mark_count)
+spec fn is_met_by_new_entry(condition: Int, marks: MarkSet, mark_count: Int) -> Bool {
+  condition == any_entry
+    or (1 <= condition / 2 <= mark_count
+      and has_bit(marks, condition / 2 - 1) == (condition % 2 == 0))
 }
 
 // Whether the entry at a position is the last one to have a mark, or to lack it.
@@ -299,7 +301,13 @@ proof fn stores_one_value<V: Owned>(tree: Tree<V>, before: Tree<V>, place: Int, 
   prove tree.sums_up_branches(except: nowhere)
 }
 
-proof fn adds_one_entry<V: Owned>(tree: Tree<V>, before: Tree<V>, place: Int, key: u64) {
+proof fn adds_one_entry<V: Owned>(
+  tree: Tree<V>,
+  before: Tree<V>,
+  place: Int,
+  key: u64,
+  marks: MarkSet,
+) {
   spec node = before.node_at(place)
 
   require before.is_ready_for(key),
@@ -311,14 +319,24 @@ proof fn adds_one_entry<V: Owned>(tree: Tree<V>, before: Tree<V>, place: Int, ke
     tree.sums_up_branches(except: nowhere)
   require tree.leaves.changes_one_entry(before.leaves, node, key),
     tree.leaves.value(node, key) is not none
-  require every mark in 0..tree.mark_count { not tree.leaves.has_mark(node, key, mark) }
-  require identical(tree.contents, before.contents.with_value(key, tree.leaves.value(node, key)))
-  require every condition: Condition {
-    tree.says(place, condition)
-      == (before.says(place, condition) or is_met_by_new_entry(condition, tree.mark_count))
+  require every mark in 0..tree.mark_count {
+    tree.leaves.has_mark(node, key, mark) == has_bit(marks, mark)
   }
 
-  claim tree.is_valid()
+  require identical(
+    tree.contents,
+    before.contents.with_value(key, tree.leaves.value(node, key)).with_marks(key, marks),
+  )
+  require every condition: Condition {
+    tree.says(place, condition)
+      == (before.says(place, condition) or is_met_by_new_entry(condition, marks, tree.mark_count))
+  }
+
+  claim tree.stores_contents()
+    and tree.sums_up_leaves(except: nowhere)
+    and tree.is_full()
+    and tree.is_short()
+  claim tree.notes_drift_but(key) and (tree.drifts_with(marks) or tree.notes_drift())
 
   edits_one_entry(tree, before, place, key)
   has_one_path(before, place, key)
@@ -328,7 +346,7 @@ proof fn adds_one_entry<V: Owned>(tree: Tree<V>, before: Tree<V>, place: Int, ke
       tree.says(place, condition) == tree.contents.meets_under(span, place % slot_count, condition)
     }
   } by {
-    if is_met_by_new_entry(condition, tree.mark_count) {} else if condition
+    if is_met_by_new_entry(condition, marks, tree.mark_count) {} else if condition
         < tree.conditions_in_use() {
       contents.meet_alike(tree.contents, before.contents, span, place % slot_count, condition)
     }
@@ -347,8 +365,8 @@ proof fn is_ready_at<V: Owned>(tree: Tree<V>, place: Int, key: u64) {
   prove tree.is_exact(place, tree.contents)
 }
 
-// If no mark is on all of a cluster's entries, a new one adds nothing to its summary.
-proof fn knows_of_unmarked<V: Owned>(tree: Tree<V>, place: Int, index: Int) {
+// A new entry adds nothing to a cluster's summary, if for each mark some entry there is like it.
+proof fn knows_of_marks<V: Owned>(tree: Tree<V>, place: Int, index: Int, marks: MarkSet) {
   require tree.is_sound(),
     tree.has_place(place),
     tree.node_at(place) == :cluster(index),
@@ -356,13 +374,15 @@ proof fn knows_of_unmarked<V: Owned>(tree: Tree<V>, place: Int, index: Int) {
 
   spec cluster = tree.leaves.clusters.items[index]
 
-  require every mark in 0..tree.mark_count { cluster.marks[mark] != cluster.entries }
+  require every mark in 0..tree.mark_count {
+    cluster.marks[mark] != if has_bit(marks, mark) { 0 } else { cluster.entries }
+  }
 
   claim every condition: Condition {
-    if is_met_by_new_entry(condition, tree.mark_count) { tree.says(place, condition) }
+    if is_met_by_new_entry(condition, marks, tree.mark_count) { tree.says(place, condition) }
   } by {
     mark = max(condition / 2 - 1, 0)
-    if is_met_by_new_entry(condition, tree.mark_count) {
+    if is_met_by_new_entry(condition, marks, tree.mark_count) {
       lists_leaf(tree, place, cluster.entries)
       prove every key: u64 {
         if tree.leads(place, key) { tree.agrees_at(:cluster(index), key) }
@@ -370,8 +390,13 @@ proof fn knows_of_unmarked<V: Owned>(tree: Tree<V>, place: Int, index: Int) {
 
       reads_sets(tree, place, cluster.entries, tree.contents, mark)
       leaves.marks_only_entries(tree.leaves, index, mark)
-      digit = slots.lowest(cluster.marks[mark] ^ cluster.entries)
-      prove has_bit(cluster.entries & ~cluster.marks[mark], digit)
+      if has_bit(marks, mark) {
+        prove has_bit(cluster.entries & cluster.marks[mark], slots.lowest(cluster.marks[mark]))
+      } else {
+        digit = slots.lowest(cluster.marks[mark] ^ cluster.entries)
+        prove has_bit(cluster.entries & ~cluster.marks[mark], digit)
+      }
+
       prove tree.is_exact(place, tree.contents)
     }
   }
