@@ -94,6 +94,7 @@ pub fn copy_follows_entry(
   map.copy_mark_in(KeyRange.all(), source, target)
   var followed = key
   for each in edits {
+    // The entry is out of the copy at each key that it passes through.
     invariant if stays_out { not map.has_mark(followed, target) }
 
     if each is :move(old_key, new_key) and map.has(old_key) {

@@ -135,7 +135,6 @@ inline fn Tree.insert(
   spec unmarked = @leaves
   @leaves.give_marks(leaf, position, marks)
   proof leaves.gives_to_one_entry(@leaves, unmarked, old @leaves, leaf.node(), key, marks)
-  proof keeps_links(self, old self)
   if is_news { @record_new_entry(place, marks) }
   proof adds_one_entry(self, old self, place, key, marks)
   spec recorded = self

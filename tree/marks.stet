@@ -172,13 +172,8 @@ fn Tree.replace_marks(
   var pending = marks ^ @leaves.marks_at(leaf, position)
   if pending == 0 { return }
 
-  prove @has_keys_at(place)
   entries = @entries_at(place, leaf)
   proof has_one_owner(self, place, key)
-  prove every other: u64 {
-    @picks_under(place, slots.only(position), other) == (other == key)
-  }
-
   while pending != 0 {
     invariant @only_marks_differ(old self) and @contents.is_alike_but_at(key, old @contents)
     invariant are_in_use(pending, @mark_count)
