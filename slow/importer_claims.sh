@@ -44,6 +44,12 @@ fn evict(edit pages: Pages, key: u64, keys: KeyRange) {
   _ = pages.remove(key)
 }
 
+fn renumber(edit pages: Pages, old_key: u64, new_key: u64) {
+  claim if succeeds { pages.has_mark(new_key, :dirty) == (old pages).has_mark(old_key, :dirty) }
+
+  _ = pages.move(old_key, new_key)
+}
+
 fn next_unsaved(pages: Pages) -> u64? {
   claim if result is some(key) { pages.has_mark(key, :dirty) }
 
@@ -72,6 +78,7 @@ fn count_dirty(pages: Pages) -> Int {
 fn main() {
   var pages = Pages.new()
   write(edit pages, 7, $3)
+  renumber(edit pages, 7, 8)
   snapshot(edit pages)
   for entry in pages.search(having: [:saving]) { Console.print("{entry.key}") }
   Console.print("{count_dirty(pages)} {start_batch(edit pages) else 0} {evict_saved(edit pages)}")

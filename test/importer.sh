@@ -32,7 +32,8 @@ fn main() {
   pages.set_mark_where(:saving, having: [:dirty])
   pages.clear_mark_where(:dirty, having: [:saving])
   pages.remove_where(lacking: [:saving])
-  pages.remove(7)
+  pages.move(7, 8)
+  pages.remove(8)
 }
 END
 
