@@ -36,11 +36,13 @@ fn compare(name: Str, keys: [u64]) {
   }
 }
 
-fn time_move(label: Str, take blocks: Blocks, old_keys: [u64], new_keys: [u64]) {
-  var same = copy blocks
-  time("{label}: move", block_count, n => Int(blocks.move(old_keys[n], new_keys[n]) is none))
+// Each is timed on a fresh copy, so that both have the same layout in memory.
+fn time_move(label: Str, blocks: Blocks, old_keys: [u64], new_keys: [u64]) {
+  var map = copy blocks
+  time("{label}: move", block_count, n => Int(map.move(old_keys[n], new_keys[n]) is none))
+  map = copy blocks
   time("{label}: remove and put", block_count, n => {
-    value = same.remove(old_keys[n]) else return 0
-    Int(same.put(new_keys[n], value) is none)
+    value = map.remove(old_keys[n]) else return 0
+    Int(map.put(new_keys[n], value) is none)
   })
 }

@@ -25,6 +25,8 @@ pub inline fn Blocks.marks_of(self, index: Int) -> edit [SlotSet] {
   @marks[index * @mark_count..(index + 1) * @mark_count]
 }
 
+pub inline fn Blocks.prefetch_marks(self, index: Int) { @marks.prefetch(index * @mark_count) }
+
 // Returns the new block's index.
 internal fn Blocks.add(edit self, place: Place, take values: List<V>, marks: [SlotSet]) -> Int {
   require values.size == slot_count

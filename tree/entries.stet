@@ -10,6 +10,14 @@ internal inline fn Tree.get(self, key: u64) -> read V? {
   @leaves.get(link, key)
 }
 
+// Starts to fetch a key's value and marks, if a shortcut leads to them in a block.
+internal inline fn Tree.prefetch(self, key: u64) {
+  if @links.get(@shortcuts.place_of(key)) is some(link) and link.is_block() {
+    @leaves.blocks.values.prefetch(link.value_index(key))
+    @leaves.blocks.prefetch_marks(link.index())
+  }
+}
+
 // Returns false if there's no such entry.
 internal inline fn Tree.update<V: Owned, E>(
   edit self,
