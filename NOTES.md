@@ -38,7 +38,8 @@
   it replaces that entry, and adds none to it.
 - A move from a key with no entry fails even if the new key is the same. Its `NoEntry` names the old
   key, and reads just as `set_mark`'s does.
-- A move takes about as long as a remove and a put.
+- A move takes about as long as a remove and a put. Replacing the marks of a taken key is extra, and
+  README.md says how much.
 
 The owner has settled these:
 - Keys are never negative.
