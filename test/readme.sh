@@ -22,6 +22,16 @@ awk -v folder="$examples" '
   file { sub("import local/", "import "); print > file }
 ' README.md
 
+for example in "$examples"/example_*.stet; do
+  if grep -q 'limit:' "$example" && ! grep -q 'keys\.after(' "$example"; then
+    refuse "an example takes a batch, and doesn't show how to go on from its last key"
+  fi
+
+  # The comment on each call that prints is what it should print.
+  run "$example"
+  sed -n 's|.*Console\.print.*  // ||p' "$example" | diff - "$examples/printed.txt"
+done
+
 # The owner's case of four million scattered blocks, with the README's own loop.
 batches=$(grep -l '^fn mark_in_batches' "$examples"/*.stet) \
   || refuse "README.md has no loop of batches"
