@@ -2,7 +2,7 @@ import random
 import ./tree/audit { audited_rows }
 import ./tests/model { Model }
 import ./tree/map { tree_of }
-import ./tree/tree { lose_leaves_of, lose_links }
+import ./tree/tree { lose_leaves_but, lose_leaves_of, lose_links }
 
 type Flag = dirty | saving | pinned
 
@@ -513,6 +513,46 @@ test "the skipping after a copy outlasts moves that leave no new block to save" 
   blocks.move(133, 134)
   lose_links(edit tree_of(edit blocks))
   expect keys_of(blocks.search(having: [:dirty], lacking: [:saving])) == []
+}
+
+// This panics if the search enters any other leaf.
+fn expect_one_late_block(take blocks: MarkMap<Text, Flag>, key: u64) {
+  lose_leaves_but(edit tree_of(edit blocks), key)
+  expect keys_of(blocks.search(having: [:dirty], lacking: [:saving])) == [key]
+}
+
+test "the skipping after a copy outlasts renumbering every block" {
+  var blocks = half_saving_blocks()
+  blocks.set_mark(1, :dirty)
+  distance: u64 = each(4096, 1 << 24, 1 << 60)
+  for key in 0..200 { blocks.move(u64(key), distance + u64(key)) }
+  expect_one_late_block(blocks, distance + 1)
+}
+
+test "a late block that's moved doesn't cost the skipping where it has been" {
+  var blocks = half_saving_blocks()
+  blocks.set_mark(1, :dirty)
+  blocks.move(1, 65)
+  blocks.move(65, 129)
+  expect_one_late_block(blocks, 129)
+}
+
+test "a block that's being saved can replace a clean one, and keep the skipping" {
+  var blocks = half_saving_blocks()
+  blocks.move(2, 65)
+  lose_links(edit tree_of(edit blocks))
+  expect blocks.count(having: [:dirty], lacking: [:saving]) == 0
+}
+
+test "the skipping after a copy outlasts a move of the only entry" {
+  var blocks = blocks_of([(7, "", [])])
+  blocks.copy_mark_in(KeyRange.all(), source: :dirty, target: :saving)
+  blocks.move(7, 8)
+  blocks.put(9, "")
+  blocks.set_mark(9, :saving)
+  blocks.set_mark_where(:dirty, having: [:saving])
+  lose_links(edit tree_of(edit blocks))
+  expect blocks.count(having: [:dirty], lacking: [:saving]) == 0
 }
 
 test "a move takes values that can't be copied, and values that are none" {

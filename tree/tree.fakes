@@ -9,3 +9,12 @@ pub fn lose_leaves_of<V: Owned>(edit tree: Tree<V>, keys: KeyRange) {
     }
   }
 }
+
+// The same, for every slot of a leaf that doesn't lead to one key.
+pub fn lose_leaves_but<V: Owned>(edit tree: Tree<V>, key: u64) {
+  for place, edit link in tree.links {
+    span = tree.branches.items[branch_of(place)].span
+    is_on_the_way = span.has(key) and span.slot_of(key) == slot_of(place)
+    if not link.is_branch() and not is_on_the_way { link = Link.to_bucket(1_000_000) }
+  }
+}

@@ -1,0 +1,55 @@
+// Times the owner's cases of the skipping after a copy, on a million blocks. A late block is one
+// that's dirty and not saving.
+
+import markmap { KeyRange, MarkMap }
+
+const block_count = 1_000_000
+
+type Flag = dirty | saving | pinned
+type Blocks = MarkMap<Int, Flag>
+
+fn main() {
+  check_scattered_moves()
+  check_consecutive_moves()
+}
+
+fn check_scattered_moves() {
+  var blocks = saving_map(scattered_key)
+  blocks.set_mark(scattered_key(1), :dirty)
+  for n in 0..block_count { blocks.move(scattered_key(n), scattered_key(n) + (1 << 60)) }
+  expect_late("moving scattered keys", blocks, [(1_197_455_546_869_828_220, 1)])
+  if blocks.size != block_count or blocks.count(having: [:saving]) != block_count / 2 {
+    panic("the moves changed the size or the marks")
+  }
+}
+
+fn check_consecutive_moves() {
+  var blocks = saving_map(n => u64(n))
+  blocks.set_mark(1, :dirty)
+  for n in 0..block_count { blocks.move(u64(n), u64(n) + (1 << 24)) }
+  expect_late("moving consecutive keys", blocks, [(16_777_217, 1)])
+}
+
+fn scattered_key(n: Int) -> u64 { (u64(n) *% 11_400_714_819_323_198_485) / 256 }
+
+fn saving_map(nth_key: fn(Int) -> u64) -> Blocks {
+  var blocks = Blocks.new()
+  for n in 0..block_count { blocks.put(nth_key(n), n) }
+  for n in 0..block_count by 2 { blocks.set_mark(nth_key(n), :dirty) }
+  blocks.copy_mark_in(KeyRange.all(), source: :dirty, target: :saving)
+  blocks
+}
+
+// Only one round has to be quick, since other work may share the machine.
+fn expect_late(after: Str, blocks: Blocks, expected: [(u64, Int)]) {
+  for _ in 0..1000 {
+    start = Clock.monotonic()
+    late = blocks.search(having: [:dirty], lacking: [:saving]).map(e => (e.key, Int(e.value)))
+    count = blocks.count(having: [:dirty], lacking: [:saving])
+    elapsed = Clock.monotonic() - start
+    if late != expected or count != expected.size { panic("wrong late blocks after {after}") }
+    if elapsed <= 5us { return }
+  }
+
+  panic("finding the late blocks is slow after {after}")
+}
