@@ -2,7 +2,7 @@ import random
 import ./tree/audit { audited_rows }
 import ./tests/model { Model }
 import ./tree/map { tree_of }
-import ./tree/tree { lose_leaves_but, lose_leaves_of, lose_links }
+import ./tree/tree { MarkCopy, lose_leaves_but, lose_leaves_of, lose_links }
 
 type Flag = dirty | saving | pinned
 
@@ -623,7 +623,12 @@ data Query<K> {
 }
 
 // A map and its model, which take the same steps.
-type Pair<M: Mark + Plain> { map: MarkMap<Int, M>, model: Model, marks: List<M> }
+type Pair<M: Mark + Plain> {
+  map: MarkMap<Int, M>,
+  model: Model,
+  marks: List<M>,
+  has_exact_notes: Bool = false,
+}
 
 // The marks have to be all of their type's cases.
 fn Pair.new(marks: [M]) -> Pair<M> { Pair { map: MarkMap.new(), model: Model {}, marks } }
@@ -709,7 +714,7 @@ fn Pair.write_selected<M: Mark + Plain, K>(
 }
 
 fn Pair.expect_same_contents(self) {
-  expect audited_rows(tree_of(@map)) == @model.rows
+  expect audited_rows(tree_of(@map), @has_exact_notes) == @model.rows
   expect @map.size == @model.rows.size and @map.height() == @model.height()
 }
 
@@ -1090,5 +1095,40 @@ test "the map agrees with a plain list as a whole run of keys is renumbered" {
       pair.take_step<u64>(:move(old_start + key, new_start + key), same => same)
       pair.expect_same_contents()
     }
+  }
+}
+
+// The map has a past, which includes earlier copies. Flag 0 is the last one's source, and flag 1
+// its target. Whole runs of entries move, so that leaves and branches come and go.
+test "after a copy and any moves, a search only has to enter the slots that lead to a match" (
+  seed: Int,
+  size: u8,
+) {
+  var pair = Pair.new(Flag.all), rng = random.new(seed)
+  for key in random_run(edit rng, near: pair.random_key(edit rng)).first_items(size) {
+    pair.take_step<u64>(:put(key, 0), same => same)
+    if rng.below(2) == 0 { pair.take_step<u64>(:set_mark(key, 0), same => same) }
+  }
+
+  for _ in 0..6 {
+    pair.take_random_step(edit rng, pair.random_key(edit rng), pair.random_key(edit rng))
+  }
+
+  pair.take_step<u64>(:put(pair.random_key(edit rng), 0), same => same)
+  pair.take_step<u64>(:copy_mark_in(0, max_key, 0, 1), same => same)
+  for (key, _) in pair.model.scan([], [0], 0, max_key) {
+    if rng.below(16) == 0 { pair.take_step<u64>(:set_mark(key, 0), same => same) }
+  }
+
+  pair.has_exact_notes = true
+  for _ in 0..3 {
+    old_keys = pair.model.rows.map(row => row.key)
+    for at, new_key in random_run(edit rng, near: pair.random_key(edit rng)) {
+      pair.take_step<u64>(:move(old_keys.get(at) else break, new_key), same => same)
+      if at % 8 == 0 { pair.expect_same_contents() }
+    }
+
+    pair.expect_same_contents()
+    expect tree_of(pair.map).last_copy == MarkCopy { source: 0, target: 1 }
   }
 }

@@ -4,10 +4,12 @@ import ./link { Link }
 import ./tree { Tree }
 import ../tests/model { Row }
 
-// Checks every node, and returns all of the entries in the order that they're stored.
-pub fn audited_rows(tree: Tree<Int>) -> List<Row> {
+// Checks every node, and returns all of the entries in the order that they're stored. If the notes
+// have to be exact, a slot may only be noted if an entry under it has drifted from the last copy.
+pub fn audited_rows(tree: Tree<Int>, has_exact_notes: Bool) -> List<Row> {
   var seen = Seen {}
   rows = if tree.is_empty() { [] } else { rows_under(tree, tree.root, -1, 0, edit seen) }
+  if has_exact_notes { expect seen.needless_notes == 0 }
 
   // Every node is in the tree once or has been released, and every stored entry was reached.
   expect (seen.branches + tree.branches.released).sorted() == indexes(tree.branches.items.size)
@@ -34,6 +36,7 @@ data Seen {
   clusters: List<Int> = [],
   blocks: List<Int> = [],
   last_link: Link = Link.empty(),
+  needless_notes: Int = 0,
 }
 
 // The prefix is the digits that lead to the branch.
@@ -44,7 +47,7 @@ fn rows_under(tree: Tree<Int>, index: Int, parent: Int, prefix: u64, edit seen: 
   expect branch.span.key_at(0) == (prefix * 64) << shift
   seen.branches.push(index)
 
-  var rows = List<Row>(), meeting = [u64(0); 18]
+  var rows = List<Row>(), meeting = [u64(0); 18], drifted: u64 = 0
   for slot, link in tree.links[index * 64..][..64] {
     if link == Link.empty() { continue }
 
@@ -73,14 +76,16 @@ fn rows_under(tree: Tree<Int>, index: Int, parent: Int, prefix: u64, edit seen: 
       if not below.all(row => row.flags[mark]) { meeting[3 + 2 * mark] |= 1 << slot }
     }
 
-    if tree.last_copy is some(copied) and (branch.drifted >> slot) & 1 == 0 {
-      expect below.all(row => row.flags[copied.target] or not row.flags[copied.source])
+    if tree.last_copy is some(copied)
+        and below.any(row => row.flags[copied.source] and not row.flags[copied.target]) {
+      drifted |= 1 << slot
     }
 
     rows.append(below)
   }
 
-  expect branch.summary.meeting == meeting
+  expect branch.summary.meeting == meeting and drifted & ~branch.drifted == 0
+  seen.needless_notes += (branch.drifted & ~drifted).count_ones()
   rows
 }
 
