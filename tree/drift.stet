@@ -20,6 +20,12 @@ inline fn Tree.drifts_with(self, marks: MarkSet) -> Bool {
     and not slots.has(marks, copied.target)
 }
 
+// The entries of a leaf that have the last copy's source and lack its target.
+inline fn Tree.drifted_in(self, leaf: Link) -> SlotSet {
+  copied = @last_copy else return 0
+  @leaves.marked_in(leaf, copied.source) & ~@leaves.marked_in(leaf, copied.target)
+}
+
 // A branch's notes, once a change may have altered the entries under some of its slots. With no
 // copy to drift from, they're cleared for the next one.
 inline fn Tree.drifted_after(self, branch: Int, change: Change, altered: SlotSet) -> SlotSet {
@@ -103,8 +109,7 @@ inline fn Tree.note_drift_of(
   }
 }
 
-// Notes every slot on the way to a key. This can't stop at one that's already noted, since a copy
-// only resets the branches that it enters, and may have reset those above.
+// Notes every slot on the way to a key.
 inline fn Tree.note_path(edit self, lowest: Place, key: ProofOnly<u64>) {
   proved require @is_linked(), @ends_at(lowest, key), @notes_drift_but(key)
   claim @only_notes_differ(old self) and @notes_path(key)
@@ -127,6 +132,17 @@ inline fn Tree.note_path(edit self, lowest: Place, key: ProofOnly<u64>) {
 
     proof goes_up(old self, place, key)
     branch.drifted |= slots.only(slot_of(place))
+    place = branch.parent
+  }
+}
+
+// Takes back the note on a slot where nothing has drifted any more, as far up as that's true.
+inline fn Tree.clear_path(edit self, lowest: Place) {
+  var place = lowest
+  while edit @branches.items.get(branch_of(place)) is some(branch) {
+    if not slots.has(branch.drifted, slot_of(place)) { return }
+    branch.drifted &= ~slots.only(slot_of(place))
+    if branch.drifted != 0 { return }
     place = branch.parent
   }
 }

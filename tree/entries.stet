@@ -217,7 +217,7 @@ internal fn Tree.remove(edit self, key: u64) -> V? {
   value
 }
 
-internal inline fn Tree.remove_with_marks(edit self, key: u64) -> (V, MarkSet)? {
+inline fn Tree.remove_with_marks(edit self, key: u64) -> (V, MarkSet)? {
   proved require @is_valid()
   claim @is_valid()
     and @mark_count == old @mark_count
@@ -238,6 +238,15 @@ internal inline fn Tree.remove_with_marks(edit self, key: u64) -> (V, MarkSet)? 
   value = @remove_at(place, link, position, others, proof_only(key))
   if others == 0 { @vacate(place) }
   (value, marks)
+}
+
+// Removes an entry that's about to be put under another key. Even if it's the only one, the map
+// doesn't count as emptied, so the skipping after a copy goes on.
+internal inline fn Tree.remove_for_move(edit self, key: u64) -> (V, MarkSet)? {
+  copied = @last_copy
+  removed = @remove_with_marks(key)
+  @last_copy = copied
+  removed
 }
 
 // Removes some entries of a block or a cluster, and adds them to a list in key order.
@@ -392,10 +401,12 @@ inline fn Tree.remove_at(
   claim if node is :bucket(index) { @leaves.has_closed_gap(old @leaves, index, position) }
 
   proof reaches_entry(self, place, key)
+  has_other_drift = @drifted_in(leaf) & others != 0
   @record_removal(place, leaf, position, others)
   value = @leaves.remove(leaf, position, key)
   @contents = proof_only(@contents.with_value(key, none))
   prove entries & ~slots.only(position) == others
   proof removes_one_entry(self, old self, place, key, entries)
+  if not has_other_drift { @clear_path(place) }
   value
 }

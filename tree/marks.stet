@@ -149,6 +149,7 @@ inline fn Tree.write_marks_under(
   @record_met(place, written)
   if is_unanimous { @record_unmet(place, opposite(written)) }
   proof writes_marks(self, before, place, entries, chosen, mark, is_set)
+  if @drifted_in(leaf) & entries == 0 { @clear_path(place) }
 }
 
 // Gives an entry some marks, and takes the rest from it.

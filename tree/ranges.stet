@@ -198,7 +198,8 @@ fn Tree.change_covered(edit self, top: Int, covered: SlotSet, keys: KeyRange, ch
   }
 }
 
-// Changes the summaries of some slots, and returns those under which an entry may have to change.
+// Changes the summaries of some slots, and returns those under which an entry or a note may have to
+// change.
 inline fn Tree.change_slots(
   edit self,
   index: Int,
@@ -210,10 +211,13 @@ inline fn Tree.change_slots(
   claim @has_changed_slots(old self, index, covered, result, keys, change)
 
   affected = change.affected(@branches.items[index].summary)
-  @branches.items[index].summary.copy_to(change.mark, change.source, covered)
-  @branches.items[index].drifted = @drifted_after(index, change, affected & covered)
+  drifted = @drifted_after(index, change, affected & covered)
+  edit branch = @branches.items[index]
+  cleared = branch.drifted & ~drifted & branch.summary.occupied()
+  branch.summary.copy_to(change.mark, change.source, covered)
+  branch.drifted = drifted
   proof copies_summaries(self, old self, index, covered, affected, keys, change)
-  affected & covered
+  (affected | cleared) & covered
 }
 
 inline fn Tree.enqueue(

@@ -47,7 +47,8 @@ inline fn Tree.raise_root(edit self) {
   child = @root
   span = @branches.items[child].span.above_root()
   summary = @branches.items[child].summary.above(@conditions_in_use())
-  @root = @add_branch(Branch { span, parent: nowhere, summary })
+  drifted = if @branches.items[child].drifted == 0 { 0 } else { slots.only(0) }
+  @root = @add_branch(Branch { span, parent: nowhere, drifted, summary })
   @link(place_at(@root, 0), Link.to_branch(child))
   @set_parent(child, place_at(@root, 0))
   proof raises_root(self, old self)
@@ -393,11 +394,22 @@ fn Tree.deepen(edit self, place: Place) {
   first_slot = span.slot_of(bucket.keys.first())
   summary = summarize(bucket, span, @conditions_in_use())
   prove bucket.has(bucket.keys.key(0)) and meets_in(bucket, span, first_slot, any_entry)
-  branch = @add_branch(Branch { span, parent: place, summary })
+  drifted = slots_of(bucket, @drifted_in(link), span)
+  branch = @add_branch(Branch { span, parent: place, drifted, summary })
   @link(place, Link.to_branch(branch))
   @relink(branch, summary.occupied(), link)
   proof deepens_bucket(self, old self, place, link.index(), branch)
   @try_cluster(place_at(branch, first_slot))
+}
+
+// The slots that lead to some of a bucket's entries.
+fn slots_of<V: Owned>(bucket: Bucket<V>, entries: SlotSet, span: Span) -> SlotSet {
+  var found: SlotSet = 0
+  for position in 0..bucket.keys.size {
+    if slots.has(entries, position) { found |= slots.only(span.slot_of(bucket.keys.at(position))) }
+  }
+
+  found
 }
 
 // The summary of a branch that has only this bucket's entries.

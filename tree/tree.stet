@@ -36,7 +36,7 @@ pub data Branch {
   span: Span,
   parent: Place,
   // This may have too many slots, but never too few. See drift.stet.
-  drifted: SlotSet = all_slots,
+  drifted: SlotSet = 0,
   summary: Summary = Summary.new(),
 }
 
