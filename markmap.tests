@@ -230,6 +230,37 @@ test "the next copy forgets what had drifted from the last" {
   expect keys_of(blocks.search(having: [:dirty], lacking: [:saving])) == []
 }
 
+test "setting a mark that's set, or clearing one that's clear, costs none of the skipping" {
+  var blocks = half_saving_blocks()
+  by_range = each(false, true)
+  for key in u64(0)..200 {
+    if key % 2 == 0 {
+      if by_range {
+        blocks.set_mark_in(KeyRange(key, key), :dirty)
+      } else {
+        blocks.set_mark(key, :dirty)
+      }
+    } else {
+      if by_range {
+        blocks.clear_mark_in(KeyRange(key, key), :saving)
+      } else {
+        blocks.clear_mark(key, :saving)
+      }
+    }
+  }
+
+  blocks.set_mark(1, :dirty)
+  expect_one_late_block(blocks, 1)
+}
+
+test "copying a mark onto itself costs none of the skipping" {
+  var blocks = half_saving_blocks()
+  flag = each(Flag.all)
+  blocks.copy_mark_in(KeyRange { first: each(0, 1) }, source: flag, target: flag)
+  blocks.set_mark(1, :dirty)
+  expect_one_late_block(blocks, 1)
+}
+
 const max_key = u64.max_value()
 
 // The map that the owner's cases start from.

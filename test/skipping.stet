@@ -9,8 +9,46 @@ type Flag = dirty | saving | pinned
 type Blocks = MarkMap<Int, Flag>
 
 fn main() {
+  check_repeated_marks()
+  check_copies_onto_themselves()
+  check_cleared_save()
   check_scattered_moves()
   check_consecutive_moves()
+}
+
+fn check_repeated_marks() {
+  var blocks = saving_map(scattered_key)
+  for n in 0..block_count by 2 { blocks.set_mark(scattered_key(n), :dirty) }
+  expect_late("setting dirty again by key", blocks, [])
+
+  for n in 0..block_count {
+    keys = KeyRange(scattered_key(n), scattered_key(n))
+    if n % 2 == 0 { blocks.set_mark_in(keys, :dirty) } else { blocks.clear_mark_in(keys, :saving) }
+  }
+
+  expect_late("writing the same marks by range", blocks, [])
+  blocks.set_mark(scattered_key(1), :dirty)
+  expect_late("one late write", blocks, [(44_534_042_262_981_244, 1)])
+}
+
+fn check_copies_onto_themselves() {
+  var blocks = saving_map(scattered_key)
+  copies: List<(Flag, u64)> = [(:pinned, 0), (:dirty, 1), (:saving, 0)]
+  for (flag, first) in copies {
+    blocks.copy_mark_in(KeyRange { first }, source: flag, target: flag)
+    expect_late("copying {flag} onto itself", blocks, [])
+    if blocks.count(having: [:dirty]) != 500_000 or blocks.count(having: [:saving]) != 500_000 {
+      panic("copying {flag} onto itself changed some marks")
+    }
+  }
+}
+
+fn check_cleared_save() {
+  var blocks = saving_map(scattered_key)
+  for n in 0..block_count by 2 { blocks.set_mark(scattered_key(n), :dirty) }
+  blocks.clear_mark(0, :saving)
+  blocks.set_mark(0, :dirty)
+  expect_late("clearing one save", blocks, [(0, 0)])
 }
 
 fn check_scattered_moves() {
