@@ -658,7 +658,9 @@ type Pair<M: Mark + Plain> {
   map: MarkMap<Int, M>,
   model: Model,
   marks: List<M>,
-  has_exact_notes: Bool = false,
+  // The copy that searches should skip by, and whether they should skip all that they could.
+  last_copy: MarkCopy? = none,
+  has_exact_notes: Bool = true,
 }
 
 // The marks have to be all of their type's cases.
@@ -702,6 +704,7 @@ fn Pair.take_step<M: Mark + Plain, K>(edit self, step: Step<K>, key_of: fn(K) ->
     :copy_mark_in(first, last, source, target) => {
       @map.copy_mark_in(KeyRange(key_of(first), key_of(last)), @marks[source], @marks[target])
       @model.write_flags(key_of(first), key_of(last), target, row => row.flags[source])
+      @follow_copy(KeyRange(key_of(first), key_of(last)), source, target)
     }
     :set_mark_where(query, flag) => {
       (having, lacking, keys) = @arguments_for(query, key_of)
@@ -719,6 +722,20 @@ fn Pair.take_step<M: Mark + Plain, K>(edit self, step: Step<K>, key_of: fn(K) ->
       expect @map.remove_where(having, lacking, keys, query.limit) == selected
       for (key, _) in selected { _ = @model.remove(key) }
     }
+  }
+
+  if @model.rows.is_empty() { (@last_copy, @has_exact_notes) = (none, true) }
+}
+
+// A copy across all keys replaces the last one. The only other edit that may cost any skipping is a
+// narrower copy of a third mark onto one of that copy's two.
+fn Pair.follow_copy(edit self, keys: KeyRange, source: model.Flag, target: model.Flag) {
+  if source == target { return }
+  if keys == KeyRange.all() {
+    (@last_copy, @has_exact_notes) = (MarkCopy { source, target }, true)
+  } else if @last_copy is some(copied) {
+    followed = [copied.source, copied.target]
+    if followed.has(target) and not followed.has(source) { @has_exact_notes = false }
   }
 }
 
@@ -746,6 +763,7 @@ fn Pair.write_selected<M: Mark + Plain, K>(
 
 fn Pair.expect_same_contents(self) {
   expect audited_rows(tree_of(@map), @has_exact_notes) == @model.rows
+  expect tree_of(@map).last_copy == @last_copy
   expect @map.size == @model.rows.size and @map.height() == @model.height()
 }
 
@@ -831,7 +849,7 @@ test "after a copy, a search skips the keys where no edit has named either mark"
   pair.expect_same_search([0], [1], KeyRange.all())
 }
 
-// Only the latest copy across all keys is followed, whichever marks it names.
+// Only the latest copy of one mark to another across all keys is followed, whichever those are.
 fn disturbs_quiet_keys(step: Step<Spot>) -> Bool {
   (keys, flag) = match step {
     :set_mark_in(first, last, flag)
@@ -845,7 +863,7 @@ fn disturbs_quiet_keys(step: Step<Spot>) -> Bool {
   }
 
   (flag <= 1 and keys.has(quiet_keys.first))
-    or (step is :copy_mark_in(..) and keys == KeyRange.all())
+    or (step is :copy_mark_in(_, _, source, _) and source != flag and keys == KeyRange.all())
 }
 
 // A generated list of steps is too short to fill a node, or to mix many marks in one.
@@ -884,7 +902,7 @@ fn compare_full<M: Mark + Plain>(marks: [M]) {
   }
 
   for removed, key in keys {
-    expect pair.map.remove(key) == pair.model.remove(key)
+    pair.take_step<u64>(:remove(key), same => same)
     if removed % 200 == 0 or pair.map.size < 100 { pair.expect_same_contents() }
   }
 }
@@ -1151,7 +1169,6 @@ test "after a copy and any moves, a search only has to enter the slots that lead
     if rng.below(16) == 0 { pair.take_step<u64>(:set_mark(key, 0), same => same) }
   }
 
-  pair.has_exact_notes = true
   for _ in 0..3 {
     old_keys = pair.model.rows.map(row => row.key)
     for at, new_key in random_run(edit rng, near: pair.random_key(edit rng)) {
@@ -1160,6 +1177,44 @@ test "after a copy and any moves, a search only has to enter the slots that lead
     }
 
     pair.expect_same_contents()
-    expect tree_of(pair.map).last_copy == MarkCopy { source: 0, target: 1 }
+  }
+}
+
+// This holds even where an earlier copy of a third mark has left some needless notes.
+test "writing marks as they already are never gives a search more to enter" (seed: Int, size: u8) {
+  var pair = Pair.new(Flag.all), rng = random.new(seed)
+  for key in random_run(edit rng, near: pair.random_key(edit rng)).first_items(size) {
+    pair.take_step<u64>(:put(key, 0), same => same)
+    pair.take_step<u64>(:set_mark(key, pair.random_flag(edit rng)), same => same)
+  }
+
+  pair.take_step<u64>(:copy_mark_in(0, max_key, 0, 1), same => same)
+  for _ in 0..20 {
+    pair.take_random_step(edit rng, pair.random_key(edit rng), pair.random_key(edit rng))
+    if pair.model.rows.is_empty() { return }
+
+    notes = tree_of(pair.map).branches.items.map(branch => branch.drifted)
+    pair.take_step(pair.random_idle_step(edit rng), same => same)
+    pair.expect_same_contents()
+    for index, branch in tree_of(pair.map).branches.items {
+      expect branch.drifted & ~notes[index] == 0
+    }
+  }
+}
+
+// A step that names a flag, and changes it on no row.
+fn Pair.random_idle_step(self, edit rng: random.Rng) -> Step<u64> {
+  flag = @random_flag(edit rng)
+  rows = @model.rows[rng.below(@model.rows.size)..]
+  is_set = rows[0].flags[flag]
+  alike = rows.find_where(row => row.flags[flag] != is_set) else rows.size
+  (first, last) = (rows[0].key, rows[rng.below(alike)].key)
+  query = Query<u64> { having: [], lacking: [], first, last, limit: rng.below(200) }
+  match rng.below(5) {
+    0 => if is_set { :set_mark(first, flag) } else { :clear_mark(first, flag) }
+    1 => if is_set { :set_mark_in(first, last, flag) } else { :clear_mark_in(first, last, flag) }
+    2 => if is_set { :set_mark_where(query, flag) } else { :clear_mark_where(query, flag) }
+    3 => :copy_mark_in(first, @random_key(edit rng), flag, flag)
+    else => :copy_mark_in(0, max_key, flag, flag)
   }
 }
