@@ -49,7 +49,7 @@ pub spec fn Change.may_alter(self, summary: Summary, slot: Slot) -> Bool {
 }
 
 // The condition that an entry met before the change, if it meets this one afterward.
-pub spec fn Change.origin_of(self, condition: Condition) -> Condition {
+pub fn Change.origin_of(self, condition: Condition) -> Condition {
   if condition == having(@mark) {
     @source
   } else if condition == lacking(@mark) {

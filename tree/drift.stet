@@ -2,7 +2,10 @@
 //
 // Just after `dirty` is copied to `saving`, no entry is dirty and not saving. The summaries can't
 // show that, since a branch has both dirty entries and ones that aren't saving. So after a copy
-// across the whole tree, each branch notes the slots where such an entry may have appeared since.
+// across the whole tree, each branch notes the slots that lead to such an entry.
+//
+// A missing note would lose an entry, and a needless one loses the skipping. So a note follows the
+// marks that the entries have, and not the calls that were made. Only `drifted_after` ever guesses.
 
 part of tree
 
@@ -26,91 +29,50 @@ inline fn Tree.drifted_in(self, leaf: Link) -> SlotSet {
   @leaves.marked_in(leaf, copied.source) & ~@leaves.marked_in(leaf, copied.target)
 }
 
-// A branch's notes, once a change may have altered the entries under some of its slots. With no
-// copy to drift from, they're cleared for the next one.
-inline fn Tree.drifted_after(self, branch: Int, change: Change, altered: SlotSet) -> SlotSet {
-  copied = @last_copy else return 0
-  @branches.items[branch].drifted | if may_drift(change, copied) { altered } else { 0 }
+// The last copy, if a mark is its source or its target.
+inline fn Tree.copy_naming(self, mark: MarkIndex) -> MarkCopy? {
+  copied = try @last_copy
+  if mark == copied.source or mark == copied.target { copied } else { none }
 }
 
-// Whether a change can give an entry a copy's source, or take the target from one that has that.
-fn may_drift(change: Change, copied: MarkCopy) -> Bool {
-  Change { mark, source } = change
-  (mark == copied.source and source != no_entry)
-    or (mark == copied.target and source != any_entry and source != having(copied.source))
+// A branch's notes, once a change has reached every entry under some of its slots. With no copy to
+// drift from, they're cleared for the next one.
+//
+// This is exact unless the change copies a third mark. Then different entries may meet the two
+// conditions, and only reading every leaf's keys could tell.
+inline fn Tree.drifted_after(self, branch: Branch, change: Change, covered: SlotSet) -> SlotSet {
+  if @last_copy is none { return 0 }
+  copied = @copy_naming(change.mark) else return branch.drifted
+
+  has_source = change.origin_of(having(copied.source))
+  lacks_target = change.origin_of(lacking(copied.target))
+  possible = if has_source == opposite(lacks_target) {
+    0
+  } else {
+    branch.summary.meeting[has_source] & branch.summary.meeting[lacks_target]
+  }
+
+  (branch.drifted & ~covered) | (possible & covered)
 }
 
-// Call this after a mark of one entry has been set or cleared.
+// Call this after a mark has been written on the chosen few of a slot's entries.
 inline fn Tree.record_drift(
-  edit self,
-  lowest: Place,
-  leaf: Link,
-  position: Slot,
-  written: Condition,
-  key: ProofOnly<u64>,
-) {
-  proved require @stores_contents(),
-    @ends_at(lowest, key),
-    @contents.has(key),
-    @notes_drift_but(key)
-  proved require leaf.node() == @node_at(lowest), position == @leaves.bit(leaf.node(), key)
-  proved require @notes_drift()
-    or (@has_drifted(key)
-      and @last_copy is some(copied)
-      and (written == having(copied.source) or written == lacking(copied.target)))
-  claim @has_same_entries(old self) and @has_same_summaries(old self) and @notes_drift()
-
-  copied = @last_copy else return
-  prove @agrees_at(leaf.node(), key) and @fits_leaf(lowest)
-  has_drifted = written == having(copied.source)
-    or (written == lacking(copied.target)
-      and slots.has(@leaves.marked_in(leaf, copied.source), position))
-  if has_drifted { @note_path(lowest, key) }
-}
-
-// Call this before some entries under a slot are made to meet a condition. It only notes the slot
-// if one of them will then have drifted.
-inline fn Tree.note_drift_of(
   edit self,
   place: Place,
   leaf: Link,
+  entries: SlotSet,
   chosen: SlotSet,
-  written: Condition,
+  mark: MarkIndex,
 ) {
-  proved require @is_valid(), @has_leaf_at(place), leaf.node() == @node_at(place)
-  claim @only_notes_differ(old self)
-  claim every key: u64 {
-    if (old self).picks_under(place, chosen, key) and (old self).drifts_by(key, written) {
-      @notes_path(key)
-    }
-  }
+  if @copy_naming(mark) is none { return }
 
-  copied = @last_copy else return
-  proof has_a_key(self, place, stale: nowhere)
-  prove every key: u64 {
-    if @leads(place, key) { @agrees_at(leaf.node(), key) }
-  }
-
-  drifting = if written == having(copied.source) {
-    chosen & ~@leaves.marked_in(leaf, copied.target)
-  } else if written == lacking(copied.target) {
-    chosen & @leaves.marked_in(leaf, copied.source)
-  } else {
-    0
-  }
-
-  if drifting == 0 { return }
-
-  spec key = @key_under(place)
-  @note_path(place, proof_only(key))
-  proof {
-    keeps_links(self, old self)
-    shares_path(self, place, key)
-  }
+  drifted = @drifted_in(leaf) & entries
+  if drifted == 0 { @clear_path(place) } else if drifted & chosen != 0 { @note_path(place) }
 }
 
 // Notes every slot on the way to a key.
-inline fn Tree.note_path(edit self, lowest: Place, key: ProofOnly<u64>) {
+inline fn Tree.note_path(edit self, lowest: Place) {
+  spec key = (old self).key_under(lowest)
   proved require @is_linked(), @ends_at(lowest, key), @notes_drift_but(key)
   claim @only_notes_differ(old self) and @notes_path(key)
 

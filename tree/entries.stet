@@ -146,7 +146,7 @@ inline fn Tree.insert(
   if is_news { @record_new_entry(place, marks) }
   proof adds_one_entry(self, old self, place, key, marks)
   spec recorded = self
-  if @drifts_with(marks) { @note_path(place, proof_only(key)) }
+  if @drifts_with(marks) { @note_path(place) }
   proof keeps_entries(self, recorded)
 }
 

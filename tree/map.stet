@@ -180,6 +180,8 @@ pub fn MarkMap.copy_mark_in(edit self, keys: KeyRange, source: M, target: M) {
 
   claim @changes_only(target, keys, old self)
 
+  // This would change nothing, so it mustn't take the place of the last copy.
+  if source.index() == target.index() { return }
   @tree.copy_mark(keys, source.index(), target.index())
 }
 

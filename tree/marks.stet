@@ -36,7 +36,7 @@ internal inline fn Tree.write_mark(edit self, key: u64, mark: MarkIndex, is_set:
   if is_unanimous { @record_unmet(place, opposite(written)) }
   proof writes_one_mark(self, old self, place, key, entries, change)
   spec recorded = self
-  @record_drift(place, link, position, written, proof_only(key))
+  @record_drift(place, link, entries, slots.only(position), mark)
   proof keeps_entries(self, recorded)
   true
 }
@@ -133,13 +133,6 @@ inline fn Tree.write_marks_under(
 
   written = if is_set { having(mark) } else { lacking(mark) }
   proof picks_only_under(self, place, entries)
-  @note_drift_of(place, leaf, chosen, written)
-  proof keeps_entries(self, old self)
-  prove every key: u64 {
-    @picks_under(place, chosen, key) == (old self).picks_under(place, chosen, key)
-  }
-
-  spec before = self
   spec keys = @keys_picked(place, chosen)
   change = Change { mark, source: if is_set { any_entry } else { no_entry } }
   marked = @leaves.apply(leaf, change, chosen)
@@ -148,8 +141,8 @@ inline fn Tree.write_marks_under(
   is_unanimous = entries & (if is_set { ~marked } else { marked }) == 0
   @record_met(place, written)
   if is_unanimous { @record_unmet(place, opposite(written)) }
-  proof writes_marks(self, before, place, entries, chosen, mark, is_set)
-  if @drifted_in(leaf) & entries == 0 { @clear_path(place) }
+  proof writes_marks(self, old self, place, entries, chosen, mark, is_set)
+  @record_drift(place, leaf, entries, chosen, mark)
 }
 
 // Gives an entry some marks, and takes the rest from it.

@@ -80,7 +80,7 @@ fn Tree.change_edges(edit self, branch: Size, keys: KeyRange, change: Change) {
       continue
     }
 
-    var has_marked = false, has_unmarked = false
+    var has_marked = false, has_unmarked = false, has_drifted = false
     if link.is_branch() {
       proof enters_child(self, place, link.index(), left, goal)
 
@@ -90,13 +90,15 @@ fn Tree.change_edges(edit self, branch: Size, keys: KeyRange, change: Change) {
       summary = @branches.items[link.index()].summary
       (has_marked, has_unmarked) =
         (summary.has_anywhere(having(change.mark)), summary.has_anywhere(lacking(change.mark)))
+      has_drifted = @branches.items[link.index()].drifted != 0
     } else {
-      (has_marked, has_unmarked) = @change_edge_leaf(place, link, keys, change)
+      (has_marked, has_unmarked, has_drifted) = @change_edge_leaf(place, link, keys, change)
     }
 
     spec changed = self
     @branches.items[branch].summary.record(slot, change.mark, has_marked, has_unmarked)
-    @branches.items[branch].drifted = @drifted_after(branch, change, slots.only(slot))
+    @branches.items[branch].drifted =
+      slots.with_membership(@branches.items[branch].drifted, slot, has_drifted)
     proof finishes_slot(self, changed, before, place, left, keys, change)
     proof advances_on(self, before, old self, branch, slots.only(slot), branch, all_slots, goal)
   }
@@ -109,14 +111,15 @@ fn Tree.change_edges(edit self, branch: Size, keys: KeyRange, change: Change) {
   proof advances_on(self, before, old self, branch, covered, branch, all_slots, goal)
 }
 
-// Returns whether any of the slot's entries then has the mark, and whether any lacks it.
+// Returns whether any of the slot's entries then has the mark, whether any lacks it, and whether
+// any has drifted.
 inline fn Tree.change_edge_leaf(
   edit self,
   place: Place,
   leaf: Link,
   keys: KeyRange,
   change: Change,
-) -> (Bool, Bool) {
+) -> (Bool, Bool, Bool) {
   proved require @is_changing(keys, change),
     @is_in_use(place),
     @has_leaf_at(place),
@@ -143,7 +146,7 @@ inline fn Tree.change_edge_leaf(
     reads_sets(self, place, entries, @goal(keys, change), change.mark)
   }
 
-  (entries & marked != 0, entries & ~marked != 0)
+  (entries & marked != 0, entries & ~marked != 0, entries & @drifted_in(leaf) != 0)
 }
 
 // Changes every entry under some slots. It goes a level at a time, so that the processor can fetch
@@ -211,7 +214,7 @@ inline fn Tree.change_slots(
   claim @has_changed_slots(old self, index, covered, result, keys, change)
 
   affected = change.affected(@branches.items[index].summary)
-  drifted = @drifted_after(index, change, affected & covered)
+  drifted = @drifted_after(@branches.items[index], change, covered)
   edit branch = @branches.items[index]
   cleared = branch.drifted & ~drifted & branch.summary.occupied()
   branch.summary.copy_to(change.mark, change.source, covered)

@@ -268,7 +268,7 @@ spec fn Tree.has_noted(
   change: Change,
 ) -> Bool {
   @keeps_notes(before) and every slot: Slot {
-    if has_bit(altered, slot) and @last_copy is some(copied) and may_drift(change, copied) {
+    if has_bit(altered, slot) and @last_copy is some(copied) {
       @is_noted(branch * slot_count + slot)
     }
   }
