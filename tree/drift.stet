@@ -66,8 +66,10 @@ inline fn Tree.record_drift(
 ) {
   if @copy_naming(mark) is none { return }
 
+  // If any other entry has drifted, the path is noted already.
   drifted = @drifted_in(leaf) & entries
-  if drifted == 0 { @clear_path(place) } else if drifted & chosen != 0 { @note_path(place) }
+  if drifted & ~chosen != 0 { return }
+  if drifted == 0 { @clear_path(place) } else { @note_path(place) }
 }
 
 // Notes every slot on the way to a key.

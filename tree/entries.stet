@@ -401,12 +401,12 @@ inline fn Tree.remove_at(
   claim if node is :bucket(index) { @leaves.has_closed_gap(old @leaves, index, position) }
 
   proof reaches_entry(self, place, key)
-  has_other_drift = @drifted_in(leaf) & others != 0
+  ends_drift = @last_copy is not none and @drifted_in(leaf) & others == 0
   @record_removal(place, leaf, position, others)
   value = @leaves.remove(leaf, position, key)
   @contents = proof_only(@contents.with_value(key, none))
   prove entries & ~slots.only(position) == others
   proof removes_one_entry(self, old self, place, key, entries)
-  if not has_other_drift { @clear_path(place) }
+  if ends_drift { @clear_path(place) }
   value
 }

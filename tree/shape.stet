@@ -404,9 +404,9 @@ fn Tree.deepen(edit self, place: Place) {
 
 // The slots that lead to some of a bucket's entries.
 fn slots_of<V: Owned>(bucket: Bucket<V>, entries: SlotSet, span: Span) -> SlotSet {
-  var found: SlotSet = 0
-  for position in 0..bucket.keys.size {
-    if slots.has(entries, position) { found |= slots.only(span.slot_of(bucket.keys.at(position))) }
+  var found: SlotSet = 0, pending = entries
+  while pending != 0 {
+    found |= slots.only(span.slot_of(bucket.keys.at(slots.pop_lowest(edit pending))))
   }
 
   found
