@@ -25,6 +25,9 @@ inline fn Tree.drifts_with(self, marks: MarkSet) -> Bool {
 
 // The entries of a leaf that have the last copy's source and lack its target.
 inline fn Tree.drifted_in(self, leaf: Link) -> SlotSet {
+  proved require @leaves.has(leaf.node()), @leaves.blocks.mark_count == @mark_count, @fits_copy()
+  claim result == @drifted_entries(leaf.node())
+
   copied = @last_copy else return 0
   @leaves.marked_in(leaf, copied.source) & ~@leaves.marked_in(leaf, copied.target)
 }
@@ -64,26 +67,37 @@ inline fn Tree.record_drift(
   chosen: SlotSet,
   mark: MarkIndex,
 ) {
+  proved require @stores_contents(), @has_leaf_at(place), leaf.node() == @node_at(place)
+  proved require @is_in_use(place), @lists_entries(place, entries, @contents)
+  proved require @notes_drift_unless_picked(place, chosen)
+  proved require @notes_drift() or @copy_naming(mark) is not none
+  claim @only_notes_differ(old self)
+
   if @copy_naming(mark) is none { return }
+  proof reads_drift(self, place, entries, chosen)
 
   // If any other entry has drifted, the path is noted already.
   drifted = @drifted_in(leaf) & entries
   if drifted & ~chosen != 0 { return }
-  if drifted == 0 { @clear_path(place) } else { @note_path(place) }
+  if drifted == 0 { return @clear_path(place) }
+
+  @note_path(place)
+  proof keeps_links(self, old self)
 }
 
 // Notes every slot on the way to a key.
 inline fn Tree.note_path(edit self, lowest: Place) {
   spec key = (old self).key_under(lowest)
-  proved require @is_linked(), @ends_at(lowest, key), @notes_drift_but(key)
-  claim @only_notes_differ(old self) and @notes_path(key)
+  proved require @is_linked(), @has_leaf_at(lowest), @is_in_use(lowest)
+  claim @only_adds_notes(old self)
+  claim every other: u64 {
+    if @leads(lowest, other) { @notes_path(other) }
+  }
 
   var place = lowest
   proof has_one_path(self, lowest, key)
   while edit @branches.items.get(branch_of(place)) is some(branch) {
-    invariant @has_same_entries(old self)
-      and @has_same_summaries(old self)
-      and @notes_drift_but(key)
+    invariant @only_adds_notes(old self)
     invariant place == nowhere or (old self).leads(place, key)
     invariant every other: Place {
       if (old self).leads(other, key)
@@ -98,14 +112,33 @@ inline fn Tree.note_path(edit self, lowest: Place) {
     branch.drifted |= slots.only(slot_of(place))
     place = branch.parent
   }
+
+  proof {
+    keeps_links(self, old self)
+    shares_path(self, lowest, key)
+  }
 }
 
 // Takes back the note on a slot where nothing has drifted any more, as far up as that's true.
 inline fn Tree.clear_path(edit self, lowest: Place) {
+  proved require @is_linked(), @has_place(lowest), @notes_drift(), not @has_drift_under(lowest)
+  claim @only_notes_differ(old self)
+
   var place = lowest
   while edit @branches.items.get(branch_of(place)) is some(branch) {
+    invariant @only_notes_differ(old self)
+    invariant place == nowhere or (@has_place(place) and not @has_drift_under(place))
+    decreases (old self).levels_above(place)
+
+    proof climbs_a_level(old self, place)
     if not slots.has(branch.drifted, slot_of(place)) { return }
+    spec before = self
     branch.drifted &= ~slots.only(slot_of(place))
+    proof {
+      keeps_links(before, old self)
+      clears_note(self, before, place)
+    }
+
     if branch.drifted != 0 { return }
     place = branch.parent
   }

@@ -146,7 +146,11 @@ inline fn Tree.insert(
   if is_news { @record_new_entry(place, marks) }
   proof adds_one_entry(self, old self, place, key, marks)
   spec recorded = self
-  if @drifts_with(marks) { @note_path(place) }
+  if @drifts_with(marks) {
+    @note_path(place)
+    proof mends_notes(self, recorded, key)
+  }
+
   proof keeps_entries(self, recorded)
 }
 
@@ -219,15 +223,7 @@ internal fn Tree.remove(edit self, key: u64) -> V? {
 
 inline fn Tree.remove_with_marks(edit self, key: u64) -> (V, MarkSet)? {
   proved require @is_valid()
-  claim @is_valid()
-    and @mark_count == old @mark_count
-    and identical(result?.0, (old @contents).value(key))
-  claim @contents.is_stored_in(old @contents, key, none)
-  claim if result is some((_, marks)) {
-    every mark: Slot {
-      has_bit(marks, mark) == (mark < @mark_count and (old @contents).has_mark(key, mark))
-    }
-  }
+  claim @has_taken_out(old self, key, result) and (@is_empty() or @last_copy == old @last_copy)
 
   (place, found) = try @locate(key)
   link = if found.is_block() { @unpack(place) } else { found }
@@ -243,9 +239,14 @@ inline fn Tree.remove_with_marks(edit self, key: u64) -> (V, MarkSet)? {
 // Removes an entry that's about to be put under another key. Even if it's the only one, the map
 // doesn't count as emptied, so the skipping after a copy goes on.
 internal inline fn Tree.remove_for_move(edit self, key: u64) -> (V, MarkSet)? {
+  proved require @is_valid()
+  claim @has_taken_out(old self, key, result) and @last_copy == old @last_copy
+
   copied = @last_copy
   removed = @remove_with_marks(key)
+  spec before = self
   @last_copy = copied
+  proof resumes_copy(self, before)
   removed
 }
 
@@ -407,6 +408,9 @@ inline fn Tree.remove_at(
   @contents = proof_only(@contents.with_value(key, none))
   prove entries & ~slots.only(position) == others
   proof removes_one_entry(self, old self, place, key, entries)
+  proof if ends_drift { leaves_no_drift(self, old self, place, key, others) }
+  spec recorded = self
   if ends_drift { @clear_path(place) }
+  proof keeps_entries(self, recorded)
   value
 }

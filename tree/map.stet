@@ -118,6 +118,9 @@ pub fn MarkMap.move(edit self, old_key: u64, new_key: u64) -> ignorable V? fails
     (is_moved and (key == old_key or key == new_key)) or @is_alike_at(key, old self, key)
   }
 
+  // Searches go on skipping by the same copy.
+  claim @tree.last_copy == old @tree.last_copy
+
   if old_key == new_key and @has(old_key) { return none }
 
   @tree.prefetch(new_key)
@@ -179,6 +182,7 @@ pub fn MarkMap.copy_mark_in(edit self, keys: KeyRange, source: M, target: M) {
   }
 
   claim @changes_only(target, keys, old self)
+  claim if source.index() == target.index() { identical(self, old self) }
 
   // This would change nothing, so it mustn't take the place of the last copy.
   if source.index() == target.index() { return }

@@ -142,7 +142,9 @@ inline fn Tree.write_marks_under(
   @record_met(place, written)
   if is_unanimous { @record_unmet(place, opposite(written)) }
   proof writes_marks(self, old self, place, entries, chosen, mark, is_set)
+  spec recorded = self
   @record_drift(place, leaf, entries, chosen, mark)
+  proof keeps_entries(self, recorded)
 }
 
 // Gives an entry some marks, and takes the rest from it.

@@ -68,8 +68,7 @@ fn Tree.change_edges(edit self, branch: Size, keys: KeyRange, change: Change) {
 
     spec (before, left) = (self, pending | covered)
     slot = slots.pop_lowest(edit pending)
-    prove branch * slot_count < @links.size
-    place = place_at(branch, slot)
+    place = branch * slot_count + slot
     link = @links[place]
     prove link.node() == @node_at(place) and @is_in_use(place)
 
@@ -127,6 +126,7 @@ inline fn Tree.change_edge_leaf(
   claim @has_changed_under(old self, place, keys, change)
   claim result.0 == @should_say(place, having(change.mark), keys, change)
   claim result.1 == @should_say(place, lacking(change.mark), keys, change)
+  claim if @should_note(place, keys, change) { result.2 }
 
   prove @fits_leaf(place) and every key: u64 {
     if @leads(place, key) { @lags_at(leaf.node(), key, @goal(keys, change)) }
@@ -144,6 +144,7 @@ inline fn Tree.change_edge_leaf(
     }
 
     reads_sets(self, place, entries, @goal(keys, change), change.mark)
+    finds_drift(self, place, entries, @goal(keys, change))
   }
 
   (entries & marked != 0, entries & ~marked != 0, entries & @drifted_in(leaf) != 0)
@@ -219,7 +220,7 @@ inline fn Tree.change_slots(
   cleared = branch.drifted & ~drifted & branch.summary.occupied()
   branch.summary.copy_to(change.mark, change.source, covered)
   branch.drifted = drifted
-  proof copies_summaries(self, old self, index, covered, affected, keys, change)
+  proof copies_summaries(self, old self, index, covered, affected | cleared, keys, change)
   (affected | cleared) & covered
 }
 

@@ -394,7 +394,7 @@ fn Tree.deepen(edit self, place: Place) {
   first_slot = span.slot_of(bucket.keys.first())
   summary = summarize(bucket, span, @conditions_in_use())
   prove bucket.has(bucket.keys.key(0)) and meets_in(bucket, span, first_slot, any_entry)
-  drifted = slots_of(bucket, @drifted_in(link), span)
+  drifted = slots_of(bucket, @drifted_in(link) & bucket.entries(), span)
   branch = @add_branch(Branch { span, parent: place, drifted, summary })
   @link(place, Link.to_branch(branch))
   @relink(branch, summary.occupied(), link)
@@ -404,8 +404,18 @@ fn Tree.deepen(edit self, place: Place) {
 
 // The slots that lead to some of a bucket's entries.
 fn slots_of<V: Owned>(bucket: Bucket<V>, entries: SlotSet, span: Span) -> SlotSet {
+  spec keys = bucket.keys
+  proved require every position: Slot {
+    if has_bit(entries, position) { position < keys.size and span.holds(keys.key(position)) }
+  }
+
+  claim has_slots_of(result, keys, entries, span)
+
   var found: SlotSet = 0, pending = entries
   while pending != 0 {
+    invariant pending & ~entries == 0 and has_slots_of(found, keys, entries & ~pending, span)
+    decreases pending
+
     found |= slots.only(span.slot_of(bucket.keys.at(slots.pop_lowest(edit pending))))
   }
 

@@ -22,7 +22,7 @@ import ./condition {
 import ./contents { Contents }
 import ./filter { Filter }
 import ./key_range { KeyRange }
-import ./keys { absent, max_far_keys }
+import ./keys { Keys, absent, max_far_keys }
 import ./leaves { Leaves }
 import ./link { Link, Node, Place, branch_of, nowhere, place_at, slot_of }
 import ./pool { Pool }

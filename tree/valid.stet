@@ -158,19 +158,23 @@ spec fn Tree.notes_drift(self) -> Bool { @notes_drift_but(-1) }
 spec fn Tree.notes_drift_but(self, except: Int) -> Bool {
   opaque
 
-  if @last_copy is some(copied) {
-    copied.source < @mark_count and copied.target < @mark_count and every place: Place, key: u64 {
-      if key != except and @leads(place, key) and @has_drifted(key) {
-        has_bit(@branch_at(place).drifted, place % slot_count)
-      }
+  @fits_copy() and every place: Place, key: u64 {
+    if key != except and @leads(place, key) and @has_drifted(key) {
+      has_bit(@branch_at(place).drifted, place % slot_count)
     }
   }
 }
 
-pub spec fn Tree.has_drifted(self, key: u64) -> Bool {
+spec fn Tree.fits_copy(self) -> Bool {
+  if @last_copy is some(copied) { copied.source < @mark_count and copied.target < @mark_count }
+}
+
+pub spec fn Tree.has_drifted(self, key: u64) -> Bool { @has_drifted_in(@contents, key) }
+
+spec fn Tree.has_drifted_in(self, contents: Contents<V>, key: u64) -> Bool {
   @last_copy is some(copied)
-    and @contents.has_mark(key, copied.source)
-    and not @contents.has_mark(key, copied.target)
+    and contents.has_mark(key, copied.source)
+    and not contents.has_mark(key, copied.target)
 }
 
 // While a key is being put, the root may have grown for it, and its slot may have been given a

@@ -82,7 +82,7 @@ proof fn raises_root<V: Owned>(tree: Tree<V>, before: Tree<V>) {
     tree.branches.items[before.root] == Branch { ..child, parent: top }
   require tree.node_at(top) == :branch(before.root), tree.relinks_only(top, before)
   require root.parent == nowhere,
-    root.drifted == all_slots,
+    child.drifted == 0 or has_bit(root.drifted, 0),
     root.span.first_key == 0,
     root.span.is_parent_of(0, child.span)
   require root.summary.is_above(child.summary, tree.conditions_in_use())
@@ -122,6 +122,15 @@ proof fn raises_root<V: Owned>(tree: Tree<V>, before: Tree<V>) {
 
   prove tree.sums_up_leaves(except: nowhere)
   prove tree.sums_up_branches(except: nowhere)
+  prove every key: u64 {
+    if before.has_drifted(key) { root.span.leads(0, key) and child.drifted != 0 }
+  } by {
+    if before.has_drifted(key) {
+      prove before.leads(before.place_for(before.root, key), key)
+      prove has_bit(child.drifted, child.span.digit(key))
+    }
+  }
+
   prove tree.notes_drift()
   root_is_occupied(before)
 }
@@ -238,7 +247,13 @@ proof fn deepens_bucket<V: Owned>(
   spec branch = tree.branches.items[added]
   spec bucket = before.leaves.buckets.items[index]
 
-  require branch.parent == place, branch.drifted == all_slots, branch.span.level >= 1
+  require branch.parent == place, branch.span.level >= 1
+  require has_slots_of(
+    branch.drifted,
+    bucket.keys,
+    before.drifted_entries(:bucket(index)) & bucket.entries(),
+    branch.span,
+  )
   require before.branch_at(place).span.is_parent_of(place % slot_count, branch.span)
   require summarizes(branch.summary, bucket, branch.span, tree.conditions_in_use())
   require tree.node_at(place) == :branch(added)
@@ -337,8 +352,35 @@ proof fn deepens_bucket<V: Owned>(
   }
 
   prove tree.sums_up_branches(except: nowhere)
+  notes_bucket(before, index, branch.span, branch.drifted)
   prove tree.notes_drift()
   prove tree.is_full()
+}
+
+spec fn has_slots_of(found: SlotSet, keys: Keys, entries: SlotSet, span: Span) -> Bool {
+  every position in 0..keys.size {
+    if has_bit(entries, position) { has_bit(found, span.digit(keys.key(position))) }
+  }
+}
+
+proof fn notes_bucket<V: Owned>(tree: Tree<V>, index: Int, span: Span, noted: SlotSet) {
+  require tree.leaves.has(:bucket(index)), tree.fits_copy()
+  require every key: u64 {
+    if span.holds(key) { tree.agrees_at(:bucket(index), key) }
+  }
+
+  spec bucket = tree.leaves.buckets.items[index]
+
+  require has_slots_of(
+    noted,
+    bucket.keys,
+    tree.drifted_entries(:bucket(index)) & bucket.entries(),
+    span,
+  )
+
+  claim every key: u64 {
+    if span.holds(key) and tree.has_drifted(key) { has_bit(noted, span.digit(key)) }
+  }
 }
 
 proof fn bucket_meets<V: Owned>(

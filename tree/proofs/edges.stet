@@ -33,6 +33,12 @@ spec fn Tree.should_say(
     and @goal(keys, change).meets_under(@branch_at(place).span, place % slot_count, condition)
 }
 
+spec fn Tree.should_note(self, place: Int, keys: KeyRange, change: Change) -> Bool {
+  any key: u64 {
+    @leads(place, key) and @has_drifted_in(@goal(keys, change), key)
+  }
+}
+
 // Whether all that's under a slot is finished, though its own summary is as it was.
 spec fn Tree.has_changed_under(
   self,
@@ -118,6 +124,8 @@ proof fn skips_slots<V: Owned>(
     if tree.holds(branch, key) and not tree.is_under(branch, pending, key) {
       place = tree.place_for(branch, key)
       prove tree.leads(place, key)
+      is_untouched_at(tree, place, keys, change)
+      reads_affected(tree, place, keys, change)
       skips_slot(tree, place, keys, change)
     }
   }
@@ -187,6 +195,22 @@ proof fn finishes_leaf<V: Owned>(
   }
 }
 
+proof fn finds_drift<V: Owned>(tree: Tree<V>, place: Int, entries: SlotSet, goal: Contents<V>) {
+  require tree.has_leaf_at(place), tree.fits_copy(), tree.lists_entries(place, entries, goal)
+  require every key: u64 {
+    if tree.leads(place, key) { tree.is_changed_at(key, goal) }
+  }
+
+  spec drifted = entries & tree.drifted_entries(tree.node_at(place))
+  claim every key: u64 {
+    if tree.leads(place, key) and tree.has_drifted_in(goal, key) { drifted != 0 }
+  } by {
+    if tree.leads(place, key) and tree.has_drifted_in(goal, key) {
+      prove has_bit(drifted, tree.leaves.bit(tree.node_at(place), key))
+    }
+  }
+}
+
 proof fn changes_child<V: Owned>(
   tree: Tree<V>,
   before: Tree<V>,
@@ -208,6 +232,7 @@ proof fn changes_child<V: Owned>(
     == tree.should_say(place, having(change.mark), keys, change)
   claim tree.says_anywhere(child, lacking(change.mark))
     == tree.should_say(place, lacking(change.mark), keys, change)
+  claim if tree.should_note(place, keys, change) { tree.branches.items[child].drifted != 0 }
 
   keeps_links(tree, before)
   prove tree.branches.has(child)
@@ -223,6 +248,16 @@ proof fn changes_child<V: Owned>(
 
   sums_up_slots(tree, place, child, goal, having(change.mark))
   sums_up_slots(tree, place, child, goal, lacking(change.mark))
+  prove every key: u64 {
+    if tree.leads(place, key) and tree.has_drifted_in(goal, key) {
+      tree.branches.items[child].drifted != 0
+    }
+  } by {
+    if tree.leads(place, key) {
+      prove tree.leads(tree.place_for(child, key), key)
+      prove tree.notes_key(tree.place_for(child, key), key, goal)
+    }
+  }
 }
 
 // Recording the mark for a slot finishes it, once all that's under it is finished.
@@ -246,7 +281,8 @@ proof fn finishes_slot<V: Owned>(
   spec just_this = slots.only(place % slot_count)
 
   require changed.has_changed_under(before, place, keys, change), tree.has_same_entries(changed)
-  require tree.has_noted(changed, branch, just_this, change)
+  require if changed.should_note(place, keys, change) { tree.is_noted(place) }
+  require every other: Place { other == place or tree.keeps_note(changed, other) }
   require every other: Place, condition: Condition {
     tree.says(other, condition)
       == if other == place and condition / 2 - 1 == change.mark {

@@ -61,8 +61,10 @@ proof fn keeps_entries<V: Owned>(tree: Tree<V>, before: Tree<V>) {
   claim tree.stores_contents()
   claim if before.is_short() { tree.is_short() }
   claim if tree.has_same_summaries(before) and before.is_full() { tree.is_full() }
-  claim if tree.has_same_summaries(before) and before.sums_up_leaves(except: nowhere) {
-    tree.sums_up_leaves(except: nowhere)
+  claim every stale: Place {
+    if tree.has_same_summaries(before) and before.sums_up_leaves(except: stale) {
+      tree.sums_up_leaves(except: stale)
+    }
   }
 
   claim if tree.has_same_summaries(before) and before.sums_up_branches(except: nowhere) {
@@ -238,12 +240,14 @@ proof fn writes_one_mark<V: Owned>(
     and tree.sums_up_leaves(except: nowhere)
     and tree.is_full()
     and tree.is_short()
-  claim tree.notes_drift_but(key)
-  claim if not tree.has_drifted(key) or before.has_drifted(key) { tree.notes_drift() }
+  claim tree.lists_entries(place, entries, tree.contents) and tree.is_in_use(place)
+  claim tree.notes_drift_unless_picked(place, slots.only(before.leaves.bit(node, key)))
+  claim tree.notes_drift() or tree.copy_naming(change.mark) is not none
 
   prove before.agrees_at(node, key) and before.fits_leaf(place) and before.leaves.has_key(node, key)
   edits_one_entry(tree, before, place, key)
   keeps_links(tree, before)
+  keeps_other_notes(tree, before, place, slots.only(before.leaves.bit(node, key)))
 
   reads_sets(tree, place, entries, tree.contents, change.mark)
   span = tree.branch_at(place).span

@@ -12,7 +12,8 @@ spec fn Tree.is_changing(self, keys: KeyRange, change: Change) -> Bool {
     and @has_shape()
     and @leaves_lag(@goal(keys, change))
     and @summaries_lag(@goal(keys, change))
-    and @notes_drift()
+    and @fits_copy()
+    and @notes_lag(@goal(keys, change))
 }
 
 spec fn Tree.leaves_lag(self, goal: Contents<V>) -> Bool {
@@ -38,6 +39,16 @@ spec fn Tree.summaries_lag(self, goal: Contents<V>) -> Bool {
   }
 }
 
+spec fn Tree.notes_lag(self, goal: Contents<V>) -> Bool {
+  opaque
+
+  every place: Place, key: u64 {
+    if @leads(place, key) {
+      @notes_key(place, key, @contents) or @notes_key(place, key, goal)
+    }
+  }
+}
+
 // Whether a key's marks are as the goal has them.
 spec fn Tree.is_changed_at(self, key: u64, goal: Contents<V>) -> Bool {
   opaque
@@ -53,21 +64,21 @@ spec fn Tree.is_changed_at(self, key: u64, goal: Contents<V>) -> Bool {
 
 // Whether a slot is noted, if a key would have drifted with some contents.
 spec fn Tree.notes_key(self, place: Int, key: u64, contents: Contents<V>) -> Bool {
-  if @last_copy is some(copied)
-      and contents.has_mark(key, copied.source)
-      and not contents.has_mark(key, copied.target) {
-    @is_noted(place)
-  }
+  if @has_drifted_in(contents, key) { @is_noted(place) }
 }
 
 spec fn Tree.is_noted(self, place: Int) -> Bool {
   @has_place(place) and has_bit(@branch_at(place).drifted, place % slot_count)
 }
 
-spec fn Tree.keeps_notes(self, before: Tree<V>) -> Bool {
-  @last_copy == before.last_copy and every place: Place {
-    if before.is_noted(place) and @last_copy is not none { @is_noted(place) }
-  }
+// Whether a slot's summary is as it was, and it hasn't lost a note that matters.
+spec fn Tree.keeps_slot(self, before: Tree<V>, place: Int) -> Bool {
+  (every condition: Condition { @says(place, condition) == before.says(place, condition) })
+    and @keeps_note(before, place)
+}
+
+spec fn Tree.keeps_note(self, before: Tree<V>, place: Int) -> Bool {
+  if before.is_noted(place) and @last_copy is not none { @is_noted(place) }
 }
 
 // Whether the summaries and the notes on the way to a key are right for some contents, from above
@@ -103,7 +114,7 @@ spec fn Tree.advances(
 ) -> Bool {
   @has_same_links(before)
     and identical(@contents, before.contents)
-    and @keeps_notes(before)
+    and @last_copy == before.last_copy
     and (every key: u64 {
       if before.is_changed_at(key, goal) { @is_changed_at(key, goal) }
     })
@@ -117,7 +128,7 @@ spec fn Tree.only_touches(self, before: Tree<V>, branch: Int, touched: SlotSet) 
     if before.leads(place, key)
         and not (before.is_under(branch, touched, key)
           and before.branch_at(place).span.level <= before.level_of(branch)) {
-      every condition: Condition { @says(place, condition) == before.says(place, condition) }
+      @keeps_slot(before, place)
     }
   }
 }
@@ -168,7 +179,7 @@ proof fn keeps_untouched<V: Owned>(
 ) {
   require before.is_linked(),
     tree.has_same_links(before),
-    tree.keeps_notes(before),
+    tree.last_copy == before.last_copy,
     tree.only_touches(before, branch, touched)
   claim every key: u64, above: Int, up_to: Int {
     if before.is_exact_on(key, above, up_to, contents)
@@ -214,15 +225,19 @@ proof fn skips_slot<V: Owned>(tree: Tree<V>, place: Int, keys: KeyRange, change:
   }
 }
 
-// A slot that a change can't affect has no entry to change, and one that it can has an entry.
+// A slot that a change can't affect has no entry to change, and one that's occupied has an entry.
 proof fn reads_affected<V: Owned>(tree: Tree<V>, place: Int, keys: KeyRange, change: Change) {
   require tree.is_changing(keys, change), tree.has_place(place), tree.is_exact(place, tree.contents)
 
   spec branch = tree.branch_at(place)
-  claim if change.may_alter(branch.summary, place % slot_count) {
+  claim if branch.summary.has(place % slot_count, any_entry) {
     tree.node_at(place) != :empty
       and tree.says(place, any_entry)
       and any key: u64 { tree.leads(place, key) and tree.contents.has(key) }
+  }
+
+  claim if change.may_alter(branch.summary, place % slot_count) {
+    branch.summary.has(place % slot_count, any_entry)
   } else {
     every key: u64 {
       if tree.leads(place, key) { tree.goal(keys, change).is_alike_at(key, tree.contents) }
@@ -236,15 +251,16 @@ proof fn reads_affected<V: Owned>(tree: Tree<V>, place: Int, keys: KeyRange, cha
     }
   }
 
-  if change.may_alter(branch.summary, slot) {
-    prove tree.contents.meets_under(branch.span, slot, has_it)
-      or tree.contents.meets_under(branch.span, slot, lacks_it)
+  if branch.summary.has(slot, any_entry) {
+    prove tree.contents.meets_under(branch.span, slot, any_entry)
     prove every key: u64 {
       if tree.ends_at(place, key) {
         tree.lags_at(tree.node_at(place), key, tree.goal(keys, change))
       }
     }
-  } else {
+  }
+
+  if not change.may_alter(branch.summary, slot) {
     prove every key: u64 {
       if tree.leads(place, key) {
         tree.contents.meets(key, change.source) == tree.contents.has_mark(key, change.mark)
@@ -255,21 +271,6 @@ proof fn reads_affected<V: Owned>(tree: Tree<V>, place: Int, keys: KeyRange, cha
         == (tree.contents.has(key) and not tree.contents.has_mark(key, change.mark))
       prove tree.contents.meets(key, opposite(change.source))
         == (tree.contents.has(key) and not tree.contents.meets(key, change.source))
-    }
-  }
-}
-
-// Whether no note was lost, and some of a branch's slots are noted if a change may cause drift.
-spec fn Tree.has_noted(
-  self,
-  before: Tree<V>,
-  branch: Int,
-  altered: SlotSet,
-  change: Change,
-) -> Bool {
-  @keeps_notes(before) and every slot: Slot {
-    if has_bit(altered, slot) and @last_copy is some(copied) {
-      @is_noted(branch * slot_count + slot)
     }
   }
 }
@@ -287,8 +288,7 @@ proof fn records_goal<V: Owned>(
 
   require before.is_changing(keys, change),
     before.branches.has(branch),
-    tree.has_same_entries(before),
-    tree.keeps_notes(before)
+    tree.has_same_entries(before)
   require every key: u64 {
     if before.is_under(branch, touched, key) {
       tree.notes_key(before.place_for(branch, key), key, goal)
@@ -300,7 +300,7 @@ proof fn records_goal<V: Owned>(
       if place / slot_count == branch and has_bit(touched, place % slot_count) {
         tree.is_exact(place, goal)
       } else {
-        every condition: Condition { tree.says(place, condition) == before.says(place, condition) }
+        tree.keeps_slot(before, place)
       }
     }
   }
@@ -325,6 +325,7 @@ proof fn records_goal<V: Owned>(
   prove tree.has_shape()
   prove tree.leaves_lag(goal)
   prove tree.summaries_lag(goal)
+  prove tree.notes_lag(goal)
   prove tree.only_touches(before, branch, touched)
 }
 

@@ -389,3 +389,60 @@ proof fn keeps_pending<V: Owned>(
   require identical(tree.leaves, before.leaves), identical(tree.contents, before.contents)
   claim tree.has_pending(place / slot_count, bucket, pending, scan, start, end)
 }
+
+// Whether a key's entry is gone, and its value and its marks have been returned.
+pub spec fn Tree.has_taken_out(self, before: Tree<V>, key: u64, removed: (V, MarkSet)?) -> Bool {
+  @is_valid()
+    and @mark_count == before.mark_count
+    and identical(removed?.0, before.contents.value(key))
+    and @contents.is_stored_in(before.contents, key, none)
+    and if removed is some((_, marks)) {
+      every mark: Slot {
+        has_bit(marks, mark) == (mark < @mark_count and before.contents.has_mark(key, mark))
+      }
+    }
+}
+
+proof fn leaves_no_drift<V: Owned>(
+  tree: Tree<V>,
+  before: Tree<V>,
+  place: Int,
+  key: u64,
+  others: SlotSet,
+) {
+  spec node = before.node_at(place)
+  spec position = before.leaves.bit(node, key)
+
+  require before.is_sound(),
+    before.has_leaf_at(place),
+    before.leads(place, key),
+    0 <= position < slot_count
+  require before.lists_entries(place, others | slots.only(position), before.contents)
+  require before.drifted_entries(node) & others == 0
+  require tree.has_same_links(before), tree.last_copy == before.last_copy
+  require identical(tree.contents, before.contents.with_value(key, none))
+
+  claim not tree.has_drift_under(place)
+
+  keeps_links(tree, before)
+  has_one_owner(before, place, key)
+  prove every other: u64 {
+    if before.leads(place, other) and other != key { not before.has_drifted(other) }
+  } by {
+    if before.leads(place, other) and other != key and before.has_drifted(other) {
+      prove before.agrees_at(node, other)
+      prove before.leaves.bit(node, other) != position
+      prove has_bit(others, before.leaves.bit(node, other))
+      prove has_bit(before.drifted_entries(node), before.leaves.bit(node, other))
+    }
+  }
+}
+
+// An empty tree needs no notes, whichever copy it follows.
+proof fn resumes_copy<V: Owned>(tree: Tree<V>, before: Tree<V>) {
+  require before.is_valid(), identical(tree, Tree { ..before, last_copy: tree.last_copy })
+  require tree.fits_copy(), before.is_empty() or tree.last_copy == before.last_copy
+  claim tree.is_valid()
+
+  keeps_links(tree, before)
+}

@@ -137,6 +137,37 @@ spec fn Tree.has_reached(
     }
 }
 
+// If an entry will have drifted, the summary from before the change shows that it may.
+proof fn foresees_drift<V: Owned>(
+  tree: Tree<V>,
+  branch: Int,
+  covered: SlotSet,
+  keys: KeyRange,
+  change: Change,
+  key: u64,
+) {
+  require tree.can_change_slots(branch, covered, keys, change), tree.is_under(branch, covered, key)
+
+  spec was = tree.branches.items[branch]
+  claim if tree.has_drifted_in(tree.goal(keys, change), key) {
+    has_bit(tree.drifted_after(was, change, covered), was.span.digit(key))
+  }
+
+  place = tree.place_for(branch, key)
+  prove tree.leads(place, key) and tree.is_covered(place, keys) and keys.has(key)
+  prove tree.is_exact(place, tree.contents) and tree.notes_key(place, key, tree.contents)
+  prove every condition: Condition {
+    if condition < tree.conditions_in_use() and tree.contents.meets(key, condition) {
+      has_bit(was.summary.meeting[condition], was.span.digit(key))
+    }
+  }
+
+  if tree.last_copy is some(copied) and tree.has_drifted_in(tree.goal(keys, change), key) {
+    prove tree.contents.meets(key, change.origin_of(having(copied.source)))
+    prove tree.contents.meets(key, change.origin_of(lacking(copied.target)))
+  }
+}
+
 proof fn copies_summaries<V: Owned>(
   tree: Tree<V>,
   before: Tree<V>,
@@ -149,9 +180,17 @@ proof fn copies_summaries<V: Owned>(
   spec goal = before.goal(keys, change)
 
   require before.can_change_slots(branch, covered, keys, change), tree.has_same_entries(before)
-  require tree.has_noted(before, branch, affected & covered, change)
+
+  spec was = before.branches.items[branch]
+
+  require tree.branches.items[branch].drifted == before.drifted_after(was, change, covered)
+  require every place: Place {
+    place / slot_count == branch or tree.keeps_note(before, place)
+  }
+
+  require affected & ~was.summary.occupied() == 0
   require every slot: Slot {
-    has_bit(affected, slot) == change.may_alter(before.branches.items[branch].summary, slot)
+    if change.may_alter(was.summary, slot) { has_bit(affected, slot) }
   }
 
   require every place: Place, condition: Condition {
@@ -188,9 +227,29 @@ proof fn copies_summaries<V: Owned>(
     }
   }
 
+  prove every key: u64 {
+    if before.is_under(branch, covered, key) {
+      tree.notes_key(before.place_for(branch, key), key, goal)
+    }
+  } by {
+    if before.is_under(branch, covered, key) {
+      foresees_drift(before, branch, covered, keys, change, key)
+    }
+  }
+
+  prove every place: Place {
+    if not (place / slot_count == branch and has_bit(covered, place % slot_count)) {
+      tree.keeps_note(before, place)
+    }
+  }
+
   records_goal(tree, before, branch, covered, keys, change)
   prove every slot: Slot {
     if has_bit(affected & covered, slot) { tree.node_at(branch * slot_count + slot) != :empty }
+  } by {
+    if has_bit(affected & covered, slot) {
+      reads_affected(before, branch * slot_count + slot, keys, change)
+    }
   }
 
   prove every key: u64 {

@@ -34,9 +34,15 @@ pub spec fn Tree.only_marks_differ(self, before: Tree<V>) -> Bool {
     and @contents.has_same_values(before.contents)
 }
 
-// Whether the tree is as it was, apart from some more notes of drift.
+// Whether the tree is as it was, apart from its notes of drift, of which none is missing.
 spec fn Tree.only_notes_differ(self, before: Tree<V>) -> Bool {
   @has_same_entries(before) and @has_same_summaries(before) and @notes_drift()
+}
+
+spec fn Tree.only_adds_notes(self, before: Tree<V>) -> Bool {
+  @has_same_entries(before) and @has_same_summaries(before) and every place: Place {
+    if before.is_noted(place) { @is_noted(place) }
+  }
 }
 
 spec fn Tree.notes_path(self, key: u64) -> Bool {
@@ -45,11 +51,88 @@ spec fn Tree.notes_path(self, key: u64) -> Bool {
   }
 }
 
-// Whether an entry would have the last copy's source and lack its target, once it met a condition.
-spec fn Tree.drifts_by(self, key: u64, written: Condition) -> Bool {
-  @last_copy is some(copied)
-    and ((written == having(copied.source) and not @contents.has_mark(key, copied.target))
-      or (written == lacking(copied.target) and @contents.has_mark(key, copied.source)))
+// Whether a note can only be missing for some entries under one slot.
+spec fn Tree.notes_drift_unless_picked(self, place: Int, chosen: SlotSet) -> Bool {
+  @fits_copy() and every key: u64 {
+    if @has_drifted(key) and not @picks_under(place, chosen, key) { @notes_path(key) }
+  }
+}
+
+spec fn Tree.has_drift_under(self, place: Int) -> Bool {
+  any key: u64 { @leads(place, key) and @has_drifted(key) }
+}
+
+spec fn Tree.drifted_entries(self, node: Node) -> SlotSet {
+  copied = @last_copy else return 0
+  @leaves.marked(node, copied.source) & ~@leaves.marked(node, copied.target)
+}
+
+// No note is missing if none of a slot's entries has drifted, or if one that wasn't picked has.
+proof fn reads_drift<V: Owned>(tree: Tree<V>, place: Int, entries: SlotSet, chosen: SlotSet) {
+  spec node = tree.node_at(place)
+  spec drifted = tree.drifted_entries(node) & entries
+
+  require tree.stores_contents(), tree.has_leaf_at(place)
+  require tree.lists_entries(place, entries, tree.contents)
+  require tree.notes_drift_unless_picked(place, chosen)
+
+  claim tree.leaves.has(node) and tree.leaves.blocks.mark_count == tree.mark_count
+  claim if drifted == 0 { not tree.has_drift_under(place) }
+  claim if drifted == 0 or drifted & ~chosen != 0 { tree.notes_drift() }
+
+  prove every key: u64 {
+    if tree.leads(place, key) {
+      tree.has_drifted(key)
+        == (tree.contents.has(key) and has_bit(drifted, tree.leaves.bit(node, key)))
+    }
+  } by {
+    if tree.leads(place, key) { prove tree.agrees_at(node, key) }
+  }
+
+  if drifted & ~chosen != 0 {
+    position = slots.lowest(drifted & ~chosen)
+    prove has_bit(entries, position)
+      and has_bit(drifted, position)
+      and not has_bit(chosen, position)
+    prove any key: u64 { tree.leads(place, key) and tree.notes_path(key) }
+    prove every key: u64 {
+      if tree.leads(place, key) and tree.notes_path(key) { tree.notes_drift() }
+    } by {
+      if tree.leads(place, key) and tree.notes_path(key) { shares_path(tree, place, key) }
+    }
+  }
+}
+
+proof fn mends_notes<V: Owned>(tree: Tree<V>, before: Tree<V>, key: u64) {
+  require before.is_linked(), before.notes_drift_but(key)
+  require tree.only_adds_notes(before), tree.notes_path(key)
+  claim tree.notes_drift()
+
+  keeps_links(tree, before)
+}
+
+// A branch with no notes has nothing under it that has drifted.
+proof fn clears_note<V: Owned>(tree: Tree<V>, before: Tree<V>, place: Int) {
+  require before.is_linked(), before.notes_drift(), before.has_place(place)
+  require not before.has_drift_under(place), tree.has_same_entries(before)
+  require every other: Place { other == place or tree.keeps_note(before, other) }
+
+  spec branch = tree.branch_at(place)
+  claim tree.notes_drift()
+  claim if branch.drifted == 0 and branch.parent != nowhere {
+    tree.has_place(branch.parent) and not tree.has_drift_under(branch.parent)
+  }
+
+  keeps_links(tree, before)
+  prove tree.notes_drift()
+  prove every key: u64 {
+    if tree.holds(place / slot_count, key) and tree.has_drifted(key) { branch.drifted != 0 }
+  } by {
+    if tree.holds(place / slot_count, key) and tree.has_drifted(key) {
+      prove tree.leads(tree.place_for(place / slot_count, key), key)
+      prove has_bit(branch.drifted, branch.span.digit(key))
+    }
+  }
 }
 
 // The keys under a leaf's slot all have one path.
@@ -101,14 +184,19 @@ proof fn keeps_shape<V: Owned>(tree: Tree<V>, before: Tree<V>) {
   prove tree.has_leaves()
 }
 
-proof fn has_notes_ready<V: Owned>(tree: Tree<V>, before: Tree<V>) {
+proof fn keeps_other_notes<V: Owned>(tree: Tree<V>, before: Tree<V>, place: Int, chosen: SlotSet) {
   require before.is_linked(), before.notes_drift(), tree.last_copy == before.last_copy
   require tree.has_same_links(before), tree.has_same_drift(before)
   require every key: u64 {
-    if tree.has_drifted(key) { before.has_drifted(key) or before.notes_path(key) }
+    if tree.has_drifted(key) {
+      before.has_drifted(key) or tree.picks_under(place, chosen, key)
+    }
   }
 
-  claim tree.notes_drift()
+  claim tree.notes_drift_unless_picked(place, chosen)
+  claim if every key: u64 { tree.has_drifted(key) == before.has_drifted(key) } {
+    tree.notes_drift()
+  }
 }
 
 proof fn writes_marks<V: Owned>(
@@ -126,12 +214,6 @@ proof fn writes_marks<V: Owned>(
 
   require before.is_valid(), before.has_leaf_at(place), mark < before.mark_count
   require before.lists_entries(place, entries, before.contents), chosen != 0, chosen & ~entries == 0
-  require every key: u64 {
-    if before.picks_under(place, chosen, key) and before.drifts_by(key, written) {
-      before.notes_path(key)
-    }
-  }
-
   require tree.only_records_at(place, before),
     tree.last_copy == before.last_copy,
     tree.sums_up_branches(except: nowhere)
@@ -165,7 +247,13 @@ proof fn writes_marks<V: Owned>(
       }
   }
 
-  claim tree.is_valid()
+  claim tree.stores_contents()
+    and tree.sums_up_leaves(except: nowhere)
+    and tree.is_full()
+    and tree.is_short()
+  claim tree.lists_entries(place, entries, tree.contents) and tree.is_in_use(place)
+  claim tree.notes_drift_unless_picked(place, chosen)
+  claim tree.notes_drift() or tree.copy_naming(mark) is not none
 
   keeps_links(tree, before)
   picks_only_under(before, place, entries)
@@ -222,7 +310,7 @@ proof fn writes_marks<V: Owned>(
 
   prove tree.sums_up_leaves(except: nowhere)
 
-  has_notes_ready(tree, before)
+  keeps_other_notes(tree, before, place, chosen)
   prove tree.is_full()
 }
 
