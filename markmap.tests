@@ -107,7 +107,12 @@ test "a missing key has no mark, even in a branch whose entries all have it" {
   expect not blocks.has_mark(5001, :dirty)
 }
 
-expect "{NoEntry { key: 4 }}" == "there's no entry to mark at key 4"
+test "a move and a mark fail in the same words, which fit both" {
+  var blocks = MarkMap<Text, Flag>.new()
+  expect blocks.move(7, 1) fails NoEntry { key: 7 }
+  expect blocks.set_mark(7, :dirty) fails NoEntry { key: 7 }
+  expect "{NoEntry { key: 7 }}" == "there's no entry at key 7"
+}
 
 fn keys_of(entries: Search<Text>) -> List<u64> { entries.map(entry => entry.key) }
 
