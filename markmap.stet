@@ -53,5 +53,5 @@ fn checked_mark_count(type_name: Str, count: Int) -> MarkCount {
 pub data NoEntry { key: u64 }
 
 NoEntry is Shown {
-  fn text(self) -> LogLine { "there's no entry to mark at key {@key}" }
+  fn text(self) -> LogLine { "there's no entry at key {@key}" }
 }
