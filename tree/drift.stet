@@ -85,7 +85,7 @@ inline fn Tree.record_drift(
   proof keeps_links(self, old self)
 }
 
-// Notes every slot on the way to a key.
+// Notes a leaf's slot, and every slot above it.
 inline fn Tree.note_path(edit self, lowest: Place) {
   spec key = (old self).key_under(lowest)
   proved require @is_linked(), @has_leaf_at(lowest), @is_in_use(lowest)
@@ -113,10 +113,7 @@ inline fn Tree.note_path(edit self, lowest: Place) {
     place = branch.parent
   }
 
-  proof {
-    keeps_links(self, old self)
-    shares_path(self, lowest, key)
-  }
+  proof shares_path(self, lowest, key)
 }
 
 // Takes back the note on a slot where nothing has drifted any more, as far up as that's true.
@@ -126,6 +123,7 @@ inline fn Tree.clear_path(edit self, lowest: Place) {
 
   var place = lowest
   while edit @branches.items.get(branch_of(place)) is some(branch) {
+    // No note is missing at any step, since nothing under the next slot has drifted.
     invariant @only_notes_differ(old self)
     invariant place == nowhere or (@has_place(place) and not @has_drift_under(place))
     decreases (old self).levels_above(place)

@@ -139,9 +139,6 @@ inline fn Tree.change_edge_leaf(
     changes_leaf(self, old self, place, changed, keys, change)
     finishes_leaf(self, old self, place, keys, change)
     prove @lists_entries(place, entries, @goal(keys, change))
-    prove every key: u64 {
-      if @leads(place, key) { @is_changed_at(key, @goal(keys, change)) }
-    }
 
     reads_sets(self, place, entries, @goal(keys, change), change.mark)
     finds_drift(self, place, entries, @goal(keys, change))

@@ -329,18 +329,8 @@ proof fn deepens_bucket<V: Owned>(
     if tree.has_place(other) and tree.node_at(other) is not :branch(_) {
       tree.is_exact(other, tree.contents)
     }
-  } by {
-    if tree.has_place(other) and tree.node_at(other) is not :branch(_) {
-      if before.has_place(other) {
-        prove before.is_exact(other, before.contents)
-      } else {
-        prove other == added * slot_count + other % slot_count
-      }
-    }
   }
 
-  prove tree.sums_up_leaves(except: nowhere)
-  prove before.is_exact(place, before.contents)
   prove every condition: Condition {
     if condition < tree.conditions_in_use() {
       tree.says(place, condition) == tree.says_anywhere(added, condition)
@@ -354,7 +344,6 @@ proof fn deepens_bucket<V: Owned>(
   prove tree.sums_up_branches(except: nowhere)
   notes_bucket(before, index, branch.span, branch.drifted)
   prove tree.notes_drift()
-  prove tree.is_full()
 }
 
 spec fn has_slots_of(found: SlotSet, keys: Keys, entries: SlotSet, span: Span) -> Bool {

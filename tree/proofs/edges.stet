@@ -123,8 +123,6 @@ proof fn skips_slots<V: Owned>(
   } by {
     if tree.holds(branch, key) and not tree.is_under(branch, pending, key) {
       place = tree.place_for(branch, key)
-      prove tree.leads(place, key)
-      is_untouched_at(tree, place, keys, change)
       reads_affected(tree, place, keys, change)
       skips_slot(tree, place, keys, change)
     }
@@ -204,10 +202,6 @@ proof fn finds_drift<V: Owned>(tree: Tree<V>, place: Int, entries: SlotSet, goal
   spec drifted = entries & tree.drifted_entries(tree.node_at(place))
   claim every key: u64 {
     if tree.leads(place, key) and tree.has_drifted_in(goal, key) { drifted != 0 }
-  } by {
-    if tree.leads(place, key) and tree.has_drifted_in(goal, key) {
-      prove has_bit(drifted, tree.leaves.bit(tree.node_at(place), key))
-    }
   }
 }
 
@@ -247,7 +241,6 @@ proof fn changes_child<V: Owned>(
   }
 
   sums_up_slots(tree, place, child, goal, having(change.mark))
-  sums_up_slots(tree, place, child, goal, lacking(change.mark))
   prove every key: u64 {
     if tree.leads(place, key) and tree.has_drifted_in(goal, key) {
       tree.branches.items[child].drifted != 0
@@ -309,11 +302,6 @@ proof fn finishes_slot<V: Owned>(
   }
 
   prove tree.is_exact(place, goal) and identical(goal, changed.goal(keys, change))
-  prove every other: Place {
-    if other >= 0 and other / slot_count == branch {
-      has_bit(just_this, other % slot_count) == (other == place)
-    }
-  }
 
   records_goal(tree, changed, branch, just_this, keys, change)
   advances_on(tree, changed, before, branch, just_this, branch, just_this, goal)

@@ -400,8 +400,6 @@ proof fn knows_of_marks<V: Owned>(tree: Tree<V>, place: Int, index: Int, marks: 
         digit = slots.lowest(cluster.marks[mark] ^ cluster.entries)
         prove has_bit(cluster.entries & ~cluster.marks[mark], digit)
       }
-
-      prove tree.is_exact(place, tree.contents)
     }
   }
 }
@@ -449,13 +447,8 @@ proof fn removes_one_entry<V: Owned>(
   edits_one_entry(tree, before, place, key)
   keeps_links(tree, before)
   has_one_owner(before, place, key)
-  prove tree.is_full()
   prove every other: u64 {
     if before.leads(place, other) { before.agrees_at(node, other) }
-  }
-
-  prove every other: u64 {
-    if before.leads(place, other) and other != key { before.leaves.bit(node, other) != position }
   }
 
   span = before.branch_at(place).span
@@ -480,7 +473,6 @@ proof fn removes_one_entry<V: Owned>(
   }
 
   if others != 0 {
-    prove tree.is_exact(place, tree.contents)
     is_under_root(before, place / slot_count)
     prove any other: u64 { before.leads(place, other) and tree.contents.has(other) }
     prove tree.is_short()

@@ -325,7 +325,6 @@ proof fn records_goal<V: Owned>(
   prove tree.has_shape()
   prove tree.leaves_lag(goal)
   prove tree.summaries_lag(goal)
-  prove tree.notes_lag(goal)
   prove tree.only_touches(before, branch, touched)
 }
 

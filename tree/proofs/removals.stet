@@ -424,17 +424,9 @@ proof fn leaves_no_drift<V: Owned>(
 
   claim not tree.has_drift_under(place)
 
-  keeps_links(tree, before)
   has_one_owner(before, place, key)
   prove every other: u64 {
     if before.leads(place, other) and other != key { not before.has_drifted(other) }
-  } by {
-    if before.leads(place, other) and other != key and before.has_drifted(other) {
-      prove before.agrees_at(node, other)
-      prove before.leaves.bit(node, other) != position
-      prove has_bit(others, before.leaves.bit(node, other))
-      prove has_bit(before.drifted_entries(node), before.leaves.bit(node, other))
-    }
   }
 }
 

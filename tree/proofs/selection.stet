@@ -107,9 +107,6 @@ proof fn takes_matches<V: Owned>(
   (scan, node) = (before.scan, found.link.node())
   ranks_matches(before, tree, found)
   picks_entries(tree, found.place, found.slot_key, entries)
-  prove every key: u64 {
-    scan.has_between(before.count, selection.count, key) == tree.picks(found.place, entries, key)
-  }
 
   // The last key that's taken is in this leaf, so it's that of the highest entry.
   last = scan.keys[selection.count - 1]

@@ -222,7 +222,6 @@ proof fn copies_summaries<V: Owned>(
     if tree.has_place(place)
         and place / slot_count == branch
         and has_bit(covered, place % slot_count) {
-      prove before.is_covered(place, keys) and before.is_exact(place, before.contents)
       contents.meet_after_change(before.contents, keys, change, span, place % slot_count, condition)
     }
   }
@@ -234,12 +233,6 @@ proof fn copies_summaries<V: Owned>(
   } by {
     if before.is_under(branch, covered, key) {
       foresees_drift(before, branch, covered, keys, change, key)
-    }
-  }
-
-  prove every place: Place {
-    if not (place / slot_count == branch and has_bit(covered, place % slot_count)) {
-      tree.keeps_note(before, place)
     }
   }
 

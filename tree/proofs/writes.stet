@@ -107,8 +107,6 @@ proof fn mends_notes<V: Owned>(tree: Tree<V>, before: Tree<V>, key: u64) {
   require before.is_linked(), before.notes_drift_but(key)
   require tree.only_adds_notes(before), tree.notes_path(key)
   claim tree.notes_drift()
-
-  keeps_links(tree, before)
 }
 
 // A branch with no notes has nothing under it that has drifted.
@@ -124,7 +122,6 @@ proof fn clears_note<V: Owned>(tree: Tree<V>, before: Tree<V>, place: Int) {
   }
 
   keeps_links(tree, before)
-  prove tree.notes_drift()
   prove every key: u64 {
     if tree.holds(place / slot_count, key) and tree.has_drifted(key) { branch.drifted != 0 }
   } by {
