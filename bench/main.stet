@@ -56,6 +56,8 @@ fn time_searches(edit blocks: Blocks, handful: [u64]) {
     1
   })
 
+  // This changes no mark, and ends the skipping that follows the copies above.
+  blocks.copy_mark_in(KeyRange.all(), source: :saving, target: :dirty)
   for key in handful { blocks.set_mark(key, :dirty) }
   time("find 10 dirty and not saving", 100_000, _ => count_unsaved(blocks))
 
