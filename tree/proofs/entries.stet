@@ -451,6 +451,12 @@ proof fn removes_one_entry<V: Owned>(
     if before.leads(place, other) { before.agrees_at(node, other) }
   }
 
+  // This is why `others` lists what's left.
+  prove every other: u64 {
+    if before.leads(place, other) and other != key { before.leaves.bit(node, other) != position }
+  }
+
+  prove before.lists_entries(place, others, tree.contents)
   span = before.branch_at(place).span
   prove before.is_exact(place, before.contents)
   reads_sets(before, place, others, tree.contents, 0)
@@ -465,8 +471,12 @@ proof fn removes_one_entry<V: Owned>(
       }
 
       if before.contents.meets(key, condition) {
-        prove before.contents.meets_under(span, place % slot_count, condition)
+        // The slot loses this just when no other entry meets it.
+        prove before.says(place, condition)
+        prove before.is_lost(condition, node, position, others)
+          != tree.contents.meets_under(span, place % slot_count, condition)
       } else {
+        prove not before.is_lost(condition, node, position, others)
         contents.meet_alike(tree.contents, before.contents, span, place % slot_count, condition)
       }
     }
