@@ -1,0 +1,346 @@
+// Runs generated edits on the map and on a plain list, which have to agree.
+
+import markmap { KeyRange, Mark }
+import random
+import ./fixtures { Eight, Flag, One, max_key }
+import ./generators {
+  random_flag, random_idle_step, random_key, random_query, random_range, random_run, random_spot,
+  take_random_step,
+}
+import ./pair { Area, Pair, Query, Spot, Step }
+import ../tree/map { tree_of }
+import ../tree/tree { lose_leaves_of }
+
+test "the map agrees with a plain list after every edit" (
+  steps: List<Step<Spot>>,
+  first: Spot,
+  last: Spot,
+) {
+  var pair = Pair.new(Eight.all)
+  for step in steps {
+    pair.take_step(step, spot => spot.key())
+    pair.expect_same_contents()
+  }
+
+  pair.expect_same_searches(KeyRange.all())
+  pair.expect_same_searches(KeyRange(first.key(), last.key()))
+  for area in Area.all {
+    for offset in 0..8 { pair.expect_same_at(area.start + u64(offset)) }
+  }
+}
+
+// No Spot is near these keys, though a range can span them.
+const quiet_keys = KeyRange { first: 1 << 20, last: (1 << 20) + 199 }
+
+// Flag 0 is the copy's source, and flag 1 its target.
+test "after a copy, a search skips the keys where no edit has named either mark" (
+  steps: List<Step<Spot>>,
+) {
+  var pair = Pair.new(Eight.all)
+  for key in quiet_keys.first..=quiet_keys.last {
+    pair.take_step<u64>(:put(key, 0), same => same)
+    if key % 2 == 0 { pair.take_step<u64>(:set_mark(key, 0), same => same) }
+  }
+
+  pair.take_step<u64>(:copy_mark_in(0, u64.max_value(), 0, 1), same => same)
+  for step in steps {
+    if not disturbs_quiet_keys(step) { pair.take_step(step, spot => spot.key()) }
+  }
+
+  lose_leaves_of(edit tree_of(edit pair.map), quiet_keys)
+  pair.expect_same_search([0], [1], KeyRange.all())
+}
+
+// Only the latest copy of one mark to another across all keys is followed, whichever those are.
+fn disturbs_quiet_keys(step: Step<Spot>) -> Bool {
+  (keys, flag) = match step {
+    :set_mark_in(first, last, flag)
+      | :clear_mark_in(first, last, flag)
+      | :copy_mark_in(first, last, _, flag) => (KeyRange(first.key(), last.key()), flag)
+    :set_mark_where(query, flag) | :clear_mark_where(query, flag) =>
+      (KeyRange(query.first.key(), query.last.key()), flag)
+    :remove_where(query) =>
+      return KeyRange(query.first.key(), query.last.key()).has(quiet_keys.first)
+    else => return false
+  }
+
+  (flag <= 1 and keys.has(quiet_keys.first))
+    or (step is :copy_mark_in(_, _, source, _) and source != flag and keys == KeyRange.all())
+}
+
+// A generated list of steps is too short to fill a node, or to mix many marks in one.
+test "the map agrees with a plain list through a long run" {
+  seed = each(0..4)
+  compare_long_run(Flag.all, seed)
+  compare_long_run(Eight.all, seed)
+}
+
+fn compare_long_run<M: Mark + Plain>(marks: [M], seed: Int) {
+  var pair = Pair.new(marks), rng = random.new(seed)
+  for round in 0..1000 {
+    take_random_step(edit pair, edit rng, random_spot(edit rng).key(), random_spot(edit rng).key())
+    pair.expect_same_contents()
+    pair.expect_same_at(random_spot(edit rng).key())
+    if round % 10 == 0 { pair.expect_same_searches(random_range(edit rng)) }
+  }
+}
+
+test "the map agrees with a plain list when its leaves and a branch are full" {
+  if each(true, false) { compare_full(Flag.all) } else { compare_full(Eight.all) }
+}
+
+fn compare_full<M: Mark + Plain>(marks: [M]) {
+  var pair = Pair.new(marks), rng = random.new(1)
+  var keys = List.filled_by(4200, n => u64(n))
+  rng.shuffle(edit keys)
+  for value, key in keys {
+    expect pair.map.put(key, value) == pair.model.put(key, value)
+  }
+
+  for round in 0..100 {
+    take_random_step(edit pair, edit rng, random_spot(edit rng).key(), random_spot(edit rng).key())
+    pair.expect_same_contents()
+    if round % 10 == 0 { pair.expect_same_searches(KeyRange.all()) }
+  }
+
+  for removed, key in keys {
+    pair.take_step<u64>(:remove(key), same => same)
+    if removed % 200 == 0 or pair.map.size < 100 { pair.expect_same_contents() }
+  }
+}
+
+// Runs of keys overlap at many densities, so that parts of the tree fill up and thin out again.
+test "the map agrees with a plain list as runs of keys come and go" {
+  set_time_limit(120s)
+  seed = each(0..6)
+  if each(true, false) { compare_runs(Flag.all, seed) } else { compare_runs(Eight.all, seed) }
+}
+
+fn compare_runs<M: Mark + Plain>(marks: [M], seed: Int) {
+  var pair = Pair.new(marks), rng = random.new(seed)
+  for _ in 0..30 {
+    keys = random_run(edit rng, near: random_key(pair, edit rng))
+    is_removal = rng.below(3) == 0
+    for value, key in keys {
+      pair.take_step<u64>(if is_removal { :remove(key) } else { :put(key, value) }, same => same)
+    }
+
+    for _ in 0..12 {
+      take_random_step(edit pair, edit rng, random_key(pair, edit rng), random_key(pair, edit rng))
+    }
+
+    pair.expect_same_contents()
+    pair.expect_same_at(random_key(pair, edit rng))
+    first = random_key(pair, edit rng)
+    pair.expect_same_searches(KeyRange(first, first.saturating_add(u64(1) << rng.below(40))))
+  }
+
+  pair.expect_same_searches(KeyRange.all())
+  while pair.model.rows.last() is some(largest) {
+    pair.take_step(:remove(u64(largest.key)), same => same)
+    expect pair.map.height() == pair.model.height()
+    if pair.map.size % 64 == 0 { pair.expect_same_contents() }
+  }
+}
+
+// These runs have the same low digits, so their branches compete for the same shortcuts.
+test "the map agrees with a plain list as many branches come and go" {
+  var pair = Pair.new(Flag.all), rng = random.new(1)
+  starts = List.filled_by(24, n => u64(n % 4) << 30 | u64(n / 4) << 12)
+  for round in 0..60 {
+    start = starts[if round < starts.size { round } else { rng.below(starts.size) }]
+    is_there = pair.map.has(start)
+    for key in start..start + 66 {
+      pair.take_step<u64>(if is_there { :remove(key) } else { :put(key, round) }, same => same)
+    }
+
+    for other in starts { pair.expect_same_at(other + 1) }
+  }
+
+  pair.expect_same_contents()
+}
+
+// Keys one apart go from a bucket to a cluster and a block, and back to a cluster. Those further
+// apart split their buckets and push them down, and the furthest are stored in two halves.
+test "an entry keeps its own marks as it moves from one kind of leaf to another" {
+  stride: u64 = each(1, 3, 64, 1 << 20, 1 << 40)
+  is_shuffled = each(true, false)
+  compare_moves(One.all, stride, is_shuffled)
+  compare_moves(Flag.all, stride, is_shuffled)
+  compare_moves(Eight.all, stride, is_shuffled)
+}
+
+fn compare_moves<M: Mark + Plain>(marks: [M], stride: u64, is_shuffled: Bool) {
+  var pair = Pair.new(marks), rng = random.new(1), keys = List.filled_by(200, n => u64(n) * stride)
+  if is_shuffled { rng.shuffle(edit keys) }
+  for value, key in keys {
+    pair.take_step<u64>(:put(key, value), same => same)
+    for flag in 0..marks.size {
+      if rng.below(2) == 0 { pair.take_step<u64>(:set_mark(key, flag), same => same) }
+    }
+  }
+
+  pair.expect_same_searches(KeyRange.all())
+  for removed, key in keys {
+    if removed % 20 == 0 { pair.expect_same_contents() }
+    pair.take_step<u64>(:remove(key), same => same)
+  }
+}
+
+// The strides make blocks, clusters, shared buckets, buckets with a slot to themselves and far
+// ones.
+test "the map agrees with a plain list as searches select what to mark or remove" {
+  stride: u64 = each(1, 3, 40, 64, 1 << 20, 1 << 55)
+  seed = each(0..2)
+  compare_selections(One.all, stride, seed)
+  compare_selections(Flag.all, stride, seed)
+  compare_selections(Eight.all, stride, seed)
+}
+
+fn compare_selections<M: Mark + Plain>(marks: [M], stride: u64, seed: Int) {
+  var pair = Pair.new(marks), rng = random.new(seed)
+  for round in 0..80 {
+    if round % 10 == 0 {
+      for n in 0..200 { pair.take_step<u64>(:put(u64(n) * stride, n), same => same) }
+      pair.take_step<u64>(:put(u64(1) << rng.below(64), round), same => same)
+    }
+
+    for _ in 0..8 {
+      take_random_step(edit pair, edit rng, random_key(pair, edit rng), random_key(pair, edit rng))
+    }
+
+    (query, flag) = (random_query(pair, edit rng), random_flag(pair, edit rng))
+    step: Step<u64> = match rng.below(3) {
+      0 => :set_mark_where(query, flag)
+      1 => :clear_mark_where(query, flag)
+      else => :remove_where(query)
+    }
+
+    pair.take_step(step, same => same)
+    pair.expect_same_contents()
+  }
+}
+
+// Each run is far from the others, so a removal releases the branch that its search has reached.
+test "a removal goes on past the branches that it releases" {
+  var pair = Pair.new(Flag.all), rng = random.new(each(0..4))
+  for _ in 0..12 {
+    for value, key in random_run(edit rng, near: u64(1) << rng.below(64)) {
+      pair.take_step<u64>(:put(key, value), same => same)
+    }
+  }
+
+  while not pair.map.is_empty() {
+    first = if rng.below(4) == 0 { 0 } else { random_key(pair, edit rng) }
+    query = Query<u64> { having: [], lacking: [], first, last: max_key, limit: rng.below(400) }
+    pair.take_step(:remove_where(query), same => same)
+    pair.expect_same_contents()
+  }
+}
+
+// Entries move among keys of one stride, so that they leave and join each kind of leaf, and now and
+// then to a key that's far away.
+test "the map agrees with a plain list as entries move to free and taken keys" {
+  stride: u64 = each(1, 3, 40, 64, 1 << 20, 1 << 55)
+  compare_new_keys(One.all, stride)
+  compare_new_keys(Flag.all, stride)
+  compare_new_keys(Eight.all, stride)
+}
+
+fn compare_new_keys<M: Mark + Plain>(marks: [M], stride: u64) {
+  var pair = Pair.new(marks), rng = random.new(1)
+  for round in 0..300 {
+    if round % 20 == 0 {
+      for n in 0..200 {
+        pair.take_step<u64>(:put(u64(n) * stride, 200 * round + n), same => same)
+      }
+    }
+
+    take_random_step(edit pair, edit rng, random_key(pair, edit rng), random_key(pair, edit rng))
+    new_key = if rng.below(8) == 0 {
+      random_spot(edit rng).key()
+    } else {
+      u64(rng.below(300)) * stride
+    }
+
+    pair.take_step<u64>(:move(random_key(pair, edit rng), new_key), same => same)
+    pair.expect_same_contents()
+    if round % 30 == 0 { pair.expect_same_searches(KeyRange.all()) }
+  }
+}
+
+// The new keys fill leaves and branches of their own, while the old ones drain theirs.
+test "the map agrees with a plain list as a whole run of keys is renumbered" {
+  var pair = Pair.new(Eight.all), rng = random.new(1), keys = List.filled_by(200, n => u64(n))
+  for value, key in keys {
+    pair.take_step<u64>(:put(key, value), same => same)
+    pair.take_step<u64>(:set_mark(key, random_flag(pair, edit rng)), same => same)
+  }
+
+  pair.take_step<u64>(:set_mark_in(0, max_key, 7), same => same)
+  pair.take_step<u64>(:copy_mark_in(0, max_key, 0, 1), same => same)
+  pair.take_step<u64>(:set_mark_in(50, 70, 0), same => same)
+  if each(true, false) { rng.shuffle(edit keys) }
+  distance: u64 = each(200, 1 << 40, max_key - 199)
+  for (old_start, new_start) in [(u64(0), distance), (distance, u64(0))] {
+    for key in keys {
+      pair.take_step<u64>(:move(old_start + key, new_start + key), same => same)
+      pair.expect_same_contents()
+    }
+  }
+}
+
+// The map has a past, which includes earlier copies. Flag 0 is the last one's source, and flag 1
+// its target. Whole runs of entries move, so that leaves and branches come and go.
+test "after a copy and any moves, a search only has to enter the slots that lead to a match" (
+  seed: Int,
+  size: u8,
+) {
+  var pair = Pair.new(Flag.all), rng = random.new(seed)
+  for key in random_run(edit rng, near: random_key(pair, edit rng)).first_items(size) {
+    pair.take_step<u64>(:put(key, 0), same => same)
+    if rng.below(2) == 0 { pair.take_step<u64>(:set_mark(key, 0), same => same) }
+  }
+
+  for _ in 0..6 {
+    take_random_step(edit pair, edit rng, random_key(pair, edit rng), random_key(pair, edit rng))
+  }
+
+  pair.take_step<u64>(:put(random_key(pair, edit rng), 0), same => same)
+  pair.take_step<u64>(:copy_mark_in(0, max_key, 0, 1), same => same)
+  for (key, _) in pair.model.scan([], [0], 0, max_key) {
+    if rng.below(16) == 0 { pair.take_step<u64>(:set_mark(key, 0), same => same) }
+  }
+
+  for _ in 0..3 {
+    old_keys = pair.model.rows.map(row => row.key)
+    for at, new_key in random_run(edit rng, near: random_key(pair, edit rng)) {
+      pair.take_step<u64>(:move(old_keys.get(at) else break, new_key), same => same)
+      if at % 8 == 0 { pair.expect_same_contents() }
+    }
+
+    pair.expect_same_contents()
+  }
+}
+
+// This holds even where an earlier copy of a third mark has left some needless notes.
+test "writing marks as they already are never gives a search more to enter" (seed: Int, size: u8) {
+  var pair = Pair.new(Flag.all), rng = random.new(seed)
+  for key in random_run(edit rng, near: random_key(pair, edit rng)).first_items(size) {
+    pair.take_step<u64>(:put(key, 0), same => same)
+    pair.take_step<u64>(:set_mark(key, random_flag(pair, edit rng)), same => same)
+  }
+
+  pair.take_step<u64>(:copy_mark_in(0, max_key, 0, 1), same => same)
+  for _ in 0..20 {
+    take_random_step(edit pair, edit rng, random_key(pair, edit rng), random_key(pair, edit rng))
+    if pair.model.rows.is_empty() { return }
+
+    notes = tree_of(pair.map).branches.items.map(branch => branch.drifted)
+    pair.take_step(random_idle_step(pair, edit rng), same => same)
+    pair.expect_same_contents()
+    for index, branch in tree_of(pair.map).branches.items {
+      expect branch.drifted & ~notes[index] == 0
+    }
+  }
+}

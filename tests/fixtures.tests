@@ -1,0 +1,9 @@
+// The marks that several files of tests share.
+
+pub type Flag = dirty | saving | pinned
+
+// The fewest marks that a map can have, and the most.
+pub type One = only
+pub type Eight = a | b | c | d | e | f | g | h
+
+pub const max_key = u64.max_value()
