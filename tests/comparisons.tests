@@ -18,7 +18,7 @@ test "the map agrees with a plain list after every edit" (
 ) {
   var pair = Pair.new(Eight.all)
   for step in steps {
-    pair.take_step(step, spot => spot.key())
+    pair.take_step_at_spots(step)
     pair.expect_same_contents()
   }
 
@@ -38,13 +38,13 @@ test "after a copy, a search skips the keys where no edit has named either mark"
 ) {
   var pair = Pair.new(Eight.all)
   for key in quiet_keys.first..=quiet_keys.last {
-    pair.take_step<u64>(:put(key, 0), same => same)
-    if key % 2 == 0 { pair.take_step<u64>(:set_mark(key, 0), same => same) }
+    pair.take_step(:put(key, 0))
+    if key % 2 == 0 { pair.take_step(:set_mark(key, 0)) }
   }
 
-  pair.take_step<u64>(:copy_mark_in(0, u64.max_value(), 0, 1), same => same)
+  pair.take_step(:copy_mark_in(0, u64.max_value(), 0, 1))
   for step in steps {
-    if not disturbs_quiet_keys(step) { pair.take_step(step, spot => spot.key()) }
+    if not disturbs_quiet_keys(step) { pair.take_step_at_spots(step) }
   }
 
   lose_leaves_of(edit tree_of(edit pair.map), quiet_keys)
@@ -104,7 +104,7 @@ fn compare_full<M: Mark + Plain>(marks: [M]) {
   }
 
   for removed, key in keys {
-    pair.take_step<u64>(:remove(key), same => same)
+    pair.take_step(:remove(key))
     if removed % 200 == 0 or pair.map.size < 100 { pair.expect_same_contents() }
   }
 }
@@ -122,7 +122,7 @@ fn compare_runs<M: Mark + Plain>(marks: [M], seed: Int) {
     keys = random_run(edit rng, near: random_key(pair, edit rng))
     is_removal = rng.below(3) == 0
     for value, key in keys {
-      pair.take_step<u64>(if is_removal { :remove(key) } else { :put(key, value) }, same => same)
+      pair.take_step(if is_removal { :remove(key) } else { :put(key, value) })
     }
 
     for _ in 0..12 {
@@ -137,7 +137,7 @@ fn compare_runs<M: Mark + Plain>(marks: [M], seed: Int) {
 
   pair.expect_same_searches(KeyRange.all())
   while pair.model.rows.last() is some(largest) {
-    pair.take_step(:remove(u64(largest.key)), same => same)
+    pair.take_step(:remove(u64(largest.key)))
     expect pair.map.height() == pair.model.height()
     if pair.map.size % 64 == 0 { pair.expect_same_contents() }
   }
@@ -151,7 +151,7 @@ test "the map agrees with a plain list as many branches come and go" {
     start = starts[if round < starts.size { round } else { rng.below(starts.size) }]
     is_there = pair.map.has(start)
     for key in start..start + 66 {
-      pair.take_step<u64>(if is_there { :remove(key) } else { :put(key, round) }, same => same)
+      pair.take_step(if is_there { :remove(key) } else { :put(key, round) })
     }
 
     for other in starts { pair.expect_same_at(other + 1) }
@@ -174,16 +174,16 @@ fn compare_moves<M: Mark + Plain>(marks: [M], stride: u64, is_shuffled: Bool) {
   var pair = Pair.new(marks), rng = random.new(1), keys = List.filled_by(200, n => u64(n) * stride)
   if is_shuffled { rng.shuffle(edit keys) }
   for value, key in keys {
-    pair.take_step<u64>(:put(key, value), same => same)
+    pair.take_step(:put(key, value))
     for flag in 0..marks.size {
-      if rng.below(2) == 0 { pair.take_step<u64>(:set_mark(key, flag), same => same) }
+      if rng.below(2) == 0 { pair.take_step(:set_mark(key, flag)) }
     }
   }
 
   pair.expect_same_searches(KeyRange.all())
   for removed, key in keys {
     if removed % 20 == 0 { pair.expect_same_contents() }
-    pair.take_step<u64>(:remove(key), same => same)
+    pair.take_step(:remove(key))
   }
 }
 
@@ -201,8 +201,8 @@ fn compare_selections<M: Mark + Plain>(marks: [M], stride: u64, seed: Int) {
   var pair = Pair.new(marks), rng = random.new(seed)
   for round in 0..80 {
     if round % 10 == 0 {
-      for n in 0..200 { pair.take_step<u64>(:put(u64(n) * stride, n), same => same) }
-      pair.take_step<u64>(:put(u64(1) << rng.below(64), round), same => same)
+      for n in 0..200 { pair.take_step(:put(u64(n) * stride, n)) }
+      pair.take_step(:put(u64(1) << rng.below(64), round))
     }
 
     for _ in 0..8 {
@@ -216,7 +216,7 @@ fn compare_selections<M: Mark + Plain>(marks: [M], stride: u64, seed: Int) {
       else => :remove_where(query)
     }
 
-    pair.take_step(step, same => same)
+    pair.take_step(step)
     pair.expect_same_contents()
   }
 }
@@ -226,14 +226,14 @@ test "a removal goes on past the branches that it releases" {
   var pair = Pair.new(Flag.all), rng = random.new(each(0..4))
   for _ in 0..12 {
     for value, key in random_run(edit rng, near: u64(1) << rng.below(64)) {
-      pair.take_step<u64>(:put(key, value), same => same)
+      pair.take_step(:put(key, value))
     }
   }
 
   while not pair.map.is_empty() {
     first = if rng.below(4) == 0 { 0 } else { random_key(pair, edit rng) }
     query = Query<u64> { having: [], lacking: [], first, last: max_key, limit: rng.below(400) }
-    pair.take_step(:remove_where(query), same => same)
+    pair.take_step(:remove_where(query))
     pair.expect_same_contents()
   }
 }
@@ -251,9 +251,7 @@ fn compare_new_keys<M: Mark + Plain>(marks: [M], stride: u64) {
   var pair = Pair.new(marks), rng = random.new(1)
   for round in 0..300 {
     if round % 20 == 0 {
-      for n in 0..200 {
-        pair.take_step<u64>(:put(u64(n) * stride, 200 * round + n), same => same)
-      }
+      for n in 0..200 { pair.take_step(:put(u64(n) * stride, 200 * round + n)) }
     }
 
     take_random_step(edit pair, edit rng, random_key(pair, edit rng), random_key(pair, edit rng))
@@ -263,7 +261,7 @@ fn compare_new_keys<M: Mark + Plain>(marks: [M], stride: u64) {
       u64(rng.below(300)) * stride
     }
 
-    pair.take_step<u64>(:move(random_key(pair, edit rng), new_key), same => same)
+    pair.take_step(:move(random_key(pair, edit rng), new_key))
     pair.expect_same_contents()
     if round % 30 == 0 { pair.expect_same_searches(KeyRange.all()) }
   }
@@ -273,18 +271,18 @@ fn compare_new_keys<M: Mark + Plain>(marks: [M], stride: u64) {
 test "the map agrees with a plain list as a whole run of keys is renumbered" {
   var pair = Pair.new(Eight.all), rng = random.new(1), keys = List.filled_by(200, n => u64(n))
   for value, key in keys {
-    pair.take_step<u64>(:put(key, value), same => same)
-    pair.take_step<u64>(:set_mark(key, random_flag(pair, edit rng)), same => same)
+    pair.take_step(:put(key, value))
+    pair.take_step(:set_mark(key, random_flag(pair, edit rng)))
   }
 
-  pair.take_step<u64>(:set_mark_in(0, max_key, 7), same => same)
-  pair.take_step<u64>(:copy_mark_in(0, max_key, 0, 1), same => same)
-  pair.take_step<u64>(:set_mark_in(50, 70, 0), same => same)
+  pair.take_step(:set_mark_in(0, max_key, 7))
+  pair.take_step(:copy_mark_in(0, max_key, 0, 1))
+  pair.take_step(:set_mark_in(50, 70, 0))
   if each(true, false) { rng.shuffle(edit keys) }
   distance: u64 = each(200, 1 << 40, max_key - 199)
   for (old_start, new_start) in [(u64(0), distance), (distance, u64(0))] {
     for key in keys {
-      pair.take_step<u64>(:move(old_start + key, new_start + key), same => same)
+      pair.take_step(:move(old_start + key, new_start + key))
       pair.expect_same_contents()
     }
   }
@@ -298,24 +296,24 @@ test "after a copy and any moves, a search only has to enter the slots that lead
 ) {
   var pair = Pair.new(Flag.all), rng = random.new(seed)
   for key in random_run(edit rng, near: random_key(pair, edit rng)).first_items(size) {
-    pair.take_step<u64>(:put(key, 0), same => same)
-    if rng.below(2) == 0 { pair.take_step<u64>(:set_mark(key, 0), same => same) }
+    pair.take_step(:put(key, 0))
+    if rng.below(2) == 0 { pair.take_step(:set_mark(key, 0)) }
   }
 
   for _ in 0..6 {
     take_random_step(edit pair, edit rng, random_key(pair, edit rng), random_key(pair, edit rng))
   }
 
-  pair.take_step<u64>(:put(random_key(pair, edit rng), 0), same => same)
-  pair.take_step<u64>(:copy_mark_in(0, max_key, 0, 1), same => same)
+  pair.take_step(:put(random_key(pair, edit rng), 0))
+  pair.take_step(:copy_mark_in(0, max_key, 0, 1))
   for (key, _) in pair.model.scan([], [0], 0, max_key) {
-    if rng.below(16) == 0 { pair.take_step<u64>(:set_mark(key, 0), same => same) }
+    if rng.below(16) == 0 { pair.take_step(:set_mark(key, 0)) }
   }
 
   for _ in 0..3 {
     old_keys = pair.model.rows.map(row => row.key)
     for at, new_key in random_run(edit rng, near: random_key(pair, edit rng)) {
-      pair.take_step<u64>(:move(old_keys.get(at) else break, new_key), same => same)
+      pair.take_step(:move(old_keys.get(at) else break, new_key))
       if at % 8 == 0 { pair.expect_same_contents() }
     }
 
@@ -327,17 +325,17 @@ test "after a copy and any moves, a search only has to enter the slots that lead
 test "writing marks as they already are never gives a search more to enter" (seed: Int, size: u8) {
   var pair = Pair.new(Flag.all), rng = random.new(seed)
   for key in random_run(edit rng, near: random_key(pair, edit rng)).first_items(size) {
-    pair.take_step<u64>(:put(key, 0), same => same)
-    pair.take_step<u64>(:set_mark(key, random_flag(pair, edit rng)), same => same)
+    pair.take_step(:put(key, 0))
+    pair.take_step(:set_mark(key, random_flag(pair, edit rng)))
   }
 
-  pair.take_step<u64>(:copy_mark_in(0, max_key, 0, 1), same => same)
+  pair.take_step(:copy_mark_in(0, max_key, 0, 1))
   for _ in 0..20 {
     take_random_step(edit pair, edit rng, random_key(pair, edit rng), random_key(pair, edit rng))
     if pair.model.rows.is_empty() { return }
 
     notes = tree_of(pair.map).branches.items.map(branch => branch.drifted)
-    pair.take_step(random_idle_step(pair, edit rng), same => same)
+    pair.take_step(random_idle_step(pair, edit rng))
     pair.expect_same_contents()
     for index, branch in tree_of(pair.map).branches.items {
       expect branch.drifted & ~notes[index] == 0

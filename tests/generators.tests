@@ -57,7 +57,7 @@ pub fn take_random_step<M: Mark + Plain>(
     else => :copy_mark_in(key, last, random_flag(pair, edit rng), flag)
   }
 
-  pair.take_step(step, same => same)
+  pair.take_step(step)
 }
 
 pub fn random_query<M: Mark + Plain>(pair: Pair<M>, edit rng: random.Rng) -> Query<u64> {

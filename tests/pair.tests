@@ -21,7 +21,7 @@ pub data Spot { area: Area, offset: u8 where it < 8 }
 
 pub fn Spot.key(self) -> u64 { @area.start + @offset }
 
-// A K is a key, or something that stands for one.
+// One call that edits a map. A K is a key, or a Spot that stands for one in a test's parameters.
 pub type Step<K> =
   | put(K, Int)
   | update(K, Int)
@@ -58,7 +58,11 @@ pub data Pair<M: Mark + Plain> {
 // The marks have to be all of their type's cases.
 pub fn Pair.new(marks: [M]) -> Pair<M> { Pair { map: MarkMap.new(), model: Model {}, marks } }
 
-pub fn Pair.take_step<M: Mark + Plain, K>(edit self, step: Step<K>, key_of: fn(K) -> u64) {
+pub fn Pair.take_step(edit self, step: Step<u64>) { @apply(step, key => key) }
+
+pub fn Pair.take_step_at_spots(edit self, step: Step<Spot>) { @apply(step, spot => spot.key()) }
+
+fn Pair.apply<M: Mark + Plain, K>(edit self, step: Step<K>, key_of: fn(K) -> u64) {
   match step {
     :put(spot, value) => expect @map.put(key_of(spot), value) == @model.put(key_of(spot), value)
     :update(spot, new_value) => {
