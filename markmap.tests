@@ -1,6 +1,8 @@
-import ./tests/fixtures { Eight, Flag, max_key }
+// Plain examples of each call. tests/skipping.tests has the tests of the skipping after a copy, and
+// tests/comparisons.tests checks generated edits against a plain list.
+
+import ./tests/fixtures { Eight, Flag, keys_of, max_key }
 import ./tree/map { tree_of }
-import ./tree/tree { lose_leaves_but, lose_links }
 
 test "a key gives back the last value that was put under it" {
   var blocks = MarkMap<Text, Flag>.new()
@@ -110,8 +112,6 @@ test "a move and a mark fail in the same words, which fit both" {
   expect "{NoEntry { key: 7 }}" == "there's no entry at key 7"
 }
 
-fn keys_of(entries: Search<Text>) -> List<u64> { entries.map(entry => entry.key) }
-
 test "a search finds the blocks that are changed and aren't being saved, in key order" {
   var blocks = sample_blocks()
   for key in sample_keys[1..] { blocks.set_mark(key, :dirty) }
@@ -190,78 +190,6 @@ test "after a copy, a search finds the entries that gain its source or lose its 
   expect keys_of(blocks.search(having: [:dirty], lacking: [:saving])) == [63, 5000, 1_000_000]
 }
 
-// The summaries alone can't rule out a leaf here, since each has entries with and without each
-// mark.
-fn half_saving_blocks() -> MarkMap<Text, Flag> {
-  var blocks = MarkMap<Text, Flag>.new()
-  for key in 0..200 { blocks.put(u64(key), "") }
-  for key in 0..200 by 2 { blocks.set_mark(u64(key), :dirty) }
-  blocks.copy_mark_in(KeyRange.all(), source: :dirty, target: :saving)
-  blocks
-}
-
-test "after a copy, a search skips the branches where neither mark has changed since" {
-  var blocks = half_saving_blocks()
-  blocks.set_mark(1, :pinned)
-  blocks.put(200, "late")
-  blocks.remove(70)
-  lose_links(edit tree_of(edit blocks))
-
-  lacking: List<Flag> = each([:saving], [:saving, :pinned], [:pinned, :saving])
-  expect keys_of(blocks.search(having: [:dirty], lacking: lacking)) == []
-  expect blocks.first_key(having: [:dirty], lacking: lacking) is none
-}
-
-test "the skipping after a copy outlasts edits across a range that leave no new block to save" {
-  var blocks = half_saving_blocks()
-  blocks.set_mark_in(KeyRange(0, 2), :pinned)
-  blocks.clear_mark_in(KeyRange(10, 140), :dirty)
-  blocks.set_mark_in(KeyRange(150, 160), :saving)
-  blocks.copy_mark_in(KeyRange(60, 199), source: :dirty, target: :saving)
-  lose_links(edit tree_of(edit blocks))
-  expect keys_of(blocks.search(having: [:dirty], lacking: [:saving])) == []
-}
-
-test "the next copy forgets what had drifted from the last" {
-  var blocks = half_saving_blocks()
-  blocks.set_mark_in(KeyRange(63, 65), :dirty)
-  expect keys_of(blocks.search(having: [:dirty], lacking: [:saving])) == [63, 65]
-  blocks.copy_mark_in(KeyRange.all(), source: :dirty, target: :saving)
-  lose_links(edit tree_of(edit blocks))
-  expect keys_of(blocks.search(having: [:dirty], lacking: [:saving])) == []
-}
-
-test "setting a mark that's set, or clearing one that's clear, costs none of the skipping" {
-  var blocks = half_saving_blocks()
-  by_range = each(false, true)
-  for key in u64(0)..200 {
-    if key % 2 == 0 {
-      if by_range {
-        blocks.set_mark_in(KeyRange(key, key), :dirty)
-      } else {
-        blocks.set_mark(key, :dirty)
-      }
-    } else {
-      if by_range {
-        blocks.clear_mark_in(KeyRange(key, key), :saving)
-      } else {
-        blocks.clear_mark(key, :saving)
-      }
-    }
-  }
-
-  blocks.set_mark(1, :dirty)
-  expect_one_late_block(blocks, 1)
-}
-
-test "copying a mark onto itself costs none of the skipping" {
-  var blocks = half_saving_blocks()
-  flag = each(Flag.all)
-  blocks.copy_mark_in(KeyRange { first: each(0, 1) }, source: flag, target: flag)
-  blocks.set_mark(1, :dirty)
-  expect_one_late_block(blocks, 1)
-}
-
 // The map that the owner's cases start from.
 fn lettered_blocks() -> MarkMap<Text, Flag> {
   blocks_of([
@@ -329,13 +257,6 @@ test "a count goes along a row of blocks, and can start or stop inside any of th
 
 expect Limit.of(-1) is none and Limit.of(0) == 0
 
-test "a count skips what a search skips" {
-  var blocks = half_saving_blocks()
-  lose_links(edit tree_of(edit blocks))
-  expect blocks.count(having: [:pinned]) == 0
-  expect blocks.count(having: [:dirty], lacking: [:saving]) == 0
-}
-
 test "each batch of a mark that's selected by goes on to the entries that the last one left" {
   var blocks = lettered_blocks()
   expect start_batch(edit blocks) == Batch { count: 2, last_key: 5000 }
@@ -387,18 +308,6 @@ test "entries that are marked by a search don't join an earlier copy, and are fo
   expect keys_of(blocks.search(having: [:dirty], lacking: [:saving])) == [1, 3, 65]
 }
 
-test "marking skips what a search skips, and doesn't end the skipping after a copy" {
-  var blocks = half_saving_blocks()
-  blocks.set_mark_where(:pinned, having: [:dirty], limit: 70)
-  blocks.set_mark_where(:dirty, having: [:saving])
-  blocks.clear_mark_where(:dirty, keys: KeyRange(10, 140), limit: 20)
-  blocks.clear_mark_where(:saving, lacking: [:dirty])
-  blocks.set_mark_where(:saving, lacking: [:pinned], limit: 5)
-  lose_links(edit tree_of(edit blocks))
-  expect blocks.set_mark_where(:saving, having: [:dirty], lacking: [:saving]).count == 0
-  expect blocks.clear_mark_where(:dirty, having: [:dirty], lacking: [:saving]).count == 0
-}
-
 test "a removal gives back its entries in key order, takes their marks and lowers the tree" {
   var blocks = lettered_blocks()
   expect blocks.height() == 11
@@ -419,15 +328,6 @@ test "a removal stops at its limit, or can empty the map" {
   expect blocks.remove_where() == [(1, "a"), (64, "d"), (65, "e"), (5000, "f"), (max_key, "g")]
   expect blocks.size == 0 and blocks.height() == 0 and tree_of(blocks).is_empty()
   expect blocks.remove_where() == []
-}
-
-test "a removal skips what a search skips, and doesn't end the skipping after a copy" {
-  var blocks = half_saving_blocks()
-  blocks.remove_where(lacking: [:dirty], limit: 40)
-  blocks.remove_where(keys: KeyRange { first: 120 })
-  lose_links(edit tree_of(edit blocks))
-  expect blocks.remove_where(having: [:pinned]) == []
-  expect blocks.remove_where(having: [:dirty], lacking: [:saving]) == []
 }
 
 unique type Buffer { id: Int }
@@ -533,56 +433,6 @@ test "a moved entry stays in a copy or out of it, whatever was at its new key" {
   blocks.move(2, 64)
   expect keys_of(blocks.search(having: [:saving])) == [3, 64]
   expect keys_of(blocks.search(having: [:dirty], lacking: [:saving])) == [4999, 9000]
-}
-
-test "the skipping after a copy outlasts moves that leave no new block to save" {
-  var blocks = half_saving_blocks()
-  blocks.move(2, 200)
-  blocks.move(71, 2)
-  blocks.move(72, 130)
-  blocks.move(133, 134)
-  lose_links(edit tree_of(edit blocks))
-  expect keys_of(blocks.search(having: [:dirty], lacking: [:saving])) == []
-}
-
-// This panics if the search enters any other leaf.
-fn expect_one_late_block(take blocks: MarkMap<Text, Flag>, key: u64) {
-  lose_leaves_but(edit tree_of(edit blocks), key)
-  expect keys_of(blocks.search(having: [:dirty], lacking: [:saving])) == [key]
-}
-
-test "the skipping after a copy outlasts renumbering every block" {
-  var blocks = half_saving_blocks()
-  blocks.set_mark(1, :dirty)
-  distance: u64 = each(4096, 1 << 24, 1 << 60)
-  for key in 0..200 { blocks.move(u64(key), distance + u64(key)) }
-  expect_one_late_block(blocks, distance + 1)
-}
-
-test "a late block that's moved doesn't cost the skipping where it has been" {
-  var blocks = half_saving_blocks()
-  blocks.set_mark(1, :dirty)
-  blocks.move(1, 65)
-  blocks.move(65, 129)
-  expect_one_late_block(blocks, 129)
-}
-
-test "a block that's being saved can replace a clean one, and keep the skipping" {
-  var blocks = half_saving_blocks()
-  blocks.move(2, 65)
-  lose_links(edit tree_of(edit blocks))
-  expect blocks.count(having: [:dirty], lacking: [:saving]) == 0
-}
-
-test "the skipping after a copy outlasts a move of the only entry" {
-  var blocks = blocks_of([(7, "", [])])
-  blocks.copy_mark_in(KeyRange.all(), source: :dirty, target: :saving)
-  blocks.move(7, 8)
-  blocks.put(9, "")
-  blocks.set_mark(9, :saving)
-  blocks.set_mark_where(:dirty, having: [:saving])
-  lose_links(edit tree_of(edit blocks))
-  expect blocks.count(having: [:dirty], lacking: [:saving]) == 0
 }
 
 test "a move takes values that can't be copied, and values that are none" {

@@ -4,12 +4,9 @@ import markmap { KeyRange, Mark }
 import random
 import ./fixtures { Eight, Flag, One, max_key }
 import ./generators {
-  random_flag, random_idle_step, random_key, random_query, random_range, random_run, random_spot,
-  take_random_step,
+  random_flag, random_key, random_query, random_range, random_run, random_spot, take_random_step,
 }
 import ./pair { Area, Pair, Query, Spot, Step }
-import ../tree/map { tree_of }
-import ../tree/tree { lose_leaves_of }
 
 test "the map agrees with a plain list after every edit" (
   steps: List<Step<Spot>>,
@@ -27,45 +24,6 @@ test "the map agrees with a plain list after every edit" (
   for area in Area.all {
     for offset in 0..8 { pair.expect_same_at(area.start + u64(offset)) }
   }
-}
-
-// No Spot is near these keys, though a range can span them.
-const quiet_keys = KeyRange { first: 1 << 20, last: (1 << 20) + 199 }
-
-// Flag 0 is the copy's source, and flag 1 its target.
-test "after a copy, a search skips the keys where no edit has named either mark" (
-  steps: List<Step<Spot>>,
-) {
-  var pair = Pair.new(Eight.all)
-  for key in quiet_keys.first..=quiet_keys.last {
-    pair.take_step(:put(key, 0))
-    if key % 2 == 0 { pair.take_step(:set_mark(key, 0)) }
-  }
-
-  pair.take_step(:copy_mark_in(0, u64.max_value(), 0, 1))
-  for step in steps {
-    if not disturbs_quiet_keys(step) { pair.take_step_at_spots(step) }
-  }
-
-  lose_leaves_of(edit tree_of(edit pair.map), quiet_keys)
-  pair.expect_same_search([0], [1], KeyRange.all())
-}
-
-// Only the latest copy of one mark to another across all keys is followed, whichever those are.
-fn disturbs_quiet_keys(step: Step<Spot>) -> Bool {
-  (keys, flag) = match step {
-    :set_mark_in(first, last, flag)
-      | :clear_mark_in(first, last, flag)
-      | :copy_mark_in(first, last, _, flag) => (KeyRange(first.key(), last.key()), flag)
-    :set_mark_where(query, flag) | :clear_mark_where(query, flag) =>
-      (KeyRange(query.first.key(), query.last.key()), flag)
-    :remove_where(query) =>
-      return KeyRange(query.first.key(), query.last.key()).has(quiet_keys.first)
-    else => return false
-  }
-
-  (flag <= 1 and keys.has(quiet_keys.first))
-    or (step is :copy_mark_in(_, _, source, _) and source != flag and keys == KeyRange.all())
 }
 
 // A generated list of steps is too short to fill a node, or to mix many marks in one.
@@ -284,61 +242,6 @@ test "the map agrees with a plain list as a whole run of keys is renumbered" {
     for key in keys {
       pair.take_step(:move(old_start + key, new_start + key))
       pair.expect_same_contents()
-    }
-  }
-}
-
-// The map has a past, which includes earlier copies. Flag 0 is the last one's source, and flag 1
-// its target. Whole runs of entries move, so that leaves and branches come and go.
-test "after a copy and any moves, a search only has to enter the slots that lead to a match" (
-  seed: Int,
-  size: u8,
-) {
-  var pair = Pair.new(Flag.all), rng = random.new(seed)
-  for key in random_run(edit rng, near: random_key(pair, edit rng)).first_items(size) {
-    pair.take_step(:put(key, 0))
-    if rng.below(2) == 0 { pair.take_step(:set_mark(key, 0)) }
-  }
-
-  for _ in 0..6 {
-    take_random_step(edit pair, edit rng, random_key(pair, edit rng), random_key(pair, edit rng))
-  }
-
-  pair.take_step(:put(random_key(pair, edit rng), 0))
-  pair.take_step(:copy_mark_in(0, max_key, 0, 1))
-  for (key, _) in pair.model.scan([], [0], 0, max_key) {
-    if rng.below(16) == 0 { pair.take_step(:set_mark(key, 0)) }
-  }
-
-  for _ in 0..3 {
-    old_keys = pair.model.rows.map(row => row.key)
-    for at, new_key in random_run(edit rng, near: random_key(pair, edit rng)) {
-      pair.take_step(:move(old_keys.get(at) else break, new_key))
-      if at % 8 == 0 { pair.expect_same_contents() }
-    }
-
-    pair.expect_same_contents()
-  }
-}
-
-// This holds even where an earlier copy of a third mark has left some needless notes.
-test "writing marks as they already are never gives a search more to enter" (seed: Int, size: u8) {
-  var pair = Pair.new(Flag.all), rng = random.new(seed)
-  for key in random_run(edit rng, near: random_key(pair, edit rng)).first_items(size) {
-    pair.take_step(:put(key, 0))
-    pair.take_step(:set_mark(key, random_flag(pair, edit rng)))
-  }
-
-  pair.take_step(:copy_mark_in(0, max_key, 0, 1))
-  for _ in 0..20 {
-    take_random_step(edit pair, edit rng, random_key(pair, edit rng), random_key(pair, edit rng))
-    if pair.model.rows.is_empty() { return }
-
-    notes = tree_of(pair.map).branches.items.map(branch => branch.drifted)
-    pair.take_step(random_idle_step(pair, edit rng))
-    pair.expect_same_contents()
-    for index, branch in tree_of(pair.map).branches.items {
-      expect branch.drifted & ~notes[index] == 0
     }
   }
 }

@@ -1,4 +1,6 @@
-// The marks that several files of tests share.
+// What several files of tests share.
+
+import markmap { Search }
 
 pub type Flag = dirty | saving | pinned
 
@@ -7,3 +9,5 @@ pub type One = only
 pub type Eight = a | b | c | d | e | f | g | h
 
 pub const max_key = u64.max_value()
+
+pub fn keys_of<V: Owned>(entries: Search<V>) -> List<u64> { entries.map(entry => entry.key) }
