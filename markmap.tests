@@ -446,6 +446,16 @@ test "a move takes values that can't be copied, and values that are none" {
   expect holes.has(1) and holes.size == 1
 }
 
+test "a boxed page comes whole through a move and a removal" {
+  var pages = MarkMap<Box<[u8; 4096]>, Flag>.new()
+  for key in 0..200 { pages.put(u64(key), page_of(u8(key))) }
+  pages.set_mark(7, :dirty)
+  expect pages.move(7, 130) == page_of(130) and pages.size == 199
+  expect pages.remove_where(having: [:dirty]) == [(130, page_of(7))] and pages.size == 198
+}
+
+fn page_of(byte: u8) -> Box<[u8; 4096]> { Box.of([byte; 4096]) }
+
 test "each of eight marks is separate, and is kept as the tree grows and shrinks" {
   var blocks = MarkMap<Text, Eight>.new()
   mark = each(Eight.all)

@@ -4,7 +4,7 @@
 // Skipping changes no answer, so most of these break the links that a search shouldn't follow. It
 // then panics if it does. test/skipping.stet times the same thing on a million blocks.
 
-import markmap { KeyRange, MarkMap }
+import markmap { Batch, KeyRange, MarkMap }
 import random
 import ./fixtures { Eight, Flag, keys_of, max_key }
 import ./generators { random_flag, random_idle_step, random_key, random_run, take_random_step }
@@ -24,6 +24,11 @@ fn half_saving_blocks() -> MarkMap<Int, Flag> {
 
 fn late_keys(blocks: MarkMap<Int, Flag>) -> List<u64> {
   keys_of(blocks.search(having: [:dirty], lacking: [:saving]))
+}
+
+// How many blocks are dirty, saving and pinned.
+fn mark_counts(blocks: MarkMap<Int, Flag>) -> List<Int> {
+  Flag.all.map(flag => blocks.count(having: [flag]))
 }
 
 // This panics if a search or a count looks below the root.
@@ -174,7 +179,74 @@ test "the skipping after a copy outlasts a move of the only entry" {
   expect_no_late_block(blocks)
 }
 
-// The same rules, for generated edits.
+// What's found while a search skips.
+
+test "a narrower copy of a third mark onto the target makes late blocks within its range" {
+  var blocks = half_saving_blocks()
+  blocks.set_mark_in(KeyRange(0, 99), :pinned)
+  blocks.copy_mark_in(KeyRange(90, 105), source: :pinned, target: :saving)
+  expect late_keys(blocks) == [100, 102, 104]
+  expect mark_counts(blocks) == [100, 102, 100]
+}
+
+test "the late blocks are still found after a copy of other marks across all keys" {
+  var blocks = half_saving_blocks()
+  blocks.set_mark(1, :dirty)
+  blocks.copy_mark_in(KeyRange.all(), source: :saving, target: :pinned)
+  blocks.set_mark(199, :dirty)
+  blocks.clear_mark(64, :saving)
+  expect late_keys(blocks) == [1, 64, 199]
+  expect keys_of(blocks.search(having: [:pinned], lacking: [:saving])) == [64]
+  expect keys_of(blocks.search(having: [:saving], lacking: [:pinned])) == []
+}
+
+test "an edit across a backward range changes nothing" {
+  var blocks = half_saving_blocks()
+  backward = KeyRange(150, 50)
+  blocks.set_mark_in(backward, :pinned)
+  blocks.clear_mark_in(backward, :dirty)
+  blocks.copy_mark_in(backward, source: :pinned, target: :saving)
+  expect mark_counts(blocks) == [100, 100, 0]
+  expect_no_late_block(blocks)
+}
+
+test "a copy of a whole map has late blocks of its own" {
+  var first = half_saving_blocks(), second = copy first
+  second.set_mark(1, :dirty)
+  second.move(1, 5000)
+  first.remove_where(keys: KeyRange { first: 64 })
+  expect first.size == 64 and first.height() == 1 and first.get(1) == 1
+  expect second.size == 200 and second.height() == 3 and second.get(5000) == 1
+  expect_no_late_block(first)
+  expect late_keys(second) == [5000]
+}
+
+test "a search for the late blocks may name a mark twice" {
+  var blocks = half_saving_blocks()
+  blocks.set_mark_in(KeyRange(61, 67), :dirty)
+  expect keys_of(blocks.search(having: [:dirty, :dirty], lacking: [:saving, :pinned, :saving]))
+    == [61, 63, 65, 67]
+}
+
+test "batches of late blocks end at the largest key, and leave one that's made behind them" {
+  var blocks = half_saving_blocks(), keys = KeyRange.all()
+  blocks.clear_mark_in(KeyRange.all(), :saving)
+  blocks.move(198, max_key)
+  expect mark_batch(edit blocks, edit keys) == Batch { count: 50, last_key: 98 }
+  blocks.set_mark(1, :dirty)
+  expect mark_batch(edit blocks, edit keys) == Batch { count: 50, last_key: max_key }
+  expect mark_batch(edit blocks, edit keys) == Batch { count: 0, last_key: none }
+  expect_one_late_block(blocks, 1)
+}
+
+fn mark_batch(edit blocks: MarkMap<Int, Flag>, edit keys: KeyRange) -> Batch {
+  batch =
+    blocks.set_mark_where(:saving, having: [:dirty], lacking: [:saving], keys: keys, limit: 50)
+  if batch.last_key is some(last_key) { keys = keys.after(last_key) }
+  batch
+}
+
+// The skipping, after generated edits.
 
 // No Spot is near these keys, though a range can span them.
 const quiet_keys = KeyRange { first: 1 << 20, last: (1 << 20) + 199 }
