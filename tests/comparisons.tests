@@ -4,7 +4,8 @@ import markmap { KeyRange, Mark }
 import random
 import ./fixtures { Eight, Flag, One, max_key }
 import ./generators {
-  random_flag, random_key, random_query, random_range, random_run, random_spot, take_random_step,
+  random_flag, random_key, random_range, random_run, random_spot, take_random_step,
+  take_random_steps,
 }
 import ./pair { Area, Pair, Query, Spot, Step }
 
@@ -35,7 +36,7 @@ test "the map agrees with a plain list through a long run" {
 
 fn compare_long_run<M: Mark + Plain>(marks: [M], seed: Int) {
   var pair = Pair.new(marks), rng = random.new(seed)
-  for round in 0..1000 {
+  for round in 0..2000 {
     take_random_step(edit pair, edit rng, random_spot(edit rng).key(), random_spot(edit rng).key())
     pair.expect_same_contents()
     pair.expect_same_at(random_spot(edit rng).key())
@@ -55,7 +56,7 @@ fn compare_full<M: Mark + Plain>(marks: [M]) {
     expect pair.map.put(key, value) == pair.model.put(key, value)
   }
 
-  for round in 0..100 {
+  for round in 0..200 {
     take_random_step(edit pair, edit rng, random_spot(edit rng).key(), random_spot(edit rng).key())
     pair.expect_same_contents()
     if round % 10 == 0 { pair.expect_same_searches(KeyRange.all()) }
@@ -83,10 +84,7 @@ fn compare_runs<M: Mark + Plain>(marks: [M], seed: Int) {
       pair.take_step(if is_removal { :remove(key) } else { :put(key, value) })
     }
 
-    for _ in 0..12 {
-      take_random_step(edit pair, edit rng, random_key(pair, edit rng), random_key(pair, edit rng))
-    }
-
+    take_random_steps(edit pair, edit rng, 24)
     pair.expect_same_contents()
     pair.expect_same_at(random_key(pair, edit rng))
     first = random_key(pair, edit rng)
@@ -120,15 +118,15 @@ test "the map agrees with a plain list as many branches come and go" {
 
 // Keys one apart go from a bucket to a cluster and a block, and back to a cluster. Those further
 // apart split their buckets and push them down, and the furthest are stored in two halves.
-test "an entry keeps its own marks as it moves from one kind of leaf to another" {
+test "an entry keeps its own marks as its leaf turns from one kind to another" {
   stride: u64 = each(1, 3, 64, 1 << 20, 1 << 40)
   is_shuffled = each(true, false)
-  compare_moves(One.all, stride, is_shuffled)
-  compare_moves(Flag.all, stride, is_shuffled)
-  compare_moves(Eight.all, stride, is_shuffled)
+  compare_fill_and_drain(One.all, stride, is_shuffled)
+  compare_fill_and_drain(Flag.all, stride, is_shuffled)
+  compare_fill_and_drain(Eight.all, stride, is_shuffled)
 }
 
-fn compare_moves<M: Mark + Plain>(marks: [M], stride: u64, is_shuffled: Bool) {
+fn compare_fill_and_drain<M: Mark + Plain>(marks: [M], stride: u64, is_shuffled: Bool) {
   var pair = Pair.new(marks), rng = random.new(1), keys = List.filled_by(200, n => u64(n) * stride)
   if is_shuffled { rng.shuffle(edit keys) }
   for value, key in keys {
@@ -147,35 +145,34 @@ fn compare_moves<M: Mark + Plain>(marks: [M], stride: u64, is_shuffled: Bool) {
 
 // The strides make blocks, clusters, shared buckets, buckets with a slot to themselves and far
 // ones.
-test "the map agrees with a plain list as searches select what to mark or remove" {
+test "the map agrees with a plain list through every kind of step on each kind of leaf" {
   stride: u64 = each(1, 3, 40, 64, 1 << 20, 1 << 55)
   seed = each(0..2)
-  compare_selections(One.all, stride, seed)
-  compare_selections(Flag.all, stride, seed)
-  compare_selections(Eight.all, stride, seed)
+  compare_strided_keys(One.all, stride, seed)
+  compare_strided_keys(Flag.all, stride, seed)
+  compare_strided_keys(Eight.all, stride, seed)
 }
 
-fn compare_selections<M: Mark + Plain>(marks: [M], stride: u64, seed: Int) {
+// A removal may take any number of entries here, since they're often put back.
+fn compare_strided_keys<M: Mark + Plain>(marks: [M], stride: u64, seed: Int) {
   var pair = Pair.new(marks), rng = random.new(seed)
-  for round in 0..80 {
-    if round % 10 == 0 {
-      for n in 0..200 { pair.take_step(:put(u64(n) * stride, n)) }
+  for round in 0..1600 {
+    if round % 50 == 0 {
+      for n in 0..200 { pair.take_step(:put(u64(n) * stride, 200 * round + n)) }
       pair.take_step(:put(u64(1) << rng.below(64), round))
     }
 
-    for _ in 0..8 {
-      take_random_step(edit pair, edit rng, random_key(pair, edit rng), random_key(pair, edit rng))
+    // Entries mostly move among keys of the one stride, and now and then to one that's far away.
+    other_key = match rng.below(8) {
+      0 => random_spot(edit rng).key()
+      1 | 2 => random_key(pair, edit rng)
+      else => u64(rng.below(300)) * stride
     }
 
-    (query, flag) = (random_query(pair, edit rng), random_flag(pair, edit rng))
-    step: Step<u64> = match rng.below(3) {
-      0 => :set_mark_where(query, flag)
-      1 => :clear_mark_where(query, flag)
-      else => :remove_where(query)
-    }
-
-    pair.take_step(step)
+    key = random_key(pair, edit rng)
+    take_random_step(edit pair, edit rng, key, other_key, max_removed: Int.max_value())
     pair.expect_same_contents()
+    if round % 150 == 140 { pair.expect_same_searches(KeyRange.all()) }
   }
 }
 
@@ -193,35 +190,6 @@ test "a removal goes on past the branches that it releases" {
     query = Query<u64> { having: [], lacking: [], first, last: max_key, limit: rng.below(400) }
     pair.take_step(:remove_where(query))
     pair.expect_same_contents()
-  }
-}
-
-// Entries move among keys of one stride, so that they leave and join each kind of leaf, and now and
-// then to a key that's far away.
-test "the map agrees with a plain list as entries move to free and taken keys" {
-  stride: u64 = each(1, 3, 40, 64, 1 << 20, 1 << 55)
-  compare_new_keys(One.all, stride)
-  compare_new_keys(Flag.all, stride)
-  compare_new_keys(Eight.all, stride)
-}
-
-fn compare_new_keys<M: Mark + Plain>(marks: [M], stride: u64) {
-  var pair = Pair.new(marks), rng = random.new(1)
-  for round in 0..300 {
-    if round % 20 == 0 {
-      for n in 0..200 { pair.take_step(:put(u64(n) * stride, 200 * round + n)) }
-    }
-
-    take_random_step(edit pair, edit rng, random_key(pair, edit rng), random_key(pair, edit rng))
-    new_key = if rng.below(8) == 0 {
-      random_spot(edit rng).key()
-    } else {
-      u64(rng.below(300)) * stride
-    }
-
-    pair.take_step(:move(random_key(pair, edit rng), new_key))
-    pair.expect_same_contents()
-    if round % 30 == 0 { pair.expect_same_searches(KeyRange.all()) }
   }
 }
 

@@ -1,6 +1,6 @@
 // Draws keys and steps at random, for runs that are longer than a test's own generated inputs.
 
-import markmap { KeyRange, Mark }
+import markmap { KeyRange, Limit, Mark }
 import random
 import ./fixtures { max_key }
 import ./model
@@ -38,29 +38,44 @@ pub fn random_flag<M: Mark + Plain>(pair: Pair<M>, edit rng: random.Rng) -> mode
   rng.below(pair.marks.size)
 }
 
+// Takes any kind of step. One on a single key uses `key`, and a move or a range goes from there to
+// `other_key`. Puts are the commonest, and a removal by search takes only a few entries unless it's
+// allowed more, so that a map doesn't drain.
 pub fn take_random_step<M: Mark + Plain>(
   edit pair: Pair<M>,
   edit rng: random.Rng,
   key: u64,
-  last: u64,
+  other_key: u64,
+  max_removed: Limit = 2,
 ) {
-  flag = random_flag(pair, edit rng)
-  step: Step<u64> = match rng.below(9) {
-    0 => :put(key, rng.below(1000))
-    1 => :update(key, rng.below(1000))
-    2 => :remove(key)
-    3 => :set_mark(key, flag)
-    4 => :clear_mark(key, flag)
-    5 => :set_mark_in(key, last, flag)
-    6 => :clear_mark_in(key, last, flag)
-    7 => :copy_mark_in(0, u64.max_value(), random_flag(pair, edit rng), flag)
-    else => :copy_mark_in(key, last, random_flag(pair, edit rng), flag)
+  (flag, query) = (random_flag(pair, edit rng), random_query(pair, edit rng))
+  step: Step<u64> = match rng.below(18) {
+    0..=3 => :put(key, rng.below(1000))
+    4 => :update(key, rng.below(1000))
+    5 => :remove(key)
+    6..=8 => :move(key, other_key)
+    9 => :set_mark(key, flag)
+    10 => :clear_mark(key, flag)
+    11 => :set_mark_in(key, other_key, flag)
+    12 => :clear_mark_in(key, other_key, flag)
+    13 => :copy_mark_in(0, max_key, random_flag(pair, edit rng), flag)
+    14 => :copy_mark_in(key, other_key, random_flag(pair, edit rng), flag)
+    15 => :set_mark_where(query, flag)
+    16 => :clear_mark_where(query, flag)
+    else => :remove_where(Query { ..query, limit: min(query.limit, max_removed) })
   }
 
   pair.take_step(step)
 }
 
-pub fn random_query<M: Mark + Plain>(pair: Pair<M>, edit rng: random.Rng) -> Query<u64> {
+// Takes some steps among the keys that the map has.
+pub fn take_random_steps<M: Mark + Plain>(edit pair: Pair<M>, edit rng: random.Rng, count: Int) {
+  for _ in 0..count {
+    take_random_step(edit pair, edit rng, random_key(pair, edit rng), random_key(pair, edit rng))
+  }
+}
+
+fn random_query<M: Mark + Plain>(pair: Pair<M>, edit rng: random.Rng) -> Query<u64> {
   Query {
     having: List.filled_by(rng.below(5) / 2, _ => random_flag(pair, edit rng)),
     lacking: List.filled_by(rng.below(5) / 2, _ => random_flag(pair, edit rng)),

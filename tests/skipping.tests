@@ -7,7 +7,7 @@
 import markmap { Batch, KeyRange, MarkMap }
 import random
 import ./fixtures { Eight, Flag, keys_of, max_key }
-import ./generators { random_flag, random_idle_step, random_key, random_run, take_random_step }
+import ./generators { random_flag, random_idle_step, random_key, random_run, take_random_steps }
 import ./pair { Pair, Spot, Step }
 import ../tree/map { tree_of }
 import ../tree/tree { lose_leaves_but, lose_leaves_of, lose_links }
@@ -299,10 +299,7 @@ test "after a copy and any moves, a search only has to enter the slots that lead
     if rng.below(2) == 0 { pair.take_step(:set_mark(key, 0)) }
   }
 
-  for _ in 0..6 {
-    take_random_step(edit pair, edit rng, random_key(pair, edit rng), random_key(pair, edit rng))
-  }
-
+  take_random_steps(edit pair, edit rng, 12)
   pair.take_step(:put(random_key(pair, edit rng), 0))
   pair.take_step(:copy_mark_in(0, max_key, 0, 1))
   for (key, _) in pair.model.scan([], [0], 0, max_key) {
@@ -329,8 +326,8 @@ test "writing marks as they already are never gives a search more to enter" (see
   }
 
   pair.take_step(:copy_mark_in(0, max_key, 0, 1))
-  for _ in 0..20 {
-    take_random_step(edit pair, edit rng, random_key(pair, edit rng), random_key(pair, edit rng))
+  for _ in 0..40 {
+    take_random_steps(edit pair, edit rng, 1)
     if pair.model.rows.is_empty() { return }
 
     notes = tree_of(pair.map).branches.items.map(branch => branch.drifted)
