@@ -4,6 +4,47 @@
 import ./tests/fixtures { Eight, Flag, keys_of, max_key }
 import ./tree/map { tree_of }
 
+// An entry's key, value and marks.
+type Block = (u64, Text, List<Flag>)
+
+// Most of these tests start from a map of these.
+const sample_rows: List<Block> = [
+  (1, "a", []),
+  (2, "b", [:dirty]),
+  (3, "c", [:dirty, :pinned]),
+  (64, "d", [:dirty, :saving]),
+  (65, "e", [:pinned]),
+  (5000, "f", [:dirty]),
+  (max_key, "g", [:dirty]),
+]
+
+// They're put in reverse, so that a search has to be in key order and not in that one.
+fn sample_blocks() -> MarkMap<Text, Flag> { blocks_of(sample_rows.reversed()) }
+
+fn blocks_of(rows: [Block]) -> MarkMap<Text, Flag> {
+  var blocks = MarkMap<Text, Flag>.new()
+  for (key, letter, flags) in rows {
+    blocks.put(key, letter)
+    for flag in flags { blocks.set_mark(key, flag) }
+  }
+
+  blocks
+}
+
+fn flags_of(blocks: MarkMap<Text, Flag>, key: u64) -> List<Flag> {
+  Flag.all.filter(flag => blocks.has_mark(key, flag))
+}
+
+fn rows_of(blocks: MarkMap<Text, Flag>) -> List<Block> {
+  blocks.search().map(entry => (entry.key, "{entry.value}", flags_of(blocks, entry.key)))
+}
+
+fn pairs_of(entries: Search<Text>) -> List<(u64, Text)> {
+  entries.map(entry => (entry.key, "{entry.value}"))
+}
+
+// Calls on one entry.
+
 test "a key gives back the last value that was put under it" {
   var blocks = MarkMap<Text, Flag>.new()
   expect blocks.put(7, "first") is none
@@ -21,14 +62,7 @@ test "a key that's too large for the tree isn't mistaken for one with the same l
 
 test "the height follows the largest key, up and down" {
   var blocks = MarkMap<Text, Flag>.new()
-  heights: List<(u64, Int)> = [
-    (0, 1),
-    (63, 1),
-    (64, 2),
-    (4095, 2),
-    (4096, 3),
-    (u64.max_value(), 11),
-  ]
+  heights: List<(u64, Int)> = [(0, 1), (63, 1), (64, 2), (4095, 2), (4096, 3), (max_key, 11)]
   for (key, height) in heights {
     blocks.put(key, "")
     expect blocks.height() == height
@@ -49,45 +83,36 @@ test "a value that's none is still an entry" {
   expect blocks.remove(100) is some(none) and blocks.size == 0
 }
 
-// These are in four leaves, under three levels of branches.
-const sample_keys: [u64] = [3, 63, 64, 5000, 1_000_000]
-
-fn sample_blocks() -> MarkMap<Text, Flag> {
-  var blocks = MarkMap<Text, Flag>.new()
-  for key in reverse sample_keys { blocks.put(key, "block {key}") }
-  blocks
-}
-
 test "marks outlast a new value, but vanish with their entry" {
   var blocks = sample_blocks()
-  key = each(sample_keys)
+  (key, _, flags) = each(sample_rows)
   blocks.set_mark(key, :dirty)
   blocks.put(key, "changed")
-  expect blocks.has_mark(key, :dirty) and not blocks.has_mark(key, :pinned)
+  expect flags_of(blocks, key) == Flag.all.filter(flag => flag == :dirty or flags.has(flag))
   blocks.remove(key)
-  expect not blocks.has_mark(key, :dirty)
+  expect flags_of(blocks, key) == []
   blocks.put(key, "back again")
-  expect not blocks.has_mark(key, :dirty)
+  expect flags_of(blocks, key) == []
 }
 
 test "a value can be edited in place, and the editor's failure is passed on" {
   var blocks = sample_blocks()
-  expect blocks.update(5000, (edit text) => text.add("!")) and blocks.get(5000) == "block 5000!"
+  expect blocks.update(5000, (edit text) => text.add("!")) and blocks.get(5000) == "f!"
   expect not blocks.update(5001, (edit text) => text.add("!"))
   expect blocks.update(3, _ => { fail ReadOnly {} }) fails ReadOnly {}
-  expect blocks.get(3) == "block 3"
+  expect blocks.get(3) == "c"
 }
 
 test "an editor that fails partway keeps its edits, and every mark stays" {
   var blocks = sample_blocks()
-  blocks.set_mark_in(KeyRange.all(), :dirty)
   expect blocks.update(5000, (edit text) => {
     text.add("!")
     fail ReadOnly {}
   }) fails ReadOnly {}
 
-  expect blocks.get(5000) == "block 5000!"
-  expect keys_of(blocks.search(having: [:dirty], lacking: [:saving, :pinned])) == sample_keys
+  expect blocks.get(5000) == "f!"
+  for (key, _, flags) in sample_rows { expect flags_of(blocks, key) == flags }
+  expect keys_of(blocks.search(having: [:dirty], lacking: [:saving, :pinned])) == [2, 5000, max_key]
 }
 
 data ReadOnly {}
@@ -101,8 +126,8 @@ test "a key that isn't in the map can't be marked" {
 
 test "a missing key has no mark, even in a branch whose entries all have it" {
   var blocks = sample_blocks()
-  blocks.set_mark(5000, :dirty)
-  expect not blocks.has_mark(5001, :dirty)
+  blocks.set_mark_in(KeyRange.all(), :dirty)
+  expect not blocks.has_mark(each(5001, max_key - 1), :dirty)
 }
 
 test "a move and a mark fail in the same words, which fit both" {
@@ -112,111 +137,87 @@ test "a move and a mark fail in the same words, which fit both" {
   expect "{NoEntry { key: 7 }}" == "there's no entry at key 7"
 }
 
+// Searching.
+
 test "a search finds the blocks that are changed and aren't being saved, in key order" {
-  var blocks = sample_blocks()
-  for key in sample_keys[1..] { blocks.set_mark(key, :dirty) }
-  blocks.set_mark(64, :saving)
-  expect keys_of(blocks.search(having: [:dirty], lacking: [:saving])) == [63, 5000, 1_000_000]
+  blocks = sample_blocks()
+  expect keys_of(blocks.search(having: [:dirty], lacking: [:saving])) == [2, 3, 5000, max_key]
   expect keys_of(blocks.search(having: [:dirty, :saving])) == [64]
-  expect keys_of(blocks.search(lacking: [:dirty])) == [3]
+  expect keys_of(blocks.search(lacking: [:dirty])) == [1, 65]
   expect keys_of(blocks.search(having: [:dirty], lacking: [:dirty])) == []
-  expect keys_of(blocks.search()) == sample_keys
+  expect rows_of(blocks) == sample_rows
 }
 
 test "a range includes both of its ends, and is empty if they're backward" {
   blocks = sample_blocks()
-  expect keys_of(blocks.search(keys: KeyRange(63, 5000))) == [63, 64, 5000]
-  expect keys_of(blocks.search(keys: KeyRange { first: 65 })) == [5000, 1_000_000]
-  expect keys_of(blocks.search(keys: KeyRange(64, 63))) == []
+  expect keys_of(blocks.search(keys: KeyRange(3, 5000))) == [3, 64, 65, 5000]
+  expect keys_of(blocks.search(keys: KeyRange { first: 66 })) == [5000, max_key]
+  expect keys_of(blocks.search(keys: KeyRange(65, 64))) == []
 }
 
 test "a search ends after the largest possible key, and stays ended" {
   var blocks = MarkMap<Text, Flag>.new()
   blocks.put(0, "first")
-  blocks.put(u64.max_value(), "last")
+  blocks.put(max_key, "last")
   var entries = blocks.search()
-  expect entries.next()?.key == 0 and entries.next()?.key == u64.max_value()
+  expect entries.next()?.key == 0 and entries.next()?.key == max_key
   expect entries.next() is none and entries.next() is none
-  expect blocks.first_key(keys: KeyRange.all().after(u64.max_value())) is none
+  expect blocks.first_key(keys: KeyRange.all().after(max_key)) is none
 }
 
 test "a loop over first_key can edit the map as it goes" {
   var blocks = sample_blocks(), keys = KeyRange.all()
-  blocks.set_mark(64, :pinned)
   while blocks.first_key(lacking: [:pinned], keys: keys) is some(key) {
     blocks.remove(key)
     keys = keys.after(key)
   }
 
-  expect keys_of(blocks.search()) == [64]
+  expect keys_of(blocks.search()) == [3, 65]
 }
+
+// Setting, clearing and copying a mark across a range.
 
 test "an edit across a range only reaches the entries that are in it at the time" {
   var blocks = sample_blocks()
-  blocks.set_mark_in(KeyRange(63, 5000), :pinned)
-  blocks.put(65, "late")
-  expect keys_of(blocks.search(having: [:pinned])) == [63, 64, 5000]
-  blocks.clear_mark_in(KeyRange(64, 4999), :pinned)
-  expect keys_of(blocks.search(having: [:pinned])) == [63, 5000]
+  blocks.set_mark_in(KeyRange(2, 5000), :pinned)
+  blocks.put(66, "late")
+  expect keys_of(blocks.search(having: [:pinned])) == [2, 3, 64, 65, 5000]
+  blocks.clear_mark_in(KeyRange(3, 4999), :pinned)
+  expect keys_of(blocks.search(having: [:pinned])) == [2, 5000]
 }
 
 test "a copy captures that moment" {
   var blocks = sample_blocks()
-  blocks.set_mark_in(KeyRange(63, 64), :dirty)
   blocks.copy_mark_in(KeyRange.all(), source: :dirty, target: :saving)
-  blocks.set_mark(3, :dirty)
-  blocks.clear_mark(64, :dirty)
-  expect keys_of(blocks.search(having: [:saving])) == [63, 64]
+  blocks.set_mark(1, :dirty)
+  blocks.clear_mark(3, :dirty)
+  expect keys_of(blocks.search(having: [:saving])) == [2, 3, 64, 5000, max_key]
 }
 
 test "a copy replaces the target inside its range, and leaves it alone outside" {
   var blocks = sample_blocks()
   blocks.set_mark_in(KeyRange.all(), :saving)
-  blocks.set_mark(64, :dirty)
-  blocks.copy_mark_in(KeyRange(63, 5000), source: :dirty, target: :saving)
-  expect keys_of(blocks.search(having: [:saving])) == [3, 64, 1_000_000]
+  blocks.copy_mark_in(KeyRange(2, 5000), source: :pinned, target: :saving)
+  expect keys_of(blocks.search(having: [:saving])) == [1, 3, 65, max_key]
 }
 
 test "after a copy, a search finds the entries that gain its source or lose its target" {
   var blocks = sample_blocks()
-  blocks.set_mark_in(KeyRange(63, 64), :dirty)
+  blocks.remove(max_key)
   blocks.copy_mark_in(KeyRange.all(), source: :dirty, target: :saving)
   expect keys_of(blocks.search(having: [:dirty], lacking: [:saving])) == []
-  blocks.set_mark(5000, :dirty)
-  blocks.clear_mark(63, :saving)
+  blocks.set_mark(65, :dirty)
+  blocks.clear_mark(5000, :saving)
   blocks.put(1 << 40, "a taller tree")
-  expect keys_of(blocks.search(having: [:dirty], lacking: [:saving])) == [63, 5000]
-  blocks.set_mark_in(KeyRange(1_000_000, 1_000_000), :dirty)
-  expect keys_of(blocks.search(having: [:dirty], lacking: [:saving])) == [63, 5000, 1_000_000]
+  expect keys_of(blocks.search(having: [:dirty], lacking: [:saving])) == [65, 5000]
+  blocks.set_mark_in(KeyRange(1 << 40, 1 << 40), :dirty)
+  expect keys_of(blocks.search(having: [:dirty], lacking: [:saving])) == [65, 5000, 1 << 40]
 }
 
-// The map that the owner's cases start from.
-fn lettered_blocks() -> MarkMap<Text, Flag> {
-  blocks_of([
-    (1, "a", []),
-    (2, "b", [:dirty]),
-    (3, "c", [:dirty, :pinned]),
-    (64, "d", [:dirty, :saving]),
-    (65, "e", [:pinned]),
-    (5000, "f", [:dirty]),
-    (max_key, "g", [:dirty]),
-  ])
-}
-
-type Block = (u64, Text, List<Flag>)
-
-fn blocks_of(rows: [Block]) -> MarkMap<Text, Flag> {
-  var blocks = MarkMap<Text, Flag>.new()
-  for (key, letter, flags) in rows {
-    blocks.put(key, letter)
-    for flag in flags { blocks.set_mark(key, flag) }
-  }
-
-  blocks
-}
+// Counting, marking and removing what a search finds.
 
 test "a count is of what a search finds, up to a limit" {
-  blocks = lettered_blocks()
+  blocks = sample_blocks()
   expect blocks.count() == 7 and blocks.count(having: [:dirty]) == 5
   expect blocks.count(having: [:dirty], limit: 2) == 2
   expect blocks.count(having: [:dirty], limit: each(5, 9, Int.max_value())) == 5
@@ -225,7 +226,7 @@ test "a count is of what a search finds, up to a limit" {
 }
 
 test "a count that selects nothing is zero" {
-  blocks = lettered_blocks()
+  blocks = sample_blocks()
   expect blocks.count(having: [:dirty], lacking: [:dirty]) == 0
   expect blocks.count(keys: KeyRange(65, 2)) == 0 and blocks.count(limit: 0) == 0
   expect MarkMap<Text, Flag>.new().count() == 0
@@ -258,7 +259,7 @@ test "a count goes along a row of blocks, and can start or stop inside any of th
 expect Limit.of(-1) is none and Limit.of(0) == 0
 
 test "each batch of a mark that's selected by goes on to the entries that the last one left" {
-  var blocks = lettered_blocks()
+  var blocks = sample_blocks()
   expect start_batch(edit blocks) == Batch { count: 2, last_key: 5000 }
   expect keys_of(blocks.search(having: [:saving])) == [2, 64, 5000]
   expect start_batch(edit blocks) == Batch { count: 1, last_key: max_key }
@@ -270,14 +271,14 @@ fn start_batch(edit blocks: MarkMap<Text, Flag>) -> Batch {
 }
 
 test "an entry that already has the mark counts toward the report and the limit" {
-  var blocks = lettered_blocks()
+  var blocks = sample_blocks()
   expect blocks.set_mark_where(:saving, having: [:dirty], limit: 3)
     == Batch { count: 3, last_key: 64 }
   expect keys_of(blocks.search(having: [:saving])) == [2, 3, 64]
 }
 
 test "clearing a mark from what a search finds leaves the other entries and marks alone" {
-  var blocks = lettered_blocks()
+  var blocks = sample_blocks()
   expect blocks.clear_mark_where(
     :dirty,
     having: [:dirty],
@@ -289,7 +290,7 @@ test "clearing a mark from what a search finds leaves the other entries and mark
 }
 
 test "marking nothing is no failure" {
-  var blocks = lettered_blocks(), empty = MarkMap<Text, Flag>.new()
+  var blocks = sample_blocks(), empty = MarkMap<Text, Flag>.new()
   nothing = Batch { count: 0, last_key: none }
   expect blocks.set_mark_where(:saving, limit: 0) == nothing
   expect blocks.set_mark_where(:saving, keys: KeyRange(65, 2)) == nothing
@@ -299,7 +300,7 @@ test "marking nothing is no failure" {
 }
 
 test "entries that are marked by a search don't join an earlier copy, and are found after it" {
-  var blocks = lettered_blocks()
+  var blocks = sample_blocks()
   blocks.copy_mark_in(KeyRange.all(), source: :dirty, target: :saving)
   expect blocks.set_mark_where(:dirty, lacking: [:dirty]) == Batch { count: 2, last_key: 65 }
   expect keys_of(blocks.search(having: [:saving])) == [2, 3, 64, 5000, max_key]
@@ -309,7 +310,7 @@ test "entries that are marked by a search don't join an earlier copy, and are fo
 }
 
 test "a removal gives back its entries in key order, takes their marks and lowers the tree" {
-  var blocks = lettered_blocks()
+  var blocks = sample_blocks()
   expect blocks.height() == 11
   expect blocks.remove_where(lacking: [:dirty, :pinned]) == [(1, "a")]
   expect blocks.remove_where(keys: KeyRange(64, max_key))
@@ -320,7 +321,7 @@ test "a removal gives back its entries in key order, takes their marks and lower
 }
 
 test "a removal stops at its limit, or can empty the map" {
-  var blocks = lettered_blocks()
+  var blocks = sample_blocks()
   expect blocks.remove_where(limit: 0) == [] and blocks.size == 7
   expect blocks.remove_where(keys: KeyRange(65, 2)) == []
   expect blocks.remove_where(having: [:dirty], lacking: [:dirty]) == []
@@ -339,81 +340,62 @@ test "a removal gives back values that can't be copied" {
   expect released == [(0, 0), (100, 1)] and buffers.size == 1
 }
 
-// The map that the owner's cases of a move start from.
-fn movable_blocks() -> MarkMap<Text, Flag> { blocks_of(movable_rows) }
-
-const movable_rows: List<Block> = [
-  (1, "a", []),
-  (2, "b", [:dirty]),
-  (3, "c", [:dirty, :pinned]),
-  (64, "d", []),
-  (5000, "e", [:pinned]),
-  (9000, "f", [:dirty]),
-]
-
-fn flags_of(blocks: MarkMap<Text, Flag>, key: u64) -> List<Flag> {
-  Flag.all.filter(flag => blocks.has_mark(key, flag))
-}
-
-fn rows_of(blocks: MarkMap<Text, Flag>) -> List<Block> {
-  blocks.search().map(entry => (entry.key, "{entry.value}", flags_of(blocks, entry.key)))
-}
-
-fn pairs_of(entries: Search<Text>) -> List<(u64, Text)> {
-  entries.map(entry => (entry.key, "{entry.value}"))
-}
+// Moving an entry.
 
 test "a move to a free key takes the value and the marks along" {
-  var blocks = movable_blocks()
+  var blocks = sample_blocks()
   expect blocks.move(3, 10) is none
-  expect not blocks.has(3) and blocks.size == 6
+  expect not blocks.has(3) and blocks.size == 7
   expect blocks.get(10) == "c" and flags_of(blocks, 10) == [:dirty, :pinned]
   blocks.put(3, "back again")
   expect flags_of(blocks, 3) == []
 }
 
 test "a search and a count find a moved entry at its new key" {
-  var blocks = movable_blocks()
+  var blocks = sample_blocks()
   blocks.move(2, 6000)
-  expect pairs_of(blocks.search(having: [:dirty])) == [(3, "c"), (6000, "b"), (9000, "f")]
+  expect pairs_of(blocks.search(having: [:dirty]))
+    == [(3, "c"), (64, "d"), (5000, "f"), (6000, "b"), (max_key, "g")]
   expect blocks.count(having: [:dirty], keys: KeyRange(0, 63)) == 1
 }
 
 test "a move to a taken key gives back the value that was there" {
-  var blocks = movable_blocks()
-  expect blocks.move(3, 64) == "d"
-  expect not blocks.has(3) and blocks.size == 5
-  expect blocks.get(64) == "c" and flags_of(blocks, 64) == [:dirty, :pinned]
+  var blocks = sample_blocks()
+  expect blocks.move(3, 1) == "a"
+  expect not blocks.has(3) and blocks.size == 6
+  expect blocks.get(1) == "c" and flags_of(blocks, 1) == [:dirty, :pinned]
 }
 
 test "the marks of an entry that a move replaces vanish with it" {
-  var blocks = movable_blocks()
+  var blocks = sample_blocks()
   expect blocks.move(1, 3) == "c" and flags_of(blocks, 3) == []
-  expect blocks.move(5000, 9000) == "f" and flags_of(blocks, 9000) == [:pinned]
-  expect keys_of(blocks.search(having: [:dirty])) == [2]
+  expect blocks.move(65, 5000) == "f" and flags_of(blocks, 5000) == [:pinned]
+  expect keys_of(blocks.search(having: [:dirty])) == [2, 64, max_key]
 }
 
 test "a move from a key with no entry fails, and changes nothing" {
-  var blocks = movable_blocks()
+  var blocks = sample_blocks()
+  blocks.remove(max_key)
   expect blocks.move(7, each(1, 7, 8, max_key)) fails NoEntry { key: 7 }
-  expect rows_of(blocks) == movable_rows and blocks.size == 6 and blocks.height() == 3
+  expect rows_of(blocks) == sample_rows[..6] and blocks.size == 6 and blocks.height() == 3
 }
 
 test "a move to the same key changes nothing" {
-  var blocks = movable_blocks()
+  var blocks = sample_blocks()
   expect blocks.move(3, 3) is none
-  expect rows_of(blocks) == movable_rows and blocks.size == 6
+  expect rows_of(blocks) == sample_rows and blocks.size == 7
 }
 
 test "a move can go any distance either way, and the height follows it" {
-  var blocks = movable_blocks()
-  blocks.move(5000, max_key)
+  var blocks = sample_blocks()
+  blocks.remove(max_key)
+  blocks.move(65, max_key)
   blocks.move(64, 0)
   expect pairs_of(blocks.search())
-    == [(0, "d"), (1, "a"), (2, "b"), (3, "c"), (9000, "f"), (max_key, "e")]
+    == [(0, "d"), (1, "a"), (2, "b"), (3, "c"), (5000, "f"), (max_key, "e")]
   expect keys_of(blocks.search(having: [:pinned])) == [3, max_key] and blocks.height() == 11
   blocks.move(max_key, 4)
-  blocks.move(9000, 5)
+  blocks.move(5000, 5)
   expect blocks.height() == 1
 }
 
@@ -424,15 +406,15 @@ test "a map's only entry can be moved" {
 }
 
 test "a moved entry stays in a copy or out of it, whatever was at its new key" {
-  var blocks = movable_blocks()
+  var blocks = sample_blocks()
   blocks.copy_mark_in(KeyRange.all(), source: :dirty, target: :saving)
   blocks.set_mark(1, :dirty)
-  blocks.set_mark(64, :dirty)
-  blocks.move(1, 9000)
-  blocks.move(64, 4999)
-  blocks.move(2, 64)
-  expect keys_of(blocks.search(having: [:saving])) == [3, 64]
-  expect keys_of(blocks.search(having: [:dirty], lacking: [:saving])) == [4999, 9000]
+  blocks.set_mark(65, :dirty)
+  blocks.move(1, 5000)
+  blocks.move(65, 4999)
+  blocks.move(2, 65)
+  expect keys_of(blocks.search(having: [:saving])) == [3, 64, 65, max_key]
+  expect keys_of(blocks.search(having: [:dirty], lacking: [:saving])) == [4999, 5000]
 }
 
 test "a move takes values that can't be copied, and values that are none" {
@@ -455,6 +437,8 @@ test "a boxed page comes whole through a move and a removal" {
 }
 
 fn page_of(byte: u8) -> Box<[u8; 4096]> { Box.of([byte; 4096]) }
+
+// The number of marks.
 
 test "each of eight marks is separate, and is kept as the tree grows and shrinks" {
   var blocks = MarkMap<Text, Eight>.new()
