@@ -20,7 +20,7 @@ fn main() {
   check_large_move()
 }
 
-// The owner's case of a million blocks in one batch.
+// One batch marks a million blocks, and one removal takes half a million.
 fn check_large_batch() {
   var blocks = Blocks.new()
   for n in 0..block_count { blocks.put(u64(n), n) }
@@ -41,7 +41,7 @@ fn check_large_batch() {
   if blocks.size != 3_500_000 { panic("the size doesn't follow the removal") }
 }
 
-// The owner's case of a million blocks that each get a new number.
+// A million blocks each get a new number, and keep their values and marks.
 fn check_large_move() {
   var blocks = Blocks.new()
   for n in 0..1_000_000 { blocks.put(u64(n), n) }

@@ -32,7 +32,7 @@ for example in "$examples"/example_*.stet; do
   sed -n 's|.*Console\.print.*  // ||p' "$example" | diff - "$examples/printed.txt"
 done
 
-# The owner's case of four million scattered blocks, with the README's own loop.
+# The README's own loop has to get through four million scattered blocks within a second.
 batches=$(grep -l '^fn mark_in_batches' "$examples"/*.stet) \
   || refuse "README.md has no loop of batches"
 sed '/^fn main/,/^}/d' "$batches" > "$examples/millions.stet"

@@ -1,5 +1,5 @@
-// Times the owner's cases of the skipping after a copy, on a million blocks. A late block is one
-// that's dirty and not saving.
+// Times the skipping after a copy on a million blocks, after edits that mustn't cost any of it. A
+// late block is one that's dirty and not saving.
 
 import markmap { KeyRange, MarkMap }
 
