@@ -330,11 +330,11 @@ test "writing marks as they already are never gives a search more to enter" (see
     take_random_steps(edit pair, edit rng, 1)
     if pair.model.rows.is_empty() { return }
 
-    notes = tree_of(pair.map).branches.items.map(branch => branch.drifted)
+    notes = tree_of(pair.map).branches.items.map(branch => branch.notes)
     pair.take_step(random_idle_step(pair, edit rng))
     pair.expect_same_contents()
     for index, branch in tree_of(pair.map).branches.items {
-      expect branch.drifted & ~notes[index] == 0
+      expect branch.notes & ~notes[index] == 0
     }
   }
 }

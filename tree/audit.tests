@@ -5,7 +5,7 @@ import ./tree { Tree }
 import ../tests/model { Row }
 
 // Checks every node, and returns all of the entries in the order that they're stored. If the notes
-// have to be exact, a slot may only be noted if an entry under it has drifted from the last copy.
+// have to be exact, a slot may only be noted if an entry under it is late. See late.stet.
 pub fn audited_rows(tree: Tree<Int>, has_exact_notes: Bool) -> List<Row> {
   var seen = Seen {}
   rows = if tree.is_empty() { [] } else { rows_under(tree, tree.root, -1, 0, edit seen) }
@@ -47,7 +47,7 @@ fn rows_under(tree: Tree<Int>, index: Int, parent: Int, prefix: u64, edit seen: 
   expect branch.span.key_at(0) == (prefix * 64) << shift
   seen.branches.push(index)
 
-  var rows = List<Row>(), meeting = [u64(0); 18], drifted: u64 = 0
+  var rows = List<Row>(), meeting = [u64(0); 18], late_slots: u64 = 0
   for slot, link in tree.links[index * 64..][..64] {
     if link == Link.empty() { continue }
 
@@ -78,14 +78,14 @@ fn rows_under(tree: Tree<Int>, index: Int, parent: Int, prefix: u64, edit seen: 
 
     if tree.last_copy is some(copied)
         and below.any(row => row.flags[copied.source] and not row.flags[copied.target]) {
-      drifted |= 1 << slot
+      late_slots |= 1 << slot
     }
 
     rows.append(below)
   }
 
-  expect branch.summary.meeting == meeting and drifted & ~branch.drifted == 0
-  seen.needless_notes += (branch.drifted & ~drifted).count_ones()
+  expect branch.summary.meeting == meeting and late_slots & ~branch.notes == 0
+  seen.needless_notes += (branch.notes & ~late_slots).count_ones()
   rows
 }
 

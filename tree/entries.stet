@@ -146,7 +146,7 @@ inline fn Tree.insert(
   if is_news { @record_new_entry(place, marks) }
   proof adds_one_entry(self, old self, place, key, marks)
   spec recorded = self
-  if @drifts_with(marks) {
+  if @are_late_marks(marks) {
     @note_path(place)
     proof mends_notes(self, recorded, key)
   }
@@ -402,15 +402,15 @@ inline fn Tree.remove_at(
   claim if node is :bucket(index) { @leaves.has_closed_gap(old @leaves, index, position) }
 
   proof reaches_entry(self, place, key)
-  ends_drift = @last_copy is not none and @drifted_in(leaf) & others == 0
+  leaves_none = @last_copy is not none and @late_entries_in(leaf) & others == 0
   @record_removal(place, leaf, position, others)
   value = @leaves.remove(leaf, position, key)
   @contents = proof_only(@contents.with_value(key, none))
   prove entries & ~slots.only(position) == others
   proof removes_one_entry(self, old self, place, key, entries)
-  proof if ends_drift { leaves_no_drift(self, old self, place, key, others) }
+  proof if leaves_none { leaves_none_late(self, old self, place, key, others) }
   spec recorded = self
-  if ends_drift { @clear_path(place) }
+  if leaves_none { @unnote_path(place) }
   proof keeps_entries(self, recorded)
   value
 }

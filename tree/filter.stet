@@ -14,8 +14,8 @@ pub type Filter {
   others: u64 where it < 1 << condition_count,
   // No condition here is about a mark after the first this many.
   pub readonly mark_count: MarkCount,
-  // Whether every match has drifted from the tree's last copy. See drift.stet.
-  pub wants_drift: Bool = false,
+  // Whether every match is late, so that a slot with no note can be skipped. See late.stet.
+  pub skips_by_notes: Bool = false,
 } where first / 2 <= mark_count and second / 2 <= mark_count and others < 4 << (2 * mark_count)
 
 pub fn Filter.new(mark_count: MarkCount) -> Filter {

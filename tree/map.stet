@@ -344,7 +344,8 @@ inline fn MarkMap.filter_for(self, having: [M], lacking: [M]) -> Filter {
   }
 
   // The first test is usually settled at compile time.
-  wanted.wants_drift = not (having.is_empty() or lacking.is_empty()) and @tree.is_drift(wanted)
+  wanted.skips_by_notes =
+    not (having.is_empty() or lacking.is_empty()) and @tree.finds_only_late(wanted)
   wanted
 }
 

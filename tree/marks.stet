@@ -36,7 +36,7 @@ internal inline fn Tree.write_mark(edit self, key: u64, mark: MarkIndex, is_set:
   if is_unanimous { @record_unmet(place, opposite(written)) }
   proof writes_one_mark(self, old self, place, key, entries, change)
   spec recorded = self
-  @record_drift(place, link, entries, slots.only(position), mark)
+  @note_write(place, link, entries, slots.only(position), mark)
   proof keeps_entries(self, recorded)
   true
 }
@@ -143,7 +143,7 @@ inline fn Tree.write_marks_under(
   if is_unanimous { @record_unmet(place, opposite(written)) }
   proof writes_marks(self, old self, place, entries, chosen, mark, is_set)
   spec recorded = self
-  @record_drift(place, leaf, entries, chosen, mark)
+  @note_write(place, leaf, entries, chosen, mark)
   proof keeps_entries(self, recorded)
 }
 

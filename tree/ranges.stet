@@ -79,7 +79,7 @@ fn Tree.change_edges(edit self, branch: Size, keys: KeyRange, change: Change) {
       continue
     }
 
-    var has_marked = false, has_unmarked = false, has_drifted = false
+    var has_marked = false, has_unmarked = false, has_late = false
     if link.is_branch() {
       proof enters_child(self, place, link.index(), left, goal)
 
@@ -89,15 +89,15 @@ fn Tree.change_edges(edit self, branch: Size, keys: KeyRange, change: Change) {
       summary = @branches.items[link.index()].summary
       (has_marked, has_unmarked) =
         (summary.has_anywhere(having(change.mark)), summary.has_anywhere(lacking(change.mark)))
-      has_drifted = @branches.items[link.index()].drifted != 0
+      has_late = @branches.items[link.index()].notes != 0
     } else {
-      (has_marked, has_unmarked, has_drifted) = @change_edge_leaf(place, link, keys, change)
+      (has_marked, has_unmarked, has_late) = @change_edge_leaf(place, link, keys, change)
     }
 
     spec changed = self
     @branches.items[branch].summary.record(slot, change.mark, has_marked, has_unmarked)
-    @branches.items[branch].drifted =
-      slots.with_membership(@branches.items[branch].drifted, slot, has_drifted)
+    @branches.items[branch].notes =
+      slots.with_membership(@branches.items[branch].notes, slot, has_late)
     proof finishes_slot(self, changed, before, place, left, keys, change)
     proof advances_on(self, before, old self, branch, slots.only(slot), branch, all_slots, goal)
   }
@@ -111,7 +111,7 @@ fn Tree.change_edges(edit self, branch: Size, keys: KeyRange, change: Change) {
 }
 
 // Returns whether any of the slot's entries then has the mark, whether any lacks it, and whether
-// any has drifted.
+// any is late.
 inline fn Tree.change_edge_leaf(
   edit self,
   place: Place,
@@ -141,10 +141,10 @@ inline fn Tree.change_edge_leaf(
     prove @lists_entries(place, entries, @goal(keys, change))
 
     reads_sets(self, place, entries, @goal(keys, change), change.mark)
-    finds_drift(self, place, entries, @goal(keys, change))
+    finds_late_entry(self, place, entries, @goal(keys, change))
   }
 
-  (entries & marked != 0, entries & ~marked != 0, entries & @drifted_in(leaf) != 0)
+  (entries & marked != 0, entries & ~marked != 0, entries & @late_entries_in(leaf) != 0)
 }
 
 // Changes every entry under some slots. It goes a level at a time, so that the processor can fetch
@@ -212,11 +212,11 @@ inline fn Tree.change_slots(
   claim @has_changed_slots(old self, index, covered, result, keys, change)
 
   affected = change.affected(@branches.items[index].summary)
-  drifted = @drifted_after(@branches.items[index], change, covered)
+  notes = @notes_after_change(@branches.items[index], change, covered)
   edit branch = @branches.items[index]
-  cleared = branch.drifted & ~drifted & branch.summary.occupied()
+  cleared = branch.notes & ~notes & branch.summary.occupied()
   branch.summary.copy_to(change.mark, change.source, covered)
-  branch.drifted = drifted
+  branch.notes = notes
   proof copies_summaries(self, old self, index, covered, affected | cleared, keys, change)
   (affected | cleared) & covered
 }

@@ -355,7 +355,7 @@ inline fn matches_in<V: Owned>(
 inline fn candidates(branch: Branch, filter: Filter) -> SlotSet {
   claim every slot: Slot { has_bit(result, slot) == is_candidate(branch, filter, slot) }
 
-  filter.candidates(branch.summary) & if filter.wants_drift { branch.drifted } else { all_slots }
+  filter.candidates(branch.summary) & if filter.skips_by_notes { branch.notes } else { all_slots }
 }
 
 // The last digits of a block's or a cluster's keys that are in a range, which can't end before it.

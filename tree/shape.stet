@@ -47,8 +47,8 @@ inline fn Tree.raise_root(edit self) {
   child = @root
   span = @branches.items[child].span.above_root()
   summary = @branches.items[child].summary.above(@conditions_in_use())
-  drifted = if @branches.items[child].drifted == 0 { 0 } else { slots.only(0) }
-  @root = @add_branch(Branch { span, parent: nowhere, drifted, summary })
+  notes = if @branches.items[child].notes == 0 { 0 } else { slots.only(0) }
+  @root = @add_branch(Branch { span, parent: nowhere, notes, summary })
   @link(place_at(@root, 0), Link.to_branch(child))
   @set_parent(child, place_at(@root, 0))
   proof raises_root(self, old self)
@@ -394,8 +394,8 @@ fn Tree.deepen(edit self, place: Place) {
   first_slot = span.slot_of(bucket.keys.first())
   summary = summarize(bucket, span, @conditions_in_use())
   prove bucket.has(bucket.keys.key(0)) and meets_in(bucket, span, first_slot, any_entry)
-  drifted = slots_of(bucket, @drifted_in(link) & bucket.entries(), span)
-  branch = @add_branch(Branch { span, parent: place, drifted, summary })
+  notes = slots_of(bucket, @late_entries_in(link) & bucket.entries(), span)
+  branch = @add_branch(Branch { span, parent: place, notes, summary })
   @link(place, Link.to_branch(branch))
   @relink(branch, summary.occupied(), link)
   proof deepens_bucket(self, old self, place, link.index(), branch)

@@ -9,7 +9,7 @@
 // Nodes are kept in lists and found by index. That lets a walk go up as well as down, and keeps the
 // links, which every call reads, together in the processor's cache.
 
-part entries, shape, marks, ranges, drift, valid
+part entries, shape, marks, ranges, late, valid
 part proofs/paths, proofs/summaries, proofs/entries, proofs/leaves, proofs/branches
 part proofs/ranges, proofs/edges, proofs/sweep, proofs/writes, proofs/removals
 
@@ -35,8 +35,8 @@ import ./summary { Summary }
 pub data Branch {
   span: Span,
   parent: Place,
-  // This may have too many slots, but never too few. See drift.stet.
-  drifted: SlotSet = 0,
+  // The slots that lead to a late entry. It may have too many, but never too few. See late.stet.
+  notes: SlotSet = 0,
   summary: Summary = Summary.new(),
 }
 
@@ -50,7 +50,7 @@ pub type Tree<V: Owned> {
   pub readonly branches: Pool<Branch> = Pool.new(),
   pub readonly leaves: Leaves<V>,
   pub readonly shortcuts: Shortcuts = Shortcuts.new(0),
-  // The latest copy across the whole tree.
+  // The latest copy across all keys, which decides which entries are late. See late.stet.
   pub readonly last_copy: MarkCopy? = none,
   pub readonly mark_count: MarkCount,
   // What all of that stands for. See valid.stet.

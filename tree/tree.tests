@@ -39,7 +39,7 @@ test "64 keys of one slot make a block, however the tree came to have them" {
   expect tree.remove(5) == 5 and tree.leaves.blocks.values == []
 }
 
-test "a search for what has drifted from a copy doesn't enter a branch where nothing has" {
+test "a search for late entries doesn't enter a branch that has no notes" {
   var tree = Tree<Int>.new(3), filter = Filter.new(3)
   for key in 0..200 { _ = tree.put(u64(key), key) }
   _ = tree.write_mark(7, 0, is_set: true)
@@ -47,6 +47,6 @@ test "a search for what has drifted from a copy doesn't enter a branch where not
   lose_links(edit tree)
   filter.add(having(0))
   filter.add(lacking(1))
-  filter.wants_drift = tree.is_drift(filter)
+  filter.skips_by_notes = tree.finds_only_late(filter)
   expect search.start(tree, filter, KeyRange.all()).count() == 0
 }

@@ -12,7 +12,7 @@ spec fn Tree.is_sound_but(self, stale: Int) -> Bool {
   @stores_contents()
     and @sums_up_leaves(except: stale)
     and @sums_up_branches(except: nowhere)
-    and @notes_drift()
+    and @has_every_note()
 }
 
 // This much is true whatever the summaries say.
@@ -152,15 +152,15 @@ spec fn Tree.is_exact(self, place: Int, contents: Contents<V>) -> Bool {
   }
 }
 
-// Every slot on the way to an entry that has drifted from the last copy is noted.
-spec fn Tree.notes_drift(self) -> Bool { @notes_drift_but(-1) }
+// Every slot on the way to a late entry is noted.
+spec fn Tree.has_every_note(self) -> Bool { @has_every_note_but(-1) }
 
-spec fn Tree.notes_drift_but(self, except: Int) -> Bool {
+spec fn Tree.has_every_note_but(self, except: Int) -> Bool {
   opaque
 
   @fits_copy() and every place: Place, key: u64 {
-    if key != except and @leads(place, key) and @has_drifted(key) {
-      has_bit(@branch_at(place).drifted, place % slot_count)
+    if key != except and @leads(place, key) and @is_late(key) {
+      has_bit(@branch_at(place).notes, place % slot_count)
     }
   }
 }
@@ -169,9 +169,10 @@ spec fn Tree.fits_copy(self) -> Bool {
   if @last_copy is some(copied) { copied.source < @mark_count and copied.target < @mark_count }
 }
 
-pub spec fn Tree.has_drifted(self, key: u64) -> Bool { @has_drifted_in(@contents, key) }
+pub spec fn Tree.is_late(self, key: u64) -> Bool { @would_be_late(@contents, key) }
 
-spec fn Tree.has_drifted_in(self, contents: Contents<V>, key: u64) -> Bool {
+// The same, if the tree had other contents, such as those that an edit is heading for.
+spec fn Tree.would_be_late(self, contents: Contents<V>, key: u64) -> Bool {
   @last_copy is some(copied)
     and contents.has_mark(key, copied.source)
     and not contents.has_mark(key, copied.target)

@@ -82,7 +82,7 @@ proof fn raises_root<V: Owned>(tree: Tree<V>, before: Tree<V>) {
     tree.branches.items[before.root] == Branch { ..child, parent: top }
   require tree.node_at(top) == :branch(before.root), tree.relinks_only(top, before)
   require root.parent == nowhere,
-    child.drifted == 0 or has_bit(root.drifted, 0),
+    child.notes == 0 or has_bit(root.notes, 0),
     root.span.first_key == 0,
     root.span.is_parent_of(0, child.span)
   require root.summary.is_above(child.summary, tree.conditions_in_use())
@@ -95,7 +95,7 @@ proof fn raises_root<V: Owned>(tree: Tree<V>, before: Tree<V>) {
       tree.has_place(place)
         and tree.branch_at(place).span == before.branch_at(place).span
         and tree.branch_at(place).summary == before.branch_at(place).summary
-        and tree.branch_at(place).drifted == before.branch_at(place).drifted
+        and tree.branch_at(place).notes == before.branch_at(place).notes
     }
   }
 
@@ -123,15 +123,15 @@ proof fn raises_root<V: Owned>(tree: Tree<V>, before: Tree<V>) {
   prove tree.sums_up_leaves(except: nowhere)
   prove tree.sums_up_branches(except: nowhere)
   prove every key: u64 {
-    if before.has_drifted(key) { root.span.leads(0, key) and child.drifted != 0 }
+    if before.is_late(key) { root.span.leads(0, key) and child.notes != 0 }
   } by {
-    if before.has_drifted(key) {
+    if before.is_late(key) {
       prove before.leads(before.place_for(before.root, key), key)
-      prove has_bit(child.drifted, child.span.digit(key))
+      prove has_bit(child.notes, child.span.digit(key))
     }
   }
 
-  prove tree.notes_drift()
+  prove tree.has_every_note()
   root_is_occupied(before)
 }
 
@@ -207,7 +207,7 @@ proof fn lowers_root<V: Owned>(tree: Tree<V>, before: Tree<V>) {
       before.has_place(place)
         and tree.branch_at(place).span == before.branch_at(place).span
         and tree.branch_at(place).summary == before.branch_at(place).summary
-        and tree.branch_at(place).drifted == before.branch_at(place).drifted
+        and tree.branch_at(place).notes == before.branch_at(place).notes
     }
   }
 
@@ -220,7 +220,7 @@ proof fn lowers_root<V: Owned>(tree: Tree<V>, before: Tree<V>) {
 
   prove tree.agrees_with_contents()
   prove tree.sums_up_branches(except: nowhere)
-  prove tree.notes_drift()
+  prove tree.has_every_note()
 }
 
 // A bucket that one slot has to itself moves down into a new branch.
@@ -249,9 +249,9 @@ proof fn deepens_bucket<V: Owned>(
 
   require branch.parent == place, branch.span.level >= 1
   require has_slots_of(
-    branch.drifted,
+    branch.notes,
     bucket.keys,
-    before.drifted_entries(:bucket(index)) & bucket.entries(),
+    before.late_positions(:bucket(index)) & bucket.entries(),
     branch.span,
   )
   require before.branch_at(place).span.is_parent_of(place % slot_count, branch.span)
@@ -342,8 +342,8 @@ proof fn deepens_bucket<V: Owned>(
   }
 
   prove tree.sums_up_branches(except: nowhere)
-  notes_bucket(before, index, branch.span, branch.drifted)
-  prove tree.notes_drift()
+  notes_bucket(before, index, branch.span, branch.notes)
+  prove tree.has_every_note()
 }
 
 spec fn has_slots_of(found: SlotSet, keys: Keys, entries: SlotSet, span: Span) -> Bool {
@@ -363,12 +363,12 @@ proof fn notes_bucket<V: Owned>(tree: Tree<V>, index: Int, span: Span, noted: Sl
   require has_slots_of(
     noted,
     bucket.keys,
-    tree.drifted_entries(:bucket(index)) & bucket.entries(),
+    tree.late_positions(:bucket(index)) & bucket.entries(),
     span,
   )
 
   claim every key: u64 {
-    if span.holds(key) and tree.has_drifted(key) { has_bit(noted, span.digit(key)) }
+    if span.holds(key) and tree.is_late(key) { has_bit(noted, span.digit(key)) }
   }
 }
 
@@ -548,7 +548,7 @@ proof fn drops_branch<V: Owned>(tree: Tree<V>, before: Tree<V>, place: Int) {
   prove tree.agrees_with_contents()
   prove tree.sums_up_leaves(except: parent)
   prove tree.sums_up_branches(except: nowhere)
-  prove tree.notes_drift()
+  prove tree.has_every_note()
   prove tree.is_full()
 }
 
@@ -556,7 +556,7 @@ proof fn vacates_slot<V: Owned>(tree: Tree<V>, before: Tree<V>, place: Int) {
   require before.is_emptied_at(place),
     before.has_place(place),
     tree.has_same_entries(before),
-    tree.has_same_drift(before)
+    tree.has_same_notes(before)
 
   spec index = place / slot_count
   spec summary = before.branch_at(place).summary
@@ -597,7 +597,7 @@ proof fn vacates_slot<V: Owned>(tree: Tree<V>, before: Tree<V>, place: Int) {
   }
 
   prove tree.sums_up_branches(except: nowhere)
-  prove tree.notes_drift()
+  prove tree.has_every_note()
   summary_is_exact(
     tree,
     index * slot_count + slots.lowest(tree.branches.items[index].summary.occupied()),

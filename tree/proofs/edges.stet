@@ -35,7 +35,7 @@ spec fn Tree.should_say(
 
 spec fn Tree.should_note(self, place: Int, keys: KeyRange, change: Change) -> Bool {
   any key: u64 {
-    @leads(place, key) and @has_drifted_in(@goal(keys, change), key)
+    @leads(place, key) and @would_be_late(@goal(keys, change), key)
   }
 }
 
@@ -193,15 +193,20 @@ proof fn finishes_leaf<V: Owned>(
   }
 }
 
-proof fn finds_drift<V: Owned>(tree: Tree<V>, place: Int, entries: SlotSet, goal: Contents<V>) {
+proof fn finds_late_entry<V: Owned>(
+  tree: Tree<V>,
+  place: Int,
+  entries: SlotSet,
+  goal: Contents<V>,
+) {
   require tree.has_leaf_at(place), tree.fits_copy(), tree.lists_entries(place, entries, goal)
   require every key: u64 {
     if tree.leads(place, key) { tree.is_changed_at(key, goal) }
   }
 
-  spec drifted = entries & tree.drifted_entries(tree.node_at(place))
+  spec late = entries & tree.late_positions(tree.node_at(place))
   claim every key: u64 {
-    if tree.leads(place, key) and tree.has_drifted_in(goal, key) { drifted != 0 }
+    if tree.leads(place, key) and tree.would_be_late(goal, key) { late != 0 }
   }
 }
 
@@ -226,7 +231,7 @@ proof fn changes_child<V: Owned>(
     == tree.should_say(place, having(change.mark), keys, change)
   claim tree.says_anywhere(child, lacking(change.mark))
     == tree.should_say(place, lacking(change.mark), keys, change)
-  claim if tree.should_note(place, keys, change) { tree.branches.items[child].drifted != 0 }
+  claim if tree.should_note(place, keys, change) { tree.branches.items[child].notes != 0 }
 
   keeps_links(tree, before)
   prove tree.branches.has(child)
@@ -242,8 +247,8 @@ proof fn changes_child<V: Owned>(
 
   sums_up_slots(tree, place, child, goal, having(change.mark))
   prove every key: u64 {
-    if tree.leads(place, key) and tree.has_drifted_in(goal, key) {
-      tree.branches.items[child].drifted != 0
+    if tree.leads(place, key) and tree.would_be_late(goal, key) {
+      tree.branches.items[child].notes != 0
     }
   } by {
     if tree.leads(place, key) {

@@ -29,9 +29,9 @@ spec fn Tree.has_same_summaries(self, before: Tree<V>) -> Bool {
   }
 }
 
-spec fn Tree.has_same_drift(self, before: Tree<V>) -> Bool {
+spec fn Tree.has_same_notes(self, before: Tree<V>) -> Bool {
   @branches.items.size == before.branches.items.size and every index, branch in @branches.items {
-    branch.drifted == before.branches.items[index].drifted
+    branch.notes == before.branches.items[index].notes
   }
 }
 
@@ -39,7 +39,7 @@ spec fn Tree.has_same_drift(self, before: Tree<V>) -> Bool {
 // emptied.
 spec fn Tree.only_records_at(self, place: Int, before: Tree<V>) -> Bool {
   @has_same_links(before)
-    and @has_same_drift(before)
+    and @has_same_notes(before)
     and (every other: Place {
       if before.says(other, any_entry) { @says(other, any_entry) }
     })
@@ -103,8 +103,8 @@ proof fn edits_one_entry<V: Owned>(tree: Tree<V>, before: Tree<V>, place: Int, k
   require tree.contents.is_alike_but_at(key, before.contents), tree.agrees_at(node, key)
 
   claim tree.stores_contents() and tree.sums_up_leaves(except: place)
-  claim if not tree.has_drifted(key) or before.has_drifted(key) { tree.notes_drift() }
-  claim tree.notes_drift_but(key)
+  claim if not tree.is_late(key) or before.is_late(key) { tree.has_every_note() }
+  claim tree.has_every_note_but(key)
 
   keeps_links(tree, before)
   has_one_path(before, place, key)
@@ -241,8 +241,8 @@ proof fn writes_one_mark<V: Owned>(
     and tree.is_full()
     and tree.is_short()
   claim tree.lists_entries(place, entries, tree.contents) and tree.is_in_use(place)
-  claim tree.notes_drift_unless_picked(place, slots.only(before.leaves.bit(node, key)))
-  claim tree.notes_drift() or tree.copy_naming(change.mark) is not none
+  claim tree.has_every_note_unless_picked(place, slots.only(before.leaves.bit(node, key)))
+  claim tree.has_every_note() or tree.copy_naming(change.mark) is not none
 
   prove before.agrees_at(node, key) and before.fits_leaf(place) and before.leaves.has_key(node, key)
   edits_one_entry(tree, before, place, key)
@@ -340,7 +340,7 @@ proof fn adds_one_entry<V: Owned>(
     and tree.sums_up_leaves(except: nowhere)
     and tree.is_full()
     and tree.is_short()
-  claim tree.notes_drift_but(key) and (tree.drifts_with(marks) or tree.notes_drift())
+  claim tree.has_every_note_but(key) and (tree.are_late_marks(marks) or tree.has_every_note())
 
   edits_one_entry(tree, before, place, key)
   has_one_path(before, place, key)

@@ -20,7 +20,7 @@ spec fn Tree.relinks_only(self, place: Int, before: Tree<V>) -> Bool {
 
 proof fn keeps_branches<V: Owned>(tree: Tree<V>, before: Tree<V>, except: Int) {
   require before.is_sound_but(except), tree.has_same_branches(before)
-  claim tree.is_linked() and tree.has_shortcuts() and tree.notes_drift()
+  claim tree.is_linked() and tree.has_shortcuts() and tree.has_every_note()
   claim tree.sums_up_leaves(except) and tree.sums_up_branches(except: nowhere)
 }
 

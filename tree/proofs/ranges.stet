@@ -62,13 +62,13 @@ spec fn Tree.is_changed_at(self, key: u64, goal: Contents<V>) -> Bool {
   }
 }
 
-// Whether a slot is noted, if a key would have drifted with some contents.
+// Whether a slot is noted, if a key would be late with some contents.
 spec fn Tree.notes_key(self, place: Int, key: u64, contents: Contents<V>) -> Bool {
-  if @has_drifted_in(contents, key) { @is_noted(place) }
+  if @would_be_late(contents, key) { @is_noted(place) }
 }
 
 spec fn Tree.is_noted(self, place: Int) -> Bool {
-  @has_place(place) and has_bit(@branch_at(place).drifted, place % slot_count)
+  @has_place(place) and has_bit(@branch_at(place).notes, place % slot_count)
 }
 
 // Whether a slot's summary is as it was, and it hasn't lost a note that matters.
@@ -418,7 +418,7 @@ spec fn Tree.picks_in_range(self, place: Int, entries: SlotSet, keys: KeyRange) 
     }
 }
 
-// Nothing has to be noted once there's no copy to drift from.
+// Nothing has to be noted once there's no copy to follow.
 proof fn forgets_copy<V: Owned>(tree: Tree<V>, before: Tree<V>) {
   require before.is_valid(), identical(tree, Tree { ..before, last_copy: none })
   claim tree.is_valid()
@@ -445,8 +445,8 @@ proof fn starts_change<V: Owned>(tree: Tree<V>, keys: KeyRange, change: Change) 
   prove tree.leaves_lag(tree.goal(keys, change))
 }
 
-// Once every key is finished, the goal can take the place of the contents. Nothing has drifted from
-// a copy that has just reached every key.
+// Once every key is finished, the goal can take the place of the contents. Nothing is late just
+// after a copy has reached every key.
 proof fn ends_change<V: Owned>(
   tree: Tree<V>,
   changed: Tree<V>,
@@ -518,7 +518,7 @@ proof fn ends_change<V: Owned>(
     }
   }
 
-  prove tree.notes_drift()
+  prove tree.has_every_note()
   prove every place: Place { tree.node_at(place) == :empty or tree.says(place, any_entry) } by {
     if tree.node_at(place) != :empty {
       summary_is_exact(before, place, any_entry)

@@ -403,7 +403,7 @@ pub spec fn Tree.has_taken_out(self, before: Tree<V>, key: u64, removed: (V, Mar
     }
 }
 
-proof fn leaves_no_drift<V: Owned>(
+proof fn leaves_none_late<V: Owned>(
   tree: Tree<V>,
   before: Tree<V>,
   place: Int,
@@ -418,15 +418,15 @@ proof fn leaves_no_drift<V: Owned>(
     before.leads(place, key),
     0 <= position < slot_count
   require before.lists_entries(place, others | slots.only(position), before.contents)
-  require before.drifted_entries(node) & others == 0
+  require before.late_positions(node) & others == 0
   require tree.has_same_links(before), tree.last_copy == before.last_copy
   require identical(tree.contents, before.contents.with_value(key, none))
 
-  claim not tree.has_drift_under(place)
+  claim not tree.leads_to_late(place)
 
   has_one_owner(before, place, key)
   prove every other: u64 {
-    if before.leads(place, other) and other != key { not before.has_drifted(other) }
+    if before.leads(place, other) and other != key { not before.is_late(other) }
   }
 }
 

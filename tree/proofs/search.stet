@@ -18,7 +18,7 @@ pub spec fn is_match<V: Owned>(contents: Contents<V>, filter: Filter, key: u64) 
 pub spec fn can_search<V: Owned>(tree: Tree<V>, filter: Filter) -> Bool {
   tree.is_valid()
     and filter.mark_count == tree.mark_count
-    and if filter.wants_drift { tree.is_drift(filter) }
+    and if filter.skips_by_notes { tree.finds_only_late(filter) }
 }
 
 // Whether a key is under some of a branch's slots, or to the right of that branch.
@@ -43,7 +43,7 @@ spec fn misses_none<V: Owned>(
 spec fn is_candidate(branch: Branch, filter: Filter, slot: Slot) -> Bool {
   opaque
 
-  filter.allows(branch.summary, slot) and (has_bit(branch.drifted, slot) or not filter.wants_drift)
+  filter.allows(branch.summary, slot) and (has_bit(branch.notes, slot) or not filter.skips_by_notes)
 }
 
 spec fn are_linked<V: Owned>(tree: Tree<V>, branch: Int, some_slots: SlotSet) -> Bool {
@@ -52,7 +52,7 @@ spec fn are_linked<V: Owned>(tree: Tree<V>, branch: Int, some_slots: SlotSet) ->
   }
 }
 
-// Neither the summaries nor the notes on drift rule out a slot that has a match.
+// Neither the summaries nor the notes rule out a slot that has a match.
 proof fn keeps_candidates<V: Owned>(tree: Tree<V>, filter: Filter, index: Int) {
   require can_search(tree, filter), tree.branches.has(index)
 
@@ -73,9 +73,7 @@ proof fn keeps_candidates<V: Owned>(tree: Tree<V>, filter: Filter, index: Int) {
         }
       }
 
-      if filter.wants_drift {
-        prove tree.has_drifted(key) and has_bit(branch.drifted, slot)
-      }
+      if filter.skips_by_notes { prove tree.is_late(key) and has_bit(branch.notes, slot) }
     }
   }
 

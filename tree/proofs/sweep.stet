@@ -137,8 +137,8 @@ spec fn Tree.has_reached(
     }
 }
 
-// If an entry will have drifted, the summary from before the change shows that it may.
-proof fn foresees_drift<V: Owned>(
+// If an entry will be late, the summary from before the change shows that it may.
+proof fn foresees_late_entry<V: Owned>(
   tree: Tree<V>,
   branch: Int,
   covered: SlotSet,
@@ -149,8 +149,8 @@ proof fn foresees_drift<V: Owned>(
   require tree.can_change_slots(branch, covered, keys, change), tree.is_under(branch, covered, key)
 
   spec was = tree.branches.items[branch]
-  claim if tree.has_drifted_in(tree.goal(keys, change), key) {
-    has_bit(tree.drifted_after(was, change, covered), was.span.digit(key))
+  claim if tree.would_be_late(tree.goal(keys, change), key) {
+    has_bit(tree.notes_after_change(was, change, covered), was.span.digit(key))
   }
 
   place = tree.place_for(branch, key)
@@ -162,7 +162,7 @@ proof fn foresees_drift<V: Owned>(
     }
   }
 
-  if tree.last_copy is some(copied) and tree.has_drifted_in(tree.goal(keys, change), key) {
+  if tree.last_copy is some(copied) and tree.would_be_late(tree.goal(keys, change), key) {
     prove tree.contents.meets(key, change.origin_of(having(copied.source)))
     prove tree.contents.meets(key, change.origin_of(lacking(copied.target)))
   }
@@ -183,7 +183,7 @@ proof fn copies_summaries<V: Owned>(
 
   spec was = before.branches.items[branch]
 
-  require tree.branches.items[branch].drifted == before.drifted_after(was, change, covered)
+  require tree.branches.items[branch].notes == before.notes_after_change(was, change, covered)
   require every place: Place {
     place / slot_count == branch or tree.keeps_note(before, place)
   }
@@ -232,7 +232,7 @@ proof fn copies_summaries<V: Owned>(
     }
   } by {
     if before.is_under(branch, covered, key) {
-      foresees_drift(before, branch, covered, keys, change, key)
+      foresees_late_entry(before, branch, covered, keys, change, key)
     }
   }
 

@@ -34,9 +34,9 @@ pub spec fn Tree.only_marks_differ(self, before: Tree<V>) -> Bool {
     and @contents.has_same_values(before.contents)
 }
 
-// Whether the tree is as it was, apart from its notes of drift, of which none is missing.
+// Whether the tree is as it was, apart from its notes, of which none is missing.
 spec fn Tree.only_notes_differ(self, before: Tree<V>) -> Bool {
-  @has_same_entries(before) and @has_same_summaries(before) and @notes_drift()
+  @has_same_entries(before) and @has_same_summaries(before) and @has_every_note()
 }
 
 spec fn Tree.only_adds_notes(self, before: Tree<V>) -> Bool {
@@ -52,51 +52,54 @@ spec fn Tree.notes_path(self, key: u64) -> Bool {
 }
 
 // Whether a note can only be missing for some entries under one slot.
-spec fn Tree.notes_drift_unless_picked(self, place: Int, chosen: SlotSet) -> Bool {
+spec fn Tree.has_every_note_unless_picked(self, place: Int, chosen: SlotSet) -> Bool {
   @fits_copy() and every key: u64 {
-    if @has_drifted(key) and not @picks_under(place, chosen, key) { @notes_path(key) }
+    if @is_late(key) and not @picks_under(place, chosen, key) { @notes_path(key) }
   }
 }
 
-spec fn Tree.has_drift_under(self, place: Int) -> Bool {
-  any key: u64 { @leads(place, key) and @has_drifted(key) }
+spec fn Tree.leads_to_late(self, place: Int) -> Bool {
+  any key: u64 { @leads(place, key) and @is_late(key) }
 }
 
-spec fn Tree.drifted_entries(self, node: Node) -> SlotSet {
+// What `late_entries_in` is proved to return.
+spec fn Tree.late_positions(self, node: Node) -> SlotSet {
   copied = @last_copy else return 0
   @leaves.marked(node, copied.source) & ~@leaves.marked(node, copied.target)
 }
 
-// No note is missing if none of a slot's entries has drifted, or if one that wasn't picked has.
-proof fn reads_drift<V: Owned>(tree: Tree<V>, place: Int, entries: SlotSet, chosen: SlotSet) {
+// No note is missing if none of a slot's entries is late, or if one that wasn't picked is.
+proof fn reads_late_entries<V: Owned>(
+  tree: Tree<V>,
+  place: Int,
+  entries: SlotSet,
+  chosen: SlotSet,
+) {
   spec node = tree.node_at(place)
-  spec drifted = tree.drifted_entries(node) & entries
+  spec late = tree.late_positions(node) & entries
 
   require tree.stores_contents(), tree.has_leaf_at(place)
   require tree.lists_entries(place, entries, tree.contents)
-  require tree.notes_drift_unless_picked(place, chosen)
+  require tree.has_every_note_unless_picked(place, chosen)
 
   claim tree.leaves.has(node) and tree.leaves.blocks.mark_count == tree.mark_count
-  claim if drifted == 0 { not tree.has_drift_under(place) }
-  claim if drifted == 0 or drifted & ~chosen != 0 { tree.notes_drift() }
+  claim if late == 0 { not tree.leads_to_late(place) }
+  claim if late == 0 or late & ~chosen != 0 { tree.has_every_note() }
 
   prove every key: u64 {
     if tree.leads(place, key) {
-      tree.has_drifted(key)
-        == (tree.contents.has(key) and has_bit(drifted, tree.leaves.bit(node, key)))
+      tree.is_late(key) == (tree.contents.has(key) and has_bit(late, tree.leaves.bit(node, key)))
     }
   } by {
     if tree.leads(place, key) { prove tree.agrees_at(node, key) }
   }
 
-  if drifted & ~chosen != 0 {
-    position = slots.lowest(drifted & ~chosen)
-    prove has_bit(entries, position)
-      and has_bit(drifted, position)
-      and not has_bit(chosen, position)
+  if late & ~chosen != 0 {
+    position = slots.lowest(late & ~chosen)
+    prove has_bit(entries, position) and has_bit(late, position) and not has_bit(chosen, position)
     prove any key: u64 { tree.leads(place, key) and tree.notes_path(key) }
     prove every key: u64 {
-      if tree.leads(place, key) and tree.notes_path(key) { tree.notes_drift() }
+      if tree.leads(place, key) and tree.notes_path(key) { tree.has_every_note() }
     } by {
       if tree.leads(place, key) and tree.notes_path(key) { shares_path(tree, place, key) }
     }
@@ -104,30 +107,30 @@ proof fn reads_drift<V: Owned>(tree: Tree<V>, place: Int, entries: SlotSet, chos
 }
 
 proof fn mends_notes<V: Owned>(tree: Tree<V>, before: Tree<V>, key: u64) {
-  require before.is_linked(), before.notes_drift_but(key)
+  require before.is_linked(), before.has_every_note_but(key)
   require tree.only_adds_notes(before), tree.notes_path(key)
-  claim tree.notes_drift()
+  claim tree.has_every_note()
 }
 
-// A branch with no notes has nothing under it that has drifted.
+// A branch with no notes has no late entry under it.
 proof fn clears_note<V: Owned>(tree: Tree<V>, before: Tree<V>, place: Int) {
-  require before.is_linked(), before.notes_drift(), before.has_place(place)
-  require not before.has_drift_under(place), tree.has_same_entries(before)
+  require before.is_linked(), before.has_every_note(), before.has_place(place)
+  require not before.leads_to_late(place), tree.has_same_entries(before)
   require every other: Place { other == place or tree.keeps_note(before, other) }
 
   spec branch = tree.branch_at(place)
-  claim tree.notes_drift()
-  claim if branch.drifted == 0 and branch.parent != nowhere {
-    tree.has_place(branch.parent) and not tree.has_drift_under(branch.parent)
+  claim tree.has_every_note()
+  claim if branch.notes == 0 and branch.parent != nowhere {
+    tree.has_place(branch.parent) and not tree.leads_to_late(branch.parent)
   }
 
   keeps_links(tree, before)
   prove every key: u64 {
-    if tree.holds(place / slot_count, key) and tree.has_drifted(key) { branch.drifted != 0 }
+    if tree.holds(place / slot_count, key) and tree.is_late(key) { branch.notes != 0 }
   } by {
-    if tree.holds(place / slot_count, key) and tree.has_drifted(key) {
+    if tree.holds(place / slot_count, key) and tree.is_late(key) {
       prove tree.leads(tree.place_for(place / slot_count, key), key)
-      prove has_bit(branch.drifted, branch.span.digit(key))
+      prove has_bit(branch.notes, branch.span.digit(key))
     }
   }
 }
@@ -182,18 +185,14 @@ proof fn keeps_shape<V: Owned>(tree: Tree<V>, before: Tree<V>) {
 }
 
 proof fn keeps_other_notes<V: Owned>(tree: Tree<V>, before: Tree<V>, place: Int, chosen: SlotSet) {
-  require before.is_linked(), before.notes_drift(), tree.last_copy == before.last_copy
-  require tree.has_same_links(before), tree.has_same_drift(before)
+  require before.is_linked(), before.has_every_note(), tree.last_copy == before.last_copy
+  require tree.has_same_links(before), tree.has_same_notes(before)
   require every key: u64 {
-    if tree.has_drifted(key) {
-      before.has_drifted(key) or tree.picks_under(place, chosen, key)
-    }
+    if tree.is_late(key) { before.is_late(key) or tree.picks_under(place, chosen, key) }
   }
 
-  claim tree.notes_drift_unless_picked(place, chosen)
-  claim if every key: u64 { tree.has_drifted(key) == before.has_drifted(key) } {
-    tree.notes_drift()
-  }
+  claim tree.has_every_note_unless_picked(place, chosen)
+  claim if every key: u64 { tree.is_late(key) == before.is_late(key) } { tree.has_every_note() }
 }
 
 proof fn writes_marks<V: Owned>(
@@ -249,8 +248,8 @@ proof fn writes_marks<V: Owned>(
     and tree.is_full()
     and tree.is_short()
   claim tree.lists_entries(place, entries, tree.contents) and tree.is_in_use(place)
-  claim tree.notes_drift_unless_picked(place, chosen)
-  claim tree.notes_drift() or tree.copy_naming(mark) is not none
+  claim tree.has_every_note_unless_picked(place, chosen)
+  claim tree.has_every_note() or tree.copy_naming(mark) is not none
 
   keeps_links(tree, before)
   picks_only_under(before, place, entries)
