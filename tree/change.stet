@@ -2,13 +2,20 @@
 
 must not panic
 
-import ./condition { Condition, MarkIndex, entries_meeting, having, is_met, lacking, opposite }
+import ./condition {
+  Condition, MarkIndex, any_entry, entries_meeting, having, is_met, lacking, no_entry, opposite,
+}
 import ./slots { Slot, SlotSet }
 import ./summary { Summary }
 
 // Gives a mark to the entries that meet a condition, and takes it from the rest. With the right
 // condition, that sets, clears or copies a mark.
 pub data Change { mark: MarkIndex, source: Condition }
+
+// The change that sets a mark, or clears it.
+pub fn Change.writing(mark: MarkIndex, is_set: Bool) -> Change {
+  Change { mark, source: if is_set { any_entry } else { no_entry } }
+}
 
 // The slots where the change may alter an entry.
 pub fn Change.affected(self, summary: Summary) -> SlotSet {

@@ -24,6 +24,11 @@ pub fn having(mark: MarkIndex) -> Condition { 2 + 2 * mark }
 
 pub fn lacking(mark: MarkIndex) -> Condition { 3 + 2 * mark }
 
+// The condition that's met by an entry with a mark, or by one without it.
+pub fn having_or_lacking(mark: MarkIndex, is_marked: Bool) -> Condition {
+  if is_marked { having(mark) } else { lacking(mark) }
+}
+
 pub fn opposite(condition: Condition) -> Condition {
   claim result == if condition % 2 == 0 { condition + 1 } else { condition - 1 }
 

@@ -5,7 +5,7 @@
 
 import ../markmap { Mark, NoEntry }
 import ./change { Change }
-import ./condition { MarkIndex, any_entry, no_entry }
+import ./condition { MarkIndex, any_entry }
 import ./filter { Filter }
 import ./key_range { KeyRange }
 import ./keys { absent }
@@ -161,7 +161,7 @@ pub fn MarkMap.set_mark_in(edit self, keys: KeyRange, mark: M) {
 
   claim @changes_only(mark, keys, old self)
 
-  @tree.change_marks(keys, Change { mark: mark.index(), source: any_entry })
+  @tree.change_marks(keys, Change.writing(mark.index(), is_set: true))
 }
 
 pub fn MarkMap.clear_mark_in(edit self, keys: KeyRange, mark: M) {
@@ -171,7 +171,7 @@ pub fn MarkMap.clear_mark_in(edit self, keys: KeyRange, mark: M) {
 
   claim @changes_only(mark, keys, old self)
 
-  @tree.change_marks(keys, Change { mark: mark.index(), source: no_entry })
+  @tree.change_marks(keys, Change.writing(mark.index(), is_set: false))
 }
 
 // Within a range, gives `target` to the entries that have `source` now, and takes it from the rest.

@@ -13,31 +13,16 @@ internal fn Tree.has_mark(self, key: u64, mark: MarkIndex) -> Bool {
 
 // Sets or clears a mark on one entry. Returns false if there's no such entry.
 internal inline fn Tree.write_mark(edit self, key: u64, mark: MarkIndex, is_set: Bool) -> Bool {
-  spec change = Change { mark, source: if is_set { any_entry } else { no_entry } }
   proved require @is_valid(), mark < @mark_count
-  claim @is_valid() and result == (old @contents).has(key)
-  claim identical(
-    @contents,
-    if result {
-      (old @contents).with_change(KeyRange { first: key, last: key }, change)
-    } else {
-      old @contents
-    },
-  )
+  claim @only_marks_differ(old self) and result == (old @contents).has(key)
+  claim every other: u64 {
+    @contents.is_written_at(other, old @contents, mark, is_set, other == key)
+  }
 
   (place, link) = @locate(key) else return false
   (position, entries) = @find_in(place, link, key) else return false
-  marked = @leaves.write_mark(link, position, mark, is_set)
-  @contents = proof_only(@contents.with_change(KeyRange { first: key, last: key }, change))
-
-  written = if is_set { having(mark) } else { lacking(mark) }
-  is_unanimous = entries & (if is_set { ~marked } else { marked }) == 0
-  @record_met(place, written)
-  if is_unanimous { @record_unmet(place, opposite(written)) }
-  proof writes_one_mark(self, old self, place, key, entries, change)
-  spec recorded = self
-  @note_write(place, link, entries, slots.only(position), mark)
-  proof keeps_entries(self, recorded)
+  proof picks_one_entry(self, place, key)
+  @write_marks_under(place, link, entries, slots.only(position), mark, is_set)
   true
 }
 
@@ -105,7 +90,8 @@ internal inline fn Tree.write_marks(
   }
 }
 
-// The same, for some of the entries that are under one slot.
+// Sets or clears a mark on a chosen few of the entries under one slot, and mends the summaries and
+// the notes above them. Every write of a mark comes here, unless it's across a range.
 inline fn Tree.write_marks_under(
   edit self,
   place: Place,
@@ -131,13 +117,12 @@ inline fn Tree.write_marks_under(
     )
   }
 
-  written = if is_set { having(mark) } else { lacking(mark) }
   proof picks_only_under(self, place, entries)
   spec keys = @keys_picked(place, chosen)
-  change = Change { mark, source: if is_set { any_entry } else { no_entry } }
-  marked = @leaves.apply(leaf, change, chosen)
+  marked = @leaves.apply(leaf, Change.writing(mark, is_set), chosen)
   @contents = proof_only(@contents.with_mark(keys, mark, is_set))
 
+  written = having_or_lacking(mark, is_set)
   is_unanimous = entries & (if is_set { ~marked } else { marked }) == 0
   @record_met(place, written)
   if is_unanimous { @record_unmet(place, opposite(written)) }
@@ -208,7 +193,7 @@ fn Tree.record_new_entry(edit self, place: Place, marks: MarkSet) {
           or (mark > 0 and is_met_by_new_entry(condition, marks, mark)))
     }
 
-    @record_met(place, if slots.has(marks, mark) { having(mark) } else { lacking(mark) })
+    @record_met(place, having_or_lacking(mark, slots.has(marks, mark)))
   }
 }
 
@@ -243,7 +228,7 @@ inline fn Tree.record_removal(
     marked = @leaves.marked_in(leaf, mark)
     was_marked = slots.has(marked, position)
     if others & (if was_marked { marked } else { ~marked }) == 0 {
-      @record_unmet(place, if was_marked { having(mark) } else { lacking(mark) })
+      @record_unmet(place, having_or_lacking(mark, was_marked))
     }
   }
 }

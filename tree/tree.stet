@@ -16,8 +16,8 @@ part proofs/ranges, proofs/edges, proofs/sweep, proofs/writes, proofs/removals
 import ./bucket { Bucket }
 import ./change { Change }
 import ./condition {
-  Condition, MarkCount, MarkIndex, MarkSet, any_entry, are_in_use, condition_count, having, is_met,
-  lacking, no_entry, opposite,
+  Condition, MarkCount, MarkIndex, MarkSet, any_entry, are_in_use, condition_count, having,
+  having_or_lacking, is_met, lacking, no_entry, opposite,
 }
 import ./contents { Contents }
 import ./filter { Filter }

@@ -192,81 +192,6 @@ spec fn Tree.is_lost(self, condition: Int, node: Node, position: Int, others: Sl
     and others & (if condition % 2 == 0 { marked } else { ~marked }) == 0
 }
 
-proof fn writes_one_mark<V: Owned>(
-  tree: Tree<V>,
-  before: Tree<V>,
-  place: Int,
-  key: u64,
-  entries: SlotSet,
-  change: Change,
-) {
-  spec node = before.node_at(place)
-  spec is_set = change.source == any_entry
-  spec written = if is_set { having(change.mark) } else { lacking(change.mark) }
-  spec marked = tree.leaves.marked(node, change.mark)
-
-  require before.is_valid(),
-    before.leads(place, key),
-    before.has_leaf_at(place),
-    before.contents.has(key)
-  require before.lists_entries(place, entries, before.contents),
-    change.mark < before.mark_count,
-    change.source <= no_entry
-  require tree.only_records_at(place, before), tree.last_copy == before.last_copy
-  require identical(
-    tree.contents,
-    before.contents.with_change(KeyRange { first: key, last: key }, change),
-  )
-  require tree.leaves.changes_one_mark(before.leaves, node, change.mark)
-  require every position: Slot {
-    has_bit(marked, position)
-      == if position == before.leaves.bit(node, key) {
-        is_set
-      } else {
-        has_bit(before.leaves.marked(node, change.mark), position)
-      }
-  }
-
-  require every condition: Condition {
-    tree.says(place, condition)
-      == if condition == opposite(written) {
-        before.says(place, condition) and entries & (if is_set { ~marked } else { marked }) != 0
-      } else {
-        condition == written or condition == any_entry or before.says(place, condition)
-      }
-  }
-
-  claim tree.stores_contents()
-    and tree.sums_up_leaves(except: nowhere)
-    and tree.is_full()
-    and tree.is_short()
-  claim tree.lists_entries(place, entries, tree.contents) and tree.is_in_use(place)
-  claim tree.has_every_note_unless_picked(place, slots.only(before.leaves.bit(node, key)))
-  claim tree.has_every_note() or tree.copy_naming(change.mark) is not none
-
-  prove before.agrees_at(node, key) and before.fits_leaf(place) and before.leaves.has_key(node, key)
-  edits_one_entry(tree, before, place, key)
-  keeps_links(tree, before)
-  keeps_other_notes(tree, before, place, slots.only(before.leaves.bit(node, key)))
-
-  reads_sets(tree, place, entries, tree.contents, change.mark)
-  span = tree.branch_at(place).span
-  prove every condition: Condition {
-    if condition < tree.conditions_in_use() {
-      tree.says(place, condition) == tree.contents.meets_under(span, place % slot_count, condition)
-    }
-  } by {
-    if condition == written {
-      // The entry that was written meets this itself.
-      prove tree.contents.meets(key, condition)
-    } else if condition == opposite(written) {
-      contents.meet_no_more(tree.contents, before.contents, span, place % slot_count, condition)
-    } else {
-      contents.meet_alike(tree.contents, before.contents, span, place % slot_count, condition)
-    }
-  }
-}
-
 internal proof fn reaches_entry<V: Owned>(tree: Tree<V>, place: Int, key: u64) {
   require tree.stores_contents(), tree.ends_at(place, key)
   claim tree.agrees_at(tree.node_at(place), key)

@@ -170,6 +170,21 @@ proof fn picks_only_under<V: Owned>(tree: Tree<V>, place: Int, entries: SlotSet)
   }
 }
 
+// Under its own slot, an entry's bit stands for no other key.
+proof fn picks_one_entry<V: Owned>(tree: Tree<V>, place: Int, key: u64) {
+  spec position = tree.leaves.bit(tree.node_at(place), key)
+
+  require tree.stores_contents(), tree.ends_at(place, key), tree.contents.has(key)
+
+  claim tree.has_leaf_at(place) and 0 <= position < slot_count
+  claim every other: u64 {
+    tree.picks_under(place, slots.only(position), other) == (other == key)
+  }
+
+  reaches_entry(tree, place, key)
+  has_one_owner(tree, place, key)
+}
+
 // These two are apart from the lemma below, where the prover takes far longer to find them.
 
 proof fn keeps_shape<V: Owned>(tree: Tree<V>, before: Tree<V>) {
