@@ -248,17 +248,7 @@ pub inline fn MarkMap.set_mark_where(
   claim result.count == chosen.size and result.last_key == chosen.last()
   claim @writes_only(mark, chosen, old self, is_set: true)
 
-  spec found = @scan(having, lacking, keys)
-  wanted = @filter_for(having, lacking)
-  search.mark_selected(
-    edit @tree,
-    wanted,
-    keys,
-    limit,
-    mark.index(),
-    is_set: true,
-    scan: proof_only(found),
-  )
+  @write_mark_where(mark, having, lacking, keys, limit, is_set: true)
 }
 
 // Takes a mark from the entries that `set_mark_where` would give it to.
@@ -274,17 +264,25 @@ pub inline fn MarkMap.clear_mark_where(
   claim result.count == chosen.size and result.last_key == chosen.last()
   claim @writes_only(mark, chosen, old self, is_set: false)
 
+  @write_mark_where(mark, having, lacking, keys, limit, is_set: false)
+}
+
+inline fn MarkMap.write_mark_where(
+  edit self,
+  mark: M,
+  having: [M],
+  lacking: [M],
+  keys: KeyRange,
+  limit: Limit,
+  is_set: Bool,
+) -> Batch {
+  spec chosen = (old self).selected(having, lacking, keys, limit)
+  claim result.count == chosen.size and result.last_key == chosen.last()
+  claim @writes_only(mark, chosen, old self, is_set)
+
   spec found = @scan(having, lacking, keys)
   wanted = @filter_for(having, lacking)
-  search.mark_selected(
-    edit @tree,
-    wanted,
-    keys,
-    limit,
-    mark.index(),
-    is_set: false,
-    scan: proof_only(found),
-  )
+  search.mark_selected(edit @tree, wanted, keys, limit, mark.index(), is_set, proof_only(found))
 }
 
 // Removes the entries that `search` would find now, lowest keys first, up to the limit. Returns
