@@ -146,11 +146,7 @@ inline fn Tree.insert(
   if is_news { @record_new_entry(place, marks) }
   proof adds_one_entry(self, old self, place, key, marks)
   spec recorded = self
-  if @are_late_marks(marks) {
-    @note_path(place)
-    proof mends_notes(self, recorded, key)
-  }
-
+  @note_insertion(place, marks, proof_only(key))
   proof keeps_entries(self, recorded)
 }
 
@@ -402,15 +398,17 @@ inline fn Tree.remove_at(
   claim if node is :bucket(index) { @leaves.has_closed_gap(old @leaves, index, position) }
 
   proof reaches_entry(self, place, key)
-  leaves_none = @last_copy is not none and @late_entries_in(leaf) & others == 0
   @record_removal(place, leaf, position, others)
-  value = @leaves.remove(leaf, position, key)
   @contents = proof_only(@contents.with_value(key, none))
-  prove entries & ~slots.only(position) == others
-  proof removes_one_entry(self, old self, place, key, entries)
-  proof if leaves_none { leaves_none_late(self, old self, place, key, others) }
+  proof needs_no_new_note(self, old self, place, key, others)
   spec recorded = self
-  if leaves_none { @unnote_path(place) }
-  proof keeps_entries(self, recorded)
+  @note_removal(place, leaf, others)
+  value = @leaves.remove(leaf, position, key)
+
+  // Apart from its notes, the tree is now this one.
+  spec removed = Tree { ..recorded, leaves: @leaves }
+  prove entries & ~slots.only(position) == others
+  proof removes_one_entry(removed, old self, place, key, entries)
+  proof keeps_entries(self, removed)
   value
 }

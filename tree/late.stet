@@ -3,7 +3,7 @@
 //
 // Just after `dirty` is copied to `saving`, no entry is late. The summaries can't show that, since
 // a branch has both dirty entries and ones that aren't saving. So each branch also notes the slots
-// that lead to a late entry.
+// that lead to a late entry. Every edit gets its new notes from this file.
 //
 // A missing note would lose an entry, and a needless one loses the skipping. So a note follows the
 // marks that the entries have, and not the calls that were made. Only `notes_after_change` ever
@@ -34,6 +34,9 @@ inline fn Tree.late_entries_in(self, leaf: Link) -> SlotSet {
   @leaves.marked_in(leaf, copied.source) & ~@leaves.marked_in(leaf, copied.target)
 }
 
+// Whether a branch may have a late entry anywhere under it.
+fn Branch.has_late(self) -> Bool { @notes != 0 }
+
 // The last copy, if a mark is its source or its target.
 inline fn Tree.copy_naming(self, mark: MarkIndex) -> MarkCopy? {
   copied = try @last_copy
@@ -63,6 +66,76 @@ inline fn Tree.notes_after_change(
   }
 
   (branch.notes & ~covered) | (possible & covered)
+}
+
+// The notes of a new branch that has only a bucket's entries.
+inline fn Tree.notes_for_bucket(self, leaf: Link, span: Span) -> SlotSet {
+  spec index = leaf.index()
+  spec keys = @leaves.keys_in(index)
+  proved require leaf.is_bucket(), @leaves.has(leaf.node())
+  proved require @leaves.blocks.mark_count == @mark_count, @fits_copy()
+  proved require every position in 0..keys.size { span.holds(keys.key(position)) }
+  claim has_slots_of(
+    result,
+    keys,
+    @late_positions(:bucket(index)) & @leaves.buckets.items[index].entries(),
+    span,
+  )
+
+  bucket = @leaves.buckets.items[leaf.index()]
+  slots_of(bucket, @late_entries_in(leaf) & bucket.entries(), span)
+}
+
+// The slots that lead to some of a bucket's entries.
+fn slots_of<V: Owned>(bucket: Bucket<V>, entries: SlotSet, span: Span) -> SlotSet {
+  spec keys = bucket.keys
+  proved require every position: Slot {
+    if has_bit(entries, position) { position < keys.size and span.holds(keys.key(position)) }
+  }
+
+  claim has_slots_of(result, keys, entries, span)
+
+  var found: SlotSet = 0, pending = entries
+  while pending != 0 {
+    invariant pending & ~entries == 0 and has_slots_of(found, keys, entries & ~pending, span)
+    decreases pending
+
+    found |= slots.only(span.slot_of(bucket.keys.at(slots.pop_lowest(edit pending))))
+  }
+
+  found
+}
+
+// The notes of a new root, which has this branch in slot 0.
+fn Branch.notes_above(self) -> SlotSet {
+  if @has_late() { slots.only(0) } else { 0 }
+}
+
+// Call this once a slot's entries are known to include a late one, or not to. The caller has to do
+// the same for the slots above it.
+inline fn Branch.set_note(edit self, slot: Slot, has_late: Bool) {
+  @notes = slots.with_membership(@notes, slot, has_late)
+}
+
+// Call this after an entry has been added.
+inline fn Tree.note_insertion(edit self, place: Place, marks: MarkSet, key: ProofOnly<u64>) {
+  proved require @is_linked(), @has_leaf_at(place), @leads(place, key), @contents.has(key)
+  proved require @has_every_note_but(key), @are_late_marks(marks) or @has_every_note()
+  claim @only_notes_differ(old self)
+
+  if not @are_late_marks(marks) { return }
+  @note_path(place)
+  proof mends_notes(self, old self, key)
+}
+
+// Call this before an entry leaves its leaf, while the others under its slot have the same bits.
+inline fn Tree.note_removal(edit self, place: Place, leaf: Link, others: SlotSet) {
+  proved require @is_linked(), @has_place(place), @has_every_note()
+  proved require @leaves.has(leaf.node()), @leaves.blocks.mark_count == @mark_count
+  proved require if @late_positions(leaf.node()) & others == 0 { not @leads_to_late(place) }
+  claim @only_notes_differ(old self)
+
+  if @last_copy is not none and @late_entries_in(leaf) & others == 0 { @unnote_path(place) }
 }
 
 // Call this after a mark has been written on the chosen few of a slot's entries.

@@ -79,25 +79,21 @@ fn Tree.change_edges(edit self, branch: Size, keys: KeyRange, change: Change) {
       continue
     }
 
-    var has_marked = false, has_unmarked = false, has_late = false
-    if link.is_branch() {
+    outcome = if link.is_branch() {
       proof enters_child(self, place, link.index(), left, goal)
 
       // allow(may-not-terminate): each call goes down one of at most eleven levels.
       @change_edges(link.index(), keys, change)
       proof changes_child(self, before, place, link.index(), keys, change)
-      summary = @branches.items[link.index()].summary
-      (has_marked, has_unmarked) =
-        (summary.has_anywhere(having(change.mark)), summary.has_anywhere(lacking(change.mark)))
-      has_late = @branches.items[link.index()].notes != 0
+      @branches.items[link.index()].outcome(change.mark)
     } else {
-      (has_marked, has_unmarked, has_late) = @change_edge_leaf(place, link, keys, change)
+      @change_edge_leaf(place, link, keys, change)
     }
 
     spec changed = self
-    @branches.items[branch].summary.record(slot, change.mark, has_marked, has_unmarked)
-    @branches.items[branch].notes =
-      slots.with_membership(@branches.items[branch].notes, slot, has_late)
+    edit node = @branches.items[branch]
+    node.summary.record(slot, change.mark, outcome.has_marked, outcome.has_unmarked)
+    node.set_note(slot, outcome.has_late)
     proof finishes_slot(self, changed, before, place, left, keys, change)
     proof advances_on(self, before, old self, branch, slots.only(slot), branch, all_slots, goal)
   }
@@ -110,23 +106,33 @@ fn Tree.change_edges(edit self, branch: Size, keys: KeyRange, change: Change) {
   proof advances_on(self, before, old self, branch, covered, branch, all_slots, goal)
 }
 
-// Returns whether any of the slot's entries then has the mark, whether any lacks it, and whether
-// any is late.
+// What's under a slot after a change: whether any entry has the mark, whether any lacks it, and
+// whether any is late.
+data Outcome { has_marked: Bool, has_unmarked: Bool, has_late: Bool }
+
+inline fn Branch.outcome(self, mark: MarkIndex) -> Outcome {
+  Outcome {
+    has_marked: @summary.has_anywhere(having(mark)),
+    has_unmarked: @summary.has_anywhere(lacking(mark)),
+    has_late: @has_late(),
+  }
+}
+
 inline fn Tree.change_edge_leaf(
   edit self,
   place: Place,
   leaf: Link,
   keys: KeyRange,
   change: Change,
-) -> (Bool, Bool, Bool) {
+) -> Outcome {
   proved require @is_changing(keys, change),
     @is_in_use(place),
     @has_leaf_at(place),
     leaf.node() == @node_at(place)
   claim @has_changed_under(old self, place, keys, change)
-  claim result.0 == @should_say(place, having(change.mark), keys, change)
-  claim result.1 == @should_say(place, lacking(change.mark), keys, change)
-  claim if @should_note(place, keys, change) { result.2 }
+  claim result.has_marked == @should_say(place, having(change.mark), keys, change)
+  claim result.has_unmarked == @should_say(place, lacking(change.mark), keys, change)
+  claim if @should_note(place, keys, change) { result.has_late }
 
   prove @fits_leaf(place) and every key: u64 {
     if @leads(place, key) { @lags_at(leaf.node(), key, @goal(keys, change)) }
@@ -144,7 +150,11 @@ inline fn Tree.change_edge_leaf(
     finds_late_entry(self, place, entries, @goal(keys, change))
   }
 
-  (entries & marked != 0, entries & ~marked != 0, entries & @late_entries_in(leaf) != 0)
+  Outcome {
+    has_marked: entries & marked != 0,
+    has_unmarked: entries & ~marked != 0,
+    has_late: entries & @late_entries_in(leaf) != 0,
+  }
 }
 
 // Changes every entry under some slots. It goes a level at a time, so that the processor can fetch

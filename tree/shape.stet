@@ -47,7 +47,7 @@ inline fn Tree.raise_root(edit self) {
   child = @root
   span = @branches.items[child].span.above_root()
   summary = @branches.items[child].summary.above(@conditions_in_use())
-  notes = if @branches.items[child].notes == 0 { 0 } else { slots.only(0) }
+  notes = @branches.items[child].notes_above()
   @root = @add_branch(Branch { span, parent: nowhere, notes, summary })
   @link(place_at(@root, 0), Link.to_branch(child))
   @set_parent(child, place_at(@root, 0))
@@ -394,32 +394,12 @@ fn Tree.deepen(edit self, place: Place) {
   first_slot = span.slot_of(bucket.keys.first())
   summary = summarize(bucket, span, @conditions_in_use())
   prove bucket.has(bucket.keys.key(0)) and meets_in(bucket, span, first_slot, any_entry)
-  notes = slots_of(bucket, @late_entries_in(link) & bucket.entries(), span)
+  notes = @notes_for_bucket(link, span)
   branch = @add_branch(Branch { span, parent: place, notes, summary })
   @link(place, Link.to_branch(branch))
   @relink(branch, summary.occupied(), link)
   proof deepens_bucket(self, old self, place, link.index(), branch)
   @try_cluster(place_at(branch, first_slot))
-}
-
-// The slots that lead to some of a bucket's entries.
-fn slots_of<V: Owned>(bucket: Bucket<V>, entries: SlotSet, span: Span) -> SlotSet {
-  spec keys = bucket.keys
-  proved require every position: Slot {
-    if has_bit(entries, position) { position < keys.size and span.holds(keys.key(position)) }
-  }
-
-  claim has_slots_of(result, keys, entries, span)
-
-  var found: SlotSet = 0, pending = entries
-  while pending != 0 {
-    invariant pending & ~entries == 0 and has_slots_of(found, keys, entries & ~pending, span)
-    decreases pending
-
-    found |= slots.only(span.slot_of(bucket.keys.at(slots.pop_lowest(edit pending))))
-  }
-
-  found
 }
 
 // The summary of a branch that has only this bucket's entries.

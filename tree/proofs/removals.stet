@@ -403,7 +403,8 @@ pub spec fn Tree.has_taken_out(self, before: Tree<V>, key: u64, removed: (V, Mar
     }
 }
 
-proof fn leaves_none_late<V: Owned>(
+// A removal makes no entry late, and leaves none under its slot unless one of the others is.
+proof fn needs_no_new_note<V: Owned>(
   tree: Tree<V>,
   before: Tree<V>,
   place: Int,
@@ -418,15 +419,19 @@ proof fn leaves_none_late<V: Owned>(
     before.leads(place, key),
     0 <= position < slot_count
   require before.lists_entries(place, others | slots.only(position), before.contents)
-  require before.late_positions(node) & others == 0
-  require tree.has_same_links(before), tree.last_copy == before.last_copy
+  require tree.has_same_links(before),
+    tree.has_same_notes(before),
+    tree.last_copy == before.last_copy
   require identical(tree.contents, before.contents.with_value(key, none))
 
-  claim not tree.leads_to_late(place)
+  claim tree.has_every_note()
+  claim if before.late_positions(node) & others == 0 { not tree.leads_to_late(place) }
 
   has_one_owner(before, place, key)
   prove every other: u64 {
-    if before.leads(place, other) and other != key { not before.is_late(other) }
+    if before.late_positions(node) & others == 0 and before.leads(place, other) and other != key {
+      not before.is_late(other)
+    }
   }
 }
 
