@@ -214,12 +214,14 @@ internal fn Tree.remove(edit self, key: u64) -> V? {
   claim @contents.is_stored_in(old @contents, key, none)
 
   (value, _) = try @remove_with_marks(key)
+  @forget_copy_if_empty()
   value
 }
 
-inline fn Tree.remove_with_marks(edit self, key: u64) -> (V, MarkSet)? {
+// Unlike `remove`, this keeps the last copy even if no entry is left, since a move puts one back.
+internal inline fn Tree.remove_with_marks(edit self, key: u64) -> (V, MarkSet)? {
   proved require @is_valid()
-  claim @has_taken_out(old self, key, result) and (@is_empty() or @last_copy == old @last_copy)
+  claim @has_taken_out(old self, key, result) and @last_copy == old @last_copy
 
   (place, found) = try @locate(key)
   link = if found.is_block() { @unpack(place) } else { found }
@@ -230,20 +232,6 @@ inline fn Tree.remove_with_marks(edit self, key: u64) -> (V, MarkSet)? {
   value = @remove_at(place, link, position, others, proof_only(key))
   if others == 0 { @vacate(place) }
   (value, marks)
-}
-
-// Removes an entry that's about to be put under another key. Even if it's the only one, the map
-// doesn't count as emptied, so the skipping after a copy goes on.
-internal inline fn Tree.remove_for_move(edit self, key: u64) -> (V, MarkSet)? {
-  proved require @is_valid()
-  claim @has_taken_out(old self, key, result) and @last_copy == old @last_copy
-
-  copied = @last_copy
-  removed = @remove_with_marks(key)
-  spec before = self
-  @last_copy = copied
-  proof resumes_copy(self, before)
-  removed
 }
 
 // Removes some entries of a block or a cluster, and adds them to a list in key order.

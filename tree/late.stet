@@ -165,6 +165,17 @@ inline fn Tree.note_write(
   proof keeps_links(self, old self)
 }
 
+// Call this at the end of a removal. A map that has been emptied starts afresh.
+internal inline fn Tree.forget_copy_if_empty(edit self) {
+  proved require @is_valid()
+  claim @is_valid() and identical(self, Tree { ..old self, last_copy: @last_copy })
+  claim @last_copy == if @is_empty() { none } else { old @last_copy }
+
+  if not @is_empty() { return }
+  @last_copy = none
+  proof forgets_copy(self, old self)
+}
+
 // Notes a leaf's slot, and every slot above it.
 inline fn Tree.note_path(edit self, lowest: Place) {
   spec key = (old self).key_under(lowest)

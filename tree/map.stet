@@ -124,7 +124,7 @@ pub fn MarkMap.move(edit self, old_key: u64, new_key: u64) -> ignorable V? fails
   if old_key == new_key and @has(old_key) { return none }
 
   @tree.prefetch(new_key)
-  (value, marks) = @tree.remove_for_move(old_key) else fail NoEntry { key: old_key }
+  (value, marks) = @tree.remove_with_marks(old_key) else fail NoEntry { key: old_key }
   replaced = try @tree.put(new_key, value, marks)
   @size -= 1
   replaced

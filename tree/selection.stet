@@ -265,12 +265,13 @@ internal inline fn remove_selected<V: Owned>(
 
     proof leaves_rest(selection, tree, before, removal, earlier, removed)
     prove whole.has_moved(tree.contents, removed)
-    if tree.is_empty() { return removed }
+    if tree.is_empty() { break }
     if not is_kept {
       selection.cursor = Cursor.at_root(tree, selection.keys)
       proof starts_at_root(tree, selection.filter, selection.keys, selection.cursor.unvisited)
     }
   }
 
+  tree.forget_copy_if_empty()
   removed
 }

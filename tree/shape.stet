@@ -518,7 +518,7 @@ fn Tree.vacate(edit self, emptied: Place) {
   spec is_needed = (old self).needs_branch(emptied / slot_count)
   proved require @is_vacant(emptied)
   claim @is_valid() and identical(@contents, old @contents) and @mark_count == old @mark_count
-  claim @is_empty() or @last_copy == old @last_copy
+  claim @last_copy == old @last_copy
   claim if is_needed { @only_unlinks(old self, emptied) }
 
   proof if is_needed { has_other_slot(self, emptied) }
@@ -537,6 +537,7 @@ fn Tree.vacate(edit self, emptied: Place) {
     invariant @is_emptied_at(place)
       and identical(@contents, old @contents)
       and @mark_count == old @mark_count
+      and @last_copy == old @last_copy
     invariant if is_needed { place == emptied and identical(self, unlinked) }
     decreases 10 - @branches.items[place / slot_count].span.level
 
@@ -562,9 +563,14 @@ fn Tree.vacate(edit self, emptied: Place) {
 }
 
 inline fn Tree.free_nodes(edit self) {
-  proved require not @has_entries()
+  proved require not @has_entries(), @fits_copy()
   claim @is_valid() and identical(@contents, old @contents) and @mark_count == old @mark_count
-  claim @is_empty()
+  claim @is_empty() and @last_copy == old @last_copy
 
-  self = Tree { leaves: Leaves.new(@mark_count), mark_count: @mark_count, contents: @contents }
+  self = Tree {
+    leaves: Leaves.new(@mark_count),
+    last_copy: @last_copy,
+    mark_count: @mark_count,
+    contents: @contents,
+  }
 }

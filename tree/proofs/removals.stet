@@ -52,7 +52,7 @@ pub spec fn Tree.has_removed(
   removed: [(u64, V)],
 ) -> Bool {
   @mark_count == before.mark_count
-    and (@is_empty() or @last_copy == before.last_copy)
+    and @last_copy == before.last_copy
     and removal.has_moved(@contents, removed)
     and removed.size <= removal.end
     and if before.has_entry_after(branch, removal.last_key()) {
@@ -433,13 +433,4 @@ proof fn needs_no_new_note<V: Owned>(
       not before.is_late(other)
     }
   }
-}
-
-// An empty tree needs no notes, whichever copy it follows.
-proof fn resumes_copy<V: Owned>(tree: Tree<V>, before: Tree<V>) {
-  require before.is_valid(), identical(tree, Tree { ..before, last_copy: tree.last_copy })
-  require tree.fits_copy(), before.is_empty() or tree.last_copy == before.last_copy
-  claim tree.is_valid()
-
-  keeps_links(tree, before)
 }
