@@ -43,8 +43,7 @@ inline fn Tree.copy_naming(self, mark: MarkIndex) -> MarkCopy? {
   if mark == copied.source or mark == copied.target { copied } else { none }
 }
 
-// A branch's notes, once a change has reached every entry under some of its slots. With no copy to
-// follow, they're cleared for the next one.
+// A branch's notes, once a change has reached every entry under some of its slots.
 //
 // This is exact unless the change copies a third mark. Then different entries may meet the two
 // conditions, and only reading every leaf's keys could tell.
@@ -54,7 +53,6 @@ inline fn Tree.notes_after_change(
   change: Change,
   covered: SlotSet,
 ) -> SlotSet {
-  if @last_copy is none { return 0 }
   copied = @copy_naming(change.mark) else return branch.notes
 
   has_source = change.origin_of(having(copied.source))

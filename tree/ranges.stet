@@ -10,13 +10,11 @@ internal fn Tree.copy_mark(edit self, keys: KeyRange, source: MarkIndex, target:
   change = Change { mark: target, source: having(source) }
   if keys != KeyRange.all() or @is_empty() { return @change_marks(keys, change) }
 
-  // This makes the sweep clear the earlier copy's notes.
-  @last_copy = none
-  proof forgets_copy(self, old self)
-  proof starts_change(self, keys, change)
+  // No entry is late for the new copy, so the sweep takes back every note as it goes.
+  @last_copy = MarkCopy { source, target }
+  proof starts_copy(self, old self, keys, change)
   @change_covered(@root, all_slots, keys, change)
   spec changed = self
-  @last_copy = MarkCopy { source, target }
   @contents = proof_only(@goal(keys, change))
   proof ends_change(self, changed, old self, keys, change)
 }

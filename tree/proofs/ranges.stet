@@ -78,17 +78,17 @@ spec fn Tree.keeps_slot(self, before: Tree<V>, place: Int) -> Bool {
 }
 
 spec fn Tree.keeps_note(self, before: Tree<V>, place: Int) -> Bool {
-  if before.is_noted(place) and @last_copy is not none { @is_noted(place) }
+  if before.is_noted(place) { @is_noted(place) }
 }
 
 // Whether the summaries and the notes on the way to a key are right for some contents, from above
-// one level up to another.
+// one level up to another. `notes_lag` sees to the notes of a key that was late to begin with.
 spec fn Tree.is_exact_on(self, key: u64, above: Int, up_to: Int, contents: Contents<V>) -> Bool {
   opaque
 
   every place: Place {
     if @leads(place, key) and above < @branch_at(place).span.level <= up_to {
-      @is_exact(place, contents) and @notes_key(place, key, contents)
+      @is_exact(place, contents) and (@is_late(key) or @notes_key(place, key, contents))
     }
   }
 }
@@ -179,6 +179,7 @@ proof fn keeps_untouched<V: Owned>(
 ) {
   require before.is_linked(),
     tree.has_same_links(before),
+    identical(tree.contents, before.contents),
     tree.last_copy == before.last_copy,
     tree.only_touches(before, branch, touched)
   claim every key: u64, above: Int, up_to: Int {
@@ -445,8 +446,22 @@ proof fn starts_change<V: Owned>(tree: Tree<V>, keys: KeyRange, change: Change) 
   prove tree.leaves_lag(tree.goal(keys, change))
 }
 
-// Once every key is finished, the goal can take the place of the contents. Nothing is late just
-// after a copy has reached every key.
+// No note is missing for a new copy, since no entry will be late once it has reached every key.
+proof fn starts_copy<V: Owned>(tree: Tree<V>, before: Tree<V>, keys: KeyRange, change: Change) {
+  require before.is_sound(), change.fits(before.mark_count), keys == KeyRange.all()
+  require identical(tree, Tree { ..before, last_copy: tree.last_copy })
+  require tree.last_copy is some(copied)
+    and change.mark == copied.target
+    and change.source == having(copied.source)
+
+  claim tree.is_changing(keys, change)
+    and every key: u64 { tree.is_untouched(key, tree.level_of(tree.root)) }
+
+  starts_change(before, keys, change)
+  keeps_links(tree, before)
+}
+
+// Once every key is finished, the goal can take the place of the contents.
 proof fn ends_change<V: Owned>(
   tree: Tree<V>,
   changed: Tree<V>,
@@ -466,15 +481,8 @@ proof fn ends_change<V: Owned>(
     }
   }
 
-  require identical(tree, Tree { ..changed, contents: tree.contents, last_copy: tree.last_copy }),
+  require identical(tree, Tree { ..changed, contents: tree.contents }),
     identical(tree.contents, goal)
-  require tree.last_copy == changed.last_copy
-    or if tree.last_copy is some(copied) {
-      keys.first == 0
-        and keys.last == u64.max_value()
-        and change.mark == copied.target
-        and change.source == having(copied.source)
-    }
 
   claim tree.is_valid()
 

@@ -155,7 +155,7 @@ proof fn foresees_late_entry<V: Owned>(
 
   place = tree.place_for(branch, key)
   prove tree.leads(place, key) and tree.is_covered(place, keys) and keys.has(key)
-  prove tree.is_exact(place, tree.contents) and tree.notes_key(place, key, tree.contents)
+  prove tree.is_exact(place, tree.contents)
   prove every condition: Condition {
     if condition < tree.conditions_in_use() and tree.contents.meets(key, condition) {
       has_bit(was.summary.meeting[condition], was.span.digit(key))
