@@ -19,6 +19,11 @@ import ./tree {
 // How far ahead of a scan the blocks are fetched. A run that was put in order is stored in order.
 const blocks_ahead = 4
 
+// The same for a bucket and its values, in slots. The bucket has to arrive before its values can be
+// found, so it's fetched twice as far ahead.
+const value_slots_ahead = 3
+const bucket_slots_ahead = 2 * value_slots_ahead
+
 pub data Entry<V: Owned> { key: u64, value: read V }
 
 // An iterator over the entries that a search finds. It only looks as far as it's asked to, and it
@@ -53,6 +58,9 @@ data Cursor { branch: Int, unvisited: SlotSet }
 
 // The slot's key is the lowest that it leads to.
 data LeafMatches { place: Place, link: Link, slot_key: u64, entries: SlotSet }
+
+// No key of a leaf is above this one, and no later slot leads to it.
+data LeafEnd { key: u64, slot: Slot }
 
 inline fn Cursor.at_root<V: Owned>(tree: Tree<V>, keys: KeyRange) -> Cursor {
   proved require tree.is_valid()
@@ -132,55 +140,91 @@ inline fn Search.enter_next_leaf(edit self) -> Bool {
 
   found = first_matches(@tree, @cursor, @filter, @keys) else return false
   proof reads_leaf(@tree, found.place, found.slot_key)
-  var last_slot = slot_of(found.place), last_key = found.slot_key | (slot_count - 1)
+  var end = found.end_of_slot()
   @pending = found.entries
+  @leaf = found.open(@tree)
+
+  // A search that wants all of one leaf probably wants the next few, so those are fetched. Testing
+  // the kinds in the same order as `open` does makes a search up to a tenth quicker.
   if found.link.is_block() {
-    values = @tree.leaves.blocks.values[found.link.value_index(0)..][..slot_count]
-    @leaf = Leaf { values, first_key: found.slot_key }
     if found.entries == all_slots {
-      (@run, @next_in_run, @pending) = (values, 0, 0)
-      prefetch_leaf(
-        @tree.leaves.blocks.values,
-        found.link.value_index(0) + blocks_ahead * slot_count,
-      )
+      (@run, @next_in_run, @pending) = (@leaf.values, 0, 0)
+      prefetch_blocks(@tree, after: found.link)
     }
-  } else if found.link.is_cluster() {
-    cluster = @tree.leaves.clusters.items[found.link.index()]
-    @leaf = Leaf { values: cluster.values, entries: cluster.entries, first_key: found.slot_key }
-  } else {
-    bucket = @tree.leaves.buckets.items[found.link.index()]
-    @leaf = Leaf { values: bucket.values, keys: bucket.keys }
-    last_key = bucket.keys.last()
-    last_slot = @tree.span_at(found.place).slot_of(last_key)
-    if found.entries == bucket.entries() {
-      prefetch_buckets(@tree, after: place_at(branch_of(found.place), last_slot))
+  } else if not found.link.is_cluster() {
+    end = found.end_of_bucket(@tree)
+    if found.entries == @tree.leaves.buckets.items[found.link.index()].entries() {
+      prefetch_buckets(@tree, after: place_at(branch_of(found.place), end.slot))
     }
   }
 
-  prove last_key == last_key_in(@tree, found.link.node(), found.slot_key) by {
-    ends_at_last_digit(@tree, found.link.node(), found.slot_key)
-  }
-
-  @keys = @keys.after(last_key)
-  @cursor = Cursor { branch: branch_of(found.place), unvisited: slots.above(last_slot) }
-  proof shows_leaf(@tree, @leaf, found.link.node(), found.slot_key)
+  proof ends_leaf(@tree, found, end)
+  found.step_past(end, edit @keys, edit @cursor)
   proof enters_leaf(@tree, @filter, old @keys, @keys, found, @leaf)
   prove every position: Slot { @is_pending(position) == has_bit(found.entries, position) }
   true
 }
 
-// A search that wants all of one leaf probably wants the next few. A bucket is fetched in two
-// steps, since it has to arrive before its values can be found.
+// Borrows the leaf's keys and values, whichever kind it is.
+inline fn LeafMatches.open<V: Owned>(self, tree: Tree<V>) -> Leaf<V> {
+  from tree
+  proved require @link.node() == tree.node_at(@place), is_stretch(tree, @place, @slot_key)
+  claim result.shows(tree, @link.node(), @slot_key)
+  claim if @link.is_block() {
+    result.values.size == slot_count and result.keys is none and result.entries == all_slots
+  }
+
+  leaf: Leaf<V> = if @link.is_block() {
+    values = tree.leaves.blocks.values[@link.value_index(0)..][..slot_count]
+    Leaf { values, first_key: @slot_key }
+  } else if @link.is_cluster() {
+    cluster = tree.leaves.clusters.items[@link.index()]
+    Leaf { values: cluster.values, entries: cluster.entries, first_key: @slot_key }
+  } else {
+    bucket = tree.leaves.buckets.items[@link.index()]
+    Leaf { values: bucket.values, keys: bucket.keys }
+  }
+
+  proof shows_leaf(tree, leaf, @link.node(), @slot_key)
+  leaf
+}
+
+// A block or a cluster ends where its one slot does.
+inline fn LeafMatches.end_of_slot(self) -> LeafEnd {
+  LeafEnd { key: @slot_key | (slot_count - 1), slot: slot_of(@place) }
+}
+
+// A bucket ends at its last key, which may be under a later slot that shares it.
+inline fn LeafMatches.end_of_bucket<V: Owned>(self, tree: Tree<V>) -> LeafEnd {
+  proved require tree.is_valid(), is_leaf_at(tree, @place, @slot_key)
+  proved require @link.is_bucket(), @link.node() == tree.node_at(@place)
+  claim @ends_at(tree, result)
+
+  proof reads_leaf(tree, @place, @slot_key)
+  key = tree.leaves.buckets.items[@link.index()].keys.last()
+  LeafEnd { key, slot: tree.span_at(@place).slot_of(key) }
+}
+
+// Moves a search's range and its cursor past this leaf.
+inline fn LeafMatches.step_past(self, end: LeafEnd, edit keys: KeyRange, edit cursor: Cursor) {
+  keys = keys.after(end.key)
+  cursor = Cursor { branch: branch_of(@place), unvisited: slots.above(end.slot) }
+}
+
+inline fn prefetch_blocks<V: Owned>(tree: Tree<V>, after: Link) {
+  prefetch_leaf(tree.leaves.blocks.values, after.value_index(0) + blocks_ahead * slot_count)
+}
+
 inline fn prefetch_buckets<V: Owned>(tree: Tree<V>, after: Place) {
   proved require tree.is_valid(), 0 <= after < tree.links.size
   claim never panics
 
-  if tree.links.get(after + 6) is some(link) and link.is_bucket() {
+  if tree.links.get(after + bucket_slots_ahead) is some(link) and link.is_bucket() {
     tree.leaves.buckets.items.prefetch(link.index())
   }
 
-  if tree.links.get(after + 3) is some(link) and link.is_bucket() {
-    proof has_a_key(tree, after + 3, stale: nowhere)
+  if tree.links.get(after + value_slots_ahead) is some(link) and link.is_bucket() {
+    proof has_a_key(tree, after + value_slots_ahead, stale: nowhere)
     prefetch_leaf(tree.leaves.buckets.items[link.index()].values, 0)
   }
 }
@@ -300,7 +344,7 @@ inline fn first_matches<V: Owned>(
       place,
       link,
       slot_key,
-      entries: matches_in(tree, place, link, slot_key, filter, keys),
+      entries: matches_in(tree, link, slot_key, filter, keys, proof_only(place)),
     }
 
     if found.entries != 0 { return found }
@@ -312,16 +356,16 @@ inline fn first_matches<V: Owned>(
 
 inline fn matches_in<V: Owned>(
   tree: Tree<V>,
-  _place: Place,
   leaf: Link,
   slot_key: u64,
   filter: Filter,
   keys: KeyRange,
+  place: ProofOnly<Place>,
 ) -> SlotSet {
   spec node = leaf.node()
   proved require filter.mark_count == tree.mark_count,
-    node == tree.node_at(_place),
-    is_stretch(tree, _place, slot_key),
+    node == tree.node_at(place),
+    is_stretch(tree, place, slot_key),
     slot_key <= keys.last
   claim are_wanted(tree, filter, keys, node, slot_key, result)
 

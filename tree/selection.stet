@@ -79,19 +79,11 @@ inline fn Selection.select<V: Owned>(edit self, tree: Tree<V>, found: LeafMatche
     return few
   }
 
-  var last_slot = slot_of(found.place), last_key = found.slot_key | (slot_count - 1)
-  if found.link.is_bucket() {
-    last_key = tree.leaves.buckets.items[found.link.index()].keys.last()
-    last_slot = tree.span_at(found.place).slot_of(last_key)
-  }
-
-  prove last_key == last_key_in(tree, found.link.node(), found.slot_key) by {
-    ends_at_last_digit(tree, found.link.node(), found.slot_key)
-  }
-
+  var end = found.end_of_slot()
+  if found.link.is_bucket() { end = found.end_of_bucket(tree) }
+  proof ends_leaf(tree, found, end)
   @count += found.entries.count_ones()
-  @keys = @keys.after(last_key)
-  @cursor = Cursor { branch: branch_of(found.place), unvisited: slots.above(last_slot) }
+  found.step_past(end, edit @keys, edit @cursor)
   proof {
     passes_leaf(self, old self, tree, found)
     takes_matches(self, old self, tree, found, found.entries)
@@ -133,7 +125,7 @@ inline fn Selection.select_blocks<V: Owned>(edit self, tree: Tree<V>) {
       reads_leaf(tree, place, slot_key)
     }
 
-    entries = matches_in(tree, place, link, slot_key, @filter, @keys)
+    entries = matches_in(tree, link, slot_key, @filter, @keys, proof_only(place))
     if entries != 0 {
       _ = @select(tree, LeafMatches { place, link, slot_key, entries })
     }

@@ -555,6 +555,22 @@ proof fn enters_leaf<V: Owned>(
   orders_matches(tree, filter, keys, found)
 }
 
+spec fn LeafMatches.ends_at<V: Owned>(self, tree: Tree<V>, end: LeafEnd) -> Bool {
+  end.key == last_key_in(tree, @link.node(), @slot_key)
+    and tree.has_place(@place)
+    and end.slot == tree.branch_at(@place).span.digit(end.key)
+}
+
+proof fn ends_leaf<V: Owned>(tree: Tree<V>, found: LeafMatches, end: LeafEnd) {
+  require tree.is_valid(), is_leaf_at(tree, found.place, found.slot_key)
+  require found.link.node() == tree.node_at(found.place)
+  require if found.link.is_bucket() { found.ends_at(tree, end) } else { end == found.end_of_slot() }
+  claim found.ends_at(tree, end)
+
+  reads_leaf(tree, found.place, found.slot_key)
+  ends_at_last_digit(tree, found.link.node(), found.slot_key)
+}
+
 proof fn ends_at_last_digit<V: Owned>(tree: Tree<V>, node: Node, slot_key: u64) {
   claim if node is not :bucket(_) and slot_key % slot_count == 0 {
     last_key_in(tree, node, slot_key) == slot_key | (slot_count - 1)
