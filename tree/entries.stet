@@ -58,7 +58,11 @@ internal inline fn Tree.put(edit self, key: u64, take value: V, marks: MarkSet? 
     if link.is_cluster() { return @put_in_cluster(place, link, key, value, marks) }
   }
 
-  if marks is none { @put_value_anywhere(key, value) } else { @put_anywhere(key, value, marks) }
+  if marks is none {
+    @put_anywhere_without_marks(key, value)
+  } else {
+    @put_anywhere(key, value, marks)
+  }
 }
 
 inline fn Tree.replace(
@@ -112,13 +116,16 @@ inline fn Tree.put_in_cluster(
   }
 
   given = marks else 0
-  is_news = cluster.would_stand_out(given, @mark_count)
-  proof if not is_news { knows_of_marks(self, place, link.index(), given) }
-  @insert(place, link, last_digit(key), key, value, given, is_news)
+  may_change_summary = cluster.would_stand_out(given, @mark_count)
+  proof if not may_change_summary { knows_of_marks(self, place, link.index(), given) }
+  @insert(place, link, last_digit(key), key, value, given, may_change_summary)
   if @leaves.clusters.items[link.index()].entries == all_slots { @pack(place) }
   none
 }
 
+// Adds an entry to a leaf that has room. If the caller knows that the slot's summary already has
+// every condition that the entry meets, it can save a walk for each mark by saying that it won't
+// change.
 inline fn Tree.insert(
   edit self,
   place: Place,
@@ -127,11 +134,11 @@ inline fn Tree.insert(
   key: u64,
   take value: V,
   marks: MarkSet,
-  is_news: Bool,
+  may_change_summary: Bool,
 ) {
   proved require @is_ready_for(key), @ends_at(place, key), leaf.node() == @node_at(place)
   proved require @leaves.has_gap_for(leaf.node(), position, key), are_in_use(marks, @mark_count)
-  proved require is_news or every condition: Condition {
+  proved require may_change_summary or every condition: Condition {
     if is_met_by_new_entry(condition, marks, @mark_count) { @says(place, condition) }
   }
 
@@ -143,21 +150,23 @@ inline fn Tree.insert(
   spec unmarked = @leaves
   @leaves.give_marks(leaf, position, marks)
   proof leaves.gives_to_one_entry(@leaves, unmarked, old @leaves, leaf.node(), key, marks)
-  if is_news { @record_new_entry(place, marks) }
+  if may_change_summary { @record_new_entry(place, marks) }
   proof adds_one_entry(self, old self, place, key, marks)
   spec recorded = self
   @note_insertion(place, marks, proof_only(key))
   proof keeps_entries(self, recorded)
 }
 
-// This is a copy of the function below without its work on marks, which would slow a plain put.
-fn Tree.put_value_anywhere(edit self, key: u64, take value: V) -> V? {
+// This is here for speed. `put_anywhere` is inlined into it with no marks, so the work on marks is
+// compiled out, and it isn't inline itself, so each caller of `put` stays small.
+fn Tree.put_anywhere_without_marks(edit self, key: u64, take value: V) -> V? {
   proved require @is_valid()
   claim @has_put(old self, key, value, none, result)
 
   @put_anywhere(key, value, marks: none)
 }
 
+// The slow path of `put`, which works for any key, and adds the nodes that the key needs.
 inline fn Tree.put_anywhere(edit self, key: u64, take value: V, marks: MarkSet?) -> V? {
   proved require @is_valid(), are_in_use(marks else 0, @mark_count)
   claim @has_put(old self, key, value, marks, result)
@@ -198,7 +207,7 @@ inline fn Tree.put_anywhere(edit self, key: u64, take value: V, marks: MarkSet?)
     }
 
     if has_room(bucket, @span_at(place), key) {
-      @insert(place, link, position, key, value, marks else 0, is_news: true)
+      @insert(place, link, position, key, value, marks else 0, may_change_summary: true)
       return none
     }
 
@@ -235,7 +244,7 @@ internal inline fn Tree.remove_with_marks(edit self, key: u64) -> (V, MarkSet)? 
 }
 
 // Removes some entries of a block or a cluster, and adds them to a list in key order.
-internal inline fn Tree.remove_digits(
+internal inline fn Tree.remove_from_block_or_cluster(
   edit self,
   place: Place,
   slot_key: u64,

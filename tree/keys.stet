@@ -34,6 +34,12 @@ type Upper = Int where far <= it < 1 << 32
 // No key is above this, so a search needn't look at the size.
 const padding = u32.max_value()
 
+// A prefetch asks for three halves that are a cache line apart. They're spread over the part that a
+// search tests first, which is position 31, and then 15 or 47.
+const halves_per_line = 16
+const first_prefetched = 10
+const prefetched_lines = 3
+
 pub fn Keys.new() -> Keys {
   claim result.size == 0
 
@@ -81,7 +87,7 @@ pub inline fn Keys.position_of(self, key: u64) -> Int? {
 
 // Starts to fetch what a search usually reads, so that it doesn't wait for one line after another.
 pub inline fn Keys.prefetch(self) {
-  for position in [10, 26, 42] { @halves.prefetch(position) }
+  for line in 0..prefetched_lines { @halves.prefetch(first_prefetched + line * halves_per_line) }
 }
 
 pub inline fn Keys.has_room_for(self, key: u64) -> Bool {

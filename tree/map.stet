@@ -36,6 +36,7 @@ pub fn MarkMap.height(self) -> Int {
   @tree.height()
 }
 
+// Borrows a key's value, or returns none if the key isn't in the map.
 pub inline fn MarkMap.get(self, key: u64) -> read V? {
   claim identical(result, @value(key))
 
@@ -130,13 +131,15 @@ pub fn MarkMap.move(edit self, old_key: u64, new_key: u64) -> ignorable V? fails
   replaced
 }
 
-// This is false for a key that isn't in the map.
+// Whether an entry has a mark. This is false for a key that isn't in the map.
 pub fn MarkMap.has_mark(self, key: u64, mark: M) -> Bool {
   claim result == @is_marked(key, mark) and if result { @has_key(key) }
 
   @tree.has_mark(key, mark.index())
 }
 
+// Marks one entry, which may have the mark already. Fails with `NoEntry` if the key isn't in the
+// map.
 pub inline fn MarkMap.set_mark(edit self, key: u64, mark: M) fails NoEntry {
   claim fails == not (old self).has_key(key)
   claim @is_marked(key, mark) == succeeds
@@ -145,7 +148,7 @@ pub inline fn MarkMap.set_mark(edit self, key: u64, mark: M) fails NoEntry {
   if not @tree.write_mark(key, mark.index(), is_set: true) { fail NoEntry { key } }
 }
 
-// This does nothing to a key that isn't in the map, which has no marks anyway.
+// Takes a mark from one entry. It does nothing to a key that isn't in the map, which has no marks.
 pub inline fn MarkMap.clear_mark(edit self, key: u64, mark: M) {
   claim not @is_marked(key, mark)
   claim @changes_only(mark, KeyRange { first: key, last: key }, old self)
@@ -164,6 +167,7 @@ pub fn MarkMap.set_mark_in(edit self, keys: KeyRange, mark: M) {
   @tree.change_marks(keys, Change.writing(mark.index(), is_set: true))
 }
 
+// Takes a mark from every entry in a range, and leaves their other marks alone.
 pub fn MarkMap.clear_mark_in(edit self, keys: KeyRange, mark: M) {
   claim every key: u64 {
     if keys.has(key) { not @is_marked(key, mark) }

@@ -246,7 +246,7 @@ internal inline fn remove_selected<V: Owned>(
         proof_only(removal),
       )
     } else {
-      tree.remove_digits(
+      tree.remove_from_block_or_cluster(
         found.place,
         found.slot_key,
         found.entries,

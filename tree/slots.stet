@@ -98,8 +98,8 @@ pub fn lowest_few(set: SlotSet, count: Int) -> SlotSet {
   set & ~rest
 }
 
-// Counts the members below a slot. A node stores nothing for an empty slot, so this is the position
-// of a slot's contents in the node's list.
+// Counts the members below a slot. A leaf stores no value for an entry that it lacks, so given its
+// entries, this is the position of one's value in its list.
 pub fn rank(set: SlotSet, slot: Slot) -> Int {
   claim result == members_below(set, slot)
 
