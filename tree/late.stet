@@ -171,7 +171,6 @@ internal inline fn Tree.forget_copy_if_empty(edit self) {
 
   if not @is_empty() { return }
   @last_copy = none
-  proof forgets_copy(self, old self)
 }
 
 // Notes a leaf's slot, and every slot above it.

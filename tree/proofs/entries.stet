@@ -381,7 +381,6 @@ proof fn removes_one_entry<V: Owned>(
     if before.leads(place, other) and other != key { before.leaves.bit(node, other) != position }
   }
 
-  prove before.lists_entries(place, others, tree.contents)
   span = before.branch_at(place).span
   prove before.is_exact(place, before.contents)
   reads_sets(before, place, others, tree.contents, 0)

@@ -325,7 +325,6 @@ proof fn records_goal<V: Owned>(
   keeps_links(tree, before)
   prove tree.has_shape()
   prove tree.leaves_lag(goal)
-  prove tree.summaries_lag(goal)
   prove tree.only_touches(before, branch, touched)
 }
 
@@ -417,14 +416,6 @@ spec fn Tree.picks_in_range(self, place: Int, entries: SlotSet, keys: KeyRange) 
         keys.has(key)
       }
     }
-}
-
-// Nothing has to be noted once there's no copy to follow.
-proof fn forgets_copy<V: Owned>(tree: Tree<V>, before: Tree<V>) {
-  require before.is_valid(), identical(tree, Tree { ..before, last_copy: none })
-  claim tree.is_valid()
-
-  keeps_links(tree, before)
 }
 
 proof fn starts_change<V: Owned>(tree: Tree<V>, keys: KeyRange, change: Change) {
