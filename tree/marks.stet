@@ -91,7 +91,7 @@ internal inline fn Tree.write_marks(
 }
 
 // Sets or clears a mark on a chosen few of the entries under one slot, and mends the summaries and
-// the notes above them. Every write of a mark comes here, unless it's across a range.
+// the notes above them. Both the calls on one key and the `_where` calls write their marks here.
 inline fn Tree.write_marks_under(
   edit self,
   place: Place,
