@@ -141,8 +141,8 @@ inline fn Search.enter_next_leaf(edit self) -> Bool {
   found = first_matches(@tree, @cursor, @filter, @keys) else return false
   proof reads_leaf(@tree, found.place, found.slot_key)
   var end = found.end_of_slot()
-  @pending = found.entries
   @leaf = found.open(@tree)
+  @pending = found.entries
 
   // A search that wants all of one leaf probably wants the next few, so those are fetched. Testing
   // the kinds in the same order as `open` does makes a search up to a tenth quicker.
