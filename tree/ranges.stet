@@ -168,7 +168,8 @@ fn Tree.change_covered(edit self, top: Int, covered: SlotSet, keys: KeyRange, ch
 
   // For proofs, `waiting` has the slot that leads to each node from `next` onward.
   var queue = List<Link>(), next = 0, waiting: ProofOnly<List<Place>> = proof_only([])
-  affected = @change_slots(top, covered, keys, change)
+  is_last_copy = @is_last_copy(change)
+  affected = @change_slots(top, covered, keys, change, is_last_copy)
   @enqueue(top, affected, edit queue, edit waiting, proof_only(0))
   proof steps_down(self, old self, sweep, [], waiting, top, covered, affected)
   while next < queue.size {
@@ -186,7 +187,7 @@ fn Tree.change_covered(edit self, top: Int, covered: SlotSet, keys: KeyRange, ch
     prove @is_queued(queue, next, waiting) and link.node() == @node_at(place)
     proof takes_next(self, sweep, was_waiting)
     if link.is_branch() {
-      below = @change_slots(link.index(), all_slots, keys, change)
+      below = @change_slots(link.index(), all_slots, keys, change, is_last_copy)
       @enqueue(link.index(), below, edit queue, edit waiting, proof_only(next))
       proof steps_down(
         self,
@@ -215,12 +216,14 @@ inline fn Tree.change_slots(
   covered: SlotSet,
   keys: KeyRange,
   change: Change,
+  is_last_copy: Bool,
 ) -> SlotSet {
   proved require @can_change_slots(index, covered, keys, change)
+  proved require is_last_copy == @is_last_copy(change)
   claim @has_changed_slots(old self, index, covered, result, keys, change)
 
   affected = change.affected(@branches.items[index].summary)
-  notes = @notes_after_change(@branches.items[index], change, covered)
+  notes = @notes_after_change(@branches.items[index], change, covered, is_last_copy)
   edit branch = @branches.items[index]
   cleared = branch.notes & ~notes & branch.summary.occupied()
   branch.summary.copy_to(change.mark, change.source, covered)

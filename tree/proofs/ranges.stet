@@ -441,9 +441,7 @@ proof fn starts_change<V: Owned>(tree: Tree<V>, keys: KeyRange, change: Change) 
 proof fn starts_copy<V: Owned>(tree: Tree<V>, before: Tree<V>, keys: KeyRange, change: Change) {
   require before.is_sound(), change.fits(before.mark_count), keys == KeyRange.all()
   require identical(tree, Tree { ..before, last_copy: tree.last_copy })
-  require tree.last_copy is some(copied)
-    and change.mark == copied.target
-    and change.source == having(copied.source)
+  require tree.is_last_copy(change)
 
   claim tree.is_changing(keys, change)
     and every key: u64 { tree.is_untouched(key, tree.level_of(tree.root)) }

@@ -150,7 +150,10 @@ proof fn foresees_late_entry<V: Owned>(
 
   spec was = tree.branches.items[branch]
   claim if tree.would_be_late(tree.goal(keys, change), key) {
-    has_bit(tree.notes_after_change(was, change, covered), was.span.digit(key))
+    has_bit(
+      tree.notes_after_change(was, change, covered, tree.is_last_copy(change)),
+      was.span.digit(key),
+    )
   }
 
   place = tree.place_for(branch, key)
@@ -183,7 +186,8 @@ proof fn copies_summaries<V: Owned>(
 
   spec was = before.branches.items[branch]
 
-  require tree.branches.items[branch].notes == before.notes_after_change(was, change, covered)
+  require tree.branches.items[branch].notes
+    == before.notes_after_change(was, change, covered, before.is_last_copy(change))
   require every place: Place {
     place / slot_count == branch or tree.keeps_note(before, place)
   }
